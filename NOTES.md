@@ -1,0 +1,32 @@
+# Notes
+
+## Open questions
+- **What does a date mean once it has passed?** The brief doesn't say. Here it's still the bundle's date, but nobody is taken to be ready until they say so. The bundle is shown as "word overdue", apart from those that can open.
+- **May the chair open something before its date?** Here they may, since one silent delegation could otherwise block the conference. They have to say that they mean it.
+- **May the chair see who gave which answer?** Here they may, since they need to know whom to ask.
+
+## Rules that always hold
+
+### Who may see and do what
+- **A chair** keeps the articles, the delegations and the seats, reads every answer, makes bundles and publishes agendas. Nobody else can.
+- **A delegate** sits in one delegation, and answers for it. They see the list of articles, their own delegation's answers and the published agendas.
+- **Someone with no seat** sees nothing of the conference.
+- A delegation never sees another's answers, the chair's bundles, or a date that's worked out from them. It learns only what the chair publishes.
+- Only a delegation's own delegates can give or change its answers. The chair can't.
+- A chair sits in no delegation.
+
+### Dates
+- A delegation marks each article as ready, as awaiting word by a date, or as of no concern.
+- A bundle's date is the latest date given by any concerned delegation for any of its articles.
+- One missing answer leaves a bundle undated.
+- A bundle is only called ready if nobody is waiting on any of it.
+- A split is only suggested if the rest could then begin sooner, and none that would is missed.
+
+### Bundles and agendas
+- An article is in at most one bundle, and a bundle has at least two articles.
+- A bundle goes on an agenda whole, or not at all.
+- Nothing goes on an agenda before it can open, unless the chair says so.
+- A published agenda changes only when the chair publishes it again or withdraws it, and never once its day has passed.
+- Nobody overwrites a colleague's change that they haven't seen.
+
+## Other rules that a user would notice
