@@ -1,0 +1,74 @@
+// How the delegations' answers decide when an article or a bundle can open.
+import time { Date }
+
+// What a delegation says about an article. One that has said nothing has none.
+pub type Stance = ready | awaiting(Date) | no_concern
+
+// The earliest that something can open. It's `now` if nobody is waiting for anything.
+pub type Opening = now | on(Date) | undated
+
+// What each delegation has said about one article.
+pub type Answers = List<Stance?>
+
+// A bundle's date is the latest that any delegation gave for any of its articles, and one missing
+// answer leaves it undated. So does having no delegations to ask.
+pub fn bundle_opening(articles: [Answers]) -> Opening {
+  claim (result is :undated) == any answers in articles {
+    answers.is_empty() or any answer in answers { answer is none }
+  }
+
+  // The date is one that somebody gave, and nobody gave a later one.
+  claim if result is :on(day) {
+    (any answers in articles {
+      any answer in answers { answer == some(:awaiting(day)) }
+    })
+      and every answers in articles {
+        every answer in answers {
+          if answer is some(:awaiting(given)) { given <= day }
+        }
+      }
+  }
+
+  // Nobody is called to the table while they have no instructions.
+  claim if result is :now {
+    every answers in articles {
+      every answer in answers { answer is some(:ready) | some(:no_concern) }
+    }
+  }
+
+  latest(articles.map(article_opening))
+}
+
+pub fn article_opening(answers: Answers) -> Opening {
+  if answers.is_empty() { return :undated }
+  latest(answers.map(opening_for))
+}
+
+table opening_for(answer: Stance?) -> Opening {
+  none                              => :undated
+  some(:awaiting(day))              => :on(day)
+  some(:ready) or some(:no_concern) => :now
+}
+
+// Returns when all of these can open together.
+pub fn latest(openings: [Opening]) -> Opening {
+  claim every opening in openings { not result.is_before(opening) }
+  claim result is :now or openings.has(result)
+
+  var found = Opening.now
+  for opening in openings {
+    if found.is_before(opening) { found = opening }
+  }
+
+  found
+}
+
+pub fn Opening.is_before(self, other: Opening) -> Bool {
+  match (self, other) {
+    (:undated, _) | (_, :now) => false
+    (:on(mine), :on(theirs)) => mine < theirs
+    else => true
+  }
+}
+
+pub fn Opening.is_by(self, day: Date) -> Bool { not Opening.on(day).is_before(self) }
