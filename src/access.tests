@@ -4,6 +4,7 @@ import server/two_worlds
 import ./account { joined, signed_in }
 import ./main { play }
 import ./people { invited }
+import ./articles
 
 // This fails if a user can see or change what's another's, or use what's only for a chair. It finds
 // each export by itself.
@@ -36,6 +37,7 @@ fn set_up_users(name: Str) -> Customer {
   (user, signed_out, chair) = (joined(name), joined("old-{name}"), signed_in("chair"))
   expect signed_out.post("/_calls/sign_out", "").status() == 204
   (leaver, leaver_id) = invited("left-{name}", :chair)
+  chair.send(Server.articles.add("{name.size} Quotas for {name}"))
   Customer {
     people: [user],
     staff: [copy chair],  // They may see every user's data.

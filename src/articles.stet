@@ -1,30 +1,52 @@
 // The treaty's articles, which the chair keeps.
-import calls
+import calls { Edit, Seen }
+import fields
 import server/backend { Staff }
-import ../share/numbering { ArticleNumber }
-import ./state { State, Title }
+import ./contents
+import ./state { Heading, State }
 
-pub data Heading { number: ArticleNumber, title: Title }
 pub data Article { key id: Int, heading: Heading }
 
-pub fn Article.new(id: Int, saved: state.Article) -> Article {
-  Article { id, heading: Heading { number: saved.number, title: saved.title } }
-}
+pub Article is fields.Fields
 
 pub fn in_order(db: State) -> List<Article> {
-  db.articles.all_by(it => it.position).map(row => Article(row.key(), row.value()))
+  db.articles
+    .all_by(it => it.position)
+    .map(row => Article { id: row.key(), heading: row.value().heading })
+}
+
+pub fn heading_of(db: State, id: Int) -> Heading {
+  db.articles.get(id)?.heading else fail calls.not_found("That article has been removed.")
 }
 
 export query list(_: Staff, db: State) -> List<Article> { in_order(db) }
 
-export mutation add(_: Staff, edit db: State, heading: Heading) {
-  if db.articles.all().values().any(other => other.number == heading.number) {
-    fail calls.invalid("There's already an Article {heading.number}.", field: "number")
+// Adds an article for each line. If one is refused, none are added.
+export mutation add(_: Staff, edit db: State, lines: Text) {
+  for heading in contents.read(lines) {
+    check_number_is_free(db, heading, "lines")
+    db.last_article_id += 1
+    db.articles.insert(db.last_article_id, state.Article { heading })
   }
+}
 
-  db.last_article_id += 1
-  db.articles.insert(db.last_article_id, state.Article {
-    number: heading.number,
-    title: heading.title,
-  })
+// The article keeps its answers.
+export mutation change(_: Staff, edit db: State, id: Int, change: Edit<Heading>) -> Heading {
+  saved = heading_of(db, id)
+  heading = change.over(saved)
+  if heading.number != saved.number { check_number_is_free(db, heading, "number") }
+  db.articles.put(id, state.Article { heading })
+  heading
+}
+
+export mutation remove(_: Staff, edit db: State, seen: Seen<Article>) {
+  id = seen.value.id
+  seen.check_unchanged(Article { id, heading: heading_of(db, id) })
+  db.articles.remove(id)
+}
+
+fn check_number_is_free(db: State, heading: Heading, field: Str) {
+  if db.articles.count_by(it => it.position, heading.position()) > 0 {
+    fail calls.invalid("There's already an Article {heading.number}.", field: field)
+  }
 }

@@ -1,28 +1,69 @@
-import test_tabs { css }
+import test_tabs { BrowserTab, css }
 import server/scenarios
 import ./account { joined, signed_in }
 import ./main { play }
 
 with scenarios
 
-test "articles are listed in the treaty's order, and no number is used twice" with test_tabs {
+fn paste(tab: BrowserTab, lines: Str) {
+  tab.click("Add articles")
+  tab.type("One article on each line", lines)
+  tab.click("Add")
+}
+
+fn column(tab: BrowserTab, number: Int) -> List<Text> { tab.texts(css("td:nth-child({number})")) }
+
+test "pasted articles are listed in the treaty's order" with test_tabs {
   play(() => {
     tab = signed_in("chair").open_tab("/articles")
-    for number in ["10", "9 ter", "9", "9 quater", "9 bis", "9"] {
-      tab.type("Number", number)
-      tab.type("Title", "Quotas")
-      tab.click("Add")
-    }
+    paste(tab, "10 Gear\n9 ter Bycatch\nArticle 9. Quotas\n9 quater Discards\n9 bis Transfers")
+    expect column(tab, 1) == ["9", "9 bis", "9 ter", "9 quater", "10"]
+    expect column(tab, 2) == ["Quotas", "Transfers", "Bycatch", "Discards", "Gear"]
+  })
+}
 
-    expect tab.is_visible("There's already an Article 9.")
-    expect tab.texts(css("main li"))
-      == ["9 Quotas", "9 bis Quotas", "9 ter Quotas", "9 quater Quotas", "10 Quotas"]
+test "if a pasted number is taken, nothing is added and the typing stays" with test_tabs {
+  play(() => {
+    chair = signed_in("chair")
+    tab = chair.open_tab("/articles")
+    paste(tab, "1 Terms\n2 Scope\n1 Quotas")
+    expect tab.is_visible("There's already an Article 1.")
+    expect tab.value("One article on each line") == "1 Terms\n2 Scope\n1 Quotas"
+    expect chair.send(Server.articles.list()).is_empty()
+  })
+}
+
+test "an article is renumbered, though not to a number that's taken, and removed" with test_tabs {
+  play(() => {
+    tab = signed_in("chair").open_tab("/articles")
+    paste(tab, "1 Terms\n2 Scope")
+    tab.click("Edit Article 1")
+    tab.type("Number", "2")
+    tab.click("Save")
+    expect tab.is_visible("There's already an Article 2.")
+    tab.type("Number", "2 bis")
+    tab.click("Save")
+    expect column(tab, 2) == ["Scope", "Terms"]
+    tab.click("Remove Article 2")
+    tab.click("Remove")
+    expect column(tab, 1) == ["2 bis"]
+  })
+}
+
+test "an article isn't removed from a screen that's out of date" {
+  play(() => {
+    chair = signed_in("chair")
+    chair.send(Server.articles.add("1 Terms"))
+    seen = copy chair.send(Server.articles.list())[0]
+    renamed = Heading { number: "1", title: "Quotas" }
+    _ = chair.send(Server.articles.change(seen.id, Edit.of(seen.heading, renamed)))
+    expect chair.send(Server.articles.remove(Seen.of(seen))) fails e
+      and e.code == "changed_elsewhere"
   })
 }
 
 test "only a chair can add an article" {
   play(() => {
-    adding = Server.articles.add(Heading { number: "1", title: "Quotas" })
-    expect joined("ann").send(adding) fails e and e.kind is :forbidden
+    expect joined("ann").send(Server.articles.add("1 Quotas")) fails e and e.kind is :forbidden
   })
 }

@@ -13,13 +13,19 @@ pub type Name = Text
 pub type Title = Text
   where not it.is_blank() and it.char_count() <= 200, "Enter a title of up to 200 characters."
 
-pub data Article { number: ArticleNumber, title: Title }
+pub data Heading { number: ArticleNumber, title: Title }
+
+pub fn Heading.position(self) -> (Int, Int) {
+  numbering.position(@number) else panic("every ArticleNumber has one")
+}
+
+pub data Article { heading: Heading }
 
 pub data ArticleIndexes { position: store.Index<(Int, Int)> }
 
 pub ArticleIndexes is store.Indexes<Int, Article> {
   fn add_keys(edit self, _id: Int, article: Article) {
-    if numbering.position(article.number) is some(place) { @position.add_unique(place) }
+    @position.add_unique(article.heading.position())
   }
 }
 

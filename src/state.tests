@@ -3,7 +3,7 @@
 
 fn sample_state() -> State {
   var sample = State {}
-  sample.articles.insert(1, Article { number: "1", title: "Quotas" })
+  sample.articles.insert(1, Article { heading: Heading { number: "1", title: "Quotas" } })
   sample
 }
 
@@ -28,7 +28,6 @@ test "only a chair can set someone else's name" {
 
 test "only a chair can run the conference" {
   expect is_only_for_chair(db => db.articles.put(each(1, 2), Article {
-    number: "2",
-    title: "Gear",
+    heading: Heading { number: "2", title: "Gear" },
   }))
 }

@@ -57,3 +57,27 @@ view NavLink(to: Str, label: Str, icon: icons.Drawing) {
 // An input and its label. If what's typed is refused, Stet puts the reason after the label, inside
 // the div.
 pub view Field(label: Str, ...input) {<div><label>{label} <input .../></label></div>}
+
+// A screen's heading, with its buttons beside it.
+pub view Masthead(title: Str, lead: Str, children: view()) {
+  <title>{title}</title>
+  <header>
+    <hgroup>
+      <h1>{title}</h1>
+      <p>{lead}</p>
+    </hgroup>
+    children()
+  </header>
+}
+
+// The buttons at the end of a dialog's form.
+pub view FormButtons(accept: Str, on.cancel) {
+  <footer>
+    <button class="primary">{accept}</button>
+    <button type="button" on.click={on.cancel()}>"Cancel"</button>
+  </footer>
+}
+
+pub view IconButton(label: Str, icon: icons.Drawing, ...button) {
+  <button type="button" class="ghost icon small" aria-label={label} ...><Icon name={icon}/></button>
+}
