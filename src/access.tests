@@ -5,6 +5,7 @@ import ./account { joined, signed_in }
 import ./main { play }
 import ./people { invited }
 import ./articles
+import ./delegations
 
 // This fails if a user can see or change what's another's, or use what's only for a chair. It finds
 // each export by itself.
@@ -38,10 +39,11 @@ fn set_up_users(name: Str) -> Customer {
   expect signed_out.post("/_calls/sign_out", "").status() == 204
   (leaver, leaver_id) = invited("left-{name}", :chair)
   chair.send(Server.articles.add("{name.size} Quotas for {name}"))
+  chair.send(Server.delegations.add("Republic of {name}"))
   Customer {
     people: [user],
     staff: [copy chair],  // They may see every user's data.
-    staff_only: ["/_calls/people/*", "/_calls/articles/*"],
+    staff_only: ["/_calls/people/*", "/_calls/articles/*", "/_calls/delegations/*"],
     refused: [(signed_out, "/_calls/account/me")],
     leavers: [(leaver, chair.new_call(Server.people.set_disabled(leaver_id, true)))],
   }

@@ -1,5 +1,6 @@
 // What the server saves. Rows are held in memory, and each change is synced to a log on disk before
 // the reply is sent.
+import unicode
 import server/members
 import server/saved_state
 import server/store
@@ -29,9 +30,20 @@ pub ArticleIndexes is store.Indexes<Int, Article> {
   }
 }
 
+pub data Delegation { name: Name }
+
+pub data DelegationIndexes { name: store.Index<Text> }
+
+pub DelegationIndexes is store.Indexes<Text, Delegation> {
+  fn add_keys(edit self, _id: Text, delegation: Delegation) {
+    @name.add_unique(unicode.name_key(delegation.name))
+  }
+}
+
 pub type State {
   pub names: store.Table<Text, Name> = store.Table(),  // by user id
   pub articles: store.Table<Int, Article, store.InMemory, ArticleIndexes> = store.Table(),
+  pub delegations: store.Table<Text, Delegation, store.InMemory, DelegationIndexes> = store.Table(),
 
   // Delegates see articles' ids. One from `tx.new_id()` would let them count the hidden changes.
   pub last_article_id: Int = 0,
@@ -58,13 +70,14 @@ pub State is saved_state.Stored {
   // This runs after every change, whichever mutation, job or sign-up made it. If a rule is broken,
   // nothing is saved. Each `proved require` has `stet prove` show that no mutation breaks its rule.
   fn rules(before: State, after: State, edit tx: saved_state.Tx) {
-    State { names, articles, last_article_id: _ } = after
+    State { names, articles, delegations, last_article_id: _ } = after
     is_chair = tx.role >= Role.chair.rank()
 
     only_own_name = names.all_changes(before.names, (user_id, _, _) => user_id == tx.user_id)
     tx.guard_rule("only a chair can set someone else's name", only_own_name or is_chair)
 
     only_chair_runs_it = articles.all_changes(before.articles, (_, _, _) => is_chair)
+      and delegations.all_changes(before.delegations, (_, _, _) => is_chair)
     kept_chairs_work = tx.keeps_rule("only a chair can run the conference", only_chair_runs_it)
     proved require kept_chairs_work
   }

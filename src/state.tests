@@ -27,6 +27,7 @@ test "only a chair can set someone else's name" {
 }
 
 test "only a chair can run the conference" {
+  expect is_only_for_chair(db => db.delegations.put("fiji", Delegation { name: "Fiji" }))
   expect is_only_for_chair(db => db.articles.put(each(1, 2), Article {
     heading: Heading { number: "2", title: "Gear" },
   }))

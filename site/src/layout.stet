@@ -35,6 +35,7 @@ pub view Shell(children: view()) in Layout {
       <nav>
         if @me.role is :chair {
           <NavLink to="articles" label="Articles" icon={icons.scroll_text}/>
+          <NavLink to="delegations" label="Delegations" icon={icons.flag}/>
           <NavLink to="people" label="People" icon={icons.users}/>
         }
       </nav>

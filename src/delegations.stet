@@ -1,0 +1,58 @@
+// The delegations at the conference, which the chair keeps.
+import calls { Edit, Seen }
+import fields
+import unicode
+import extra/text_order
+import server/backend { Staff, Tx }
+import ./state { Name, State }
+
+pub data Delegation { key id: Text, name: Name }
+
+pub Delegation is fields.Fields
+
+pub fn in_order(db: State) -> List<Delegation> {
+  var all = db.delegations.all().map(row => Delegation { id: row.key(), name: row.value().name })
+  text_order.sort_by(edit all, delegation => copy delegation.name)
+  all
+}
+
+pub fn name_of(db: State, id: Str) -> Name {
+  db.delegations.get(id)?.name else fail calls.not_found("That delegation has been removed.")
+}
+
+export query list(_: Staff, db: State) -> List<Delegation> { in_order(db) }
+
+// Adds a delegation for each line. If one is refused, none are added.
+export mutation add(_: Staff, edit db: State, edit tx: Tx, lines: Text) {
+  names = lines.lines().map(line => Text(unicode.trim(line))).filter(line => not line.is_empty())
+  if names.is_empty() {
+    fail calls.invalid("Enter at least one delegation.", field: "lines")
+  }
+
+  for line in names {
+    name =
+      Name.of(line) else fail calls.invalid("Keep each name to 100 characters.", field: "lines")
+    save(edit db, tx.new_id(), name)
+  }
+}
+
+export mutation rename(_: Staff, edit db: State, id: Text, change: Edit<Name>) -> Name {
+  name = change.over(name_of(db, id))
+  save(edit db, id, name)
+  name
+}
+
+export mutation remove(_: Staff, edit db: State, seen: Seen<Delegation>) {
+  id = seen.value.id
+  seen.check_unchanged(Delegation { id, name: name_of(db, id) })
+  db.delegations.remove(id)
+}
+
+fn save(edit db: State, id: Str, name: Name) {
+  if db.delegations.find(it => it.name, unicode.name_key(name)) is some((other_id, other))
+      and other_id != id {
+    fail calls.invalid("There's already a delegation called {other.name}.")
+  }
+
+  db.delegations.put(id, state.Delegation { name })
+}
