@@ -3,7 +3,7 @@ import server/scenarios { anonymous }
 import server/two_worlds
 import ./account { joined, signed_in }
 import ./main { play }
-import ./people { invited }
+import ./people { Place, invited }
 import ./articles
 import ./delegations
 
@@ -26,8 +26,12 @@ test "only a chair can tell what someone's email address is" with scenarios {
     _ = worlds.secretly_either(
       owner: chair,
       outsiders: [bo, anonymous()],
-      () => chair.post_call(Server.people.invite("Ann", "ann@example.com", :delegate)),
-      () => chair.post_call(Server.people.invite("Ann", "amy@example.com", :delegate)),
+      () => chair.post_call(Server.people.invite("Ann", "ann@example.com", Place {
+        role: :delegate,
+      })),
+      () => chair.post_call(Server.people.invite("Ann", "amy@example.com", Place {
+        role: :delegate,
+      })),
     )
   })
 }

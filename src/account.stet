@@ -2,16 +2,22 @@
 import calls
 import server/backend { Password, Session, User }
 import ../share/joining { anyone_may_join }
+import ./access
 import ./account_mail
+import ./delegations
 import ./roles { Role }
 import ./state { database, Name, State }
 
 pub fn name_of(db: State, user_id: Str) -> Text { db.names.get(user_id) else "" }
 
-pub data Me { name: Text, role: Role }
+pub data Me { name: Text, role: Role, delegation: Text? }
 
 export query me(user: User, db: State) -> Me {
-  Me { name: name_of(db, user.id), role: roles.with_rank(user.role) }
+  Me {
+    name: name_of(db, user.id),
+    role: roles.with_rank(user.role),
+    delegation: access.delegation_of(db, user).map(id => delegations.name_of(db, id)),
+  }
 }
 
 // The page calls this twice: the first call mails a code, and the second brings it. Without that, a

@@ -20,6 +20,12 @@ pub fn name_of(db: State, id: Str) -> Name {
   db.delegations.get(id)?.name else fail calls.not_found("That delegation has been removed.")
 }
 
+pub fn check_exists(db: State, id: Str) { _ = name_of(db, id) }
+
+pub fn delegate_ids(db: State, id: Str) -> List<Text> {
+  db.seats.all_with_key(it => it.delegation, id).keys()
+}
+
 export query list(_: Staff, db: State) -> List<Delegation> { in_order(db) }
 
 // Adds a delegation for each line. If one is refused, none are added.
@@ -45,6 +51,7 @@ export mutation rename(_: Staff, edit db: State, id: Text, change: Edit<Name>) -
 export mutation remove(_: Staff, edit db: State, seen: Seen<Delegation>) {
   id = seen.value.id
   seen.check_unchanged(Delegation { id, name: name_of(db, id) })
+  for user_id in delegate_ids(db, id) { db.seats.remove(user_id) }
   db.delegations.remove(id)
 }
 

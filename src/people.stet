@@ -3,14 +3,17 @@
 //
 // Nothing here sets a password or an address, since whoever can do that can sign in as anyone, and
 // read what's private to them. People choose their own passwords, by a link that's mailed to them.
+import calls { Edit }
+import fields
 import server/backend { After, Staff, Tx }
 import server/members
 import server/password_reset
 import ./account
 import ./account_mail
+import ./delegations
 import ./roles
 import ./roles { Role }
-import ./state { database, Name, State }
+import ./state { database, Name, Seat, State }
 
 // If the role went to whoever joined first, a stranger could take over a new server. If no chair
 // can sign in, a new ADMIN_EMAIL adds another, who can then disable the old ones.
@@ -24,22 +27,27 @@ pub fn add_first_chair() {
   )
 }
 
+// A chair has no delegation, and nor does a delegate who is waiting for a seat.
+pub data Place { role: Role, delegation_id: Text? = none }
+
 pub data Person {
   key id: Text,
   name: Text,
   email: Text,
-  role: Role,
+  place: Place,
   is_invited: Bool,
   is_disabled: Bool,
   may_change: Bool,
 }
+
+pub Person is fields.Fields
 
 export query list(chair: Staff) -> List<Person> {
   database.members().list().items.map(member => Person {
     id: member.id,
     name: account.name_of(database.state(), member.id),
     email: member.name,
-    role: roles.with_rank(member.role),
+    place: place_of(database.state(), member),
     is_invited: member.invited,
     is_disabled: member.disabled,
     may_change: member.id != chair.id,
@@ -49,17 +57,17 @@ export query list(chair: Staff) -> List<Person> {
 // Adds an account, and mails them a link. Until they've used it, inviting them again sends a new
 // one. Checking the mail settings needs a port, which a transaction can't use. So this returns
 // `After`, and Invitation's `save` is the transaction.
-export mutation invite(_: Staff, name: Name, email: Text, role: Role) -> After<Invitation, ()> {
+export mutation invite(_: Staff, name: Name, email: Text, place: Place) -> After<Invitation, ()> {
   account_mail.check_can_send()
-  After(Invitation { name, email, role })
+  After(Invitation { name, email, place })
 }
 
-data Invitation { name: Name, email: Text, role: Role }
+data Invitation { name: Name, email: Text, place: Place }
 
 Invitation is backend.Change {
   fn save(self, chair: Staff, edit db: State, edit tx: Tx) {
     member = password_reset.invite(edit tx, @email, members.as_staff(chair), database)
-    members.set_role(edit tx, member.id, @role.rank(), members.as_staff(chair), database)
+    put_in_place(chair, edit db, edit tx, member.id, @place)
     db.names.put(member.id, @name)
   }
 }
@@ -68,10 +76,22 @@ Invitation is backend.Change {
 export mutation withdraw(chair: Staff, edit db: State, edit tx: Tx, id: Text) {
   members.withdraw_invitation(edit tx, id, members.as_staff(chair), database)
   db.names.remove(id)
+  db.seats.remove(id)
 }
 
-export mutation set_role(chair: Staff, edit _db: State, edit tx: Tx, id: Text, role: Role) {
-  members.set_role(edit tx, id, role.rank(), members.as_staff(chair), database)
+export mutation move(
+  chair: Staff,
+  edit db: State,
+  edit tx: Tx,
+  id: Text,
+  change: Edit<Place>,
+) -> Place {
+  member = tx.members.get(id) else fail calls.not_found("That account has been removed.")
+  if id == chair.id {
+    fail calls.forbidden("Only another chair can change your place.")
+  }
+
+  put_in_place(chair, edit db, edit tx, id, change.over(place_of(db, member)))
 }
 
 // For someone who has left. They're signed out and can't sign in, and their rows stay.
@@ -87,4 +107,30 @@ export mutation set_disabled(
   } else {
     members.enable(edit tx, id, members.as_staff(chair), database)
   }
+}
+
+fn place_of(db: State, member: members.Member) -> Place {
+  Place {
+    role: roles.with_rank(member.role),
+    delegation_id: db.seats.get(member.id)?.delegation_id,
+  }
+}
+
+// Returns the place as it was saved, since someone who is made a chair gives up their seat.
+fn put_in_place(
+  chair: Staff,
+  edit db: State,
+  edit tx: Tx,
+  id: Str,
+  place: Place,
+) -> ignorable Place {
+  members.set_role(edit tx, id, place.role.rank(), members.as_staff(chair), database)
+  if place.role is :delegate and place.delegation_id is some(delegation_id) {
+    delegations.check_exists(db, delegation_id)
+    db.seats.put(id, Seat { delegation_id })
+    return place
+  }
+
+  db.seats.remove(id)
+  Place { role: place.role }
 }

@@ -1,15 +1,21 @@
-import test_tabs { open_tab }
+import calls { ExportCall, Seen }
+import test_tabs { css, open_tab }
 import server/scenarios { TestClient, anonymous, checkpoint }
-import ./account { mailed_code, signed_in }
+import ./account { joined, mailed_code, signed_in }
+import ./delegations { Delegation }
 import ./main { play }
 import ./people
 import ./reset
 import ./roles { Role }
 
 // Returns someone whom the chair has invited, and their account's id.
-pub fn invited(name: Str, role: Role = :delegate) -> (TestClient, Text) {
+pub fn invited(
+  name: Str,
+  role: Role = :delegate,
+  delegation_id: Text? = none,
+) -> (TestClient, Text) {
   (chair, since) = (signed_in("chair"), checkpoint())
-  chair.send(Server.people.invite(name, "{name}@example.com", role))
+  chair.send(Server.people.invite(name, "{name}@example.com", Place { role, delegation_id }))
   anonymous().send(Server.reset.set_password(mailed_code(name, since), "a-password"))
   (signed_in(name), id_of(chair, name))
 }
@@ -19,19 +25,72 @@ fn id_of(chair: TestClient, name: Str) -> Text {
   copy (everyone.first_where(it => it.email == "{name}@example.com") else panic("not listed")).id
 }
 
+fn promotion(id: Str, from: Text? = none) -> ExportCall<Place> {
+  seated = Place { role: :delegate, delegation_id: from }
+  Server.people.move(id, Edit.of(seated, Place { ..seated, role: :chair }))
+}
+
+fn add_fiji(chair: TestClient) -> Delegation {
+  chair.send(Server.delegations.add("Fiji"))
+  copy chair.send(Server.delegations.list())[0]
+}
+
+test "someone who joins has no seat until the chair gives them one" with scenarios, test_tabs {
+  play(() => {
+    (chair, ann) = (signed_in("chair"), joined("ann"))
+    _ = add_fiji(chair)
+    expect ann.open_tab("/").is_visible("You don't have a seat yet")
+
+    office = chair.open_tab("/people")
+    expect office.texts(css("td.place")) == ["No seat", "Chair"]
+    office.click("Move ann@example.com")
+    office.type("Delegation", "Fiji")
+    office.click("Save")
+    expect office.texts(css("td.place")) == ["Fiji", "Chair"]
+    expect ann.send(Server.account.me()).delegation == "Fiji"
+  })
+}
+
+test "a delegate who is made a chair gives up their seat" with scenarios {
+  play(() => {
+    chair = signed_in("chair")
+    fiji = add_fiji(chair)
+    (ann, ann_id) = invited("ann", delegation_id: fiji.id)
+    expect chair.send(promotion(ann_id, from: fiji.id)) == Place { role: :chair }
+    expect ann.send(Server.account.me()).delegation is none
+  })
+}
+
+test "removing a delegation frees its seats, and nobody can then be seated in it" with scenarios {
+  play(() => {
+    chair = signed_in("chair")
+    fiji = add_fiji(chair)
+    (ann, _) = invited("ann", delegation_id: fiji.id)
+    chair.send(Server.delegations.remove(Seen.of(fiji)))
+    expect ann.send(Server.account.me()).delegation is none
+
+    place = Place { role: :delegate, delegation_id: fiji.id }
+    expect chair.send(Server.people.invite("bo", "bo@example.com", place)) fails e
+      and e.message == "That delegation has been removed."
+  })
+}
+
 test "a chair invites another, demotes them, and disables them" with scenarios, test_tabs {
   play(() => {
     (office, since) = (signed_in("chair").open_tab("/account"), checkpoint())
     office.click("People")
+    office.click("Invite someone")
     office.type("Their name", "ann")
     office.type("Their email", "ann@example.com")
-    office.type("Their role", "chair")
+    office.type("Role", "chair")
     office.click("Invite")
     anonymous().send(Server.reset.set_password(mailed_code("ann", since), "a-password"))
 
     ann = signed_in("ann")
     expect ann.send(Server.people.list()).size == 2
-    office.click("Make ann@example.com delegate")
+    office.click("Move ann@example.com")
+    office.type("Role", "delegate")
+    office.click("Save")
     expect ann.send(Server.people.list()) fails e and e.kind is :forbidden
     office.click("Disable ann@example.com")
     expect ann.send(Server.people.list()) fails e and e.kind is :signed_out
@@ -41,9 +100,9 @@ test "a chair invites another, demotes them, and disables them" with scenarios, 
 test "a delegate can't invite anyone, give a role or disable an account" with scenarios {
   play(() => {
     ((ann, ann_id), (_, bo_id)) = (invited("ann"), invited("bo"))
-    inviting = Server.people.invite("cy", "cy@example.com", :delegate)
+    inviting = Server.people.invite("cy", "cy@example.com", Place { role: :delegate })
     expect ann.send(inviting) fails e and e.kind is :forbidden
-    expect ann.send(Server.people.set_role(ann_id, :chair)) fails e and e.kind is :forbidden
+    expect ann.send(promotion(ann_id)) fails e and e.kind is :forbidden
     expect ann.send(Server.people.set_disabled(bo_id, true)) fails e and e.kind is :forbidden
   })
 }

@@ -40,10 +40,19 @@ pub DelegationIndexes is store.Indexes<Text, Delegation> {
   }
 }
 
+pub data Seat { delegation_id: Text }
+
+pub data SeatIndexes { delegation: store.Index<Text> }
+
+pub SeatIndexes is store.Indexes<Text, Seat> {
+  fn add_keys(edit self, _user_id: Text, seat: Seat) { @delegation.add(seat.delegation_id) }
+}
+
 pub type State {
   pub names: store.Table<Text, Name> = store.Table(),  // by user id
   pub articles: store.Table<Int, Article, store.InMemory, ArticleIndexes> = store.Table(),
   pub delegations: store.Table<Text, Delegation, store.InMemory, DelegationIndexes> = store.Table(),
+  pub seats: store.Table<Text, Seat, store.InMemory, SeatIndexes> = store.Table(),  // by user id
 
   // Delegates see articles' ids. One from `tx.new_id()` would let them count the hidden changes.
   pub last_article_id: Int = 0,
@@ -70,7 +79,7 @@ pub State is saved_state.Stored {
   // This runs after every change, whichever mutation, job or sign-up made it. If a rule is broken,
   // nothing is saved. Each `proved require` has `stet prove` show that no mutation breaks its rule.
   fn rules(before: State, after: State, edit tx: saved_state.Tx) {
-    State { names, articles, delegations, last_article_id: _ } = after
+    State { names, articles, delegations, seats, last_article_id: _ } = after
     is_chair = tx.role >= Role.chair.rank()
 
     only_own_name = names.all_changes(before.names, (user_id, _, _) => user_id == tx.user_id)
@@ -78,7 +87,33 @@ pub State is saved_state.Stored {
 
     only_chair_runs_it = articles.all_changes(before.articles, (_, _, _) => is_chair)
       and delegations.all_changes(before.delegations, (_, _, _) => is_chair)
+      and seats.all_changes(before.seats, (_, _, _) => is_chair)
     kept_chairs_work = tx.keeps_rule("only a chair can run the conference", only_chair_runs_it)
     proved require kept_chairs_work
+
+    // Roles are kept with the accounts, so this can be broken from either side.
+    no_chair_is_seated = seats.all_changes(before.seats, (user_id, _, seat) => {
+      seat is none or (tx.members.get(user_id)?.role else 0) < Role.chair.rank()
+    })
+
+    no_seat_is_kept =
+      tx.members.new_roles().all(new => new.role < Role.chair.rank() or not seats.has(new.id))
+    tx.guard_rule("a chair sits in no delegation", no_chair_is_seated and no_seat_is_kept)
+  }
+
+  // These run after every change too, and a new release tests them on the rows that it starts with.
+  fn invariants(before: State, after: State, edit checks: saved_state.Checks) {
+    State { delegations, seats, .. } = after
+
+    seats_have_delegations = seats.all_new_values(
+      before.seats,
+      seat => seat.delegation_id,
+      id => delegations.has(id),
+    )
+      and delegations.all_changes(before.delegations, (id, _, _) => {
+        delegations.has(id) or seats.count_by(it => it.delegation, id) == 0
+      })
+
+    checks.guard_rule("every seat is in a delegation", seats_have_delegations)
   }
 }

@@ -4,6 +4,11 @@
 fn sample_state() -> State {
   var sample = State {}
   sample.articles.insert(1, Article { heading: Heading { number: "1", title: "Quotas" } })
+  for id in ["chile", "peru"] {
+    sample.delegations.insert(id, Delegation { name: Name.of(id) else never })
+  }
+
+  sample.seats.insert("ann", Seat { delegation_id: "chile" })
   sample
 }
 
@@ -27,8 +32,14 @@ test "only a chair can set someone else's name" {
 }
 
 test "only a chair can run the conference" {
+  expect is_only_for_chair(db => db.seats.put("ann", Seat { delegation_id: "peru" }))
   expect is_only_for_chair(db => db.delegations.put("fiji", Delegation { name: "Fiji" }))
   expect is_only_for_chair(db => db.articles.put(each(1, 2), Article {
     heading: Heading { number: "2", title: "Gear" },
   }))
+}
+
+test "every seat is in a delegation" {
+  expect not is_allowed("chair", db => db.seats.put("bo", Seat { delegation_id: "atlantis" }))
+  expect not is_allowed("chair", db => db.delegations.remove("chile"))
 }

@@ -3,6 +3,7 @@ import icons { Icon }
 import router
 import widgets/dialog
 import widgets/toasts
+import widgets/tooltips
 import ../../src/account
 import ./sign_in { SignInAgain }
 
@@ -15,6 +16,7 @@ pub view Layout(children: view()) {
   <div class.signed-out={Server.session_ended}>children()</div>
   <dialog.ConfirmDialog/>
   <toasts.ToastList/>
+  <tooltips.Tooltips/>
 
   // The last title wins, and the screen's may be private.
   if Server.session_ended { <title>"Sign in again"</title> }
@@ -41,6 +43,7 @@ pub view Shell(children: view()) in Layout {
       </nav>
       <div class="row">
         <a href="/account">{@me.name}</a>
+        if @me.delegation is some(delegation) { <span class="badge primary">{delegation}</span> }
         <button class="ghost small" on.click={Server.sign_out("/")}>"Sign out"</button>
       </div>
     </header>
@@ -80,5 +83,7 @@ pub view FormButtons(accept: Str, on.cancel) {
 }
 
 pub view IconButton(label: Str, icon: icons.Drawing, ...button) {
-  <button type="button" class="ghost icon small" aria-label={label} ...><Icon name={icon}/></button>
+  <button type="button" class="ghost icon small" aria-label={label} data-tip={label} ...>
+    <Icon name={icon}/>
+  </button>
 }
