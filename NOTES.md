@@ -30,3 +30,6 @@
 - Nobody overwrites a colleague's change that they haven't seen.
 
 ## Other rules that a user would notice
+- Days are those of the conference's time zone, which is UTC until the chair sets it.
+- Articles are numbered as 12, 12 bis, 12 ter and so on. No two share a number, and no two delegations share a name.
+- Removing a delegation frees its seats. A delegate who is made a chair gives up their seat.

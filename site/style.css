@@ -15,3 +15,7 @@
 .sign-in-again::backdrop { background: var(--background) }
 fieldset[name=code] { display: contents }
 textarea.lines { min-height: 12rem }
+
+.subnav { display: flex; gap: 1.25rem; border-bottom: 1px solid var(--border) }
+.subnav a { padding-block: .5rem; margin-bottom: -1px; color: var(--muted-foreground); text-decoration: none; font-weight: 500 }
+.subnav a[aria-current] { color: var(--foreground); border-bottom: 2px solid var(--primary) }

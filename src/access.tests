@@ -47,7 +47,9 @@ fn set_up_users(name: Str) -> Customer {
   Customer {
     people: [user],
     staff: [copy chair],  // They may see every user's data.
-    staff_only: ["/_calls/people/*", "/_calls/articles/*", "/_calls/delegations/*"],
+    staff_only: [
+      "/_calls/people/*", "/_calls/articles/*", "/_calls/conference/*", "/_calls/delegations/*",
+    ],
     refused: [(signed_out, "/_calls/account/me")],
     leavers: [(leaver, chair.new_call(Server.people.set_disabled(leaver_id, true)))],
   }

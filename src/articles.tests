@@ -15,7 +15,7 @@ fn column(tab: BrowserTab, number: Int) -> List<Text> { tab.texts(css("td:nth-ch
 
 test "pasted articles are listed in the treaty's order" with test_tabs {
   play(() => {
-    tab = signed_in("chair").open_tab("/articles")
+    tab = signed_in("chair").open_tab("/setup/articles")
     paste(tab, "10 Gear\n9 ter Bycatch\nArticle 9. Quotas\n9 quater Discards\n9 bis Transfers")
     expect column(tab, 1) == ["9", "9 bis", "9 ter", "9 quater", "10"]
     expect column(tab, 2) == ["Quotas", "Transfers", "Bycatch", "Discards", "Gear"]
@@ -25,7 +25,7 @@ test "pasted articles are listed in the treaty's order" with test_tabs {
 test "if a pasted number is taken, nothing is added and the typing stays" with test_tabs {
   play(() => {
     chair = signed_in("chair")
-    tab = chair.open_tab("/articles")
+    tab = chair.open_tab("/setup/articles")
     paste(tab, "1 Terms\n2 Scope\n1 Quotas")
     expect tab.is_visible("There's already an Article 1.")
     expect tab.value("One article on each line") == "1 Terms\n2 Scope\n1 Quotas"
@@ -35,7 +35,7 @@ test "if a pasted number is taken, nothing is added and the typing stays" with t
 
 test "an article is renumbered, though not to a number that's taken, and removed" with test_tabs {
   play(() => {
-    tab = signed_in("chair").open_tab("/articles")
+    tab = signed_in("chair").open_tab("/setup/articles")
     paste(tab, "1 Terms\n2 Scope")
     tab.click("Edit Article 1")
     tab.type("Number", "2")

@@ -7,7 +7,7 @@ with scenarios
 
 test "the chair adds, renames and removes delegations, which are listed by name" with test_tabs {
   play(() => {
-    tab = signed_in("chair").open_tab("/delegations")
+    tab = signed_in("chair").open_tab("/setup/delegations")
     tab.click("Add delegations")
     tab.type("One delegation on each line", "Norway\n\n  Åland \nChile")
     tab.click("Add")

@@ -41,7 +41,7 @@ test "someone who joins has no seat until the chair gives them one" with scenari
     _ = add_fiji(chair)
     expect ann.open_tab("/").is_visible("You don't have a seat yet")
 
-    office = chair.open_tab("/people")
+    office = chair.open_tab("/setup/people")
     expect office.texts(css("td.place")) == ["No seat", "Chair"]
     office.click("Move ann@example.com")
     office.type("Delegation", "Fiji")
@@ -78,6 +78,7 @@ test "removing a delegation frees its seats, and nobody can then be seated in it
 test "a chair invites another, demotes them, and disables them" with scenarios, test_tabs {
   play(() => {
     (office, since) = (signed_in("chair").open_tab("/account"), checkpoint())
+    office.click("Setup")
     office.click("People")
     office.click("Invite someone")
     office.type("Their name", "ann")

@@ -1,5 +1,7 @@
 // What the server saves. Rows are held in memory, and each change is synced to a log on disk before
 // the reply is sent.
+import time { Date }
+import tzdata
 import unicode
 import server/members
 import server/saved_state
@@ -13,6 +15,8 @@ pub type Name = Text
 
 pub type Title = Text
   where not it.is_blank() and it.char_count() <= 200, "Enter a title of up to 200 characters."
+
+pub data Conference { name: Title = "Fisheries treaty conference", zone: Text = "UTC" }
 
 pub data Heading { number: ArticleNumber, title: Title }
 
@@ -49,6 +53,7 @@ pub SeatIndexes is store.Indexes<Text, Seat> {
 }
 
 pub type State {
+  pub conference: Conference = Conference {},
   pub names: store.Table<Text, Name> = store.Table(),  // by user id
   pub articles: store.Table<Int, Article, store.InMemory, ArticleIndexes> = store.Table(),
   pub delegations: store.Table<Text, Delegation, store.InMemory, DelegationIndexes> = store.Table(),
@@ -59,6 +64,12 @@ pub type State {
 }
 
 pub State is store.Tables
+
+// Returns the date in the conference hall.
+pub fn State.today(self, now: Moment) -> Date {
+  zone = tzdata.load(@conference.zone) else panic("the zone was checked when it was saved")
+  zone.to_local(now).date
+}
 
 pub const database = saved_state.Database<State>.new()
 
@@ -79,13 +90,14 @@ pub State is saved_state.Stored {
   // This runs after every change, whichever mutation, job or sign-up made it. If a rule is broken,
   // nothing is saved. Each `proved require` has `stet prove` show that no mutation breaks its rule.
   fn rules(before: State, after: State, edit tx: saved_state.Tx) {
-    State { names, articles, delegations, seats, last_article_id: _ } = after
+    State { conference, names, articles, delegations, seats, last_article_id: _ } = after
     is_chair = tx.role >= Role.chair.rank()
 
     only_own_name = names.all_changes(before.names, (user_id, _, _) => user_id == tx.user_id)
     tx.guard_rule("only a chair can set someone else's name", only_own_name or is_chair)
 
-    only_chair_runs_it = articles.all_changes(before.articles, (_, _, _) => is_chair)
+    only_chair_runs_it = (conference == before.conference or is_chair)
+      and articles.all_changes(before.articles, (_, _, _) => is_chair)
       and delegations.all_changes(before.delegations, (_, _, _) => is_chair)
       and seats.all_changes(before.seats, (_, _, _) => is_chair)
     kept_chairs_work = tx.keeps_rule("only a chair can run the conference", only_chair_runs_it)

@@ -32,6 +32,7 @@ test "only a chair can set someone else's name" {
 }
 
 test "only a chair can run the conference" {
+  expect is_only_for_chair(db => { db.conference.zone = "Pacific/Fiji" })
   expect is_only_for_chair(db => db.seats.put("ann", Seat { delegation_id: "peru" }))
   expect is_only_for_chair(db => db.delegations.put("fiji", Delegation { name: "Fiji" }))
   expect is_only_for_chair(db => db.articles.put(each(1, 2), Article {
@@ -42,4 +43,10 @@ test "only a chair can run the conference" {
 test "every seat is in a delegation" {
   expect not is_allowed("chair", db => db.seats.put("bo", Seat { delegation_id: "atlantis" }))
   expect not is_allowed("chair", db => db.delegations.remove("chile"))
+}
+
+test "the day is the conference's, and not the server's" {
+  evening = time.parse("2027-03-01T20:00:00Z") else never
+  in_fiji = State { conference: Conference { zone: "Pacific/Fiji" } }
+  expect "{State {}.today(evening)}" == "2027-03-01" and "{in_fiji.today(evening)}" == "2027-03-02"
 }

@@ -5,6 +5,7 @@ import site
 import ./layout { Layout }
 import ./account_screen
 import ./articles_screen
+import ./conference_screen
 import ./delegations_screen
 import ./home_screen
 import ./people_screen

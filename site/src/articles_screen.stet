@@ -5,7 +5,7 @@ import icons
 import extra/data_table { DataTable, column }
 import widgets/dialog { Dialog }
 import ../../src/articles { Article }
-import ./layout { Field, FormButtons, IconButton, Masthead, Shell }
+import ./layout { Field, FormButtons, IconButton, Masthead, Setup }
 
 const columns = [
   column("heading.number", "Article", sortable: false, width: 110),
@@ -13,7 +13,7 @@ const columns = [
   data_table.actions_column("Change", width: 96),
 ]
 
-view ArticlesScreen() at "/articles" in Shell {
+view ArticlesScreen() at "/setup/articles" in Setup {
   live treaty = await Server.articles.list()
   live table = data_table.table(@treaty, article => "{article.id}", columns)
   var is_adding = false

@@ -5,11 +5,11 @@ import icons
 import extra/data_table { DataTable, column }
 import widgets/dialog { Dialog }
 import ../../src/delegations { Delegation }
-import ./layout { Field, FormButtons, IconButton, Masthead, Shell }
+import ./layout { Field, FormButtons, IconButton, Masthead, Setup }
 
 const columns = [column("name", "Delegation"), data_table.actions_column("Change", width: 96)]
 
-view DelegationsScreen() at "/delegations" in Shell {
+view DelegationsScreen() at "/setup/delegations" in Setup {
   live everyone = await Server.delegations.list()
   live table = data_table.table(@everyone, delegation => copy delegation.id, columns)
   var is_adding = false

@@ -36,9 +36,7 @@ pub view Shell(children: view()) in Layout {
       <a class="brand" href="/"><Icon name={icons.landmark}/>"Waiting on Capitals"</a>
       <nav>
         if @me.role is :chair {
-          <NavLink to="articles" label="Articles" icon={icons.scroll_text}/>
-          <NavLink to="delegations" label="Delegations" icon={icons.flag}/>
-          <NavLink to="people" label="People" icon={icons.users}/>
+          <NavLink to="/setup/articles" section="setup" label="Setup" icon={icons.settings}/>
         }
       </nav>
       <div class="row">
@@ -51,11 +49,24 @@ pub view Shell(children: view()) in Layout {
   </div>
 }
 
-view NavLink(to: Str, label: Str, icon: icons.Drawing) {
-  <a href="/{to}" aria-current={if router.segments().first() == to { "page" }}>
+view NavLink(to: Href, section: Str, label: Str, icon: icons.Drawing) {
+  <a href={to} aria-current={if router.segments().first() == section { "page" }}>
     <Icon name={icon}/>
     {label}
   </a>
+}
+
+// Goes around the screens where the chair sets the conference up.
+pub view Setup(children: view()) in Shell {
+  <nav class="subnav" aria-label="Setup">
+    for label in ["Articles", "Delegations", "People", "Conference"] {
+      page = label.lower_ascii()
+      <a href="/setup/{page}" aria-current={if router.segments().last() == page { "page" }}>
+        {label}
+      </a>
+    }
+  </nav>
+  children()
 }
 
 // An input and its label. If what's typed is refused, Stet puts the reason after the label, inside

@@ -5,7 +5,7 @@ import extra/data_table { DataTable, column }
 import widgets/dialog { Dialog }
 import ../../src/delegations { Delegation }
 import ../../src/people { Person, Place }
-import ./layout { Field, FormButtons, IconButton, Masthead, Shell }
+import ./layout { Field, FormButtons, IconButton, Masthead, Setup }
 
 const columns = [
   column("name", "Name"),
@@ -14,7 +14,7 @@ const columns = [
   data_table.actions_column("Change", width: 130),
 ]
 
-view PeopleScreen() at "/people" in Shell {
+view PeopleScreen() at "/setup/people" in Setup {
   live everyone = await Server.people.list()
   live choices = await Server.delegations.list()
   live table = data_table.table(@everyone, person => copy person.id, columns, default_sort: "name")

@@ -1,0 +1,27 @@
+// The conference's name and time zone.
+import calls { Edit }
+import tzdata
+import server/backend { Staff }
+import ./state { Conference, State, Title }
+
+// `zone` is none while the form's field is blank.
+pub data Details { name: Title, zone: Text? }
+
+export query details(_: Staff, db: State) -> Details { details_of(db) }
+
+export query zones(_: Staff) -> List<Text> { tzdata.names() }
+
+export mutation change(_: Staff, edit db: State, change: Edit<Details>) -> Details {
+  wanted = change.over(details_of(db))
+  zone = wanted.zone else ""
+  if tzdata.load(zone) is none {
+    fail calls.invalid("Choose a time zone from the list.", field: "zone")
+  }
+
+  db.conference = Conference { name: wanted.name, zone }
+  wanted
+}
+
+fn details_of(db: State) -> Details {
+  Details { name: db.conference.name, zone: db.conference.zone }
+}
