@@ -33,3 +33,5 @@
 - Days are those of the conference's time zone, which is UTC until the chair sets it.
 - Articles are numbered as 12, 12 bis, 12 ter and so on. No two share a number, and no two delegations share a name.
 - Removing a delegation frees its seats. A delegate who is made a chair gives up their seat.
+- A delegation can't await word by a day that has passed. It can take an answer back, which leaves it missing.
+- Removing an article or a delegation deletes its answers. Editing an article's number or title keeps them.

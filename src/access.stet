@@ -1,7 +1,34 @@
 // Who may see and do what. An export that takes `Staff` is for chairs. Any other asks these
 // functions, and doesn't test the user itself.
+import calls
 import server/backend { User }
-import ./state { State }
+import server/private_rows
+import ./roles { Role }
+import ./state { Answer, State }
 
 // Returns the id of the delegation that the user sits in.
 pub fn delegation_of(db: State, user: User) -> Text? { db.seats.get(user.id)?.delegation_id }
+
+// The same, but refuses anyone who can't answer for a delegation.
+pub fn own_delegation(db: State, user: User) -> Text {
+  if is_chair(user) {
+    fail calls.forbidden("A chair can't answer for a delegation.")
+  }
+
+  delegation_of(db, user)
+    else fail calls.forbidden("Ask the chair to seat you with your delegation.")
+}
+
+// Returns what the user's own delegation has said about an article.
+pub fn own_answer(db: State, user: User, article_id: Int) -> Answer? {
+  claim if result is not none {
+    db.seats.row(user.id) is some(seat)
+      and db.answers.row((seat.delegation_id, article_id))?.owner == seat.delegation_id
+  }
+
+  delegation_id = try delegation_of(db, user)
+  stored = try db.answers.get((delegation_id, article_id))
+  stored.read(private_rows.read_as(delegation_id))
+}
+
+fn is_chair(user: User) -> Bool { user.role >= Role.chair.rank() }

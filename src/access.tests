@@ -2,16 +2,19 @@ import server/access_test { Customer }
 import server/scenarios { anonymous }
 import server/two_worlds
 import ./account { joined, signed_in }
+import ./fixtures { answer, by, lines, seated }
 import ./main { play }
 import ./people { Place, invited }
+import ./state { Remark }
 import ./articles
 import ./delegations
+import ./answers
 
 // This fails if a user can see or change what's another's, or use what's only for a chair. It finds
 // each export by itself.
 test "each route keeps users apart" with scenarios {
   set_time_limit(5m)
-  access_test.run(play, set_up_users, [
+  access_test.run(play_with_treaty, set_up_users, [
     :shared("/_calls/account/join"),
     :shared("/_calls/reset/*"),
   ])
@@ -36,16 +39,28 @@ test "only a chair can tell what someone's email address is" with scenarios {
   })
 }
 
+// Every delegation is asked about the same articles.
+fn play_with_treaty(scene: fn()) {
+  play(() => {
+    signed_in("chair").send(Server.articles.add("1 Scope\n2 Quotas\n3 Transfers\n4 Inspection"))
+    scene()
+  })
+}
+
 // This is called for each of two users, on one server. If the test can't make an export work, it
 // prints a line to add here, and a release waits for that.
 fn set_up_users(name: Str) -> Customer {
-  (user, signed_out, chair) = (joined(name), joined("old-{name}"), signed_in("chair"))
+  (signed_out, chair) = (joined("old-{name}"), signed_in("chair"))
   expect signed_out.post("/_calls/sign_out", "").status() == 204
   (leaver, leaver_id) = invited("left-{name}", :chair)
-  chair.send(Server.articles.add("{name.size} Quotas for {name}"))
   chair.send(Server.delegations.add("Republic of {name}"))
+  delegate = seated(chair, name, "Republic of {name}")
+  remark = Remark.of("The cabinet of {name} meets then") else never
+  answer(delegate, "2", :ready)
+  delegate.send(Server.answers.clear(lines(delegate, ["2"])))
+  delegate.send(Server.answers.give(lines(delegate, ["1"]), by(9), remark))
   Customer {
-    people: [user],
+    people: [delegate],
     staff: [copy chair],  // They may see every user's data.
     staff_only: [
       "/_calls/people/*", "/_calls/articles/*", "/_calls/conference/*", "/_calls/delegations/*",

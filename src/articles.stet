@@ -15,8 +15,9 @@ pub fn in_order(db: State) -> List<Article> {
     .map(row => Article { id: row.key(), heading: row.value().heading })
 }
 
-pub fn heading_of(db: State, id: Int) -> Heading {
-  db.articles.get(id)?.heading else fail calls.not_found("That article has been removed.")
+pub fn get(db: State, id: Int) -> Article {
+  saved = db.articles.get(id) else fail calls.not_found("That article has been removed.")
+  Article { id, heading: saved.heading }
 }
 
 export query list(_: Staff, db: State) -> List<Article> { in_order(db) }
@@ -32,7 +33,7 @@ export mutation add(_: Staff, edit db: State, lines: Text) {
 
 // The article keeps its answers.
 export mutation change(_: Staff, edit db: State, id: Int, change: Edit<Heading>) -> Heading {
-  saved = heading_of(db, id)
+  saved = get(db, id).heading
   heading = change.over(saved)
   if heading.number != saved.number { check_number_is_free(db, heading, "number") }
   db.articles.put(id, state.Article { heading })
@@ -41,7 +42,8 @@ export mutation change(_: Staff, edit db: State, id: Int, change: Edit<Heading>)
 
 export mutation remove(_: Staff, edit db: State, seen: Seen<Article>) {
   id = seen.value.id
-  seen.check_unchanged(Article { id, heading: heading_of(db, id) })
+  seen.check_unchanged(get(db, id))
+  for key in db.answers.all_with_key(it => it.article, id).keys() { db.answers.remove(key) }
   db.articles.remove(id)
 }
 

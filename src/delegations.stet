@@ -52,6 +52,7 @@ export mutation remove(_: Staff, edit db: State, seen: Seen<Delegation>) {
   id = seen.value.id
   seen.check_unchanged(Delegation { id, name: name_of(db, id) })
   for user_id in delegate_ids(db, id) { db.seats.remove(user_id) }
+  for key in db.answers.all().under(id).keys() { db.answers.remove(key) }
   db.delegations.remove(id)
 }
 

@@ -4,9 +4,11 @@ import time { Date }
 import tzdata
 import unicode
 import server/members
+import server/private_rows { Private }
 import server/saved_state
 import server/store
 import ../share/numbering { ArticleNumber }
+import ../share/readiness { Stance }
 import ./roles { Role }
 
 // A form shows the message that follows each `where`.
@@ -15,6 +17,8 @@ pub type Name = Text
 
 pub type Title = Text
   where not it.is_blank() and it.char_count() <= 200, "Enter a title of up to 200 characters."
+
+pub type Remark = Text where it.char_count() <= 500, "Keep this to 500 characters."
 
 pub data Conference { name: Title = "Fisheries treaty conference", zone: Text = "UTC" }
 
@@ -52,12 +56,28 @@ pub SeatIndexes is store.Indexes<Text, Seat> {
   fn add_keys(edit self, _user_id: Text, seat: Seat) { @delegation.add(seat.delegation_id) }
 }
 
+// The remark is for the chair and the author's colleagues.
+pub data Answer { stance: Stance, remark: Remark, author_id: Text, given_at: Moment }
+
+// A delegation's id and an article's.
+pub type AnswerKey = (Text, Int)
+
+pub data AnswerIndexes { article: store.Index<Int> }
+
+pub AnswerIndexes is store.Indexes<AnswerKey, Private<Answer>> {
+  fn add_keys(edit self, key: AnswerKey, _answer: Private<Answer>) { @article.add(key.1) }
+}
+
 pub type State {
   pub conference: Conference = Conference {},
   pub names: store.Table<Text, Name> = store.Table(),  // by user id
   pub articles: store.Table<Int, Article, store.InMemory, ArticleIndexes> = store.Table(),
   pub delegations: store.Table<Text, Delegation, store.InMemory, DelegationIndexes> = store.Table(),
   pub seats: store.Table<Text, Seat, store.InMemory, SeatIndexes> = store.Table(),  // by user id
+
+  // Each is private to the delegation that gave it. Only access.stet can look inside one.
+  pub answers: store.Table<AnswerKey, Private<Answer>, store.InMemory, AnswerIndexes> =
+    store.Table(),
 
   // Delegates see articles' ids. One from `tx.new_id()` would let them count the hidden changes.
   pub last_article_id: Int = 0,
@@ -90,7 +110,7 @@ pub State is saved_state.Stored {
   // This runs after every change, whichever mutation, job or sign-up made it. If a rule is broken,
   // nothing is saved. Each `proved require` has `stet prove` show that no mutation breaks its rule.
   fn rules(before: State, after: State, edit tx: saved_state.Tx) {
-    State { conference, names, articles, delegations, seats, last_article_id: _ } = after
+    State { conference, names, articles, delegations, seats, answers, last_article_id: _ } = after
     is_chair = tx.role >= Role.chair.rank()
 
     only_own_name = names.all_changes(before.names, (user_id, _, _) => user_id == tx.user_id)
@@ -111,11 +131,27 @@ pub State is saved_state.Stored {
     no_seat_is_kept =
       tx.members.new_roles().all(new => new.role < Role.chair.rank() or not seats.has(new.id))
     tx.guard_rule("a chair sits in no delegation", no_chair_is_seated and no_seat_is_kept)
+
+    // An answer also goes when its article or its delegation does.
+    own_delegation = if is_chair { none } else { before.seats.get(tx.user_id)?.delegation_id }
+    only_own_answers = answers.all_changes(
+      before.answers,
+      ((delegation_id, article_id), _, answer) => {
+        is_own = own_delegation == delegation_id
+        match answer {
+          some(given) => is_own and given.owner == delegation_id
+          none => is_own or not articles.has(article_id) or not delegations.has(delegation_id)
+        }
+      },
+    )
+
+    kept_answers = tx.keeps_rule("only a delegation can change its answers", only_own_answers)
+    proved require kept_answers
   }
 
   // These run after every change too, and a new release tests them on the rows that it starts with.
   fn invariants(before: State, after: State, edit checks: saved_state.Checks) {
-    State { delegations, seats, .. } = after
+    State { articles, delegations, seats, answers, .. } = after
 
     seats_have_delegations = seats.all_new_values(
       before.seats,
@@ -127,5 +163,17 @@ pub State is saved_state.Stored {
       })
 
     checks.guard_rule("every seat is in a delegation", seats_have_delegations)
+
+    answers_are_anchored = answers.all_changes(before.answers, (key, _, answer) => {
+      answer is none or (delegations.has(key.0) and articles.has(key.1))
+    })
+      and delegations.all_changes(before.delegations, (id, _, _) => {
+        delegations.has(id) or answers.count_under(id) == 0
+      })
+      and articles.all_changes(before.articles, (id, _, _) => {
+        articles.has(id) or answers.count_by(it => it.article, id) == 0
+      })
+
+    checks.guard_rule("every answer has its delegation and its article", answers_are_anchored)
   }
 }

@@ -1,6 +1,7 @@
 // These tests break each rule on purpose. The mutations never do, so nothing else would notice if a
 // rule were weakened or removed.
 
+// Ann sits for Chile. Chile and Peru have both answered on the one article.
 fn sample_state() -> State {
   var sample = State {}
   sample.articles.insert(1, Article { heading: Heading { number: "1", title: "Quotas" } })
@@ -9,7 +10,13 @@ fn sample_state() -> State {
   }
 
   sample.seats.insert("ann", Seat { delegation_id: "chile" })
+  for id in ["chile", "peru"] { put_answer(edit sample, id, 1) }
   sample
+}
+
+fn put_answer(edit db: State, delegation_id: Str, article_id: Int, stance: Stance = :ready) {
+  answer = Answer { stance, remark: "", author_id: "ann", given_at: Moment.epoch() }
+  db.answers.put((delegation_id, article_id), Private(delegation_id, answer))
 }
 
 // Returns whether the rules let this user make this edit. The user "chair" is one.
@@ -42,11 +49,33 @@ test "only a chair can run the conference" {
 
 test "every seat is in a delegation" {
   expect not is_allowed("chair", db => db.seats.put("bo", Seat { delegation_id: "atlantis" }))
-  expect not is_allowed("chair", db => db.delegations.remove("chile"))
+  expect not is_allowed("chair", db => {
+    db.answers.remove(("chile", 1))
+    db.delegations.remove("chile")
+  })
 }
 
 test "the day is the conference's, and not the server's" {
   evening = time.parse("2027-03-01T20:00:00Z") else never
   in_fiji = State { conference: Conference { zone: "Pacific/Fiji" } }
   expect "{State {}.today(evening)}" == "2027-03-01" and "{in_fiji.today(evening)}" == "2027-03-02"
+}
+
+test "only a delegation can change its answers" {
+  expect is_allowed("ann", db => put_answer(edit db, "chile", 1, :no_concern))
+  expect is_allowed("ann", db => db.answers.remove(("chile", 1)))
+
+  user_id = each("ann", "bo", "chair")
+  expect not is_allowed(user_id, db => put_answer(edit db, "peru", 1, :no_concern))
+  expect not is_allowed(user_id, db => db.answers.remove(("peru", 1)))
+}
+
+test "every answer has its delegation and its article" {
+  expect not is_allowed("ann", db => put_answer(edit db, "chile", 99))
+  expect not is_allowed("chair", db => db.articles.remove(1))
+  expect not is_allowed("chair", db => db.delegations.remove("peru"))
+  expect is_allowed("chair", db => {
+    db.answers.remove(("peru", 1))
+    db.delegations.remove("peru")
+  })
 }

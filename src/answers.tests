@@ -1,0 +1,95 @@
+import calls { Edit }
+import tasks
+import server/scenarios { anonymous, kill, start, wait }
+import ./account { joined }
+import ./fixtures { answer, answering, by, convene, lines, seated, stances }
+import ./main { play }
+import ./state { Heading }
+import ./conference { Details }
+
+with scenarios
+
+test "a delegation's answers are shared by its delegates, and by nobody else" {
+  play(() => {
+    hall = convene()
+    hall.chile.send(Server.answers.give(lines(hall.chile, ["1", "3"]), :ready, ""))
+    answer(hall.chile, "2", by(4))
+    answer(hall.fiji, "2", :no_concern)
+    expect stances(seated(hall.chair, "carlos", "Chile")) == [:ready, by(4), :ready, none, none]
+    expect stances(hall.fiji) == [none, :no_concern, none, none, none]
+
+    hall.chile.send(Server.answers.clear(lines(hall.chile, ["2", "3"])))
+    expect stances(hall.chile) == [:ready, none, none, none, none]
+    expect stances(hall.fiji) == [none, :no_concern, none, none, none]
+  })
+}
+
+test "neither the chair nor a stranger can answer" {
+  play(() => {
+    hall = convene()
+    call = answering(hall.chile, "1", :ready)
+    expect hall.chair.send(call) fails e and e.message == "A chair can't answer for a delegation."
+    expect joined("mal").send(call) fails e and e.kind is :forbidden
+    expect anonymous().send(call) fails e and e.kind is :signed_out
+    expect stances(hall.chile)[0] is none
+  })
+}
+
+test "word can be awaited today, but not on a day that has passed in the hall" {
+  play(() => {
+    hall = convene()
+    saved = hall.chair.send(Server.conference.details())
+    _ = hall.chair.send(Server.conference.change(Edit.of(saved, Details {
+      ..saved,
+      zone: "Pacific/Fiji",
+    })))
+
+    answer(hall.chile, "1", by(1))
+    wait(4h)  // It's now one in the afternoon in UTC, and after midnight in Fiji.
+    expect answer(hall.chile, "2", by(1)) fails e and e.message.starts_with("That day has passed.")
+    answer(hall.chile, "2", by(2))
+  })
+}
+
+test "of two colleagues who answer at once, one is saved and the other is told" {
+  play(() => {
+    hall = convene()
+    colleagues = [copy hall.chile, seated(hall.chair, "carlos", "Chile")]
+    (seen, wanted) = (lines(hall.chile, ["1"]), [Stance.ready, by(9)])
+    replies = simulate(only: [], () => {
+      tasks.map_index(2, i => colleagues[i].post_call(Server.answers.give(seen, wanted[i], "")))
+    })
+
+    winner = replies.find_where(reply => reply.status() == 200) else never
+    expect stances(hall.chile)[0] == wanted[winner]
+    expect replies[1 - winner].contains("changed since you saw it")
+  })
+}
+
+test "an answer that's sent again after a crash doesn't undo a later one" {
+  play(() => {
+    hall = convene()
+    (same_call, first) =
+      (hall.chile.with_header("idempotency-key", "k1"), answering(hall.chile, "1", by(4)))
+    same_call.send(first)
+    answer(hall.chile, "1", :ready)
+    kill()
+    start([])
+    same_call.send(first)
+    expect stances(hall.chile)[0] is some(:ready)
+  })
+}
+
+test "nobody answers on an article that has been retitled or removed since they saw it" {
+  play(() => {
+    hall = convene()
+    answer(hall.fiji, "2", :ready)
+    (on_scope, on_quotas) = (answering(hall.chile, "1", :ready), answering(hall.chile, "2", :ready))
+    [scope, quotas, ..] = hall.chair.send(Server.articles.list()) else never
+    retitling = Edit.of(scope.heading, Heading { number: "1", title: "Whaling" })
+    _ = hall.chair.send(Server.articles.change(scope.id, retitling))
+    hall.chair.send(Server.articles.remove(Seen.of(quotas)))
+    expect hall.chile.send(on_scope) fails e and e.code == "changed_elsewhere"
+    expect hall.chile.send(on_quotas) fails e and e.message == "That article has been removed."
+  })
+}

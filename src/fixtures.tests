@@ -1,0 +1,52 @@
+// A small conference for scenes to start from. A scene begins on Monday 1 March 2027, at 09:00 UTC.
+import calls { ExportCall, Seen }
+import time { Date }
+import server/scenarios { TestClient }
+import ../share/readiness { Stance }
+import ./account { signed_in }
+import ./answers { Line }
+import ./people { invited }
+import ./articles
+import ./delegations
+
+// Each of `chile`, `fiji` and `norway` is that delegation's one delegate.
+pub data Hall { chair: TestClient, chile: TestClient, fiji: TestClient, norway: TestClient }
+
+pub fn convene() -> Hall {
+  chair = signed_in("chair")
+  chair.send(Server.articles.add("1 Scope\n2 Quotas\n3 Transfers\n4 Inspection\n5 Disputes"))
+  chair.send(Server.delegations.add("Chile\nFiji\nNorway"))
+  Hall {
+    chile: seated(chair, "carla", "Chile"),
+    fiji: seated(chair, "filipe", "Fiji"),
+    norway: seated(chair, "nora", "Norway"),
+    chair,
+  }
+}
+
+pub fn seated(chair: TestClient, name: Str, delegation: Str) -> TestClient {
+  found = chair.send(Server.delegations.list()).first_where(it => it.name == delegation) else never
+  invited(name, delegation_id: found.id).0
+}
+
+pub fn march(day: Int) -> Date { Date.of(2027, 3, day) else panic("March has no such day") }
+
+pub fn by(day: Int) -> Stance { :awaiting(march(day)) }
+
+// Returns what a delegate's screen shows for the articles with these numbers.
+pub fn lines(delegate: TestClient, numbers: [Str]) -> Seen<List<Line>> {
+  sheet = delegate.send(Server.answers.sheet())
+  Seen.of(sheet.lines.filter(line => numbers.has(line.article.heading.number)))
+}
+
+pub fn answering(delegate: TestClient, number: Str, stance: Stance) -> ExportCall<()> {
+  Server.answers.give(lines(delegate, [number]), stance, "")
+}
+
+pub fn answer(delegate: TestClient, number: Str, stance: Stance) {
+  delegate.send(answering(delegate, number, stance))
+}
+
+pub fn stances(delegate: TestClient) -> List<Stance?> {
+  delegate.send(Server.answers.sheet()).lines.map(line => line.answer?.stance)
+}
