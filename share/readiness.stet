@@ -4,6 +4,18 @@ import time { Date }
 // What a delegation says about an article. One that has said nothing has none.
 pub type Stance = ready | awaiting(Date) | no_concern
 
+// How an answer stands today. A date that has passed doesn't make anyone ready.
+pub type Status = unanswered | overdue | awaiting | ready | no_concern
+
+pub fn status_of(answer: Stance?, today: Date) -> Status {
+  match answer {
+    none => :unanswered
+    some(:awaiting(day)) => if day < today { :overdue } else { :awaiting }
+    some(:ready) => :ready
+    some(:no_concern) => :no_concern
+  }
+}
+
 // The earliest that something can open. It's `now` if nobody is waiting for anything.
 pub type Opening = now | on(Date) | undated
 

@@ -28,3 +28,7 @@ test "something can open on its own date, and not the day before" {
   expect Opening.on(march(4)).is_by(march(4)) and not Opening.on(march(4)).is_by(march(3))
   expect Opening.now.is_by(march(1)) and not Opening.undated.is_by(march(31))
 }
+
+test "word is overdue from the day after it was due" {
+  expect status_of(by(4), march(4)) is :awaiting and status_of(by(4), march(5)) is :overdue
+}

@@ -1,5 +1,6 @@
 import calls { Edit }
 import tasks
+import test_tabs { css }
 import server/scenarios { anonymous, kill, start, wait }
 import ./account { joined }
 import ./fixtures { answer, answering, by, convene, lines, seated, stances }
@@ -91,5 +92,83 @@ test "nobody answers on an article that has been retitled or removed since they 
     hall.chair.send(Server.articles.remove(Seen.of(quotas)))
     expect hall.chile.send(on_scope) fails e and e.code == "changed_elsewhere"
     expect hall.chile.send(on_quotas) fails e and e.message == "That article has been removed."
+  })
+}
+
+// ## Through the page
+
+test "a delegate gives each kind of answer, and sees them counted" with test_tabs {
+  play(() => {
+    hall = convene()
+    answer(hall.fiji, "5", :ready)
+    tab = hall.chile.open_tab("/")
+    tab.click("Ready on Article 1")
+    tab.click("Ready on Article 4")
+    tab.click("No concern on Article 3")
+    tab.click("Awaiting… on Article 2")
+    tab.type("We expect instructions by", "2028-03-04")
+    tab.type("Remark for the chair (optional)", "After the election")
+    tab.click("Save")
+
+    expect tab.texts(css("td .mark"))
+      == ["Ready", "Word by Sat, Mar 4, 2028", "No concern", "Ready", "Not answered"]
+    expect tab.texts(css("td q")) == ["After the election"]
+    expect tab.texts(css(".stats dt"))
+      == ["Not answered", "Overdue", "Awaiting word", "Ready", "No concern"]
+    expect tab.texts(css(".stats dd")) == ["1", "0", "1", "2", "1"]
+  })
+}
+
+test "a delegate answers on several articles at once, and takes one back" with test_tabs {
+  play(() => {
+    hall = convene()
+    tab = hall.chile.open_tab("/answers")
+    for row in [2, 4] { tab.click(css("tbody tr:nth-child({row}) input")) }
+    tab.click("Awaiting… on 2 selected articles")
+    tab.type("We expect instructions by", "2027-03-04")
+    tab.click("Save")
+    expect stances(hall.chile) == [none, by(4), none, by(4), none]
+
+    tab.click(css("tbody tr:nth-child(4) input"))
+    tab.click("Take back on 1 selected article")
+    expect stances(hall.chile) == [none, by(4), none, none, none]
+  })
+}
+
+test "word becomes overdue at midnight, on a screen that was left open" with test_tabs {
+  play(() => {
+    hall = convene()
+    answer(hall.chile, "1", by(1))
+    wait(14h + 50m)
+    tab = hall.chile.open_tab("/answers")
+    expect tab.is_visible("Word by Mon, Mar 1")
+    wait(11m)
+    expect tab.is_visible("Was due Mon, Mar 1")
+    expect tab.texts(css(".stats dd")) == ["4", "1", "0", "0", "0"]
+  })
+}
+
+test "a delegate is stopped once if a colleague has just answered" with test_tabs {
+  play(() => {
+    hall = convene()
+    tab = seated(hall.chair, "carlos", "Chile").open_tab("/answers")
+    tab.hide()
+    answer(hall.chile, "1", by(9))
+    tab.show()
+    tab.click("Ready on Article 1")
+    expect tab.has_text(css("body"), "has changed since") and stances(hall.chile)[0] == by(9)
+    tab.click("Ready on Article 1")
+    expect stances(hall.chile)[0] is some(:ready)
+  })
+}
+
+test "an answer is saved without complaint, whatever the network does" with test_tabs {
+  play(() => {
+    tab = convene().chile.open_tab("/answers")
+    tab.set_network(each(:lost_request(1), :lost_reply(1), :repeat(5s)))
+    tab.click("Ready on Article 1")
+    wait(45s)
+    expect tab.texts(css("td .mark"))[0] == "Ready"
+    expect not tab.has_text(css("body"), "changed since")
   })
 }

@@ -10,9 +10,10 @@ view Home() at "/" in Shell {
     restart on @me
 
     if @me.role is :chair { router.replace("/setup/articles") }
+    if @me.delegation is not none { router.replace("/answers") }
   }
 
-  if @me.role is not :chair {
+  if @me.role is :delegate and @me.delegation is none {
     <div class="empty">
       <h1>"You don't have a seat yet"</h1>
       <p>

@@ -31,12 +31,22 @@ pub view Shell(children: view()) in Layout {
 
   task live { await Server.follow_changes() }
 
+  // The day changes with nothing being saved. In every time zone, it does so on a quarter hour.
+  task follow_days {
+    loop {
+      await sleep(15m - Duration.from_ms(Clock.now().ms() % 15m.ms()) + 5s)
+      Server.refresh()
+    }
+  }
+
   <div class="shell">
     <header>
       <a class="brand" href="/"><Icon name={icons.landmark}/>"Waiting on Capitals"</a>
       <nav>
         if @me.role is :chair {
           <NavLink to="/setup/articles" section="setup" label="Setup" icon={icons.settings}/>
+        } else if @me.delegation is not none {
+          <NavLink to="/answers" section="answers" label="Our answers" icon={icons.list_checks}/>
         }
       </nav>
       <div class="row">

@@ -1,0 +1,80 @@
+// Where a delegation says which articles it has instructions on.
+import fields
+import time { Date }
+import extra/data_table { DataTable, FilterOption, column }
+import widgets/relative_time { RelativeTime }
+import ../../share/readiness { Status, status_of }
+import ../../src/answers { Line }
+import ./answer_buttons { AnswerButtons }
+import ./layout { Masthead, Shell }
+import ./marks { StanceMark, status_name }
+
+data Row { line: Line, status: Status }
+
+Row is fields.Fields
+
+const statuses = Status.all.map(it => FilterOption { value: it.name, label: status_name(it) })
+
+const columns = [
+  column("line.article.heading.number", "Article", sortable: false, width: 90),
+  column("line.article.heading.title", "Title", sortable: false, cell_class: "wrap"),
+  column("status", "Our answer", options: statuses, cell_class: "wrap"),
+  data_table.actions_column("Change", width: 320),
+]
+
+view AnswersScreen() at "/answers" in Shell {
+  live sheet = await Server.answers.sheet()
+  live rows =
+    @sheet.lines.map(line => Row { line, status: status_of(line.answer?.stance, @sheet.today) })
+  live table = data_table.table(@rows, row => "{row.line.article.id}", columns, selectable: true)
+
+  <Masthead
+    title="{@sheet.delegation}'s instructions"
+    lead="Only your delegation and the chair can see these. An article can't be given a date until you've answered on it."
+  />
+  <dl class="stats">
+    for status in Status.all {
+      count = @rows.count(row => row.status == status)
+      <div>
+        <dt>{status_name(status)}</dt>
+        <dd class="tone-{status.name}">"{count}"</dd>
+      </div>
+    }
+  </dl>
+  <DataTable table={@table} label="Our answers" empty="The chair hasn't listed any articles yet.">
+    view cell(row, field) {
+      match field {
+        "status" => <GivenAnswer line={row.line} today={@sheet.today}/>
+        "actions" => <AnswerButtons
+          lines={[copy row.line]}
+          subject="Article {row.line.article.heading.number}"
+          today={@sheet.today}
+        />
+        else => "{@table.cell_text(row, field)}"
+      }
+    }
+    view buttons() {
+      if not @table.selected.is_empty() {
+        <AnswerButtons
+          lines={@table.selected_rows().map(row => copy row.line)}
+          subject={@table.selected.size.with_noun("selected article", "selected articles")}
+          today={@sheet.today}
+          offers_clear={true}
+          on.saved={@table.clear_selection()}
+        />
+      }
+    }
+  </DataTable>
+}
+
+view GivenAnswer(line: Line, today: Date) {
+  <div>
+    <StanceMark stance={line.answer?.stance} today={today}/>
+    if line.answer is some(answer) {
+      if not answer.remark.is_blank() { <q class="aside">{answer.remark}</q> }
+      <span class="aside">
+        "{answer.author}, " <RelativeTime at={answer.given_at} is_past={true}/>
+      </span>
+    }
+  </div>
+}
