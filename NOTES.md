@@ -35,3 +35,4 @@
 - Removing a delegation frees its seats. A delegate who is made a chair gives up their seat.
 - A delegation can't await word by a day that has passed. It can take an answer back, which leaves it missing.
 - Removing an article or a delegation deletes its answers. Editing an article's number or title keeps them.
+- A bundle that's left with one article is dissolved. An article in no bundle is dated by itself.

@@ -2,6 +2,7 @@
 import calls { Edit, Seen }
 import fields
 import server/backend { Staff }
+import ./bundles
 import ./contents
 import ./state { Heading, State }
 
@@ -44,6 +45,7 @@ export mutation remove(_: Staff, edit db: State, seen: Seen<Article>) {
   id = seen.value.id
   seen.check_unchanged(get(db, id))
   for key in db.answers.all_with_key(it => it.article, id).keys() { db.answers.remove(key) }
+  bundles.release(edit db, id)
   db.articles.remove(id)
 }
 

@@ -5,13 +5,16 @@ import server/scenarios { TestClient }
 import ../share/readiness { Stance }
 import ./account { signed_in }
 import ./answers { Line }
+import ./bundles { Bundle, Details }
 import ./people { invited }
+import ./state { ArticleIds, Name }
 import ./articles
 import ./delegations
 
 // Each of `chile`, `fiji` and `norway` is that delegation's one delegate.
 pub data Hall { chair: TestClient, chile: TestClient, fiji: TestClient, norway: TestClient }
 
+// Each article's id is the same as its number.
 pub fn convene() -> Hall {
   chair = signed_in("chair")
   chair.send(Server.articles.add("1 Scope\n2 Quotas\n3 Transfers\n4 Inspection\n5 Disputes"))
@@ -49,4 +52,8 @@ pub fn answer(delegate: TestClient, number: Str, stance: Stance) {
 
 pub fn stances(delegate: TestClient) -> List<Stance?> {
   delegate.send(Server.answers.sheet()).lines.map(line => line.answer?.stance)
+}
+
+pub fn bundle(chair: TestClient, name: Name, article_ids: ArticleIds) -> Bundle {
+  chair.send(Server.bundles.create(Details { name, article_ids }))
 }

@@ -5,6 +5,7 @@ import ./account
 import ./account_mail
 import ./answers
 import ./articles
+import ./bundles
 import ./conference
 import ./delegations
 import ./people
@@ -23,6 +24,7 @@ pub fn add(edit router: backend.Router) {
   account.add_routes(edit router)
   answers.add_routes(edit router)
   articles.add_routes(edit router)
+  bundles.add_routes(edit router)
   conference.add_routes(edit router)
   delegations.add_routes(edit router)
   people.add_routes(edit router)

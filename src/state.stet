@@ -68,12 +68,27 @@ pub AnswerIndexes is store.Indexes<AnswerKey, Private<Answer>> {
   fn add_keys(edit self, key: AnswerKey, _answer: Private<Answer>) { @article.add(key.1) }
 }
 
+pub type ArticleIds = List<Int>
+  where it.size >= 2 and Set.of(it).size == it.size, "Choose at least two articles."
+
+pub data Bundle { name: Name, article_ids: ArticleIds }
+
+// The index is unique, so an article is never in two bundles.
+pub data BundleIndexes { article: store.Index<Int> }
+
+pub BundleIndexes is store.Indexes<Text, Bundle> {
+  fn add_keys(edit self, _id: Text, bundle: Bundle) {
+    for article_id in bundle.article_ids { @article.add_unique(article_id) }
+  }
+}
+
 pub type State {
   pub conference: Conference = Conference {},
   pub names: store.Table<Text, Name> = store.Table(),  // by user id
   pub articles: store.Table<Int, Article, store.InMemory, ArticleIndexes> = store.Table(),
   pub delegations: store.Table<Text, Delegation, store.InMemory, DelegationIndexes> = store.Table(),
   pub seats: store.Table<Text, Seat, store.InMemory, SeatIndexes> = store.Table(),  // by user id
+  pub bundles: store.Table<Text, Bundle, store.InMemory, BundleIndexes> = store.Table(),
 
   // Each is private to the delegation that gave it. Only access.stet can look inside one.
   pub answers: store.Table<AnswerKey, Private<Answer>, store.InMemory, AnswerIndexes> =
@@ -110,7 +125,17 @@ pub State is saved_state.Stored {
   // This runs after every change, whichever mutation, job or sign-up made it. If a rule is broken,
   // nothing is saved. Each `proved require` has `stet prove` show that no mutation breaks its rule.
   fn rules(before: State, after: State, edit tx: saved_state.Tx) {
-    State { conference, names, articles, delegations, seats, answers, last_article_id: _ } = after
+    State {
+      conference,
+      names,
+      articles,
+      delegations,
+      seats,
+      bundles,
+      answers,
+      last_article_id: _,
+    } = after
+
     is_chair = tx.role >= Role.chair.rank()
 
     only_own_name = names.all_changes(before.names, (user_id, _, _) => user_id == tx.user_id)
@@ -120,6 +145,7 @@ pub State is saved_state.Stored {
       and articles.all_changes(before.articles, (_, _, _) => is_chair)
       and delegations.all_changes(before.delegations, (_, _, _) => is_chair)
       and seats.all_changes(before.seats, (_, _, _) => is_chair)
+      and bundles.all_changes(before.bundles, (_, _, _) => is_chair)
     kept_chairs_work = tx.keeps_rule("only a chair can run the conference", only_chair_runs_it)
     proved require kept_chairs_work
 
@@ -151,7 +177,7 @@ pub State is saved_state.Stored {
 
   // These run after every change too, and a new release tests them on the rows that it starts with.
   fn invariants(before: State, after: State, edit checks: saved_state.Checks) {
-    State { articles, delegations, seats, answers, .. } = after
+    State { articles, delegations, seats, bundles, answers, .. } = after
 
     seats_have_delegations = seats.all_new_values(
       before.seats,
@@ -175,5 +201,16 @@ pub State is saved_state.Stored {
       })
 
     checks.guard_rule("every answer has its delegation and its article", answers_are_anchored)
+
+    bundles_have_articles = bundles.all_new_values(
+      before.bundles,
+      bundle => bundle.article_ids,
+      ids => ids.all(id => articles.has(id)),
+    )
+      and articles.all_changes(before.articles, (id, _, _) => {
+        articles.has(id) or bundles.count_by(it => it.article, id) == 0
+      })
+
+    checks.guard_rule("every bundled article exists", bundles_have_articles)
   }
 }

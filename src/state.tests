@@ -1,17 +1,23 @@
 // These tests break each rule on purpose. The mutations never do, so nothing else would notice if a
 // rule were weakened or removed.
 
-// Ann sits for Chile. Chile and Peru have both answered on the one article.
+// Ann sits for Chile. Chile and Peru have both answered on Article 1, and 2 and 3 are bundled.
 fn sample_state() -> State {
   var sample = State {}
-  sample.articles.insert(1, Article { heading: Heading { number: "1", title: "Quotas" } })
+  sample.articles.insert(1, article(1))
   for id in ["chile", "peru"] {
     sample.delegations.insert(id, Delegation { name: Name.of(id) else never })
   }
 
   sample.seats.insert("ann", Seat { delegation_id: "chile" })
+  for id in [2, 3] { sample.articles.insert(id, article(id)) }
+  sample.bundles.insert("gear", Bundle { name: "Gear", article_ids: [2, 3] })
   for id in ["chile", "peru"] { put_answer(edit sample, id, 1) }
   sample
+}
+
+fn article(id: Int) -> Article {
+  Article { heading: Heading { number: ArticleNumber.of("{id}") else never, title: "Quotas" } }
 }
 
 fn put_answer(edit db: State, delegation_id: Str, article_id: Int, stance: Stance = :ready) {
@@ -39,12 +45,11 @@ test "only a chair can set someone else's name" {
 }
 
 test "only a chair can run the conference" {
+  expect is_only_for_chair(db => db.bundles.remove("gear"))
   expect is_only_for_chair(db => { db.conference.zone = "Pacific/Fiji" })
   expect is_only_for_chair(db => db.seats.put("ann", Seat { delegation_id: "peru" }))
   expect is_only_for_chair(db => db.delegations.put("fiji", Delegation { name: "Fiji" }))
-  expect is_only_for_chair(db => db.articles.put(each(1, 2), Article {
-    heading: Heading { number: "2", title: "Gear" },
-  }))
+  expect is_only_for_chair(db => db.articles.put(each(1, 4), article(4)))
 }
 
 test "every seat is in a delegation" {
@@ -78,4 +83,12 @@ test "every answer has its delegation and its article" {
     db.answers.remove(("peru", 1))
     db.delegations.remove("peru")
   })
+}
+
+test "every bundled article exists" {
+  expect not is_allowed("chair", db => db.articles.remove(2))
+  expect not is_allowed("chair", db => db.bundles.put("gear", Bundle {
+    name: "Gear",
+    article_ids: [2, 99],
+  }))
 }

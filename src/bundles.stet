@@ -1,0 +1,58 @@
+// The articles that the chair wants discussed together. Delegations don't see these.
+import calls { Edit, Seen }
+import server/backend { Staff, Tx }
+import ./articles
+import ./state { ArticleIds, Name, State }
+
+pub data Details { name: Name, article_ids: ArticleIds }
+pub data Bundle { key id: Text, details: Details }
+
+pub fn get(_: Staff, db: State, id: Str) -> Bundle {
+  saved = db.bundles.get(id) else fail calls.not_found("That bundle has been dissolved.")
+  Bundle(id, saved)
+}
+
+pub fn all(_: Staff, db: State) -> List<Bundle> {
+  db.bundles.all().map(row => Bundle(row.key(), row.value()))
+}
+
+fn Bundle.new(id: Str, saved: state.Bundle) -> Bundle {
+  Bundle { id, details: Details { name: saved.name, article_ids: saved.article_ids } }
+}
+
+export mutation create(_: Staff, edit db: State, edit tx: Tx, details: Details) -> Bundle {
+  id = tx.new_id()
+  save(edit db, id, details)
+  Bundle { id, details }
+}
+
+export mutation change(chair: Staff, edit db: State, id: Text, change: Edit<Details>) -> Details {
+  details = change.over(get(chair, db, id).details)
+  save(edit db, id, details)
+  details
+}
+
+export mutation dissolve(chair: Staff, edit db: State, seen: Seen<Bundle>) {
+  seen.check_unchanged(get(chair, db, seen.value.id))
+  db.bundles.remove(seen.value.id)
+}
+
+// Takes an article out of its bundle, if it has one. A bundle of one is dissolved.
+pub fn release(edit db: State, article_id: Int) {
+  (id, bundle) = db.bundles.find(it => it.article, article_id) else return
+  match ArticleIds.of(bundle.article_ids.filter(other => other != article_id)) {
+    some(article_ids) => db.bundles.put(id, state.Bundle { name: bundle.name, article_ids })
+    none => db.bundles.remove(id)
+  }
+}
+
+fn save(edit db: State, id: Str, details: Details) {
+  for article_id in details.article_ids {
+    number = articles.get(db, article_id).heading.number
+    if db.bundles.find(it => it.article, article_id) is some((other_id, other)) and other_id != id {
+      fail calls.invalid("Article {number} is already in “{other.name}”.", field: "article_ids")
+    }
+  }
+
+  db.bundles.put(id, state.Bundle { name: details.name, article_ids: details.article_ids })
+}
