@@ -10,6 +10,7 @@ import server/store
 import ../share/numbering { ArticleNumber }
 import ../share/readiness { Stance }
 import ./roles { Role }
+import ./rules
 
 // A form shows the message that follows each `where`.
 pub type Name = Text
@@ -125,92 +126,48 @@ pub State is saved_state.Stored {
   // This runs after every change, whichever mutation, job or sign-up made it. If a rule is broken,
   // nothing is saved. Each `proved require` has `stet prove` show that no mutation breaks its rule.
   fn rules(before: State, after: State, edit tx: saved_state.Tx) {
+    // A new table won't compile until it's listed here. Give it a rule too.
     State {
-      conference,
-      names,
+      conference: _,
+      names: _,
       articles,
       delegations,
-      seats,
-      bundles,
+      seats: _,
+      bundles: _,
       answers,
       last_article_id: _,
     } = after
 
-    is_chair = tx.role >= Role.chair.rank()
+    tx.guard_rule(
+      "only a chair can set someone else's name",
+      rules.only_own_name(before, after, tx),
+    )
+    tx.guard_rule("a chair sits in no delegation", rules.no_chair_is_seated(before, after, tx))
 
-    only_own_name = names.all_changes(before.names, (user_id, _, _) => user_id == tx.user_id)
-    tx.guard_rule("only a chair can set someone else's name", only_own_name or is_chair)
-
-    only_chair_runs_it = (conference == before.conference or is_chair)
-      and articles.all_changes(before.articles, (_, _, _) => is_chair)
-      and delegations.all_changes(before.delegations, (_, _, _) => is_chair)
-      and seats.all_changes(before.seats, (_, _, _) => is_chair)
-      and bundles.all_changes(before.bundles, (_, _, _) => is_chair)
-    kept_chairs_work = tx.keeps_rule("only a chair can run the conference", only_chair_runs_it)
+    is_chairs_work = rules.only_chair_runs_it(before, after, tx)
+    kept_chairs_work = tx.keeps_rule("only a chair can run the conference", is_chairs_work)
     proved require kept_chairs_work
 
-    // Roles are kept with the accounts, so this can be broken from either side.
-    no_chair_is_seated = seats.all_changes(before.seats, (user_id, _, seat) => {
-      seat is none or (tx.members.get(user_id)?.role else 0) < Role.chair.rank()
+    // An answer also goes when its article or its delegation does.
+    own = rules.answering_for(before, tx)
+    are_own_answers = answers.all_changes(before.answers, ((owner, article_id), _, answer) => {
+      match answer {
+        some(given) => own == owner and given.owner == owner
+        none => own == owner or not articles.has(article_id) or not delegations.has(owner)
+      }
     })
 
-    no_seat_is_kept =
-      tx.members.new_roles().all(new => new.role < Role.chair.rank() or not seats.has(new.id))
-    tx.guard_rule("a chair sits in no delegation", no_chair_is_seated and no_seat_is_kept)
-
-    // An answer also goes when its article or its delegation does.
-    own_delegation = if is_chair { none } else { before.seats.get(tx.user_id)?.delegation_id }
-    only_own_answers = answers.all_changes(
-      before.answers,
-      ((delegation_id, article_id), _, answer) => {
-        is_own = own_delegation == delegation_id
-        match answer {
-          some(given) => is_own and given.owner == delegation_id
-          none => is_own or not articles.has(article_id) or not delegations.has(delegation_id)
-        }
-      },
-    )
-
-    kept_answers = tx.keeps_rule("only a delegation can change its answers", only_own_answers)
+    kept_answers = tx.keeps_rule("only a delegation can change its answers", are_own_answers)
     proved require kept_answers
   }
 
   // These run after every change too, and a new release tests them on the rows that it starts with.
   fn invariants(before: State, after: State, edit checks: saved_state.Checks) {
-    State { articles, delegations, seats, bundles, answers, .. } = after
-
-    seats_have_delegations = seats.all_new_values(
-      before.seats,
-      seat => seat.delegation_id,
-      id => delegations.has(id),
+    checks.guard_rule("every seat is in a delegation", rules.seats_have_delegations(before, after))
+    checks.guard_rule("every bundled article exists", rules.bundled_articles_exist(before, after))
+    checks.guard_rule(
+      "every answer has its delegation and its article",
+      rules.answers_are_anchored(before, after),
     )
-      and delegations.all_changes(before.delegations, (id, _, _) => {
-        delegations.has(id) or seats.count_by(it => it.delegation, id) == 0
-      })
-
-    checks.guard_rule("every seat is in a delegation", seats_have_delegations)
-
-    answers_are_anchored = answers.all_changes(before.answers, (key, _, answer) => {
-      answer is none or (delegations.has(key.0) and articles.has(key.1))
-    })
-      and delegations.all_changes(before.delegations, (id, _, _) => {
-        delegations.has(id) or answers.count_under(id) == 0
-      })
-      and articles.all_changes(before.articles, (id, _, _) => {
-        articles.has(id) or answers.count_by(it => it.article, id) == 0
-      })
-
-    checks.guard_rule("every answer has its delegation and its article", answers_are_anchored)
-
-    bundles_have_articles = bundles.all_new_values(
-      before.bundles,
-      bundle => bundle.article_ids,
-      ids => ids.all(id => articles.has(id)),
-    )
-      and articles.all_changes(before.articles, (id, _, _) => {
-        articles.has(id) or bundles.count_by(it => it.article, id) == 0
-      })
-
-    checks.guard_rule("every bundled article exists", bundles_have_articles)
   }
 }

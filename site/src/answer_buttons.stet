@@ -78,6 +78,7 @@ view WaitDialog(subject: Str, current: Answer?, today: Date, on.save: Wait, on.c
   live day = if current?.stance is some(:awaiting(due)) and due >= today { "{due}" } else { "" }
 
   <Dialog aria-label="Awaiting word" on.close={on.close()}>
+    // allow(unchecked-edit): AnswerButtons sends the answer that was seen, and the server checks it.
     <form on.submit={await on.save(form)}>
       <h2>"Awaiting word on {subject}"</h2>
       <Field

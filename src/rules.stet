@@ -1,0 +1,73 @@
+// The tests behind the rules that every change has to follow, which state.stet lists and enforces.
+import server/saved_state { Tx }
+import ./roles { Role }
+import ./state { State }
+
+fn is_chair(rank: Int) -> Bool { rank >= Role.chair.rank() }
+
+pub fn only_own_name(before: State, after: State, tx: Tx) -> Bool {
+  after.names.all_changes(
+    before.names,
+    (user_id, _, _) => user_id == tx.user_id or is_chair(tx.role),
+  )
+}
+
+pub fn only_chair_runs_it(before: State, after: State, tx: Tx) -> Bool {
+  may = is_chair(tx.role)
+  (after.conference == before.conference or may)
+    and after.articles.all_changes(before.articles, (_, _, _) => may)
+    and after.delegations.all_changes(before.delegations, (_, _, _) => may)
+    and after.seats.all_changes(before.seats, (_, _, _) => may)
+    and after.bundles.all_changes(before.bundles, (_, _, _) => may)
+}
+
+// Roles are kept with the accounts, so this can be broken from either side.
+pub fn no_chair_is_seated(before: State, after: State, tx: Tx) -> Bool {
+  are_new_seats_fair = after.seats.all_changes(before.seats, (user_id, _, seat) => {
+    seat is none or not is_chair(tx.members.get(user_id)?.role else 0)
+  })
+
+  are_new_seats_fair
+    and not tx.members.new_roles().any(new => is_chair(new.role) and after.seats.has(new.id))
+}
+
+// Returns the id of the delegation whose answers this change may edit.
+pub fn answering_for(before: State, tx: Tx) -> Text? {
+  if is_chair(tx.role) { none } else { before.seats.get(tx.user_id)?.delegation_id }
+}
+
+// ## References
+// Each of these can be broken by saving a row, or by removing the one that it refers to.
+
+pub fn seats_have_delegations(before: State, after: State) -> Bool {
+  State { delegations, seats, .. } = after
+  seats.all_new_values(before.seats, seat => seat.delegation_id, id => delegations.has(id))
+    and delegations.all_changes(before.delegations, (id, _, _) => {
+      delegations.has(id) or seats.count_by(it => it.delegation, id) == 0
+    })
+}
+
+pub fn answers_are_anchored(before: State, after: State) -> Bool {
+  State { articles, delegations, answers, .. } = after
+  answers.all_changes(before.answers, ((delegation_id, article_id), _, answer) => {
+    answer is none or (delegations.has(delegation_id) and articles.has(article_id))
+  })
+    and delegations.all_changes(before.delegations, (id, _, _) => {
+      delegations.has(id) or answers.count_under(id) == 0
+    })
+    and articles.all_changes(before.articles, (id, _, _) => {
+      articles.has(id) or answers.count_by(it => it.article, id) == 0
+    })
+}
+
+pub fn bundled_articles_exist(before: State, after: State) -> Bool {
+  State { articles, bundles, .. } = after
+  bundles.all_new_values(
+    before.bundles,
+    it => it.article_ids,
+    ids => ids.all(id => articles.has(id)),
+  )
+    and articles.all_changes(before.articles, (id, _, _) => {
+      articles.has(id) or bundles.count_by(it => it.article, id) == 0
+    })
+}
