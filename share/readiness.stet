@@ -56,7 +56,7 @@ pub fn article_opening(answers: Answers) -> Opening {
   latest(answers.map(opening_for))
 }
 
-table opening_for(answer: Stance?) -> Opening {
+pub table opening_for(answer: Stance?) -> Opening {
   none                              => :undated
   some(:awaiting(day))              => :on(day)
   some(:ready) or some(:no_concern) => :now
@@ -84,3 +84,29 @@ pub fn Opening.is_before(self, other: Opening) -> Bool {
 }
 
 pub fn Opening.is_by(self, day: Date) -> Bool { not Opening.on(day).is_before(self) }
+
+// Whether a bundle can usefully be opened on some day. It's `overdue` if its date will have come,
+// but someone's word hasn't come when they said that it would.
+pub type Outlook = clear | overdue | later | undated
+
+pub fn outlook(articles: [Answers], today: Date, day: Date) -> Outlook {
+  // The chair can count on a bundle that's clear, and isn't kept from any that they could count on.
+  claim (result is :clear) == every answers in articles {
+    not answers.is_empty() and every answer in answers {
+      match answer {
+        none => false
+        some(:awaiting(due)) => today <= due and due <= day
+        else => true
+      }
+    }
+  }
+
+  opening = bundle_opening(articles)
+  if opening is :undated { return :undated }
+  if not opening.is_by(day) { return :later }
+  if articles.any(answers => has_overdue(answers, today)) { :overdue } else { :clear }
+}
+
+pub fn has_overdue(answers: Answers, today: Date) -> Bool {
+  answers.any(answer => status_of(answer, today) is :overdue)
+}

@@ -32,3 +32,11 @@ test "something can open on its own date, and not the day before" {
 test "word is overdue from the day after it was due" {
   expect status_of(by(4), march(4)) is :awaiting and status_of(by(4), march(5)) is :overdue
 }
+
+test "overdue word keeps a bundle from being clear, even if it isn't the latest" {
+  (today, tomorrow) = (march(4), march(5))
+  expect outlook([[by(4), by(5)]], today, tomorrow) is :clear
+  expect outlook([[by(3), by(5)]], today, tomorrow) is :overdue
+  expect outlook([[by(3), by(6)]], today, tomorrow) is :later
+  expect outlook([[by(3), none]], today, tomorrow) is :undated
+}

@@ -1,7 +1,7 @@
 // Who may see and do what. An export that takes `Staff` is for chairs. Any other asks these
 // functions, and doesn't test the user itself.
 import calls
-import server/backend { User }
+import server/backend { Staff, User }
 import server/private_rows
 import ./roles { Role }
 import ./state { Answer, State }
@@ -27,6 +27,12 @@ pub fn own_answer(db: State, user: User, article_id: Int) -> Answer? {
   }
 
   delegation_id = try delegation_of(db, user)
+  stored = try db.answers.get((delegation_id, article_id))
+  stored.read(private_rows.read_as(delegation_id))
+}
+
+// Returns what any delegation has said about an article. Only a chair's call has a Staff.
+pub fn any_answer(_: Staff, db: State, delegation_id: Str, article_id: Int) -> Answer? {
   stored = try db.answers.get((delegation_id, article_id))
   stored.read(private_rows.read_as(delegation_id))
 }

@@ -1,7 +1,7 @@
 // The articles that the chair wants discussed together. Delegations don't see these.
 import calls { Edit, Seen }
 import server/backend { Staff, Tx }
-import ./articles
+import ./articles { Article }
 import ./state { ArticleIds, Name, State }
 
 pub data Details { name: Name, article_ids: ArticleIds }
@@ -12,8 +12,22 @@ pub fn get(_: Staff, db: State, id: Str) -> Bundle {
   Bundle(id, saved)
 }
 
-pub fn all(_: Staff, db: State) -> List<Bundle> {
-  db.bundles.all().map(row => Bundle(row.key(), row.value()))
+// A bundle with its articles, or else one article that stands alone.
+pub data Group { bundle: Bundle?, articles: List<Article> }
+
+// Puts each article in just one group, keeping to the treaty's order.
+pub fn group(_: Staff, db: State) -> List<Group> {
+  var groups = List<Group>()
+  for article in articles.in_order(db) {
+    bundle = db.bundles.find(it => it.article, article.id).map(((id, saved)) => Bundle(id, saved))
+    if bundle is not none and groups.find_where(other => other.bundle == bundle) is some(at) {
+      groups[at].articles.push(article)
+    } else {
+      groups.push(Group { bundle, articles: [article] })
+    }
+  }
+
+  groups
 }
 
 fn Bundle.new(id: Str, saved: state.Bundle) -> Bundle {

@@ -57,3 +57,29 @@ pub fn stances(delegate: TestClient) -> List<Stance?> {
 pub fn bundle(chair: TestClient, name: Name, article_ids: ArticleIds) -> Bundle {
   chair.send(Server.bundles.create(Details { name, article_ids }))
 }
+
+// Has each delegation answer on the first few articles, in order.
+pub fn Hall.answer(self, chile: [Stance?], fiji: [Stance?], norway: [Stance?]) {
+  answer_in_order(@chile, chile)
+  answer_in_order(@fiji, fiji)
+  answer_in_order(@norway, norway)
+}
+
+fn answer_in_order(delegate: TestClient, answers: [Stance?]) {
+  for index, given in answers {
+    if given is some(stance) { answer(delegate, "{index + 1}", stance) }
+  }
+}
+
+// Scope is ready. Catch limits, which is 2 and 3, waits until the 9th, though Quotas only waits
+// until tomorrow. Inspection waits until the 4th, and Norway hasn't answered on Disputes.
+pub fn in_session() -> Hall {
+  hall = convene()
+  hall.answer(
+    [:ready, by(2), by(5), :ready, :ready],
+    [:no_concern, :ready, by(9), by(4), by(3)],
+    [:ready, :no_concern, by(9), :no_concern],
+  )
+  _ = bundle(hall.chair, "Catch limits", [3, 2])
+  hall
+}

@@ -5,6 +5,7 @@ import ./account
 import ./account_mail
 import ./answers
 import ./articles
+import ./board
 import ./bundles
 import ./conference
 import ./delegations
@@ -24,6 +25,7 @@ pub fn add(edit router: backend.Router) {
   account.add_routes(edit router)
   answers.add_routes(edit router)
   articles.add_routes(edit router)
+  board.add_routes(edit router)
   bundles.add_routes(edit router)
   conference.add_routes(edit router)
   delegations.add_routes(edit router)

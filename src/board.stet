@@ -1,0 +1,100 @@
+// The chair's board, which dates everything that could be opened. It's worked out afresh from the
+// answers each time, so it can't fall behind them.
+import calls
+import time { Date }
+import server/backend { Now, Staff }
+import ../share/readiness { Answers, Opening, Outlook, Stance }
+import ./access
+import ./articles { Article }
+import ./bundles { Bundle }
+import ./delegations { Delegation }
+import ./state { State }
+
+// `day` is the one that each topic's outlook is for.
+pub data Board { today: Date, day: Date, delegation_count: Int, topics: List<Topic> }
+
+// What's opened as one: a bundle, or an article that isn't in any.
+pub data Topic {
+  key id: Text,
+  title: Text,
+  bundle: Bundle?,
+  articles: List<DatedArticle>,
+  opening: Opening,
+  outlook: Outlook,
+  holdups: List<Holdup>,
+}
+
+pub data DatedArticle { article: Article, opening: Opening, has_overdue: Bool }
+
+// The delegations that are awaiting word by the same day, or that haven't answered.
+pub data Holdup { stance: Stance?, delegations: List<Text> }
+
+// Gives the outlook for `day`, or else for tomorrow.
+export query for_day(chair: Staff, db: State, now: Now, day: Date?) -> Board {
+  today = db.today(now)
+  chosen = day else (today.plus_days(1) else today)
+  if chosen < today { fail calls.invalid("That day has passed.") }
+  work_out(chair, db, today, chosen)
+}
+
+// The topics come soonest first, and otherwise in the treaty's order.
+pub fn work_out(chair: Staff, db: State, today: Date, day: Date) -> Board {
+  everyone = delegations.in_order(db)
+  var topics = bundles.group(chair, db).map(group => {
+    answers = group.articles.map(article => answers_on(chair, db, everyone, article.id))
+    topic_for(group, answers, everyone, today, day)
+  })
+
+  topics.sort_with((a, b) => a.opening.is_before(b.opening))
+  Board { today, day, delegation_count: everyone.size, topics }
+}
+
+fn answers_on(chair: Staff, db: State, everyone: [Delegation], article_id: Int) -> Answers {
+  everyone.map(delegation => access.any_answer(chair, db, delegation.id, article_id)?.stance)
+}
+
+// `answers` has a list for each of the group's articles, with an answer for each of `everyone`.
+fn topic_for(
+  group: bundles.Group,
+  answers: [Answers],
+  everyone: [Delegation],
+  today: Date,
+  day: Date,
+) -> Topic {
+  first = group.articles[0]
+  Topic {
+    id: group.bundle?.id else "article-{first.id}",
+    title: group.bundle?.details.name else first.heading.title,
+    bundle: group.bundle,
+    articles: List.filled_by(answers.size, i => DatedArticle {
+      article: group.articles[i],
+      opening: readiness.article_opening(answers[i]),
+      has_overdue: readiness.has_overdue(answers[i], today),
+    }),
+    opening: readiness.bundle_opening(answers),
+    outlook: readiness.outlook(answers, today, day),
+    holdups: holdups(answers, everyone),
+  }
+}
+
+// Missing answers come first, and then the latest dates.
+fn holdups(answers: [Answers], everyone: [Delegation]) -> List<Holdup> {
+  var found = List<Holdup>()
+  for index, delegation in everyone {
+    for article in answers {
+      stance = article[index]
+      if readiness.opening_for(stance) is :now { continue }
+      match found.find_where(holdup => holdup.stance == stance) {
+        some(at) => if not found[at].delegations.has(delegation.name) {
+          found[at].delegations.push(delegation.name)
+        }
+        none => found.push(Holdup { stance, delegations: [delegation.name] })
+      }
+    }
+  }
+
+  found.sort_with(
+    (a, b) => readiness.opening_for(b.stance).is_before(readiness.opening_for(a.stance))
+  )
+  found
+}
