@@ -36,3 +36,40 @@ textarea.lines { min-height: 12rem }
 .mark.tone-unanswered { background: none; border: 1px dashed var(--tone) }
 .stats dd[class^=tone-] { color: var(--tone) }
 .aside { display: block; color: var(--muted-foreground); font-size: .8rem; overflow-wrap: anywhere }
+
+/* The board. Its calendar runs down the end of every row. */
+.board { --calendar-width: 28rem }
+.board section { padding-top: 1.25rem }
+.board h2 small, .topic h3 small { margin-inline-start: .4rem; color: var(--muted-foreground); font: 400 .85rem var(--font-sans); letter-spacing: 0 }
+.board h2 { padding-bottom: .5rem; font-size: 1.2rem }
+.board ul { margin: 0; padding: 0; list-style: none }
+.topic { display: grid; grid-template-columns: minmax(0, 1fr) var(--calendar-width); gap: .75rem 2rem; padding-block: .9rem; border-top: 1px solid var(--border) }
+.topic h3 { font-size: 1.05rem; overflow-wrap: anywhere }
+.topic .about { display: grid; gap: .5rem; align-content: start }
+.topic .when { display: flex; flex-wrap: wrap; gap: .5rem; align-content: start; align-items: center }
+.members { display: flex; flex-wrap: wrap; gap: .35rem }
+.members li { padding: .2rem .55rem; border-inline-start: 3px solid var(--tone); border-radius: .25rem; background: var(--muted); font-size: .85rem }
+.members small { color: var(--tone); white-space: nowrap }
+.holdups { font-size: .85rem }
+.holdups:empty { display: none }
+.holdups b { color: var(--tone); font-weight: 550 }
+
+.calendar { display: grid; grid-template-columns: repeat(14, minmax(0, 1fr)); gap: 2px; width: var(--calendar-width) }
+.days { position: sticky; top: var(--look-bars); z-index: 1; margin-inline-start: auto; margin-bottom: -2.5rem; padding-block: .25rem; background: var(--background) }
+.days a { display: grid; padding-block: .2rem; border-radius: .3rem; color: inherit; text-align: center; text-decoration: none; line-height: 1.2 }
+.days a small { color: inherit; font-size: .65rem; opacity: .75 }
+.days a:hover { background: var(--muted) }
+.days a[aria-current] { background: var(--primary); color: var(--primary-foreground) }
+.strip span { height: 1.35rem; border-radius: .2rem }
+.strip .chosen { outline: 2px solid var(--primary); outline-offset: -1px }
+.day-open { background: light-dark(#7cc79f, #2f7d55) }
+.day-waiting { background: light-dark(#f5e6c6, #453618) }
+.day-doubtful { background: light-dark(#f3bdb8, #6b2a25) }
+.day-unknown { border: 1px dashed var(--input) }
+
+@media (width < 60rem) {
+  .board { --calendar-width: 100% }
+  .topic { grid-template-columns: minmax(0, 1fr) }
+  .days { position: static; margin-bottom: 0 }
+  .board h2 small { display: block; margin: 0 }
+}

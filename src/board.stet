@@ -1,6 +1,5 @@
 // The chair's board, which dates everything that could be opened. It's worked out afresh from the
 // answers each time, so it can't fall behind them.
-import calls
 import time { Date }
 import server/backend { Now, Staff }
 import ../share/readiness { Answers, Opening, Outlook, Stance }
@@ -21,6 +20,7 @@ pub data Topic {
   articles: List<DatedArticle>,
   opening: Opening,
   outlook: Outlook,
+  has_overdue: Bool,
   holdups: List<Holdup>,
 }
 
@@ -29,11 +29,10 @@ pub data DatedArticle { article: Article, opening: Opening, has_overdue: Bool }
 // The delegations that are awaiting word by the same day, or that haven't answered.
 pub data Holdup { stance: Stance?, delegations: List<Text> }
 
-// Gives the outlook for `day`, or else for tomorrow.
+// Gives the outlook for `day`, or for tomorrow if there's none or it has passed.
 export query for_day(chair: Staff, db: State, now: Now, day: Date?) -> Board {
   today = db.today(now)
-  chosen = day else (today.plus_days(1) else today)
-  if chosen < today { fail calls.invalid("That day has passed.") }
+  chosen = if day is some(asked) and asked >= today { asked } else { today.plus_days(1) else today }
   work_out(chair, db, today, chosen)
 }
 
@@ -73,6 +72,7 @@ fn topic_for(
     }),
     opening: readiness.bundle_opening(answers),
     outlook: readiness.outlook(answers, today, day),
+    has_overdue: answers.any(given => readiness.has_overdue(given, today)),
     holdups: holdups(answers, everyone),
   }
 }

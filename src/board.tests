@@ -1,4 +1,7 @@
+import calls { Seen }
+import test_tabs { BrowserTab, css }
 import server/scenarios { TestClient, kill, start, wait }
+import ./account { signed_in }
 import ./fixtures { answer, bundle, by, convene, in_session, march }
 import ./main { play }
 
@@ -46,9 +49,7 @@ test "a new delegation leaves everything undated, until it answers or is removed
     chair.send(Server.delegations.add("Tonga"))
     expect topics(chair).all(it => it.opening is :undated)
     expect topic(chair, "Catch limits").holdups[0].delegations == ["Tonga"]
-    chair.send(
-      Server.delegations.remove(calls.Seen.of(copy chair.send(Server.delegations.list())[3]))
-    )
+    chair.send(Server.delegations.remove(Seen.of(copy chair.send(Server.delegations.list())[3])))
     expect topic(chair, "Catch limits").opening == :on(march(9))
   })
 }
@@ -64,13 +65,77 @@ test "as the days pass, a topic comes up, becomes overdue, and is clear once wor
     expect topic(hall.chair, "Inspection").opening == :on(march(4))
     answer(hall.fiji, "4", :ready)
     expect topic(hall.chair, "Inspection").outlook is :clear
-    expect hall.chair.send(Server.board.for_day(march(5))) fails e
-      and e.message == "That day has passed."
+    expect hall.chair.send(Server.board.for_day(march(5))).day == march(7)
   })
 }
 
 test "a delegate can't read the board" {
   play(() => {
     expect topics(convene().chile) fails e and e.kind is :forbidden
+  })
+}
+
+// ## Through the page
+
+// Returns the headings of the topics that have an outlook.
+pub fn titles(tab: BrowserTab, outlook: Outlook) -> List<Text> {
+  tab.texts(css(".outlook-{outlook.name} h3"))
+}
+
+// Returns the first days of a topic's calendar, as the names of their shades.
+pub fn shades(tab: BrowserTab, outlook: Outlook, row: Int, days: Int) -> Text {
+  strip: Text = ".outlook-{outlook.name} .topic:nth-child({row}) .strip"
+  List
+    .filled_by(days, i => {
+      classes = tab.attribute(css("{strip} span:nth-child({i + 1})"), "class") else ""
+      Text(classes.replace("day-", "").replace(" chosen", "*"))
+    })
+    .join(" ")
+}
+
+test "the board shows each topic's date, its articles and who it's waiting on" with test_tabs {
+  play(() => {
+    tab = in_session().chair.open_tab("/")
+    expect tab.is_visible("What can open tomorrow?") and tab.is_visible("Tuesday, March 2, 2027")
+    expect tab.texts(css(".stats dd")) == ["1", "0", "2", "1"]
+    expect titles(tab, :clear) == ["Scope Article 1"]
+    expect titles(tab, :later) == ["Inspection Article 4", "Catch limits Articles 2, 3"]
+    expect tab.texts(css(".when .mark"))
+      == ["Ready now", "From Thu, Mar 4", "From Tue, Mar 9", "Undated"]
+    expect tab.texts(css(".members li"))
+      == ["2 Quotas From Tue, Mar 2", "3 Transfers From Tue, Mar 9"]
+    expect tab.texts(css(".outlook-undated .holdups li"))
+      == ["Not answered: Norway", "Word by Wed, Mar 3: Fiji"]
+    expect shades(tab, :later, 1, 5) == "waiting waiting* waiting open open"
+    expect shades(tab, :undated, 1, 2) == "unknown unknown*"
+  })
+}
+
+test "the chair looks ahead to another day" with test_tabs {
+  play(() => {
+    tab = in_session().chair.open_tab("/board")
+    tab.click("Thu, Mar 4")
+    expect tab.is_visible("What can open on Thu, Mar 4?")
+    expect titles(tab, :clear) == ["Scope Article 1", "Inspection Article 4"]
+  })
+}
+
+test "an open board follows the answers, and sets overdue word apart" with test_tabs {
+  play(() => {
+    hall = in_session()
+    wait(96h)
+    tab = hall.chair.open_tab("/board")
+    expect titles(tab, :overdue) == ["Inspection Article 4"]
+    expect tab.texts(css(".outlook-overdue .when .mark")) == ["Was due Thu, Mar 4"]
+    expect shades(tab, :overdue, 1, 2) == "doubtful doubtful*"
+    answer(hall.fiji, "4", :ready)
+    wait(5s)
+    expect titles(tab, :clear) == ["Scope Article 1", "Inspection Article 4"]
+  })
+}
+
+test "a new conference's board says how to begin" with test_tabs {
+  play(() => {
+    expect signed_in("chair").open_tab("/").is_visible("Set up the conference")
   })
 }

@@ -6,6 +6,7 @@ import ./layout { Layout }
 import ./account_screen
 import ./answers_screen
 import ./articles_screen
+import ./board_screen
 import ./conference_screen
 import ./delegations_screen
 import ./home_screen

@@ -9,7 +9,7 @@ view Home() at "/" in Shell {
   task move_on {
     restart on @me
 
-    if @me.role is :chair { router.replace("/setup/articles") }
+    if @me.role is :chair { router.replace("/board") }
     if @me.delegation is not none { router.replace("/answers") }
   }
 

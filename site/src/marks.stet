@@ -2,12 +2,28 @@
 import icons { Icon }
 import locale
 import time { Date }
-import ../../share/readiness { Stance, Status, status_of }
+import ../../share/readiness { Opening, Outlook, Stance, Status, status_of }
+import ../../src/state { Heading }
 
 // Gives "Thu, Mar 4", with the year if that isn't this one.
 pub fn day_name(day: Date, today: Date) -> Text {
   date = locale.date(day, if day.year == today.year { :month_and_day } else { :medium })
   "{locale.date(day, :short_weekday)}, {date}"
+}
+
+// Gives "today", "tomorrow" or "on Thu, Mar 4".
+pub fn on_day(day: Date, today: Date) -> Text {
+  match time.days_between(today, day) {
+    0 => "today"
+    1 => "tomorrow"
+    else => "on {day_name(day, today)}"
+  }
+}
+
+// Gives "Article 4" or "Articles 2, 3, 7".
+pub fn article_list(headings: [Heading]) -> Text {
+  numbers = headings.map(heading => Text(heading.number)).join(", ")
+  if headings.size == 1 { "Article {numbers}" } else { "Articles {numbers}" }
 }
 
 pub table status_name(status: Status) -> Str {
@@ -28,6 +44,30 @@ pub fn stance_name(stance: Stance?, today: Date) -> Text {
   }
 }
 
+pub fn opening_name(opening: Opening, today: Date) -> Text {
+  match opening {
+    :now => "Ready now"
+    :on(day) if day < today => "Was due {day_name(day, today)}"
+    :on(day) => "From {day_name(day, today)}"
+    :undated => "Undated"
+  }
+}
+
+// An opening and an outlook are drawn like the answer that's behind them.
+pub table opening_status(opening: Opening, has_overdue: Bool) -> Status {
+  :undated | _     => :unanswered
+  :now     | _     => :ready
+  :on(_)   | true  => :overdue
+  :on(_)   | false => :awaiting
+}
+
+pub table outlook_status(outlook: Outlook) -> Status {
+  :clear   => :ready
+  :overdue => :overdue
+  :later   => :awaiting
+  :undated => :unanswered
+}
+
 table icon_for(status: Status) -> icons.Drawing {
   :unanswered => icons.circle_question_mark
   :overdue    => icons.triangle_alert
@@ -42,4 +82,8 @@ pub view Mark(status: Status, children: view(), ...span) {
 
 pub view StanceMark(stance: Stance?, today: Date) {
   <Mark status={status_of(stance, today)}>{stance_name(stance, today)}</Mark>
+}
+
+pub view OpeningMark(opening: Opening, has_overdue: Bool, today: Date) {
+  <Mark status={opening_status(opening, has_overdue)}>{opening_name(opening, today)}</Mark>
 }

@@ -1,0 +1,79 @@
+// The chair's board: what can be opened on a day, and what the rest is waiting for.
+import locale
+import time { Date }
+import ../../share/readiness { Outlook }
+import ../../src/board { Board }
+import ./calendar { DayPicker }
+import ./layout { Masthead, Shell }
+import ./marks { on_day }
+import ./topic_row { TopicRow }
+
+view BoardScreen(day: Date? = none) at "/board" in Shell {
+  live board = await Server.board.for_day(day)
+  live is_set_up = @board.delegation_count > 0 and not @board.topics.is_empty()
+
+  <Masthead
+    title="What can open {on_day(@board.day, @board.today)}?"
+    lead={locale.date(@board.day, :full)}
+  />
+  if @is_set_up { <Outlooks board={@board}/> } else { <FirstSteps board={@board}/> }
+}
+
+view Outlooks(board: Board) {
+  <dl class="stats">
+    for outlook in Outlook.all {
+      <div>
+        <dt>{heading(outlook)}</dt>
+        <dd class="tone-{marks.outlook_status(outlook).name}">
+          "{board.topics.count(topic => topic.outlook == outlook)}"
+        </dd>
+      </div>
+    }
+  </dl>
+  <div class="board">
+    <DayPicker today={board.today} chosen={board.day}/>
+    for outlook in Outlook.all {
+      topics = board.topics.filter(topic => topic.outlook == outlook)
+      if topics.is_empty() and outlook is not :clear { continue }
+      <section class="outlook-{outlook.name}">
+        <h2>{heading(outlook)} " " <small>{explanation(outlook)}</small></h2>
+        if topics.is_empty() { <p class="muted">"Nothing can open by then."</p> }
+        <ul tabindex="-1">
+          for topic in topics { <TopicRow topic={topic} board={board}/> }
+        </ul>
+      </section>
+    }
+  </div>
+}
+
+table heading(outlook: Outlook) -> Str {
+  :clear   => "Can open"
+  :overdue => "Word overdue"
+  :later   => "Later"
+  :undated => "Undated"
+}
+
+table explanation(outlook: Outlook) -> Str {
+  :clear   => "Everyone concerned has instructions, or expects them by then."
+  :overdue => "A date has passed with no word. Ask before you open these."
+  :later   => "These are waiting on capitals."
+  :undated => "Someone hasn't answered."
+}
+
+view FirstSteps(board: Board) {
+  <section class="card stack short-form">
+    <h2>"Set up the conference"</h2>
+    <ol class="stack">
+      <li>
+        <a href="/setup/articles">"List the articles"</a>
+        if not board.topics.is_empty() { " " <span class="badge success">"Done"</span> }
+      </li>
+      <li>
+        <a href="/setup/delegations">"Add the delegations"</a>
+        if board.delegation_count > 0 { " " <span class="badge success">"Done"</span> }
+      </li>
+      <li><a href="/setup/people">"Invite their delegates"</a></li>
+      <li><a href="/setup/conference">"Set the time zone"</a></li>
+    </ol>
+  </section>
+}
