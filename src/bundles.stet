@@ -4,7 +4,7 @@ import server/backend { Staff, Tx }
 import ./articles { Article }
 import ./state { ArticleIds, Name, State }
 
-pub data Details { name: Name, article_ids: ArticleIds }
+pub data Details { name: Name, article_ids: List<Int> }
 pub data Bundle { key id: Text, details: Details }
 
 pub fn get(_: Staff, db: State, id: Str) -> Bundle {
@@ -61,12 +61,14 @@ pub fn release(edit db: State, article_id: Int) {
 }
 
 fn save(edit db: State, id: Str, details: Details) {
-  for article_id in details.article_ids {
+  article_ids = ArticleIds.of(details.article_ids)
+    else fail calls.invalid("Choose at least two articles.", field: "article_ids")
+  for article_id in article_ids {
     number = articles.get(db, article_id).heading.number
     if db.bundles.find(it => it.article, article_id) is some((other_id, other)) and other_id != id {
       fail calls.invalid("Article {number} is already in “{other.name}”.", field: "article_ids")
     }
   }
 
-  db.bundles.put(id, state.Bundle { name: details.name, article_ids: details.article_ids })
+  db.bundles.put(id, state.Bundle { name: details.name, article_ids })
 }

@@ -1,8 +1,11 @@
 import tasks
-import server/scenarios
-import ./fixtures { bundle, convene }
+import test_tabs { BrowserTab, css }
+import server/scenarios { wait }
+import ./board { titles }
+import ./fixtures { bundle, convene, in_session, lines }
 import ./main { play }
 import ./people { invited }
+import ./answers
 
 with scenarios
 
@@ -18,9 +21,11 @@ test "an article is in one bundle at a time, and is free again once that's disso
 }
 
 test "a bundle takes two different articles that exist" {
-  expect ArticleIds.of(each<List<Int>>([], [1], [1, 1], [1, 2, 1])) is none
   play(() => {
-    expect bundle(convene().chair, "Control", [4, 99]) fails e and e.kind is :not_found
+    chair = convene().chair
+    expect bundle(chair, "Control", [4, 99]) fails e and e.kind is :not_found
+    expect bundle(chair, "Control", each<List<Int>>([], [1], [1, 1], [1, 2, 1])) fails e
+      and e.message == "Choose at least two articles."
   })
 }
 
@@ -58,5 +63,63 @@ test "a delegate can't make or dissolve a bundle" {
     expect bundle(hall.chile, "Ours", [1, 2]) fails e and e.kind is :forbidden
     dissolving = Server.bundles.dissolve(Seen.of(bundle(hall.chair, "Catch limits", [2, 3])))
     expect hall.chile.send(dissolving) fails e and e.kind is :forbidden
+  })
+}
+
+// ## Through the page
+
+fn pick(tab: BrowserTab, article: Str) {
+  tab.type("Articles", article)
+  tab.click(css("[role=option]", showing: article))
+}
+
+test "the chair sees a bundle's date before saving it" with test_tabs {
+  play(() => {
+    tab = in_session().chair.open_tab("/board")
+    tab.click("New bundle")
+    tab.type("Name", "General")
+    pick(tab, "Scope")
+    expect tab.texts(css("dialog .mark")) == ["Ready now"]
+    tab.click("Save")
+    expect tab.is_visible("Choose at least two articles.")
+
+    tab.type("Articles", "Quotas")
+    expect tab.count(css("[role=option]", showing: "2 Quotas")) == 0
+    pick(tab, "Inspection")
+    expect tab.texts(css("dialog .mark")) == ["From Thu, Mar 4"]
+    tab.click("Save")
+    expect titles(tab, :clear).is_empty()
+    expect titles(tab, :later) == ["General Articles 1, 4", "Catch limits Articles 2, 3"]
+  })
+}
+
+test "the chair adds to a bundle, and then dissolves it" with test_tabs {
+  play(() => {
+    hall = in_session()
+    tab = hall.chair.open_tab("/board")
+    tab.click("Options for Catch limits")
+    tab.click("Change the bundle")
+    pick(tab, "Disputes")
+    tab.click("Save")
+    expect titles(tab, :undated) == ["Catch limits Articles 2, 3, 5"]
+
+    tab.click("Options for Catch limits")
+    tab.click("Dissolve the bundle")
+    tab.click("Dissolve")
+    expect titles(tab, :clear) == ["Scope Article 1", "Quotas Article 2"]
+  })
+}
+
+test "a bundle's form stays open when an answer moves it down the board" with test_tabs {
+  play(() => {
+    hall = in_session()
+    tab = hall.chair.open_tab("/board")
+    tab.click("Options for Catch limits")
+    tab.click("Change the bundle")
+    tab.type("Name", "Catches")
+    hall.fiji.send(Server.answers.clear(lines(hall.fiji, ["2"])))
+    wait(5s)
+    tab.click("Save")
+    expect titles(tab, :undated) == ["Catches Articles 2, 3", "Disputes Article 5"]
   })
 }

@@ -7,7 +7,7 @@ import ./account { signed_in }
 import ./answers { Line }
 import ./bundles { Bundle, Details }
 import ./people { invited }
-import ./state { ArticleIds, Name }
+import ./state { Name }
 import ./articles
 import ./delegations
 
@@ -54,7 +54,7 @@ pub fn stances(delegate: TestClient) -> List<Stance?> {
   delegate.send(Server.answers.sheet()).lines.map(line => line.answer?.stance)
 }
 
-pub fn bundle(chair: TestClient, name: Name, article_ids: ArticleIds) -> Bundle {
+pub fn bundle(chair: TestClient, name: Name, article_ids: List<Int>) -> Bundle {
   chair.send(Server.bundles.create(Details { name, article_ids }))
 }
 

@@ -69,8 +69,7 @@ pub AnswerIndexes is store.Indexes<AnswerKey, Private<Answer>> {
   fn add_keys(edit self, key: AnswerKey, _answer: Private<Answer>) { @article.add(key.1) }
 }
 
-pub type ArticleIds = List<Int>
-  where it.size >= 2 and Set.of(it).size == it.size, "Choose at least two articles."
+pub type ArticleIds = List<Int> where it.size >= 2 and Set.of(it).size == it.size
 
 pub data Bundle { name: Name, article_ids: ArticleIds }
 

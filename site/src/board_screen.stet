@@ -3,6 +3,7 @@ import locale
 import time { Date }
 import ../../share/readiness { Outlook }
 import ../../src/board { Board }
+import ./bundle_form { BundleDialog }
 import ./calendar { DayPicker }
 import ./layout { Masthead, Shell }
 import ./marks { on_day }
@@ -11,15 +12,27 @@ import ./topic_row { TopicRow }
 view BoardScreen(day: Date? = none) at "/board" in Shell {
   live board = await Server.board.for_day(day)
   live is_set_up = @board.delegation_count > 0 and not @board.topics.is_empty()
+  var is_bundling = false
 
   <Masthead
     title="What can open {on_day(@board.day, @board.today)}?"
     lead={locale.date(@board.day, :full)}
-  />
+  >
+    if @is_set_up {
+      <button on.click={@is_bundling = true}>"New bundle"</button>
+    }
+  </Masthead>
   if @is_set_up { <Outlooks board={@board}/> } else { <FirstSteps board={@board}/> }
+  if @is_bundling {
+    <BundleDialog bundle={none} board={@board} on.close={@is_bundling = false}/>
+  }
 }
 
 view Outlooks(board: Board) {
+  // The form isn't in its bundle's row, which a new answer may move to another section.
+  var changing_id: Text? = none
+  live changing = board.topics.first_where(topic => topic.id == @changing_id)?.bundle
+
   <dl class="stats">
     for outlook in Outlook.all {
       <div>
@@ -39,11 +52,16 @@ view Outlooks(board: Board) {
         <h2>{heading(outlook)} " " <small>{explanation(outlook)}</small></h2>
         if topics.is_empty() { <p class="muted">"Nothing can open by then."</p> }
         <ul tabindex="-1">
-          for topic in topics { <TopicRow topic={topic} board={board}/> }
+          for topic in topics {
+            <TopicRow topic={topic} board={board} on.change={@changing_id = topic.id}/>
+          }
         </ul>
       </section>
     }
   </div>
+  if @changing is not none {
+    <BundleDialog bundle={@changing} board={board} on.close={@changing_id = none}/>
+  }
 }
 
 table heading(outlook: Outlook) -> Str {

@@ -1,12 +1,17 @@
 // One bundle or lone article on the board.
+import calls
+import icons
 import locale
 import time { Date }
+import widgets/dialog
+import widgets/menus
 import ../../share/readiness
 import ../../src/board { Board, DatedArticle, Holdup, Topic }
+import ../../src/bundles { Bundle }
 import ./calendar { OpenDays }
 import ./marks { OpeningMark }
 
-pub view TopicRow(topic: Topic, board: Board) {
+pub view TopicRow(topic: Topic, board: Board, on.change) {
   <li class="topic">
     <div class="about">
       <h3>
@@ -29,8 +34,32 @@ pub view TopicRow(topic: Topic, board: Board) {
     <div class="when">
       <OpenDays topic={topic} board={board}/>
       <OpeningMark opening={topic.opening} has_overdue={topic.has_overdue} today={board.today}/>
+      if topic.bundle is some(bundle) { <BundleMenu bundle={bundle} on.change={on.change()}/> }
     </div>
   </li>
+}
+
+view BundleMenu(bundle: Bundle, on.change) {
+  live decision = calls.deciding_on(bundle)
+
+  action dissolve() {
+    skip if running
+
+    question: Text = "Dissolve “{bundle.details.name}”?"
+    if await dialog.confirm(
+      question,
+      detail: "Each article will stand alone.",
+      accept: "Dissolve",
+    ) {
+      await Server.bundles.dissolve(@decision.seen)
+    }
+  }
+
+  <menus.Menu class="ghost icon small" aria-label="Options for {bundle.details.name}">
+    view label() { <icons.Icon name={icons.ellipsis}/> }
+    <menus.MenuItem on.click={on.change()}>"Change the bundle"</menus.MenuItem>
+    <menus.MenuItem on.click={dissolve()}>"Dissolve the bundle"</menus.MenuItem>
+  </menus.Menu>
 }
 
 view Member(dated: DatedArticle, today: Date) {
