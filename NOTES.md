@@ -36,3 +36,5 @@
 - A delegation can't await word by a day that has passed. It can take an answer back, which leaves it missing.
 - Removing an article or a delegation deletes its answers. Editing an article's number or title keeps them.
 - A bundle that's left with one article is dissolved. An article in no bundle is dated by itself.
+- Once a bundle's date has come, a split is only suggested if nobody is waiting on the rest at all.
+- With no delegations, everything is undated. A new delegation leaves everything undated until it answers. An article that concerns nobody is ready.

@@ -24,6 +24,7 @@ textarea.lines { min-height: 12rem }
 .tone-ready { --tone: light-dark(#1b6b43, #7fd6a6) }
 .tone-awaiting { --tone: light-dark(#855200, #f0c070) }
 .tone-overdue { --tone: light-dark(#b3261e, #ff9d94) }
+.tone-split { --tone: var(--primary-text) }
 .tone-unanswered, .tone-no_concern { --tone: var(--muted-foreground) }
 
 .mark {
@@ -53,6 +54,9 @@ textarea.lines { min-height: 12rem }
 .holdups { font-size: .85rem }
 .holdups:empty { display: none }
 .holdups b { color: var(--tone); font-weight: 550 }
+.suggestion { display: flex; align-items: center; gap: .6rem; justify-self: start; padding: .35rem .35rem .35rem .7rem; border-radius: var(--radius); background: color-mix(in srgb, var(--tone) 10%, transparent); font-size: .9rem }
+.suggestion svg { flex: none; color: var(--tone) }
+.suggestion button { flex: none; background: var(--background); color: var(--tone) }
 
 .calendar { display: grid; grid-template-columns: repeat(14, minmax(0, 1fr)); gap: 2px; width: var(--calendar-width) }
 .days { position: sticky; top: var(--look-bars); z-index: 1; margin-inline-start: auto; margin-bottom: -2.5rem; padding-block: .25rem; background: var(--background) }
@@ -63,9 +67,13 @@ textarea.lines { min-height: 12rem }
 .strip span { height: 1.35rem; border-radius: .2rem }
 .strip .chosen { outline: 2px solid var(--primary); outline-offset: -1px }
 .day-open { background: light-dark(#7cc79f, #2f7d55) }
+.day-after_split { background: repeating-linear-gradient(135deg, light-dark(#8fc1e6, #3a77a5) 0 3px, light-dark(#e0effa, #17324a) 3px 6px) }
 .day-waiting { background: light-dark(#f5e6c6, #453618) }
 .day-doubtful { background: light-dark(#f3bdb8, #6b2a25) }
 .day-unknown { border: 1px dashed var(--input) }
+.legend { display: flex; flex-wrap: wrap; justify-content: end; gap: .4rem 1rem; color: var(--muted-foreground); font-size: .8rem }
+.legend li { display: flex; align-items: center; gap: .35rem; padding-top: .75rem }
+.legend span { width: .9rem; height: .9rem; border-radius: .2rem }
 
 @media (width < 60rem) {
   .board { --calendar-width: 100% }

@@ -1,8 +1,10 @@
 // The chair's board, which dates everything that could be opened. It's worked out afresh from the
 // answers each time, so it can't fall behind them.
+import calls { Seen }
 import time { Date }
 import server/backend { Now, Staff }
 import ../share/readiness { Answers, Opening, Outlook, Stance }
+import ../share/splitting
 import ./access
 import ./articles { Article }
 import ./bundles { Bundle }
@@ -22,6 +24,7 @@ pub data Topic {
   outlook: Outlook,
   has_overdue: Bool,
   holdups: List<Holdup>,
+  split: Split?,
 }
 
 pub data DatedArticle { article: Article, opening: Opening, has_overdue: Bool }
@@ -29,11 +32,24 @@ pub data DatedArticle { article: Article, opening: Opening, has_overdue: Bool }
 // The delegations that are awaiting word by the same day, or that haven't answered.
 pub data Holdup { stance: Stance?, delegations: List<Text> }
 
+// If `article` stood alone, the rest of `bundle` could open at `rest`.
+pub data Split { bundle: Bundle, article: Article, rest: Opening, rest_has_overdue: Bool }
+
 // Gives the outlook for `day`, or for tomorrow if there's none or it has passed.
 export query for_day(chair: Staff, db: State, now: Now, day: Date?) -> Board {
   today = db.today(now)
   chosen = if day is some(asked) and asked >= today { asked } else { today.plus_days(1) else today }
   work_out(chair, db, today, chosen)
+}
+
+// Makes a split that the board suggested, unless new answers have changed what it would gain.
+export mutation split_off(chair: Staff, edit db: State, now: Now, seen: Seen<Split>) {
+  today = db.today(now)
+  splits = work_out(chair, db, today, today).topics.filter_map(topic => copy topic.split)
+  split = splits.first_where(it => it.bundle.id == seen.value.bundle.id)
+    else fail calls.invalid("That split would no longer help, so it wasn't made.")
+  seen.check_unchanged(split)
+  bundles.release(edit db, split.article.id)
 }
 
 // The topics come soonest first, and otherwise in the treaty's order.
@@ -74,6 +90,18 @@ fn topic_for(
     outlook: readiness.outlook(answers, today, day),
     has_overdue: answers.any(given => readiness.has_overdue(given, today)),
     holdups: holdups(answers, everyone),
+    split: split_for(group, answers, today),
+  }
+}
+
+fn split_for(group: bundles.Group, answers: [Answers], today: Date) -> Split? {
+  found = try splitting.find(answers, today)
+  Split {
+    bundle: try group.bundle,
+    article: group.articles[found.index],
+    rest: found.rest,
+    rest_has_overdue: splitting.without(answers, found.index)
+      .any(it => readiness.has_overdue(it, today)),
   }
 }
 

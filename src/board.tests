@@ -75,6 +75,19 @@ test "a delegate can't read the board" {
   })
 }
 
+test "a split isn't made if new answers have changed what it would gain" {
+  play(() => {
+    hall = in_session()
+    splitting = Server.board.split_off(Seen.of(topic(hall.chair, "Catch limits").split else never))
+    expect hall.chile.send(splitting) fails e and e.kind is :forbidden
+    answer(hall.chile, "2", by(8))
+    expect hall.chair.send(splitting) fails e and e.code == "changed_elsewhere"
+    answer(hall.chile, "2", by(9))
+    expect hall.chair.send(splitting) fails e and e.message.contains("would no longer help")
+    expect topic(hall.chair, "Catch limits").articles.size == 2
+  })
+}
+
 // ## Through the page
 
 // Returns the headings of the topics that have an outlook.
@@ -97,7 +110,7 @@ test "the board shows each topic's date, its articles and who it's waiting on" w
   play(() => {
     tab = in_session().chair.open_tab("/")
     expect tab.is_visible("What can open tomorrow?") and tab.is_visible("Tuesday, March 2, 2027")
-    expect tab.texts(css(".stats dd")) == ["1", "0", "2", "1"]
+    expect tab.texts(css(".stats dd")) == ["1", "0", "2", "1", "1"]
     expect titles(tab, :clear) == ["Scope Article 1"]
     expect titles(tab, :later) == ["Inspection Article 4", "Catch limits Articles 2, 3"]
     expect tab.texts(css(".when .mark"))
@@ -131,6 +144,41 @@ test "an open board follows the answers, and sets overdue word apart" with test_
     answer(hall.fiji, "4", :ready)
     wait(5s)
     expect titles(tab, :clear) == ["Scope Article 1", "Inspection Article 4"]
+  })
+}
+
+test "the chair splits off one article after another, as the board suggests" with test_tabs {
+  play(() => {
+    hall = convene()
+    hall.answer([by(2), by(9), by(4)], [:ready, :ready, :ready], [:ready, :ready, :ready])
+    _ = bundle(hall.chair, "Catch limits", [3, 2, 1])
+    tab = hall.chair.open_tab("/board")
+    expect tab.texts(css(".suggestion p"))
+      == ["Without Article 2, the rest could open on Thu, Mar 4."]
+    expect shades(tab, :later, 1, 9)
+      == "waiting waiting* waiting after_split after_split after_split after_split after_split open"
+
+    tab.click("Split off Article 2")
+    tab.click("Split")
+    expect titles(tab, :later) == ["Catch limits Articles 1, 3", "Quotas Article 2"]
+    expect tab.texts(css(".suggestion p")) == ["Without Article 3, the rest could open tomorrow."]
+
+    tab.click("Split off Article 3")
+    tab.click("Split")
+    expect titles(tab, :clear) == ["Scope Article 1"] and tab.count(css(".suggestion")) == 0
+  })
+}
+
+test "a split doesn't promise a day if the rest has overdue word" with test_tabs {
+  play(() => {
+    hall = in_session()
+    wait(48h)
+    tab = hall.chair.open_tab("/board")
+    expect tab.texts(css(".suggestion b")) == ["once overdue word comes"]
+    expect shades(tab, :later, 1, 2) == "waiting waiting*"
+    answer(hall.fiji, "2", by(4))
+    wait(5s)
+    expect tab.texts(css(".suggestion b")) == ["tomorrow, if overdue word comes too"]
   })
 }
 

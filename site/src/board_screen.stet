@@ -4,7 +4,7 @@ import time { Date }
 import ../../share/readiness { Outlook }
 import ../../src/board { Board }
 import ./bundle_form { BundleDialog }
-import ./calendar { DayPicker }
+import ./calendar { DayPicker, Legend }
 import ./layout { Masthead, Shell }
 import ./marks { on_day }
 import ./topic_row { TopicRow }
@@ -42,6 +42,10 @@ view Outlooks(board: Board) {
         </dd>
       </div>
     }
+    <div>
+      <dt>"Sooner if split"</dt>
+      <dd class="tone-split">"{board.topics.count(topic => topic.split is not none)}"</dd>
+    </div>
   </dl>
   <div class="board">
     <DayPicker today={board.today} chosen={board.day}/>
@@ -58,6 +62,7 @@ view Outlooks(board: Board) {
         </ul>
       </section>
     }
+    <Legend/>
   </div>
   if @changing is not none {
     <BundleDialog bundle={@changing} board={board} on.close={@changing_id = none}/>

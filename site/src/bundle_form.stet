@@ -13,7 +13,7 @@ import ./marks { OpeningMark }
 // Makes a new bundle if it isn't given one.
 pub view BundleDialog(bundle: Bundle?, board: Board, on.close) {
   live title = if bundle is none { "A new bundle" } else { "Change this bundle" }
-  var draft = Draft.of(bundle?.details)
+  var draft = Draft.of(copy bundle?.details)
 
   <Dialog aria-label={@title} on.close={on.close()}>
     <form
@@ -42,7 +42,8 @@ pub view BundleDialog(bundle: Bundle?, board: Board, on.close) {
 view ArticlePicker(edit ids: Draft<List<Int>>, board: Board, bundle_id: Text?) {
   var search = ""
   live offered = articles_in(board.topics.filter(it => it.bundle is none or it.id == bundle_id))
-  live chosen = articles_in(board.topics).filter(dated => (@ids.value() else []).has(dated.article.id))
+  live chosen =
+    articles_in(board.topics).filter(dated => (@ids.value() else []).has(dated.article.id))
   live options =
     @offered.map(option_for).filter(option => text_search.contains(option.label, @search))
 

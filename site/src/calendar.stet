@@ -31,10 +31,28 @@ pub view OpenDays(topic: Topic, board: Board) {
   </div>
 }
 
-type Shade = open | doubtful | waiting | unknown
+table Shade   | meaning: Str {
+  open        | "Can open"
+  after_split | "The rest could, after a split"
+  waiting     | "Awaiting word"
+  doubtful    | "Word overdue"
+  unknown     | "Undated"
+}
 
 fn shade(topic: Topic, day: Date) -> Shade {
-  if topic.opening is :undated { return :unknown }
-  if not topic.opening.is_by(day) { return :waiting }
-  if topic.has_overdue { :doubtful } else { :open }
+  if topic.opening.is_by(day) {
+    return if topic.has_overdue { :doubtful } else { :open }
+  }
+
+  if topic.split is some(split) and split.rest.is_by(day) and not split.rest_has_overdue {
+    return :after_split
+  }
+
+  if topic.opening is :undated { :unknown } else { :waiting }
+}
+
+pub view Legend() {
+  <ul class="legend">
+    for it in Shade.all { <li><span class="day-{it.name}"></span>{it.meaning}</li> }
+  </ul>
 }

@@ -6,7 +6,7 @@ import time { Date }
 import widgets/dialog
 import widgets/menus
 import ../../share/readiness
-import ../../src/board { Board, DatedArticle, Holdup, Topic }
+import ../../src/board { Board, DatedArticle, Holdup, Split, Topic }
 import ../../src/bundles { Bundle }
 import ./calendar { OpenDays }
 import ./marks { OpeningMark }
@@ -30,6 +30,7 @@ pub view TopicRow(topic: Topic, board: Board, on.change) {
           <HoldupLine holdup={holdup} today={board.today}/>
         }
       </ul>
+      if topic.split is some(split) { <Suggestion split={split} today={board.today}/> }
     </div>
     <div class="when">
       <OpenDays topic={topic} board={board}/>
@@ -60,6 +61,47 @@ view BundleMenu(bundle: Bundle, on.change) {
     <menus.MenuItem on.click={on.change()}>"Change the bundle"</menus.MenuItem>
     <menus.MenuItem on.click={dissolve()}>"Dissolve the bundle"</menus.MenuItem>
   </menus.Menu>
+}
+
+view Suggestion(split: Split, today: Date) {
+  live name = "Article {split.article.heading.number}"
+  live decision = calls.deciding_on(split)
+
+  <div class="suggestion tone-split">
+    <icons.Icon name={icons.scissors}/>
+    <p>"Without {@name}, the rest could open " <b>{rest_opens(split, today)}</b> "."</p>
+    <button
+      class="small"
+      aria-label="Split off {@name}"
+      on.click={
+        detail = if split.bundle.details.article_ids.size == 2 {
+          "That dissolves the bundle, and both articles will stand alone."
+        } else {
+          "It will stand alone, and the rest will stay together."
+        }
+
+        if await dialog.confirm(
+          "Split {@name} from “{split.bundle.details.name}”?",
+          detail: detail,
+          accept: "Split",
+        ) {
+          await Server.board.split_off(@decision.seen)
+        }
+      }
+    >
+      "Split it off"
+    </button>
+  </div>
+}
+
+fn rest_opens(split: Split, today: Date) -> Text {
+  :on(day) = split.rest else return "now"
+  if day < today { return "once overdue word comes" }
+  if split.rest_has_overdue {
+    return "{marks.on_day(day, today)}, if overdue word comes too"
+  }
+
+  marks.on_day(day, today)
 }
 
 view Member(dated: DatedArticle, today: Date) {
