@@ -35,6 +35,7 @@ textarea.lines { min-height: 12rem }
 }
 .mark svg { width: 1em; height: 1em }
 .mark.tone-unanswered { background: none; border: 1px dashed var(--tone) }
+.mark.bare:not(.tone-unanswered) { background: none; font-weight: 400 }
 .stats dd[class^=tone-] { color: var(--tone) }
 .aside { display: block; color: var(--muted-foreground); font-size: .8rem; overflow-wrap: anywhere }
 

@@ -63,8 +63,8 @@ fn set_up_users(name: Str) -> Customer {
     people: [delegate],
     staff: [copy chair],  // They may see every user's data.
     staff_only: [
-      "/_calls/people/*", "/_calls/articles/*", "/_calls/board/*", "/_calls/bundles/*",
-      "/_calls/conference/*", "/_calls/delegations/*",
+      "/_calls/people/*", "/_calls/articles/*", "/_calls/survey/*", "/_calls/board/*",
+      "/_calls/bundles/*", "/_calls/conference/*", "/_calls/delegations/*",
     ],
     refused: [(signed_out, "/_calls/account/me")],
     leavers: [(leaver, chair.new_call(Server.people.set_disabled(leaver_id, true)))],

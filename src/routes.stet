@@ -11,6 +11,7 @@ import ./conference
 import ./delegations
 import ./people
 import ./reset
+import ./survey
 import ./state { database }
 
 // To keep one user from filling the server, add `calls_per_tenant` (`stet doc OVERLOAD`).
@@ -31,6 +32,7 @@ pub fn add(edit router: backend.Router) {
   delegations.add_routes(edit router)
   people.add_routes(edit router)
   reset.add_routes(edit router)
+  survey.add_routes(edit router)
   backend.add_sign_out(edit router, database)
   router.background(() => account_mail.send_codes(database))
   router.background(() => account_mail.send_links(database))

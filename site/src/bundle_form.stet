@@ -86,8 +86,5 @@ fn articles_in(topics: [Topic]) -> List<DatedArticle> {
 }
 
 fn option_for(dated: DatedArticle) -> Option {
-  Option {
-    value: "{dated.article.id}",
-    label: "{dated.article.heading.number} {dated.article.heading.title}",
-  }
+  Option { value: "{dated.article.id}", label: marks.article_name(dated.article.heading) }
 }

@@ -7,8 +7,11 @@ import ../../src/state { Heading }
 
 // Gives "Thu, Mar 4", with the year if that isn't this one.
 pub fn day_name(day: Date, today: Date) -> Text {
-  date = locale.date(day, if day.year == today.year { :month_and_day } else { :medium })
-  "{locale.date(day, :short_weekday)}, {date}"
+  "{locale.date(day, :short_weekday)}, {short_date(day, today)}"
+}
+
+pub fn short_date(day: Date, today: Date) -> Text {
+  locale.date(day, if day.year == today.year { :month_and_day } else { :medium })
 }
 
 // Gives "today", "tomorrow" or "on Thu, Mar 4".
@@ -19,6 +22,8 @@ pub fn on_day(day: Date, today: Date) -> Text {
     else => "on {day_name(day, today)}"
   }
 }
+
+pub fn article_name(heading: Heading) -> Text { "{heading.number} {heading.title}" }
 
 // Gives "Article 4" or "Articles 2, 3, 7".
 pub fn article_list(headings: [Heading]) -> Text {

@@ -106,7 +106,7 @@ fn rest_opens(split: Split, today: Date) -> Text {
 
 view Member(dated: DatedArticle, today: Date) {
   <li class="tone-{marks.opening_status(dated.opening, dated.has_overdue).name}">
-    "{dated.article.heading.number} {dated.article.heading.title} "
+    "{marks.article_name(dated.article.heading)} "
     <small>{marks.opening_name(dated.opening, today)}</small>
   </li>
 }

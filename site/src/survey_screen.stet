@@ -1,0 +1,142 @@
+// Where the chair reads every answer, and sees whom to chase.
+import fields
+import icons
+import locale
+import time { Date }
+import extra/data_table { DataTable, column }
+import widgets/tabs
+import ../../share/readiness { Status, status_of }
+import ../../src/answers { Answer }
+import ../../src/survey { Survey }
+import ./layout { Masthead, Shell }
+import ./marks { Mark, status_name }
+
+type Arrangement = article | delegation
+
+view SurveyScreen(edit per: Arrangement = :article) at "/survey" in Shell {
+  live everything = await Server.survey.all()
+
+  <Masthead
+    title="Answers"
+    lead="What each delegation has told you. They can't see one another's."
+  />
+  <tabs.Tabs
+    id="arrangement"
+    aria-label="Arrangement"
+    items={Arrangement.all}
+    selected={@per}
+    on.select={@per = value}
+  >
+    view label(choice) { "By {choice.name}" }
+  </tabs.Tabs>
+  <tabs.Panel id="arrangement">
+    match @per {
+      :article => <ByArticle everything={@everything}/>
+      :delegation => <ByDelegation everything={@everything}/>
+    }
+  </tabs.Panel>
+}
+
+// `index` is the row's position in the survey.
+data ArticleRow { index: Int, article: Text, bundle: Text }
+
+ArticleRow is fields.Fields
+
+view ByArticle(everything: Survey) {
+  live rows = List.filled_by(everything.rows.size, index => ArticleRow {
+    index,
+    article: marks.article_name(everything.rows[index].article.heading),
+    bundle: everything.rows[index].bundle,
+  })
+
+  live columns = [
+    column("article", "Article", sortable: false, width: 240),
+    column("bundle", "Bundle", sortable: false, filter: true, width: 160),
+  ] + everything.delegations.map(it => column(it.id, it.name, has_data: false))
+  live table = data_table.table(@rows, row => copy row.article, @columns)
+
+  <DataTable
+    table={@table}
+    label="Answers by article"
+    empty="There are no articles yet."
+    cards={false}
+    class="pin-first"
+  >
+    view cell(row, field) {
+      if everything.delegations.find_where(it => it.id == field) is some(position) {
+        answer = everything.rows.get(row.index)?.answers.get(position) else return
+        <Cell answer={answer} today={everything.today}/>
+      } else {
+        "{@table.cell_text(row, field)}"
+      }
+    }
+  </DataTable>
+}
+
+view Cell(answer: Answer?, today: Date) {
+  live status = status_of(answer?.stance, today)
+
+  if answer is some(given) and given.stance is :awaiting(day) {
+    <Mark status={@status} tabindex="0" data-tip={byline(given)}>
+      if @status is :overdue { <span class="sr-only">"Overdue since "</span> }
+      {marks.short_date(day, today)}
+      if not given.remark.is_blank() { <icons.Icon name={icons.message_square}/> }
+    </Mark>
+  } else {
+    <Mark status={@status} class="bare" data-tip={answer.map(byline)}>{status_name(@status)}</Mark>
+  }
+}
+
+fn byline(answer: Answer) -> Text {
+  given: Text = "{answer.author}, {locale.date_time(answer.given_at)}"
+  if answer.remark.is_blank() { given } else { "“{answer.remark}” {given}" }
+}
+
+data Tally {
+  name: Text,
+  seats: Int,
+  unanswered: Int,
+  overdue: Int,
+  awaiting: Int,
+  ready: Int,
+  no_concern: Int,
+}
+
+Tally is fields.Fields
+
+const tally_columns = [column("name", "Delegation"), column("seats", "Delegates")]
+  + Status.all.map(status => column(status.name, status_name(status)))
+
+view ByDelegation(everything: Survey) {
+  live rows = List.filled_by(everything.delegations.size, position => tally(everything, position))
+  live table = data_table.table(
+    @rows,
+    row => copy row.name,
+    tally_columns,
+    default_sort: "-unanswered,-overdue",
+  )
+
+  <DataTable table={@table} label="Answers by delegation" empty="There are no delegations yet.">
+    view cell(row, field) {
+      match field {
+        "seats" if row.seats == 0 => <a href="/setup/people">"Nobody seated"</a>
+        "unanswered" if row.unanswered > 0 => <Mark status={:unanswered}>"{row.unanswered}"</Mark>
+        "overdue" if row.overdue > 0 => <Mark status={:overdue}>"{row.overdue}"</Mark>
+        else => "{@table.cell_text(row, field)}"
+      }
+    }
+  </DataTable>
+}
+
+fn tally(everything: Survey, position: Int) -> Tally {
+  statuses = everything.rows.map(row => status_of(row.answers[position]?.stance, everything.today))
+  Tally {
+    name: everything.delegations[position].name,
+    seats: everything.delegations[position].seat_count,
+    unanswered: statuses.count(it => it is :unanswered),
+    overdue: statuses.count(it => it is :overdue),
+    awaiting: statuses.count(it => it is :awaiting),
+    ready: statuses.count(it => it is :ready),
+    no_concern: statuses.count(it => it is :no_concern),
+  }
+}

@@ -1,0 +1,35 @@
+// Every delegation's answer on every article, for the chair.
+import time { Date }
+import server/backend { Now, Staff }
+import ./access
+import ./answers { Answer }
+import ./articles { Article }
+import ./bundles
+import ./delegations
+import ./state { State }
+
+pub data Survey { today: Date, delegations: List<Respondent>, rows: List<Row> }
+pub data Respondent { id: Text, name: Text, seat_count: Int }
+
+// `answers` is in the same order as the survey's delegations. `bundle` is empty if there's none.
+pub data Row { article: Article, bundle: Text, answers: List<Answer?> }
+
+export query all(chair: Staff, db: State, now: Now) -> Survey {
+  everyone = delegations.in_order(db).map(it => Respondent {
+    id: it.id,
+    name: it.name,
+    seat_count: delegations.delegate_ids(db, it.id).size,
+  })
+
+  var rows = List<Row>()
+  for group in bundles.group(chair, db) {
+    for article in group.articles {
+      given = everyone.map(
+        it => access.any_answer(chair, db, it.id, article.id).map(saved => Answer(db, saved))
+      )
+      rows.push(Row { article, bundle: group.bundle?.details.name else "", answers: given })
+    }
+  }
+
+  Survey { today: db.today(now), delegations: everyone, rows }
+}
