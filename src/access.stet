@@ -19,6 +19,11 @@ pub fn own_delegation(db: State, user: User) -> Text {
     else fail calls.forbidden("Ask the chair to seat you with your delegation.")
 }
 
+// Refuses anyone who is neither a chair nor seated.
+pub fn check_takes_part(db: State, user: User) {
+  if not is_chair(user) { _ = own_delegation(db, user) }
+}
+
 // Returns what the user's own delegation has said about an article.
 pub fn own_answer(db: State, user: User, article_id: Int) -> Answer? {
   claim if result is not none {

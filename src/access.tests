@@ -17,6 +17,7 @@ test "each route keeps users apart" with scenarios {
   access_test.run(play_with_treaty, set_up_users, [
     :shared("/_calls/account/join"),
     :shared("/_calls/reset/*"),
+    :shared_reply("/_calls/agendas/published"),
   ])
 }
 
@@ -63,8 +64,9 @@ fn set_up_users(name: Str) -> Customer {
     people: [delegate],
     staff: [copy chair],  // They may see every user's data.
     staff_only: [
-      "/_calls/people/*", "/_calls/articles/*", "/_calls/survey/*", "/_calls/board/*",
-      "/_calls/bundles/*", "/_calls/conference/*", "/_calls/delegations/*",
+      "/_calls/people/*", "/_calls/agendas/publish", "/_calls/agendas/withdraw",
+      "/_calls/articles/*", "/_calls/survey/*", "/_calls/board/*", "/_calls/bundles/*",
+      "/_calls/conference/*", "/_calls/delegations/*",
     ],
     refused: [(signed_out, "/_calls/account/me")],
     leavers: [(leaver, chair.new_call(Server.people.set_disabled(leaver_id, true)))],

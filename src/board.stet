@@ -9,7 +9,7 @@ import ./access
 import ./articles { Article }
 import ./bundles { Bundle }
 import ./delegations { Delegation }
-import ./state { State }
+import ./state { AgendaArticle, AgendaItem, State }
 
 // `day` is the one that each topic's outlook is for.
 pub data Board { today: Date, day: Date, delegation_count: Int, topics: List<Topic> }
@@ -17,7 +17,7 @@ pub data Board { today: Date, day: Date, delegation_count: Int, topics: List<Top
 // What's opened as one: a bundle, or an article that isn't in any.
 pub data Topic {
   key id: Text,
-  title: Text,
+  item: AgendaItem,  // how it would appear on an agenda
   bundle: Bundle?,
   articles: List<DatedArticle>,
   opening: Opening,
@@ -79,7 +79,10 @@ fn topic_for(
   first = group.articles[0]
   Topic {
     id: group.bundle?.id else "article-{first.id}",
-    title: group.bundle?.details.name else first.heading.title,
+    item: AgendaItem {
+      title: group.bundle?.details.name else first.heading.title,
+      articles: group.articles.map(it => AgendaArticle { id: it.id, heading: it.heading }),
+    },
     bundle: group.bundle,
     articles: List.filled_by(answers.size, i => DatedArticle {
       article: group.articles[i],

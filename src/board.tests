@@ -10,7 +10,7 @@ with scenarios
 fn topics(chair: TestClient) -> List<Topic> { chair.send(Server.board.for_day(none)).topics }
 
 fn topic(chair: TestClient, title: Str) -> Topic {
-  topics(chair).first_where(it => it.title == title) else panic("it isn't on the board")
+  topics(chair).first_where(it => it.item.title == title) else panic("it isn't on the board")
 }
 
 test "the board dates each bundle and lone article, soonest first, and does after a restart" {
@@ -18,7 +18,7 @@ test "the board dates each bundle and lone article, soonest first, and does afte
     chair = in_session().chair
     kill()
     start([])
-    expect topics(chair).map(it => (copy it.title, it.opening, it.outlook)) == [
+    expect topics(chair).map(it => (copy it.item.title, it.opening, it.outlook)) == [
       ("Scope", :now, :clear),
       ("Inspection", :on(march(4)), :later),
       ("Catch limits", :on(march(9)), :later),

@@ -4,6 +4,8 @@ import time { Date }
 import server/scenarios { TestClient }
 import ../share/readiness { Stance }
 import ./account { signed_in }
+import ./agendas { Agenda, Pick }
+import ./board
 import ./answers { Line }
 import ./bundles { Bundle, Details }
 import ./people { invited }
@@ -82,4 +84,19 @@ pub fn in_session() -> Hall {
   )
   _ = bundle(hall.chair, "Catch limits", [3, 2])
   hall
+}
+
+pub fn pick(chair: TestClient, title: Str) -> Pick {
+  topics = chair.send(Server.board.for_day(none)).topics
+  Pick {
+    item: topics.first_where(it => it.item.title == title)?.item else panic("not on the board"),
+  }
+}
+
+pub fn agenda(reader: TestClient, day: Int) -> Agenda? {
+  reader.send(Server.agendas.published()).agendas.first_where(it => it.day == march(day))
+}
+
+pub fn publish(chair: TestClient, day: Int, picks: List<Pick>) {
+  chair.send(Server.agendas.publish(march(day), Seen.of(agenda(chair, day)), picks, ""))
 }

@@ -19,6 +19,7 @@ pub fn only_chair_runs_it(before: State, after: State, tx: Tx) -> Bool {
     and after.delegations.all_changes(before.delegations, (_, _, _) => may)
     and after.seats.all_changes(before.seats, (_, _, _) => may)
     and after.bundles.all_changes(before.bundles, (_, _, _) => may)
+    and after.agendas.all_changes(before.agendas, (_, _, _) => may)
 }
 
 // Roles are kept with the accounts, so this can be broken from either side.

@@ -21,6 +21,8 @@ pub type Title = Text
 
 pub type Remark = Text where it.char_count() <= 500, "Keep this to 500 characters."
 
+pub type Note = Text where it.char_count() <= 2_000, "Keep this to 2,000 characters."
+
 pub data Conference { name: Title = "Fisheries treaty conference", zone: Text = "UTC" }
 
 pub data Heading { number: ArticleNumber, title: Title }
@@ -82,6 +84,11 @@ pub BundleIndexes is store.Indexes<Text, Bundle> {
   }
 }
 
+// An agenda has its own copy of each heading, so that it stays as it was published.
+pub data AgendaArticle { key id: Int, heading: Heading }
+pub data AgendaItem { title: Text, articles: List<AgendaArticle> }
+pub data Agenda { items: List<AgendaItem>, note: Note, version: Int, published_at: Moment }
+
 pub type State {
   pub conference: Conference = Conference {},
   pub names: store.Table<Text, Name> = store.Table(),  // by user id
@@ -89,6 +96,7 @@ pub type State {
   pub delegations: store.Table<Text, Delegation, store.InMemory, DelegationIndexes> = store.Table(),
   pub seats: store.Table<Text, Seat, store.InMemory, SeatIndexes> = store.Table(),  // by user id
   pub bundles: store.Table<Text, Bundle, store.InMemory, BundleIndexes> = store.Table(),
+  pub agendas: store.Table<Date, Agenda> = store.Table(),
 
   // Each is private to the delegation that gave it. Only access.stet can look inside one.
   pub answers: store.Table<AnswerKey, Private<Answer>, store.InMemory, AnswerIndexes> =
@@ -133,6 +141,7 @@ pub State is saved_state.Stored {
       delegations,
       seats: _,
       bundles: _,
+      agendas,
       answers,
       last_article_id: _,
     } = after
@@ -146,6 +155,10 @@ pub State is saved_state.Stored {
     is_chairs_work = rules.only_chair_runs_it(before, after, tx)
     kept_chairs_work = tx.keeps_rule("only a chair can run the conference", is_chairs_work)
     proved require kept_chairs_work
+
+    is_in_time = agendas.all_changes(before.agendas, (day, _, _) => day >= before.today(tx.now))
+    kept_past = tx.keeps_rule("an agenda is fixed once its day has passed", is_in_time)
+    proved require kept_past
 
     // An answer also goes when its article or its delegation does.
     own = rules.answering_for(before, tx)

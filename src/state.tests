@@ -25,6 +25,8 @@ fn put_answer(edit db: State, delegation_id: Str, article_id: Int, stance: Stanc
   db.answers.put((delegation_id, article_id), Private(delegation_id, answer))
 }
 
+const empty_agenda = Agenda { items: [], note: "", version: 1, published_at: Moment.epoch() }
+
 // Returns whether the rules let this user make this edit. The user "chair" is one.
 fn is_allowed(user_id: Str, make_edit: fn(edit State)) -> Bool {
   before = sample_state()
@@ -45,6 +47,7 @@ test "only a chair can set someone else's name" {
 }
 
 test "only a chair can run the conference" {
+  expect is_only_for_chair(db => db.agendas.put(time.date(Moment.epoch()), empty_agenda))
   expect is_only_for_chair(db => db.bundles.remove("gear"))
   expect is_only_for_chair(db => { db.conference.zone = "Pacific/Fiji" })
   expect is_only_for_chair(db => db.seats.put("ann", Seat { delegation_id: "peru" }))
@@ -91,4 +94,8 @@ test "every bundled article exists" {
     name: "Gear",
     article_ids: [2, 99],
   }))
+}
+
+test "an agenda is fixed once its day has passed" {
+  expect not is_allowed("chair", db => db.agendas.put(time.date(Moment.epoch() - 1h), empty_agenda))
 }

@@ -3,7 +3,7 @@ import icons { Icon }
 import locale
 import time { Date }
 import ../../share/readiness { Opening, Outlook, Stance, Status, status_of }
-import ../../src/state { Heading }
+import ../../src/state { AgendaItem, Heading }
 
 // Gives "Thu, Mar 4", with the year if that isn't this one.
 pub fn day_name(day: Date, today: Date) -> Text {
@@ -26,9 +26,9 @@ pub fn on_day(day: Date, today: Date) -> Text {
 pub fn article_name(heading: Heading) -> Text { "{heading.number} {heading.title}" }
 
 // Gives "Article 4" or "Articles 2, 3, 7".
-pub fn article_list(headings: [Heading]) -> Text {
-  numbers = headings.map(heading => Text(heading.number)).join(", ")
-  if headings.size == 1 { "Article {numbers}" } else { "Articles {numbers}" }
+pub fn article_list(item: AgendaItem) -> Text {
+  numbers = item.articles.map(article => Text(article.heading.number)).join(", ")
+  if item.articles.size == 1 { "Article {numbers}" } else { "Articles {numbers}" }
 }
 
 pub table status_name(status: Status) -> Str {

@@ -15,8 +15,8 @@ pub view TopicRow(topic: Topic, board: Board, on.change) {
   <li class="topic">
     <div class="about">
       <h3>
-        {topic.title} " "
-        <small>{marks.article_list(topic.articles.map(it => copy it.article.heading))}</small>
+        {topic.item.title} " "
+        <small>{marks.article_list(topic.item)}</small>
       </h3>
       if topic.bundle is not none {
         <ul class="members">

@@ -1,0 +1,105 @@
+import calls { Seen }
+import server/scenarios { TestClient, wait }
+import ./account { joined }
+import ./fixtures { agenda, answer, by, in_session, march, pick, publish }
+import ./main { play }
+import ./articles
+
+with scenarios
+
+fn item_titles(reader: TestClient, day: Int) -> List<Text> {
+  agenda(reader, day)?.items.map(item => copy item.title) else []
+}
+
+test "delegations read an agenda in the chair's order, and someone with no seat can't" {
+  play(() => {
+    hall = in_session()
+    publish(hall.chair, 4, [pick(hall.chair, "Inspection"), pick(hall.chair, "Scope")])
+    expect item_titles(hall.norway, 4) == ["Inspection", "Scope"] and agenda(hall.norway, 3) is none
+    expect agenda(joined("mal"), 4) fails e and e.kind is :forbidden
+  })
+}
+
+test "nothing goes on an agenda before it can open, unless the chair says so" {
+  play(() => {
+    hall = in_session()
+    early = pick(hall.chair, each("Inspection", "Catch limits", "Disputes"))
+    expect publish(hall.chair, 3, [copy early]) fails e
+      and e.message.starts_with("Not everyone expects")
+    publish(hall.chair, 3, [Pick { ..early, is_forced: true }])
+    expect item_titles(hall.chile, 3) == [copy early.item.title]
+  })
+}
+
+test "an agenda is refused if a delegation has lost its instructions since the chair looked" {
+  play(() => {
+    hall = in_session()
+    scope = pick(hall.chair, "Scope")
+    answer(hall.norway, "1", by(20))
+    expect publish(hall.chair, 2, [scope]) fails e and e.message.contains("“Scope”")
+  })
+}
+
+test "an agenda can't be empty, repeat an article or have part of a bundle" {
+  play(() => {
+    chair = in_session().chair
+    var part = pick(chair, "Catch limits")
+    part.item.articles.truncate(1)
+    part.is_forced = true
+    expect publish(chair, 9, [part]) fails e and e.message.contains("has changed on the board")
+    expect publish(chair, 9, []) fails e and e.message == "Put at least one item on the agenda."
+    expect publish(chair, 9, [pick(chair, "Scope"), pick(chair, "Scope")]) fails e
+      and e.message == "Article 1 is on this agenda twice."
+  })
+}
+
+test "a published agenda doesn't follow the board, and a new version may keep its items" {
+  play(() => {
+    hall = in_session()
+    catch_limits = pick(hall.chair, "Catch limits")
+    publish(hall.chair, 9, [copy catch_limits])
+    first = agenda(hall.chile, 9)
+    answer(hall.fiji, "2", by(20))
+    hall.chair.send(
+      Server.articles.remove(Seen.of(copy hall.chair.send(Server.articles.list())[2]))
+    )
+    expect agenda(hall.chile, 9) == first
+
+    publish(hall.chair, 9, [pick(hall.chair, "Scope"), catch_limits])
+    expect item_titles(hall.chile, 9) == ["Scope", "Catch limits"]
+      and agenda(hall.chile, 9)?.version == 2
+  })
+}
+
+test "a chair can't replace or withdraw a version that they haven't seen" {
+  play(() => {
+    chair = in_session().chair
+    publish(chair, 4, [pick(chair, "Scope")])
+    first = agenda(chair, 4) else never
+    publish(chair, 4, [pick(chair, "Inspection")])
+    replacing = Server.agendas.publish(
+      march(4),
+      Seen.of(each(none, some(copy first))),
+      [pick(chair, "Scope")],
+      "",
+    )
+    expect chair.send(replacing) fails e and e.message.starts_with("Another chair")
+    expect chair.send(Server.agendas.withdraw(Seen.of(first))) fails e
+      and e.code == "changed_elsewhere"
+    expect item_titles(chair, 4) == ["Inspection"]
+  })
+}
+
+test "only a chair can change an agenda, and only until its day is over" {
+  play(() => {
+    hall = in_session()
+    scope = pick(hall.chair, "Scope")
+    publish(hall.chair, 1, [copy scope])
+    withdrawing = Server.agendas.withdraw(Seen.of(agenda(hall.chile, 1) else never))
+    expect publish(hall.chile, 1, [copy scope]) fails e and e.kind is :forbidden
+    expect hall.chile.send(withdrawing) fails e and e.kind is :forbidden
+    wait(15h)
+    expect publish(hall.chair, 1, [scope]) fails e and e.message.starts_with("That day has passed")
+    expect hall.chair.send(withdrawing) fails e and e.message.starts_with("That day has passed")
+  })
+}
