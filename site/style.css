@@ -82,3 +82,17 @@ textarea.lines { min-height: 12rem }
   .days { position: static; margin-bottom: 0 }
   .board h2 small { display: block; margin: 0 }
 }
+
+/* A published agenda. */
+.paper { display: grid; gap: 1rem; max-width: 48rem; border-top: 3px solid var(--primary) }
+.paper h2, .paper h3, .paper ol > li::marker { font-family: var(--font-heading); font-weight: 650 }
+.paper h2 { font-size: 1.35rem }
+.paper h2 .badge { font-family: var(--font-sans); vertical-align: middle }
+.paper h3, .paper ol > li::marker { font-size: 1.1rem }
+.paper :is(ol, h3, p) { margin: 0; overflow-wrap: anywhere }
+.paper ol { display: grid; gap: 1rem }
+.paper li p { display: flex; justify-content: space-between; align-items: baseline; gap: 1rem; max-width: none; padding-block: .25rem }
+.paper .note { font-style: italic; white-space: pre-line }
+.paper > .stack:empty { display: none }
+
+@media print { .screen-only { display: none } }

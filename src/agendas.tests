@@ -1,4 +1,5 @@
 import calls { Seen }
+import test_tabs { css }
 import server/scenarios { TestClient, wait }
 import ./account { joined }
 import ./fixtures { agenda, answer, by, in_session, march, pick, publish }
@@ -101,5 +102,54 @@ test "only a chair can change an agenda, and only until its day is over" {
     wait(15h)
     expect publish(hall.chair, 1, [scope]) fails e and e.message.starts_with("That day has passed")
     expect hall.chair.send(withdrawing) fails e and e.message.starts_with("That day has passed")
+  })
+}
+
+// ## Through the page
+
+test "a delegate sees each agenda as it's published, with their own answers" with test_tabs {
+  play(() => {
+    hall = in_session()
+    tab = hall.chile.open_tab("/agenda")
+    expect tab.is_visible("No agenda has been published for the days ahead.")
+    publish(hall.chair, 9, [pick(hall.chair, "Catch limits")])
+    publish(hall.chair, 2, [pick(hall.chair, "Scope")])
+    wait(5s)
+    expect tab.texts(css(".paper h2"))
+      == ["Tuesday, March 2, 2027 tomorrow", "Tuesday, March 9, 2027"]
+    expect tab.texts(css(".paper h3")) == ["Scope", "Catch limits"]
+    expect tab.texts(css(".paper li p > :first-child"))
+      == ["Article 1. Scope", "Article 2. Quotas", "Article 3. Transfers"]
+    expect tab.texts(css(".paper .mark")) == ["Ready", "Word by Tue, Mar 2", "Word by Fri, Mar 5"]
+    expect tab.count(css(".paper button")) == 0
+  })
+}
+
+test "the chair is warned when an answer undercuts an agenda, and withdraws it" with test_tabs {
+  play(() => {
+    hall = in_session()
+    publish(hall.chair, 9, [pick(hall.chair, "Scope"), pick(hall.chair, "Catch limits")])
+    tab = hall.chair.open_tab("/agenda")
+    expect tab.count(css(".paper .alert")) == 0
+    answer(hall.fiji, "3", by(10))
+    wait(5s)
+    expect tab.is_visible("Not everyone expects instructions on Article 3 by this day.")
+    expect tab.texts(css(".paper .mark")) == ["Ready now", "From Tue, Mar 2", "From Wed, Mar 10"]
+
+    tab.click("Withdraw the agenda for Tue, Mar 9")
+    tab.click("Withdraw it")
+    expect agenda(hall.chile, 9) is none
+  })
+}
+
+test "an agenda is filed under earlier days once its day is over" with test_tabs {
+  play(() => {
+    hall = in_session()
+    for day in 1..=3 { publish(hall.chair, day, [pick(hall.chair, "Scope")]) }
+    wait(48h)
+    tab = hall.fiji.open_tab("/agenda")
+    tab.click("Earlier days")
+    expect tab.texts(css("main > .paper h2")) == ["Wednesday, March 3, 2027 today"]
+    expect tab.texts(css("details h2")) == ["Tuesday, March 2, 2027", "Monday, March 1, 2027"]
   })
 }

@@ -46,9 +46,11 @@ pub view Shell(children: view()) in Layout {
         if @me.role is :chair {
           <NavLink to="/board" section="board" label="Board" icon={icons.calendar_range}/>
           <NavLink to="/survey" section="survey" label="Answers" icon={icons.list_checks}/>
+          <NavLink to="/agenda" section="agenda" label="Agenda" icon={icons.scroll_text}/>
           <NavLink to="/setup/articles" section="setup" label="Setup" icon={icons.settings}/>
         } else if @me.delegation is not none {
           <NavLink to="/answers" section="answers" label="Our answers" icon={icons.list_checks}/>
+          <NavLink to="/agenda" section="agenda" label="Agenda" icon={icons.scroll_text}/>
         }
       </nav>
       <div class="row">

@@ -26,9 +26,12 @@ pub fn on_day(day: Date, today: Date) -> Text {
 pub fn article_name(heading: Heading) -> Text { "{heading.number} {heading.title}" }
 
 // Gives "Article 4" or "Articles 2, 3, 7".
+pub fn numbered(numbers: [Text]) -> Text {
+  "{if numbers.size == 1 { "Article" } else { "Articles" }} {numbers.join(", ")}"
+}
+
 pub fn article_list(item: AgendaItem) -> Text {
-  numbers = item.articles.map(article => Text(article.heading.number)).join(", ")
-  if item.articles.size == 1 { "Article {numbers}" } else { "Articles {numbers}" }
+  numbered(item.articles.map(article => Text(article.heading.number)))
 }
 
 pub table status_name(status: Status) -> Str {

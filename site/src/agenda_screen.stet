@@ -1,0 +1,140 @@
+// The published agendas. Beside each article, a delegate sees their own answer, and the chair sees
+// whether the hall is ready for it.
+import calls
+import icons { Icon }
+import locale
+import time { Date }
+import widgets/dialog
+import ../../src/account
+import ../../src/agendas { Agenda }
+import ../../src/answers
+import ../../src/board
+import ./layout { Masthead, Shell }
+import ./marks { OpeningMark, StanceMark }
+
+view AgendaScreen() at "/agenda" in Shell {
+  live me = await Server.account.me()
+  live published = await Server.agendas.published()
+  live coming = @published.agendas.filter(agenda => agenda.day >= @published.today)
+  live past = @published.agendas.filter(agenda => agenda.day < @published.today).reversed()
+
+  <Masthead title="Agenda" lead={@published.conference}>
+    if not @coming.is_empty() {
+      <button class="ghost screen-only" on.click={Window.print()}>
+        <Icon name={icons.printer}/>"Print"
+      </button>
+    }
+  </Masthead>
+  if @coming.is_empty() {
+    <p class="empty">"No agenda has been published for the days ahead."</p>
+  }
+  for agenda in @coming {
+    if @me.role is :chair {
+      <ChairsCopy agenda={agenda} today={@published.today}/>
+    } else {
+      <DelegatesCopy agenda={agenda} today={@published.today}/>
+    }
+  }
+  if not @past.is_empty() {
+    <details class="screen-only">
+      <summary>"Earlier days"</summary>
+      <div class="stack">
+        for agenda in @past { <Paper agenda={agenda} today={@published.today}/> }
+      </div>
+    </details>
+  }
+}
+
+view DelegatesCopy(agenda: Agenda, today: Date) {
+  live sheet = Server.answers.sheet()
+
+  <Paper agenda={agenda} today={today}>
+    view beside(article_id) {
+      if @sheet?.lines.first_where(line => line.article.id == article_id) is some(line) {
+        <StanceMark stance={line.answer?.stance} today={today}/>
+      }
+    }
+    view foot() {
+      <p class="muted">"The marks are " <a href="/answers">"your own answers"</a> "."</p>
+    }
+  </Paper>
+}
+
+view ChairsCopy(agenda: Agenda, today: Date) {
+  live that_day = Server.board.for_day(agenda.day)
+  live dated = @that_day?.topics.flat_map(topic => copy topic.articles) else []
+  live unready = @dated.filter(it => {
+    (it.has_overdue or not it.opening.is_by(agenda.day))
+      and agenda.items.any(item => item.articles.any(listed => listed.id == it.article.id))
+  })
+
+  live decision = calls.deciding_on(agenda)
+
+  <Paper agenda={agenda} today={today}>
+    view beside(article_id) {
+      if @dated.first_where(it => it.article.id == article_id) is some(it) {
+        <OpeningMark opening={it.opening} has_overdue={it.has_overdue} today={today}/>
+      }
+    }
+    view foot() {
+      if not @unready.is_empty() {
+        numbers = @unready.map(it => Text(it.article.heading.number))
+        <p class="alert warning">
+          "Not everyone expects instructions on {marks.numbered(numbers)} by this day."
+        </p>
+      }
+      <div class="row">
+        <button
+          aria-label="Withdraw the agenda for {marks.day_name(agenda.day, today)}"
+          on.click={
+            detail = "Delegations will no longer see it."
+            if await dialog.confirm(
+              "Withdraw this agenda?",
+              detail: detail,
+              accept: "Withdraw it",
+              is_destructive: true,
+            ) {
+              await Server.agendas.withdraw(@decision.seen)
+            }
+          }
+        >
+          "Withdraw"
+        </button>
+        <p class="muted">"Only chairs see the dates beside the articles."</p>
+      </div>
+    }
+  </Paper>
+}
+
+// `beside` and `foot` draw what's only for this reader, so they're left off a printout.
+view Paper(agenda: Agenda, today: Date, beside: view(Int), foot: view()) {
+  <article class="card paper">
+    <hgroup>
+      <h2>
+        {locale.date(agenda.day, :full)}
+        if time.days_between(today, agenda.day) is 0 | 1 {
+          " " <span class="badge primary screen-only">{marks.on_day(agenda.day, today)}</span>
+        }
+      </h2>
+      <p>
+        if agenda.version == 1 { "Published " } else { "Version {agenda.version}, published " }
+        {locale.date_time(agenda.published_at)}
+      </p>
+    </hgroup>
+    if not agenda.note.is_blank() { <p class="note">{agenda.note}</p> }
+    <ol>
+      for position, item in agenda.items key position {
+        <li>
+          <h3>{item.title}</h3>
+          for article in item.articles {
+            <p>
+              <span>"Article {article.heading.number}. {article.heading.title}"</span>
+              <span class="screen-only">beside(article.id)</span>
+            </p>
+          }
+        </li>
+      }
+    </ol>
+    <div class="stack screen-only">foot()</div>
+  </article>
+}
