@@ -96,3 +96,7 @@ textarea.lines { min-height: 12rem }
 .paper > .stack:empty { display: none }
 
 @media print { .screen-only { display: none } }
+
+/* An agenda that's being drafted. */
+.drafting { --column-width: 22rem; align-items: start }
+.item-summary { flex: 1; min-width: 0; overflow-wrap: anywhere }

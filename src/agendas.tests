@@ -4,6 +4,7 @@ import server/scenarios { TestClient, wait }
 import ./account { joined }
 import ./fixtures { agenda, answer, by, in_session, march, pick, publish }
 import ./main { play }
+import ./people { invited }
 import ./articles
 
 with scenarios
@@ -151,5 +152,66 @@ test "an agenda is filed under earlier days once its day is over" with test_tabs
     tab.click("Earlier days")
     expect tab.texts(css("main > .paper h2")) == ["Wednesday, March 3, 2027 today"]
     expect tab.texts(css("details h2")) == ["Tuesday, March 2, 2027", "Monday, March 1, 2027"]
+  })
+}
+
+test "a draft starts with what can open, and the chair orders and publishes it" with test_tabs {
+  play(() => {
+    hall = in_session()
+    tab = hall.chair.open_tab("/board?day=2027-03-09")
+    tab.click("Draft the agenda")
+    expect tab.texts(css("form .item-summary b")) == ["Scope", "Inspection", "Catch limits"]
+    tab.click("Take off Inspection")
+    tab.focus(css("form li:last-child button:first-of-type"))
+    for key in ["space", "up", "space"] { tab.press(key) }
+    tab.type("Note to delegations (optional)", "Room 4, from ten")
+    expect agenda(hall.fiji, 9) is none
+    tab.click("Publish")
+    expect item_titles(hall.fiji, 9) == ["Catch limits", "Scope"]
+    expect tab.address() == "/agenda" and tab.is_visible("Room 4, from ten")
+  })
+}
+
+test "the chair is asked before opening something early, but only once" with test_tabs {
+  play(() => {
+    hall = in_session()
+    tab = hall.chair.open_tab("/agenda")
+    tab.click("Draft tomorrow's")
+    tab.click("Add Disputes")
+    tab.click("Publish")
+    expect tab.is_visible("Not everyone expects instructions on “Disputes” by that day.")
+    expect agenda(hall.fiji, 2) is none
+    tab.click("Publish anyway")
+    expect item_titles(hall.fiji, 2) == ["Scope", "Disputes"]
+
+    tab.click("Revise the agenda for Tue, Mar 2")
+    tab.click("Take off Scope")
+    tab.click("Publish")
+    expect item_titles(hall.fiji, 2) == ["Disputes"]
+  })
+}
+
+test "a draft doesn't replace another chair's agenda without saying so" with test_tabs {
+  play(() => {
+    hall = in_session()
+    tab = invited("vice", :chair).0.open_tab("/agenda/2027-03-04")
+    publish(hall.chair, 4, [pick(hall.chair, "Inspection")])
+    wait(5s)
+    expect tab.is_visible("This replaces version 1, which has “Inspection”.")
+    tab.click("Publish")
+    expect item_titles(hall.fiji, 4) == ["Inspection"]
+    tab.click("Publish")
+    expect item_titles(hall.fiji, 4) == ["Scope", "Inspection"]
+  })
+}
+
+test "an agenda is published once, even if the reply is lost" with test_tabs {
+  play(() => {
+    hall = in_session()
+    tab = hall.chair.open_tab("/agenda/2027-03-02")
+    tab.set_network(:lost_reply(1))
+    tab.click("Publish")
+    wait(45s)
+    expect agenda(hall.fiji, 2)?.version == 1 and tab.address() == "/agenda"
   })
 }

@@ -24,6 +24,9 @@ view AgendaScreen() at "/agenda" in Shell {
         <Icon name={icons.printer}/>"Print"
       </button>
     }
+    if @me.role is :chair and @published.today.plus_days(1) is some(tomorrow) {
+      <a class="button primary screen-only" href="/agenda/{tomorrow}">"Draft tomorrow's"</a>
+    }
   </Masthead>
   if @coming.is_empty() {
     <p class="empty">"No agenda has been published for the days ahead."</p>
@@ -68,6 +71,7 @@ view ChairsCopy(agenda: Agenda, today: Date) {
       and agenda.items.any(item => item.articles.any(listed => listed.id == it.article.id))
   })
 
+  live day = marks.day_name(agenda.day, today)
   live decision = calls.deciding_on(agenda)
 
   <Paper agenda={agenda} today={today}>
@@ -84,8 +88,11 @@ view ChairsCopy(agenda: Agenda, today: Date) {
         </p>
       }
       <div class="row">
+        <a class="button" href="/agenda/{agenda.day}" aria-label="Revise the agenda for {@day}">
+          "Revise"
+        </a>
         <button
-          aria-label="Withdraw the agenda for {marks.day_name(agenda.day, today)}"
+          aria-label="Withdraw the agenda for {@day}"
           on.click={
             detail = "Delegations will no longer see it."
             if await dialog.confirm(

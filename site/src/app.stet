@@ -4,6 +4,7 @@ import calls { CallError }
 import site
 import ./layout { Layout }
 import ./account_screen
+import ./agenda_editor
 import ./agenda_screen
 import ./answers_screen
 import ./articles_screen

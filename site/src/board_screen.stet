@@ -20,6 +20,7 @@ view BoardScreen(day: Date? = none) at "/board" in Shell {
   >
     if @is_set_up {
       <button on.click={@is_bundling = true}>"New bundle"</button>
+      <a class="button primary" href="/agenda/{@board.day}">"Draft the agenda"</a>
     }
   </Masthead>
   if @is_set_up { <Outlooks board={@board}/> } else { <FirstSteps board={@board}/> }

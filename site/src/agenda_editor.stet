@@ -1,0 +1,136 @@
+// Where the chair chooses a day's business, puts it in order and publishes it.
+import calls
+import icons
+import locale
+import router
+import time { Date }
+import extra/sortable { Sortable }
+import widgets/dialog
+import widgets/toasts
+import ../../src/agendas { Agenda, Pick }
+import ../../src/board { Board, Topic }
+import ../../src/state { AgendaItem, Note }
+import ./layout { IconButton, Masthead, Shell }
+import ./marks { OpeningMark }
+
+view AgendaEditor(day: Date) at "/agenda/{day}" in Shell {
+  live that_day = await Server.board.for_day(day)
+  live published = await Server.agendas.published()
+  live current = @published.agendas.first_where(agenda => agenda.day == day)
+
+  <Masthead
+    title="Agenda for {locale.date(day, :full)}"
+    lead="Delegations see none of this until you publish it."
+  />
+  if day < @that_day.today {
+    <p class="empty">"That day has passed, so its agenda can't be changed."</p>
+  } else {
+    <Drafting key={day} board={@that_day} current={@current}/>
+  }
+}
+
+view Drafting(board: Board, current: Agenda?) {
+  var items =
+    current?.items else board.topics.filter(it => it.outlook is :clear).map(it => copy it.item)
+  var note: Note = current?.note else ""
+  live decision = calls.deciding_on(current)
+  live others = board.topics.filter(topic => not @items.has(topic.item))
+
+  fn publish() {
+    // An item that's already on the agenda doesn't have to be insisted on again.
+    doubtful = board.topics
+      .filter(topic => {
+        topic.outlook is not :clear
+          and @items.has(topic.item)
+          and current?.items.has(topic.item) != true
+      })
+      .map(topic => copy topic.item)
+    if not doubtful.is_empty() and not await insists_on(doubtful) { return }
+
+    picks = @items.map(item => Pick { item, is_forced: doubtful.has(item) })
+    await Server.agendas.publish(board.day, @decision.seen, picks, @note)
+    toasts.show("The agenda is published.", kind: :success)
+    router.push("/agenda")
+  }
+
+  <div class="columns drafting">
+    <form class="card wide" on.submit={await publish()}>
+      <h2>"Order of business"</h2>
+      if @items.is_empty() { <p class="empty">"Add something from the board."</p> }
+      <Sortable
+        items={@items}
+        id={item => key_of(item)}
+        name={item => copy item.title}
+        label="Order of business"
+        class="chosen-items"
+        on.move={value.apply(edit @items, item => key_of(item))}
+      >
+        view row(item) {
+          <ItemSummary
+            item={item}
+            topic={board.topics.first_where(it => it.item == item)}
+            today={board.today}
+          />
+          <IconButton
+            label="Take off {item.title}"
+            icon={icons.x}
+            on.click={@items.retain(other => other != item)}
+          />
+        }
+      </Sortable>
+      <label>"Note to delegations (optional)" <textarea value={edit @note}></textarea></label>
+      if current is some(agenda) {
+        titles = agenda.items.map(item => "“{item.title}”")
+        <p class="muted">
+          "This replaces version {agenda.version}, which has {locale.list(titles)}."
+        </p>
+      }
+      <footer>
+        <button class="primary">"Publish"</button>
+        <button type="button" on.click={router.push("/agenda")}>"Cancel"</button>
+      </footer>
+    </form>
+    <section>
+      <h2>"Also on the board"</h2>
+      if @others.is_empty() { <p class="muted">"There's nothing else."</p> }
+      <ul class="list" tabindex="-1">
+        for topic in @others {
+          <li>
+            <ItemSummary item={topic.item} topic={topic} today={board.today}/>
+            <IconButton
+              label="Add {topic.item.title}"
+              icon={icons.plus}
+              on.click={@items.push(topic.item)}
+            />
+          </li>
+        }
+      </ul>
+    </section>
+  </div>
+}
+
+// `topic` is none if the item's articles have been rearranged since it was chosen.
+view ItemSummary(item: AgendaItem, topic: Topic?, today: Date) {
+  <div class="item-summary">
+    <b>{item.title}</b> <span class="aside">{marks.article_list(item)}</span>
+  </div>
+  if topic is some(it) {
+    <OpeningMark opening={it.opening} has_overdue={it.has_overdue} today={today}/>
+  } else {
+    <span class="badge warning">"Changed on the board"</span>
+  }
+}
+
+// A draft may hold an item both as it was and as it now is, so this takes in all of it.
+fn key_of(item: AgendaItem) -> Text {
+  "{item.title}: {item.articles.map(it => "{it.id} {marks.article_name(it.heading)}").join(", ")}"
+}
+
+fn insists_on(items: [AgendaItem]) -> Bool {
+  titles = locale.list(items.map(item => "“{item.title}”"))
+  await dialog.confirm(
+    "Publish before everyone is ready?",
+    detail: "Not everyone expects instructions on {titles} by that day.",
+    accept: "Publish anyway",
+  )
+}
