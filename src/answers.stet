@@ -24,7 +24,7 @@ export query sheet(user: User, db: State, now: Now) -> Sheet {
   Sheet {
     delegation: delegations.name_of(db, access.own_delegation(db, user)),
     today: db.today(now),
-    lines: articles.in_order(db).map(article => line_for(db, user, article)),
+    lines: articles.all_open(db).map(article => line_for(db, user, article)),
   }
 }
 
@@ -60,7 +60,7 @@ export mutation clear(user: User, edit db: State, seen: Seen<List<Line>>) {
 // since, or the chair has changed its heading.
 fn unchanged_articles(db: State, user: User, seen: Seen<List<Line>>) -> List<Int> {
   ids = seen.value.map(line => line.article.id)
-  seen.check_unchanged(ids.map(id => line_for(db, user, articles.get(db, id))))
+  seen.check_unchanged(ids.map(id => line_for(db, user, articles.get_open(db, id))))
   ids
 }
 

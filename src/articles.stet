@@ -6,19 +6,32 @@ import ./bundles
 import ./contents
 import ./state { Heading, State }
 
-pub data Article { key id: Int, heading: Heading }
+pub data Article { key id: Int, heading: Heading, is_concluded: Bool }
 
 pub Article is fields.Fields
 
-pub fn in_order(db: State) -> List<Article> {
-  db.articles
-    .all_by(it => it.position)
-    .map(row => Article { id: row.key(), heading: row.value().heading })
+fn Article.new(id: Int, saved: state.Article) -> Article {
+  Article { id, heading: saved.heading, is_concluded: saved.is_concluded }
 }
 
-pub fn get(db: State, id: Int) -> Article {
-  saved = db.articles.get(id) else fail calls.not_found("That article has been removed.")
-  Article { id, heading: saved.heading }
+fn in_order(db: State) -> List<Article> {
+  db.articles.all_by(it => it.position).map(row => Article(row.key(), row.value()))
+}
+
+// Returns the articles that are still to be negotiated, in the treaty's order.
+pub fn all_open(db: State) -> List<Article> { in_order(db).filter(it => not it.is_concluded) }
+
+fn get(db: State, id: Int) -> Article {
+  Article(id, db.articles.get(id) else fail calls.not_found("That article has been removed."))
+}
+
+pub fn get_open(db: State, id: Int) -> Article {
+  article = get(db, id)
+  if article.is_concluded {
+    fail calls.invalid("Article {article.heading.number} has been concluded.")
+  }
+
+  article
 }
 
 export query list(_: Staff, db: State) -> List<Article> { in_order(db) }
@@ -37,8 +50,13 @@ export mutation change(_: Staff, edit db: State, id: Int, change: Edit<Heading>)
   saved = get(db, id).heading
   heading = change.over(saved)
   if heading.number != saved.number { check_number_is_free(db, heading, "number") }
-  db.articles.put(id, state.Article { heading })
+  _ = db.articles.update(id, article => { article.heading = heading })
   heading
+}
+
+export mutation reopen(_: Staff, edit db: State, seen: Seen<Article>) {
+  seen.check_unchanged(get(db, seen.value.id))
+  _ = db.articles.update(seen.value.id, article => { article.is_concluded = false })
 }
 
 export mutation remove(_: Staff, edit db: State, seen: Seen<Article>) {

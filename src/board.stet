@@ -9,10 +9,16 @@ import ./access
 import ./articles { Article }
 import ./bundles { Bundle }
 import ./delegations { Delegation }
-import ./state { AgendaArticle, AgendaItem, State }
+import ./state { AgendaItem, State }
 
 // `day` is the one that each topic's outlook is for.
-pub data Board { today: Date, day: Date, delegation_count: Int, topics: List<Topic> }
+pub data Board {
+  today: Date,
+  day: Date,
+  delegation_count: Int,
+  article_count: Int,
+  topics: List<Topic>,
+}
 
 // What's opened as one: a bundle, or an article that isn't in any.
 pub data Topic {
@@ -52,6 +58,18 @@ export mutation split_off(chair: Staff, edit db: State, now: Now, seen: Seen<Spl
   bundles.release(edit db, split.article.id)
 }
 
+// Takes a topic off the board and off the delegations' lists, once it has been dealt with.
+export mutation conclude(chair: Staff, edit db: State, seen: Seen<AgendaItem>) {
+  group = bundles.group(chair, db).first_where(it => it.item() == seen.value)
+    else fail calls.invalid(
+      "“{seen.value.title}” has changed since you saw it, so it wasn't concluded."
+    )
+  for article in group.articles {
+    bundles.release(edit db, article.id)
+    _ = db.articles.update(article.id, saved => { saved.is_concluded = true })
+  }
+}
+
 // The topics come soonest first, and otherwise in the treaty's order.
 pub fn work_out(chair: Staff, db: State, today: Date, day: Date) -> Board {
   everyone = delegations.in_order(db)
@@ -61,7 +79,7 @@ pub fn work_out(chair: Staff, db: State, today: Date, day: Date) -> Board {
   })
 
   topics.sort_with((a, b) => a.opening.is_before(b.opening))
-  Board { today, day, delegation_count: everyone.size, topics }
+  Board { today, day, delegation_count: everyone.size, article_count: db.articles.size(), topics }
 }
 
 fn answers_on(chair: Staff, db: State, everyone: [Delegation], article_id: Int) -> Answers {
@@ -76,13 +94,9 @@ fn topic_for(
   today: Date,
   day: Date,
 ) -> Topic {
-  first = group.articles[0]
   Topic {
-    id: group.bundle?.id else "article-{first.id}",
-    item: AgendaItem {
-      title: group.bundle?.details.name else first.heading.title,
-      articles: group.articles.map(it => AgendaArticle { id: it.id, heading: it.heading }),
-    },
+    id: group.bundle?.id else "article-{group.articles[0].id}",
+    item: group.item(),
     bundle: group.bundle,
     articles: List.filled_by(answers.size, i => DatedArticle {
       article: group.articles[i],

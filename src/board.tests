@@ -2,7 +2,7 @@ import calls { Seen }
 import test_tabs { BrowserTab, css }
 import server/scenarios { TestClient, kill, start, wait }
 import ./account { signed_in }
-import ./fixtures { answer, bundle, by, convene, in_session, march }
+import ./fixtures { answer, answering, bundle, by, convene, in_session, march, stances }
 import ./main { play }
 
 with scenarios
@@ -85,6 +85,28 @@ test "a split isn't made if new answers have changed what it would gain" {
     answer(hall.chile, "2", by(9))
     expect hall.chair.send(splitting) fails e and e.message.contains("would no longer help")
     expect topic(hall.chair, "Catch limits").articles.size == 2
+  })
+}
+
+test "a concluded article can't be answered on or bundled" {
+  play(() => {
+    hall = in_session()
+    late_answer = answering(hall.chile, "1", :no_concern)
+    concluding = Server.board.conclude(Seen.of(topic(hall.chair, "Scope").item))
+    expect hall.chile.send(concluding) fails e and e.kind is :forbidden
+    hall.chair.send(concluding)
+    expect hall.chile.send(late_answer) fails e and e.message == "Article 1 has been concluded."
+    expect bundle(hall.chair, "General", [1, 4]) fails e
+      and e.message == "Article 1 has been concluded."
+  })
+}
+
+test "an article isn't concluded alone if it has been bundled since the chair looked" {
+  play(() => {
+    chair = in_session().chair
+    concluding = Server.board.conclude(Seen.of(topic(chair, "Scope").item))
+    _ = bundle(chair, "General", [1, 4])
+    expect chair.send(concluding) fails e and e.message.contains("wasn't concluded")
   })
 }
 
@@ -179,6 +201,24 @@ test "a split doesn't promise a day if the rest has overdue word" with test_tabs
     answer(hall.fiji, "2", by(4))
     wait(5s)
     expect tab.texts(css(".suggestion b")) == ["tomorrow, if overdue word comes too"]
+  })
+}
+
+test "a concluded bundle leaves the board, and an article is reopened with its answers"
+    with test_tabs {
+  play(() => {
+    hall = in_session()
+    tab = hall.chair.open_tab("/board")
+    tab.click("Options for Catch limits")
+    tab.click("Mark as concluded")
+    tab.click("Conclude")
+    expect titles(tab, :later) == ["Inspection Article 4"]
+    expect stances(hall.fiji) == [:no_concern, by(4), by(3)]
+
+    tab.visit("/setup/articles")
+    tab.click("Reopen Article 3")
+    expect tab.texts(css("td:has(.badge)")) == ["Quotas Concluded"]
+    expect topic(hall.chair, "Transfers").opening == :on(march(9))
   })
 }
 

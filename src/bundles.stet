@@ -2,7 +2,7 @@
 import calls { Edit, Seen }
 import server/backend { Staff, Tx }
 import ./articles { Article }
-import ./state { ArticleIds, Name, State }
+import ./state { AgendaArticle, AgendaItem, ArticleIds, Name, State }
 
 pub data Details { name: Name, article_ids: List<Int> }
 pub data Bundle { key id: Text, details: Details }
@@ -15,10 +15,17 @@ pub fn get(_: Staff, db: State, id: Str) -> Bundle {
 // A bundle with its articles, or else one article that stands alone.
 pub data Group { bundle: Bundle?, articles: List<Article> }
 
-// Puts each article in just one group, keeping to the treaty's order.
+pub fn Group.item(self) -> AgendaItem {
+  AgendaItem {
+    title: @bundle?.details.name else @articles[0].heading.title,
+    articles: @articles.map(it => AgendaArticle { id: it.id, heading: it.heading }),
+  }
+}
+
+// Puts each open article in just one group, keeping to the treaty's order.
 pub fn group(_: Staff, db: State) -> List<Group> {
   var groups = List<Group>()
-  for article in articles.in_order(db) {
+  for article in articles.all_open(db) {
     bundle = db.bundles.find(it => it.article, article.id).map(((id, saved)) => Bundle(id, saved))
     if bundle is not none and groups.find_where(other => other.bundle == bundle) is some(at) {
       groups[at].articles.push(article)
@@ -64,7 +71,7 @@ fn save(edit db: State, id: Str, details: Details) {
   article_ids = ArticleIds.of(details.article_ids)
     else fail calls.invalid("Choose at least two articles.", field: "article_ids")
   for article_id in article_ids {
-    number = articles.get(db, article_id).heading.number
+    number = articles.get_open(db, article_id).heading.number
     if db.bundles.find(it => it.article, article_id) is some((other_id, other)) and other_id != id {
       fail calls.invalid("Article {number} is already in “{other.name}”.", field: "article_ids")
     }

@@ -61,14 +61,18 @@ pub fn answers_are_anchored(before: State, after: State) -> Bool {
     })
 }
 
-pub fn bundled_articles_exist(before: State, after: State) -> Bool {
+pub fn bundled_articles_are_open(before: State, after: State) -> Bool {
   State { articles, bundles, .. } = after
   bundles.all_new_values(
     before.bundles,
     it => it.article_ids,
-    ids => ids.all(id => articles.has(id)),
+    ids => ids.all(id => is_open(after, id)),
   )
     and articles.all_changes(before.articles, (id, _, _) => {
-      articles.has(id) or bundles.count_by(it => it.article, id) == 0
+      is_open(after, id) or bundles.count_by(it => it.article, id) == 0
     })
+}
+
+fn is_open(db: State, article_id: Int) -> Bool {
+  db.articles.get(article_id)?.is_concluded == false
 }

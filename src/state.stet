@@ -31,7 +31,8 @@ pub fn Heading.position(self) -> (Int, Int) {
   numbering.position(@number) else panic("every ArticleNumber has one")
 }
 
-pub data Article { heading: Heading }
+// A concluded article keeps its answers, in case it's reopened.
+pub data Article { heading: Heading, is_concluded: Bool = false }
 
 pub data ArticleIndexes { position: store.Index<(Int, Int)> }
 
@@ -176,7 +177,10 @@ pub State is saved_state.Stored {
   // These run after every change too, and a new release tests them on the rows that it starts with.
   fn invariants(before: State, after: State, edit checks: saved_state.Checks) {
     checks.guard_rule("every seat is in a delegation", rules.seats_have_delegations(before, after))
-    checks.guard_rule("every bundled article exists", rules.bundled_articles_exist(before, after))
+    checks.guard_rule(
+      "every bundled article is open",
+      rules.bundled_articles_are_open(before, after),
+    )
     checks.guard_rule(
       "every answer has its delegation and its article",
       rules.answers_are_anchored(before, after),

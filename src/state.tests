@@ -88,7 +88,12 @@ test "every answer has its delegation and its article" {
   })
 }
 
-test "every bundled article exists" {
+test "every bundled article is open" {
+  expect not is_allowed("chair", db => db.articles.put(2, Article {
+    ..article(2),
+    is_concluded: true,
+  }))
+
   expect not is_allowed("chair", db => db.articles.remove(2))
   expect not is_allowed("chair", db => db.bundles.put("gear", Bundle {
     name: "Gear",

@@ -68,7 +68,7 @@ view Drafting(board: Board, current: Agenda?) {
         view row(item) {
           <ItemSummary
             item={item}
-            topic={board.topics.first_where(it => it.item == item)}
+            topic={copy board.topics.first_where(it => it.item == item)}
             today={board.today}
           />
           <IconButton

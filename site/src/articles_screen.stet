@@ -10,7 +10,7 @@ import ./layout { Field, FormButtons, IconButton, Masthead, Setup }
 const columns = [
   column("heading.number", "Article", sortable: false, width: 110),
   column("heading.title", "Title", sortable: false, cell_class: "wrap"),
-  data_table.actions_column("Change", width: 96),
+  data_table.actions_column("Change", width: 130),
 ]
 
 view ArticlesScreen() at "/setup/articles" in Setup {
@@ -18,7 +18,10 @@ view ArticlesScreen() at "/setup/articles" in Setup {
   live table = data_table.table(@treaty, article => "{article.id}", columns)
   var is_adding = false
 
-  <Masthead title="Articles" lead="Every delegation is asked about each of these.">
+  <Masthead
+    title="Articles"
+    lead="Every delegation is asked about each of these, until you mark it as concluded."
+  >
     <button class="primary" on.click={@is_adding = true}>"Add articles"</button>
   </Masthead>
   <DataTable
@@ -27,10 +30,13 @@ view ArticlesScreen() at "/setup/articles" in Setup {
     empty="Paste in the draft's table of contents to begin."
   >
     view cell(article, field) {
-      if field == "actions" {
-        <ArticleButtons article={article}/>
-      } else {
-        {@table.cell_text(article, field)}
+      match field {
+        "heading.number" => "{article.heading.number}"
+        "heading.title" => {
+          {article.heading.title}
+          if article.is_concluded { " " <span class="badge success">"Concluded"</span> }
+        }
+        else => <ArticleButtons article={article}/>
       }
     }
   </DataTable>
@@ -42,6 +48,13 @@ view ArticleButtons(article: Article) {
   live decision = calls.deciding_on(article)
   var is_editing = false
 
+  if article.is_concluded {
+    <IconButton
+      label="Reopen {@name}"
+      icon={icons.rotate_ccw}
+      on.click={await Server.articles.reopen(@decision.seen)}
+    />
+  }
   <IconButton label="Edit {@name}" icon={icons.pencil} on.click={@is_editing = true}/>
   <IconButton
     label="Remove {@name}"

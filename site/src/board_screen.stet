@@ -11,7 +11,7 @@ import ./topic_row { TopicRow }
 
 view BoardScreen(day: Date? = none) at "/board" in Shell {
   live board = await Server.board.for_day(day)
-  live is_set_up = @board.delegation_count > 0 and not @board.topics.is_empty()
+  live is_set_up = @board.delegation_count > 0 and @board.article_count > 0
   var is_bundling = false
 
   <Masthead
@@ -23,7 +23,13 @@ view BoardScreen(day: Date? = none) at "/board" in Shell {
       <a class="button primary" href="/agenda/{@board.day}">"Draft the agenda"</a>
     }
   </Masthead>
-  if @is_set_up { <Outlooks board={@board}/> } else { <FirstSteps board={@board}/> }
+  if not @is_set_up {
+    <FirstSteps board={@board}/>
+  } else if @board.topics.is_empty() {
+    <p class="empty">"Every article has been concluded."</p>
+  } else {
+    <Outlooks board={@board}/>
+  }
   if @is_bundling {
     <BundleDialog bundle={none} board={@board} on.close={@is_bundling = false}/>
   }
@@ -90,7 +96,7 @@ view FirstSteps(board: Board) {
     <ol class="stack">
       <li>
         <a href="/setup/articles">"List the articles"</a>
-        if not board.topics.is_empty() { " " <span class="badge success">"Done"</span> }
+        if board.article_count > 0 { " " <span class="badge success">"Done"</span> }
       </li>
       <li>
         <a href="/setup/delegations">"Add the delegations"</a>
