@@ -8,21 +8,9 @@ import ../../src/board { Split, Topic }
 import ../../src/bundles { Bundle }
 import ./marks
 
-pub view TopicMenu(topic: Topic, on.change) {
+// `children` are any more items, which come first.
+pub view TopicMenu(topic: Topic, children: view()) {
   live decision = calls.deciding_on(topic.item)
-
-  action dissolve(bundle: Bundle) {
-    skip if running
-
-    question: Text = "Dissolve “{topic.item.title}”?"
-    if await dialog.confirm(
-      question,
-      detail: "Each article will stand alone.",
-      accept: "Dissolve",
-    ) {
-      await Server.bundles.dissolve(calls.Seen.of(bundle))
-    }
-  }
 
   action conclude() {
     skip if running
@@ -35,12 +23,31 @@ pub view TopicMenu(topic: Topic, on.change) {
 
   <Menu class="ghost icon small end" aria-label="Options for {topic.item.title}">
     view label() { <Icon name={icons.ellipsis}/> }
-    if topic.bundle is some(bundle) {
-      <MenuItem on.click={on.change()}>"Change the bundle"</MenuItem>
-      <MenuItem on.click={dissolve(bundle)}>"Dissolve the bundle"</MenuItem>
-    }
+    children()
     <MenuItem on.click={conclude()}>"Mark as concluded"</MenuItem>
   </Menu>
+}
+
+pub view BundleMenu(topic: Topic, bundle: Bundle, on.change) {
+  live decision = calls.deciding_on(bundle)
+
+  action dissolve() {
+    skip if running
+
+    question: Text = "Dissolve “{bundle.details.name}”?"
+    if await dialog.confirm(
+      question,
+      detail: "Each article will stand alone.",
+      accept: "Dissolve",
+    ) {
+      await Server.bundles.dissolve(@decision.seen)
+    }
+  }
+
+  <TopicMenu topic={topic}>
+    <MenuItem on.click={on.change()}>"Change the bundle"</MenuItem>
+    <MenuItem on.click={dissolve()}>"Dissolve the bundle"</MenuItem>
+  </TopicMenu>
 }
 
 pub view Suggestion(split: Split, today: Date) {

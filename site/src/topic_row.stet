@@ -5,7 +5,7 @@ import ../../share/readiness
 import ../../src/board { Board, DatedArticle, Holdup, Topic }
 import ./calendar { OpenDays }
 import ./marks { OpeningMark }
-import ./topic_actions { Suggestion, TopicMenu }
+import ./topic_actions { BundleMenu, Suggestion, TopicMenu }
 
 pub view TopicRow(topic: Topic, board: Board, on.change) {
   <li class="topic">
@@ -31,7 +31,10 @@ pub view TopicRow(topic: Topic, board: Board, on.change) {
     <div class="when">
       <OpenDays topic={topic} board={board}/>
       <OpeningMark opening={topic.opening} has_overdue={topic.has_overdue} today={board.today}/>
-      <TopicMenu topic={topic} on.change={on.change()}/>
+      match topic.bundle {
+        some(bundle) => <BundleMenu topic={topic} bundle={bundle} on.change={on.change()}/>
+        none => <TopicMenu topic={topic}/>
+      }
     </div>
   </li>
 }
