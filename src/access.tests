@@ -2,7 +2,9 @@ import server/access_test { Customer }
 import server/scenarios { anonymous }
 import server/two_worlds
 import ./account { joined, signed_in }
-import ./fixtures { answer, by, lines, seated }
+import ./agendas { Pick }
+import ./bundles { Details }
+import ./fixtures { Hall, answer, bundle, by, in_session, lines, pick, publish, seated }
 import ./main { play }
 import ./people { Place, invited }
 import ./state { Remark }
@@ -40,6 +42,66 @@ test "only a chair can tell what someone's email address is" with scenarios {
   })
 }
 
+test "a delegation can't tell what another has answered, or whether it has" with scenarios {
+  set_time_limit(5m)
+  two_worlds.run(play, worlds => {
+    hall = in_session()
+    _ = worlds.secretly(
+      owner: hall.norway,
+      outsiders: [copy hall.chile],
+      () => hall.norway.post_call(
+        Server.answers.give(lines(hall.norway, ["2", "5"]), by(20), "Election")
+      ),
+    )
+
+    // Neither a later article's id nor an agenda's contents may give it away.
+    hall.chair.send(Server.articles.add("6 Review"))
+    publish(hall.chair, 9, [Pick { ..pick(hall.chair, "Catch limits"), is_forced: true }])
+    act_as_chile(hall)
+  })
+}
+
+test "a delegation can't tell what the chair has bundled" with scenarios {
+  set_time_limit(5m)
+  two_worlds.run(play, worlds => {
+    hall = in_session()
+    bundling = Server.bundles.create(Details { name: "Control", article_ids: [4, 5] })
+    _ = worlds.secretly(
+      owner: hall.chair,
+      outsiders: [copy hall.chile],
+      () => hall.chair.post_call(bundling),
+    )
+    hall.chair.send(Server.articles.add("6 Review"))
+    act_as_chile(hall)
+  })
+}
+
+// These calls only get anywhere with what has been seen, so two_worlds can't make them up.
+fn act_as_chile(hall: Hall) {
+  answer(hall.chile, "5", by(7))
+  hall.chile.send(Server.answers.clear(lines(hall.chile, ["2", "4"])))
+  expect bundle(hall.chile, "Ours", [1, 4]) fails e and e.kind is :forbidden
+}
+
+const chairs_routes: List<Text> = [
+  "/_calls/agendas/publish",
+  "/_calls/agendas/withdraw",
+  "/_calls/articles/*",
+  "/_calls/board/*",
+  "/_calls/bundles/*",
+  "/_calls/conference/*",
+  "/_calls/delegations/*",
+  "/_calls/people/*",
+  "/_calls/survey/*",
+]
+
+// What's allowed comes after `except`, so that a route that's added later is refused too.
+const only_for_the_seated = """
+  /_calls/* except /_calls/account/* /_calls/reset/* /_calls/session /_calls/sign_out /_calls/live
+  """
+
+const only_for_chairs = "{only_for_the_seated} /_calls/answers/* /_calls/agendas/published"
+
 // Every delegation is asked about the same articles.
 fn play_with_treaty(scene: fn()) {
   play(() => {
@@ -51,24 +113,25 @@ fn play_with_treaty(scene: fn()) {
 // This is called for each of two users, on one server. If the test can't make an export work, it
 // prints a line to add here, and a release waits for that.
 fn set_up_users(name: Str) -> Customer {
-  (signed_out, chair) = (joined("old-{name}"), signed_in("chair"))
+  (stranger, signed_out, chair) = (joined("mal-{name}"), joined("old-{name}"), signed_in("chair"))
   expect signed_out.post("/_calls/sign_out", "").status() == 204
   (leaver, leaver_id) = invited("left-{name}", :chair)
   chair.send(Server.delegations.add("Republic of {name}"))
   delegate = seated(chair, name, "Republic of {name}")
   remark = Remark.of("The cabinet of {name} meets then") else never
   answer(delegate, "2", :ready)
+  answer(delegate, "3", :no_concern)
   delegate.send(Server.answers.clear(lines(delegate, ["2"])))
   delegate.send(Server.answers.give(lines(delegate, ["1"]), by(9), remark))
   Customer {
-    people: [delegate],
+    people: [copy delegate],
     staff: [copy chair],  // They may see every user's data.
-    staff_only: [
-      "/_calls/people/*", "/_calls/agendas/publish", "/_calls/agendas/withdraw",
-      "/_calls/articles/*", "/_calls/survey/*", "/_calls/board/*", "/_calls/bundles/*",
-      "/_calls/conference/*", "/_calls/delegations/*",
+    staff_only: chairs_routes,
+    refused: [
+      (signed_out, "/_calls/account/me"),
+      (delegate, only_for_chairs),
+      (stranger, only_for_the_seated),
     ],
-    refused: [(signed_out, "/_calls/account/me")],
     leavers: [(leaver, chair.new_call(Server.people.set_disabled(leaver_id, true)))],
   }
 }

@@ -81,6 +81,18 @@ test "an answer that's sent again after a crash doesn't undo a later one" {
   })
 }
 
+test "several answers are saved together or not at all, whatever happens to the server" {
+  play(() => {
+    chile = convene().chile
+    same_call = chile.with_header("idempotency-key", "k1")
+    giving = Server.answers.give(lines(chile, ["1", "3"]), :ready, "")
+    _ = simulate(() => same_call.post_call(giving))
+    expect stances(chile).count(stance => stance is not none) is 0 | 2
+    same_call.send(giving)
+    expect stances(chile) == [:ready, none, :ready, none, none]
+  })
+}
+
 test "nobody answers on an article that has been retitled or removed since they saw it" {
   play(() => {
     hall = convene()
