@@ -5,6 +5,13 @@
 
 :root { --font-heading: "Iowan Old Style", Charter, "Palatino Linotype", Georgia, serif }
 
+/* A dialog may be drawn inside a table's cell, and mustn't take after it. */
+dialog { text-align: start; white-space: normal; font-weight: 400 }
+label[for] { margin-bottom: .4rem }
+label[for] + input { width: 100% }
+td button.icon { margin-inline: 0 }
+
+.account { overflow: hidden; max-width: 22vw; text-overflow: ellipsis; white-space: nowrap }
 .short-form { max-width: 28rem }
 
 .sign-in { width: 100%; max-width: 24rem; margin-inline: auto }
@@ -37,21 +44,25 @@ textarea.lines { min-height: 12rem }
 .mark.tone-unanswered { background: none; border: 1px dashed var(--tone) }
 .mark.bare:not(.tone-unanswered) { background: none; font-weight: 400 }
 .stats dd[class^=tone-] { color: var(--tone) }
+.survey { max-height: max(24rem, 100dvh - 23rem) }
+.row-heading { width: min(18rem, 36vw); padding-block: .3rem }
+.given { padding-block: .35rem }
 .aside { display: block; color: var(--muted-foreground); font-size: .8rem; overflow-wrap: anywhere }
 
 /* The board. Its calendar runs down the end of every row. */
 .board { --calendar-width: 28rem }
 .board section { padding-top: 1.25rem }
 .board h2 small, .topic h3 small { margin-inline-start: .4rem; color: var(--muted-foreground); font: 400 .85rem var(--font-sans); letter-spacing: 0 }
-.board h2 { padding-bottom: .5rem; font-size: 1.2rem }
+.board h2 { margin: 0; text-wrap: wrap; padding-bottom: .5rem; font-size: 1.2rem }
 .board ul { margin: 0; padding: 0; list-style: none }
 .topic { display: grid; grid-template-columns: minmax(0, 1fr) var(--calendar-width); gap: .75rem 2rem; padding-block: .9rem; border-top: 1px solid var(--border) }
+.topic :is(h3, p) { margin: 0 }
 .topic h3 { font-size: 1.05rem; overflow-wrap: anywhere }
 .topic .about { display: grid; gap: .5rem; align-content: start }
 .topic .when { display: flex; flex-wrap: wrap; gap: .5rem; align-content: start; align-items: center }
 .members { display: flex; flex-wrap: wrap; gap: .35rem }
 .members li { padding: .2rem .55rem; border-inline-start: 3px solid var(--tone); border-radius: .25rem; background: var(--muted); font-size: .85rem }
-.members small { color: var(--tone); white-space: nowrap }
+.members small { margin-inline-start: .25rem; color: var(--tone); white-space: nowrap }
 .holdups { font-size: .85rem }
 .holdups:empty { display: none }
 .holdups b { color: var(--tone); font-weight: 550 }
@@ -84,14 +95,14 @@ textarea.lines { min-height: 12rem }
 }
 
 /* A published agenda. */
-.paper { display: grid; gap: 1rem; max-width: 48rem; border-top: 3px solid var(--primary) }
+.paper { display: grid; gap: 1rem; border-top: 3px solid var(--primary) }
 .paper h2, .paper h3, .paper ol > li::marker { font-family: var(--font-heading); font-weight: 650 }
 .paper h2 { font-size: 1.35rem }
 .paper h2 .badge { font-family: var(--font-sans); vertical-align: middle }
 .paper h3, .paper ol > li::marker { font-size: 1.1rem }
-.paper :is(ol, h3, p) { margin: 0; overflow-wrap: anywhere }
+.paper :is(hgroup, ol, h3, p) { margin: 0; overflow-wrap: anywhere }
 .paper ol { display: grid; gap: 1rem }
-.paper li p { display: flex; justify-content: space-between; align-items: baseline; gap: 1rem; max-width: none; padding-block: .25rem }
+.paper li p { display: flex; justify-content: space-between; align-items: center; flex-wrap: wrap; gap: .15rem 1rem; max-width: none; padding-block: .3rem; border-bottom: 1px dotted var(--border) }
 .paper .note { font-style: italic; white-space: pre-line }
 .paper > .stack:empty { display: none }
 
@@ -99,4 +110,11 @@ textarea.lines { min-height: 12rem }
 
 /* An agenda that's being drafted. */
 .drafting { --column-width: 22rem; align-items: start }
-.item-summary { flex: 1; min-width: 0; overflow-wrap: anywhere }
+.item-summary { display: flex; flex: 1; flex-wrap: wrap; justify-content: space-between; align-items: center; gap: .25rem .75rem; min-width: 0; padding-block: .2rem; overflow-wrap: anywhere }
+
+@media (width < 40rem) {
+  td .segmented { margin-top: .5rem }
+  .stats { display: grid; grid-template-columns: repeat(5, auto); gap: .6rem }
+  .stats > div { display: flex; flex-direction: column; justify-content: space-between; min-width: 0; padding-top: .4rem }
+  .stats dt { font-size: .75rem; line-height: 1.2 }
+}

@@ -215,3 +215,14 @@ test "an agenda is published once, even if the reply is lost" with test_tabs {
     expect agenda(hall.fiji, 2)?.version == 1 and tab.address() == "/agenda"
   })
 }
+
+test "the chair's printout of an agenda has none of the dates" with test_tabs {
+  play(() => {
+    chair = in_session().chair
+    publish(chair, 4, [pick(chair, "Inspection")])
+    tab = chair.open_tab("/agenda")
+    expect tab.is_visible("From Thu, Mar 4")
+    tab.set_printing(true)
+    expect tab.is_visible("Article 4. Inspection") and not tab.is_visible("From Thu, Mar 4")
+  })
+}

@@ -14,9 +14,9 @@ test "the chair reads each answer under the delegation that gave it" with test_t
     hall = in_session()
     hall.fiji.send(Server.answers.give(lines(hall.fiji, ["4"]), by(4), "Cabinet meets then"))
     tab = hall.chair.open_tab("/survey")
-    expect tab.texts(css("th")) == ["Article", "Bundle", "Chile", "Fiji", "Norway"]
-    expect row(tab, 2) == ["2 Quotas", "Catch limits", "Mar 2", "Ready", "No concern"]
-    expect row(tab, 5) == ["5 Disputes", "", "Ready", "Mar 3", "Not answered"]
+    expect tab.texts(css("th")) == ["Article", "Chile", "Fiji", "Norway"]
+    expect row(tab, 2) == ["2 Quotas Catch limits", "Mar 2", "Ready", "No concern"]
+    expect row(tab, 5) == ["5 Disputes", "Ready", "Mar 3", "Not answered"]
     tip = tab.attribute(css("tbody tr:nth-child(4) .tone-awaiting"), "data-tip") else ""
     expect tip.starts_with("“Cabinet meets then” filipe, Mar 1, 2027")
   })

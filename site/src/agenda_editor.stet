@@ -36,25 +36,29 @@ view Drafting(board: Board, current: Agenda?) {
   live decision = calls.deciding_on(current)
   live others = board.topics.filter(topic => not @items.has(topic.item))
 
-  fn publish() {
-    // An item that's already on the agenda doesn't have to be insisted on again.
-    doubtful = board.topics
-      .filter(topic => {
-        topic.outlook is not :clear
-          and @items.has(topic.item)
-          and current?.items.has(topic.item) != true
-      })
-      .map(topic => copy topic.item)
-    if not doubtful.is_empty() and not await insists_on(doubtful) { return }
+  // An item that's already on the agenda doesn't have to be insisted on again.
+  live early = board.topics
+    .filter(topic => topic.outlook is not :clear)
+    .map(topic => copy topic.item)
+    .filter(item => @items.has(item) and current?.items.has(item) != true)
 
-    picks = @items.map(item => Pick { item, is_forced: doubtful.has(item) })
+  fn publish() {
+    // Only what the chair is asked about is forced, even if an answer changes while they decide.
+    picks = @items.map(item => Pick { item, is_forced: @early.has(item) })
+    if not @early.is_empty() {
+      question = "Publish before everyone is ready?"
+      if not await dialog.confirm(question, detail: warning(@early), accept: "Publish anyway") {
+        return
+      }
+    }
+
     await Server.agendas.publish(board.day, @decision.seen, picks, @note)
     toasts.show("The agenda is published.", kind: :success)
     router.push("/agenda")
   }
 
   <div class="columns drafting">
-    <form class="card wide" on.submit={await publish()}>
+    <form class="card" on.submit={await publish()}>
       <h2>"Order of business"</h2>
       if @items.is_empty() { <p class="empty">"Add something from the board."</p> }
       <Sortable
@@ -62,7 +66,6 @@ view Drafting(board: Board, current: Agenda?) {
         id={item => key_of(item)}
         name={item => copy item.title}
         label="Order of business"
-        class="chosen-items"
         on.move={value.apply(edit @items, item => key_of(item))}
       >
         view row(item) {
@@ -78,11 +81,13 @@ view Drafting(board: Board, current: Agenda?) {
           />
         }
       </Sortable>
-      <label>"Note to delegations (optional)" <textarea value={edit @note}></textarea></label>
+      if not @early.is_empty() { <p class="alert warning">{warning(@early)}</p> }
+      <label>
+        "Note to delegations (optional)" <textarea maxlength="2000" value={edit @note}></textarea>
+      </label>
       if current is some(agenda) {
-        titles = agenda.items.map(item => "“{item.title}”")
         <p class="muted">
-          "This replaces version {agenda.version}, which has {locale.list(titles)}."
+          "This replaces version {agenda.version}, which has {titles(agenda.items)}."
         </p>
       }
       <footer>
@@ -112,13 +117,13 @@ view Drafting(board: Board, current: Agenda?) {
 // `topic` is none if the item's articles have been rearranged since it was chosen.
 view ItemSummary(item: AgendaItem, topic: Topic?, today: Date) {
   <div class="item-summary">
-    <b>{item.title}</b> <span class="aside">{marks.article_list(item)}</span>
+    <div><b>{item.title}</b> <span class="aside">{marks.article_list(item)}</span></div>
+    if topic is some(it) {
+      <OpeningMark opening={it.opening} has_overdue={it.has_overdue} today={today}/>
+    } else {
+      <span class="badge warning">"Changed on the board"</span>
+    }
   </div>
-  if topic is some(it) {
-    <OpeningMark opening={it.opening} has_overdue={it.has_overdue} today={today}/>
-  } else {
-    <span class="badge warning">"Changed on the board"</span>
-  }
 }
 
 // A draft may hold an item both as it was and as it now is, so this takes in all of it.
@@ -126,11 +131,8 @@ fn key_of(item: AgendaItem) -> Text {
   "{item.title}: {item.articles.map(it => "{it.id} {marks.article_name(it.heading)}").join(", ")}"
 }
 
-fn insists_on(items: [AgendaItem]) -> Bool {
-  titles = locale.list(items.map(item => "“{item.title}”"))
-  await dialog.confirm(
-    "Publish before everyone is ready?",
-    detail: "Not everyone expects instructions on {titles} by that day.",
-    accept: "Publish anyway",
-  )
+fn warning(early: [AgendaItem]) -> Text {
+  "Not everyone expects instructions on {titles(early)} by that day."
 }
+
+fn titles(items: [AgendaItem]) -> Text { locale.list(items.map(item => "“{item.title}”")) }

@@ -20,7 +20,7 @@ view AgendaScreen() at "/agenda" in Shell {
 
   <Masthead title="Agenda" lead={@published.conference}>
     if not @coming.is_empty() {
-      <button class="ghost screen-only" on.click={Window.print()}>
+      <button class="ghost screen-only wide-only" on.click={Window.print()}>
         <Icon name={icons.printer}/>"Print"
       </button>
     }

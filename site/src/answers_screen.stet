@@ -9,28 +9,31 @@ import ./answer_buttons { AnswerButtons }
 import ./layout { Masthead, Shell }
 import ./marks { StanceMark, status_name }
 
-data Row { line: Line, status: Status }
+data Row { line: Line, article: Text, status: Status }
 
 Row is fields.Fields
 
 const statuses = Status.all.map(it => FilterOption { value: it.name, label: status_name(it) })
 
 const columns = [
-  column("line.article.heading.number", "Article", sortable: false, width: 90),
-  column("line.article.heading.title", "Title", sortable: false, cell_class: "wrap"),
+  column("article", "Article", sortable: false, cell_class: "wrap"),
   column("status", "Our answer", options: statuses, cell_class: "wrap"),
   data_table.actions_column("Change", width: 320),
 ]
 
 view AnswersScreen() at "/answers" in Shell {
   live sheet = await Server.answers.sheet()
-  live rows =
-    @sheet.lines.map(line => Row { line, status: status_of(line.answer?.stance, @sheet.today) })
+  live rows = @sheet.lines.map(line => Row {
+    line,
+    article: marks.article_name(line.article.heading),
+    status: status_of(line.answer?.stance, @sheet.today),
+  })
+
   live table = data_table.table(@rows, row => "{row.line.article.id}", columns, selectable: true)
 
   <Masthead
-    title="{@sheet.delegation}'s instructions"
-    lead="Only your delegation and the chair can see these. An article can't be given a date until you've answered on it."
+    title="Instructions for {@sheet.delegation}"
+    lead="Only your delegation and the chair can see these answers."
   />
   <dl class="stats">
     for status in Status.all {
@@ -55,6 +58,7 @@ view AnswersScreen() at "/answers" in Shell {
     }
     view buttons() {
       if not @table.selected.is_empty() {
+        <span class="muted">"Mark {@table.selected.size} as"</span>
         <AnswerButtons
           lines={@table.selected_rows().map(row => copy row.line)}
           subject={@table.selected.size.with_noun("selected article", "selected articles")}
@@ -68,7 +72,7 @@ view AnswersScreen() at "/answers" in Shell {
 }
 
 view GivenAnswer(line: Line, today: Date) {
-  <div>
+  <div class="given">
     <StanceMark stance={line.answer?.stance} today={today}/>
     if line.answer is some(answer) {
       if not answer.remark.is_blank() { <q class="aside">{answer.remark}</q> }

@@ -94,6 +94,7 @@ view FirstSteps(board: Board) {
   <section class="card stack short-form">
     <h2>"Set up the conference"</h2>
     <ol class="stack">
+      <li><a href="/setup/conference">"Name it, and set its time zone"</a></li>
       <li>
         <a href="/setup/articles">"List the articles"</a>
         if board.article_count > 0 { " " <span class="badge success">"Done"</span> }
@@ -103,7 +104,6 @@ view FirstSteps(board: Board) {
         if board.delegation_count > 0 { " " <span class="badge success">"Done"</span> }
       </li>
       <li><a href="/setup/people">"Invite their delegates"</a></li>
-      <li><a href="/setup/conference">"Set the time zone"</a></li>
     </ol>
   </section>
 }

@@ -54,8 +54,10 @@ pub view Shell(children: view()) in Layout {
         }
       </nav>
       <div class="row">
-        <a href="/account">{@me.name}</a>
-        if @me.delegation is some(delegation) { <span class="badge primary">{delegation}</span> }
+        <a class="account" href="/account">{@me.name}</a>
+        if @me.delegation is some(delegation) {
+          <span class="badge primary wide-only">{delegation}</span>
+        }
         <button class="ghost small" on.click={Server.sign_out("/")}>"Sign out"</button>
       </div>
     </header>

@@ -50,8 +50,8 @@ view ByArticle(everything: Survey) {
   })
 
   live columns = [
-    column("article", "Article", sortable: false, width: 240),
-    column("bundle", "Bundle", sortable: false, filter: true, width: 160),
+    column("article", "Article", sortable: false, cell_class: "wrap"),
+    column("bundle", "Bundle", sortable: false, filter: true, hidden: true),
   ] + everything.delegations.map(it => column(it.id, it.name, has_data: false))
   live table = data_table.table(@rows, row => copy row.article, @columns)
 
@@ -60,12 +60,14 @@ view ByArticle(everything: Survey) {
     label="Answers by article"
     empty="There are no articles yet."
     cards={false}
-    class="pin-first"
+    class="pin-first survey"
   >
     view cell(row, field) {
       if everything.delegations.find_where(it => it.id == field) is some(position) {
         answer = everything.rows.get(row.index)?.answers.get(position) else return
         <Cell answer={answer} today={everything.today}/>
+      } else if field == "article" {
+        <div class="row-heading">{row.article} <span class="aside">{row.bundle}</span></div>
       } else {
         "{@table.cell_text(row, field)}"
       }
