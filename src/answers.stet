@@ -17,12 +17,14 @@ pub fn Answer.new(db: State, saved: state.Answer) -> Answer {
   Answer { stance, remark, author: account.name_of(db, author_id), given_at }
 }
 
-pub data Line { article: Article, answer: Answer? }
+// A line names its delegation, so that a delegate who has been moved can't answer from their old
+// screen.
+pub data Line { delegation: Text, article: Article, answer: Answer? }
 pub data Sheet { delegation: Text, today: Date, lines: List<Line> }
 
 export query sheet(user: User, db: State, now: Now) -> Sheet {
   Sheet {
-    delegation: delegations.name_of(db, access.own_delegation(db, user)),
+    delegation: delegation_name(db, user),
     today: db.today(now),
     lines: articles.all_open(db).map(article => line_for(db, user, article)),
   }
@@ -65,5 +67,13 @@ fn unchanged_articles(db: State, user: User, seen: Seen<List<Line>>) -> List<Int
 }
 
 fn line_for(db: State, user: User, article: Article) -> Line {
-  Line { article, answer: access.own_answer(db, user, article.id).map(saved => Answer(db, saved)) }
+  Line {
+    delegation: delegation_name(db, user),
+    article,
+    answer: access.own_answer(db, user, article.id).map(saved => Answer(db, saved)),
+  }
+}
+
+fn delegation_name(db: State, user: User) -> Text {
+  delegations.name_of(db, access.own_delegation(db, user))
 }

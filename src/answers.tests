@@ -7,6 +7,7 @@ import ./fixtures { answer, answering, by, convene, lines, seated, stances }
 import ./main { play }
 import ./state { Heading }
 import ./conference { Details }
+import ./people
 
 with scenarios
 
@@ -104,6 +105,20 @@ test "nobody answers on an article that has been retitled or removed since they 
     hall.chair.send(Server.articles.remove(Seen.of(quotas)))
     expect hall.chile.send(on_scope) fails e and e.code == "changed_elsewhere"
     expect hall.chile.send(on_quotas) fails e and e.message == "That article has been removed."
+  })
+}
+
+test "a delegate who has been moved can't answer from their old screen, or read it again" {
+  play(() => {
+    hall = convene()
+    answer(hall.chile, "2", by(4))
+    for_chile = answering(hall.chile, "1", :ready)
+    everyone = hall.chair.send(Server.people.list())
+    carla = everyone.first_where(it => it.name == "carla") else never
+    fijis_seat = everyone.first_where(it => it.name == "filipe")?.place else never
+    _ = hall.chair.send(Server.people.move(carla.id, Edit.of(carla.place, fijis_seat)))
+    expect hall.chile.send(for_chile) fails e and e.code == "changed_elsewhere"
+    expect stances(hall.chile).all(stance => stance is none)
   })
 }
 
