@@ -1,0 +1,87 @@
+#!/usr/bin/env node
+// Runs the built server with a conference the size of the United Nations, and checks its board.
+// One delegate is moved from seat to seat, and answers for each delegation in turn.
+import assert from "node:assert/strict";
+import { spawn } from "node:child_process";
+import { setTimeout as sleep } from "node:timers/promises";
+
+const [delegationCount, articleCount] = [193, 120];
+const password = "a-long-password";
+const settings = { ADMIN_EMAIL: "chair@example.com", ADMIN_PASSWORD: password, SMTP: "log" };
+const server = spawn(process.env.PROGRAM, { env: { ...process.env, ...settings }, timeout: 300_000 });
+let log = "";
+for (const stream of [server.stdout, server.stderr]) stream.on("data", text => (log += text));
+
+// Returns a function that calls an export, and keeps the session's cookie.
+function client() {
+  let cookie = "";
+  return async (name, input = {}) => {
+    const headers = { "content-type": "application/json", origin: process.env.URL, cookie };
+    const request = { method: "POST", headers, body: JSON.stringify(input) };
+    const reply = await fetch(`${process.env.URL}/_calls/${name}`, request);
+    const body = await reply.text();
+    assert.equal(reply.status, 200, `${name}: ${body}`);
+    cookie = reply.headers.getSetCookie().map(line => line.split(";")[0]).join("; ") || cookie;
+    return JSON.parse(body);
+  };
+}
+
+async function eventually(find) {
+  for (let tries = 0; tries < 600; tries++) {
+    const found = await find();
+    if (found) return found;
+    await sleep(100);
+  }
+  assert.fail(`gave up waiting:\n${log}`);
+}
+
+const numbered = (count, line) => Array.from({ length: count }, (_, i) => line(i + 1)).join("\n");
+const dayIn2999 = n => new Date(Date.UTC(2999, 0, n)).toISOString().slice(0, 10);
+
+async function setUp(chair, delegate) {
+  await chair("account/sign_in", { email: "chair@example.com", password });
+  await chair("articles/add", { lines: numbered(articleCount, n => `${n} Subject ${n}`) });
+  await chair("delegations/add", { lines: numbered(delegationCount, n => `State ${n}`) });
+  await chair("people/invite", { name: "Ann", email: "ann@example.com", place: { role: "delegate" } });
+  const code = await eventually(() => log.match(/\/reset#([\w.-]+)/)?.[1]);
+  await delegate("reset/set_password", { code, password });
+  await delegate("account/sign_in", { email: "ann@example.com", password });
+}
+
+// The nth delegation awaits word on the last article by the nth day, and is ready on the rest.
+async function answerForAll(chair, delegate) {
+  let { id, place } = (await chair("people/list")).find(person => person.name === "Ann");
+  for (const [index, delegation] of (await chair("delegations/list")).entries()) {
+    const seat = { role: "delegate", delegation_id: delegation.id };
+    place = await chair("people/move", { id, change: { was: place, now: seat } });
+    const { lines } = await delegate("answers/sheet");
+    const stance = { awaiting: dayIn2999(index + 1) };
+    await delegate("answers/give", { seen: lines.slice(-1), stance, remark: "" });
+    await delegate("answers/give", { seen: lines.slice(0, -1), stance: "ready", remark: "" });
+  }
+}
+
+async function timed(call, name) {
+  const start = performance.now();
+  const result = await call(name);
+  console.log(`${name} took ${Math.round(performance.now() - start)} ms`);
+  return result;
+}
+
+try {
+  await eventually(() => fetch(`${process.env.URL}/healthz`).then(reply => reply.ok, () => false));
+  const [chair, delegate] = [client(), client()];
+  await setUp(chair, delegate);
+  await answerForAll(chair, delegate);
+
+  // One bundle whose last article holds it up is the longest search for a split.
+  const article_ids = (await chair("articles/list")).map(article => article.id);
+  await chair("bundles/create", { details: { name: "The whole treaty", article_ids } });
+  const [topic] = (await timed(chair, "board/for_day")).topics;
+  assert.deepEqual(topic.opening, { on: dayIn2999(delegationCount) });
+  assert.equal(topic.split.article.id, article_ids.at(-1));
+  assert.equal(topic.split.rest, "now");
+  assert.equal((await timed(chair, "survey/all")).rows.length, articleCount);
+} finally {
+  server.kill();
+}
