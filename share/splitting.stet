@@ -40,11 +40,19 @@ pub fn find(articles: [Answers], today: Date) -> Split? {
 // Once a bundle's date has come, an even earlier date gains nothing. It then only helps to leave
 // articles on which nobody is waiting at all.
 fn is_sooner(rest: Opening, whole: Opening, today: Date) -> Bool {
+  claim result == match (rest, whole) {
+    (:now, :on(_)) | (:now, :undated) | (:on(_), :undated) => true
+    (:on(sooner), :on(later)) => sooner < later and today < later
+    else => false
+  }
+
   rest.is_before(whole) and (rest is :now or not whole.is_by(today))
 }
 
 pub fn without(articles: [Answers], index: Size) -> List<Answers> {
   require index < articles.size
+  claim result.size == articles.size - 1
+  claim every i in 0..result.size { result[i] == articles[if i < index { i } else { i + 1 }] }
 
   articles[..index] + articles[index + 1..]
 }

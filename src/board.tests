@@ -222,6 +222,28 @@ test "a concluded bundle leaves the board, and an article is reopened with its a
   })
 }
 
+test "a long list of silent delegations is cut short, and the rest are counted" with test_tabs {
+  play(() => {
+    chair = convene().chair
+    chair.send(Server.delegations.add("Peru\nSamoa\nTonga\nVanuatu"))
+    expect chair.open_tab("/board").texts(css(".holdups li"))[0]
+      == "Not answered: Chile, Fiji, Norway, Peru, Samoa, and 2 others"
+  })
+}
+
+test "the question about a split is withdrawn if an answer makes it pointless" with test_tabs {
+  play(() => {
+    hall = in_session()
+    tab = hall.chair.open_tab("/board")
+    tab.click("Split off Article 3")
+    answer(hall.chile, "2", by(9))
+    wait(5s)
+    expect tab.has_text(css("body"), "This page changed before you could answer")
+    expect tab.count(css("dialog, .suggestion")) == 0
+    expect topic(hall.chair, "Catch limits").articles.size == 2
+  })
+}
+
 test "a new conference's board says how to begin" with test_tabs {
   play(() => {
     expect signed_in("chair").open_tab("/").is_visible("Set up the conference")

@@ -1,6 +1,6 @@
 import calls { ExportCall, Seen }
 import test_tabs { css, open_tab }
-import server/scenarios { TestClient, anonymous, checkpoint }
+import server/scenarios { TestClient, anonymous, becomes_true, checkpoint }
 import ./account { joined, mailed_code, signed_in }
 import ./delegations { Delegation }
 import ./main { play }
@@ -39,7 +39,8 @@ test "someone who joins has no seat until the chair gives them one" with scenari
   play(() => {
     (chair, ann) = (signed_in("chair"), joined("ann"))
     _ = add_fiji(chair)
-    expect ann.open_tab("/").is_visible("You don't have a seat yet")
+    waiting = ann.open_tab("/")
+    expect waiting.is_visible("You don't have a seat yet")
 
     office = chair.open_tab("/setup/people")
     expect office.texts(css("td.place")) == ["No seat", "Chair"]
@@ -48,6 +49,7 @@ test "someone who joins has no seat until the chair gives them one" with scenari
     office.click("Save")
     expect office.texts(css("td.place")) == ["Fiji", "Chair"]
     expect ann.send(Server.account.me()).delegation == "Fiji"
+    expect becomes_true(10s, () => waiting.is_visible("Instructions for Fiji"))
   })
 }
 

@@ -104,3 +104,21 @@ test "every bundled article is open" {
 test "an agenda is fixed once its day has passed" {
   expect not is_allowed("chair", db => db.agendas.put(time.date(Moment.epoch() - 1h), empty_agenda))
 }
+
+test "a chair sits in no delegation" {
+  for role in Role.all {
+    var before = sample_state()
+    var tx = saved_state.fake_tx("chair", Moment.epoch(), Role.chair.rank())
+    id = members.add_account(edit tx, "bo@example.com", members.no_password(), database)
+      .to_member().id
+    seat = Seat { delegation_id: "peru" }
+
+    // It makes no difference whether they already had the seat.
+    if each(false, true) { before.seats.put(id, seat) }
+    var after = copy before
+    after.seats.put(id, seat)
+    members.set_role(edit tx, id, role.rank(), members.allowed_by_app(), database)
+    saved_state.run_rules(before, after, edit tx)
+    expect (tx.broken_rule is none) == (role is :delegate)
+  }
+}
