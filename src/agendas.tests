@@ -143,6 +143,21 @@ test "the chair is warned when an answer undercuts an agenda, and withdraws it" 
   })
 }
 
+test "overdue word is flagged on an agenda, and left out of a new draft" with test_tabs {
+  play(() => {
+    chair = in_session().chair
+    publish(chair, 6, [pick(chair, "Inspection")])
+    wait(96h)
+    tab = chair.open_tab("/agenda")
+    expect tab.is_visible("Not everyone expects instructions on Article 4 by this day.")
+    expect tab.texts(css(".paper .tone-overdue")) == ["Was due Thu, Mar 4"]
+    tab.visit("/agenda/2027-03-05")
+    expect tab.texts(css("form .item-summary b")) == ["Scope"]
+    tab.visit("/agenda/2027-03-04")
+    expect tab.is_visible("That day has passed, so its agenda can't be changed.")
+  })
+}
+
 test "an agenda is filed under earlier days once its day is over" with test_tabs {
   play(() => {
     hall = in_session()
@@ -169,6 +184,8 @@ test "a draft starts with what can open, and the chair orders and publishes it" 
     tab.click("Publish")
     expect item_titles(hall.fiji, 9) == ["Catch limits", "Scope"]
     expect tab.address() == "/agenda" and tab.is_visible("Room 4, from ten")
+    tab.click("Revise the agenda for Tue, Mar 9")
+    expect tab.value("Note to delegations (optional)") == "Room 4, from ten"
   })
 }
 

@@ -143,6 +143,11 @@ test "a delegate gives each kind of answer, and sees them counted" with test_tab
     expect tab.texts(css(".stats dt"))
       == ["Not answered", "Overdue", "Awaiting word", "Ready", "No concern"]
     expect tab.texts(css(".stats dd")) == ["1", "0", "1", "2", "1"]
+    expect tab.texts(css("[aria-pressed=true]")) == ["Ready", "Awaiting…", "No concern", "Ready"]
+
+    tab.click("Awaiting… on Article 2")
+    expect tab.value("We expect instructions by") == "2028-03-04"
+    expect tab.value("Remark for the chair (optional)") == "After the election"
   })
 }
 

@@ -54,6 +54,15 @@ test "a new delegation leaves everything undated, until it answers or is removed
   })
 }
 
+test "a delegation that's removed no longer holds anything up" {
+  play(() => {
+    chair = in_session().chair
+    fiji = copy chair.send(Server.delegations.list())[1]
+    chair.send(Server.delegations.remove(Seen.of(fiji)))
+    expect topic(chair, "Inspection").opening is :now
+  })
+}
+
 test "as the days pass, a topic comes up, becomes overdue, and is clear once word comes" {
   play(() => {
     hall = in_session()
