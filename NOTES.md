@@ -1,7 +1,7 @@
 # Notes
 
 ## Open questions
-- **What does a date mean once it has passed?** The brief doesn't say. Here it's still the bundle's date, but nobody is taken to be ready until they say so. The bundle is shown as "word overdue", apart from those that can open.
+- **What does a date mean once it has passed?** The brief doesn't say. Here it still counts as a date, but nobody is taken to be ready until they say so. A bundle that could otherwise open is listed apart, under "Word overdue".
 - **May the chair open something before its date?** Here they may, since one silent delegation could otherwise block the conference. They have to say that they mean it.
 - **May the chair see who gave which answer?** Here they may, since they need to know whom to ask.
 
@@ -24,8 +24,8 @@
 
 ### Bundles and agendas
 - An article is in at most one bundle, and a bundle has at least two articles.
-- A bundle goes on an agenda whole, or not at all.
-- Nothing goes on an agenda before it can open, unless the chair says so.
+- A bundle is added to an agenda whole, or not at all.
+- Nothing is added to an agenda before it can open, unless the chair says so.
 - A published agenda changes only when the chair publishes it again or withdraws it, and never once its day has passed.
 - Nobody overwrites a colleague's change that they haven't seen.
 

@@ -52,7 +52,9 @@ fn is_sooner(rest: Opening, whole: Opening, today: Date) -> Bool {
 pub fn without(articles: [Answers], index: Size) -> List<Answers> {
   require index < articles.size
   claim result.size == articles.size - 1
-  claim every i in 0..result.size { result[i] == articles[if i < index { i } else { i + 1 }] }
+  claim every i in 0..result.size {
+    result[i] == articles[if i < index { i } else { i + 1 }]
+  }
 
   articles[..index] + articles[index + 1..]
 }
