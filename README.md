@@ -15,7 +15,7 @@ Open http://127.0.0.1:8081 and sign in, as the chair. Under Setup, paste in the 
 - No mutation lets anyone but a chair change the articles, delegations, seats, bundles or agendas, or lets anyone change an agenda whose day has passed in the conference's time zone.
 - The three queries that a delegate may call give the same replies whatever another delegation has answered, and whatever the chair has bundled.
 
-The first three are about the functions in share/. Gathering the saved answers for them is only tested, and so is everything that the page shows.
+The first three are about the functions in share/. Gathering the saved answers for them is only tested, and so are working out today's date and everything that the page shows.
 
 ## What's checked on every change
 The store refuses a change that would put an article in two bundles, leave a bundle with fewer than two, seat a chair, or leave a row that refers to something that has gone.
