@@ -31,6 +31,7 @@
 
 ## Other rules that a user would notice
 - Days are those of the conference's time zone, which is UTC until the chair sets it.
+- If a new time zone brings back a day whose agenda had passed, that agenda stays fixed, and so does every day before it. Everything else follows the new zone.
 - Articles are numbered as 12, 12 bis, 12 ter and so on. No two share a number, and no two delegations share a name.
 - Removing a delegation frees its seats. A delegate who is made a chair gives up their seat.
 - A delegation can't await word by a day that has passed. It can take an answer back, which leaves it missing.

@@ -20,13 +20,14 @@ fn Agenda.new(day: Date, saved: state.Agenda) -> Agenda {
 }
 
 // The agendas are in the order of their days.
-pub data Published { conference: Text, today: Date, agendas: List<Agenda> }
+pub data Published { conference: Text, today: Date, fixed_through: Date?, agendas: List<Agenda> }
 
 export query published(user: User, db: State, now: Now) -> Published {
   access.check_takes_part(db, user)
   Published {
     conference: db.conference.name,
     today: db.today(now),
+    fixed_through: db.fixed_through,
     agendas: db.agendas.all().map(row => Agenda(row.key(), row.value())),
   }
 }
@@ -65,7 +66,7 @@ export mutation withdraw(_: Staff, edit db: State, edit tx: Tx, seen: Seen<Agend
 }
 
 fn agenda_to_change(db: State, tx: Tx, day: Date) -> Agenda? {
-  if day < db.today(tx.now) {
+  if db.is_fixed(day, db.today(tx.now)) {
     fail calls.invalid("That day has passed, so its agenda can't be changed.")
   }
 

@@ -1,8 +1,8 @@
 import calls { Seen }
 import test_tabs { css }
-import server/scenarios { TestClient, wait }
+import server/scenarios { TestClient, kill, start, wait }
 import ./account { joined }
-import ./fixtures { agenda, answer, by, in_session, march, pick, publish }
+import ./fixtures { agenda, answer, by, in_session, march, pick, publish, set_zone }
 import ./main { play }
 import ./people { invited }
 import ./articles
@@ -106,6 +106,38 @@ test "only a chair can change an agenda, and only until its day is over" {
   })
 }
 
+test "setting the time zone back doesn't reopen an agenda" {
+  play(() => {
+    chair = in_session().chair
+    scope = pick(chair, "Scope")
+    for day in [1, 2] { publish(chair, day, [copy scope]) }
+    wait(3h)  // It's now the 2nd in Kiritimati, and still the 1st in the other zones here.
+    for zone in ["Pacific/Kiritimati", "Pacific/Pago_Pago", "UTC"] {
+      set_zone(chair, zone)
+      kill()
+      start([])
+      withdrawing = Server.agendas.withdraw(Seen.of(agenda(chair, 1) else never))
+      expect chair.send(withdrawing) fails e and e.message.starts_with("That day has passed")
+      expect publish(chair, 1, [copy scope]) fails e
+        and e.message.starts_with("That day has passed")
+      publish(chair, 2, [copy scope])
+    }
+
+    expect chair.send(Server.agendas.published()).today == march(1)
+  })
+}
+
+test "setting the time zone back frees a day that had no agenda" {
+  play(() => {
+    chair = in_session().chair
+    wait(16h)  // It's now the 2nd in UTC, and the evening of the 1st in Lima.
+    set_zone(chair, "America/Lima")
+    publish(chair, 1, [pick(chair, "Scope")])
+    chair.send(Server.agendas.withdraw(Seen.of(agenda(chair, 1) else never)))
+    expect agenda(chair, 1) is none
+  })
+}
+
 // ## Through the page
 
 test "a delegate sees each agenda as it's published, with their own answers" with test_tabs {
@@ -167,6 +199,22 @@ test "an agenda is filed under earlier days once its day is over" with test_tabs
     tab.click("Earlier days")
     expect tab.texts(css("main > .paper h2")) == ["Wednesday, March 3, 2027 today"]
     expect tab.texts(css("details h2")) == ["Tuesday, March 2, 2027", "Monday, March 1, 2027"]
+  })
+}
+
+test "an agenda that an earlier time zone fixed is shown, but not offered for change"
+    with test_tabs {
+  play(() => {
+    chair = in_session().chair
+    for day in [1, 2] { publish(chair, day, [pick(chair, "Scope")]) }
+    wait(16h)
+    set_zone(chair, "America/Lima")
+    tab = chair.open_tab("/agenda")
+    expect tab.texts(css("main > .paper h2"))[0] == "Monday, March 1, 2027 today"
+    expect tab.count(css(".paper button")) == 1
+      and tab.is_visible("Withdraw the agenda for Tue, Mar 2")
+    tab.visit("/agenda/2027-03-01")
+    expect tab.is_visible("That day has passed, so its agenda can't be changed.")
   })
 }
 

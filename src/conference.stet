@@ -1,7 +1,7 @@
 // The conference's name and time zone.
 import calls { Edit }
 import tzdata
-import server/backend { Staff }
+import server/backend { Now, Staff }
 import ./state { Conference, State, Title }
 
 // `zone` is none while the form's field is blank.
@@ -11,11 +11,16 @@ export query details(_: Staff, db: State) -> Details { details_of(db) }
 
 export query zones(_: Staff) -> List<Text> { tzdata.names() }
 
-export mutation change(_: Staff, edit db: State, change: Edit<Details>) -> Details {
+export mutation change(_: Staff, edit db: State, now: Now, change: Edit<Details>) -> Details {
   wanted = change.over(details_of(db))
   zone = wanted.zone else ""
   if tzdata.load(zone) is none {
     fail calls.invalid("Choose a time zone from the list.", field: "zone")
+  }
+
+  if zone != db.conference.zone {
+    today = db.today(now)
+    db.fixed_through = db.agendas.all().keys().filter(day => db.is_fixed(day, today)).max()
   }
 
   db.conference = Conference { name: wanted.name, zone }

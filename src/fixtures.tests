@@ -1,5 +1,5 @@
 // A small conference for scenes to start from. A scene begins on Monday 1 March 2027, at 09:00 UTC.
-import calls { ExportCall, Seen }
+import calls { Edit, ExportCall, Seen }
 import time { Date }
 import server/scenarios { TestClient }
 import ../share/readiness { Stance }
@@ -8,6 +8,7 @@ import ./agendas { Agenda, Pick }
 import ./board
 import ./answers { Line }
 import ./bundles { Bundle, Details }
+import ./conference
 import ./people { invited }
 import ./state { Name }
 import ./articles
@@ -99,4 +100,9 @@ pub fn agenda(reader: TestClient, day: Int) -> Agenda? {
 
 pub fn publish(chair: TestClient, day: Int, picks: List<Pick>) {
   chair.send(Server.agendas.publish(march(day), Seen.of(agenda(chair, day)), picks, ""))
+}
+
+pub fn set_zone(chair: TestClient, zone: Text) {
+  saved = chair.send(Server.conference.details())
+  _ = chair.send(Server.conference.change(Edit.of(saved, conference.Details { ..saved, zone })))
 }

@@ -15,11 +15,26 @@ pub fn only_own_name(before: State, after: State, tx: Tx) -> Bool {
 pub fn only_chair_runs_it(before: State, after: State, tx: Tx) -> Bool {
   may = is_chair(tx.role)
   (after.conference == before.conference or may)
+    and (after.fixed_through == before.fixed_through or may)
+    and (after.last_article_id == before.last_article_id or may)
     and after.articles.all_changes(before.articles, (_, _, _) => may)
     and after.delegations.all_changes(before.delegations, (_, _, _) => may)
     and after.seats.all_changes(before.seats, (_, _, _) => may)
     and after.bundles.all_changes(before.bundles, (_, _, _) => may)
     and after.agendas.all_changes(before.agendas, (_, _, _) => may)
+}
+
+pub fn no_agenda_is_reopened(before: State, after: State, tx: Tx) -> Bool {
+  // Most changes leave both of these alone, and needn't walk the agendas.
+  if after.conference.zone == before.conference.zone
+      and after.fixed_through == before.fixed_through {
+    return true
+  }
+
+  (old_today, new_today) = (before.today(tx.now), after.today(tx.now))
+  before.agendas.all().keys().all(day => {
+    not before.is_fixed(day, old_today) or after.is_fixed(day, new_today)
+  })
 }
 
 // Roles are kept with the accounts, so this can be broken from either side.

@@ -7,6 +7,7 @@ import server/members
 import server/private_rows { Private }
 import server/saved_state
 import server/store
+import ../share/deadline
 import ../share/numbering { ArticleNumber }
 import ../share/readiness { Stance }
 import ./roles { Role }
@@ -99,6 +100,10 @@ pub type State {
   pub bundles: store.Table<Text, Bundle, store.InMemory, BundleIndexes> = store.Table(),
   pub agendas: store.Table<Date, Agenda> = store.Table(),
 
+  // The day of the last agenda that had passed when the time zone was changed. The new zone may be
+  // a day or two behind the old one, but it doesn't reopen that agenda or an earlier one.
+  pub fixed_through: Date? = none,
+
   // Each is private to the delegation that gave it. Only access.stet can look inside one.
   pub answers: store.Table<AnswerKey, Private<Answer>, store.InMemory, AnswerIndexes> =
     store.Table(),
@@ -113,6 +118,14 @@ pub State is store.Tables
 pub fn State.today(self, now: Moment) -> Date {
   zone = tzdata.load(@conference.zone) else panic("the zone was checked when it was saved")
   zone.to_local(now).date
+}
+
+// Returns whether it's too late to publish, replace or withdraw a day's agenda.
+pub fn State.is_fixed(self, day: Date, today: Date) -> Bool {
+  claim if day < today { result }
+  claim if day >= today { result == (@fixed_through is some(last) and day <= last) }
+
+  deadline.is_fixed(day, today, @fixed_through)
 }
 
 pub const database = saved_state.Database<State>.new()
@@ -143,6 +156,7 @@ pub State is saved_state.Stored {
       seats: _,
       bundles: _,
       agendas,
+      fixed_through: _,
       answers,
       last_article_id: _,
     } = after
@@ -157,9 +171,16 @@ pub State is saved_state.Stored {
     kept_chairs_work = tx.keeps_rule("only a chair can run the conference", is_chairs_work)
     proved require kept_chairs_work
 
-    is_in_time = agendas.all_changes(before.agendas, (day, _, _) => day >= before.today(tx.now))
+    is_in_time = agendas.all_changes(
+      before.agendas,
+      (day, _, _) => not before.is_fixed(day, before.today(tx.now)),
+    )
     kept_past = tx.keeps_rule("an agenda is fixed once its day has passed", is_in_time)
     proved require kept_past
+
+    none_is_reopened = rules.no_agenda_is_reopened(before, after, tx)
+    kept_fixed = tx.keeps_rule("an agenda that's fixed stays fixed", none_is_reopened)
+    proved require kept_fixed
 
     // An answer also goes when its article or its delegation does.
     own = rules.answering_for(before, tx)

@@ -29,7 +29,10 @@ const empty_agenda = Agenda { items: [], note: "", version: 1, published_at: Mom
 
 // Returns whether the rules let this user make this edit. The user "chair" is one.
 fn is_allowed(user_id: Str, make_edit: fn(edit State)) -> Bool {
-  before = sample_state()
+  is_allowed_from(sample_state(), user_id, make_edit)
+}
+
+fn is_allowed_from(before: State, user_id: Str, make_edit: fn(edit State)) -> Bool {
   role = if user_id == "chair" { Role.chair } else { Role.delegate }
   var after = copy before, tx = saved_state.fake_tx(user_id, Moment.epoch(), role.rank())
   make_edit(edit after)
@@ -49,6 +52,8 @@ test "only a chair can set someone else's name" {
 test "only a chair can run the conference" {
   expect is_only_for_chair(db => db.agendas.put(time.date(Moment.epoch()), empty_agenda))
   expect is_only_for_chair(db => db.bundles.remove("gear"))
+  expect is_only_for_chair(db => { db.fixed_through = time.date(Moment.epoch()) })
+  expect is_only_for_chair(db => { db.last_article_id += 1 })
   expect is_only_for_chair(db => { db.conference.zone = "Pacific/Fiji" })
   expect is_only_for_chair(db => db.seats.put("ann", Seat { delegation_id: "peru" }))
   expect is_only_for_chair(db => db.delegations.put("fiji", Delegation { name: "Fiji" }))
@@ -103,6 +108,26 @@ test "every bundled article is open" {
 
 test "an agenda is fixed once its day has passed" {
   expect not is_allowed("chair", db => db.agendas.put(time.date(Moment.epoch() - 1h), empty_agenda))
+}
+
+test "an agenda that's fixed stays fixed" {
+  yesterday = time.date(Moment.epoch() - 1h)  // In Lima, that's still today.
+  var in_utc = sample_state()
+  in_utc.agendas.put(yesterday, empty_agenda)
+  expect not is_allowed_from(in_utc, "chair", db => { db.conference.zone = "America/Lima" })
+  expect is_allowed_from(in_utc, "chair", db => {
+    db.conference.zone = "America/Lima"
+    db.fixed_through = yesterday
+  })
+
+  in_lima = State {
+    ..in_utc,
+    conference: Conference { zone: "America/Lima" },
+    fixed_through: yesterday,
+  }
+
+  expect not is_allowed_from(in_lima, "chair", db => db.agendas.remove(yesterday))
+  expect not is_allowed_from(in_lima, "chair", db => { db.fixed_through = none })
 }
 
 test "a chair sits in no delegation" {

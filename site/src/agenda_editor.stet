@@ -7,6 +7,7 @@ import time { Date }
 import extra/sortable { Sortable }
 import widgets/dialog
 import widgets/toasts
+import ../../share/deadline
 import ../../src/agendas { Agenda, Pick }
 import ../../src/board { Board, Topic }
 import ../../src/state { AgendaItem, Note }
@@ -22,7 +23,7 @@ view AgendaEditor(day: Date) at "/agenda/{day}" in Shell {
     title="Agenda for {locale.date(day, :full)}"
     lead="Delegations see none of this until you publish it."
   />
-  if day < @that_day.today {
+  if deadline.is_fixed(day, @published.today, @published.fixed_through) {
     <p class="empty">"That day has passed, so its agenda can't be changed."</p>
   } else {
     <Drafting key={day} board={@that_day} current={@current}/>

@@ -5,6 +5,7 @@ import icons { Icon }
 import locale
 import time { Date }
 import widgets/dialog
+import ../../share/deadline
 import ../../src/account
 import ../../src/agendas { Agenda }
 import ../../src/answers
@@ -33,7 +34,8 @@ view AgendaScreen() at "/agenda" in Shell {
   }
   for agenda in @coming {
     if @me.role is :chair {
-      <ChairsCopy agenda={agenda} today={@published.today}/>
+      is_fixed = deadline.is_fixed(agenda.day, @published.today, @published.fixed_through)
+      <ChairsCopy agenda={agenda} today={@published.today} is_fixed={is_fixed}/>
     } else {
       <DelegatesCopy agenda={agenda} today={@published.today}/>
     }
@@ -63,7 +65,7 @@ view DelegatesCopy(agenda: Agenda, today: Date) {
   </Paper>
 }
 
-view ChairsCopy(agenda: Agenda, today: Date) {
+view ChairsCopy(agenda: Agenda, today: Date, is_fixed: Bool) {
   live that_day = Server.board.for_day(agenda.day)
   live dated = @that_day?.topics.flat_map(topic => copy topic.articles) else []
   live unready = @dated.filter(it => {
@@ -88,25 +90,29 @@ view ChairsCopy(agenda: Agenda, today: Date) {
         </p>
       }
       <div class="row">
-        <a class="button" href="/agenda/{agenda.day}" aria-label="Revise the agenda for {@day}">
-          "Revise"
-        </a>
-        <button
-          aria-label="Withdraw the agenda for {@day}"
-          on.click={
-            detail = "Delegations will no longer see it."
-            if await dialog.confirm(
-              "Withdraw this agenda?",
-              detail: detail,
-              accept: "Withdraw it",
-              is_destructive: true,
-            ) {
-              await Server.agendas.withdraw(@decision.seen)
+        if is_fixed {
+          <p>"This day had passed before the time zone was changed, so its agenda is fixed."</p>
+        } else {
+          <a class="button" href="/agenda/{agenda.day}" aria-label="Revise the agenda for {@day}">
+            "Revise"
+          </a>
+          <button
+            aria-label="Withdraw the agenda for {@day}"
+            on.click={
+              detail = "Delegations will no longer see it."
+              if await dialog.confirm(
+                "Withdraw this agenda?",
+                detail: detail,
+                accept: "Withdraw it",
+                is_destructive: true,
+              ) {
+                await Server.agendas.withdraw(@decision.seen)
+              }
             }
-          }
-        >
-          "Withdraw"
-        </button>
+          >
+            "Withdraw"
+          </button>
+        }
         <p class="muted">"Only chairs see the dates beside the articles."</p>
       </div>
     }
