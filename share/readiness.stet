@@ -76,6 +76,13 @@ pub fn latest(openings: [Opening]) -> Opening {
 }
 
 pub fn Opening.is_before(self, other: Opening) -> Bool {
+  // The claims on splits and on the board's order call this, so it has a claim of its own.
+  claim result == match (self, other) {
+    (:now, :on(_)) | (:now, :undated) | (:on(_), :undated) => true
+    (:on(sooner), :on(later)) => sooner < later
+    else => false
+  }
+
   match (self, other) {
     (:undated, _) | (_, :now) => false
     (:on(mine), :on(theirs)) => mine < theirs
@@ -101,6 +108,23 @@ pub fn outlook(articles: [Answers], today: Date, day: Date) -> Outlook {
     }
   }
 
+  // Otherwise, a missing answer counts for most, and then word that's due after that day.
+  spec is_missing = any answers in articles {
+    answers.is_empty() or any answer in answers { answer is none }
+  }
+
+  spec is_due_later = any answers in articles {
+    any answer in answers { answer is some(:awaiting(due)) and day < due }
+  }
+
+  spec was_due = any answers in articles {
+    any answer in answers { answer is some(:awaiting(due)) and due < today }
+  }
+
+  claim (result is :undated) == is_missing
+  claim (result is :later) == (not is_missing and is_due_later)
+  claim (result is :overdue) == (not is_missing and not is_due_later and was_due)
+
   opening = bundle_opening(articles)
   if opening is :undated { return :undated }
   if not opening.is_by(day) { return :later }
@@ -108,5 +132,7 @@ pub fn outlook(articles: [Answers], today: Date, day: Date) -> Outlook {
 }
 
 pub fn has_overdue(answers: Answers, today: Date) -> Bool {
+  claim result == any answer in answers { answer is some(:awaiting(due)) and due < today }
+
   answers.any(answer => status_of(answer, today) is :overdue)
 }
