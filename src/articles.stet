@@ -15,11 +15,50 @@ fn Article.new(id: Int, saved: state.Article) -> Article {
 }
 
 fn in_order(db: State) -> List<Article> {
-  db.articles.all_by(it => it.position).map(row => Article(row.key(), row.value()))
+  claim every id: Int {
+    result.count(it => it.id == id) == if db.articles.row(id) is none { 0 } else { 1 }
+  }
+
+  claim every article in result {
+    db.articles.row(article.id)
+      == state.Article { heading: article.heading, is_concluded: article.is_concluded }
+  }
+
+  all = db.articles.all().to_list().map(((id, saved)) => Article(id, saved))
+  prove every id: Int { all.count(it => it.id == id) <= 1 } by { counted_once(all, id) }
+  prove every id: Int {
+    (db.articles.row(id) is not none) == any it in all { it.id == id }
+  }
+
+  all.sorted_by(article => article.heading.position())
+}
+
+proof fn counted_once(all: [Article], id: Int) {
+  require every i in 0..all.size {
+    every j in 0..i { all[j].id < all[i].id }
+  }
+
+  claim all.count(it => it.id == id) <= 1
+
+  if not all.is_empty() { counted_once(all[..all.size - 1], id) }
 }
 
 // Returns the articles that are still to be negotiated, in the treaty's order.
-pub fn all_open(db: State) -> List<Article> { in_order(db).filter(it => not it.is_concluded) }
+pub fn all_open(db: State) -> List<Article> {
+  claim every article in result { article.is_open_in(db) }
+  claim every id: Int {
+    result.count(it => it.id == id) == if is_open(db, id) { 1 } else { 0 }
+  }
+
+  in_order(db).filter(it => not it.is_concluded)
+}
+
+pub spec fn is_open(db: State, id: Int) -> Bool { db.articles.row(id)?.is_concluded == false }
+
+// Whether this is a true copy of an open article.
+pub spec fn Article.is_open_in(self, db: State) -> Bool {
+  is_open(db, @id) and db.articles.row(@id)?.heading == @heading and not @is_concluded
+}
 
 fn get(db: State, id: Int) -> Article {
   Article(id, db.articles.get(id) else fail calls.not_found("That article has been removed."))

@@ -24,9 +24,23 @@ pub fn Group.item(self) -> AgendaItem {
 
 // Puts each open article in just one group, keeping to the treaty's order.
 pub fn group(_: Staff, db: State) -> List<Group> {
+  claim every id: Int {
+    result.sum(it => it.times_listed(id)) == if articles.is_open(db, id) { 1 } else { 0 }
+  }
+
+  claim every found in result { found.is_whole(db) }
+
   var groups = List<Group>()
-  for article in articles.all_open(db) {
-    bundle = db.bundles.find(it => it.article, article.id).map(((id, saved)) => Bundle(id, saved))
+  open = articles.all_open(db)
+  for done, article in open {
+    invariant every id: Int {
+      groups.sum(it => it.times_listed(id)) == open[..done].count(it => it.id == id)
+    }
+
+    invariant every found in groups { found.belongs_together(db) }
+    invariant no_bundle_repeats(groups)
+
+    bundle = containing(db, article.id)
     if bundle is not none and groups.find_where(other => other.bundle == bundle) is some(at) {
       groups[at].articles.push(article)
     } else {
@@ -34,7 +48,88 @@ pub fn group(_: Staff, db: State) -> List<Group> {
     }
   }
 
+  prove every found in groups { found.is_whole(db) } by { none_is_left_out(db, groups, found) }
   groups
+}
+
+spec fn no_bundle_repeats(groups: [Group]) -> Bool {
+  every i in 0..groups.size {
+    every j in 0..i {
+      groups[i].bundle is none or groups[i].bundle != groups[j].bundle
+    }
+  }
+}
+
+// Each of a bundle's articles is in some group, and only one group has that bundle.
+proof fn none_is_left_out(db: State, groups: [Group], found: Group) {
+  require any other in groups { identical(other, found) }
+  require no_bundle_repeats(groups), every other in groups { other.belongs_together(db) }
+  require every id: Int {
+    if articles.is_open(db, id) { groups.sum(it => it.times_listed(id)) == 1 }
+  }
+
+  claim found.is_whole(db)
+
+  if found.bundle is some(bundle) {
+    prove every id in bundle.details.article_ids {
+      if articles.is_open(db, id) {
+        any article in found.articles { article.id == id }
+      }
+    } by {
+      prove is_bundle_of(db, found.articles[0].id, found.bundle)
+      prove any other in groups { other.times_listed(id) > 0 }
+      prove every other in groups {
+        if other.times_listed(id) > 0 { other.bundle == found.bundle }
+      }
+
+      prove found.times_listed(id) > 0
+    }
+  }
+}
+
+pub spec fn Group.times_listed(self, article_id: Int) -> Int {
+  @articles.count(it => it.id == article_id)
+}
+
+spec fn Group.belongs_together(self, db: State) -> Bool {
+  not @articles.is_empty()
+    and (@bundle is not none or @articles.size == 1)
+    and every article in @articles {
+      article.is_open_in(db) and is_bundle_of(db, article.id, @bundle)
+    }
+}
+
+pub spec fn Group.is_whole(self, db: State) -> Bool {
+  @belongs_together(db)
+    and if @bundle is some(bundle) {
+      every id in bundle.details.article_ids {
+        if articles.is_open(db, id) {
+          any article in @articles { article.id == id }
+        }
+      }
+    }
+}
+
+// Whether `bundle` is the one saved bundle that lists an article, or is none because none does.
+spec fn is_bundle_of(db: State, article_id: Int, bundle: Bundle?) -> Bool {
+  (if bundle is some(found) {
+    db.bundles.row(found.id) is some(saved)
+      and found.details.name == saved.name
+      and found.details.article_ids == saved.article_ids
+      and saved.article_ids.has(article_id)
+  })
+    and every id: Text {
+      if db.bundles.row(id) is some(saved) and saved.article_ids.has(article_id) {
+        bundle?.id == id
+      }
+    }
+}
+
+// Returns the bundle that an article is in.
+fn containing(db: State, article_id: Int) -> Bundle? {
+  claim is_bundle_of(db, article_id, result)
+
+  db.bundles.find(it => it.article, article_id).map(((id, saved)) => Bundle(id, saved))
 }
 
 fn Bundle.new(id: Str, saved: state.Bundle) -> Bundle {

@@ -11,7 +11,20 @@ pub data Delegation { key id: Text, name: Name }
 pub Delegation is fields.Fields
 
 pub fn in_order(db: State) -> List<Delegation> {
-  var all = db.delegations.all().map(row => Delegation { id: row.key(), name: row.value().name })
+  claim every delegation in result { db.delegations.row(delegation.id)?.name == delegation.name }
+  claim every id: Text {
+    if db.delegations.row(id) is not none {
+      any delegation in result { delegation.id == id }
+    }
+  }
+
+  var all = db.delegations.all().to_list().map(((id, saved)) => Delegation { id, name: saved.name })
+  prove every id: Text {
+    if db.delegations.row(id) is not none {
+      any delegation in all { delegation.id == id }
+    }
+  }
+
   text_order.sort_by(edit all, delegation => copy delegation.name)
   all
 }

@@ -82,6 +82,10 @@ pub data BundleIndexes { article: store.Index<Int> }
 
 pub BundleIndexes is store.Indexes<Text, Bundle> {
   fn add_keys(edit self, _id: Text, bundle: Bundle) {
+    claim every id: Int {
+      @article.has(id) == ((old @article).has(id) or bundle.article_ids.has(id))
+    }
+
     for article_id in bundle.article_ids { @article.add_unique(article_id) }
   }
 }
