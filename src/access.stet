@@ -3,6 +3,7 @@
 import calls
 import server/backend { Staff, User }
 import server/private_rows
+import ../share/readiness { Stance }
 import ./roles { Role }
 import ./state { Answer, State }
 
@@ -38,8 +39,16 @@ pub fn own_answer(db: State, user: User, article_id: Int) -> Answer? {
 
 // Returns what any delegation has said about an article. Only a chair's call has a Staff.
 pub fn any_answer(_: Staff, db: State, delegation_id: Str, article_id: Int) -> Answer? {
+  claim result?.stance == saved_stance(db, delegation_id, article_id)
+
   stored = try db.answers.get((delegation_id, article_id))
   stored.read(private_rows.read_as(delegation_id))
+}
+
+// What a delegation's row says about an article. Only a claim can call this.
+pub spec fn saved_stance(db: State, delegation_id: Str, article_id: Int) -> Stance? {
+  stored = try db.answers.row((delegation_id, article_id))
+  stored.read(private_rows.read_as(delegation_id))?.stance
 }
 
 fn is_chair(user: User) -> Bool { user.role >= Role.chair.rank() }

@@ -1,5 +1,7 @@
 // The chair's board, which dates everything that could be opened. It's worked out afresh from the
 // answers each time, so it can't fall behind them.
+part board_lemmas
+
 import calls { Seen }
 import time { Date }
 import server/backend { Now, Staff }
@@ -7,6 +9,9 @@ import ../share/readiness { Answers, Opening, Outlook, Stance }
 import ../share/splitting
 import ./access
 import ./articles { Article }
+import ./board_claims {
+  group_of, is_whole, ids_in, is_dated, is_given, is_answered, open_at, outlook_of, is_overdue,
+}
 import ./bundles { Bundle }
 import ./delegations { Delegation }
 import ./state { AgendaItem, State }
@@ -43,6 +48,14 @@ pub data Split { bundle: Bundle, article: Article, rest: Opening, rest_has_overd
 
 // Gives the outlook for `day`, or for tomorrow if there's none or it has passed.
 export query for_day(chair: Staff, db: State, now: Now, day: Date?) -> Board {
+  claim succeeds and identical(result, work_out(chair, db, db.today(now), result.day))
+  claim succeeds
+    and if day is some(asked) and asked >= result.today {
+      result.day == asked
+    } else {
+      result.day == (result.today.plus_days(1) else result.today)
+    }
+
   today = db.today(now)
   chosen = if day is some(asked) and asked >= today { asked } else { today.plus_days(1) else today }
   work_out(chair, db, today, chosen)
@@ -72,11 +85,27 @@ export mutation conclude(chair: Staff, edit db: State, seen: Seen<AgendaItem>) {
 
 // The topics come soonest first, and otherwise in the treaty's order.
 pub fn work_out(chair: Staff, db: State, today: Date, day: Date) -> Board {
+  claim result.today == today and result.day == day
+  claim every topic in result.topics { is_whole(db, topic) and is_dated(db, topic, today, day) }
+
+  // Each open article is on the board exactly once, and no other is.
+  claim every id: Int {
+    result.topics.sum(topic => group_of(topic).times_listed(id))
+      == if articles.is_open(db, id) { 1 } else { 0 }
+  }
+
+  claim every i in 1..result.topics.size {
+    not result.topics[i].opening.is_before(result.topics[i - 1].opening)
+  }
+
   everyone = delegations.in_order(db)
-  var topics = bundles.group(chair, db).map(group => {
-    answers = group.articles.map(article => answers_on(chair, db, everyone, article.id))
-    topic_for(group, answers, everyone, today, day)
-  })
+  groups = bundles.group(chair, db)
+  var topics = groups.map(group => topic_for(chair, db, group, everyone, today, day))
+  prove every id: Int {
+    topics.sum(topic => group_of(topic).times_listed(id)) == groups.sum(it => it.times_listed(id))
+  } by {
+    same_groups(topics, groups, id)
+  }
 
   topics.sort_with((a, b) => a.opening.is_before(b.opening))
   Board { today, day, delegation_count: everyone.size, article_count: db.articles.size(), topics }
@@ -86,15 +115,31 @@ fn answers_on(chair: Staff, db: State, everyone: [Delegation], article_id: Int) 
   everyone.map(delegation => access.any_answer(chair, db, delegation.id, article_id)?.stance)
 }
 
-// `answers` has a list for each of the group's articles, with an answer for each of `everyone`.
 fn topic_for(
+  chair: Staff,
+  db: State,
   group: bundles.Group,
-  answers: [Answers],
   everyone: [Delegation],
   today: Date,
   day: Date,
 ) -> Topic {
-  Topic {
+  proved require delegations.are_all(db, everyone) and not group.articles.is_empty()
+  claim identical(group_of(result), group)
+  claim group.is_listed_as(result.item)
+  claim is_dated(db, result, today, day)
+
+  answers = group.articles.map(article => answers_on(chair, db, everyone, article.id))
+  spec ids = group.articles.map(it => it.id)
+  proof same_opening(db, everyone, ids, answers)
+  proof same_outlook(db, everyone, ids, answers, today, day)
+  prove every i in 0..answers.size {
+    open_at(db, [ids[i]], readiness.article_opening(answers[i]))
+      and readiness.has_overdue(answers[i], today) == is_overdue(db, [ids[i]], today)
+  } by {
+    same_for_one(db, everyone, ids[i], answers[i], today)
+  }
+
+  topic = Topic {
     id: group.bundle?.id else "article-{group.articles[0].id}",
     item: group.item(),
     bundle: group.bundle,
@@ -109,6 +154,9 @@ fn topic_for(
     holdups: holdups(answers, everyone),
     split: split_for(group, answers, today),
   }
+
+  prove ids_in(topic) == ids
+  topic
 }
 
 fn split_for(group: bundles.Group, answers: [Answers], today: Date) -> Split? {

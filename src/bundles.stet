@@ -16,6 +16,8 @@ pub fn get(_: Staff, db: State, id: Str) -> Bundle {
 pub data Group { bundle: Bundle?, articles: List<Article> }
 
 pub fn Group.item(self) -> AgendaItem {
+  claim @is_listed_as(result)
+
   AgendaItem {
     title: @bundle?.details.name else @articles[0].heading.title,
     articles: @articles.map(it => AgendaArticle { id: it.id, heading: it.heading }),
@@ -89,6 +91,12 @@ proof fn none_is_left_out(db: State, groups: [Group], found: Group) {
 
 pub spec fn Group.times_listed(self, article_id: Int) -> Int {
   @articles.count(it => it.id == article_id)
+}
+
+pub spec fn Group.is_listed_as(self, item: AgendaItem) -> Bool {
+  item.articles.size == @articles.size and every i in 0..@articles.size {
+    item.articles[i].id == @articles[i].id and item.articles[i].heading == @articles[i].heading
+  }
 }
 
 spec fn Group.belongs_together(self, db: State) -> Bool {

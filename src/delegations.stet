@@ -11,12 +11,7 @@ pub data Delegation { key id: Text, name: Name }
 pub Delegation is fields.Fields
 
 pub fn in_order(db: State) -> List<Delegation> {
-  claim every delegation in result { db.delegations.row(delegation.id)?.name == delegation.name }
-  claim every id: Text {
-    if db.delegations.row(id) is not none {
-      any delegation in result { delegation.id == id }
-    }
-  }
+  claim are_all(db, result)
 
   var all = db.delegations.all().to_list().map(((id, saved)) => Delegation { id, name: saved.name })
   prove every id: Text {
@@ -27,6 +22,15 @@ pub fn in_order(db: State) -> List<Delegation> {
 
   text_order.sort_by(edit all, delegation => copy delegation.name)
   all
+}
+
+pub spec fn are_all(db: State, everyone: [Delegation]) -> Bool {
+  (every delegation in everyone { db.delegations.row(delegation.id)?.name == delegation.name })
+    and every id: Text {
+      if db.delegations.row(id) is not none {
+        any delegation in everyone { delegation.id == id }
+      }
+    }
 }
 
 pub fn name_of(db: State, id: Str) -> Name {

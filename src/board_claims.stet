@@ -1,0 +1,75 @@
+// What the board's claims mean, in terms of the saved rows alone. None of this runs, and it doesn't
+// call the code that gathers or dates the answers.
+import time { Date }
+import ../share/readiness { Opening, Outlook, Stance }
+import ./access { saved_stance }
+import ./board { Holdup, Topic }
+import ./bundles
+import ./state { State }
+
+// Whether some delegation has given this answer on one of these articles. None is a missing answer.
+pub spec fn is_given(db: State, article_ids: [Int], answer: Stance?) -> Bool {
+  any article_id in article_ids {
+    any id: Text {
+      db.delegations.row(id) is not none and saved_stance(db, id, article_id) == answer
+    }
+  }
+}
+
+pub spec fn is_answered(db: State, article_ids: [Int]) -> Bool {
+  (any id: Text { db.delegations.row(id) is not none }) and not is_given(db, article_ids, none)
+}
+
+// The date is the latest that any delegation gave for any of the articles, and one missing answer
+// leaves them undated.
+pub spec fn open_at(db: State, article_ids: [Int], opening: Opening) -> Bool {
+  match opening {
+    :undated => not is_answered(db, article_ids)
+    :now => is_answered(db, article_ids)
+      and every due: Date { not is_given(db, article_ids, Stance.awaiting(due)) }
+    :on(day) => is_answered(db, article_ids)
+      and is_given(db, article_ids, Stance.awaiting(day))
+      and every due: Date {
+        if is_given(db, article_ids, Stance.awaiting(due)) { due <= day }
+      }
+  }
+}
+
+pub spec fn is_overdue(db: State, article_ids: [Int], today: Date) -> Bool {
+  any due: Date {
+    due < today and is_given(db, article_ids, Stance.awaiting(due))
+  }
+}
+
+pub spec fn outlook_of(db: State, article_ids: [Int], today: Date, day: Date) -> Outlook {
+  if not is_answered(db, article_ids) { return :undated }
+  if any due: Date {
+    day < due and is_given(db, article_ids, Stance.awaiting(due))
+  } {
+    return :later
+  }
+
+  if is_overdue(db, article_ids, today) { :overdue } else { :clear }
+}
+
+pub spec fn ids_in(topic: Topic) -> [Int] { topic.articles.map(it => it.article.id) }
+
+pub spec fn group_of(topic: Topic) -> bundles.Group {
+  bundles.Group { bundle: topic.bundle, articles: topic.articles.map(it => it.article) }
+}
+
+// A topic is all the open articles of a saved bundle, or one that's in no bundle. Its item on an
+// agenda would have just those.
+pub spec fn is_whole(db: State, topic: Topic) -> Bool {
+  group_of(topic).is_whole(db) and group_of(topic).is_listed_as(topic.item)
+}
+
+pub spec fn is_dated(db: State, topic: Topic, today: Date, day: Date) -> Bool {
+  open_at(db, ids_in(topic), topic.opening)
+    and topic.outlook == outlook_of(db, ids_in(topic), today, day)
+    and topic.has_overdue == is_overdue(db, ids_in(topic), today)
+    and every dated in topic.articles {
+      open_at(db, [dated.article.id], dated.opening)
+        and dated.has_overdue == is_overdue(db, [dated.article.id], today)
+    }
+}
