@@ -39,7 +39,7 @@ pub fn find(articles: [Answers], today: Date) -> Split? {
 
 // Once a bundle's date has come, an even earlier date gains nothing. It then only helps to leave
 // articles on which nobody is waiting at all.
-fn is_sooner(rest: Opening, whole: Opening, today: Date) -> Bool {
+pub fn is_sooner(rest: Opening, whole: Opening, today: Date) -> Bool {
   claim result == match (rest, whole) {
     (:now, :on(_)) | (:now, :undated) | (:on(_), :undated) => true
     (:on(sooner), :on(later)) => sooner < later and today < later

@@ -10,7 +10,8 @@ import ../share/splitting
 import ./access
 import ./articles { Article }
 import ./board_claims {
-  group_of, is_whole, ids_in, is_dated, is_given, is_answered, open_at, outlook_of, is_overdue,
+  are_holdups, is_listed, is_best_split, group_of, is_whole, ids_in, is_dated, is_given,
+  is_answered, open_at, outlook_of, is_overdue,
 }
 import ./bundles { Bundle }
 import ./delegations { Delegation }
@@ -87,6 +88,11 @@ export mutation conclude(chair: Staff, edit db: State, seen: Seen<AgendaItem>) {
 pub fn work_out(chair: Staff, db: State, today: Date, day: Date) -> Board {
   claim result.today == today and result.day == day
   claim every topic in result.topics { is_whole(db, topic) and is_dated(db, topic, today, day) }
+  claim every topic in result.topics {
+    is_best_split(db, group_of(topic), topic.opening, topic.split, today)
+  }
+
+  claim every topic in result.topics { are_holdups(db, ids_in(topic), topic.holdups) }
 
   // Each open article is on the board exactly once, and no other is.
   claim every id: Int {
@@ -123,10 +129,12 @@ fn topic_for(
   today: Date,
   day: Date,
 ) -> Topic {
-  proved require delegations.are_all(db, everyone) and not group.articles.is_empty()
+  proved require delegations.are_all(db, everyone) and group.is_whole(db)
   claim identical(group_of(result), group)
   claim group.is_listed_as(result.item)
   claim is_dated(db, result, today, day)
+  claim is_best_split(db, group, result.opening, result.split, today)
+  claim are_holdups(db, ids_in(result), result.holdups)
 
   answers = group.articles.map(article => answers_on(chair, db, everyone, article.id))
   spec ids = group.articles.map(it => it.id)
@@ -156,10 +164,15 @@ fn topic_for(
   }
 
   prove ids_in(topic) == ids
+  proof same_split(db, everyone, group, answers, today, topic.split)
+  proof same_holdups(db, everyone, ids, answers, topic.holdups)
   topic
 }
 
 fn split_for(group: bundles.Group, answers: [Answers], today: Date) -> Split? {
+  proved require group.articles.size == answers.size, group.bundle is not none or answers.size < 2
+  claim is_split_of(group, answers, today, result)
+
   found = try splitting.find(answers, today)
   Split {
     bundle: try group.bundle,
@@ -172,16 +185,28 @@ fn split_for(group: bundles.Group, answers: [Answers], today: Date) -> Split? {
 
 // Missing answers come first, and then the latest dates.
 fn holdups(answers: [Answers], everyone: [Delegation]) -> List<Holdup> {
+  proved require every given in answers { given.size == everyone.size }
+  claim lists_waiting(result, answers, everyone, everyone.size)
+
   var found = List<Holdup>()
   for index, delegation in everyone {
-    for article in answers {
-      stance = article[index]
-      if readiness.opening_for(stance) is :now { continue }
-      match found.find_where(holdup => holdup.stance == stance) {
-        some(at) => if not found[at].delegations.has(delegation.name) {
-          found[at].delegations.push(delegation.name)
+    invariant lists_waiting(found, answers, everyone, index)
+
+    spec earlier = found
+    for done, article in answers {
+      invariant every name: Text {
+        every answer: Stance? {
+          is_listed(found, name, answer)
+            == (is_listed(earlier, name, answer)
+              or (name == delegation.name
+                and answer is none | some(:awaiting(_))
+                and any i in 0..done { answers[i][index] == answer }))
         }
-        none => found.push(Holdup { stance, delegations: [delegation.name] })
+      }
+
+      stance = article[index]
+      if readiness.opening_for(stance) is not :now {
+        add_holdup(edit found, delegation.name, stance)
       }
     }
   }
@@ -190,4 +215,18 @@ fn holdups(answers: [Answers], everyone: [Delegation]) -> List<Holdup> {
     (a, b) => readiness.opening_for(b.stance).is_before(readiness.opening_for(a.stance))
   )
   found
+}
+
+fn add_holdup(edit found: List<Holdup>, name: Text, stance: Stance?) {
+  claim every other: Text {
+    every answer: Stance? {
+      is_listed(found, other, answer)
+        == (is_listed(old found, other, answer) or (other == name and answer == stance))
+    }
+  }
+
+  match found.find_where(holdup => holdup.stance == stance) {
+    some(at) => if not found[at].delegations.has(name) { found[at].delegations.push(name) }
+    none => found.push(Holdup { stance, delegations: [name] })
+  }
 }

@@ -2,8 +2,9 @@
 // call the code that gathers or dates the answers.
 import time { Date }
 import ../share/readiness { Opening, Outlook, Stance }
+import ../share/splitting { is_sooner }
 import ./access { saved_stance }
-import ./board { Holdup, Topic }
+import ./board { Holdup, Split, Topic }
 import ./bundles
 import ./state { State }
 
@@ -72,4 +73,47 @@ pub spec fn is_dated(db: State, topic: Topic, today: Date, day: Date) -> Bool {
       open_at(db, [dated.article.id], dated.opening)
         and dated.has_overdue == is_overdue(db, [dated.article.id], today)
     }
+}
+
+// A split that's suggested does what it says, and none that would help is missed.
+pub spec fn is_best_split(
+  db: State,
+  group: bundles.Group,
+  whole: Opening,
+  split: Split?,
+  today: Date,
+) -> Bool {
+  ids = group.articles.map(it => it.id)
+  match split {
+    some(suggested) => group.bundle == suggested.bundle
+      and is_sooner(suggested.rest, whole, today)
+      and any i in 0..ids.size {
+        group.articles[i] == suggested.article
+          and open_at(db, ids.without(i), suggested.rest)
+          and suggested.rest_has_overdue == is_overdue(db, ids.without(i), today)
+      }
+    none => ids.size < 2 or every i in 0..ids.size {
+      every rest: Opening {
+        if open_at(db, ids.without(i), rest) { not is_sooner(rest, whole, today) }
+      }
+    }
+  }
+}
+
+// Each delegation that's awaiting word or hasn't answered is listed under that answer, and nobody
+// else is.
+pub spec fn are_holdups(db: State, article_ids: [Int], holdups: [Holdup]) -> Bool {
+  every name: Text {
+    every answer: Stance? {
+      is_listed(holdups, name, answer)
+        == (answer is none | some(:awaiting(_)) and any id: Text {
+          db.delegations.row(id)?.name == name
+            and any article_id in article_ids { saved_stance(db, id, article_id) == answer }
+        })
+    }
+  }
+}
+
+pub spec fn is_listed(holdups: [Holdup], name: Str, answer: Stance?) -> Bool {
+  any holdup in holdups { holdup.stance == answer and holdup.delegations.has(name) }
 }
