@@ -13,6 +13,7 @@ import server/http
 import server/private_rows
 import server/saved_state
 import ./access
+import ./agendas
 import ./people
 import ./routes
 import ./secrecy
@@ -20,6 +21,12 @@ import ./state { database }
 
 // Only these functions can look inside a saved answer.
 claim never uses private_rows.read_as except [access.own_answer, access.any_answer]
+
+// An agenda is only saved by a chair's call to publish it, and only removed by one to withdraw it.
+claim never uses state.State.put_agenda except [agendas.publish]
+claim never uses state.State.remove_agenda except [agendas.withdraw]
+claim never uses agendas.publish except [agendas.add_routes]
+claim never uses agendas.withdraw except [agendas.add_routes]
 
 fn main() {
   system.private_file_modes()  // so that this machine's other users can't read what it saves

@@ -24,6 +24,21 @@ pub fn only_chair_runs_it(before: State, after: State, tx: Tx) -> Bool {
     and after.agendas.all_changes(before.agendas, (_, _, _) => may)
 }
 
+// An agenda is never edited in place, or as a side effect of a change to what it was made from.
+pub fn agendas_change_alone(before: State, after: State, tx: Tx) -> Bool {
+  is_alone = after.conference == before.conference
+    and after.articles.all_changes(before.articles, (_, _, _) => false)
+    and after.delegations.all_changes(before.delegations, (_, _, _) => false)
+    and after.seats.all_changes(before.seats, (_, _, _) => false)
+    and after.bundles.all_changes(before.bundles, (_, _, _) => false)
+
+  after.agendas.all_changes(before.agendas, (_, was, agenda) => match agenda {
+    some(new) =>
+      is_alone and new.version == (was?.version else 0) + 1 and new.published_at == tx.now
+    none => is_alone
+  })
+}
+
 pub fn no_agenda_is_reopened(before: State, after: State, tx: Tx) -> Bool {
   // Most changes leave both of these alone, and needn't walk the agendas.
   if after.conference.zone == before.conference.zone

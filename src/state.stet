@@ -102,7 +102,9 @@ pub type State {
   pub delegations: store.Table<Text, Delegation, store.InMemory, DelegationIndexes> = store.Table(),
   pub seats: store.Table<Text, Seat, store.InMemory, SeatIndexes> = store.Table(),  // by user id
   pub bundles: store.Table<Text, Bundle, store.InMemory, BundleIndexes> = store.Table(),
-  pub agendas: store.Table<Date, Agenda> = store.Table(),
+
+  // Only `put_agenda` and `remove_agenda` edit these, and main.stet says who may call those.
+  pub readonly agendas: store.Table<Date, Agenda> = store.Table(),
 
   // The day of the last agenda that had passed when the time zone was changed. The new zone may be
   // a day or two behind the old one, but it doesn't reopen that agenda or an earlier one.
@@ -131,6 +133,10 @@ pub fn State.is_fixed(self, day: Date, today: Date) -> Bool {
 
   deadline.is_fixed(day, today, @fixed_through)
 }
+
+pub fn State.put_agenda(edit self, day: Date, take agenda: Agenda) { @agendas.put(day, agenda) }
+
+pub fn State.remove_agenda(edit self, day: Date) { @agendas.remove(day) }
 
 pub const database = saved_state.Database<State>.new()
 
@@ -181,6 +187,10 @@ pub State is saved_state.Stored {
     )
     kept_past = tx.keeps_rule("an agenda is fixed once its day has passed", is_in_time)
     proved require kept_past
+
+    is_deliberate = rules.agendas_change_alone(before, after, tx)
+    kept_agendas = tx.keeps_rule("an agenda is only ever published or withdrawn", is_deliberate)
+    proved require kept_agendas
 
     none_is_reopened = rules.no_agenda_is_reopened(before, after, tx)
     kept_fixed = tx.keeps_rule("an agenda that's fixed stays fixed", none_is_reopened)

@@ -110,6 +110,39 @@ test "an agenda is fixed once its day has passed" {
   expect not is_allowed("chair", db => db.agendas.put(time.date(Moment.epoch() - 1h), empty_agenda))
 }
 
+test "an agenda is only ever published or withdrawn" {
+  today = time.date(Moment.epoch())
+  var before = sample_state()
+  before.agendas.put(today, Agenda { ..empty_agenda, published_at: Moment.epoch() - 1h })
+  second = Agenda { ..empty_agenda, note: "Room 4", version: 2 }
+  expect is_allowed_from(before, "chair", db => db.agendas.put(today, second))
+  expect is_allowed_from(before, "chair", db => db.agendas.remove(today))
+
+  in_place =
+    each(Agenda { ..second, version: 1 }, Agenda { ..second, published_at: Moment.epoch() - 1h })
+  expect not is_allowed_from(before, "chair", db => db.agendas.put(today, in_place))
+}
+
+test "an agenda doesn't change along with anything else" {
+  (today, other_edit) = (time.date(Moment.epoch()), each(0..5))
+  var before = sample_state()
+  before.agendas.put(today, empty_agenda)
+  for also_withdraws in [false, true] {
+    is_saved = is_allowed_from(before, "chair", db => {
+      if also_withdraws { db.agendas.remove(today) }
+      match other_edit {
+        0 => db.conference.name = "Tuna talks"
+        1 => db.articles.put(1, article(4))
+        2 => db.delegations.put("fiji", Delegation { name: "Fiji" })
+        3 => db.seats.remove("ann")
+        else => db.bundles.remove("gear")
+      }
+    })
+
+    expect is_saved == not also_withdraws
+  }
+}
+
 test "an agenda that's fixed stays fixed" {
   yesterday = time.date(Moment.epoch() - 1h)  // In Lima, that's still today.
   var in_utc = sample_state()
