@@ -29,25 +29,25 @@ pub fn check_takes_part(db: State, user: User) {
 pub fn own_answer(db: State, user: User, article_id: Int) -> Answer? {
   claim if result is not none {
     db.seats.row(user.id) is some(seat)
-      and db.answers.row((seat.delegation_id, article_id))?.owner == seat.delegation_id
+      and db.answer_row(seat.delegation_id, article_id)?.owner == seat.delegation_id
   }
 
   delegation_id = try delegation_of(db, user)
-  stored = try db.answers.get((delegation_id, article_id))
+  stored = try db.own_answer_row(user, article_id)
   stored.read(private_rows.read_as(delegation_id))
 }
 
 // Returns what any delegation has said about an article. Only a chair's call has a Staff.
-pub fn any_answer(_: Staff, db: State, delegation_id: Str, article_id: Int) -> Answer? {
+pub fn any_answer(chair: Staff, db: State, delegation_id: Str, article_id: Int) -> Answer? {
   claim result?.stance == saved_stance(db, delegation_id, article_id)
 
-  stored = try db.answers.get((delegation_id, article_id))
+  stored = try db.all_answers(chair).get((delegation_id, article_id))
   stored.read(private_rows.read_as(delegation_id))
 }
 
 // What a delegation's row says about an article. Only a claim can call this.
 pub spec fn saved_stance(db: State, delegation_id: Str, article_id: Int) -> Stance? {
-  stored = try db.answers.row((delegation_id, article_id))
+  stored = try db.answer_row(delegation_id, article_id)
   stored.read(private_rows.read_as(delegation_id))?.stance
 }
 

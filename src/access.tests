@@ -95,12 +95,29 @@ const chairs_routes: List<Text> = [
   "/_calls/survey/*",
 ]
 
-// What's allowed comes after `except`, so that a route that's added later is refused too.
-const only_for_the_seated = """
-  /_calls/* except /_calls/account/* /_calls/reset/* /_calls/session /_calls/sign_out /_calls/live
-  """
+// Each route that's allowed is named, so that the test fails if a new one lets in anyone but a
+// chair. Before you add one to either list, add it to the proofs in secrecy.stet.
+const open_to_all: List<Text> = [
+  "/_calls/account/change_password",
+  "/_calls/account/join",
+  "/_calls/account/me",
+  "/_calls/account/sign_in",
+  "/_calls/live",
+  "/_calls/reset/send_link",
+  "/_calls/reset/set_password",
+  "/_calls/session",
+  "/_calls/sign_out",
+]
 
-const only_for_chairs = "{only_for_the_seated} /_calls/answers/* /_calls/agendas/published"
+const open_to_delegates: List<Text> = [
+  "/_calls/agendas/published",
+  "/_calls/answers/clear",
+  "/_calls/answers/give",
+  "/_calls/answers/sheet",
+]
+
+const only_for_the_seated = "/_calls/* except {open_to_all.join(" ")}"
+const only_for_chairs = "{only_for_the_seated} {open_to_delegates.join(" ")}"
 
 // Every delegation is asked about the same articles.
 fn play_with_treaty(scene: fn()) {

@@ -46,7 +46,7 @@ export mutation give(
 
   answer = state.Answer { stance, remark, author_id: user.id, given_at: tx.now }
   for article_id in unchanged_articles(db, user, seen) {
-    db.answers.put((delegation_id, article_id), Private(delegation_id, answer))
+    db.put_answer((delegation_id, article_id), Private(delegation_id, answer))
   }
 }
 
@@ -54,7 +54,7 @@ export mutation give(
 export mutation clear(user: User, edit db: State, seen: Seen<List<Line>>) {
   delegation_id = access.own_delegation(db, user)
   for article_id in unchanged_articles(db, user, seen) {
-    db.answers.remove((delegation_id, article_id))
+    db.remove_answer((delegation_id, article_id))
   }
 }
 

@@ -98,11 +98,14 @@ export mutation reopen(_: Staff, edit db: State, seen: Seen<Article>) {
   _ = db.articles.update(seen.value.id, article => { article.is_concluded = false })
 }
 
-export mutation remove(_: Staff, edit db: State, seen: Seen<Article>) {
+export mutation remove(chair: Staff, edit db: State, seen: Seen<Article>) {
   id = seen.value.id
   seen.check_unchanged(get(db, id))
-  for key in db.answers.all_with_key(it => it.article, id).keys() { db.answers.remove(key) }
-  bundles.release(edit db, id)
+  for key in db.all_answers(chair).all_with_key(it => it.article, id).keys() {
+    db.remove_answer(key)
+  }
+
+  bundles.release(chair, edit db, id)
   db.articles.remove(id)
 }
 

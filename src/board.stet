@@ -69,7 +69,7 @@ export mutation split_off(chair: Staff, edit db: State, now: Now, seen: Seen<Spl
   split = splits.first_where(it => it.bundle.id == seen.value.bundle.id)
     else fail calls.invalid("That split would no longer help, so it wasn't made.")
   seen.check_unchanged(split)
-  bundles.release(edit db, split.article.id)
+  bundles.release(chair, edit db, split.article.id)
 }
 
 // Takes a topic off the board and off the delegations' lists, once it has been dealt with.
@@ -79,7 +79,7 @@ export mutation conclude(chair: Staff, edit db: State, seen: Seen<AgendaItem>) {
       "“{seen.value.title}” has changed since you saw it, so it wasn't concluded."
     )
   for article in group.articles {
-    bundles.release(edit db, article.id)
+    bundles.release(chair, edit db, article.id)
     _ = db.articles.update(article.id, saved => { saved.is_concluded = true })
   }
 }

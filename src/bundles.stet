@@ -7,8 +7,8 @@ import ./state { AgendaArticle, AgendaItem, ArticleIds, Name, State }
 pub data Details { name: Name, article_ids: List<Int> }
 pub data Bundle { key id: Text, details: Details }
 
-pub fn get(_: Staff, db: State, id: Str) -> Bundle {
-  saved = db.bundles.get(id) else fail calls.not_found("That bundle has been dissolved.")
+pub fn get(chair: Staff, db: State, id: Str) -> Bundle {
+  saved = db.all_bundles(chair).get(id) else fail calls.not_found("That bundle has been dissolved.")
   Bundle(id, saved)
 }
 
@@ -25,7 +25,7 @@ pub fn Group.item(self) -> AgendaItem {
 }
 
 // Puts each open article in just one group, keeping to the treaty's order.
-pub fn group(_: Staff, db: State) -> List<Group> {
+pub fn group(chair: Staff, db: State) -> List<Group> {
   claim every id: Int {
     result.sum(it => it.times_listed(id)) == if articles.is_open(db, id) { 1 } else { 0 }
   }
@@ -42,7 +42,7 @@ pub fn group(_: Staff, db: State) -> List<Group> {
     invariant every found in groups { found.belongs_together(db) }
     invariant no_bundle_repeats(groups)
 
-    bundle = containing(db, article.id)
+    bundle = containing(chair, db, article.id)
     if bundle is not none and groups.find_where(other => other.bundle == bundle) is some(at) {
       groups[at].articles.push(article)
     } else {
@@ -121,64 +121,63 @@ pub spec fn Group.is_whole(self, db: State) -> Bool {
 // Whether `bundle` is the one saved bundle that lists an article, or is none because none does.
 spec fn is_bundle_of(db: State, article_id: Int, bundle: Bundle?) -> Bool {
   (if bundle is some(found) {
-    db.bundles.row(found.id) is some(saved)
+    db.bundle_row(found.id) is some(saved)
       and found.details.name == saved.name
       and found.details.article_ids == saved.article_ids
       and saved.article_ids.has(article_id)
   })
     and every id: Text {
-      if db.bundles.row(id) is some(saved) and saved.article_ids.has(article_id) {
-        bundle?.id == id
-      }
+      if db.bundle_row(id) is some(saved) and saved.article_ids.has(article_id) { bundle?.id == id }
     }
 }
 
 // Returns the bundle that an article is in.
-fn containing(db: State, article_id: Int) -> Bundle? {
+fn containing(chair: Staff, db: State, article_id: Int) -> Bundle? {
   claim is_bundle_of(db, article_id, result)
 
-  db.bundles.find(it => it.article, article_id).map(((id, saved)) => Bundle(id, saved))
+  db.all_bundles(chair).find(it => it.article, article_id).map(((id, saved)) => Bundle(id, saved))
 }
 
 fn Bundle.new(id: Str, saved: state.Bundle) -> Bundle {
   Bundle { id, details: Details { name: saved.name, article_ids: saved.article_ids } }
 }
 
-export mutation create(_: Staff, edit db: State, edit tx: Tx, details: Details) -> Bundle {
+export mutation create(chair: Staff, edit db: State, edit tx: Tx, details: Details) -> Bundle {
   id = tx.new_id()
-  save(edit db, id, details)
+  save(chair, edit db, id, details)
   Bundle { id, details }
 }
 
 export mutation change(chair: Staff, edit db: State, id: Text, change: Edit<Details>) -> Details {
   details = change.over(get(chair, db, id).details)
-  save(edit db, id, details)
+  save(chair, edit db, id, details)
   details
 }
 
 export mutation dissolve(chair: Staff, edit db: State, seen: Seen<Bundle>) {
   seen.check_unchanged(get(chair, db, seen.value.id))
-  db.bundles.remove(seen.value.id)
+  db.remove_bundle(seen.value.id)
 }
 
 // Takes an article out of its bundle, if it has one. A bundle of one is dissolved.
-pub fn release(edit db: State, article_id: Int) {
-  (id, bundle) = db.bundles.find(it => it.article, article_id) else return
+pub fn release(chair: Staff, edit db: State, article_id: Int) {
+  (id, bundle) = db.all_bundles(chair).find(it => it.article, article_id) else return
   match ArticleIds.of(bundle.article_ids.filter(other => other != article_id)) {
-    some(article_ids) => db.bundles.put(id, state.Bundle { name: bundle.name, article_ids })
-    none => db.bundles.remove(id)
+    some(article_ids) => db.put_bundle(id, state.Bundle { name: bundle.name, article_ids })
+    none => db.remove_bundle(id)
   }
 }
 
-fn save(edit db: State, id: Str, details: Details) {
+fn save(chair: Staff, edit db: State, id: Str, details: Details) {
   article_ids = ArticleIds.of(details.article_ids)
     else fail calls.invalid("Choose at least two articles.", field: "article_ids")
   for article_id in article_ids {
     number = articles.get_open(db, article_id).heading.number
-    if db.bundles.find(it => it.article, article_id) is some((other_id, other)) and other_id != id {
+    if db.all_bundles(chair).find(it => it.article, article_id) is some((other_id, other))
+        and other_id != id {
       fail calls.invalid("Article {number} is already in “{other.name}”.", field: "article_ids")
     }
   }
 
-  db.bundles.put(id, state.Bundle { name: details.name, article_ids })
+  db.put_bundle(id, state.Bundle { name: details.name, article_ids })
 }

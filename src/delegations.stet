@@ -65,11 +65,11 @@ export mutation rename(_: Staff, edit db: State, id: Text, change: Edit<Name>) -
   name
 }
 
-export mutation remove(_: Staff, edit db: State, seen: Seen<Delegation>) {
+export mutation remove(chair: Staff, edit db: State, seen: Seen<Delegation>) {
   id = seen.value.id
   seen.check_unchanged(Delegation { id, name: name_of(db, id) })
   for user_id in delegate_ids(db, id) { db.seats.remove(user_id) }
-  for key in db.answers.all().under(id).keys() { db.answers.remove(key) }
+  for key in db.all_answers(chair).all().under(id).keys() { db.remove_answer(key) }
   db.delegations.remove(id)
 }
 

@@ -1,18 +1,16 @@
 // The tests behind the rules that every change has to follow, which state.stet lists and enforces.
-import server/saved_state { Tx }
-import ./roles { Role }
-import ./state { State }
+part of state
 
 fn is_chair(rank: Int) -> Bool { rank >= Role.chair.rank() }
 
-pub fn only_own_name(before: State, after: State, tx: Tx) -> Bool {
+fn only_own_name(before: State, after: State, tx: saved_state.Tx) -> Bool {
   after.names.all_changes(
     before.names,
     (user_id, _, _) => user_id == tx.user_id or is_chair(tx.role),
   )
 }
 
-pub fn only_chair_runs_it(before: State, after: State, tx: Tx) -> Bool {
+fn only_chair_runs_it(before: State, after: State, tx: saved_state.Tx) -> Bool {
   may = is_chair(tx.role)
   (after.conference == before.conference or may)
     and (after.fixed_through == before.fixed_through or may)
@@ -25,7 +23,7 @@ pub fn only_chair_runs_it(before: State, after: State, tx: Tx) -> Bool {
 }
 
 // An agenda is never edited in place, or as a side effect of a change to what it was made from.
-pub fn agendas_change_alone(before: State, after: State, tx: Tx) -> Bool {
+fn agendas_change_alone(before: State, after: State, tx: saved_state.Tx) -> Bool {
   is_alone = after.conference == before.conference
     and after.articles.all_changes(before.articles, (_, _, _) => false)
     and after.delegations.all_changes(before.delegations, (_, _, _) => false)
@@ -39,7 +37,7 @@ pub fn agendas_change_alone(before: State, after: State, tx: Tx) -> Bool {
   })
 }
 
-pub fn no_agenda_is_reopened(before: State, after: State, tx: Tx) -> Bool {
+fn no_agenda_is_reopened(before: State, after: State, tx: saved_state.Tx) -> Bool {
   // Most changes leave both of these alone, and needn't walk the agendas.
   if after.conference.zone == before.conference.zone
       and after.fixed_through == before.fixed_through {
@@ -53,7 +51,7 @@ pub fn no_agenda_is_reopened(before: State, after: State, tx: Tx) -> Bool {
 }
 
 // Roles are kept with the accounts, so this can be broken from either side.
-pub fn no_chair_is_seated(before: State, after: State, tx: Tx) -> Bool {
+fn no_chair_is_seated(before: State, after: State, tx: saved_state.Tx) -> Bool {
   are_new_seats_fair = after.seats.all_changes(before.seats, (user_id, _, seat) => {
     seat is none or not is_chair(tx.members.get(user_id)?.role else 0)
   })
@@ -63,14 +61,14 @@ pub fn no_chair_is_seated(before: State, after: State, tx: Tx) -> Bool {
 }
 
 // Returns the id of the delegation whose answers this change may edit.
-pub fn answering_for(before: State, tx: Tx) -> Text? {
+fn answering_for(before: State, tx: saved_state.Tx) -> Text? {
   if is_chair(tx.role) { none } else { before.seats.get(tx.user_id)?.delegation_id }
 }
 
 // ## References
 // Each of these can be broken by saving a row, or by removing the one that it refers to.
 
-pub fn seats_have_delegations(before: State, after: State) -> Bool {
+fn seats_have_delegations(before: State, after: State) -> Bool {
   State { delegations, seats, .. } = after
   seats.all_new_values(before.seats, seat => seat.delegation_id, id => delegations.has(id))
     and delegations.all_changes(before.delegations, (id, _, _) => {
@@ -78,7 +76,7 @@ pub fn seats_have_delegations(before: State, after: State) -> Bool {
     })
 }
 
-pub fn answers_are_anchored(before: State, after: State) -> Bool {
+fn answers_are_anchored(before: State, after: State) -> Bool {
   State { articles, delegations, answers, .. } = after
   answers.all_changes(before.answers, ((delegation_id, article_id), _, answer) => {
     answer is none or (delegations.has(delegation_id) and articles.has(article_id))
@@ -91,7 +89,7 @@ pub fn answers_are_anchored(before: State, after: State) -> Bool {
     })
 }
 
-pub fn bundled_articles_are_open(before: State, after: State) -> Bool {
+fn bundled_articles_are_open(before: State, after: State) -> Bool {
   State { articles, bundles, .. } = after
   bundles.all_new_values(
     before.bundles,

@@ -22,8 +22,8 @@ pub fn answers_stay_secret(
   if db.seats.get(user.id)?.delegation_id == key.0 { return proof_only(true) }
   before = read_everything(db, user, now)
   match answer {
-    some(given) => db.answers.put(key, given)
-    none => db.answers.remove(key)
+    some(given) => db.put_answer(key, given)
+    none => db.remove_answer(key)
   }
 
   after = read_everything(db, user, now)
@@ -42,8 +42,8 @@ pub fn bundles_stay_secret(
 
   before = read_everything(db, user, now)
   match bundle {
-    some(made) => db.bundles.put(id, made)
-    none => db.bundles.remove(id)
+    some(made) => db.put_bundle(id, made)
+    none => db.remove_bundle(id)
   }
 
   after = read_everything(db, user, now)

@@ -1,8 +1,11 @@
 // What the server saves. Rows are held in memory, and each change is synced to a log on disk before
 // the reply is sent.
+part hidden, rules
+
 import time { Date }
 import tzdata
 import unicode
+import server/backend { Staff, User }
 import server/members
 import server/private_rows { Private }
 import server/saved_state
@@ -11,7 +14,6 @@ import ../share/deadline
 import ../share/numbering { ArticleNumber }
 import ../share/readiness { Stance }
 import ./roles { Role }
-import ./rules
 
 // A form shows the message that follows each `where`.
 pub type Name = Text
@@ -95,13 +97,16 @@ pub data AgendaArticle { key id: Int, heading: Heading }
 pub data AgendaItem { title: Text, articles: List<AgendaArticle> }
 pub data Agenda { items: List<AgendaItem>, note: Note, version: Int, published_at: Moment }
 
+pub type Bundles = store.Table<Text, Bundle, store.InMemory, BundleIndexes>
+pub type Answers = store.Table<AnswerKey, Private<Answer>, store.InMemory, AnswerIndexes>
+
 pub type State {
   pub conference: Conference = Conference {},
   pub names: store.Table<Text, Name> = store.Table(),  // by user id
   pub articles: store.Table<Int, Article, store.InMemory, ArticleIndexes> = store.Table(),
   pub delegations: store.Table<Text, Delegation, store.InMemory, DelegationIndexes> = store.Table(),
   pub seats: store.Table<Text, Seat, store.InMemory, SeatIndexes> = store.Table(),  // by user id
-  pub bundles: store.Table<Text, Bundle, store.InMemory, BundleIndexes> = store.Table(),
+  bundles: Bundles = store.Table(),  // Other modules go through hidden.stet.
 
   // Only `put_agenda` and `remove_agenda` edit these, and main.stet says who may call those.
   pub readonly agendas: store.Table<Date, Agenda> = store.Table(),
@@ -110,9 +115,9 @@ pub type State {
   // a day or two behind the old one, but it doesn't reopen that agenda or an earlier one.
   pub fixed_through: Date? = none,
 
-  // Each is private to the delegation that gave it. Only access.stet can look inside one.
-  pub answers: store.Table<AnswerKey, Private<Answer>, store.InMemory, AnswerIndexes> =
-    store.Table(),
+  // Each is private to the delegation that gave it. Other modules go through hidden.stet, and only
+  // access.stet can look inside one.
+  answers: Answers = store.Table(),
 
   // Delegates see articles' ids. One from `tx.new_id()` would let them count the hidden changes.
   pub last_article_id: Int = 0,
@@ -171,13 +176,10 @@ pub State is saved_state.Stored {
       last_article_id: _,
     } = after
 
-    tx.guard_rule(
-      "only a chair can set someone else's name",
-      rules.only_own_name(before, after, tx),
-    )
-    tx.guard_rule("a chair sits in no delegation", rules.no_chair_is_seated(before, after, tx))
+    tx.guard_rule("only a chair can set someone else's name", only_own_name(before, after, tx))
+    tx.guard_rule("a chair sits in no delegation", no_chair_is_seated(before, after, tx))
 
-    is_chairs_work = rules.only_chair_runs_it(before, after, tx)
+    is_chairs_work = only_chair_runs_it(before, after, tx)
     kept_chairs_work = tx.keeps_rule("only a chair can run the conference", is_chairs_work)
     proved require kept_chairs_work
 
@@ -188,16 +190,16 @@ pub State is saved_state.Stored {
     kept_past = tx.keeps_rule("an agenda is fixed once its day has passed", is_in_time)
     proved require kept_past
 
-    is_deliberate = rules.agendas_change_alone(before, after, tx)
+    is_deliberate = agendas_change_alone(before, after, tx)
     kept_agendas = tx.keeps_rule("an agenda is only ever published or withdrawn", is_deliberate)
     proved require kept_agendas
 
-    none_is_reopened = rules.no_agenda_is_reopened(before, after, tx)
+    none_is_reopened = no_agenda_is_reopened(before, after, tx)
     kept_fixed = tx.keeps_rule("an agenda that's fixed stays fixed", none_is_reopened)
     proved require kept_fixed
 
     // An answer also goes when its article or its delegation does.
-    own = rules.answering_for(before, tx)
+    own = answering_for(before, tx)
     are_own_answers = answers.all_changes(before.answers, ((owner, article_id), _, answer) => {
       match answer {
         some(given) => own == owner and given.owner == owner
@@ -211,14 +213,11 @@ pub State is saved_state.Stored {
 
   // These run after every change too, and a new release tests them on the rows that it starts with.
   fn invariants(before: State, after: State, edit checks: saved_state.Checks) {
-    checks.guard_rule("every seat is in a delegation", rules.seats_have_delegations(before, after))
-    checks.guard_rule(
-      "every bundled article is open",
-      rules.bundled_articles_are_open(before, after),
-    )
+    checks.guard_rule("every seat is in a delegation", seats_have_delegations(before, after))
+    checks.guard_rule("every bundled article is open", bundled_articles_are_open(before, after))
     checks.guard_rule(
       "every answer has its delegation and its article",
-      rules.answers_are_anchored(before, after),
+      answers_are_anchored(before, after),
     )
   }
 }
