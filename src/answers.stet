@@ -1,7 +1,7 @@
 // A delegation's own answers.
 import calls { Seen }
 import time { Date }
-import server/backend { Now, Tx, User }
+import server/backend { Now, User }
 import server/private_rows { Private }
 import ../share/readiness { Stance }
 import ./access
@@ -26,7 +26,7 @@ export query sheet(user: User, db: State, now: Now) -> Sheet {
   Sheet {
     delegation: delegation_name(db, user),
     today: db.today(now),
-    lines: articles.all_open(db).map(article => line_for(db, user, article)),
+    lines: lines_for(db, user, articles.all_open(db)),
   }
 }
 
@@ -34,17 +34,31 @@ export query sheet(user: User, db: State, now: Now) -> Sheet {
 export mutation give(
   user: User,
   edit db: State,
-  edit tx: Tx,
+  now: Now,
   seen: Seen<List<Line>>,
   stance: Stance,
   remark: Remark,
 ) {
+  claim if succeeds {
+    every line in seen.value { is_current(old db, user, line) }
+  }
+
+  // It saves just what was asked, under the user's own delegation, so it can't copy a secret.
+  claim if succeeds {
+    replaces_own(old db, db, user, seen.value, state.Answer {
+      stance,
+      remark,
+      author_id: user.id,
+      given_at: now,
+    })
+  }
+
   delegation_id = access.own_delegation(db, user)
-  if stance is :awaiting(day) and day < db.today(tx.now) {
+  if stance is :awaiting(day) and day < db.today(now) {
     fail calls.invalid("That day has passed. Choose today or a later day.", field: "day")
   }
 
-  answer = state.Answer { stance, remark, author_id: user.id, given_at: tx.now }
+  answer = state.Answer { stance, remark, author_id: user.id, given_at: now }
   for article_id in unchanged_articles(db, user, seen) {
     db.put_answer((delegation_id, article_id), Private(delegation_id, answer))
   }
@@ -52,26 +66,61 @@ export mutation give(
 
 // Leaves the articles in `seen` unanswered.
 export mutation clear(user: User, edit db: State, seen: Seen<List<Line>>) {
+  claim if succeeds {
+    every line in seen.value { is_current(old db, user, line) }
+  }
+
+  claim if succeeds { replaces_own(old db, db, user, seen.value, none) }
+
   delegation_id = access.own_delegation(db, user)
   for article_id in unchanged_articles(db, user, seen) {
     db.remove_answer((delegation_id, article_id))
   }
 }
 
+// Whether a line is on an open article, and shows where the user's delegation stands on it.
+spec fn is_current(db: State, user: User, line: Line) -> Bool {
+  seat = db.seats.row(user.id) else return false
+  articles.is_open(db, line.article.id)
+    and line.answer?.stance == access.saved_stance(db, seat.delegation_id, line.article.id)
+}
+
+// Whether the user's delegation now has `answer` on each of these lines, and nothing else is
+// changed.
+spec fn replaces_own(
+  before: State,
+  after: State,
+  user: User,
+  lines: [Line],
+  answer: state.Answer?,
+) -> Bool {
+  seat = before.seats.row(user.id) else return false
+  after.differs_only_in_answers(before) and every id: Text {
+    every article_id: Int {
+      if id == seat.delegation_id and any line in lines { line.article.id == article_id } {
+        after.answer_row(id, article_id) == answer.map(it => Private(id, it))
+      } else {
+        identical(after.answer_row(id, article_id), before.answer_row(id, article_id))
+      }
+    }
+  }
+}
+
 // Returns the ids of the articles that were seen. It refuses if a colleague has answered on one
 // since, or the chair has changed its heading.
-fn unchanged_articles(db: State, user: User, seen: Seen<List<Line>>) -> List<Int> {
+pub fn unchanged_articles(db: State, user: User, seen: Seen<List<Line>>) -> List<Int> {
   ids = seen.value.map(line => line.article.id)
-  seen.check_unchanged(ids.map(id => line_for(db, user, articles.get_open(db, id))))
+  seen.check_unchanged(lines_for(db, user, articles.get_each_open(db.articles, ids)))
   ids
 }
 
-fn line_for(db: State, user: User, article: Article) -> Line {
-  Line {
-    delegation: delegation_name(db, user),
+fn lines_for(db: State, user: User, listed: [Article]) -> List<Line> {
+  delegation = delegation_name(db, user)
+  listed.map(article => Line {
+    delegation,
     article,
     answer: access.own_answer(db, user, article.id).map(saved => Answer(db, saved)),
-  }
+  })
 }
 
 fn delegation_name(db: State, user: User) -> Text {

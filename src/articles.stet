@@ -4,7 +4,7 @@ import fields
 import server/backend { Staff }
 import ./bundles
 import ./contents
-import ./state { Heading, State }
+import ./state { Articles, Heading, State }
 
 pub data Article { key id: Int, heading: Heading, is_concluded: Bool }
 
@@ -60,17 +60,30 @@ pub spec fn Article.is_open_in(self, db: State) -> Bool {
   is_open(db, @id) and db.articles.row(@id)?.heading == @heading and not @is_concluded
 }
 
-fn get(db: State, id: Int) -> Article {
-  Article(id, db.articles.get(id) else fail calls.not_found("That article has been removed."))
+fn get(saved: Articles, id: Int) -> Article {
+  Article(id, saved.get(id) else fail calls.not_found("That article has been removed."))
 }
 
-pub fn get_open(db: State, id: Int) -> Article {
-  article = get(db, id)
+pub fn get_open(saved: Articles, id: Int) -> Article {
+  article = get(saved, id)
   if article.is_concluded {
     fail calls.invalid("Article {article.heading.number} has been concluded.")
   }
 
   article
+}
+
+// This is given just the one table, so the proofs of secrecy needn't look inside it.
+pub fn get_each_open(saved: Articles, ids: [Int]) -> List<Article> {
+  claim if succeeds {
+    result.size == ids.size and every i in 0..ids.size {
+      result[i].id == ids[i] and saved.row(ids[i])?.is_concluded == false
+    }
+  }
+
+  var found = List<Article>()
+  for id in ids { found.push(get_open(saved, id)) }
+  found
 }
 
 export query list(_: Staff, db: State) -> List<Article> { in_order(db) }
@@ -86,7 +99,7 @@ export mutation add(_: Staff, edit db: State, lines: Text) {
 
 // The article keeps its answers.
 export mutation change(_: Staff, edit db: State, id: Int, change: Edit<Heading>) -> Heading {
-  saved = get(db, id).heading
+  saved = get(db.articles, id).heading
   heading = change.over(saved)
   if heading.number != saved.number { check_number_is_free(db, heading, "number") }
   _ = db.articles.update(id, article => { article.heading = heading })
@@ -94,13 +107,13 @@ export mutation change(_: Staff, edit db: State, id: Int, change: Edit<Heading>)
 }
 
 export mutation reopen(_: Staff, edit db: State, seen: Seen<Article>) {
-  seen.check_unchanged(get(db, seen.value.id))
+  seen.check_unchanged(get(db.articles, seen.value.id))
   _ = db.articles.update(seen.value.id, article => { article.is_concluded = false })
 }
 
 export mutation remove(chair: Staff, edit db: State, seen: Seen<Article>) {
   id = seen.value.id
-  seen.check_unchanged(get(db, id))
+  seen.check_unchanged(get(db.articles, id))
   for key in db.all_answers(chair).all_with_key(it => it.article, id).keys() {
     db.remove_answer(key)
   }

@@ -172,7 +172,7 @@ fn save(chair: Staff, edit db: State, id: Str, details: Details) {
   article_ids = ArticleIds.of(details.article_ids)
     else fail calls.invalid("Choose at least two articles.", field: "article_ids")
   for article_id in article_ids {
-    number = articles.get_open(db, article_id).heading.number
+    number = articles.get_open(db.articles, article_id).heading.number
     if db.all_bundles(chair).find(it => it.article, article_id) is some((other_id, other))
         and other_id != id {
       fail calls.invalid("Article {number} is already in “{other.name}”.", field: "article_ids")

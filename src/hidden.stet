@@ -46,3 +46,7 @@ pub spec fn State.bundle_row(self, id: Str) -> Bundle? { @bundles.row(id) }
 pub spec fn State.answer_row(self, delegation_id: Str, article_id: Int) -> Private<Answer>? {
   @answers.row((delegation_id, article_id))
 }
+
+pub spec fn State.differs_only_in_answers(self, was: State) -> Bool {
+  identical(self, State { ..was, answers: @answers })
+}

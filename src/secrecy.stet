@@ -1,56 +1,93 @@
-// Proofs that nothing a delegate reads depends on what's hidden from them. Each reads everything
-// that a delegate can, changes a secret, and reads it all again. Nothing calls these.
-import calls { CallError }
+// Proofs that nothing a delegate is told depends on what's hidden from them. Each has a delegate
+// make the same call in two conferences that differ by one secret. Nothing calls these.
+import calls { CallError, Seen }
 import error
 import server/backend { Now, User }
 import server/private_rows { Private }
+import ../share/readiness { Stance }
 import ./account { Me }
 import ./agendas { Published }
-import ./answers { Sheet }
-import ./state { Answer, AnswerKey, Bundle, State }
+import ./answers { Line, Sheet }
+import ./state { Answer, AnswerKey, Bundle, Remark, State }
 
-// Another delegation gives, changes or takes back an answer.
-pub fn answers_stay_secret(
-  edit db: State,
-  user: User,
-  now: Now,
-  key: AnswerKey,
-  answer: Private<Answer>?,
-) -> ProofOnly<Bool> fails nothing {
-  claim result
+// Another delegation gives, changes or takes back an answer, or the chair makes, changes or
+// dissolves a bundle.
+pub type Secret = answer(AnswerKey, Private<Answer>?) | bundle(Text, Bundle?)
 
-  if db.seats.get(user.id)?.delegation_id == key.0 { return proof_only(true) }
-  before = read_everything(db, user, now)
-  match answer {
-    some(given) => db.put_answer(key, given)
-    none => db.remove_answer(key)
+fn Secret.is_hidden_from(self, db: State, user: User) -> Bool {
+  match self {
+    :answer(key, _) => db.seats.get(user.id)?.delegation_id != key.0
+    :bundle(_, _) => true
+  }
+}
+
+fn with_secret(take db: State, secret: Secret) -> State {
+  match secret {
+    :answer(key, some(given)) => db.put_answer(key, given)
+    :answer(key, none) => db.remove_answer(key)
+    :bundle(id, some(made)) => db.put_bundle(id, made)
+    :bundle(id, none) => db.remove_bundle(id)
   }
 
-  after = read_everything(db, user, now)
+  db
+}
+
+pub fn queries_keep_secrets(db: State, user: User, now: Now, secret: Secret) -> ProofOnly<Bool>
+    fails nothing {
+  claim result
+
+  if not secret.is_hidden_from(db, user) { return proof_only(true) }
+  before = read_everything(db, user, now)
+  after = read_everything(with_secret(copy db, secret), user, now)
   proof_only(identical(before, after))
 }
 
-// The chair makes, changes or dissolves a bundle.
-pub fn bundles_stay_secret(
+pub fn giving_keeps_secrets(
   edit db: State,
   user: User,
   now: Now,
-  id: Text,
-  bundle: Bundle?,
+  secret: Secret,
+  seen: Seen<List<Line>>,
+  stance: Stance,
+  remark: Remark,
 ) -> ProofOnly<Bool> fails nothing {
   claim result
 
-  before = read_everything(db, user, now)
-  match bundle {
-    some(made) => db.put_bundle(id, made)
-    none => db.remove_bundle(id)
-  }
+  if not secret.is_hidden_from(db, user) { return proof_only(true) }
+  var other = with_secret(copy db, secret)
+  prove identical(
+    outcome(() => answers.unchanged_articles(db, user, seen)),
+    outcome(() => answers.unchanged_articles(other, user, seen)),
+  )
+  reply = outcome(() => answers.give(user, edit db, now, seen, stance, remark))
 
-  after = read_everything(db, user, now)
-  proof_only(identical(before, after))
+  // allow(lost-edit): only the reply is compared.
+  other_reply = outcome(() => answers.give(user, edit other, now, seen, stance, remark))
+  proof_only(identical(reply, other_reply))
 }
 
-// These are all the queries that don't take `Staff`. A new one has to be added here.
+pub fn clearing_keeps_secrets(
+  edit db: State,
+  user: User,
+  secret: Secret,
+  seen: Seen<List<Line>>,
+) -> ProofOnly<Bool> fails nothing {
+  claim result
+
+  if not secret.is_hidden_from(db, user) { return proof_only(true) }
+  var other = with_secret(copy db, secret)
+  prove identical(
+    outcome(() => answers.unchanged_articles(db, user, seen)),
+    outcome(() => answers.unchanged_articles(other, user, seen)),
+  )
+  reply = outcome(() => answers.clear(user, edit db, seen))
+
+  // allow(lost-edit): only the reply is compared.
+  other_reply = outcome(() => answers.clear(user, edit other, seen))
+  proof_only(identical(reply, other_reply))
+}
+
+// These are all the queries that don't take `Staff`. access.tests fails if another is added.
 fn read_everything(
   db: State,
   user: User,

@@ -97,13 +97,14 @@ pub data AgendaArticle { key id: Int, heading: Heading }
 pub data AgendaItem { title: Text, articles: List<AgendaArticle> }
 pub data Agenda { items: List<AgendaItem>, note: Note, version: Int, published_at: Moment }
 
+pub type Articles = store.Table<Int, Article, store.InMemory, ArticleIndexes>
 pub type Bundles = store.Table<Text, Bundle, store.InMemory, BundleIndexes>
 pub type Answers = store.Table<AnswerKey, Private<Answer>, store.InMemory, AnswerIndexes>
 
 pub type State {
   pub conference: Conference = Conference {},
   pub names: store.Table<Text, Name> = store.Table(),  // by user id
-  pub articles: store.Table<Int, Article, store.InMemory, ArticleIndexes> = store.Table(),
+  pub articles: Articles = store.Table(),
   pub delegations: store.Table<Text, Delegation, store.InMemory, DelegationIndexes> = store.Table(),
   pub seats: store.Table<Text, Seat, store.InMemory, SeatIndexes> = store.Table(),  // by user id
   bundles: Bundles = store.Table(),  // Other modules go through hidden.stet.
