@@ -1,110 +1,389 @@
-// Plays a conference at random. After each step, the chair's board has to agree with a plain model,
-// which is worked out from what the delegates themselves are shown.
-import calls { Seen }
-import time
-import server/scenarios { TestClient, wait }
-import ../share/readiness { Opening, Stance }
+// Plays a conference at random, on the server and on the plain one in plain_conference.tests. They
+// have to accept the same steps, and then show everyone the same things.
+import calls { CallError, Edit, Seen }
+import server/scenarios { TestClient, kill, start, wait }
+import ../share/numbering { ArticleNumber }
+import ../share/readiness { Stance }
 import ./agendas { Pick }
-import ./answers { Line }
-import ./articles
+import ./answers
+import ./articles { Article }
 import ./board { Topic }
-import ./bundles
-import ./fixtures { Hall, by, in_session }
+import ./bundles { Details }
+import ./delegations
+import ./fixtures { convene, set_zone }
 import ./main { play }
+import ./people { Place }
+import ./plain_conference { Plain, PlainAgenda, PlainTopic, bundle_name }
+import ./state { AgendaItem, Heading }
+import ./survey
 
-type Choice = Int where 0 <= it <= 4
-type Day = Int where 1 <= it <= 9
+type Choice = Int where 0 <= it <= 5
+type DaysAhead = Int where -1 <= it <= 3
+type Reply = ready | no_concern | await_word(DaysAhead) | take_back
+
+// An item is a topic on the board, the same without its last article, or one from any agenda.
+type Item = topic(Choice) | part(Choice) | published(Choice)
+
+table Zone   | id: Str              | hours_from_utc: Int {
+  utc        | "UTC"                | 0
+  kiritimati | "Pacific/Kiritimati" | 14
+  pago_pago  | "Pacific/Pago_Pago"  | -11
+}
+
+table Country | title: Str {
+  chile       | "Chile"
+  fiji        | "Fiji"
+  norway      | "Norway"
+  ghana       | "Ghana"
+}
 
 type Step =
-  | ready(Choice, Choice)
-  | no_concern(Choice, Choice)
-  | await_word(Choice, Choice, Day)
-  | take_back(Choice, Choice)
+  | answer(who: Choice, which: Choice, reply: Reply)
+  | answer_all(who: Choice, reply: Reply)
   | bundle(Choice, Choice, Choice)
+  | add_to_bundle(bundle: Choice, article: Choice)
   | dissolve(Choice)
   | split(Choice)
   | conclude(Choice)
   | reopen(Choice)
-  | remove(Choice)
-  | publish(Choice, Day)
-  | next_day
+  | add_article
+  | retitle(Choice)
+  | remove_article(Choice)
+  | add_delegation(Country)
+  | remove_delegation(Choice)
+  | move(who: Choice, to: Choice?)
+  | publish(day: DaysAhead, item: Item, is_forced: Bool)
+  | add_to_agenda(day: DaysAhead, item: Item, is_forced: Bool)
+  | withdraw(Choice)
+  | set_zone(Zone)
+  | half_a_day
+  | restart
 
-test "the board agrees with the delegations' answers, whatever happens" (steps: [Step; 12])
+// Articles 1 and 4 are ready. 2 and 3 are bundled and due on different days, and 5 is due today.
+const opening_steps: List<Step> = [
+  :answer_all(0, :ready),
+  :answer_all(1, :no_concern),
+  :answer_all(2, :ready),
+  :answer(0, 1, :await_word(1)),
+  :answer(1, 2, :await_word(2)),
+  :answer(2, 4, :await_word(0)),
+  :bundle(1, 2, 2),
+  :publish(0, :topic(0), false),
+  :publish(2, :topic(1), false),
+]
+
+test "the server agrees with a plain conference, whatever happens" (steps: [Step; 20])
     with scenarios {
+  set_time_limit(2m)
+  play_both(steps)
+}
+
+// Random steps seldom line up like these.
+test "the server agrees with a plain conference as delegations come and go" with scenarios {
+  play_both([
+    :add_delegation(:ghana),
+    :move(0, 3),
+    :answer_all(0, :await_word(1)),
+    :remove_delegation(1),
+    :answer(1, 0, :ready),
+    :add_delegation(:fiji),
+    :move(1, 3),
+    :answer_all(1, :ready),
+    :publish(1, :topic(1), false),
+    :remove_delegation(0),
+    :remove_delegation(0),
+    :remove_delegation(0),
+    :remove_delegation(0),
+    :publish(3, :topic(0), false),
+  ])
+}
+
+test "the server agrees with a plain conference as the days pass" with scenarios {
+  play_both([
+    :add_to_bundle(0, 4),
+    :half_a_day,
+    :set_zone(:kiritimati),
+    :publish(2, :topic(1), false),
+    :set_zone(:pago_pago),
+    :withdraw(0),
+    :set_zone(:kiritimati),
+    :half_a_day,
+    :half_a_day,
+    :split(0),
+    :add_to_agenda(0, :topic(0), false),
+    :answer(0, 1, :ready),
+    :answer(2, 4, :ready),
+    :split(0),
+    :publish(1, :published(1), true),
+  ])
+}
+
+data Game { chair: TestClient, delegates: List<TestClient>, plain: Plain }
+
+fn play_both(steps: [Step]) {
   play(() => {
-    hall = in_session()
+    hall = convene()
+    var game = Game {
+      chair: hall.chair,
+      delegates: [hall.chile, hall.fiji, hall.norway],
+      plain: Plain {
+        delegations: ["Chile", "Fiji", "Norway"],
+        seats: ["Chile", "Fiji", "Norway"],
+        headings: Map.of(hall.chair.send(Server.articles.list()), it => (it.id, copy it.heading)),
+        last_article_id: 5,
+      },
+    }
+
+    for step in opening_steps { game.take_step(step) }
     for step in steps {
-      // A step may be a mistake, but it mustn't get as far as breaking one of the store's rules.
-      take_step(hall, step) catch refusal { expect refusal.kind is :invalid | :not_found }
-      check_board(hall)
+      game.take_step(step)
+      game.plain.note_passed_agendas()
+      game.check_chairs_screens()
+      game.check_delegates_screens()
     }
   })
 }
 
-fn check_board(hall: Hall) {
-  sheets = delegates(hall).map(delegate => delegate.send(Server.answers.sheet()).lines)
-  topics = hall.chair.send(Server.board.for_day(none)).topics
-  for topic in topics {
-    ids = topic.articles.map(it => it.article.id)
-    expect topic.opening == plain_opening(sheets, ids)
-    if topic.split is some(split) {
-      expect split.rest == plain_opening(sheets, ids.filter(id => id != split.article.id))
-    }
+// ## What everyone sees
+
+fn Game.check_chairs_screens(self) {
+  for day in [@plain.today(), @plain.in_days(2)] {
+    shown = @chair.send(Server.board.for_day(day))
+    expect shown.today == @plain.today()
+    expect shown.topics.map(as_plain) == @plain.board(day)
   }
 
-  on_the_board = topics.flat_map(topic => topic.articles.map(it => it.article.id))
-  expect on_the_board.sorted() == sheets[0].map(line => line.article.id)
-}
-
-fn plain_opening(sheets: [List<Line>], article_ids: [Int]) -> Opening {
-  var days = List<time.Date>()
-  for lines in sheets {
-    for line in lines {
-      if not article_ids.has(line.article.id) { continue }
-      answer = line.answer else return :undated
-      if answer.stance is :awaiting(day) { days.push(day) }
-    }
+  grid = @chair.send(Server.survey.all())
+  names = @plain.delegations.sorted()
+  expect grid.delegations.map(it => copy it.name) == names
+  expect grid.rows.map(row => row.article.id) == @plain.groups().flat_map(ids => copy ids)
+  for row in grid.rows {
+    expect row.answers.map(it => it?.stance)
+      == names.map(name => @plain.answer(name, row.article.id))
   }
 
-  if days.max() is some(day) { :on(day) } else { :now }
+  @check_agendas(@chair)
 }
 
-fn delegates(hall: Hall) -> List<TestClient> { [copy hall.chile, copy hall.fiji, copy hall.norway] }
+fn as_plain(topic: Topic) -> PlainTopic {
+  PlainTopic {
+    item: topic.item,
+    opening: topic.opening,
+    outlook: topic.outlook,
+    has_overdue: topic.has_overdue,
+    waiting_on: topic.holdups.map(it => (it.stance, copy it.delegations)),
+    split: topic.split.map(it => (it.article.id, it.rest)),
+  }
+}
 
-fn take_step(hall: Hall, step: Step) {
-  chair = hall.chair
-  (topics, treaty) =
-    (chair.send(Server.board.for_day(none)).topics, chair.send(Server.articles.list()))
+fn Game.check_delegates_screens(self) {
+  for who, delegate in @delegates {
+    if @plain.seats[who] is some(name) {
+      sheet = delegate.send(Server.answers.sheet())
+      expect sheet.delegation == name
+      expect sheet.lines.map(line => (line.article.id, line.answer?.stance))
+        == @plain.open_ids().map(id => (id, @plain.answer(name, id)))
+      @check_agendas(delegate)
+    } else {
+      expect delegate.send(Server.answers.sheet()) fails e and e.kind is :forbidden
+      expect delegate.send(Server.agendas.published()) fails e and e.kind is :forbidden
+    }
+  }
+}
+
+fn Game.check_agendas(self, reader: TestClient) {
+  shown = reader.send(Server.agendas.published()).agendas
+  expect shown.map(it => (it.day, PlainAgenda { items: it.items, version: it.version }))
+    == @plain.agendas.map((day, agenda) => (day, copy agenda)).sorted_by(it => it.0)
+}
+
+// ## Taking a step
+// A step that has nothing to choose from does nothing.
+
+fn Game.take_step(edit self, step: Step) {
+  open_ids = @plain.open_ids()
+  all_ids = @plain.headings.keys().sorted()
   match step {
-    :ready(who, which) => say(hall, who, which, Stance.ready)
-    :no_concern(who, which) => say(hall, who, which, Stance.no_concern)
-    :await_word(who, which, day) => say(hall, who, which, by(day))
-    :take_back(who, which) => say(hall, who, which, none)
+    :answer(who, which, reply) => @answer(who % 3, [choose(open_ids, which) else return], reply)
+    :answer_all(who, reply) => @answer(who % 3, open_ids, reply)
     :bundle(a, b, c) =>
-      _ = fixtures.bundle(chair, "Package", [1, 2, 3, 4, 5].filter(id => [a, b, c].has(id - 1)))
-    :dissolve(which) => if choose(topics.filter_map(it => copy it.bundle), which) is some(bundle) {
-      chair.send(Server.bundles.dissolve(Seen.of(bundle)))
+      @bundle(all_ids.filter(id => [a, b, c].any(it => choose(all_ids, it) == id)))
+    :add_to_bundle(which, article) => @add_to_bundle(
+      choose(@plain.bundles, which) else return,
+      choose(all_ids, article) else return,
+    )
+    :dissolve(which) => {
+      ids = choose(@plain.bundles, which) else return
+      @chair.send(Server.bundles.dissolve(Seen.of(@topic(ids).bundle else never)))
+      @plain.bundles.retain(other => other != ids)
     }
-    :split(which) => if choose(topics.filter_map(it => copy it.split), which) is some(split) {
-      chair.send(Server.board.split_off(Seen.of(split)))
+    :split(which) => {
+      ids = choose(@plain.bundles, which) else return
+      (id, _) = @plain.split(ids) else return
+      @chair.send(Server.board.split_off(Seen.of(@topic(ids).split else never)))
+      @plain.unbundle(id)
     }
-    :conclude(which) =>
-      chair.send(Server.board.conclude(Seen.of(choose(topics, which)?.item else return)))
-    :reopen(which) => chair.send(Server.articles.reopen(Seen.of(choose(treaty, which) else return)))
-    :remove(which) => chair.send(Server.articles.remove(Seen.of(choose(treaty, which) else return)))
-    :publish(which, day) =>
-      fixtures.publish(chair, day, [Pick { item: choose(topics, which)?.item else return }])
-    :next_day => wait(24h)
+    :conclude(which) => {
+      ids = choose(@plain.groups(), which) else return
+      @chair.send(Server.board.conclude(Seen.of(@plain.item(ids))))
+      @plain.bundles.retain(other => other != ids)
+      for id in ids { @plain.concluded.add(id) }
+    }
+    :reopen(which) => {
+      id = choose(@plain.concluded.keys(), which) else return
+      @chair.send(Server.articles.reopen(Seen.of(@article(id))))
+      _ = @plain.concluded.swap_remove(id)
+    }
+    :add_article => {
+      @plain.last_article_id += 1
+      id = @plain.last_article_id
+      @chair.send(Server.articles.add("{id} Review"))
+      @plain.headings[id] = Heading { number: ArticleNumber.of("{id}") else never, title: "Review" }
+    }
+    :retitle(which) => {
+      article = @article(choose(all_ids, which) else return)
+      heading = Heading { ..article.heading, title: "Amended" }
+      _ = @chair.send(Server.articles.change(article.id, Edit.of(article.heading, heading)))
+      @plain.headings[article.id] = heading
+    }
+    :remove_article(which) => {
+      id = choose(all_ids, which) else return
+      @chair.send(Server.articles.remove(Seen.of(@article(id))))
+      _ = @plain.headings.swap_remove(id)
+      _ = @plain.concluded.swap_remove(id)
+      @plain.unbundle(id)
+    }
+    :add_delegation(country) => {
+      is_new = not @plain.delegations.has(country.title)
+      expect is_accepted(() => @chair.send(Server.delegations.add(country.title))) == is_new
+      if is_new { @plain.delegations.push(country.title) }
+    }
+    :remove_delegation(which) => @remove_delegation(choose(@plain.delegations, which) else return)
+    :move(who, to) =>
+      @move(who % 3, if to is some(which) { choose(@plain.delegations, which) } else { none })
+    :publish(days, item, is_forced) => @publish(days, [@item(item) else return], is_forced)
+    :add_to_agenda(days, item, is_forced) => {
+      kept = copy @plain.agendas.get(@plain.in_days(days))?.items else []
+      @publish(days, kept + [@item(item) else return], is_forced)
+    }
+    :withdraw(which) => {
+      agenda = choose(@chair.send(Server.agendas.published()).agendas, which) else return
+      is_in_time = not @plain.is_too_late(agenda.day)
+      expect is_accepted(() => @chair.send(Server.agendas.withdraw(Seen.of(agenda)))) == is_in_time
+      if is_in_time { _ = @plain.agendas.swap_remove(agenda.day) }
+    }
+    :set_zone(zone) => {
+      set_zone(@chair, zone.id)
+      @plain.hours_from_utc = zone.hours_from_utc
+    }
+    :half_a_day => wait(12h)
+    :restart => {
+      kill()
+      start([])
+    }
   }
 }
 
-fn say(hall: Hall, who: Choice, which: Choice, stance: Stance?) {
-  delegate = choose(delegates(hall), who) else never
-  line = choose(delegate.send(Server.answers.sheet()).lines, which) else return
-  match stance {
-    some(given) => delegate.send(Server.answers.give(Seen.of([line]), given, ""))
-    none => delegate.send(Server.answers.clear(Seen.of([line])))
+fn Game.answer(edit self, who: Int, ids: [Int], reply: Reply) {
+  name = copy @plain.seats[who] else return
+  delegate = copy @delegates[who]
+  seen = Seen.of(delegate.send(Server.answers.sheet()).lines.filter(it => ids.has(it.article.id)))
+  stance: Stance = match reply {
+    :ready => :ready
+    :no_concern => :no_concern
+    :await_word(days) => :awaiting(@plain.in_days(days))
+    :take_back => {
+      delegate.send(Server.answers.clear(seen))
+      for id in ids { _ = @plain.answers.swap_remove((name, id)) }
+      return
+    }
   }
+
+  is_fair = reply != :await_word(-1)
+  expect is_accepted(() => delegate.send(Server.answers.give(seen, stance, ""))) == is_fair
+  if is_fair {
+    for id in ids { @plain.answers[(name, id)] = stance }
+  }
+}
+
+fn Game.bundle(edit self, ids: List<Int>) {
+  is_fair = ids.size >= 2 and ids.all(id => @plain.groups().has([id]))
+
+  // The board has to put them back in the treaty's order.
+  details = Details { name: bundle_name, article_ids: ids.reversed() }
+  expect is_accepted(() => { _ = @chair.send(Server.bundles.create(details)) }) == is_fair
+  if is_fair { @plain.bundles.push(ids) }
+}
+
+fn Game.add_to_bundle(edit self, ids: List<Int>, id: Int) {
+  bundle = @topic(ids).bundle else never
+  change = Edit.of(bundle.details, Details { name: bundle_name, article_ids: ids + [id] })
+  is_free = @plain.groups().has([id])
+  expect is_accepted(() => { _ = @chair.send(Server.bundles.change(bundle.id, change)) }) == is_free
+  if is_free {
+    @plain.bundles[@plain.bundles.find(ids) else never] = (ids + [id]).sorted()
+  }
+}
+
+fn Game.remove_delegation(edit self, name: Text) {
+  @chair.send(Server.delegations.remove(Seen.of(@delegation(name))))
+  @plain.delegations.retain(other => other != name)
+  @plain.answers.retain((key, _) => key.0 != name)
+  for edit seat in @plain.seats {
+    if seat == name { seat = none }
+  }
+}
+
+fn Game.move(edit self, who: Int, to: Text?) {
+  name = ["carla", "filipe", "nora"][who]
+  person = @chair.send(Server.people.list()).first_where(it => it.name == name) else never
+  place = Place { role: :delegate, delegation_id: to.map(it => @delegation(it).id) }
+  _ = @chair.send(Server.people.move(person.id, Edit.of(person.place, place)))
+  @plain.seats[who] = to
+}
+
+fn Game.publish(edit self, days: DaysAhead, items: List<AgendaItem>, is_forced: Bool) {
+  day = @plain.in_days(days)
+  seen = @chair.send(Server.agendas.published()).agendas.first_where(it => it.day == day)
+  call = Server.agendas.publish(day, Seen.of(seen), items.map(item => Pick { item, is_forced }), "")
+  is_fair = @plain.may_publish(day, items, is_forced)
+  expect is_accepted(() => @chair.send(call)) == is_fair
+  version = (@plain.agendas.get(day)?.version else 0) + 1
+  if is_fair { @plain.agendas[day] = PlainAgenda { items, version } }
+}
+
+fn Game.item(self, item: Item) -> AgendaItem? {
+  match item {
+    :topic(which) => @plain.item(try choose(@plain.groups(), which))
+    :part(which) => {
+      ids = try choose(@plain.bundles, which)
+      @plain.item(ids[..ids.size - 1])
+    }
+    :published(which) => choose(@plain.agendas.values().flat_map(it => copy it.items), which)
+  }
+}
+
+fn Game.topic(self, ids: [Int]) -> Topic {
+  topics = @chair.send(Server.board.for_day(none)).topics
+  topics.first_where(it => it.item == @plain.item(ids)) else panic("it isn't on the board")
+}
+
+fn Game.article(self, id: Int) -> Article {
+  @chair.send(Server.articles.list()).first_where(it => it.id == id) else never
+}
+
+fn Game.delegation(self, name: Str) -> delegations.Delegation {
+  @chair.send(Server.delegations.list()).first_where(it => it.name == name) else never
+}
+
+// A step may be a mistake, but it mustn't get as far as breaking one of the store's rules.
+fn is_accepted(send: fn() fails CallError) -> Bool {
+  send() catch refusal {
+    expect refusal.kind is :invalid
+    return false
+  }
+
+  true
 }
 
 fn choose<T: Copy>(options: [T], choice: Choice) -> T? {

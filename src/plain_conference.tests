@@ -1,0 +1,155 @@
+// A slow and obvious conference, written from SPEC.md and NOTES.md, for model.tests to compare the
+// server with. It borrows the server's types, and none of its functions.
+import time { Date }
+import ../share/readiness { Opening, Outlook, Stance }
+import ./state { AgendaArticle, AgendaItem, Heading }
+
+pub data PlainAgenda { items: List<AgendaItem>, version: Int }
+
+// A delegation goes by its name, and an article's id is its number.
+pub data Plain {
+  hours_from_utc: Int = 0,
+  delegations: List<Text> = [],
+  seats: List<Text?> = [],  // for each delegate
+  headings: Map<Int, Heading> = Map(),
+  last_article_id: Int = 0,
+  concluded: Set<Int> = Set(),
+  answers: Map<(Text, Int), Stance> = Map(),
+  bundles: List<List<Int>> = [],
+  agendas: Map<Date, PlainAgenda> = Map(),
+  passed: Set<Date> = Set(),  // the days of the agendas that have ever been in the past
+}
+
+// `waiting_on` has each delegation's name with the day that it gave, or with none.
+pub data PlainTopic {
+  item: AgendaItem,
+  opening: Opening,
+  outlook: Outlook,
+  has_overdue: Bool,
+  waiting_on: List<(Stance?, List<Text>)>,
+  split: (Int, Opening)?,
+}
+
+pub const bundle_name = "Package"
+
+pub fn Plain.in_days(self, days: Int) -> Date {
+  time.date(Clock.now() + 1h * @hours_from_utc + 24h * days)
+}
+
+pub fn Plain.today(self) -> Date { @in_days(0) }
+
+pub fn Plain.open_ids(self) -> List<Int> {
+  @headings.keys().filter(id => not @concluded.has(id)).sorted()
+}
+
+pub fn Plain.answer(self, delegation: Text, id: Int) -> Stance? {
+  copy @answers.get((delegation, id))
+}
+
+// Returns the ids in each bundle, and those that stand alone, in the treaty's order.
+pub fn Plain.groups(self) -> List<List<Int>> {
+  alone = @open_ids().filter(id => not @bundles.any(ids => ids.has(id)))
+  (@bundles + alone.map(id => List.filled(1, id))).sorted_by(ids => ids[0])
+}
+
+pub fn Plain.unbundle(edit self, id: Int) {
+  for edit ids in @bundles { ids.retain(other => other != id) }
+  @bundles.retain(ids => ids.size >= 2)
+}
+
+pub fn Plain.item(self, ids: [Int]) -> AgendaItem {
+  articles = ids.map(id => AgendaArticle { id, heading: @headings.get(id) else never })
+  AgendaItem { title: if ids.size > 1 { bundle_name } else { articles[0].heading.title }, articles }
+}
+
+pub fn Plain.board(self, day: Date) -> List<PlainTopic> {
+  @groups().sorted_by(ids => @wait(ids)).map(ids => PlainTopic {
+    item: @item(ids),
+    opening: opening_after(@wait(ids)),
+    outlook: @outlook(ids, day),
+    has_overdue: @has_overdue(ids),
+    waiting_on: @waiting_on(ids),
+    split: @split(ids),
+  })
+}
+
+// ## Dates
+// A wait is a number, so that the longest is just the largest.
+
+const no_wait = 0
+const endless = 1_000_000
+const day_zero: Date = Date.of(2020, 1, 1) else never
+
+fn wait_until(day: Date) -> Int { time.days_between(day_zero, day) }
+
+fn wait_for(answer: Stance?) -> Int {
+  given = answer else return endless
+  if given is :awaiting(day) { wait_until(day) } else { no_wait }
+}
+
+fn opening_after(wait: Int) -> Opening {
+  if wait == no_wait { return :now }
+  if wait == endless { :undated } else { :on(day_zero.plus_days(wait) else never) }
+}
+
+fn Plain.waits(self, ids: [Int]) -> List<Int> {
+  ids.flat_map(id => @delegations.map(name => wait_for(@answer(name, id))))
+}
+
+fn Plain.wait(self, ids: [Int]) -> Int { @waits(ids).max() else endless }
+
+fn Plain.has_overdue(self, ids: [Int]) -> Bool {
+  today = wait_until(@today())
+  @waits(ids).any(wait => no_wait < wait < today)
+}
+
+fn Plain.outlook(self, ids: [Int], day: Date) -> Outlook {
+  if @wait(ids) == endless { return :undated }
+  if @wait(ids) > wait_until(day) { return :later }
+  if @has_overdue(ids) { :overdue } else { :clear }
+}
+
+fn Plain.waiting_on(self, ids: [Int]) -> List<(Stance?, List<Text>)> {
+  var found = List<(Stance?, List<Text>)>()
+  for wait in Set.of(@waits(ids)).keys().sorted().reversed() {
+    if wait == no_wait { continue }
+    stance: Stance? = if opening_after(wait) is :on(day) { Stance.awaiting(day) } else { none }
+    found.push(
+      (stance, @delegations.filter(name => ids.any(id => @answer(name, id) == stance)).sorted())
+    )
+  }
+
+  found
+}
+
+// Only an article that's later than all the others is worth splitting off.
+pub fn Plain.split(self, ids: [Int]) -> (Int, Opening)? {
+  [latest] = ids.filter(id => @wait([id]) == @wait(ids)) else return none
+  if ids.size < 2 { return none }
+  rest = @wait(ids.filter(id => id != latest))
+  has_come = @wait(ids) <= wait_until(@today())
+  if has_come and rest != no_wait { none } else { (latest, opening_after(rest)) }
+}
+
+// ## Agendas
+
+pub fn Plain.note_passed_agendas(edit self) {
+  today = @today()
+  for day in @agendas.keys() {
+    if day < today { @passed.add(day) }
+  }
+}
+
+pub fn Plain.is_too_late(self, day: Date) -> Bool {
+  day < @today() or @passed.keys().any(passed => day <= passed)
+}
+
+pub fn Plain.may_publish(self, day: Date, items: [AgendaItem], is_forced: Bool) -> Bool {
+  ids = items.flat_map(item => item.articles.map(it => it.id))
+  if @is_too_late(day) or ids.is_empty() or Set.of(ids).size < ids.size { return false }
+  topics = @board(day)
+  items.all(item => {
+    @agendas.get(day)?.items.has(item) == true
+      or topics.any(topic => topic.item == item and (is_forced or topic.outlook is :clear))
+  })
+}
