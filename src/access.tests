@@ -1,14 +1,16 @@
+import calls { Edit, Seen }
 import server/access_test { Customer }
-import server/scenarios { anonymous }
+import server/scenarios { TestClient, anonymous }
 import server/two_worlds
 import ./account { joined, signed_in }
 import ./agendas { Pick }
 import ./bundles { Details }
-import ./fixtures { Hall, answer, bundle, by, in_session, lines, pick, publish, seated }
+import ./fixtures { Hall, answer, by, in_session, lines, march, pick, publish, seated }
 import ./main { play }
 import ./people { Place, invited }
 import ./state { Remark }
 import ./articles
+import ./board
 import ./delegations
 import ./answers
 
@@ -28,10 +30,10 @@ test "each route keeps users apart" with scenarios {
 test "only a chair can tell what someone's email address is" with scenarios {
   set_time_limit(5m)
   two_worlds.run(play, worlds => {
-    (chair, (bo, _)) = (signed_in("chair"), invited("bo"))
+    (chair, (bo, _), visitor) = (in_session().chair, invited("bo"), anonymous())
     _ = worlds.secretly_either(
       owner: chair,
-      outsiders: [bo, anonymous()],
+      outsiders: [copy bo, copy visitor],
       () => chair.post_call(Server.people.invite("Ann", "ann@example.com", Place {
         role: :delegate,
       })),
@@ -39,6 +41,8 @@ test "only a chair can tell what someone's email address is" with scenarios {
         role: :delegate,
       })),
     )
+    try_chairs_work(chair, bo, 403)
+    try_chairs_work(chair, visitor, 401)
   })
 }
 
@@ -80,7 +84,25 @@ test "a delegation can't tell what the chair has bundled" with scenarios {
 fn act_as_chile(hall: Hall) {
   answer(hall.chile, "5", by(7))
   hall.chile.send(Server.answers.clear(lines(hall.chile, ["2", "4"])))
-  expect bundle(hall.chile, "Ours", [1, 4]) fails e and e.kind is :forbidden
+  try_chairs_work(hall.chair, hall.chile, 403)
+}
+
+// Each of these would succeed if the chair sent it.
+fn try_chairs_work(chair: TestClient, outsider: TestClient, status: Int) {
+  topics = chair.send(Server.board.for_day(none)).topics
+  split = topics.filter_map(topic => copy topic.split).first() else never
+  (scope, article) = (pick(chair, "Scope"), copy chair.send(Server.articles.list())[0])
+  retitling = Edit.of(article.heading, article.heading)
+  replies = [
+    outsider.post_call(Server.agendas.publish(march(3), Seen.of(none), [copy scope], "")),
+    outsider.post_call(Server.articles.add("7 Amendments")),
+    outsider.post_call(Server.articles.change(article.id, retitling)),
+    outsider.post_call(Server.board.conclude(Seen.of(scope.item))),
+    outsider.post_call(Server.board.split_off(Seen.of(split))),
+    outsider.post_call(Server.bundles.create(Details { name: "Ours", article_ids: [1, 4] })),
+  ]
+
+  for reply in replies { expect reply.status() == status }
 }
 
 const chairs_routes: List<Text> = [

@@ -78,6 +78,10 @@ test "only a delegation can change its answers" {
   expect is_allowed("ann", db => put_answer(edit db, "chile", 1, :no_concern))
   expect is_allowed("ann", db => db.answers.remove(("chile", 1)))
 
+  // A row that's under Chile's key but private to Peru would be read by neither.
+  answer = Answer { stance: :ready, remark: "", author_id: "ann", given_at: Moment.epoch() }
+  expect not is_allowed("ann", db => db.answers.put(("chile", 1), Private("peru", answer)))
+
   user_id = each("ann", "bo", "chair")
   expect not is_allowed(user_id, db => put_answer(edit db, "peru", 1, :no_concern))
   expect not is_allowed(user_id, db => db.answers.remove(("peru", 1)))
