@@ -4,6 +4,7 @@
 - **What does a date mean once it has passed?** The brief doesn't say. Here it still counts as a date, but nobody is taken to be ready until they say so. A bundle that could otherwise open is listed apart, under "Word overdue".
 - **May the chair open something before its date?** Here they may, since one silent delegation could otherwise block the conference. They have to say that they mean it.
 - **May the chair see who gave which answer?** Here they may, since they need to know whom to ask.
+- **Has a day passed, if a change of time zone brings it back?** Here it has, but only for an agenda that was already published for it, and for the days before that one. So a chair who picks a zone that's ahead by mistake may fix today's agenda early, and can't undo that.
 
 ## Rules that always hold
 
@@ -26,12 +27,12 @@
 - An article is in at most one bundle, and a bundle has at least two articles.
 - A bundle is added to an agenda whole, or not at all.
 - Nothing is added to an agenda before it can open, unless the chair says so.
-- A published agenda changes only when the chair publishes it again or withdraws it, and never once its day has passed.
+- A published agenda changes only when the chair publishes it again or withdraws it, and never once its day has passed, whatever the time zone is set to afterward.
 - Nobody overwrites a colleague's change that they haven't seen.
 
 ## Other rules that a user would notice
 - Days are those of the conference's time zone, which is UTC until the chair sets it.
-- If a new time zone brings back a day whose agenda had passed, that agenda stays fixed, and so does every day before it. Everything else follows the new zone.
+- An agenda that's fixed by an earlier time zone is still shown as today's, but can't be revised or withdrawn. Everything else follows the new zone.
 - Articles are numbered as 12, 12 bis, 12 ter and so on. No two share a number, and no two delegations share a name.
 - Removing a delegation frees its seats. A delegate who is made a chair gives up their seat.
 - A delegation can't await word by a day that has passed. It can take an answer back, which leaves it missing.

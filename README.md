@@ -7,29 +7,48 @@ A board for a treaty conference. Each delegation marks every article as ready, a
 Open http://127.0.0.1:8081 and sign in, as the chair. Under Setup, paste in the articles and the delegations, and invite the delegates. `stet run` prints their mail. People can also join by themselves, and see nothing until the chair seats them. This needs Node 22.15 or later.
 
 ## What's proved
-`stet prove` shows these for every input:
-- A bundle's date is the latest of the dates in its answers, and one missing answer leaves it undated.
-- A bundle is listed under "Can open" exactly when every answer is ready, of no concern, or due between today and that day.
-- A suggested split gives the rest an earlier date, and none that would help is missed. NOTES.md says what counts as helping once a bundle's date has come.
-- No mutation lets anyone but a delegation's own delegates give or change its answers, or take them back. They're also deleted with their article or their delegation.
-- No mutation lets anyone but a chair change the articles, delegations, seats, bundles or agendas, or lets anyone change an agenda whose day has passed in the conference's time zone.
-- The three queries that a delegate may call give the same replies whatever another delegation has answered, and whatever the chair has bundled.
+`stet prove` shows these for every input. It takes the store's word for how its tables work, and says nothing of a call that panics.
 
-The first three are about the functions in share/. Gathering the saved answers for them is only tested, and so are working out today's date and everything that the page shows.
+**The board,** as the server works it out from the saved rows:
+- Each open article is on it exactly once, with the other open articles of its bundle or else alone.
+- A bundle's date is the latest that any delegation gave for any of its articles, and one missing answer leaves it undated. So does having no delegations. The soonest come first.
+- It's "Undated" if an answer is missing, and otherwise "Later" if any word is due after the day in question, "Word overdue" if any was due before today, and "Can open" if none of those is so.
+- It lists just the delegations that haven't answered or are awaiting word, each under what it said.
+- A suggested split gives the rest an earlier date, and if any split would help, one is suggested. NOTES.md says what counts as helping once a bundle's date has come.
+
+**Answers:**
+- No mutation lets anyone but a delegation's own delegates give or change its answers, or take them back, unless their article or their delegation is being deleted.
+- A save that's accepted changes just the answers that were asked for. The delegate had seen whether each was missing, ready, of no concern or awaited, and by when.
+
+**Agendas:**
+- A mutation can only replace an agenda with its next version, or remove it, and never along with a change to the articles, delegations, seats, bundles or time zone. Outside src/state.stet and its parts, the compiler lets only the exports that publish and withdraw edit one, and no other file's export call those.
+- Nobody can change one once its day has passed, even by setting the time zone back.
+- Publishing saves the items that the chair chose, over a version that they had seen. Each new item is a whole bundle or a lone article, and can open that day unless the chair insists. Readers are sent the items as they were saved.
+
+**Who may see and do what:**
+- No mutation lets anyone but a chair change the conference, articles, delegations, seats, bundles or agendas.
+- A delegate's three queries and two saves give the same replies and refusals, whatever another delegation has answered and whatever the chair has bundled.
+- Those proofs name today's exports. For any other, the compiler only lets a chair's call read the bundles, or any answers but the user's own. That's as good as the few functions in src/hidden.stet.
+
+The proofs stop at the server's replies. They take today's date as given, and don't show that a fair request is accepted.
 
 ## What's checked on every change
-The store refuses a change that would put an article in two bundles, leave a bundle with fewer than two, seat a chair, or leave a row that refers to something that has gone.
+The store refuses a change that would put an article in two bundles, leave a bundle with fewer than two or with a concluded one, seat a chair, let a delegate set someone else's name, or leave a seat, a bundle or an answer that refers to something that has gone.
 
 ## What's only tested
-`stet test` runs the real page against the real server. It covers that every other export refuses a delegate, that a delegate's own saves reveal nothing, that an agenda takes only whole bundles that can open unless the chair insists, and what happens with stale screens, races, lost replies and crashes. One test plays a conference at random against a plain model. `stet test --scripts` runs the built server with 193 delegations and 120 articles.
+- **A conference played at random,** against a plain model. Delegations come and go, delegates move, days pass, and the time zone changes. The two have to accept the same requests, and show the same board, grid, answers and agendas. This covers that fair requests are accepted, that no agenda has an article twice, and what splitting, concluding and removing do.
+- **Access.** Every route refuses a delegate unless it's on a short list. Scenes that are played twice, with and without a secret, check that the chair's other changes don't give it away.
+- **The page,** against the real server, along with today's date, stale screens, races, lost replies and crashes.
+- **Size.** `stet test --scripts` runs the built server with 193 delegations and 120 articles.
 
 ## What it doesn't protect against
 - Chairs are trusted. One could seat a second account of their own in a delegation, though each answer shows who gave it. Any chair can demote or disable another.
 - Delegations may infer something from what the chair puts on an agenda, or leaves off. One that watches its own network traffic can tell when something was saved, though not what.
+- The server's clock is trusted. Setting that back would reopen a past agenda.
 - The data on the server's disk isn't encrypted.
 
 ## The code
-Start with share/readiness.stet and share/splitting.stet, which date the bundles. src/state.stet has the saved data and its rules, src/access.stet says who may read an answer, and src/secrecy.stet has the proofs of secrecy. The other files in src/ export what the screens in site/src/ call.
+Start with share/readiness.stet and share/splitting.stet, which date the bundles. src/board_claims.stet says what's proved of the board. src/state.stet has the saved data and its rules, src/hidden.stet and src/access.stet say who may read the bundles and the answers, and src/secrecy.stet has the proofs of secrecy. The other files in src/ export what the screens in site/src/ call.
 
 The page uses Stet's data table, sortable list, comboboxes, dialogs, menus, tabs, toasts, tooltips and icons. It leaves out three parts that might have fitted:
 - The board isn't a data table, since each row is a block with lists and a calendar in it, in an order that the dates decide.
