@@ -10,8 +10,8 @@ import ../share/splitting
 import ./access
 import ./articles { Article }
 import ./board_claims {
-  are_holdups, is_listed, is_best_split, group_of, is_whole, ids_in, is_dated, is_given,
-  is_answered, open_at, outlook_of, is_overdue,
+  are_holdups, group_of, ids_in, is_answered, is_dated, is_given, is_listed, is_overdue,
+  is_split_right, is_whole, open_at, outlook_of,
 }
 import ./bundles { Bundle }
 import ./delegations { Delegation }
@@ -89,7 +89,7 @@ pub fn work_out(chair: Staff, db: State, today: Date, day: Date) -> Board {
   claim result.today == today and result.day == day
   claim every topic in result.topics { is_whole(db, topic) and is_dated(db, topic, today, day) }
   claim every topic in result.topics {
-    is_best_split(db, group_of(topic), topic.opening, topic.split, today)
+    is_split_right(db, group_of(topic), topic.opening, topic.split, today)
   }
 
   claim every topic in result.topics { are_holdups(db, ids_in(topic), topic.holdups) }
@@ -133,7 +133,7 @@ fn topic_for(
   claim identical(group_of(result), group)
   claim group.is_listed_as(result.item)
   claim is_dated(db, result, today, day)
-  claim is_best_split(db, group, result.opening, result.split, today)
+  claim is_split_right(db, group, result.opening, result.split, today)
   claim are_holdups(db, ids_in(result), result.holdups)
 
   answers = group.articles.map(article => answers_on(chair, db, everyone, article.id))

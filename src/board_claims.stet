@@ -76,7 +76,7 @@ pub spec fn is_dated(db: State, topic: Topic, today: Date, day: Date) -> Bool {
 }
 
 // A split that's suggested does what it says, and none that would help is missed.
-pub spec fn is_best_split(
+pub spec fn is_split_right(
   db: State,
   group: bundles.Group,
   whole: Opening,

@@ -108,7 +108,7 @@ proof fn same_split(
   require delegations.are_all(db, everyone),
     are_gathered(db, everyone, group.articles.map(it => it.id), answers)
   require is_split_of(group, answers, today, split)
-  claim is_best_split(db, group, readiness.bundle_opening(answers), split, today)
+  claim is_split_right(db, group, readiness.bundle_opening(answers), split, today)
 
   ids = group.articles.map(it => it.id)
   if ids.size >= 2 {
