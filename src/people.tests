@@ -118,3 +118,18 @@ test "a chair can disable another, even the first, but not themselves" with scen
     expect ann.send(Server.people.set_disabled(ann_id, true)) fails e and e.kind is :forbidden
   })
 }
+
+test "inviting an address a second time doesn't take away its seat" with scenarios {
+  play(() => {
+    chair = signed_in("chair")
+    seat = Place { role: :delegate, delegation_id: add_fiji(chair).id }
+    chair.send(Server.people.invite("Ann", "ann@example.com", seat))
+    before = chair.send(Server.people.list())
+    again = Server.people.invite("Anne", "ANN@example.com", Place {
+      role: each(Role.delegate, Role.chair),
+    })
+
+    expect chair.send(again) fails e and e.message.contains("has already been invited")
+    expect chair.send(Server.people.list()) == before
+  })
+}
