@@ -66,6 +66,15 @@ data Invitation { name: Name, email: Text, place: Place }
 
 Invitation is backend.Change {
   fn save(self, chair: Staff, edit db: State, edit tx: Tx) {
+    // The form shows nobody's place, so it mustn't change that of anyone who is already listed.
+    claim if succeeds {
+      every id: Text {
+        if (old db).names.row(id) is some(name) {
+          db.names.row(id) == name and db.seats.row(id) == (old db).seats.row(id)
+        }
+      }
+    }
+
     member = password_reset.invite(edit tx, @email, members.as_staff(chair), database)
     put_in_place(chair, edit db, edit tx, member.id, @place)
     db.names.put(member.id, @name)
