@@ -34,6 +34,7 @@
 - Days are those of the conference's time zone, which is UTC until the chair sets it.
 - An agenda that's fixed by an earlier time zone is still shown as today's, but can't be revised or withdrawn. Everything else follows the new zone.
 - Articles are numbered as 12, 12 bis, 12 ter and so on. No two share a number, and no two delegations share a name.
+- An address is only invited once. Until it has accepted, the chair can send it a new link, which ends the old one and keeps its seat.
 - Removing a delegation frees its seats. A delegate who is made a chair gives up their seat.
 - A delegation can't await word by a day that has passed. It can take an answer back, which leaves it missing.
 - Removing an article or a delegation deletes its answers. Editing an article's number or title keeps them.

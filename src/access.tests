@@ -84,6 +84,7 @@ test "a delegation can't tell what the chair has bundled" with scenarios {
 fn act_as_chile(hall: Hall) {
   answer(hall.chile, "5", by(7))
   hall.chile.send(Server.answers.clear(lines(hall.chile, ["2", "4"])))
+  hall.chair.send(Server.people.invite("Ann", "ann@example.com", Place { role: :delegate }))
   try_chairs_work(hall.chair, hall.chile, 403)
 }
 
@@ -93,6 +94,7 @@ fn try_chairs_work(chair: TestClient, outsider: TestClient, status: Int) {
   split = topics.filter_map(topic => copy topic.split).first() else never
   (scope, article) = (pick(chair, "Scope"), copy chair.send(Server.articles.list())[0])
   retitling = Edit.of(article.heading, article.heading)
+  ann = chair.send(Server.people.list()).first_where(it => it.is_invited) else never
   replies = [
     outsider.post_call(Server.agendas.publish(march(3), Seen.of(none), [copy scope], "")),
     outsider.post_call(Server.articles.add("7 Amendments")),
@@ -100,6 +102,7 @@ fn try_chairs_work(chair: TestClient, outsider: TestClient, status: Int) {
     outsider.post_call(Server.board.conclude(Seen.of(scope.item))),
     outsider.post_call(Server.board.split_off(Seen.of(split))),
     outsider.post_call(Server.bundles.create(Details { name: "Ours", article_ids: [1, 4] })),
+    outsider.post_call(Server.people.send_new_link(ann.id)),
   ]
 
   for reply in replies { expect reply.status() == status }

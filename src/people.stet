@@ -54,9 +54,8 @@ export query list(chair: Staff) -> List<Person> {
   })
 }
 
-// Adds an account, and mails them a link. Until they've used it, inviting them again sends a new
-// one. Checking the mail settings needs a port, which a transaction can't use. So this returns
-// `After`, and Invitation's `save` is the transaction.
+// Adds an account, and mails them a link. Checking the mail settings needs a port, which a
+// transaction can't use. So this returns `After`, and Invitation's `save` is the transaction.
 export mutation invite(_: Staff, name: Name, email: Text, place: Place) -> After<Invitation, ()> {
   account_mail.check_can_send()
   After(Invitation { name, email, place })
@@ -76,8 +75,30 @@ Invitation is backend.Change {
     }
 
     member = password_reset.invite(edit tx, @email, members.as_staff(chair), database)
+    if db.names.has(member.id) {
+      fail calls.invalid(
+        "That address has already been invited. You can move them, or send a new link, from the list.",
+        field: "email",
+      )
+    }
+
     put_in_place(chair, edit db, edit tx, member.id, @place)
     db.names.put(member.id, @name)
+  }
+}
+
+// Mails a new link to someone who hasn't accepted, which ends their old one.
+export mutation send_new_link(_: Staff, id: Text) -> After<NewLink, ()> {
+  account_mail.check_can_send()
+  After(NewLink { id })
+}
+
+data NewLink { id: Text }
+
+NewLink is backend.Change {
+  fn save(self, chair: Staff, edit _db: State, edit tx: Tx) {
+    email = member_with_id(tx, @id).name
+    _ = password_reset.invite(edit tx, email, members.as_staff(chair), database)
   }
 }
 
@@ -95,7 +116,7 @@ export mutation move(
   id: Text,
   change: Edit<Place>,
 ) -> Place {
-  member = tx.members.get(id) else fail calls.not_found("That account has been removed.")
+  member = member_with_id(tx, id)
   if id == chair.id {
     fail calls.forbidden("Only another chair can change your place.")
   }
@@ -116,6 +137,10 @@ export mutation set_disabled(
   } else {
     members.enable(edit tx, id, members.as_staff(chair), database)
   }
+}
+
+fn member_with_id(tx: Tx, id: Str) -> members.Member {
+  tx.members.get(id) else fail calls.not_found("That account has been removed.")
 }
 
 fn place_of(db: State, member: members.Member) -> Place {

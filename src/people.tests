@@ -133,3 +133,19 @@ test "inviting an address a second time doesn't take away its seat" with scenari
     expect chair.send(Server.people.list()) == before
   })
 }
+
+test "a new link replaces the old one, and its owner keeps their seat" with scenarios, test_tabs {
+  play(() => {
+    (chair, at_first) = (signed_in("chair"), checkpoint())
+    seat = Place { role: :delegate, delegation_id: add_fiji(chair).id }
+    chair.send(Server.people.invite("Ann", "ann@example.com", seat))
+    (old_code, since) = (mailed_code("ann", at_first), checkpoint())
+    chair.open_tab("/setup/people").click("Send a new link to ann@example.com")
+    new_code = mailed_code("ann", since)
+    expect anonymous().send(Server.reset.set_password(old_code, "a-password")) fails _
+    anonymous().send(Server.reset.set_password(new_code, "a-password"))
+    expect signed_in("ann").send(Server.account.me()).delegation == "Fiji"
+    expect chair.send(Server.people.send_new_link(id_of(chair, "ann"))) fails e
+      and e.code == "taken"
+  })
+}

@@ -3,6 +3,7 @@ import editing { Draft }
 import icons
 import extra/data_table { DataTable, column }
 import widgets/dialog { Dialog }
+import widgets/toasts
 import ../../src/delegations { Delegation }
 import ../../src/people { Person, Place }
 import ./layout { Field, FormButtons, IconButton, Masthead, Setup }
@@ -11,7 +12,7 @@ const columns = [
   column("name", "Name"),
   column("email", "Email"),
   column("place", "Seat", cell_class: "place", has_data: false),
-  data_table.actions_column("Change", width: 130),
+  data_table.actions_column("Change", width: 170),
 ]
 
 view PeopleScreen() at "/setup/people" in Setup {
@@ -64,6 +65,16 @@ view PersonButtons(person: Person, choices: List<Delegation>) {
     icon={if person.is_disabled { icons.user_check } else { icons.user_x }}
     on.click={await Server.people.set_disabled(person.id, not person.is_disabled)}
   />
+  if person.is_invited and not person.is_disabled {
+    <IconButton
+      label="Send a new link to {person.email}"
+      icon={icons.mail}
+      on.click={
+        await Server.people.send_new_link(person.id)
+        toasts.show("A new link is on its way.", kind: :success)
+      }
+    />
+  }
   if person.is_invited {
     <IconButton
       label="Delete {person.email}"
