@@ -270,6 +270,19 @@ test "a draft doesn't replace another chair's agenda without saying so" with tes
   })
 }
 
+test "a draft doesn't replace another chair's note without showing it" with test_tabs {
+  play(() => {
+    chair = in_session().chair
+    scope = pick(chair, "Scope")
+    publish(chair, 4, [copy scope])
+    tab = invited("vice", :chair).0.open_tab("/agenda/2027-03-04")
+    chair.send(Server.agendas.publish(march(4), Seen.of(agenda(chair, 4)), [scope], "In Room 7"))
+    wait(5s)
+    tab.click("Publish")
+    expect tab.is_visible("In Room 7") and agenda(chair, 4)?.note == "In Room 7"
+  })
+}
+
 test "an agenda is published once, even if the reply is lost" with test_tabs {
   play(() => {
     hall = in_session()
