@@ -1,10 +1,12 @@
-import calls { Seen }
+import calls { Edit, Seen }
 import test_tabs { css }
 import server/scenarios { TestClient, kill, start, wait }
 import ./account { joined }
+import ./bundles { Details }
 import ./fixtures { agenda, answer, by, in_session, march, pick, publish, set_zone }
 import ./main { play }
 import ./people { invited }
+import ./state { Heading }
 import ./articles
 
 with scenarios
@@ -280,6 +282,60 @@ test "a draft doesn't replace another chair's note without showing it" with test
     wait(5s)
     tab.click("Publish")
     expect tab.is_visible("In Room 7") and agenda(chair, 4)?.note == "In Room 7"
+  })
+}
+
+type Revision = add_note | reorder | add_to_bundle | retitle
+
+test "whatever a colleague publishes, a draft shows all of it that delegations read"
+    with test_tabs {
+  play(() => {
+    hall = in_session()
+    publish(hall.chair, 9, [pick(hall.chair, "Scope"), pick(hall.chair, "Catch limits")])
+    drafter = invited("vice", :chair).0.open_tab("/agenda/2027-03-09")
+    revise(hall.chair, each(Revision.add_note, :reorder, :add_to_bundle, :retitle))
+    wait(5s)
+    wording = hall.chile.open_tab("/agenda").texts(css(".note, h3, .paper li p > :first-child"))
+    expect wording.size >= 5
+    var unread = drafter.screen()
+    for line in wording {
+      expect unread.contains(line)
+      unread = Text(unread.cut_text(line).1 else never)
+    }
+  })
+}
+
+// Publishes a new version for the 9th, which has Scope and Catch limits.
+fn revise(chair: TestClient, revision: Revision) {
+  match revision {
+    :add_to_bundle => {
+      topics = chair.send(Server.board.for_day(none)).topics
+      saved = topics.filter_map(it => copy it.bundle).first() else never
+      wider = Details { ..saved.details, article_ids: [2, 3, 4] }
+      _ = chair.send(Server.bundles.change(saved.id, Edit.of(saved.details, wider)))
+    }
+    :retitle => {
+      saved = copy chair.send(Server.articles.list())[1].heading
+      _ = chair.send(Server.articles.change(2, Edit.of(saved, Heading { ..saved, title: "Caps" })))
+    }
+    else => {}
+  }
+
+  var picks: List<Pick> = [pick(chair, "Scope"), pick(chair, "Catch limits")]
+  if revision is :reorder { picks.reverse() }
+  note: Note = if revision is :add_note { "In Room 7" } else { "" }
+  chair.send(Server.agendas.publish(march(9), Seen.of(agenda(chair, 9)), picks, note))
+}
+
+test "a draft says so if a colleague withdraws the agenda that it began from" with test_tabs {
+  play(() => {
+    chair = in_session().chair
+    publish(chair, 4, [pick(chair, "Scope")])
+    tab = invited("vice", :chair).0.open_tab("/agenda/2027-03-04")
+    chair.send(Server.agendas.withdraw(Seen.of(agenda(chair, 4) else never)))
+    wait(5s)
+    tab.click("Publish")
+    expect tab.is_visible("This day has no published agenda.") and agenda(chair, 4) is none
   })
 }
 
