@@ -11,6 +11,7 @@ import ../../share/deadline
 import ../../src/agendas { Agenda, Pick }
 import ../../src/board { Board, Topic }
 import ../../src/state { AgendaItem, Note }
+import ./agenda_screen { Paper }
 import ./layout { IconButton, Masthead, Shell }
 import ./marks { OpeningMark }
 
@@ -59,43 +60,54 @@ view Drafting(board: Board, current: Agenda?) {
   }
 
   <div class="columns drafting">
-    <form class="card" on.submit={await publish()}>
-      <h2>"Order of business"</h2>
-      if @items.is_empty() { <p class="empty">"Add something from the board."</p> }
-      <Sortable
-        items={@items}
-        id={item => key_of(item)}
-        name={item => copy item.title}
-        label="Order of business"
-        on.move={value.apply(edit @items, item => key_of(item))}
-      >
-        view row(item) {
-          <ItemSummary
-            item={item}
-            topic={copy board.topics.first_where(it => it.item == item)}
-            today={board.today}
-          />
-          <IconButton
-            label="Take off {item.title}"
-            icon={icons.x}
-            on.click={@items.retain(other => other != item)}
-          />
+    <div class="stack">
+      <form class="card" on.submit={await publish()}>
+        <h2>"Order of business"</h2>
+        if @items.is_empty() { <p class="empty">"Add something from the board."</p> }
+        <Sortable
+          items={@items}
+          id={item => key_of(item)}
+          name={item => copy item.title}
+          label="Order of business"
+          on.move={value.apply(edit @items, item => key_of(item))}
+        >
+          view row(item) {
+            <ItemSummary
+              item={item}
+              topic={copy board.topics.first_where(it => it.item == item)}
+              today={board.today}
+            />
+            <IconButton
+              label="Take off {item.title}"
+              icon={icons.x}
+              on.click={@items.retain(other => other != item)}
+            />
+          }
+        </Sortable>
+        if not @early.is_empty() { <p class="alert warning">{warning(@early)}</p> }
+        <label>
+          "Note to delegations (optional)" <textarea maxlength="2000" value={edit @note}></textarea>
+        </label>
+        if current is some(agenda) {
+          <p class="muted">
+            "This replaces version {agenda.version}, which has {titles(agenda.items)}."
+          </p>
+        } else {
+          <p class="muted">"This day has no published agenda."</p>
         }
-      </Sortable>
-      if not @early.is_empty() { <p class="alert warning">{warning(@early)}</p> }
-      <label>
-        "Note to delegations (optional)" <textarea maxlength="2000" value={edit @note}></textarea>
-      </label>
+        <footer>
+          <button class="primary">"Publish"</button>
+          <button type="button" on.click={router.push("/agenda")}>"Cancel"</button>
+        </footer>
+      </form>
+      // The draft doesn't follow a colleague's new version, so this is where the chair sees one.
       if current is some(agenda) {
-        <p class="muted">
-          "This replaces version {agenda.version}, which has {titles(agenda.items)}."
-        </p>
+        <section class="stack">
+          <h2>"What delegations see now"</h2>
+          <Paper agenda={agenda} today={board.today}/>
+        </section>
       }
-      <footer>
-        <button class="primary">"Publish"</button>
-        <button type="button" on.click={router.push("/agenda")}>"Cancel"</button>
-      </footer>
-    </form>
+    </div>
     <section>
       <h2>"Also on the board"</h2>
       if @others.is_empty() { <p class="muted">"There's nothing else."</p> }

@@ -120,7 +120,7 @@ view ChairsCopy(agenda: Agenda, today: Date, is_fixed: Bool) {
 }
 
 // `beside` and `foot` draw what's only for this reader, so they're left off a printout.
-view Paper(agenda: Agenda, today: Date, beside: view(Int), foot: view()) {
+pub view Paper(agenda: Agenda, today: Date, beside: view(Int), foot: view()) {
   <article class="card paper">
     <hgroup>
       <h2>
