@@ -339,6 +339,16 @@ test "a draft says so if a colleague withdraws the agenda that it began from" wi
   })
 }
 
+test "a glance at the board doesn't lose a draft" with test_tabs {
+  play(() => {
+    tab = in_session().chair.open_tab("/agenda/2027-03-02")
+    tab.click("Add Inspection")
+    tab.click("Board")
+    if tab.address() == "/board" { tab.back() }
+    expect tab.texts(css("form .item-summary b")) == ["Scope", "Inspection"]
+  })
+}
+
 test "an agenda is published once, even if the reply is lost" with test_tabs {
   play(() => {
     hall = in_session()
