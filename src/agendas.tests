@@ -349,6 +349,55 @@ test "a glance at the board doesn't lose a draft" with test_tabs {
   })
 }
 
+type DraftEdit = add | take_off | reorder | write_note
+type Exit = link | back | reload
+
+// A test's tab says no when it's asked whether to leave.
+test "no edit to a draft is lost by leaving, unless the chair agrees" with test_tabs {
+  play(() => {
+    tab = in_session().chair.open_tab("/board?day=2027-03-04")
+    tab.click("Draft the agenda")
+    match each(DraftEdit.add, :take_off, :reorder, :write_note) {
+      :add => tab.click("Add Disputes")
+      :take_off => tab.click("Take off Scope")
+      :reorder => {
+        tab.focus("Move Inspection")
+        for key in ["space", "up", "space"] { tab.press(key) }
+      }
+      :write_note => tab.type("Note to delegations (optional)", "Room 4")
+    }
+
+    drafted = (tab.texts(css("form .item-summary b")), tab.value("Note to delegations (optional)"))
+    match each(Exit.link, :back, :reload) {
+      :link => tab.click("Answers")
+      :back => tab.back()
+      :reload => tab.reload()
+    }
+
+    expect tab.address() == "/agenda/2027-03-04"
+    expect (tab.texts(css("form .item-summary b")), tab.value("Note to delegations (optional)"))
+      == drafted
+
+    tab.set_allowed(:dialogs, true)
+    tab.click("Board")
+    expect tab.address() == "/board"
+  })
+}
+
+test "the chair isn't asked about a draft that's untouched, or that they cancel" with test_tabs {
+  play(() => {
+    hall = in_session()
+    tab = hall.chair.open_tab("/agenda/2027-03-02")
+    answer(hall.fiji, "4", :ready)
+    wait(5s)
+    tab.click("Board")
+    tab.click("Draft the agenda")
+    tab.click("Take off Scope")
+    tab.click("Cancel")
+    expect tab.address() == "/agenda"
+  })
+}
+
 test "an agenda is published once, even if the reply is lost" with test_tabs {
   play(() => {
     hall = in_session()
