@@ -42,4 +42,5 @@
 - Once a bundle's date has come, a split is only suggested if nobody is waiting on the rest at all.
 - With no delegations, everything is undated. A new delegation leaves everything undated until it answers. An article that concerns nobody is ready.
 - Each day has at most one agenda, with at least one item and no article twice. A new version may keep an item that was already on it, whatever has happened on the board since.
+- A draft agenda isn't saved. The page asks before leaving one that the chair has changed, and shows the whole of the version that it would replace.
 - The chair can mark a bundle or a lone article as concluded. Its articles then leave the board and the delegations' lists. One that's reopened stands alone, with the answers that it had.

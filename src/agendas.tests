@@ -350,9 +350,9 @@ test "a glance at the board doesn't lose a draft" with test_tabs {
 }
 
 type DraftEdit = add | take_off | reorder | write_note
-type Exit = link | back | reload
 
-// A test's tab says no when it's asked whether to leave.
+// A test's tab says no when it's asked whether to leave. Its `reload` never asks, as a browser
+// does.
 test "no edit to a draft is lost by leaving, unless the chair agrees" with test_tabs {
   play(() => {
     tab = in_session().chair.open_tab("/board?day=2027-03-04")
@@ -368,12 +368,7 @@ test "no edit to a draft is lost by leaving, unless the chair agrees" with test_
     }
 
     drafted = (tab.texts(css("form .item-summary b")), tab.value("Note to delegations (optional)"))
-    match each(Exit.link, :back, :reload) {
-      :link => tab.click("Answers")
-      :back => tab.back()
-      :reload => tab.reload()
-    }
-
+    if each(false, true) { tab.back() } else { tab.click("Answers") }
     expect tab.address() == "/agenda/2027-03-04"
     expect (tab.texts(css("form .item-summary b")), tab.value("Note to delegations (optional)"))
       == drafted

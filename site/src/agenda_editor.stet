@@ -35,6 +35,7 @@ view Drafting(board: Board, current: Agenda?) {
   var items =
     current?.items else board.topics.filter(it => it.outlook is :clear).map(it => copy it.item)
   var note: Note = current?.note else ""
+  var untouched = (copy @items, copy @note)
   live decision = calls.deciding_on(current)
   live others = board.topics.filter(topic => not @items.has(topic.item))
 
@@ -43,6 +44,13 @@ view Drafting(board: Board, current: Agenda?) {
     .filter(topic => topic.outlook is not :clear)
     .map(topic => copy topic.item)
     .filter(item => @items.has(item) and current?.items.has(item) != true)
+
+  // A draft is kept nowhere but on this screen.
+  task guard_draft {
+    run while (@items, @note) != @untouched
+
+    await router.ask_before_leaving("Leave without publishing? Your changes will be lost.")
+  }
 
   fn publish() {
     // Only what the chair is asked about is forced, even if an answer changes while they decide.
