@@ -123,3 +123,17 @@ test "a bundle's form stays open when an answer moves it down the board" with te
     expect titles(tab, :undated) == ["Catches Articles 2, 3", "Disputes Article 5"]
   })
 }
+
+test "a bundle can still be saved once an article that was picked is concluded" with test_tabs {
+  play(() => {
+    chair = in_session().chair
+    tab = chair.open_tab("/board")
+    tab.click("New bundle")
+    tab.type("Name", "General")
+    for article in ["Scope", "Inspection", "Disputes"] { pick(tab, article) }
+    chair.send(Server.board.conclude(Seen.of(fixtures.pick(chair, "Scope").item)))
+    wait(5s)
+    tab.click("Save")
+    expect titles(tab, :undated) == ["General Articles 4, 5"]
+  })
+}
