@@ -137,3 +137,32 @@ test "a bundle can still be saved once an article that was picked is concluded" 
     expect titles(tab, :undated) == ["General Articles 4, 5"]
   })
 }
+
+type Departure = picked_is_concluded | picked_is_removed | member_is_removed
+
+test "a bundle's form saves the articles that it shows, whichever has left" with test_tabs {
+  play(() => {
+    chair = convene().chair
+    _ = bundle(chair, "Catch limits", [2, 3, 4])
+    tab = chair.open_tab("/board")
+    tab.click("Options for Catch limits")
+    tab.click("Change the bundle")
+    for article in ["Scope", "Disputes"] { pick(tab, article) }
+
+    treaty = chair.send(Server.articles.list())
+    departure = each(Departure.picked_is_concluded, :picked_is_removed, :member_is_removed)
+    chair.send(match departure {
+      :picked_is_concluded => Server.board.conclude(Seen.of(fixtures.pick(chair, "Scope").item))
+      :picked_is_removed => Server.articles.remove(Seen.of(treaty[0]))
+      :member_is_removed => Server.articles.remove(Seen.of(treaty[1]))
+    })
+
+    wait(5s)
+    tab.click("Save")
+
+    // The bundle itself has then changed, so the chair is stopped once.
+    if departure is :member_is_removed { tab.click("Save") }
+    numbers = if departure is :member_is_removed { "1, 3, 4, 5" } else { "2, 3, 4, 5" }
+    expect titles(tab, :undated) == ["Catch limits Articles {numbers}"]
+  })
+}
