@@ -160,9 +160,29 @@ test "a bundle's form saves the articles that it shows, whichever has left" with
     wait(5s)
     tab.click("Save")
 
-    // The bundle itself has then changed, so the chair is stopped once.
-    if departure is :member_is_removed { tab.click("Save") }
+    // The bundle itself has then changed, so the chair is asked whose articles to keep.
+    if departure is :member_is_removed {
+      tab.click("Keep mine")
+      tab.click("Save")
+    }
+
     numbers = if departure is :member_is_removed { "1, 3, 4, 5" } else { "2, 3, 4, 5" }
     expect titles(tab, :undated) == ["Catch limits Articles {numbers}"]
+  })
+}
+
+test "a bundle's form follows a colleague's change to articles that it hasn't touched"
+    with test_tabs {
+  play(() => {
+    chair = convene().chair
+    _ = bundle(chair, "Catch limits", [2, 3, 4])
+    tab = chair.open_tab("/board")
+    tab.click("Options for Catch limits")
+    tab.click("Change the bundle")
+    chair.send(Server.articles.remove(Seen.of(copy chair.send(Server.articles.list())[1])))
+    wait(5s)
+    tab.type("Name", "Catches")
+    tab.click("Save")
+    expect titles(tab, :undated).has("Catches Articles 3, 4")
   })
 }

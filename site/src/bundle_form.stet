@@ -47,6 +47,16 @@ view ArticlePicker(edit ids: Draft<List<Int>>, board: Board, bundle_id: Text?) {
   live options =
     @offered.map(option_for).filter(option => text_search.contains(option.label, @search))
 
+  // An article that has left the board isn't drawn, so the chair couldn't take it off.
+  task drop_departed {
+    restart on @chosen, @ids.value()
+
+    await next_draw()  // The draft first follows the saved bundle, so that isn't taken for an edit.
+    listed = @ids.value() else []
+    remaining = listed.filter(id => @chosen.any(dated => dated.article.id == id))
+    if remaining != listed { @ids.set(remaining) }
+  }
+
   <div>
     <label for="articles">"Articles"</label>
     <MultiSelect
