@@ -22,6 +22,15 @@ test "the chair reads each answer under the delegation that gave it" with test_t
   })
 }
 
+test "the chair can find who said Ready without a mouse" with test_tabs {
+  play(() => {
+    tab = in_session().chair.open_tab("/survey")
+    ready = css("tbody tr:nth-child(1) td:nth-child(2) .mark")
+    expect tab.attribute(ready, "tabindex") == "0"
+    expect (tab.attribute(ready, "data-tip") else "").starts_with("carla, Mar 1, 2027")
+  })
+}
+
 test "the delegations that most need chasing come first" with test_tabs {
   play(() => {
     hall = in_session()
