@@ -78,14 +78,23 @@ view ByArticle(everything: Survey) {
 view Cell(answer: Answer?, today: Date) {
   live status = status_of(answer?.stance, today)
 
-  if answer is some(given) and given.stance is :awaiting(day) {
-    <Mark status={@status} tabindex="0" data-tip={byline(given)}>
-      if @status is :overdue { <span class="sr-only">"Overdue since "</span> }
-      {marks.short_date(day, today)}
-      if not given.remark.is_blank() { <icons.Icon name={icons.message_square}/> }
+  if answer is some(given) {
+    <Mark
+      status={@status}
+      class.bare={given.stance is not :awaiting(_)}
+      tabindex="0"
+      data-tip={byline(given)}
+    >
+      if given.stance is :awaiting(day) {
+        if @status is :overdue { <span class="sr-only">"Overdue since "</span> }
+        {marks.short_date(day, today)}
+        if not given.remark.is_blank() { <icons.Icon name={icons.message_square}/> }
+      } else {
+        {status_name(@status)}
+      }
     </Mark>
   } else {
-    <Mark status={@status} class="bare" data-tip={answer.map(byline)}>{status_name(@status)}</Mark>
+    <Mark status={@status} class="bare">{status_name(@status)}</Mark>
   }
 }
 
