@@ -26,6 +26,19 @@ test "a delegation's answers are shared by its delegates, and by nobody else" {
   })
 }
 
+test "an answer that lists an article twice is refused" {
+  play(() => {
+    chile = convene().chile
+    line = copy lines(chile, ["1"]).value[0]
+    seen = Seen.of(List.filled(each(2, 1_000), line))
+    for call in [Server.answers.give(seen, :ready, ""), Server.answers.clear(seen)] {
+      expect chile.send(call) fails e and e.message == "Article 1 is listed twice."
+    }
+
+    expect stances(chile)[0] is none
+  })
+}
+
 test "neither the chair nor a stranger can answer" {
   play(() => {
     hall = convene()
