@@ -115,6 +115,9 @@ pub fn unchanged_articles(db: State, user: User, seen: Seen<List<Line>>) -> List
 }
 
 fn lines_for(db: State, user: User, listed: [Article]) -> List<Line> {
+  // So no request can have the server build more than one sheet's worth.
+  proved require every id: Int { listed.count(it => it.id == id) <= 1 }
+
   delegation = delegation_name(db, user)
   listed.map(article => Line {
     delegation,
