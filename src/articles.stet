@@ -81,8 +81,25 @@ pub fn get_each_open(saved: Articles, ids: [Int]) -> List<Article> {
     }
   }
 
-  var found = List<Article>()
-  for id in ids { found.push(get_open(saved, id)) }
+  claim if succeeds {
+    every id: Int { result.count(it => it.id == id) <= 1 }
+  }
+
+  var found = List<Article>(), taken = Set<Int>()
+  for id in ids {
+    invariant every other: Int {
+      found.count(it => it.id == other) == if taken.has(other) { 1 } else { 0 }
+    }
+
+    article = get_open(saved, id)
+    if taken.has(id) {
+      fail calls.invalid("Article {article.heading.number} is listed twice.")
+    }
+
+    taken.add(id)
+    found.push(article)
+  }
+
   found
 }
 
