@@ -68,7 +68,7 @@ export mutation rename(_: Staff, edit db: State, id: Text, change: Edit<Name>) -
 export mutation remove(chair: Staff, edit db: State, seen: Seen<Delegation>) {
   id = seen.value.id
   seen.check_unchanged(Delegation { id, name: name_of(db, id) })
-  for user_id in delegate_ids(db, id) { db.seats.remove(user_id) }
+  for user_id in delegate_ids(db, id) { db.remove_seat(chair, user_id) }
   for key in db.all_answers(chair).all().under(id).keys() { db.remove_answer(key) }
   db.delegations.remove(id)
 }

@@ -26,7 +26,17 @@ pub fn State.own_answer_row(self, user: User, article_id: Int) -> Private<Answer
   @answers.get((seat.delegation_id, article_id))
 }
 
-// ## Edits
+// ## Seats
+// A seat decides whose answers are the user's own. The store's rules don't see an edit that's never
+// saved, so without `Staff` here, a query could seat its user anywhere in a copy of the State.
+
+pub fn State.put_seat(edit self, _: Staff, user_id: Str, take seat: Seat) {
+  @seats.put(user_id, seat)
+}
+
+pub fn State.remove_seat(edit self, _: Staff, user_id: Str) { @seats.remove(user_id) }
+
+// ## Other edits
 // These tell their caller nothing, and `State.rules` says who may make them.
 
 pub fn State.put_bundle(edit self, id: Str, take bundle: Bundle) { @bundles.put(id, bundle) }

@@ -106,7 +106,7 @@ NewLink is backend.Change {
 export mutation withdraw(chair: Staff, edit db: State, edit tx: Tx, id: Text) {
   members.withdraw_invitation(edit tx, id, members.as_staff(chair), database)
   db.names.remove(id)
-  db.seats.remove(id)
+  db.remove_seat(chair, id)
 }
 
 export mutation move(
@@ -161,10 +161,10 @@ fn put_in_place(
   members.set_role(edit tx, id, place.role.rank(), members.as_staff(chair), database)
   if place.role is :delegate and place.delegation_id is some(delegation_id) {
     delegations.check_exists(db, delegation_id)
-    db.seats.put(id, Seat { delegation_id })
+    db.put_seat(chair, id, Seat { delegation_id })
     return place
   }
 
-  db.seats.remove(id)
+  db.remove_seat(chair, id)
   Place { role: place.role }
 }

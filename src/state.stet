@@ -106,7 +106,9 @@ pub type State {
   pub names: store.Table<Text, Name> = store.Table(),  // by user id
   pub articles: Articles = store.Table(),
   pub delegations: store.Table<Text, Delegation, store.InMemory, DelegationIndexes> = store.Table(),
-  pub seats: store.Table<Text, Seat, store.InMemory, SeatIndexes> = store.Table(),  // by user id
+
+  // By user id. Only a chair's call can edit these, through hidden.stet.
+  pub readonly seats: store.Table<Text, Seat, store.InMemory, SeatIndexes> = store.Table(),
   bundles: Bundles = store.Table(),  // Other modules go through hidden.stet.
 
   // Only `put_agenda` and `remove_agenda` edit these, and main.stet says who may call those.
