@@ -33,7 +33,7 @@ view ArticlesScreen() at "/setup/articles" in Setup {
       match field {
         "heading.number" => "{article.heading.number}"
         "heading.title" => {
-          {article.heading.title}
+          <span>{article.heading.title}</span>
           if article.is_concluded { " " <span class="badge success">"Concluded"</span> }
         }
         else => <ArticleButtons article={article}/>

@@ -40,7 +40,7 @@ view PeopleScreen() at "/setup/people" in Setup {
 }
 
 view PersonName(person: Person) {
-  "{person.name} "
+  <span>"{person.name} "</span>
   if person.is_invited { <span class="badge">"Invited"</span> }
   if person.is_disabled { <span class="badge danger">"Disabled"</span> }
 }
