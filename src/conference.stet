@@ -1,5 +1,6 @@
 // The conference's name and time zone.
 import calls { Edit }
+import time { Date }
 import tzdata
 import server/backend { Now, Staff }
 import ./state { Conference, State, Title }
@@ -12,6 +13,14 @@ export query details(_: Staff, db: State) -> Details { details_of(db) }
 export query zones(_: Staff) -> List<Text> { tzdata.names() }
 
 export mutation change(_: Staff, edit db: State, now: Now, change: Edit<Details>) -> Details {
+  // Nothing undoes `fixed_through`, so it must only take in days that had already passed.
+  spec old_today = (old db).today(now)
+  claim if succeeds {
+    every day: Date {
+      if db.is_fixed(day, old_today) { (old db).is_fixed(day, old_today) }
+    }
+  }
+
   wanted = change.over(details_of(db))
   zone = wanted.zone else ""
   if tzdata.load(zone) is none {
