@@ -4,7 +4,10 @@
 - **What does a date mean once it has passed?** The brief doesn't say. Here it still counts as a date, but nobody is taken to be ready until they say so. A bundle that could otherwise open is listed apart, under "Word overdue".
 - **May the chair open something before its date?** Here they may, since one silent delegation could otherwise block the conference. They have to say that they mean it.
 - **May the chair see who gave which answer?** Here they may, since they need to know whom to ask.
-- **Has a day passed, if a change of time zone brings it back?** Here it has, but only for an agenda that was already published for it, and for the days before that one. So a chair who picks a zone that's ahead by mistake may fix today's agenda early, and can't undo that.
+- **Has a day passed, if a change of time zone brings it back?** Here it has, but only for an agenda that was already published for it, and for the days before that one. So a chair who picks a zone that's ahead by mistake may fix today's agenda early, and across the date line even tomorrow's. They aren't warned, and can't undo it. The alternatives are to ask first, or to go by the new zone alone.
+- **Should a split look past overdue word?** Here it goes by dates alone. Say that word on one article is overdue, and on the other is due tomorrow. Splitting off the first would let the second open tomorrow, but the board suggests splitting off the second, which has the later date. It also suggests a split for a bundle that's due today and is already under "Can open". The alternative is to suggest whichever split brings the rest under "Can open" sooner.
+- **Should a delegation be able to see who sits in it?** Here it can't, and an answer shows only its author's name, which two accounts can share. So a chair can seat a second account under a real delegate's name, and answer as them. The alternative is to show a delegation its delegates' addresses, and each answer's.
+- **Should strangers be able to join?** Here anyone with an address can, with no limit on how many, and each is added to the chair's list of people. They see nothing until they're seated. The alternative is invitations alone, by share/joining.stet.
 
 ## Rules that always hold
 
@@ -33,8 +36,9 @@
 ## Other rules that a user would notice
 - Days are those of the conference's time zone, which is UTC until the chair sets it.
 - An agenda that's fixed by an earlier time zone is still shown as today's, but can't be revised or withdrawn. Everything else follows the new zone.
-- Articles are numbered as 12, 12 bis, 12 ter and so on. No two share a number, and no two delegations share a name.
+- Articles are numbered as 12, 12 bis, 12 ter and so on, up to 12 octies. No two share a number, and no two delegations share a name.
 - An address is only invited once. Until it has accepted, the chair can send it a new link, which ends the old one and keeps its seat.
+- A delegation's count of delegates includes those who are disabled or haven't accepted.
 - Removing a delegation frees its seats. A delegate who is made a chair gives up their seat.
 - A delegation can't await word by a day that has passed. It can take an answer back, which leaves it missing.
 - Removing an article or a delegation deletes its answers. Editing an article's number or title keeps them.
@@ -42,5 +46,5 @@
 - Once a bundle's date has come, a split is only suggested if nobody is waiting on the rest at all.
 - With no delegations, everything is undated. A new delegation leaves everything undated until it answers. An article that concerns nobody is ready.
 - Each day has at most one agenda, with at least one item and no article twice. A new version may keep an item that was already on it, whatever has happened on the board since.
-- A draft agenda isn't saved. The page asks before leaving one that the chair has changed, and shows the whole of the version that it would replace.
+- A draft agenda isn't saved. The page asks before leaving one that the chair has changed, though a phone may not ask at a reload. It shows the whole of the version that it would replace.
 - The chair can mark a bundle or a lone article as concluded. Its articles then leave the board and the delegations' lists. One that's reopened stands alone, with the answers that it had.

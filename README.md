@@ -22,13 +22,14 @@ Open http://127.0.0.1:8081 and sign in, as the chair. Under Setup, paste in the 
 
 **Agendas:**
 - A mutation can only replace an agenda with its next version, or remove it, and never along with a change to the articles, delegations, seats, bundles or time zone. Outside src/state.stet and its parts, the compiler lets only the exports that publish and withdraw edit one, and no other file's export call those.
-- Nobody can change one once its day has passed, even by setting the time zone back.
-- Publishing saves the items that the chair chose, over a version that they had seen. Each new item is a whole bundle or a lone article, and can open that day unless the chair insists. Readers are sent the items as they were saved.
+- Nobody can change one once its day has passed, even by setting the time zone back. Changing the zone fixes no day that hasn't passed in the old zone or the new.
+- Publishing saves the items that the chair chose, over a version that they had seen. Each new item is a whole bundle or a lone article, and can open that day unless the chair insists. Readers are sent the items as they were saved. That an item has its bundle's or its article's title is only tested.
 
 **Who may see and do what:**
 - No mutation lets anyone but a chair change the conference, articles, delegations, seats, bundles or agendas.
+- An invitation doesn't change the name or the seat of anyone who already has a name in the list of people. That it leaves their role alone is only tested.
 - A delegate's three queries and two saves give the same replies and refusals, whatever another delegation has answered and whatever the chair has bundled.
-- Those proofs name today's exports. For any other, the compiler only lets a chair's call read the bundles, or any answers but the user's own. That's as good as the few functions in src/hidden.stet.
+- Those proofs name today's exports. For any other, the compiler only lets a chair's call read the bundles, or any answers but the user's own. That's as good as the few functions in src/hidden.stet, and doesn't stop a chair's call from saving a secret where delegates can read it.
 
 The proofs stop at the server's replies. They take today's date as given, and don't show that a fair request is accepted.
 
@@ -38,12 +39,12 @@ The store refuses a change that would put an article in two bundles, leave a bun
 ## What's only tested
 - **A conference played at random,** against a plain model. Delegations come and go, delegates move, days pass, and the time zone changes. The two have to accept the same requests, and show the same board, grid, answers and agendas. This covers that fair requests are accepted, that no agenda has an article twice, and what splitting, concluding and removing do.
 - **Access.** Every route refuses a delegate unless it's on a short list. Scenes that are played twice, with and without a secret, check that the chair's other changes don't give it away.
-- **The page,** against the real server, along with today's date, stale screens, races, lost replies and crashes.
+- **The page,** against the real server, along with today's date, stale screens, unsaved drafts, races, lost replies and crashes.
 - **Size.** `stet test --scripts` runs the built server with 193 delegations and 120 articles.
 
 ## What it doesn't protect against
-- Chairs are trusted. One could seat a second account of their own in a delegation, though each answer shows who gave it. Any chair can demote or disable another.
-- Delegations may infer something from what the chair puts on an agenda, or leaves off. One that watches its own network traffic can tell when something was saved, though not what.
+- Chairs are trusted. One could seat a second account of their own in a delegation, even under a real delegate's name, and its answers would look like that delegate's. Any chair can demote or disable another.
+- Delegations may infer something from what the chair puts on an agenda, or leaves off. One that times the server's replies may be able to tell when something was saved, though not what.
 - The server's clock is trusted. Setting that back would reopen a past agenda.
 - The data on the server's disk isn't encrypted.
 
