@@ -2,7 +2,10 @@ import calls { Seen }
 import test_tabs { BrowserTab, css }
 import server/scenarios { TestClient, kill, start, wait }
 import ./account { signed_in }
-import ./fixtures { answer, answering, bundle, by, convene, in_session, march, stances }
+import ./fixtures {
+  Pair, answer, answering, bundle, by, convene, convene_in_january, in_session, january, march,
+  stances,
+}
 import ./main { play }
 
 with scenarios
@@ -210,6 +213,65 @@ test "a split doesn't promise a day if the rest has overdue word" with test_tabs
     answer(hall.fiji, "2", by(4))
     wait(5s)
     expect tab.texts(css(".suggestion b")) == ["tomorrow, if overdue word comes too"]
+  })
+}
+
+// It's the 9th, and the first few articles are bundled. Chile's word on each is due on these days.
+fn awaiting_chile(due: [Int]) -> Pair {
+  pair = convene_in_january()
+  for index, day in due { answer(pair.chile, "{index + 1}", :awaiting(january(day))) }
+  _ = bundle(pair.chair, "Package", List.filled_by(due.size, index => index + 1))
+  wait(48h)
+  pair
+}
+
+fn suggestions(tab: BrowserTab) -> List<Text> { tab.texts(css(".suggestion p")) }
+
+test "the split that would let work begin comes first, and the chair can make either"
+    with test_tabs {
+  play(() => {
+    tab = awaiting_chile([8, 10]).chair.open_tab("/board")
+    expect tab.is_visible("Sunday, January 10, 2027")
+    expect suggestions(tab) == [
+      "Without Article 1, the rest could open tomorrow.",
+      "Without Article 2, the rest could open once overdue word comes.",
+    ]
+    expect shades(tab, :overdue, 1, 4) == "waiting after_split* after_split after_split"
+    expect tab.texts(css(".stats .tone-split")) == ["1"]
+
+    tab.click(each("Split off Article 1", "Split off Article 2"))
+    tab.click("Split")
+    expect titles(tab, :clear) == ["Quotas Article 2"]
+    expect titles(tab, :overdue) == ["Scope Article 1"]
+  })
+}
+
+test "overdue word is split from what's due today, until that word comes" with test_tabs {
+  play(() => {
+    pair = awaiting_chile([8, 9])
+    tab = pair.chair.open_tab("/board?day=2027-01-09")
+    expect suggestions(tab) == ["Without Article 1, the rest could open today."]
+    expect shades(tab, :overdue, 1, 2) == "after_split* after_split"
+
+    answer(pair.chile, "1", :ready)
+    wait(5s)
+    expect titles(tab, :clear) == ["Package Articles 1, 2"] and suggestions(tab).is_empty()
+  })
+}
+
+test "overdue word is split off even if that leaves the bundle's date as it was" with test_tabs {
+  play(() => {
+    tab = awaiting_chile([8, 12, 12]).chair.open_tab("/board")
+    expect suggestions(tab) == ["Without Article 1, the rest could open on Tue, Jan 12."]
+    expect shades(tab, :later, 1, 5) == "waiting waiting* waiting after_split after_split"
+  })
+}
+
+test "with two articles overdue, only the one that's due later is split off" with test_tabs {
+  play(() => {
+    tab = awaiting_chile([8, 7, 12]).chair.open_tab("/board")
+    expect suggestions(tab) == ["Without Article 3, the rest could open once overdue word comes."]
+    expect shades(tab, :later, 1, 5) == "waiting waiting* waiting doubtful doubtful"
   })
 }
 

@@ -1,7 +1,7 @@
 // A small conference for scenes to start from. A scene begins on Monday 1 March 2027, at 09:00 UTC.
 import calls { Edit, ExportCall, Seen }
 import time { Date }
-import server/scenarios { TestClient }
+import server/scenarios { TestClient, move_clock }
 import ../share/readiness { Stance }
 import ./account { signed_in }
 import ./agendas { Agenda, Pick }
@@ -105,4 +105,26 @@ pub fn publish(chair: TestClient, day: Int, picks: List<Pick>) {
 pub fn set_zone(chair: TestClient, zone: Text) {
   saved = chair.send(Server.conference.details())
   _ = chair.send(Server.conference.change(Edit.of(saved, conference.Details { ..saved, zone })))
+}
+
+// ## A conference of two, in January
+
+pub data Pair { chair: TestClient, chile: TestClient, fiji: TestClient }
+
+pub fn january(day: Int) -> Date { Date.of(2027, 1, day) else panic("January has no such day") }
+
+// Sets the server's clock to a time in UTC, such as "23:00".
+pub fn set_clock(day: Date, time_of_day: Str) {
+  move_clock((time.parse("{day}T{time_of_day}:00Z") else panic("not a time")) - Clock.now())
+}
+
+// It's the 7th. Fiji is ready on all three articles, and Chile hasn't answered.
+pub fn convene_in_january() -> Pair {
+  set_clock(january(7), "09:00")
+  chair = signed_in("chair")
+  chair.send(Server.articles.add("1 Scope\n2 Quotas\n3 Transfers"))
+  chair.send(Server.delegations.add("Chile\nFiji"))
+  fiji = seated(chair, "filipe", "Fiji")
+  fiji.send(Server.answers.give(lines(fiji, ["1", "2", "3"]), :ready, ""))
+  Pair { chile: seated(chair, "carla", "Chile"), fiji, chair }
 }
