@@ -1,6 +1,6 @@
 // Where taking one article out of a bundle would let the rest begin sooner.
 import time { Date }
-import ./readiness { Answers, Opening, bundle_opening }
+import ./readiness { Answers, Opening, bundle_opening, outlook }
 
 // `index` is the position of the article to take out, and `rest` is when the others could open.
 pub data Split { index: Size, rest: Opening }
@@ -20,6 +20,16 @@ pub fn find(articles: [Answers], today: Date) -> Split? {
     }
   }
 
+  // No day is lost on which the rest could have opened.
+  claim if articles.size >= 2 {
+    every index in 0..articles.size {
+      if gains_a_day(without(articles, index), articles, today) { result?.index == index }
+    }
+  }
+
+  // A bundle that can open today is left whole.
+  claim if outlook(articles, today, today) is :clear { result is none }
+
   // The chair is never told to break up a bundle for nothing.
   claim if result is some(split) {
     articles.size >= 2
@@ -35,6 +45,16 @@ pub fn find(articles: [Answers], today: Date) -> Split? {
   }
 
   none
+}
+
+// Whether there's a day, from today on, when the rest would be under "Can open" and the whole
+// wouldn't.
+spec fn gains_a_day(rest: [Answers], whole: [Answers], today: Date) -> Bool {
+  any day: Date {
+    today <= day
+      and outlook(rest, today, day) is :clear
+      and outlook(whole, today, day) is not :clear
+  }
 }
 
 // Once a bundle's date has come, an even earlier date gains nothing. It then only helps to leave
