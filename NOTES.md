@@ -5,7 +5,6 @@
 - **May the chair open something before its date?** Here they may, since one silent delegation could otherwise block the conference. They have to say that they mean it.
 - **May the chair see who gave which answer?** Here they may, since they need to know whom to ask.
 - **Has a day passed, if a change of time zone brings it back?** Here it has, but only for an agenda that was already published for it, and for the days before that one. So a chair who picks a zone that's ahead by mistake may fix today's agenda early, and across the date line even tomorrow's. They aren't warned, and can't undo it. The alternatives are to ask first, or to go by the new zone alone.
-- **Should a split look past overdue word?** Here it goes by dates alone. Say that word on one article is overdue, and on the other is due tomorrow. Splitting off the first would let the second open tomorrow, but the board suggests splitting off the second, which has the later date. It also suggests a split for a bundle that's due today and is already under "Can open". The alternative is to suggest whichever split brings the rest under "Can open" sooner.
 - **Should a delegation be able to see who sits in it?** Here it can't, and an answer shows only its author's name, which two accounts can share. So a chair can seat a second account under a real delegate's name, and answer as them. The alternative is to show a delegation its delegates' addresses, and each answer's.
 - **Should strangers be able to join?** Here anyone with an address can, with no limit on how many, and each is added to the chair's list of people. They see nothing until they're seated. The alternative is invitations alone, by share/joining.stet.
 
@@ -24,7 +23,10 @@
 - A bundle's date is the latest date given by any concerned delegation for any of its articles.
 - One missing answer leaves a bundle undated.
 - A bundle is only called ready if nobody is waiting on any of it.
-- A split is only suggested if the rest could then begin sooner, and none that would is missed.
+- Every split that helps is suggested, and no other. A split helps in one of two ways, which are shown in this order:
+  1. The rest would come under "Can open" on an earlier day than the whole bundle, counting from today. Anything with a missing answer or overdue word has no such day, so any day is earlier.
+  2. The rest has overdue word but no missing answer, and the whole is undated, or is dated after both today and the rest.
+- A bundle that can open today gets no suggestion.
 
 ### Bundles and agendas
 - An article is in at most one bundle, and a bundle has at least two articles.
@@ -43,7 +45,7 @@
 - A delegation can't await word by a day that has passed. It can take an answer back, which leaves it missing.
 - Removing an article or a delegation deletes its answers. Editing an article's number or title keeps them.
 - A bundle that's left with one article is dissolved. An article in no bundle is dated by itself.
-- Once a bundle's date has come, a split is only suggested if nobody is waiting on the rest at all.
+- The chair can make either of a bundle's splits. "Sooner if split" counts bundles, and the calendar stripes the days on which the rest could open and the whole couldn't.
 - With no delegations, everything is undated. A new delegation leaves everything undated until it answers. An article that concerns nobody is ready.
 - Each day has at most one agenda, with at least one item and no article twice. A new version may keep an item that was already on it, whatever has happened on the board since.
 - A draft agenda isn't saved. The page asks before leaving one that the chair has changed, though a phone may not ask at a reload. It shows the whole of the version that it would replace.

@@ -14,7 +14,7 @@ Open http://127.0.0.1:8081 and sign in, as the chair. Under Setup, paste in the 
 - A bundle's date is the latest that any delegation gave for any of its articles, and one missing answer leaves it undated. So does having no delegations. The soonest come first.
 - It's "Undated" if an answer is missing, and otherwise "Later" if any word is due after the day in question, "Word overdue" if any was due before today, and "Can open" if none of those is so.
 - It lists just the delegations that haven't answered or are awaiting word, each under what it said.
-- A suggested split gives the rest an earlier date, and if any split would help, one is suggested. NOTES.md says what counts as helping once a bundle's date has come.
+- Every split that helps is suggested, and no other, with the date that the rest would have. NOTES.md gives the two ways of helping, and the splits come in that order.
 
 **Answers:**
 - No mutation lets anyone but a delegation's own delegates give or change its answers, or take them back, unless their article or their delegation is being deleted.

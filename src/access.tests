@@ -91,7 +91,7 @@ fn act_as_chile(hall: Hall) {
 // Each of these would succeed if the chair sent it.
 fn try_chairs_work(chair: TestClient, outsider: TestClient, status: Int) {
   topics = chair.send(Server.board.for_day(none)).topics
-  split = topics.filter_map(topic => copy topic.split).first() else never
+  split = topics.flat_map(topic => copy topic.splits).first() else never
   (scope, article) = (pick(chair, "Scope"), copy chair.send(Server.articles.list())[0])
   retitling = Edit.of(article.heading, article.heading)
   ann = chair.send(Server.people.list()).first_where(it => it.is_invited) else never

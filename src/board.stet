@@ -10,8 +10,8 @@ import ../share/splitting
 import ./access
 import ./articles { Article }
 import ./board_claims {
-  are_holdups, group_of, ids_in, is_answered, is_dated, is_given, is_listed, is_overdue,
-  is_split_right, is_whole, open_at, outlook_of,
+  are_holdups, are_splits, group_of, helps, ids_in, is_answered, is_dated, is_given, is_listed,
+  is_overdue, is_whole, open_at, outlook_of,
 }
 import ./bundles { Bundle }
 import ./delegations { Delegation }
@@ -36,7 +36,7 @@ pub data Topic {
   outlook: Outlook,
   has_overdue: Bool,
   holdups: List<Holdup>,
-  split: Split?,
+  splits: List<Split>,
 }
 
 pub data DatedArticle { article: Article, opening: Opening, has_overdue: Bool }
@@ -65,8 +65,8 @@ export query for_day(chair: Staff, db: State, now: Now, day: Date?) -> Board {
 // Makes a split that the board suggested, unless new answers have changed what it would gain.
 export mutation split_off(chair: Staff, edit db: State, now: Now, seen: Seen<Split>) {
   today = db.today(now)
-  splits = work_out(chair, db, today, today).topics.filter_map(topic => copy topic.split)
-  split = splits.first_where(it => it.bundle.id == seen.value.bundle.id)
+  splits = work_out(chair, db, today, today).topics.flat_map(topic => copy topic.splits)
+  split = splits.first_where(it => it.article.id == seen.value.article.id)
     else fail calls.invalid("That split would no longer help, so it wasn't made.")
   seen.check_unchanged(split)
   bundles.release(chair, edit db, split.article.id)
@@ -88,9 +88,7 @@ export mutation conclude(chair: Staff, edit db: State, seen: Seen<AgendaItem>) {
 pub fn work_out(chair: Staff, db: State, today: Date, day: Date) -> Board {
   claim result.today == today and result.day == day
   claim every topic in result.topics { is_whole(db, topic) and is_dated(db, topic, today, day) }
-  claim every topic in result.topics {
-    is_split_right(db, group_of(topic), topic.opening, topic.split, today)
-  }
+  claim every topic in result.topics { are_splits(db, group_of(topic), topic.splits, today) }
 
   claim every topic in result.topics { are_holdups(db, ids_in(topic), topic.holdups) }
 
@@ -133,7 +131,7 @@ fn topic_for(
   claim identical(group_of(result), group)
   claim group.is_listed_as(result.item)
   claim is_dated(db, result, today, day)
-  claim is_split_right(db, group, result.opening, result.split, today)
+  claim are_splits(db, group, result.splits, today)
   claim are_holdups(db, ids_in(result), result.holdups)
 
   answers = group.articles.map(article => answers_on(chair, db, everyone, article.id))
@@ -160,27 +158,26 @@ fn topic_for(
     outlook: readiness.outlook(answers, today, day),
     has_overdue: answers.any(given => readiness.has_overdue(given, today)),
     holdups: holdups(answers, everyone),
-    split: split_for(group, answers, today),
+    splits: splits_for(group, answers, today),
   }
 
   prove ids_in(topic) == ids
-  proof same_split(db, everyone, group, answers, today, topic.split)
+  proof same_splits(db, everyone, group, answers, today, topic.splits)
   proof same_holdups(db, everyone, ids, answers, topic.holdups)
   topic
 }
 
-fn split_for(group: bundles.Group, answers: [Answers], today: Date) -> Split? {
+fn splits_for(group: bundles.Group, answers: [Answers], today: Date) -> List<Split> {
   proved require group.articles.size == answers.size, group.bundle is not none or answers.size < 2
-  claim is_split_of(group, answers, today, result)
+  claim are_splits_of(group, answers, today, result)
 
-  found = try splitting.find(answers, today)
-  Split {
-    bundle: try group.bundle,
+  bundle = group.bundle else return []
+  splitting.find(answers, today).map(found => Split {
+    bundle,
     article: group.articles[found.index],
     rest: found.rest,
-    rest_has_overdue: splitting.without(answers, found.index)
-      .any(it => readiness.has_overdue(it, today)),
-  }
+    rest_has_overdue: found.rest_has_overdue,
+  })
 }
 
 // Missing answers come first, and then the latest dates.

@@ -90,7 +90,7 @@ test "a delegate can't read the board" {
 test "a split isn't made if new answers have changed what it would gain" {
   play(() => {
     hall = in_session()
-    splitting = Server.board.split_off(Seen.of(topic(hall.chair, "Catch limits").split else never))
+    splitting = Server.board.split_off(Seen.of(copy topic(hall.chair, "Catch limits").splits[0]))
     expect hall.chile.send(splitting) fails e and e.kind is :forbidden
     answer(hall.chile, "2", by(8))
     expect hall.chair.send(splitting) fails e and e.code == "changed_elsewhere"
@@ -208,11 +208,12 @@ test "a split doesn't promise a day if the rest has overdue word" with test_tabs
     hall = in_session()
     wait(48h)
     tab = hall.chair.open_tab("/board")
-    expect tab.texts(css(".suggestion b")) == ["once overdue word comes"]
+    expect tab.texts(css(".suggestion b")) == ["on Tue, Mar 9", "once overdue word comes"]
     expect shades(tab, :later, 1, 2) == "waiting waiting*"
     answer(hall.fiji, "2", by(4))
     wait(5s)
-    expect tab.texts(css(".suggestion b")) == ["tomorrow, if overdue word comes too"]
+    expect tab.texts(css(".suggestion b"))
+      == ["on Tue, Mar 9", "tomorrow, if overdue word comes too"]
   })
 }
 

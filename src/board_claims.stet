@@ -2,7 +2,6 @@
 // call the code that gathers or dates the answers.
 import time { Date }
 import ../share/readiness { Opening, Outlook, Stance }
-import ../share/splitting { is_sooner }
 import ./access { saved_stance }
 import ./board { Holdup, Split, Topic }
 import ./bundles
@@ -75,28 +74,46 @@ pub spec fn is_dated(db: State, topic: Topic, today: Date, day: Date) -> Bool {
     }
 }
 
-// A split that's suggested does what it says, and none that would help is missed.
-pub spec fn is_split_right(
-  db: State,
-  group: bundles.Group,
-  whole: Opening,
-  split: Split?,
-  today: Date,
-) -> Bool {
+// Each split that helps is suggested, and no other. Each does what it says, and one that leaves
+// overdue word comes last.
+pub spec fn are_splits(db: State, group: bundles.Group, splits: [Split], today: Date) -> Bool {
   ids = group.articles.map(it => it.id)
-  match split {
-    some(suggested) => group.bundle == suggested.bundle
-      and is_sooner(suggested.rest, whole, today)
-      and any i in 0..ids.size {
-        group.articles[i] == suggested.article
-          and open_at(db, ids.without(i), suggested.rest)
-          and suggested.rest_has_overdue == is_overdue(db, ids.without(i), today)
-      }
-    none => ids.size < 2 or every i in 0..ids.size {
-      every rest: Opening {
-        if open_at(db, ids.without(i), rest) { not is_sooner(rest, whole, today) }
-      }
+  (every split in splits {
+    group.bundle == split.bundle and any i in 0..ids.size {
+      group.articles[i] == split.article
+        and helps(db, ids, i, today)
+        and open_at(db, ids.without(i), split.rest)
+        and split.rest_has_overdue == is_overdue(db, ids.without(i), today)
     }
+  })
+    and (every i in 0..ids.size {
+      if helps(db, ids, i, today) {
+        any split in splits { split.article == group.articles[i] }
+      }
+    })
+    and every i in 1..splits.size { splits[i - 1].rest_has_overdue <= splits[i].rest_has_overdue }
+}
+
+// Whether it helps to split off the article at `index`, in either of the ways that NOTES.md gives.
+pub spec fn helps(db: State, ids: [Int], index: Int, today: Date) -> Bool {
+  rest = ids.without(index)
+  ids.size >= 2 and (gains_a_day(db, rest, ids, today) or might_gain_a_day(db, rest, ids, today))
+}
+
+pub spec fn gains_a_day(db: State, rest: [Int], whole: [Int], today: Date) -> Bool {
+  any day: Date {
+    today <= day
+      and outlook_of(db, rest, today, day) is :clear
+      and outlook_of(db, whole, today, day) is not :clear
+  }
+}
+
+pub spec fn might_gain_a_day(db: State, rest: [Int], whole: [Int], today: Date) -> Bool {
+  is_overdue(db, rest, today) and any sooner: Date {
+    open_at(db, rest, :on(sooner))
+      and (open_at(db, whole, :undated) or any later: Date {
+        open_at(db, whole, :on(later)) and today < later and sooner < later
+      })
   }
 }
 

@@ -79,52 +79,78 @@ proof fn same_groups(topics: [Topic], groups: [bundles.Group], id: Int) {
   }
 }
 
-spec fn is_split_of(group: bundles.Group, answers: [Answers], today: Date, split: Split?) -> Bool {
-  whole = readiness.bundle_opening(answers)
-  match split {
-    some(suggested) => answers.size >= 2
-      and group.bundle == suggested.bundle
-      and splitting.is_sooner(suggested.rest, whole, today)
-      and any i in 0..answers.size {
-        group.articles[i] == suggested.article
-          and suggested.rest == readiness.bundle_opening(splitting.without(answers, i))
-          and suggested.rest_has_overdue
-            == splitting.without(answers, i).any(it => readiness.has_overdue(it, today))
-      }
-    none => answers.size < 2 or every i in 0..answers.size {
-      not splitting.is_sooner(readiness.bundle_opening(splitting.without(answers, i)), whole, today)
+spec fn are_splits_of(
+  group: bundles.Group,
+  answers: [Answers],
+  today: Date,
+  splits: [Split],
+) -> Bool {
+  (every split in splits {
+    group.bundle == split.bundle and any i in 0..answers.size {
+      group.articles[i] == split.article
+        and splitting.helps(answers, i, today)
+        and split.rest == readiness.bundle_opening(answers.without(i))
+        and split.rest_has_overdue == splitting.is_overdue(answers.without(i), today)
     }
-  }
+  })
+    and (every i in 0..answers.size {
+      if splitting.helps(answers, i, today) {
+        any split in splits { split.article == group.articles[i] }
+      }
+    })
+    and every i in 1..splits.size { splits[i - 1].rest_has_overdue <= splits[i].rest_has_overdue }
 }
 
-proof fn same_split(
+proof fn same_splits(
   db: State,
   everyone: [Delegation],
   group: bundles.Group,
   answers: [Answers],
   today: Date,
-  split: Split?,
+  splits: [Split],
 ) {
   require delegations.are_all(db, everyone),
     are_gathered(db, everyone, group.articles.map(it => it.id), answers)
-  require is_split_of(group, answers, today, split)
-  claim is_split_right(db, group, readiness.bundle_opening(answers), split, today)
+  require are_splits_of(group, answers, today, splits)
+  claim are_splits(db, group, splits, today)
 
   ids = group.articles.map(it => it.id)
   if ids.size >= 2 {
     prove every i in 0..ids.size {
-      open_at(db, ids.without(i), readiness.bundle_opening(splitting.without(answers, i)))
-        and (every rest: Opening {
-          if open_at(db, ids.without(i), rest) {
-            rest == readiness.bundle_opening(splitting.without(answers, i))
-          }
-        })
-        and is_overdue(db, ids.without(i), today)
-          == splitting.without(answers, i).any(it => readiness.has_overdue(it, today))
+      open_at(db, ids.without(i), readiness.bundle_opening(answers.without(i)))
+        and is_overdue(db, ids.without(i), today) == splitting.is_overdue(answers.without(i), today)
+        and helps(db, ids, i, today) == splitting.helps(answers, i, today)
     } by {
-      same_opening(db, everyone, ids.without(i), splitting.without(answers, i))
-      same_outlook(db, everyone, ids.without(i), splitting.without(answers, i), today, today)
+      same_rest(db, everyone, ids, answers, i, today)
     }
+  }
+}
+
+proof fn same_rest(
+  db: State,
+  everyone: [Delegation],
+  ids: [Int],
+  answers: [Answers],
+  index: Int,
+  today: Date,
+) {
+  require delegations.are_all(db, everyone), are_gathered(db, everyone, ids, answers)
+  require ids.size >= 2, 0 <= index < ids.size
+  claim open_at(db, ids.without(index), readiness.bundle_opening(answers.without(index)))
+  claim is_overdue(db, ids.without(index), today)
+    == splitting.is_overdue(answers.without(index), today)
+  claim helps(db, ids, index, today) == splitting.helps(answers, index, today)
+
+  (rest_ids, rest) = (ids.without(index), answers.without(index))
+  same_opening(db, everyone, ids, answers)
+  same_opening(db, everyone, rest_ids, rest)
+  same_outlook(db, everyone, rest_ids, rest, today, today)
+  prove every day: Date {
+    readiness.outlook(answers, today, day) == outlook_of(db, ids, today, day)
+      and readiness.outlook(rest, today, day) == outlook_of(db, rest_ids, today, day)
+  } by {
+    same_outlook(db, everyone, ids, answers, today, day)
+    same_outlook(db, everyone, rest_ids, rest, today, day)
   }
 }
 

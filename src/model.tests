@@ -43,7 +43,7 @@ type Step =
   | bundle(Choice, Choice, Choice)
   | add_to_bundle(bundle: Choice, article: Choice)
   | dissolve(Choice)
-  | split(Choice)
+  | split(bundle: Choice, suggestion: Choice)
   | conclude(Choice)
   | reopen(Choice)
   | add_article
@@ -109,12 +109,30 @@ test "the server agrees with a plain conference as the days pass" with scenarios
     :set_zone(:kiritimati),
     :half_a_day,
     :half_a_day,
-    :split(0),
+    :split(0, 0),
     :add_to_agenda(0, :topic(0), false),
     :answer(0, 1, :ready),
     :answer(2, 4, :ready),
-    :split(0),
+    :split(0, 0),
     :publish(1, :published(1), true),
+  ])
+}
+
+// Random steps seldom leave one article of a bundle overdue, so this one draws just the answers.
+test "the server agrees with a plain conference on splits, as word falls overdue" (
+  replies: [Reply; 3],
+) with scenarios {
+  set_time_limit(2m)
+  play_both([
+    :add_to_bundle(0, 4),
+    :answer(0, 1, replies[0]),
+    :answer(1, 2, replies[1]),
+    :answer(2, 4, replies[2]),
+    :half_a_day,
+    :half_a_day,
+    :half_a_day,
+    :half_a_day,
+    :split(0, 1),
   ])
 }
 
@@ -172,7 +190,7 @@ fn as_plain(topic: Topic) -> PlainTopic {
     outlook: topic.outlook,
     has_overdue: topic.has_overdue,
     waiting_on: topic.holdups.map(it => (it.stance, copy it.delegations)),
-    split: topic.split.map(it => (it.article.id, it.rest)),
+    splits: topic.splits.map(it => (it.article.id, it.rest, it.rest_has_overdue)),
   }
 }
 
@@ -217,10 +235,12 @@ fn Game.take_step(edit self, step: Step) {
       @chair.send(Server.bundles.dissolve(Seen.of(@topic(ids).bundle else never)))
       @plain.bundles.retain(other => other != ids)
     }
-    :split(which) => {
+    :split(which, suggestion) => {
       ids = choose(@plain.bundles, which) else return
-      (id, _) = @plain.split(ids) else return
-      @chair.send(Server.board.split_off(Seen.of(@topic(ids).split else never)))
+      (id, _, _) = choose(@plain.splits(ids), suggestion) else return
+      @chair.send(
+        Server.board.split_off(Seen.of(choose(@topic(ids).splits, suggestion) else never))
+      )
       @plain.unbundle(id)
     }
     :conclude(which) => {

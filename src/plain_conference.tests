@@ -27,8 +27,11 @@ pub data PlainTopic {
   outlook: Outlook,
   has_overdue: Bool,
   waiting_on: List<(Stance?, List<Text>)>,
-  split: (Int, Opening)?,
+  splits: List<PlainSplit>,
 }
+
+// The article to split off, the date of the rest, and whether that has overdue word.
+pub type PlainSplit = (Int, Opening, Bool)
 
 pub const bundle_name = "Package"
 
@@ -69,7 +72,7 @@ pub fn Plain.board(self, day: Date) -> List<PlainTopic> {
     outlook: @outlook(ids, day),
     has_overdue: @has_overdue(ids),
     waiting_on: @waiting_on(ids),
-    split: @split(ids),
+    splits: @splits(ids),
   })
 }
 
@@ -122,13 +125,24 @@ fn Plain.waiting_on(self, ids: [Int]) -> List<(Stance?, List<Text>)> {
   found
 }
 
-// Only an article that's later than all the others is worth splitting off.
-pub fn Plain.split(self, ids: [Int]) -> (Int, Opening)? {
-  [latest] = ids.filter(id => @wait([id]) == @wait(ids)) else return none
-  if ids.size < 2 { return none }
-  rest = @wait(ids.filter(id => id != latest))
-  has_come = @wait(ids) <= wait_until(@today())
-  if has_come and rest != no_wait { none } else { (latest, opening_after(rest)) }
+// The wait until these would come under "Can open", counting from today.
+fn Plain.wait_to_open(self, ids: [Int]) -> Int {
+  if @has_overdue(ids) { endless } else { max(@wait(ids), wait_until(@today())) }
+}
+
+pub fn Plain.splits(self, ids: [Int]) -> List<PlainSplit> {
+  if ids.size < 2 { return [] }
+  var sooner = List<PlainSplit>(), once_word_comes = List<PlainSplit>()
+  for id in ids {
+    rest = ids.filter(other => other != id)
+    split = (id, opening_after(@wait(rest)), @has_overdue(rest))
+    if @wait_to_open(rest) < @wait_to_open(ids) { sooner.push(split) }
+    if @has_overdue(rest) and @wait(ids) > max(@wait(rest), wait_until(@today())) {
+      once_word_comes.push(split)
+    }
+  }
+
+  sooner + once_word_comes
 }
 
 // ## Agendas

@@ -79,8 +79,7 @@ try {
   await chair("bundles/create", { details: { name: "The whole treaty", article_ids } });
   const [topic] = (await timed(chair, "board/for_day")).topics;
   assert.deepEqual(topic.opening, { on: dayIn2999(delegationCount) });
-  assert.equal(topic.split.article.id, article_ids.at(-1));
-  assert.equal(topic.split.rest, "now");
+  assert.deepEqual(topic.splits.map(split => [split.article.id, split.rest]), [[article_ids.at(-1), "now"]]);
   assert.equal((await timed(chair, "survey/all")).rows.length, articleCount);
 } finally {
   server.kill();

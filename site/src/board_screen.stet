@@ -51,7 +51,7 @@ view Outlooks(board: Board) {
     }
     <div>
       <dt>"Sooner if split"</dt>
-      <dd class="tone-split">"{board.topics.count(topic => topic.split is not none)}"</dd>
+      <dd class="tone-split">"{board.topics.count(topic => not topic.splits.is_empty())}"</dd>
     </div>
   </dl>
   <div class="board">

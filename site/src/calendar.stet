@@ -40,14 +40,13 @@ table Shade   | meaning: Str {
 }
 
 fn shade(topic: Topic, day: Date) -> Shade {
-  if topic.opening.is_by(day) {
-    return if topic.has_overdue { :doubtful } else { :open }
-  }
-
-  if topic.split is some(split) and split.rest.is_by(day) and not split.rest_has_overdue {
+  has_come = topic.opening.is_by(day)
+  if has_come and not topic.has_overdue { return :open }
+  if topic.splits.any(split => split.rest.is_by(day) and not split.rest_has_overdue) {
     return :after_split
   }
 
+  if has_come { return :doubtful }
   if topic.opening is :undated { :unknown } else { :waiting }
 }
 

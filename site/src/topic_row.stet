@@ -26,7 +26,9 @@ pub view TopicRow(topic: Topic, board: Board, on.change) {
           <HoldupLine holdup={holdup} today={board.today}/>
         }
       </ul>
-      if topic.split is some(split) { <Suggestion split={split} today={board.today}/> }
+      for split in topic.splits key split.article.id {
+        <Suggestion split={split} today={board.today}/>
+      }
     </div>
     <div class="when">
       <OpenDays topic={topic} board={board}/>
