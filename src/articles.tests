@@ -22,6 +22,18 @@ test "pasted articles are listed in the treaty's order" with test_tabs {
   })
 }
 
+test "a bis is part of the number, however it's set off from the digits" with test_tabs {
+  play(() => {
+    tab = signed_in("chair").open_tab("/setup/articles")
+    paste(
+      tab,
+      "7 Gear\n7. bis Marking\nArticle 7 (Ter): Loss\n8bis Nets\n9. Terms\n10 Ter Apel declaration",
+    )
+    expect column(tab, 1) == ["7", "7 bis", "7 ter", "8 bis", "9", "10 ter"]
+    expect column(tab, 2) == ["Gear", "Marking", "Loss", "Nets", "Terms", "Apel declaration"]
+  })
+}
+
 test "if a pasted number is taken, nothing is added and the typing stays" with test_tabs {
   play(() => {
     chair = signed_in("chair")

@@ -9,6 +9,10 @@ test "an inserted article keeps its bis, and a title that only starts like one i
   expect read_line("7 Territorial sea") == Heading { number: "7", title: "Territorial sea" }
 }
 
+test "a dot after the digits doesn't move the bis into the title" {
+  expect read_line("7. bis Gear") == Heading { number: "7 bis", title: "Gear" }
+}
+
 test "a line needs both a number and a title" {
   expect read_line(each("Preamble", "7", "Article 7 -", "7 bis", "7.1 Scope", "Article")) is none
 }
