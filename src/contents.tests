@@ -22,3 +22,58 @@ test "blank lines are skipped, but counted when a bad one is reported" {
   expect read("1 Terms\n\nScope") fails e and e.message.starts_with("Line 3 ")
   expect read(" \n") fails e and e.message == "Enter at least one article."
 }
+
+// ## Lines that are written from a heading
+
+table Insertion | spelled: Str {
+  bis           | "bis"
+  ter           | "Ter"
+  quater        | "QUATER"
+  quinquies     | "quinquies"
+  sexies        | "Sexies"
+  septies       | "sePTies"
+  octies        | "octies"
+}
+
+table Mark    | written: Str {
+  space       | " "
+  hard_space  | "\u{a0}"
+  tab         | "\t"
+  dot         | "."
+  colon       | ":"
+  hyphen      | "-"
+  hard_hyphen | "\u{2011}"
+  en_dash     | "–"
+  em_dash     | "—"
+  closing     | ")"
+  opening     | "("
+}
+
+fn written(marks: [Mark]) -> Text { marks.map(mark => mark.written).join("") }
+
+// Some begin like an insertion, and one has brackets of its own.
+const titles: [Title] = ["Gear", "Terms", "Bisé", "Terça", "Ter’s nets", "(Reserved)", "Gear (bis)"]
+
+type TitleIndex = Int where 0 <= it < titles.size
+type Digits = Int where 1 <= it
+
+test "a heading with an insertion is read back, whatever marks are around that" (
+  digits: Digits,
+  before: List<Mark>,
+  insertion: Insertion,
+  after: List<Mark>,
+  which: TitleIndex,
+) {
+  // Something has to end the word, and a bracket that opens after it is the title's.
+  ending = after.filter(mark => mark is not :opening)
+  line: Text = "{each("", "Article ")}{digits}{written(before)}{insertion.spelled}"
+    + "{if ending.is_empty() { " " } else { written(ending) }}{titles[which]}"
+  number = ArticleNumber.of("{digits} {insertion.name}") else never
+  expect read_line(line) == Heading { number, title: titles[which] }
+}
+
+test "a heading with no insertion keeps all of its title" (digits: Digits, which: TitleIndex) {
+  line: Text = "{digits}{each(" ", ". ", ": ", " — ")}{titles[which]}"
+  number = ArticleNumber.of("{digits}") else never
+  expect read_line(line) == Heading { number, title: titles[which] }
+}
