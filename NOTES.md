@@ -39,6 +39,7 @@
 - Days are those of the conference's time zone, which is UTC until the chair sets it.
 - An agenda that's fixed by an earlier time zone is still shown as today's, but can't be revised or withdrawn. Everything else follows the new zone.
 - Articles are numbered as 12, 12 bis, 12 ter and so on, up to 12 octies. No two share a number, and no two delegations share a name.
+- A pasted "bis" or the like may be in any case, with no space before it, and with any dots, colons, dashes or round brackets around it. Only those and spaces end the word. A bracket that opens after it belongs to the title.
 - An address is only invited once. Until it has accepted, the chair can send it a new link, which ends the old one and keeps its seat.
 - A delegation's count of delegates includes those who are disabled or haven't accepted.
 - Removing a delegation frees its seats. A delegate who is made a chair gives up their seat.

@@ -6,6 +6,8 @@ A board for a treaty conference. Each delegation marks every article as ready, a
 
 Open http://127.0.0.1:8081 and sign in, as the chair. Under Setup, paste in the articles and the delegations, and invite the delegates. `stet run` prints their mail. People can also join by themselves, and see nothing until the chair seats them. This needs Node 22.15 or later.
 
+In a pasted line, if the whole word after the digits is one of bis to octies, it's part of the article's number. So "10 Ter Apel declaration" becomes Article 10 ter, and a title that begins with such a word has to be put right by editing the article.
+
 ## What's proved
 `stet prove` shows these for every input. It takes the store's word for how its tables work, and says nothing of a call that panics.
 
