@@ -1,6 +1,6 @@
 import test_tabs { BrowserTab, css }
 import server/scenarios { wait }
-import ./fixtures { by, convene, in_session, lines }
+import ./fixtures { answer, by, convene, in_session, lines }
 import ./main { play }
 
 with scenarios
@@ -28,6 +28,38 @@ test "the chair can find who said Ready without a mouse" with test_tabs {
     ready = css("tbody tr:nth-child(1) td:nth-child(2) .mark")
     expect tab.attribute(ready, "tabindex") == "0"
     expect (tab.attribute(ready, "data-tip") else "").starts_with("carla, Mar 1, 2027")
+  })
+}
+
+// Returns what's said, under the grid, of its current answer.
+pub fn current(tab: BrowserTab) -> Text { tab.texts(css(".current-answer p")).join(" ") }
+
+pub fn tab_to_answers(tab: BrowserTab) { tab.press_in(css("[data-column-chooser]"), "tab") }
+
+test "with 193 delegations, the answers are one tab stop, and the arrows move among them"
+    with test_tabs {
+  set_time_limit(2m)
+  play(() => {
+    hall = convene()
+    hall.chair.send(Server.articles.add(List.filled_by(115, i => "{i + 6} Review").join("\n")))
+    hall.chair.send(Server.delegations.add(List.filled_by(190, i => "State {i + 1}").join("\n")))
+    for delegate in [hall.chile, hall.fiji] {
+      for number in ["1", "2"] { answer(delegate, number, :ready) }
+    }
+
+    tab = hall.chair.open_tab("/survey")
+    answers = css(".survey:focus-within")
+    tab_to_answers(tab)
+    expect tab.count(answers) == 1
+    tab.press("tab")
+    expect tab.count(answers) == 0
+
+    tab_to_answers(tab)
+    expect current(tab).starts_with("Chile on Article 1: Ready carla")
+    for key in ["right", "down"] { tab.press(key) }
+    expect current(tab).starts_with("Fiji on Article 2: Ready filipe")
+    tab.press("tab")
+    expect tab.count(answers) == 0
   })
 }
 
