@@ -1,6 +1,7 @@
 import test_tabs { css }
 import server/scenarios
-import ./fixtures { in_session, pick, publish }
+import ./fixtures { by, convene, in_session, lines, pick, publish }
+import ./answers
 import ./main { play }
 
 const chairs_screens: [Str] = [
@@ -23,6 +24,23 @@ test "the keyboard can reach every tooltip on every screen" with scenarios, test
     for screen in chairs_screens { expect hall.chair.open_tab(screen).count(out_of_reach) == 0 }
     for screen in ["/agenda", "/answers"] {
       expect hall.chile.open_tab(screen).count(out_of_reach) == 0
+    }
+  })
+}
+
+// There's an answer for each article and each delegation, which is far too many to tab through.
+test "no screen of the chair's gains tab stops as the answers come in" with scenarios, test_tabs {
+  play(() => {
+    hall = convene()
+    stops =
+      css(":is(a[href], button, input, select, textarea, summary, [tabindex]):not([tabindex='-1'])")
+    before = chairs_screens.map(screen => (screen, hall.chair.open_tab(screen).count(stops)))
+    for delegate in [hall.chile, hall.fiji, hall.norway] {
+      delegate.send(Server.answers.give(lines(delegate, ["1", "2", "3", "4", "5"]), by(20), "Soon"))
+    }
+
+    for (screen, count) in before {
+      expect (screen, hall.chair.open_tab(screen).count(stops)) == (screen, count)
     }
   })
 }
