@@ -49,5 +49,6 @@
 - The chair can make either of a bundle's splits. "Sooner if split" counts bundles, and the calendar stripes the days on which the rest could open and the whole couldn't.
 - With no delegations, everything is undated. A new delegation leaves everything undated until it answers. An article that concerns nobody is ready.
 - Each day has at most one agenda, with at least one item and no article twice. A new version may keep an item that was already on it, whatever has happened on the board since.
+- The chair's grid of answers is one list with no pages, and one tab stop. The arrow keys, a click or a tap choose an answer, even a missing one. It's kept in view, and the lines under the grid say who gave it.
 - A draft agenda isn't saved. The page asks before leaving one that the chair has changed, though a phone may not ask at a reload. It shows the whole of the version that it would replace.
 - The chair can mark a bundle or a lone article as concluded. Its articles then leave the board and the delegations' lists. One that's reopened stands alone, with the answers that it had.

@@ -53,7 +53,7 @@ The store refuses a change that would put an article in two bundles, leave a bun
 ## The code
 Start with share/readiness.stet and share/splitting.stet, which date the bundles. src/board_claims.stet says what's proved of the board. src/state.stet has the saved data and its rules, src/hidden.stet and src/access.stet say who may read the bundles and the answers, and src/secrecy.stet has the proofs of secrecy. The other files in src/ export what the screens in site/src/ call.
 
-The page uses Stet's data table, sortable list, comboboxes, dialogs, menus, tabs, toasts, tooltips and icons. It leaves out three parts that might have fitted:
+The page uses Stet's data table and its grid, sortable list, comboboxes, dialogs, menus, tabs, toasts, tooltips and icons. It leaves out three parts that might have fitted:
 - The board isn't a data table, since each row is a block with lists and a calendar in it, in an order that the dates decide.
 - Bundles aren't made on extra/sortable's board, since their articles keep the treaty's order, and a form can show a bundle's date before it's saved.
 - They aren't drawn by extra/tree_view, since they have only one level, and the chair needs to see all of it.

@@ -44,10 +44,18 @@ textarea.lines { min-height: 12rem }
 .mark.tone-unanswered { background: none; border: 1px dashed var(--tone) }
 .mark.bare:not(.tone-unanswered) { background: none; font-weight: 400 }
 .stats dd[class^=tone-] { color: var(--tone) }
-.survey { max-height: max(24rem, 100dvh - 23rem) }
-.row-heading { width: min(18rem, 36vw); padding-block: .3rem }
+.row-heading { padding-block: .3rem; white-space: normal }
 .given { padding-block: .35rem }
 .aside { display: block; color: var(--muted-foreground); font-size: .8rem; overflow-wrap: anywhere }
+
+/* The chair's grid and its current answer fit in the window together. The cursor stays clear of the pinned headings. */
+.answers { display: flex; flex-direction: column; margin-top: 1rem; scroll-margin-block: 3.75rem }
+@media screen { .answers { max-height: min(max(30rem, 100dvh - 21rem), 100dvh - 7.5rem) } }
+.survey { --heading-width: min(18rem, 36vw); min-height: 0; padding: 0; margin: 0; scroll-padding: 7.5rem 0 0 var(--heading-width) }
+.survey th { white-space: normal }
+.survey th:first-child { width: var(--heading-width) }
+.current-answer { flex: none; min-height: 2lh }
+.current-answer p { margin: 0; max-width: none; overflow-wrap: anywhere }
 
 /* The board. Its calendar runs down the end of every row. */
 .board { --calendar-width: 28rem }

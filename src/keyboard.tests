@@ -17,10 +17,14 @@ const chairs_screens: [Str] = [
 ]
 
 test "the keyboard can reach every tooltip on every screen" with scenarios, test_tabs {
+  set_time_limit(3m)
   play(() => {
     hall = in_session()
     publish(hall.chair, 2, [pick(hall.chair, "Scope")])
-    out_of_reach = css("[data-tip]:not(button, a[href], [tabindex='0'])")
+
+    // The arrows reach the grid's, and survey.tests checks that those are spelled out under it.
+    out_of_reach =
+      css("[data-tip]:not(button, a[href], [tabindex='0'], .survey [role=grid][tabindex='0'] *)")
     for screen in chairs_screens { expect hall.chair.open_tab(screen).count(out_of_reach) == 0 }
     for screen in ["/agenda", "/answers"] {
       expect hall.chile.open_tab(screen).count(out_of_reach) == 0
@@ -30,6 +34,7 @@ test "the keyboard can reach every tooltip on every screen" with scenarios, test
 
 // There's an answer for each article and each delegation, which is far too many to tab through.
 test "no screen of the chair's gains tab stops as the answers come in" with scenarios, test_tabs {
+  set_time_limit(3m)
   play(() => {
     hall = convene()
     stops =

@@ -1,7 +1,9 @@
 import test_tabs { BrowserTab, css }
 import server/scenarios { wait }
+import ./account { signed_in }
 import ./fixtures { answer, by, convene, in_session, lines }
 import ./main { play }
+import ./state { Remark }
 
 with scenarios
 
@@ -9,15 +11,19 @@ fn row(tab: BrowserTab, number: Int) -> List<Text> {
   tab.texts(css("tbody tr:nth-child({number}) td"))
 }
 
+// The grid has an empty row before those that it draws, and counts its header as the first.
+fn grid_row(number: Int) -> Text { "tr[aria-rowindex='{number + 1}']" }
+
 test "the chair reads each answer under the delegation that gave it" with test_tabs {
   play(() => {
     hall = in_session()
     hall.fiji.send(Server.answers.give(lines(hall.fiji, ["4"]), by(4), "Cabinet meets then"))
     tab = hall.chair.open_tab("/survey")
     expect tab.texts(css("th")) == ["Article", "Chile", "Fiji", "Norway"]
-    expect row(tab, 2) == ["2 Quotas Catch limits", "Mar 2", "Ready", "No concern"]
-    expect row(tab, 5) == ["5 Disputes", "Ready", "Mar 3", "Not answered"]
-    tip = tab.attribute(css("tbody tr:nth-child(4) .tone-awaiting"), "data-tip") else ""
+    expect tab.texts(css("{grid_row(2)} td"))
+      == ["2 Quotas Catch limits", "Mar 2", "Ready", "No concern"]
+    expect tab.texts(css("{grid_row(5)} td")) == ["5 Disputes", "Ready", "Mar 3", "Not answered"]
+    tip = tab.attribute(css("{grid_row(4)} .tone-awaiting"), "data-tip") else ""
     expect tip.starts_with("“Cabinet meets then” filipe, Mar 1, 2027")
   })
 }
@@ -25,9 +31,8 @@ test "the chair reads each answer under the delegation that gave it" with test_t
 test "the chair can find who said Ready without a mouse" with test_tabs {
   play(() => {
     tab = in_session().chair.open_tab("/survey")
-    ready = css("tbody tr:nth-child(1) td:nth-child(2) .mark")
-    expect tab.attribute(ready, "tabindex") == "0"
-    expect (tab.attribute(ready, "data-tip") else "").starts_with("carla, Mar 1, 2027")
+    tab_to_answers(tab)
+    expect current(tab).starts_with("Chile on Article 1: Ready carla, Mar 1, 2027")
   })
 }
 
@@ -60,6 +65,68 @@ test "with 193 delegations, the answers are one tab stop, and the arrows move am
     expect current(tab).starts_with("Fiji on Article 2: Ready filipe")
     tab.press("tab")
     expect tab.count(answers) == 0
+  })
+}
+
+test "the arrows reach a missing answer, and follow a search" with test_tabs {
+  play(() => {
+    tab = in_session().chair.open_tab("/survey")
+    tab.type("Search", "nothing of the kind")
+    wait(1s)
+    expect current(tab) == ""
+    tab.type("Search", "Disputes")
+    wait(1s)
+    tab_to_answers(tab)
+    for key in ["right", "right", "right", "right"] { tab.press(key) }
+    expect current(tab) == "Norway on Article 5: Not answered"
+  })
+}
+
+test "the current answer stays in view, along with who gave it" with test_tabs {
+  set_time_limit(2m)
+  play(() => {
+    hall = convene()
+    hall.chair.send(Server.articles.add(List.filled_by(10, i => "{i + 6} Review").join("\n")))
+    hall.chair.send(Server.delegations.add(List.filled_by(9, i => "State {i + 1}").join("\n")))
+    remark = Remark.of("Not yet. ".repeat(55)) else never
+    hall.fiji.send(Server.answers.give(lines(hall.fiji, ["1", "15"]), by(4), remark))
+    tab = hall.chair.open_tab("/survey")
+
+    // A phone has the page's links along its foot.
+    (width, height, foot) = each((1280, 600, 0.0), (390, 740, bar_height))
+    tab.resize(width, height)
+    tab_to_answers(tab)
+    for (key, times) in [("right", 11), ("down", 14), ("left", 10), ("up", 14)] {
+      for _ in 0..times { tab.press(key) }
+      id = tab.attribute(css("[role=grid]"), "aria-activedescendant") else ""
+      (cell, frame) = (tab.bounding_box(css("[id='{id}']")), tab.bounding_box(css(".survey")))
+      corner = tab.bounding_box(css("th:first-child"))
+      under = tab.bounding_box(css(".current-answer"))
+      expect is_between(cell.x, cell.width, corner.x + corner.width, frame.x + frame.width)
+      expect is_between(cell.y, cell.height, corner.y + corner.height, frame.y + frame.height)
+      expect frame.y >= bar_height
+      expect under.y + under.height <= F64(height) - foot
+    }
+  })
+}
+
+const bar_height = 56.0  // of the page's header, and of a phone's links
+
+// Scrolling goes by whole pixels, so this allows for one.
+fn is_between(start: F64, length: F64, low: F64, high: F64) -> Bool {
+  low - 1.0 <= start and start + length <= high + 1.0
+}
+
+test "the grid opens before there are any articles or delegations" with test_tabs {
+  play(() => {
+    chair = signed_in("chair")
+    tab = chair.open_tab("/survey")
+    expect tab.is_visible("There are no articles yet.")
+    chair.send(Server.articles.add("1 Scope"))
+    tab.reload()
+    tab_to_answers(tab)
+    tab.press("right")
+    expect tab.texts(css("{grid_row(1)} td")) == ["1 Scope"] and current(tab) == ""
   })
 }
 

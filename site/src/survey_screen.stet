@@ -4,6 +4,8 @@ import icons
 import locale
 import time { Date }
 import extra/data_table { DataTable, column }
+import extra/data_table/cells
+import extra/data_table/grid
 import widgets/tabs
 import ../../share/readiness { Status, status_of }
 import ../../src/answers { Answer }
@@ -52,39 +54,68 @@ view ByArticle(everything: Survey) {
   live columns = [
     column("article", "Article", sortable: false, cell_class: "wrap"),
     column("bundle", "Bundle", sortable: false, filter: true, hidden: true),
-  ] + everything.delegations.map(it => column(it.id, it.name, has_data: false))
-  live table = data_table.table(@rows, row => copy row.article, @columns)
+  ] + everything.delegations.map(it => column(it.id, it.name, width: 152, has_data: false))
+  live table = data_table.table(@rows, row => copy row.article, @columns, is_paged: false)
+  live cursor = grid.cursor(@table, can_edit: (_, _) => false)
 
-  <DataTable
-    table={@table}
-    label="Answers by article"
-    empty="There are no articles yet."
-    cards={false}
-    class="pin-first survey"
+  // The cursor would otherwise start on the first article's name.
+  task start_on_an_answer { @cursor.go_to(cells.Cell { line: 0, column: 1 }) }
+
+  <data_table.Toolbar table={@table}/>
+
+  // The grid keeps its cursor in view, and this does the same for the lines under it.
+  <div
+    id="answers"
+    class="answers"
+    on.keyup={Window.scroll_into_view("answers")}
+    on.click={Window.scroll_into_view("answers")}
   >
-    view cell(row, field) {
-      if everything.delegations.find_where(it => it.id == field) is some(position) {
-        answer = everything.rows.get(row.index)?.answers.get(position) else return
-        <Cell answer={answer} today={everything.today}/>
-      } else if field == "article" {
-        <div class="row-heading">{row.article} <span class="aside">{row.bundle}</span></div>
-      } else {
-        "{@table.cell_text(row, field)}"
+    <grid.Grid
+      table={@table}
+      cursor={@cursor}
+      label="Answers by article"
+      empty="There are no articles yet."
+      class="pin-first survey"
+    >
+      view cell(row, field) {
+        if everything.delegations.find_where(it => it.id == field) is some(position) {
+          answer = everything.rows.get(row.index)?.answers.get(position) else return
+          <Cell answer={answer} today={everything.today}/>
+        } else if field == "article" {
+          <div class="row-heading">{row.article} <span class="aside">{row.bundle}</span></div>
+        } else {
+          "{@table.cell_text(row, field)}"
+        }
       }
-    }
-  </DataTable>
+    </grid.Grid>
+    <div class="current-answer" role="status">
+      if @cursor.cell is some(cell)
+          and @cursor.lines.get(cell.line) is some(:row(at))
+          and @table.row_at(at)?.record.index is some(row)
+          and @table.visible_columns.get(cell.column)?.field is some(field)
+          and everything.delegations.find_where(it => it.id == field) is some(position) {
+        <CurrentAnswer
+          delegation={everything.delegations[position].name}
+          number={everything.rows[row].article.heading.number}
+          answer={everything.rows[row].answers[position]}
+          today={everything.today}
+        />
+      }
+    </div>
+  </div>
+}
+
+// A tooltip can't do this, since it's hidden by scrolling and a finger can't hover.
+view CurrentAnswer(delegation: Str, number: Str, answer: Answer?, today: Date) {
+  <p><b>"{delegation} on Article {number}: "</b>{marks.stance_name(answer?.stance, today)}</p>
+  if answer is some(given) { <p class="muted">{byline(given)}</p> }
 }
 
 view Cell(answer: Answer?, today: Date) {
   live status = status_of(answer?.stance, today)
 
   if answer is some(given) {
-    <Mark
-      status={@status}
-      class.bare={given.stance is not :awaiting(_)}
-      tabindex="0"
-      data-tip={byline(given)}
-    >
+    <Mark status={@status} class.bare={given.stance is not :awaiting(_)} data-tip={byline(given)}>
       if given.stance is :awaiting(day) {
         if @status is :overdue { <span class="sr-only">"Overdue since "</span> }
         {marks.short_date(day, today)}
