@@ -67,6 +67,7 @@ view ByArticle(everything: Survey) {
   <div
     id="answers"
     class="answers"
+    role="presentation"
     on.keyup={Window.scroll_into_view("answers")}
     on.click={Window.scroll_into_view("answers")}
   >
