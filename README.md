@@ -25,6 +25,7 @@ In a pasted line, if the whole word after the digits is one of bis to octies, it
 **Agendas:**
 - A mutation can only replace an agenda with its next version, or remove it, and never along with a change to the articles, delegations, seats, bundles or time zone. Outside src/state.stet and its parts, the compiler lets only the exports that publish and withdraw edit one, and no other file's export call those.
 - Nobody can change one once its day has passed, even by setting the time zone back. Changing the zone fixes no day that hasn't passed in the old zone or the new.
+- A change of zone only fixes an agenda if the request lists its day as agreed. Outside src/state.stet and its parts, the compiler lets no other export change the zone. That the page lists just the days that it asked the chair about is only tested.
 - Publishing saves the items that the chair chose, over a version that they had seen. Each new item is a whole bundle or a lone article, and can open that day unless the chair insists. Readers are sent the items as they were saved. That an item has its bundle's or its article's title is only tested.
 
 **Who may see and do what:**

@@ -54,7 +54,7 @@ test "word can be awaited today, but not on a day that has passed in the hall" {
   play(() => {
     hall = convene()
     saved = hall.chair.send(Server.conference.details())
-    _ = hall.chair.send(Server.conference.change(Edit.of(saved, Details {
+    _ = hall.chair.send(Server.conference.change([], Edit.of(saved, Details {
       ..saved,
       zone: "Pacific/Fiji",
     })))

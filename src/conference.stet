@@ -3,7 +3,7 @@ import calls { Edit }
 import time { Date }
 import tzdata
 import server/backend { Now, Staff }
-import ./state { Conference, State, Title }
+import ./state { Conference, State, Title, today_in }
 
 // `zone` is none while the form's field is blank.
 pub data Details { name: Title, zone: Text? }
@@ -12,7 +12,28 @@ export query details(_: Staff, db: State) -> Details { details_of(db) }
 
 export query zones(_: Staff) -> List<Text> { tzdata.names() }
 
-export mutation change(_: Staff, edit db: State, now: Now, change: Edit<Details>) -> Details {
+// Returns the days whose agendas can still be changed, but couldn't be in `zone`.
+export query days_fixed_by(_: Staff, db: State, now: Now, zone: Text?) -> List<Date> {
+  newly_fixed(db, now, checked_zone(zone))
+}
+
+// `agreed` has the days whose agendas the chair has agreed to fix.
+export mutation change(
+  _: Staff,
+  edit db: State,
+  now: Now,
+  agreed: List<Date>,
+  change: Edit<Details>,
+) -> Details {
+  // No agenda is fixed unless the chair agreed to that for its day.
+  claim if succeeds {
+    every day: Date {
+      if db.agendas.row(day) is not none and db.is_fixed(day, db.today(now)) {
+        (old db).is_fixed(day, (old db).today(now)) or agreed.has(day)
+      }
+    }
+  }
+
   // Nothing undoes `fixed_through`, so it must only take in days that had already passed.
   spec old_today = (old db).today(now)
   claim if succeeds {
@@ -22,18 +43,42 @@ export mutation change(_: Staff, edit db: State, now: Now, change: Edit<Details>
   }
 
   wanted = change.over(details_of(db))
-  zone = wanted.zone else ""
+  zone = checked_zone(wanted.zone)
+  if not newly_fixed(db, now, zone).all(day => agreed.has(day)) {
+    fail calls.invalid("That time zone would fix an agenda, so it has to be confirmed.")
+      .with_code("unconfirmed")
+  }
+
+  today = db.today(now)
+  fixed_through = if zone == db.conference.zone {
+    db.fixed_through
+  } else {
+    db.agendas.all().keys().filter(day => db.is_fixed(day, today)).max()
+  }
+
+  db.put_conference(Conference { name: wanted.name, zone }, fixed_through)
+  wanted
+}
+
+fn checked_zone(chosen: Text?) -> Text {
+  zone = chosen else ""
   if tzdata.load(zone) is none {
     fail calls.invalid("Choose a time zone from the list.", field: "zone")
   }
 
-  if zone != db.conference.zone {
-    today = db.today(now)
-    db.fixed_through = db.agendas.all().keys().filter(day => db.is_fixed(day, today)).max()
+  zone
+}
+
+fn newly_fixed(db: State, now: Moment, zone: Str) -> List<Date> {
+  claim every day: Date {
+    result.has(day)
+      == (db.agendas.row(day) is not none
+        and day < today_in(zone, now)
+        and not db.is_fixed(day, db.today(now)))
   }
 
-  db.conference = Conference { name: wanted.name, zone }
-  wanted
+  (today, today_there) = (db.today(now), today_in(zone, now))
+  db.agendas.all().keys().filter(day => day < today_there and not db.is_fixed(day, today))
 }
 
 fn details_of(db: State) -> Details {

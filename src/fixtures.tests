@@ -102,9 +102,18 @@ pub fn publish(chair: TestClient, day: Int, picks: List<Pick>) {
   chair.send(Server.agendas.publish(march(day), Seen.of(agenda(chair, day)), picks, ""))
 }
 
+// Agrees to fix whichever agendas that would.
 pub fn set_zone(chair: TestClient, zone: Text) {
+  _ = chair.send(moving_to(chair, zone, chair.send(Server.conference.days_fixed_by(zone))))
+}
+
+pub fn moving_to(
+  chair: TestClient,
+  zone: Text,
+  agreed: List<Date>,
+) -> ExportCall<conference.Details> {
   saved = chair.send(Server.conference.details())
-  _ = chair.send(Server.conference.change(Edit.of(saved, conference.Details { ..saved, zone })))
+  Server.conference.change(agreed, Edit.of(saved, conference.Details { ..saved, zone }))
 }
 
 // ## A conference of two, in January

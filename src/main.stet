@@ -14,6 +14,7 @@ import server/private_rows
 import server/saved_state
 import ./access
 import ./agendas
+import ./conference
 import ./people
 import ./routes
 import ./secrecy
@@ -27,6 +28,10 @@ claim never uses state.State.put_agenda except [agendas.publish]
 claim never uses state.State.remove_agenda except [agendas.withdraw]
 claim never uses agendas.publish except [agendas.add_routes]
 claim never uses agendas.withdraw except [agendas.add_routes]
+
+// The time zone only changes by the call that needs the chair's agreement to fix an agenda.
+claim never uses state.State.put_conference except [conference.change]
+claim never uses conference.change except [conference.add_routes]
 
 fn main() {
   system.private_file_modes()  // so that this machine's other users can't read what it saves

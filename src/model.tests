@@ -9,8 +9,9 @@ import ./answers
 import ./articles { Article }
 import ./board { Topic }
 import ./bundles { Details }
+import ./conference
 import ./delegations
-import ./fixtures { convene, set_zone }
+import ./fixtures { convene, moving_to }
 import ./main { play }
 import ./people { Place }
 import ./plain_conference { Plain, PlainAgenda, PlainTopic, bundle_name }
@@ -55,7 +56,7 @@ type Step =
   | publish(day: DaysAhead, item: Item, is_forced: Bool)
   | add_to_agenda(day: DaysAhead, item: Item, is_forced: Bool)
   | withdraw(Choice)
-  | set_zone(Zone)
+  | set_zone(Zone, agrees: Bool)
   | half_a_day
   | restart
 
@@ -102,11 +103,12 @@ test "the server agrees with a plain conference as the days pass" with scenarios
   play_both([
     :add_to_bundle(0, 4),
     :half_a_day,
-    :set_zone(:kiritimati),
+    :set_zone(:kiritimati, false),
+    :set_zone(:kiritimati, true),
     :publish(2, :topic(1), false),
-    :set_zone(:pago_pago),
+    :set_zone(:pago_pago, false),
     :withdraw(0),
-    :set_zone(:kiritimati),
+    :set_zone(:kiritimati, false),
     :half_a_day,
     :half_a_day,
     :split(0, 0),
@@ -292,9 +294,13 @@ fn Game.take_step(edit self, step: Step) {
       expect is_accepted(() => @chair.send(Server.agendas.withdraw(Seen.of(agenda)))) == is_in_time
       if is_in_time { _ = @plain.agendas.swap_remove(agenda.day) }
     }
-    :set_zone(zone) => {
-      set_zone(@chair, zone.id)
-      @plain.hours_from_utc = zone.hours_from_utc
+    :set_zone(zone, agrees) => {
+      days = @plain.days_fixed_by(zone.hours_from_utc)
+      expect @chair.send(Server.conference.days_fixed_by(zone.id)) == days
+      call = moving_to(@chair, zone.id, if agrees { days } else { [] })
+      is_fair = agrees or days.is_empty()
+      expect is_accepted(() => { _ = @chair.send(call) }) == is_fair
+      if is_fair { @plain.hours_from_utc = zone.hours_from_utc }
     }
     :half_a_day => wait(12h)
     :restart => {

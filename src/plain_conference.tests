@@ -158,6 +158,12 @@ pub fn Plain.is_too_late(self, day: Date) -> Bool {
   day < @today() or @passed.keys().any(passed => day <= passed)
 }
 
+// Returns the days whose agendas are in time here, and would be too late at another offset.
+pub fn Plain.days_fixed_by(self, hours_from_utc: Int) -> List<Date> {
+  moved = Plain { ..self, hours_from_utc }
+  @agendas.keys().filter(day => moved.is_too_late(day) and not @is_too_late(day)).sorted()
+}
+
 pub fn Plain.may_publish(self, day: Date, items: [AgendaItem], is_forced: Bool) -> Bool {
   ids = items.flat_map(item => item.articles.map(it => it.id))
   if @is_too_late(day) or ids.is_empty() or Set.of(ids).size < ids.size { return false }

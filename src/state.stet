@@ -102,7 +102,8 @@ pub type Bundles = store.Table<Text, Bundle, store.InMemory, BundleIndexes>
 pub type Answers = store.Table<AnswerKey, Private<Answer>, store.InMemory, AnswerIndexes>
 
 pub type State {
-  pub conference: Conference = Conference {},
+  // Only `put_conference` edits this and `fixed_through`, and main.stet says who may call that.
+  pub readonly conference: Conference = Conference {},
   pub names: store.Table<Text, Name> = store.Table(),  // by user id
   pub articles: Articles = store.Table(),
   pub delegations: store.Table<Text, Delegation, store.InMemory, DelegationIndexes> = store.Table(),
@@ -116,7 +117,7 @@ pub type State {
 
   // The day of the last agenda that had passed when the time zone was changed. The new zone may be
   // a day or two behind the old one, but it doesn't reopen that agenda or an earlier one.
-  pub fixed_through: Date? = none,
+  pub readonly fixed_through: Date? = none,
 
   // Each is private to the delegation that gave it. Other modules go through hidden.stet, and only
   // access.stet can look inside one.
@@ -129,9 +130,11 @@ pub type State {
 pub State is store.Tables
 
 // Returns the date in the conference hall.
-pub fn State.today(self, now: Moment) -> Date {
-  zone = tzdata.load(@conference.zone) else panic("the zone was checked when it was saved")
-  zone.to_local(now).date
+pub fn State.today(self, now: Moment) -> Date { today_in(@conference.zone, now) }
+
+pub fn today_in(zone: Str, now: Moment) -> Date {
+  loaded = tzdata.load(zone) else panic("a zone is checked when it's chosen")
+  loaded.to_local(now).date
 }
 
 // Returns whether it's too late to publish, replace or withdraw a day's agenda.
@@ -140,6 +143,11 @@ pub fn State.is_fixed(self, day: Date, today: Date) -> Bool {
   claim if day >= today { result == (@fixed_through is some(last) and day <= last) }
 
   deadline.is_fixed(day, today, @fixed_through)
+}
+
+pub fn State.put_conference(edit self, take conference: Conference, fixed_through: Date?) {
+  @conference = conference
+  @fixed_through = fixed_through
 }
 
 pub fn State.put_agenda(edit self, day: Date, take agenda: Agenda) { @agendas.put(day, agenda) }

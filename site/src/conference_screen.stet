@@ -1,7 +1,10 @@
 // Where the chair names the conference, and says where it meets.
 import editing { Draft }
+import locale
 import text_search
+import time { Date }
 import widgets/combobox
+import widgets/dialog
 import widgets/toasts
 import ../../src/conference
 import ./layout { Field, Masthead, Setup }
@@ -22,7 +25,18 @@ view ConferenceScreen() at "/setup/conference" in Setup {
     edits={edit @draft}
     key={1}
     on.submit={
-      await Server.conference.change(form)
+      var agreed = List<Date>()
+      loop {
+        await Server.conference.change(agreed, form) catch error {
+          if error.code != "unconfirmed" { fail error }
+          agreed = await Server.conference.days_fixed_by(@draft.zone.value())
+          if not agreed.is_empty() and not await agrees_to_fix(agreed) { return }
+          continue
+        }
+
+        break
+      }
+
       toasts.show("Saved", kind: :success)
     }
   >
@@ -40,6 +54,17 @@ view ConferenceScreen() at "/setup/conference" in Setup {
     </div>
     <footer><button class="primary">"Save"</button></footer>
   </form>
+}
+
+fn agrees_to_fix(days: List<Date>) -> Bool {
+  (agendas, they) = if days.size == 1 { ("the agenda", "it") } else { ("the agendas", "they") }
+  named = locale.list(days.map(day => locale.date(day, :full)))
+  await dialog.confirm(
+    "Change the time zone, and fix {agendas} for {named}?",
+    detail: "It's already a later day in that zone, so {they} could no longer be revised or withdrawn. This can't be undone, even by changing the zone back.",
+    accept: "Change the zone",
+    is_destructive: true,
+  )
 }
 
 fn option_for(zone: Text) -> combobox.Option {
