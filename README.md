@@ -31,7 +31,7 @@ In a pasted line, if the whole word after the digits is one of bis to octies, it
 **Who may see and do what:**
 - No mutation lets anyone but a chair change the conference, articles, delegations, seats, bundles or agendas.
 - An invitation doesn't change the name or the seat of anyone who already has a name in the list of people. That it leaves their role alone is only tested.
-- A delegate's three queries and two saves give the same replies and refusals, whatever another delegation has answered and whatever the chair has bundled.
+- A delegate's three queries and two saves give the same replies and refusals, whatever another delegation has answered, whoever answered for it, and whatever the chair has bundled. The address with each of their answers is that of the account that gave it. The one line that hands the saved data and the accounts to their list of answers is only tested.
 - Those proofs name today's exports. For any other, the compiler only lets a chair's call read the bundles, or any answers but the user's own. That's as good as the few functions in src/hidden.stet, and doesn't stop a chair's call from saving a secret where delegates can read it.
 
 The proofs stop at the server's replies. They take today's date as given, and don't show that a fair request is accepted.
@@ -46,7 +46,7 @@ The store refuses a change that would put an article in two bundles, leave a bun
 - **Size.** `stet test --scripts` runs the built server with 193 delegations and 120 articles.
 
 ## What it doesn't protect against
-- Chairs are trusted. One could seat a second account of their own in a delegation, even under a real delegate's name, and its answers would look like that delegate's. Any chair can demote or disable another.
+- Chairs are trusted. One could seat a second account of their own in a delegation, even under a real delegate's name. Only the address beside its answers would give it away. Any chair can demote or disable another.
 - Delegations may infer something from what the chair puts on an agenda, or leaves off. One that times the server's replies may be able to tell when something was saved, though not what.
 - The server's clock is trusted. Setting that back would reopen a past agenda.
 - The data on the server's disk isn't encrypted.

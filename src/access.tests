@@ -65,6 +65,22 @@ test "a delegation can't tell what another has answered, or whether it has" with
   })
 }
 
+test "a delegation can't tell who gave another's answer" with scenarios {
+  set_time_limit(5m)
+  two_worlds.run(play, worlds => {
+    hall = in_session()
+    nils = seated(hall.chair, "nils", "Norway")
+    giving = Server.answers.give(lines(hall.norway, ["2"]), :ready, "")
+    _ = worlds.secretly_either(
+      owner: hall.norway,
+      outsiders: [copy hall.chile],
+      () => hall.norway.post_call(giving),
+      () => nils.post_call(giving),
+    )
+    act_as_chile(hall)
+  })
+}
+
 test "a delegation can't tell what the chair has bundled" with scenarios {
   set_time_limit(5m)
   two_worlds.run(play, worlds => {

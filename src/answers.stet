@@ -1,20 +1,35 @@
 // A delegation's own answers.
 import calls { Seen }
 import time { Date }
-import server/backend { Now, User }
+import server/backend { Now, Tx, User }
+import server/members { Members }
 import server/private_rows { Private }
 import ../share/readiness { Stance }
 import ./access
 import ./account
 import ./articles { Article }
 import ./delegations
-import ./state { Remark, State }
+import ./state { database, Remark, State }
 
-pub data Answer { stance: Stance, remark: Remark, author: Text, given_at: Moment }
+// Two accounts can share a name, so only the address says who gave it. That's none if the account
+// has gone.
+pub data Answer {
+  stance: Stance,
+  remark: Remark,
+  author: Text,
+  author_email: Text?,
+  given_at: Moment,
+}
 
-pub fn Answer.new(db: State, saved: state.Answer) -> Answer {
+pub fn Answer.new(db: State, accounts: Members, saved: state.Answer) -> Answer {
   state.Answer { stance, remark, author_id, given_at } = saved
-  Answer { stance, remark, author: account.name_of(db, author_id), given_at }
+  Answer {
+    stance,
+    remark,
+    author: account.name_of(db, author_id),
+    author_email: accounts.get(author_id)?.name,
+    given_at,
+  }
 }
 
 // A line names its delegation, so that a delegate who has been moved can't answer from their old
@@ -22,11 +37,28 @@ pub fn Answer.new(db: State, saved: state.Answer) -> Answer {
 pub data Line { delegation: Text, article: Article, answer: Answer? }
 pub data Sheet { delegation: Text, today: Date, lines: List<Line> }
 
-export query sheet(user: User, db: State, now: Now) -> Sheet {
+// A query that takes `db` can't read the accounts. Keep the work in `sheet_for`, which the proofs
+// of secrecy cover.
+export query sheet(user: User, now: Now) -> Sheet {
+  sheet_for(database.state(), database.members(), user, now)
+}
+
+pub fn sheet_for(db: State, accounts: Members, user: User, now: Now) -> Sheet {
+  // The only addresses on it are those of the accounts that gave this delegation's answers.
+  claim if succeeds {
+    every line in result.lines {
+      match access.own_answer(db, user, line.article.id) {
+        some(saved) =>
+          line.answer is some(shown) and shown.author_email == accounts.get(saved.author_id)?.name
+        none => line.answer is none
+      }
+    }
+  }
+
   Sheet {
     delegation: delegation_name(db, user),
     today: db.today(now),
-    lines: lines_for(db, user, articles.all_open(db)),
+    lines: lines_for(db, accounts, user, articles.all_open(db)),
   }
 }
 
@@ -34,7 +66,7 @@ export query sheet(user: User, db: State, now: Now) -> Sheet {
 export mutation give(
   user: User,
   edit db: State,
-  now: Now,
+  edit tx: Tx,
   seen: Seen<List<Line>>,
   stance: Stance,
   remark: Remark,
@@ -49,23 +81,23 @@ export mutation give(
       stance,
       remark,
       author_id: user.id,
-      given_at: now,
+      given_at: tx.now,
     })
   }
 
   delegation_id = access.own_delegation(db, user)
-  if stance is :awaiting(day) and day < db.today(now) {
+  if stance is :awaiting(day) and day < db.today(tx.now) {
     fail calls.invalid("That day has passed. Choose today or a later day.", field: "day")
   }
 
-  answer = state.Answer { stance, remark, author_id: user.id, given_at: now }
-  for article_id in unchanged_articles(db, user, seen) {
+  answer = state.Answer { stance, remark, author_id: user.id, given_at: tx.now }
+  for article_id in unchanged_articles(db, tx.members, user, seen) {
     db.put_answer((delegation_id, article_id), Private(delegation_id, answer))
   }
 }
 
 // Leaves the articles in `seen` unanswered.
-export mutation clear(user: User, edit db: State, seen: Seen<List<Line>>) {
+export mutation clear(user: User, edit db: State, edit tx: Tx, seen: Seen<List<Line>>) {
   claim if succeeds {
     every line in seen.value { is_current(old db, user, line) }
   }
@@ -73,7 +105,7 @@ export mutation clear(user: User, edit db: State, seen: Seen<List<Line>>) {
   claim if succeeds { replaces_own(old db, db, user, seen.value, none) }
 
   delegation_id = access.own_delegation(db, user)
-  for article_id in unchanged_articles(db, user, seen) {
+  for article_id in unchanged_articles(db, tx.members, user, seen) {
     db.remove_answer((delegation_id, article_id))
   }
 }
@@ -108,13 +140,18 @@ spec fn replaces_own(
 
 // Returns the ids of the articles that were seen. It refuses if a colleague has answered on one
 // since, or the chair has changed its heading.
-pub fn unchanged_articles(db: State, user: User, seen: Seen<List<Line>>) -> List<Int> {
+pub fn unchanged_articles(
+  db: State,
+  accounts: Members,
+  user: User,
+  seen: Seen<List<Line>>,
+) -> List<Int> {
   ids = seen.value.map(line => line.article.id)
-  seen.check_unchanged(lines_for(db, user, articles.get_each_open(db.articles, ids)))
+  seen.check_unchanged(lines_for(db, accounts, user, articles.get_each_open(db.articles, ids)))
   ids
 }
 
-fn lines_for(db: State, user: User, listed: [Article]) -> List<Line> {
+fn lines_for(db: State, accounts: Members, user: User, listed: [Article]) -> List<Line> {
   // So no request can have the server build more than one sheet's worth.
   proved require every id: Int { listed.count(it => it.id == id) <= 1 }
 
@@ -122,7 +159,7 @@ fn lines_for(db: State, user: User, listed: [Article]) -> List<Line> {
   listed.map(article => Line {
     delegation,
     article,
-    answer: access.own_answer(db, user, article.id).map(saved => Answer(db, saved)),
+    answer: access.own_answer(db, user, article.id).map(saved => Answer(db, accounts, saved)),
   })
 }
 

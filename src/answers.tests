@@ -1,13 +1,15 @@
 import calls { Edit }
 import tasks
 import test_tabs { css }
-import server/scenarios { anonymous, kill, start, wait }
-import ./account { joined }
+import server/scenarios { TestClient, anonymous, checkpoint, kill, start, wait }
+import ./account { joined, mailed_code, signed_in }
 import ./fixtures { answer, answering, by, convene, lines, seated, stances }
 import ./main { play }
 import ./state { Heading }
 import ./conference { Details }
 import ./people
+import ./reset
+import ./survey { current, grid_row }
 
 with scenarios
 
@@ -161,6 +163,61 @@ test "a delegate gives each kind of answer, and sees them counted" with test_tab
     tab.click("Awaiting… on Article 2")
     expect tab.value("We expect instructions by") == "2028-03-04"
     expect tab.value("Remark for the chair (optional)") == "After the election"
+  })
+}
+
+// Invites someone called Ann Rojas to sit with Chile.
+fn ann_rojas(chair: TestClient, mailbox: Str) -> TestClient {
+  (chile, since) = (copy chair.send(Server.delegations.list())[0], checkpoint())
+  place = people.Place { role: :delegate, delegation_id: chile.id }
+  chair.send(Server.people.invite("Ann Rojas", "{mailbox}@example.com", place))
+  anonymous().send(Server.reset.set_password(mailed_code(mailbox, since), "a-password"))
+  signed_in(mailbox)
+}
+
+test "two delegates with one name are told apart by address, which no other delegation is sent"
+    with test_tabs {
+  set_time_limit(2m)
+  play(() => {
+    hall = convene()
+    answer(ann_rojas(hall.chair, "ann"), "1", :ready)
+    answer(ann_rojas(hall.chair, "other"), "2", by(4))
+    authors = ["Ann Rojas (ann@example.com), ", "Ann Rojas (other@example.com), "]
+    (ours, chairs) = (hall.chile.open_tab("/answers"), hall.chair.open_tab("/survey"))
+    is_phone = each(false, true)
+    if is_phone {
+      for tab in [ours, chairs] { tab.resize(390, 740) }
+    }
+
+    for index, author in authors {
+      expect ours.has_text(css("tbody tr:nth-child({index + 1})"), author)
+      cell = css("{grid_row(index + 1)} td:nth-child(2)")
+      if is_phone { chairs.tap(cell) } else { chairs.click(cell) }
+      expect current(chairs).contains(author)
+    }
+
+    expect not ours.overflows_horizontally(css(".data-table"))
+
+    theirs = hall.fiji.open_tab("/answers")
+    theirs.visit("/agenda")
+    expect theirs.received_text().contains("Quotas")
+    for secret in ["Rojas", "ann@", "other@"] { expect not theirs.received_text().contains(secret) }
+  })
+}
+
+test "an answer keeps its author's address after they've been moved and disabled" {
+  play(() => {
+    hall = convene()
+    answer(hall.chile, "1", :ready)
+    carla = hall.chair.send(Server.people.list()).first_where(it => it.name == "carla") else never
+    _ = hall.chair.send(Server.people.move(carla.id, Edit.of(carla.place, people.Place {
+      role: :delegate,
+    })))
+
+    hall.chair.send(Server.people.set_disabled(carla.id, true))
+    expect hall.chair.send(Server.people.withdraw(carla.id)) fails _
+    line = copy lines(seated(hall.chair, "carlos", "Chile"), ["1"]).value[0]
+    expect line.answer?.author_email == "carla@example.com"
   })
 }
 

@@ -2,7 +2,8 @@
 // make the same call in two conferences that differ by one secret. Nothing calls these.
 import calls { CallError, Seen }
 import error
-import server/backend { Now, User }
+import server/backend { Now, Tx, User }
+import server/members { Members }
 import server/private_rows { Private }
 import ../share/readiness { Stance }
 import ./account { Me }
@@ -10,8 +11,8 @@ import ./agendas { Published }
 import ./answers { Line, Sheet }
 import ./state { Answer, AnswerKey, Bundle, Remark, State }
 
-// Another delegation gives, changes or takes back an answer, or the chair makes, changes or
-// dissolves a bundle.
+// Anyone in another delegation gives, changes or takes back an answer, or the chair makes, changes
+// or dissolves a bundle.
 pub type Secret = answer(AnswerKey, Private<Answer>?) | bundle(Text, Bundle?)
 
 fn Secret.is_hidden_from(self, db: State, user: User) -> Bool {
@@ -32,20 +33,25 @@ fn with_secret(take db: State, secret: Secret) -> State {
   db
 }
 
-pub fn queries_keep_secrets(db: State, user: User, now: Now, secret: Secret) -> ProofOnly<Bool>
-    fails nothing {
+pub fn queries_keep_secrets(
+  db: State,
+  accounts: Members,
+  user: User,
+  now: Now,
+  secret: Secret,
+) -> ProofOnly<Bool> fails nothing {
   claim result
 
   if not secret.is_hidden_from(db, user) { return proof_only(true) }
-  before = read_everything(db, user, now)
-  after = read_everything(with_secret(copy db, secret), user, now)
+  before = read_everything(db, accounts, user, now)
+  after = read_everything(with_secret(copy db, secret), accounts, user, now)
   proof_only(identical(before, after))
 }
 
 pub fn giving_keeps_secrets(
   edit db: State,
+  edit tx: Tx,
   user: User,
-  now: Now,
   secret: Secret,
   seen: Seen<List<Line>>,
   stance: Stance,
@@ -54,20 +60,21 @@ pub fn giving_keeps_secrets(
   claim result
 
   if not secret.is_hidden_from(db, user) { return proof_only(true) }
-  var other = with_secret(copy db, secret)
+  var other = with_secret(copy db, secret), other_tx = copy tx
   prove identical(
-    outcome(() => answers.unchanged_articles(db, user, seen)),
-    outcome(() => answers.unchanged_articles(other, user, seen)),
+    outcome(() => answers.unchanged_articles(db, tx.members, user, seen)),
+    outcome(() => answers.unchanged_articles(other, other_tx.members, user, seen)),
   )
-  reply = outcome(() => answers.give(user, edit db, now, seen, stance, remark))
+  reply = outcome(() => answers.give(user, edit db, edit tx, seen, stance, remark))
 
   // allow(lost-edit): only the reply is compared.
-  other_reply = outcome(() => answers.give(user, edit other, now, seen, stance, remark))
+  other_reply = outcome(() => answers.give(user, edit other, edit other_tx, seen, stance, remark))
   proof_only(identical(reply, other_reply))
 }
 
 pub fn clearing_keeps_secrets(
   edit db: State,
+  edit tx: Tx,
   user: User,
   secret: Secret,
   seen: Seen<List<Line>>,
@@ -75,27 +82,28 @@ pub fn clearing_keeps_secrets(
   claim result
 
   if not secret.is_hidden_from(db, user) { return proof_only(true) }
-  var other = with_secret(copy db, secret)
+  var other = with_secret(copy db, secret), other_tx = copy tx
   prove identical(
-    outcome(() => answers.unchanged_articles(db, user, seen)),
-    outcome(() => answers.unchanged_articles(other, user, seen)),
+    outcome(() => answers.unchanged_articles(db, tx.members, user, seen)),
+    outcome(() => answers.unchanged_articles(other, other_tx.members, user, seen)),
   )
-  reply = outcome(() => answers.clear(user, edit db, seen))
+  reply = outcome(() => answers.clear(user, edit db, edit tx, seen))
 
   // allow(lost-edit): only the reply is compared.
-  other_reply = outcome(() => answers.clear(user, edit other, seen))
+  other_reply = outcome(() => answers.clear(user, edit other, edit other_tx, seen))
   proof_only(identical(reply, other_reply))
 }
 
 // These are all the queries that don't take `Staff`. access.tests fails if another is added.
 fn read_everything(
   db: State,
+  accounts: Members,
   user: User,
   now: Now,
 ) -> (Outcome<Me>, Outcome<Sheet>, Outcome<Published>) {
   (
     outcome(() => account.me(user, db)),
-    outcome(() => answers.sheet(user, db, now)),
+    outcome(() => answers.sheet_for(db, accounts, user, now)),
     outcome(() => agendas.published(user, db, now)),
   )
 }

@@ -6,7 +6,7 @@ import ./answers { Answer }
 import ./articles { Article }
 import ./bundles
 import ./delegations
-import ./state { State }
+import ./state { database }
 
 pub data Survey { today: Date, delegations: List<Respondent>, rows: List<Row> }
 pub data Respondent { id: Text, name: Text, seat_count: Int }
@@ -14,7 +14,8 @@ pub data Respondent { id: Text, name: Text, seat_count: Int }
 // `answers` is in the same order as the survey's delegations. `bundle` is empty if there's none.
 pub data Row { article: Article, bundle: Text, answers: List<Answer?> }
 
-export query all(chair: Staff, db: State, now: Now) -> Survey {
+export query all(chair: Staff, now: Now) -> Survey {
+  (db, accounts) = (database.state(), database.members())
   everyone = delegations.in_order(db).map(it => Respondent {
     id: it.id,
     name: it.name,
@@ -25,7 +26,8 @@ export query all(chair: Staff, db: State, now: Now) -> Survey {
   for group in bundles.group(chair, db) {
     for article in group.articles {
       given = everyone.map(
-        it => access.any_answer(chair, db, it.id, article.id).map(saved => Answer(db, saved))
+        it => access.any_answer(chair, db, it.id, article.id)
+          .map(saved => Answer(db, accounts, saved))
       )
       rows.push(Row { article, bundle: group.bundle?.details.name else "", answers: given })
     }

@@ -12,7 +12,7 @@ fn row(tab: BrowserTab, number: Int) -> List<Text> {
 }
 
 // The grid has an empty row before those that it draws, and counts its header as the first.
-fn grid_row(number: Int) -> Text { "tr[aria-rowindex='{number + 1}']" }
+pub fn grid_row(number: Int) -> Text { "tr[aria-rowindex='{number + 1}']" }
 
 test "the chair reads each answer under the delegation that gave it" with test_tabs {
   play(() => {
@@ -24,7 +24,7 @@ test "the chair reads each answer under the delegation that gave it" with test_t
       == ["2 Quotas Catch limits", "Mar 2", "Ready", "No concern"]
     expect tab.texts(css("{grid_row(5)} td")) == ["5 Disputes", "Ready", "Mar 3", "Not answered"]
     tip = tab.attribute(css("{grid_row(4)} .tone-awaiting"), "data-tip") else ""
-    expect tip.starts_with("“Cabinet meets then” filipe, Mar 1, 2027")
+    expect tip.starts_with("“Cabinet meets then” filipe (filipe@example.com), Mar 1, 2027")
   })
 }
 
@@ -32,14 +32,15 @@ test "the chair can find who said Ready without a mouse" with test_tabs {
   play(() => {
     tab = in_session().chair.open_tab("/survey")
     tab_to_answers(tab)
-    expect current(tab).starts_with("Chile on Article 1: Ready carla, Mar 1, 2027")
+    expect current(tab)
+      .starts_with("Chile on Article 1: Ready carla (carla@example.com), Mar 1, 2027")
   })
 }
 
 // Returns what's said, under the grid, of its current answer.
 pub fn current(tab: BrowserTab) -> Text { tab.texts(css(".current-answer p")).join(" ") }
 
-pub fn tab_to_answers(tab: BrowserTab) { tab.press_in(css("[data-column-chooser]"), "tab") }
+fn tab_to_answers(tab: BrowserTab) { tab.press_in(css("[data-column-chooser]"), "tab") }
 
 test "with 193 delegations, the answers are one tab stop, and the arrows move among them"
     with test_tabs {

@@ -80,7 +80,9 @@ try {
   const [topic] = (await timed(chair, "board/for_day")).topics;
   assert.deepEqual(topic.opening, { on: dayIn2999(delegationCount) });
   assert.deepEqual(topic.splits.map(split => [split.article.id, split.rest]), [[article_ids.at(-1), "now"]]);
-  assert.equal((await timed(chair, "survey/all")).rows.length, articleCount);
+  const { rows } = await timed(chair, "survey/all");
+  assert.equal(rows.length, articleCount);
+  assert.ok(rows.every(row => row.answers.every(answer => answer.author_email === "ann@example.com")));
 } finally {
   server.kill();
 }

@@ -77,7 +77,7 @@ view GivenAnswer(line: Line, today: Date) {
     if line.answer is some(answer) {
       if not answer.remark.is_blank() { <q class="aside">{answer.remark}</q> }
       <span class="aside">
-        "{answer.author}, " <RelativeTime at={answer.given_at} is_past={true}/>
+        "{marks.author(answer)}, " <RelativeTime at={answer.given_at} is_past={true}/>
       </span>
     }
   </div>

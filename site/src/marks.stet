@@ -3,6 +3,7 @@ import icons { Icon }
 import locale
 import time { Date }
 import ../../share/readiness { Opening, Outlook, Stance, Status, status_of }
+import ../../src/answers { Answer }
 import ../../src/state { AgendaItem, Heading }
 
 // Gives "Thu, Mar 4", with the year if that isn't this one.
@@ -21,6 +22,11 @@ pub fn on_day(day: Date, today: Date) -> Text {
     1 => "tomorrow"
     else => "on {day_name(day, today)}"
   }
+}
+
+// Two accounts can share a name, so it's never shown without the address.
+pub fn author(answer: Answer) -> Text {
+  "{answer.author} ({answer.author_email else "account removed"})"
 }
 
 pub fn article_name(heading: Heading) -> Text { "{heading.number} {heading.title}" }

@@ -131,7 +131,7 @@ view Cell(answer: Answer?, today: Date) {
 }
 
 fn byline(answer: Answer) -> Text {
-  given: Text = "{answer.author}, {locale.date_time(answer.given_at)}"
+  given: Text = "{marks.author(answer)}, {locale.date_time(answer.given_at)}"
   if answer.remark.is_blank() { given } else { "“{answer.remark}” {given}" }
 }
 
