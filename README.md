@@ -4,7 +4,7 @@ A board for a treaty conference. Each delegation marks every article as ready, a
 
     ADMIN_EMAIL=you@example.com ADMIN_PASSWORD=a-long-password stet run --watch
 
-Open http://127.0.0.1:8081 and sign in, as the chair. Under Setup, paste in the articles and the delegations, and invite the delegates. `stet run` prints their mail. People can also join by themselves, and see nothing until the chair seats them. This needs Node 22.15 or later.
+Open http://127.0.0.1:8081 and sign in, as the chair. Under Setup, paste in the articles and the delegations, and invite the delegates. `stet run` prints their mail. Nobody can join without an invitation. This needs Node 22.15 or later.
 
 In a pasted line, if the whole word after the digits is one of bis to octies, it's part of the article's number. So "10 Ter Apel declaration" becomes Article 10 ter, and a title that begins with such a word has to be put right by editing the article.
 
@@ -30,6 +30,7 @@ In a pasted line, if the whole word after the digits is one of bis to octies, it
 
 **Who may see and do what:**
 - No mutation lets anyone but a chair change the conference, articles, delegations, seats, bundles or agendas.
+- A request to join always fails, before any code is mailed or account made.
 - An invitation doesn't change the name or the seat of anyone who already has a name in the list of people. That it leaves their role alone is only tested.
 - A delegate's three queries and two saves give the same replies and refusals, whatever another delegation has answered, whoever answered for it, and whatever the chair has bundled. The address with each of their answers is that of the account that gave it. The one line that hands the saved data and the accounts to their list of answers is only tested.
 - Those proofs name today's exports. For any other, the compiler only lets a chair's call read the bundles, or any answers but the user's own. That's as good as the few functions in src/hidden.stet, and doesn't stop a chair's call from saving a secret where delegates can read it.

@@ -33,6 +33,9 @@ export mutation join(
 ) by anyone {
   safe to repeat
 
+  // People come by invitation alone, so a stranger gets neither a code nor an account.
+  claim fails and backend.sign_up_with_code never called
+
   if not anyone_may_join { fail calls.forbidden("You need an invitation to join.") }
   account_mail.check_can_send()
   backend.sign_up_with_code(edit session, email, password, code, database, (draft, user) => {

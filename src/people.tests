@@ -35,7 +35,8 @@ fn add_fiji(chair: TestClient) -> Delegation {
   copy chair.send(Server.delegations.list())[0]
 }
 
-test "someone who joins has no seat until the chair gives them one" with scenarios, test_tabs {
+test "someone who is invited without a seat has none until the chair gives them one"
+    with scenarios, test_tabs {
   play(() => {
     (chair, ann) = (signed_in("chair"), joined("ann"))
     _ = add_fiji(chair)
