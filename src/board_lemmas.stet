@@ -145,6 +145,8 @@ proof fn same_rest(
   same_opening(db, everyone, ids, answers)
   same_opening(db, everyone, rest_ids, rest)
   same_outlook(db, everyone, rest_ids, rest, today, today)
+
+  // Whether a day is gained goes by the outlook of both the whole and the rest, on every day.
   prove every day: Date {
     readiness.outlook(answers, today, day) == outlook_of(db, ids, today, day)
       and readiness.outlook(rest, today, day) == outlook_of(db, rest_ids, today, day)
