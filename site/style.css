@@ -44,13 +44,14 @@ textarea.lines { min-height: 12rem }
 .mark.tone-unanswered { background: none; border: 1px dashed var(--tone) }
 .mark.bare:not(.tone-unanswered) { background: none; font-weight: 400 }
 .stats dd[class^=tone-] { color: var(--tone) }
-.row-heading { padding-block: .3rem; white-space: normal }
+.row-heading { min-height: 2.75rem; padding-block: .3rem; align-content: center; white-space: normal }
 .given { padding-block: .35rem }
 .aside { display: block; color: var(--muted-foreground); font-size: .8rem; overflow-wrap: anywhere }
 
-/* The chair's grid and its current answer fit in the window together. The cursor stays clear of the pinned headings. */
+/* The chair's grid and its current answer fit in the window together. The cursor stays clear of the pinned headings.
+   Each row in view may have 193 answers to draw, so a taller box or shorter rows would be slower to open. */
 .answers { display: flex; flex-direction: column; margin-top: 1rem; scroll-margin-block: 3.75rem }
-@media screen { .answers { max-height: min(max(30rem, 100dvh - 21rem), 100dvh - 7.5rem) } }
+@media screen { .answers { max-height: min(clamp(30rem, 100dvh - 21rem, 36rem), 100dvh - 7.5rem) } }
 .survey { --heading-width: min(18rem, 36vw); min-height: 0; padding: 0; margin: 0; scroll-padding: 7.5rem 0 0 var(--heading-width) }
 .survey th { white-space: normal }
 .survey th:first-child { width: var(--heading-width) }
