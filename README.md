@@ -30,7 +30,7 @@ In a pasted line, if the whole word after the digits is one of bis to octies, it
 
 **Who may see and do what:**
 - No mutation lets anyone but a chair change the conference, articles, delegations, seats, bundles or agendas.
-- A request to join always fails, before any code is mailed or account made.
+- A request to join always fails, and never gets as far as signing anyone up.
 - An invitation doesn't change the name or the seat of anyone who already has a name in the list of people. That it leaves their role alone is only tested.
 - A delegate's three queries and two saves give the same replies and refusals, whatever another delegation has answered, whoever answered for it, and whatever the chair has bundled. The address with each of their answers is that of the account that gave it. The one line that hands the saved data and the accounts to their list of answers is only tested.
 - Those proofs name today's exports. For any other, the compiler only lets a chair's call read the bundles, or any answers but the user's own. That's as good as the few functions in src/hidden.stet, and doesn't stop a chair's call from saving a secret where delegates can read it.
@@ -43,10 +43,12 @@ The store refuses a change that would put an article in two bundles, leave a bun
 ## What's only tested
 - **A conference played at random,** against a plain model. Delegations come and go, delegates move, days pass, and the time zone changes. The two have to accept the same requests, and show the same board, grid, answers and agendas. This covers that fair requests are accepted, that no agenda has an article twice, and what splitting, concluding and removing do.
 - **Access.** Every route refuses a delegate unless it's on a short list. Scenes that are played twice, with and without a secret, check that the chair's other changes don't give it away.
-- **The page,** against the real server, along with today's date, stale screens, unsaved drafts, races, lost replies and crashes.
+- **Pasting.** Headings that are drawn at random, with any marks around their "bis", are read back.
+- **The page,** against the real server, along with today's date, the calendar's stripes, the grid's keys, the question about a time zone, stale screens, unsaved drafts, races, lost replies and crashes.
 - **Size.** `stet test --scripts` runs the built server with 193 delegations and 120 articles.
 
 ## What it doesn't protect against
+- Anyone who joined before invitations were needed still has their account, until a chair disables it.
 - Chairs are trusted. One could seat a second account of their own in a delegation, even under a real delegate's name. Only the address beside its answers would give it away. Any chair can demote or disable another.
 - Delegations may infer something from what the chair puts on an agenda, or leaves off. One that times the server's replies may be able to tell when something was saved, though not what.
 - The server's clock is trusted. Setting that back would reopen a past agenda.
