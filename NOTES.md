@@ -6,12 +6,13 @@ There are none.
 ## Rules that always hold
 
 ### Who may see and do what
-- **A chair** keeps the articles, the delegations and the seats, reads every answer and who gave it, makes bundles and publishes agendas. Nobody else can.
+- **A chair** keeps the articles, the delegations and the seats, reads every answer and who gave it, makes bundles, publishes agendas, reminds delegations and marks them absent. Nobody else can.
 - **A delegate** sits in one delegation, and answers for it. They see the list of articles, their own delegation's answers and the published agendas.
 - **Someone with no seat** sees nothing of the conference.
 - People come by invitation alone. Those who joined by themselves before that rule keep their accounts and seats.
 - Wherever an answer's author is named, their address is shown too, since two accounts can share a name. A delegation gets no list of delegates.
 - A delegation never sees another's answers, who gave them, the chair's bundles, or a date that's worked out from them. It learns only what the chair publishes.
+- Only chairs and a delegation's own delegates learn that it's absent, was reminded or owes anything, by screen or by mail.
 - Only a delegation's own delegates can give or change its answers. The chair can't.
 - A chair sits in no delegation.
 
@@ -25,6 +26,22 @@ There are none.
   1. The rest would come under "Can open" on an earlier day than the whole bundle, counting from today. Anything with a missing answer or overdue word has no such day, so any day is earlier.
   2. The rest has overdue word but no missing answer, and the whole is undated, or is dated after both today and the rest.
 - A bundle that can open today gets no suggestion.
+
+### Absence
+- A delegation **owes** an answer on an open article if its answer is missing or its word is overdue.
+- What an absent delegation owes is set aside, as if those articles didn't concern it. This is the only exception to the rules on missing answers and overdue word. Dates, the board's sections, splits, the calendar, a new bundle's date, drafts and the need to insist all follow what still counts.
+- Nothing else is set aside: never a date that's today or later, and never anything of a delegation that's present.
+- If every delegation is absent, everything is undated.
+- On the board and in a draft, each bundle or lone article names as "Absent" just the delegations that have something set aside on it.
+- Absence changes no saved answer and no published agenda, takes away nobody's access, and sends no mail.
+- Only a chair can mark a delegation absent. If a ticked delegation's answers have changed since the chair's screen showed them, nobody is marked.
+- Absence ends when the chair ends it, or as soon as the delegation gives or takes back any answer.
+
+### Reminders
+- Each of the delegation's delegates who can sign in gets a mail of their own. It names the delegation, counts its missing and its overdue answers, says if it's marked absent, and links to its answers. It names no article.
+- A delegation is skipped if it owes nothing, has nobody to mail, or was reminded less than six hours ago. The chair is told who was reminded, and who was skipped, with the first of those reasons that applies.
+- A mail that's still waiting to go isn't sent to someone who has since lost that seat or been disabled.
+- If mail isn't set up, a reminder is refused, and none is recorded.
 
 ### Bundles and agendas
 - An article is in at most one bundle, and a bundle has at least two articles.
@@ -41,7 +58,11 @@ There are none.
 - Articles are numbered as 12, 12 bis, 12 ter and so on, up to 12 octies. No two share a number, and no two delegations share a name.
 - A pasted "bis" or the like may be in any case, with no space before it, and with any dots, colons, dashes or round brackets around it. Only those and spaces end the word. A bracket that opens after it belongs to the title.
 - An address is only invited once. Until it has accepted, the chair can send it a new link, which ends the old one and keeps its seat.
-- A delegation's count of delegates includes those who are disabled or haven't accepted.
+- A delegation's count of delegates takes in only those who can sign in, so not those who are disabled or haven't accepted.
+- Something undated is shown as "Not before" the latest date that counts on it, if that's after today. Those with no such date come first, then the soonest, with ties in the treaty's order.
+- "By delegation" shows who's absent and when each was last reminded. It and the grid count and show an absent delegation's answers as they are. Its delegates see a notice with their answers.
+- Giving the same answer again ends an absence, and counts as a change to the delegation's answers. So does an answer that's given and then taken back. A save that's refused doesn't, and nor does taking back an answer that was already missing.
+- A reminder says how things stood when the chair sent it, even if the mail is held up. The six hours count from then.
 - Removing a delegation frees its seats. A delegate who is made a chair gives up their seat.
 - A delegation can't await word by a day that has passed. It can take an answer back, which leaves it missing.
 - Removing an article or a delegation deletes its answers. Editing an article's number or title keeps them.
