@@ -32,7 +32,7 @@ In a pasted line, if the whole word after the digits is one of bis to octies, it
 - No mutation lets anyone but a chair change the conference, articles, delegations, seats, bundles or agendas.
 - A request to join always fails, and never gets as far as signing anyone up.
 - An invitation doesn't change the name or the seat of anyone who already has a name in the list of people. That it leaves their role alone is only tested.
-- A delegate's three queries and two saves give the same replies and refusals, whatever another delegation has answered, whoever answered for it, and whatever the chair has bundled. The address with each of their answers is that of the account that gave it. The one line that hands the saved data and the accounts to their list of answers is only tested.
+- A delegate's three queries and two saves give the same replies and refusals, whatever another delegation has answered, whoever answered for it, and whatever the chair has bundled. The address with each of their answers is that of the account that gave it. That includes the call that fetches their answers, whose reply or refusal is just what's worked out from the saved data and the accounts.
 - Those proofs name today's exports. For any other, the compiler only lets a chair's call read the bundles, or any answers but the user's own. That's as good as the few functions in src/hidden.stet, and doesn't stop a chair's call from saving a secret where delegates can read it.
 
 The proofs stop at the server's replies. They take today's date as given, and don't show that a fair request is accepted.

@@ -1,9 +1,10 @@
 // A delegation's own answers.
-import calls { Seen }
+import calls { CallError, Seen }
 import time { Date }
 import server/backend { Now, Tx, User }
 import server/members { Members }
 import server/private_rows { Private }
+import server/saved_state
 import ../share/readiness { Stance }
 import ./access
 import ./account
@@ -37,9 +38,23 @@ pub fn Answer.new(db: State, accounts: Members, saved: state.Answer) -> Answer {
 pub data Line { delegation: Text, article: Article, answer: Answer? }
 pub data Sheet { delegation: Text, today: Date, lines: List<Line> }
 
-// A query that takes `db` can't read the accounts. Keep the work in `sheet_for`, which the proofs
-// of secrecy cover.
+// A query that takes `db` can't read the accounts, so this fetches both. The proofs of secrecy are
+// about `sheet_for`, and these claims carry them over to the call.
 export query sheet(user: User, now: Now) -> Sheet {
+  claim before sheet_for(db, accounts, asker, at) {
+    identical(asker, user)
+      and at == now
+      and (last saved_state.Database<State>.state returned saved and identical(db, saved.value))
+      and (last saved_state.Database<State>.members returned kept
+        and identical(accounts, kept.value))
+  }
+
+  claim sheet_for.calls.size == 1
+  claim if succeeds { last sheet_for returned reply and identical(result, reply) }
+  claim if fails {
+    fails CallError(refusal) and sheet_for failed CallError(refusal)
+  }
+
   sheet_for(database.state(), database.members(), user, now)
 }
 

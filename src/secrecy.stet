@@ -95,6 +95,7 @@ pub fn clearing_keeps_secrets(
 }
 
 // These are all the queries that don't take `Staff`. access.tests fails if another is added.
+// `answers.sheet` is proved to reply as `sheet_for` does.
 fn read_everything(
   db: State,
   accounts: Members,
