@@ -4,6 +4,7 @@ import fields
 import unicode
 import extra/text_order
 import server/backend { Staff, Tx }
+import server/members { Members }
 import ./state { Name, State }
 
 pub data Delegation { key id: Text, name: Name }
@@ -42,6 +43,13 @@ pub fn check_exists(db: State, id: Str) { _ = name_of(db, id) }
 pub fn delegate_ids(db: State, id: Str) -> List<Text> {
   db.seats.all_with_key(it => it.delegation, id).keys()
 }
+
+// Leaves out those who are disabled, or haven't accepted their invitation.
+pub fn active_delegate_ids(db: State, accounts: Members, id: Str) -> List<Text> {
+  delegate_ids(db, id).filter(user_id => accounts.get(user_id) is some(it) and can_sign_in(it))
+}
+
+pub fn can_sign_in(account: members.Member) -> Bool { not account.disabled and not account.invited }
 
 export query list(_: Staff, db: State) -> List<Delegation> { in_order(db) }
 

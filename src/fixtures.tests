@@ -1,15 +1,15 @@
 // A small conference for scenes to start from. A scene begins on Monday 1 March 2027, at 09:00 UTC.
 import calls { Edit, ExportCall, Seen }
 import time { Date }
-import server/scenarios { TestClient, move_clock }
+import server/scenarios { TestClient, checkpoint, move_clock }
 import ../share/readiness { Stance }
-import ./account { signed_in }
+import ./account { mailed_code, signed_in }
 import ./agendas { Agenda, Pick }
 import ./board
 import ./answers { Line }
 import ./bundles { Bundle, Details }
 import ./conference
-import ./people { invited }
+import ./people { Place, invited }
 import ./state { Name }
 import ./articles
 import ./delegations
@@ -31,8 +31,20 @@ pub fn convene() -> Hall {
 }
 
 pub fn seated(chair: TestClient, name: Str, delegation: Str) -> TestClient {
-  found = chair.send(Server.delegations.list()).first_where(it => it.name == delegation) else never
-  invited(name, delegation_id: found.id).0
+  invited(name, delegation_id: id_of(chair, delegation)).0
+}
+
+pub fn id_of(chair: TestClient, delegation: Str) -> Text {
+  chair.send(Server.delegations.list()).first_where(it => it.name == delegation)?.id else never
+}
+
+// Seats two people who can't sign in: Dora is disabled, and Ivan hasn't accepted.
+pub fn seat_two_who_cant_sign_in(chair: TestClient, delegation: Str) {
+  delegation_id = id_of(chair, delegation)
+  chair.send(Server.people.set_disabled(invited("dora", delegation_id: delegation_id).1, true))
+  since = checkpoint()
+  chair.send(Server.people.invite("ivan", "ivan@example.com", Place { role: :delegate, delegation_id }))
+  _ = mailed_code("ivan", since)
 }
 
 pub fn march(day: Int) -> Date { Date.of(2027, 3, day) else panic("March has no such day") }

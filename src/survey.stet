@@ -9,7 +9,9 @@ import ./delegations
 import ./state { database }
 
 pub data Survey { today: Date, delegations: List<Respondent>, rows: List<Row> }
-pub data Respondent { id: Text, name: Text, seat_count: Int }
+
+// `delegate_count` takes in only those who can sign in.
+pub data Respondent { id: Text, name: Text, has_seats: Bool, delegate_count: Int }
 
 // `answers` is in the same order as the survey's delegations. `bundle` is empty if there's none.
 pub data Row { article: Article, bundle: Text, answers: List<Answer?> }
@@ -19,7 +21,8 @@ export query all(chair: Staff, now: Now) -> Survey {
   everyone = delegations.in_order(db).map(it => Respondent {
     id: it.id,
     name: it.name,
-    seat_count: delegations.delegate_ids(db, it.id).size,
+    has_seats: not delegations.delegate_ids(db, it.id).is_empty(),
+    delegate_count: delegations.active_delegate_ids(db, accounts, it.id).size,
   })
 
   var rows = List<Row>()

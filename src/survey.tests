@@ -1,7 +1,7 @@
 import test_tabs { BrowserTab, css }
 import server/scenarios { wait }
 import ./account { signed_in }
-import ./fixtures { answer, by, convene, in_session, lines }
+import ./fixtures { answer, by, convene, in_session, lines, seat_two_who_cant_sign_in, seated }
 import ./main { play }
 import ./state { Remark }
 
@@ -146,6 +146,22 @@ test "the delegations that most need chasing come first" with test_tabs {
     expect row(tab, 2) == ["Norway", "1", "1", "0", "1", "1", "2"]
     expect row(tab, 3) == ["Fiji", "1", "0", "2", "1", "1", "1"]
     expect row(tab, 4) == ["Chile", "1", "0", "1", "1", "3", "0"]
+  })
+}
+
+test "a delegation's count of delegates takes in only those who can sign in" with test_tabs {
+  play(() => {
+    chair = convene().chair
+    chair.send(Server.delegations.add("Nauru"))
+    seat_two_who_cant_sign_in(chair, "Nauru")
+    tab = chair.open_tab("/survey?per=delegation")
+    tab.type("Search", "Nauru")
+    wait(1s)
+    expect row(tab, 1)[..2] == ["Nauru", "None can sign in"]
+
+    for name in ["nina", "noah"] { _ = seated(chair, name, "Nauru") }
+    wait(5s)
+    expect row(tab, 1)[..2] == ["Nauru", "2"]
   })
 }
 

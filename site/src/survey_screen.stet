@@ -137,7 +137,8 @@ fn byline(answer: Answer) -> Text {
 
 data Tally {
   name: Text,
-  seats: Int,
+  has_seats: Bool,
+  delegates: Int,
   unanswered: Int,
   overdue: Int,
   awaiting: Int,
@@ -147,7 +148,7 @@ data Tally {
 
 Tally is fields.Fields
 
-const tally_columns = [column("name", "Delegation"), column("seats", "Delegates")]
+const tally_columns = [column("name", "Delegation"), column("delegates", "Delegates")]
   + Status.all.map(status => column(status.name, status_name(status)))
 
 view ByDelegation(everything: Survey) {
@@ -162,7 +163,9 @@ view ByDelegation(everything: Survey) {
   <DataTable table={@table} label="Answers by delegation" empty="There are no delegations yet.">
     view cell(row, field) {
       match field {
-        "seats" if row.seats == 0 => <a href="/setup/people">"Nobody seated"</a>
+        "delegates" if row.delegates == 0 => <a href="/setup/people">
+          if row.has_seats { "None can sign in" } else { "Nobody seated" }
+        </a>
         "unanswered" if row.unanswered > 0 => <Mark status={:unanswered}>"{row.unanswered}"</Mark>
         "overdue" if row.overdue > 0 => <Mark status={:overdue}>"{row.overdue}"</Mark>
         else => "{@table.cell_text(row, field)}"
@@ -175,7 +178,8 @@ fn tally(everything: Survey, position: Int) -> Tally {
   statuses = everything.rows.map(row => status_of(row.answers[position]?.stance, everything.today))
   Tally {
     name: everything.delegations[position].name,
-    seats: everything.delegations[position].seat_count,
+    has_seats: everything.delegations[position].has_seats,
+    delegates: everything.delegations[position].delegate_count,
     unanswered: statuses.count(it => it is :unanswered),
     overdue: statuses.count(it => it is :overdue),
     awaiting: statuses.count(it => it is :awaiting),
