@@ -75,6 +75,25 @@ pub fn latest(openings: [Opening]) -> Opening {
   found
 }
 
+// Returns the latest date that was given for any of these articles, if that's after today. Whatever
+// the missing answers turn out to be, they can't open before then.
+pub fn not_before(articles: [Answers], today: Date) -> Date? {
+  claim if result is some(day) {
+    today < day and any answers in articles {
+      any answer in answers { answer == some(:awaiting(day)) }
+    }
+  }
+
+  claim every answers in articles {
+    every answer in answers {
+      if answer is some(:awaiting(given)) { given <= (result else today) }
+    }
+  }
+
+  given = articles.map(answers => latest(answers.map(answer => opening_for(answer else :ready))))
+  if latest(given) is :on(day) and today < day { day } else { none }
+}
+
 pub fn Opening.is_before(self, other: Opening) -> Bool {
   // The claims on splits and on the board's order call this, so it has a claim of its own.
   claim result == match (self, other) {

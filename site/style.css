@@ -43,6 +43,7 @@ textarea.lines { min-height: 12rem }
 .mark svg { width: 1em; height: 1em }
 .mark.tone-unanswered { background: none; border: 1px dashed var(--tone) }
 .mark.bare:not(.tone-unanswered) { background: none; font-weight: 400 }
+.not-before { color: var(--tone); font-size: .85rem; font-weight: 550 }
 .stats dd[class^=tone-] { color: var(--tone) }
 .row-heading { min-height: 2.75rem; padding-block: .3rem; align-content: center; white-space: normal }
 .given { padding-block: .35rem }

@@ -33,6 +33,7 @@ pub data Topic {
   bundle: Bundle?,
   articles: List<DatedArticle>,
   opening: Opening,
+  not_before: Date?,  // if it's undated, and some word is due after today
   outlook: Outlook,
   has_overdue: Bool,
   holdups: List<Holdup>,
@@ -84,7 +85,9 @@ export mutation conclude(chair: Staff, edit db: State, seen: Seen<AgendaItem>) {
   }
 }
 
-// The topics come soonest first, and otherwise in the treaty's order.
+// The topics come soonest first, and otherwise in the treaty's order. Of those that are undated,
+// the first are the ones that only the missing answers hold up, since they're the most worth
+// chasing.
 pub fn work_out(chair: Staff, db: State, today: Date, day: Date) -> Board {
   claim result.today == today and result.day == day
   claim every topic in result.topics { is_whole(db, topic) and is_dated(db, topic, today, day) }
@@ -102,6 +105,12 @@ pub fn work_out(chair: Staff, db: State, today: Date, day: Date) -> Board {
     not result.topics[i].opening.is_before(result.topics[i - 1].opening)
   }
 
+  claim every i in 1..result.topics.size {
+    if result.topics[i - 1].not_before is some(sooner) {
+      result.topics[i].not_before is some(later) and sooner <= later
+    }
+  }
+
   everyone = delegations.in_order(db)
   groups = bundles.group(chair, db)
   var topics = groups.map(group => topic_for(chair, db, group, everyone, today, day))
@@ -111,7 +120,11 @@ pub fn work_out(chair: Staff, db: State, today: Date, day: Date) -> Board {
     same_groups(topics, groups, id)
   }
 
-  topics.sort_with((a, b) => a.opening.is_before(b.opening))
+  topics.sort_with((a, b) => {
+    if a.opening != b.opening { return a.opening.is_before(b.opening) }
+    (a.not_before else today) < (b.not_before else today)
+  })
+
   Board { today, day, delegation_count: everyone.size, article_count: db.articles.size(), topics }
 }
 
@@ -145,6 +158,7 @@ fn topic_for(
     same_for_one(db, everyone, ids[i], answers[i], today)
   }
 
+  opening = readiness.bundle_opening(answers)
   topic = Topic {
     id: group.bundle?.id else "article-{group.articles[0].id}",
     item: group.item(),
@@ -154,7 +168,8 @@ fn topic_for(
       opening: readiness.article_opening(answers[i]),
       has_overdue: readiness.has_overdue(answers[i], today),
     }),
-    opening: readiness.bundle_opening(answers),
+    opening,
+    not_before: if opening is :undated { readiness.not_before(answers, today) } else { none },
     outlook: readiness.outlook(answers, today, day),
     has_overdue: answers.any(given => readiness.has_overdue(given, today)),
     holdups: holdups(answers, everyone),

@@ -4,7 +4,7 @@ import server/scenarios { TestClient, kill, start, wait }
 import ./account { signed_in }
 import ./fixtures {
   Pair, answer, answering, bundle, by, convene, convene_in_january, in_session, january, march,
-  stances,
+  stances, waiting_on_nauru, by_january,
 }
 import ./main { play }
 
@@ -291,6 +291,34 @@ test "a concluded bundle leaves the board, and an article is reopened with its a
     tab.click("Reopen Article 3")
     expect tab.texts(css("td:has(.badge)")) == ["Quotas Concluded"]
     expect topic(hall.chair, "Transfers").opening == :on(march(9))
+  })
+}
+
+test "what's undated says what it can't open before, and what's worth chasing comes first"
+    with test_tabs {
+  play(() => {
+    tab = waiting_on_nauru().chair.open_tab("/board")
+    expect titles(tab, :undated)
+      == ["Inspection Article 4", "Quotas Articles 2, 3", "Scope Article 1"]
+    expect tab.texts(css(".when .mark, .not-before"))
+      == ["Undated", "Undated", "Not before Tue, Jan 12", "Undated", "Not before Thu, Jan 14"]
+    expect suggestions(tab).is_empty()
+
+    tab.click("Draft the agenda")
+    expect tab.is_visible("Add something from the board.")
+    expect tab.texts(css(".not-before")) == ["Not before Tue, Jan 12", "Not before Thu, Jan 14"]
+  })
+}
+
+test "what's undated keeps the treaty's order on a tie, and a date that has come isn't shown" {
+  play(() => {
+    trio = waiting_on_nauru()
+    answer(trio.fiji, "2", by_january(14))
+    expect topics(trio.chair).map(it => (copy it.item.title, it.not_before))
+      == [("Inspection", none), ("Scope", january(14)), ("Quotas", january(14))]
+    wait(120h)
+    expect topics(trio.chair).map(it => (copy it.item.title, it.not_before))
+      == [("Scope", none), ("Quotas", none), ("Inspection", none)]
   })
 }
 

@@ -35,6 +35,15 @@ pub spec fn open_at(db: State, article_ids: [Int], opening: Opening) -> Bool {
   }
 }
 
+// Something that's undated has the latest date that was given for it, if that's after today.
+pub spec fn is_not_before(db: State, article_ids: [Int], today: Date, shown: Date?) -> Bool {
+  if is_answered(db, article_ids) { return shown is none }
+  (if shown is some(day) { today < day and is_given(db, article_ids, Stance.awaiting(day)) })
+    and every due: Date {
+      if is_given(db, article_ids, Stance.awaiting(due)) { due <= (shown else today) }
+    }
+}
+
 pub spec fn is_overdue(db: State, article_ids: [Int], today: Date) -> Bool {
   any due: Date {
     due < today and is_given(db, article_ids, Stance.awaiting(due))
@@ -66,6 +75,7 @@ pub spec fn is_whole(db: State, topic: Topic) -> Bool {
 
 pub spec fn is_dated(db: State, topic: Topic, today: Date, day: Date) -> Bool {
   open_at(db, ids_in(topic), topic.opening)
+    and is_not_before(db, ids_in(topic), today, topic.not_before)
     and topic.outlook == outlook_of(db, ids_in(topic), today, day)
     and topic.has_overdue == is_overdue(db, ids_in(topic), today)
     and every dated in topic.articles {

@@ -149,3 +149,31 @@ pub fn convene_in_january() -> Pair {
   fiji.send(Server.answers.give(lines(fiji, ["1", "2", "3"]), :ready, ""))
   Pair { chile: seated(chair, "carla", "Chile"), fiji, chair }
 }
+
+// ## A conference with a silent delegation
+
+pub data Trio { chair: TestClient, chile: TestClient, fiji: TestClient, nauru: TestClient }
+
+pub fn by_january(day: Int) -> Stance { :awaiting(january(day)) }
+
+// It's 08:00 on 9 January, and Articles 2 and 3 are bundled as Quotas. Fiji is ready on all four,
+// and Chile awaits word on 1 and 3. Nauru gave the answers in `nauru_said` on the 7th.
+pub fn waiting_on_nauru(nauru_said: [Stance?] = []) -> Trio {
+  set_clock(january(7), "09:00")
+  chair = signed_in("chair")
+  chair.send(Server.articles.add("1 Scope\n2 Catches\n3 Transfers\n4 Inspection"))
+  chair.send(Server.delegations.add("Chile\nFiji\nNauru"))
+  _ = bundle(chair, "Quotas", [2, 3])
+  trio = Trio {
+    chile: seated(chair, "carla", "Chile"),
+    fiji: seated(chair, "filipe", "Fiji"),
+    nauru: seated(chair, "nina", "Nauru"),
+    chair,
+  }
+
+  answer_in_order(trio.fiji, [:ready, :ready, :ready, :ready])
+  answer_in_order(trio.chile, [by_january(14), :ready, by_january(12), :ready])
+  answer_in_order(trio.nauru, nauru_said)
+  set_clock(january(9), "08:00")
+  trio
+}

@@ -189,6 +189,7 @@ fn as_plain(topic: Topic) -> PlainTopic {
   PlainTopic {
     item: topic.item,
     opening: topic.opening,
+    not_before: topic.not_before,
     outlook: topic.outlook,
     has_overdue: topic.has_overdue,
     waiting_on: topic.holdups.map(it => (it.stance, copy it.delegations)),

@@ -24,6 +24,7 @@ pub data Plain {
 pub data PlainTopic {
   item: AgendaItem,
   opening: Opening,
+  not_before: Date?,
   outlook: Outlook,
   has_overdue: Bool,
   waiting_on: List<(Stance?, List<Text>)>,
@@ -66,9 +67,10 @@ pub fn Plain.item(self, ids: [Int]) -> AgendaItem {
 }
 
 pub fn Plain.board(self, day: Date) -> List<PlainTopic> {
-  @groups().sorted_by(ids => @wait(ids)).map(ids => PlainTopic {
+  @groups().sorted_by(ids => (@wait(ids), @least_wait(ids))).map(ids => PlainTopic {
     item: @item(ids),
     opening: opening_after(@wait(ids)),
+    not_before: if opening_after(@least_wait(ids)) is :on(soonest) { soonest } else { none },
     outlook: @outlook(ids, day),
     has_overdue: @has_overdue(ids),
     waiting_on: @waiting_on(ids),
@@ -100,6 +102,13 @@ fn Plain.waits(self, ids: [Int]) -> List<Int> {
 }
 
 fn Plain.wait(self, ids: [Int]) -> Int { @waits(ids).max() else endless }
+
+// The wait that something undated has in any case.
+fn Plain.least_wait(self, ids: [Int]) -> Int {
+  if @wait(ids) != endless { return no_wait }
+  today = wait_until(@today())
+  @waits(ids).filter(wait => today < wait < endless).max() else no_wait
+}
 
 fn Plain.has_overdue(self, ids: [Int]) -> Bool {
   today = wait_until(@today())

@@ -13,7 +13,7 @@ import ../../src/board { Board, Topic }
 import ../../src/state { AgendaItem, Note }
 import ./agenda_screen { Paper }
 import ./layout { IconButton, Masthead, Shell }
-import ./marks { OpeningMark }
+import ./marks { NotBefore, OpeningMark }
 
 view AgendaEditor(day: Date) at "/agenda/{day}" in Shell {
   live that_day = await Server.board.for_day(day)
@@ -140,7 +140,10 @@ view ItemSummary(item: AgendaItem, topic: Topic?, today: Date) {
   <div class="item-summary">
     <div><b>{item.title}</b> <span class="aside">{marks.article_list(item)}</span></div>
     if topic is some(it) {
-      <OpeningMark opening={it.opening} has_overdue={it.has_overdue} today={today}/>
+      <div class="row">
+        <OpeningMark opening={it.opening} has_overdue={it.has_overdue} today={today}/>
+        <NotBefore day={it.not_before} today={today}/>
+      </div>
     } else {
       <span class="badge warning">"Changed on the board"</span>
     }

@@ -101,3 +101,10 @@ pub view StanceMark(stance: Stance?, today: Date) {
 pub view OpeningMark(opening: Opening, has_overdue: Bool, today: Date) {
   <Mark status={opening_status(opening, has_overdue)}>{opening_name(opening, today)}</Mark>
 }
+
+// Goes beside the mark of something that's undated.
+pub view NotBefore(day: Date?, today: Date) {
+  if day is some(soonest) {
+    <span class="not-before tone-awaiting">"Not before {day_name(soonest, today)}"</span>
+  }
+}

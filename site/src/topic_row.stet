@@ -4,7 +4,7 @@ import time { Date }
 import ../../share/readiness
 import ../../src/board { Board, DatedArticle, Holdup, Topic }
 import ./calendar { OpenDays }
-import ./marks { OpeningMark }
+import ./marks { NotBefore, OpeningMark }
 import ./topic_actions { BundleMenu, Suggestion, TopicMenu }
 
 pub view TopicRow(topic: Topic, board: Board, on.change) {
@@ -33,6 +33,7 @@ pub view TopicRow(topic: Topic, board: Board, on.change) {
     <div class="when">
       <OpenDays topic={topic} board={board}/>
       <OpeningMark opening={topic.opening} has_overdue={topic.has_overdue} today={board.today}/>
+      <NotBefore day={topic.not_before} today={board.today}/>
       match topic.bundle {
         some(bundle) => <BundleMenu topic={topic} bundle={bundle} on.change={on.change()}/>
         none => <TopicMenu topic={topic}/>
