@@ -5,7 +5,7 @@ import server/two_worlds
 import ./account { joined, signed_in }
 import ./agendas { Pick }
 import ./bundles { Details }
-import ./fixtures { Hall, answer, by, in_session, lines, march, pick, publish, seated }
+import ./fixtures { Hall, answer, by, in_session, lines, march, pick, publish, seated, standings }
 import ./main { play }
 import ./people { Place, invited }
 import ./state { Remark }
@@ -13,6 +13,7 @@ import ./articles
 import ./board
 import ./delegations
 import ./answers
+import ./absence
 
 // This fails if a user can see or change what's another's, or use what's only for a chair. It finds
 // each export by itself.
@@ -112,6 +113,8 @@ fn try_chairs_work(chair: TestClient, outsider: TestClient, status: Int) {
   retitling = Edit.of(article.heading, article.heading)
   ann = chair.send(Server.people.list()).first_where(it => it.is_invited) else never
   replies = [
+    outsider.post_call(Server.absence.mark(standings(chair, ["Chile"]))),
+    outsider.post_call(Server.absence.end(standings(chair, ["Chile"]))),
     outsider.post_call(Server.agendas.publish(march(3), Seen.of(none), [copy scope], "")),
     outsider.post_call(Server.articles.add("7 Amendments")),
     outsider.post_call(Server.articles.change(article.id, retitling)),
@@ -125,6 +128,7 @@ fn try_chairs_work(chair: TestClient, outsider: TestClient, status: Int) {
 }
 
 const chairs_routes: List<Text> = [
+  "/_calls/absence/*",
   "/_calls/agendas/publish",
   "/_calls/agendas/withdraw",
   "/_calls/articles/*",

@@ -106,9 +106,12 @@ export mutation give(
   }
 
   answer = state.Answer { stance, remark, author_id: user.id, given_at: tx.now }
-  for article_id in unchanged_articles(db, tx.members, user, seen) {
+  article_ids = unchanged_articles(db, tx.members, user, seen)
+  for article_id in article_ids {
     db.put_answer((delegation_id, article_id), Private(delegation_id, answer))
   }
+
+  if not article_ids.is_empty() { db.note_answering(delegation_id) }
 }
 
 // Leaves the articles in `seen` unanswered.
@@ -120,9 +123,10 @@ export mutation clear(user: User, edit db: State, edit tx: Tx, seen: Seen<List<L
   claim if succeeds { replaces_own(old db, db, user, seen.value, none) }
 
   delegation_id = access.own_delegation(db, user)
-  for article_id in unchanged_articles(db, tx.members, user, seen) {
-    db.remove_answer((delegation_id, article_id))
-  }
+  answered = unchanged_articles(db, tx.members, user, seen)
+    .filter(article_id => db.own_answer_row(user, article_id) is not none)
+  for article_id in answered { db.remove_answer((delegation_id, article_id)) }
+  if not answered.is_empty() { db.note_answering(delegation_id) }
 }
 
 // Whether a line is on an open article, and shows where the user's delegation stands on it.
@@ -133,7 +137,7 @@ spec fn is_current(db: State, user: User, line: Line) -> Bool {
 }
 
 // Whether the user's delegation now has `answer` on each of these lines, and nothing else is
-// changed.
+// changed but its own attendance.
 spec fn replaces_own(
   before: State,
   after: State,
@@ -142,7 +146,7 @@ spec fn replaces_own(
   answer: state.Answer?,
 ) -> Bool {
   seat = before.seats.row(user.id) else return false
-  after.differs_only_in_answers(before) and every id: Text {
+  after.differs_only_by_answering(before, seat.delegation_id) and every id: Text {
     every article_id: Int {
       if id == seat.delegation_id and any line in lines { line.article.id == article_id } {
         after.answer_row(id, article_id) == answer.map(it => Private(id, it))

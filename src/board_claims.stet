@@ -38,7 +38,9 @@ pub spec fn open_at(db: State, article_ids: [Int], opening: Opening) -> Bool {
 // Something that's undated has the latest date that was given for it, if that's after today.
 pub spec fn is_not_before(db: State, article_ids: [Int], today: Date, shown: Date?) -> Bool {
   if is_answered(db, article_ids) { return shown is none }
-  (if shown is some(day) { today < day and is_given(db, article_ids, Stance.awaiting(day)) })
+  (if shown is some(day) {
+    today < day and is_given(db, article_ids, Stance.awaiting(day))
+  })
     and every due: Date {
       if is_given(db, article_ids, Stance.awaiting(due)) { due <= (shown else today) }
     }

@@ -78,6 +78,7 @@ export mutation remove(chair: Staff, edit db: State, seen: Seen<Delegation>) {
   seen.check_unchanged(Delegation { id, name: name_of(db, id) })
   for user_id in delegate_ids(db, id) { db.remove_seat(chair, user_id) }
   for key in db.all_answers(chair).all().under(id).keys() { db.remove_answer(key) }
+  db.remove_attendance(id)
   db.delegations.remove(id)
 }
 

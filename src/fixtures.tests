@@ -3,6 +3,7 @@ import calls { Edit, ExportCall, Seen }
 import time { Date }
 import server/scenarios { TestClient, checkpoint, move_clock }
 import ../share/readiness { Stance }
+import ./absence { Standing }
 import ./account { mailed_code, signed_in }
 import ./agendas { Agenda, Pick }
 import ./board
@@ -13,6 +14,7 @@ import ./people { Place, invited }
 import ./state { Name }
 import ./articles
 import ./delegations
+import ./survey
 
 // Each of `chile`, `fiji` and `norway` is that delegation's one delegate.
 pub data Hall { chair: TestClient, chile: TestClient, fiji: TestClient, norway: TestClient }
@@ -43,7 +45,11 @@ pub fn seat_two_who_cant_sign_in(chair: TestClient, delegation: Str) {
   delegation_id = id_of(chair, delegation)
   chair.send(Server.people.set_disabled(invited("dora", delegation_id: delegation_id).1, true))
   since = checkpoint()
-  chair.send(Server.people.invite("ivan", "ivan@example.com", Place { role: :delegate, delegation_id }))
+  chair.send(Server.people.invite("ivan", "ivan@example.com", Place {
+    role: :delegate,
+    delegation_id,
+  }))
+
   _ = mailed_code("ivan", since)
 }
 
@@ -112,6 +118,25 @@ pub fn agenda(reader: TestClient, day: Int) -> Agenda? {
 
 pub fn publish(chair: TestClient, day: Int, picks: List<Pick>) {
   chair.send(Server.agendas.publish(march(day), Seen.of(agenda(chair, day)), picks, ""))
+}
+
+// Returns what the chair's screen shows for the delegations with these names.
+pub fn standings(chair: TestClient, names: [Str]) -> Seen<List<Standing>> {
+  listed = chair.send(Server.survey.all()).delegations.filter(it => names.has(it.name))
+  Seen.of(listed.map(it => copy it.standing))
+}
+
+pub fn mark_absent(chair: TestClient, names: [Str]) {
+  chair.send(Server.absence.mark(standings(chair, names)))
+}
+
+pub fn end_absence(chair: TestClient, names: [Str]) {
+  chair.send(Server.absence.end(standings(chair, names)))
+}
+
+pub fn absentees(chair: TestClient) -> List<Text> {
+  everyone = chair.send(Server.survey.all()).delegations
+  everyone.filter(it => it.standing.is_absent).map(it => copy it.name)
 }
 
 // Agrees to fix whichever agendas that would.

@@ -1,6 +1,6 @@
-// The only ways to the bundles and the answers. Only a chair's call has a Staff, so no other export
-// can read, count or search them, apart from its user's own answers. That includes any export
-// that's added later.
+// The only ways to the bundles, the answers and the attendance. Only a chair's call has a Staff, so
+// no other export can read, count or search them, apart from the answers and the absence of its
+// user's own delegation. That includes any export that's added later.
 part of state
 
 pub fn State.all_bundles(self, _: Staff) -> read Bundles {
@@ -26,6 +26,14 @@ pub fn State.own_answer_row(self, user: User, article_id: Int) -> Private<Answer
   @answers.get((seat.delegation_id, article_id))
 }
 
+pub fn State.attendance_of(self, _: Staff, delegation_id: Str) -> Attendance {
+  @saved_attendance(delegation_id)
+}
+
+fn State.saved_attendance(self, delegation_id: Str) -> Attendance {
+  @attendance.get(delegation_id) else Attendance {}
+}
+
 // ## Seats
 // A seat decides whose answers are the user's own. The store's rules don't see an edit that's never
 // saved, so without `Staff` here, a query could seat its user anywhere in a copy of the State.
@@ -49,6 +57,18 @@ pub fn State.put_answer(edit self, key: AnswerKey, take answer: Private<Answer>)
 
 pub fn State.remove_answer(edit self, key: AnswerKey) { @answers.remove(key) }
 
+pub fn State.put_attendance(edit self, delegation_id: Str, attendance: Attendance) {
+  @attendance.put(delegation_id, attendance)
+}
+
+pub fn State.remove_attendance(edit self, delegation_id: Str) { @attendance.remove(delegation_id) }
+
+// Call this once a delegation has given or taken back any answers. It ends an absence.
+pub fn State.note_answering(edit self, delegation_id: Str) {
+  was = @saved_attendance(delegation_id)
+  @attendance.put(delegation_id, Attendance { ..was, is_absent: false, revision: was.revision + 1 })
+}
+
 // ## For claims, which never run
 
 pub spec fn State.bundle_row(self, id: Str) -> Bundle? { @bundles.row(id) }
@@ -57,6 +77,17 @@ pub spec fn State.answer_row(self, delegation_id: Str, article_id: Int) -> Priva
   @answers.row((delegation_id, article_id))
 }
 
-pub spec fn State.differs_only_in_answers(self, was: State) -> Bool {
-  identical(self, State { ..was, answers: @answers })
+pub spec fn State.attendance_row(self, delegation_id: Str) -> Attendance {
+  @attendance.row(delegation_id) else Attendance {}
+}
+
+pub spec fn State.differs_only_in_attendance(self, was: State) -> Bool {
+  identical(self, State { ..was, attendance: @attendance })
+}
+
+// Answering also changes the attendance of the delegation that does it.
+pub spec fn State.differs_only_by_answering(self, was: State, delegation_id: Str) -> Bool {
+  identical(self, State { ..was, answers: @answers, attendance: @attendance }) and every id: Text {
+    id == delegation_id or @attendance_row(id) == was.attendance_row(id)
+  }
 }

@@ -29,6 +29,7 @@ fn agendas_change_alone(before: State, after: State, tx: saved_state.Tx) -> Bool
     and after.delegations.all_changes(before.delegations, (_, _, _) => false)
     and after.seats.all_changes(before.seats, (_, _, _) => false)
     and after.bundles.all_changes(before.bundles, (_, _, _) => false)
+    and after.attendance.all_changes(before.attendance, (_, _, _) => false)
 
   after.agendas.all_changes(before.agendas, (_, was, agenda) => match agenda {
     some(new) =>
@@ -65,6 +66,22 @@ fn answering_for(before: State, tx: saved_state.Tx) -> Text? {
   if is_chair(tx.role) { none } else { before.seats.get(tx.user_id)?.delegation_id }
 }
 
+// Anyone else can only bring their own delegation back.
+fn only_chair_keeps_attendance(before: State, after: State, tx: saved_state.Tx) -> Bool {
+  own = answering_for(before, tx)
+  after.attendance.all_changes(before.attendance, (id, _, row) => {
+    is_chair(tx.role) or (own == id and row?.is_absent == false)
+  })
+}
+
+// A new revision is what stops a chair who hasn't seen the answer from marking it absent again.
+fn answering_ends_absence(before: State, after: State, tx: saved_state.Tx) -> Bool {
+  own = answering_for(before, tx) else return true
+  (was, now) = (before.saved_attendance(own), after.saved_attendance(own))
+  is_back = not now.is_absent and now.revision > was.revision
+  after.answers.all_changes(before.answers, (_, _, _) => is_back)
+}
+
 // ## References
 // Each of these can be broken by saving a row, or by removing the one that it refers to.
 
@@ -86,6 +103,14 @@ fn answers_are_anchored(before: State, after: State) -> Bool {
     })
     and articles.all_changes(before.articles, (id, _, _) => {
       articles.has(id) or answers.count_by(it => it.article, id) == 0
+    })
+}
+
+fn attendance_is_anchored(before: State, after: State) -> Bool {
+  State { attendance, delegations, .. } = after
+  attendance.all_changes(before.attendance, (id, _, row) => row is none or delegations.has(id))
+    and delegations.all_changes(before.delegations, (id, _, _) => {
+      delegations.has(id) or not attendance.has(id)
     })
 }
 

@@ -9,15 +9,19 @@ import ../share/readiness { Stance }
 import ./account { Me }
 import ./agendas { Published }
 import ./answers { Line, Sheet }
-import ./state { Answer, AnswerKey, Bundle, Remark, State }
+import ./state { Answer, AnswerKey, Attendance, Bundle, Remark, State }
 
-// Anyone in another delegation gives, changes or takes back an answer, or the chair makes, changes
-// or dissolves a bundle.
-pub type Secret = answer(AnswerKey, Private<Answer>?) | bundle(Text, Bundle?)
+// Anyone in another delegation gives, changes or takes back an answer, or anything happens to that
+// delegation's attendance, or the chair makes, changes or dissolves a bundle.
+pub type Secret =
+  | answer(AnswerKey, Private<Answer>?)
+  | attendance(Text, Attendance?)
+  | bundle(Text, Bundle?)
 
 fn Secret.is_hidden_from(self, db: State, user: User) -> Bool {
   match self {
     :answer(key, _) => db.seats.get(user.id)?.delegation_id != key.0
+    :attendance(id, _) => db.seats.get(user.id)?.delegation_id != id
     :bundle(_, _) => true
   }
 }
@@ -26,6 +30,8 @@ fn with_secret(take db: State, secret: Secret) -> State {
   match secret {
     :answer(key, some(given)) => db.put_answer(key, given)
     :answer(key, none) => db.remove_answer(key)
+    :attendance(id, some(row)) => db.put_attendance(id, row)
+    :attendance(id, none) => db.remove_attendance(id)
     :bundle(id, some(made)) => db.put_bundle(id, made)
     :bundle(id, none) => db.remove_bundle(id)
   }

@@ -55,6 +55,9 @@ pub DelegationIndexes is store.Indexes<Text, Delegation> {
   }
 }
 
+// `revision` goes up whenever the delegation gives or takes back answers.
+pub data Attendance { is_absent: Bool = false, revision: Int = 0 }
+
 pub data Seat { delegation_id: Text }
 
 pub data SeatIndexes { delegation: store.Index<Text> }
@@ -123,6 +126,9 @@ pub type State {
   // access.stet can look inside one.
   answers: Answers = store.Table(),
 
+  // By delegation id. One that has no row has the defaults. Other modules go through hidden.stet.
+  attendance: store.Table<Text, Attendance> = store.Table(),
+
   // Delegates see articles' ids. One from `tx.new_id()` would let them count the hidden changes.
   pub last_article_id: Int = 0,
 }
@@ -184,6 +190,7 @@ pub State is saved_state.Stored {
       agendas,
       fixed_through: _,
       answers,
+      attendance: _,
       last_article_id: _,
     } = after
 
@@ -220,11 +227,23 @@ pub State is saved_state.Stored {
 
     kept_answers = tx.keeps_rule("only a delegation can change its answers", are_own_answers)
     proved require kept_answers
+
+    is_chairs_mark = only_chair_keeps_attendance(before, after, tx)
+    kept_marks = tx.keeps_rule("only a chair can mark a delegation absent", is_chairs_mark)
+    proved require kept_marks
+
+    is_back = answering_ends_absence(before, after, tx)
+    kept_returns = tx.keeps_rule("a delegation that answers is no longer absent", is_back)
+    proved require kept_returns
   }
 
   // These run after every change too, and a new release tests them on the rows that it starts with.
   fn invariants(before: State, after: State, edit checks: saved_state.Checks) {
     checks.guard_rule("every seat is in a delegation", seats_have_delegations(before, after))
+    checks.guard_rule(
+      "attendance is only kept for a delegation",
+      attendance_is_anchored(before, after),
+    )
     checks.guard_rule("every bundled article is open", bundled_articles_are_open(before, after))
     checks.guard_rule(
       "every answer has its delegation and its article",

@@ -25,6 +25,14 @@ fn put_answer(edit db: State, delegation_id: Str, article_id: Int, stance: Stanc
   db.answers.put((delegation_id, article_id), Private(delegation_id, answer))
 }
 
+// Lets Ann change answers as far as the rule on absence goes, so that the other rules decide.
+fn is_allowed_to_answer(user_id: Str, make_edit: fn(edit State)) -> Bool {
+  is_allowed(user_id, db => {
+    make_edit(edit db)
+    if user_id == "ann" { db.note_answering("chile") }
+  })
+}
+
 const empty_agenda = Agenda { items: [], note: "", version: 1, published_at: Moment.epoch() }
 
 // Returns whether the rules let this user make this edit. The user "chair" is one.
@@ -75,23 +83,68 @@ test "the day is the conference's, and not the server's" {
 }
 
 test "only a delegation can change its answers" {
-  expect is_allowed("ann", db => put_answer(edit db, "chile", 1, :no_concern))
-  expect is_allowed("ann", db => db.answers.remove(("chile", 1)))
+  expect is_allowed_to_answer("ann", db => put_answer(edit db, "chile", 1, :no_concern))
+  expect is_allowed_to_answer("ann", db => db.answers.remove(("chile", 1)))
 
   // A row that's under Chile's key but private to Peru would be read by neither.
   answer = Answer { stance: :ready, remark: "", author_id: "ann", given_at: Moment.epoch() }
-  expect not is_allowed("ann", db => db.answers.put(("chile", 1), Private("peru", answer)))
+  expect not is_allowed_to_answer(
+    "ann",
+    db => db.answers.put(("chile", 1), Private("peru", answer)),
+  )
 
   user_id = each("ann", "bo", "chair")
-  expect not is_allowed(user_id, db => put_answer(edit db, "peru", 1, :no_concern))
-  expect not is_allowed(user_id, db => db.answers.remove(("peru", 1)))
+  expect not is_allowed_to_answer(user_id, db => put_answer(edit db, "peru", 1, :no_concern))
+  expect not is_allowed_to_answer(user_id, db => db.answers.remove(("peru", 1)))
 }
 
 test "every answer has its delegation and its article" {
-  expect not is_allowed("ann", db => put_answer(edit db, "chile", 99))
+  expect not is_allowed_to_answer("ann", db => put_answer(edit db, "chile", 99))
   expect not is_allowed("chair", db => db.articles.remove(1))
   expect not is_allowed("chair", db => db.delegations.remove("peru"))
   expect is_allowed("chair", db => {
+    db.answers.remove(("peru", 1))
+    db.delegations.remove("peru")
+  })
+}
+
+const absent = Attendance { is_absent: true }
+
+fn with_absent(delegation_id: Str) -> State {
+  var sample = sample_state()
+  sample.attendance.put(delegation_id, absent)
+  sample
+}
+
+test "only a chair can mark a delegation absent, or end another's absence" {
+  expect is_only_for_chair(db => db.attendance.put(each("chile", "peru"), absent))
+  for user_id in ["ann", "bo", "chair"] {
+    is_saved = is_allowed_from(with_absent("peru"), user_id, db => db.note_answering("peru"))
+    expect is_saved == (user_id == "chair")
+  }
+
+  expect not is_allowed_from(with_absent("chile"), "ann", db => db.attendance.remove("chile"))
+}
+
+test "a delegation that answers is no longer absent" {
+  takes_back = each(false, true)
+  for (attendance, is_fair) in [
+    (Attendance { revision: 1 }, true),
+    (Attendance { revision: 0 }, false),
+    (absent, false),
+  ] {
+    is_saved = is_allowed_from(with_absent("chile"), "ann", db => {
+      if takes_back { db.answers.remove(("chile", 1)) } else { put_answer(edit db, "chile", 2) }
+      db.attendance.put("chile", attendance)
+    })
+
+    expect is_saved == is_fair
+  }
+}
+
+test "attendance is only kept for a delegation" {
+  expect not is_allowed("chair", db => db.attendance.put("atlantis", absent))
+  expect not is_allowed_from(with_absent("peru"), "chair", db => {
     db.answers.remove(("peru", 1))
     db.delegations.remove("peru")
   })
@@ -128,7 +181,7 @@ test "an agenda is only ever published or withdrawn" {
 }
 
 test "an agenda doesn't change along with anything else" {
-  (today, other_edit) = (time.date(Moment.epoch()), each(0..5))
+  (today, other_edit) = (time.date(Moment.epoch()), each(0..6))
   var before = sample_state()
   before.agendas.put(today, empty_agenda)
   for also_withdraws in [false, true] {
@@ -139,6 +192,7 @@ test "an agenda doesn't change along with anything else" {
         1 => db.articles.put(1, article(4))
         2 => db.delegations.put("fiji", Delegation { name: "Fiji" })
         3 => db.seats.remove("ann")
+        4 => db.attendance.put("peru", absent)
         else => db.bundles.remove("gear")
       }
     })

@@ -1,6 +1,7 @@
 // Every delegation's answer on every article, for the chair.
 import time { Date }
 import server/backend { Now, Staff }
+import ./absence { Standing }
 import ./access
 import ./answers { Answer }
 import ./articles { Article }
@@ -11,7 +12,13 @@ import ./state { database }
 pub data Survey { today: Date, delegations: List<Respondent>, rows: List<Row> }
 
 // `delegate_count` takes in only those who can sign in.
-pub data Respondent { id: Text, name: Text, has_seats: Bool, delegate_count: Int }
+pub data Respondent {
+  id: Text,
+  name: Text,
+  has_seats: Bool,
+  delegate_count: Int,
+  standing: Standing,
+}
 
 // `answers` is in the same order as the survey's delegations. `bundle` is empty if there's none.
 pub data Row { article: Article, bundle: Text, answers: List<Answer?> }
@@ -23,6 +30,7 @@ export query all(chair: Staff, now: Now) -> Survey {
     name: it.name,
     has_seats: not delegations.delegate_ids(db, it.id).is_empty(),
     delegate_count: delegations.active_delegate_ids(db, accounts, it.id).size,
+    standing: absence.standing_of(chair, db, it.id),
   })
 
   var rows = List<Row>()
