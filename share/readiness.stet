@@ -16,6 +16,18 @@ pub fn status_of(answer: Stance?, today: Date) -> Status {
   }
 }
 
+// Whether the delegation still has to answer, or to say what has become of its word.
+pub fn is_owed(answer: Stance?, today: Date) -> Bool {
+  claim result == (answer is none or (answer is some(:awaiting(due)) and due < today))
+
+  status_of(answer, today) is :unanswered | :overdue
+}
+
+// What an absent delegation owes is set aside, as if the article didn't concern it.
+pub fn what_counts(answer: Stance?, is_absent: Bool, today: Date) -> Stance? {
+  if is_absent and is_owed(answer, today) { Stance.no_concern } else { answer }
+}
+
 // The earliest that something can open. It's `now` if nobody is waiting for anything.
 pub type Opening = now | on(Date) | undated
 

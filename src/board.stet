@@ -10,8 +10,9 @@ import ../share/splitting
 import ./access
 import ./articles { Article }
 import ./board_claims {
-  are_holdups, are_splits, group_of, helps, ids_in, is_answered, is_dated, is_given, is_listed,
-  is_overdue, is_whole, open_at, outlook_of,
+  are_absent, counted_stance, is_anyone_present, passes_nobody_over, are_holdups, are_splits,
+  group_of, helps, ids_in, is_answered, is_dated, is_given, is_listed, is_overdue, is_whole,
+  open_at, outlook_of,
 }
 import ./bundles { Bundle }
 import ./delegations { Delegation }
@@ -22,6 +23,7 @@ pub data Board {
   today: Date,
   day: Date,
   delegation_count: Int,
+  is_anyone_present: Bool,
   article_count: Int,
   topics: List<Topic>,
 }
@@ -37,6 +39,7 @@ pub data Topic {
   outlook: Outlook,
   has_overdue: Bool,
   holdups: List<Holdup>,
+  absent: List<Text>,  // the delegations that have something set aside on it
   splits: List<Split>,
 }
 
@@ -93,7 +96,9 @@ pub fn work_out(chair: Staff, db: State, today: Date, day: Date) -> Board {
   claim every topic in result.topics { is_whole(db, topic) and is_dated(db, topic, today, day) }
   claim every topic in result.topics { are_splits(db, group_of(topic), topic.splits, today) }
 
-  claim every topic in result.topics { are_holdups(db, ids_in(topic), topic.holdups) }
+  claim every topic in result.topics { are_holdups(db, ids_in(topic), today, topic.holdups) }
+  claim every topic in result.topics { are_absent(db, ids_in(topic), today, topic.absent) }
+  claim every topic in result.topics { passes_nobody_over(db, topic, today) }
 
   // Each open article is on the board exactly once, and no other is.
   claim every id: Int {
@@ -125,11 +130,53 @@ pub fn work_out(chair: Staff, db: State, today: Date, day: Date) -> Board {
     (a.not_before else today) < (b.not_before else today)
   })
 
-  Board { today, day, delegation_count: everyone.size, article_count: db.articles.size(), topics }
+  Board {
+    today,
+    day,
+    delegation_count: everyone.size,
+    is_anyone_present: has_anyone_present(chair, db, everyone),
+    article_count: db.articles.size(),
+    topics,
+  }
 }
 
-fn answers_on(chair: Staff, db: State, everyone: [Delegation], article_id: Int) -> Answers {
-  everyone.map(delegation => access.any_answer(chair, db, delegation.id, article_id)?.stance)
+fn has_anyone_present(chair: Staff, db: State, everyone: [Delegation]) -> Bool {
+  everyone.any(delegation => not db.attendance_of(chair, delegation.id).is_absent)
+}
+
+fn counted_on(
+  chair: Staff,
+  db: State,
+  everyone: [Delegation],
+  article_id: Int,
+  today: Date,
+) -> Answers {
+  everyone.map(
+    delegation => readiness.what_counts(
+      access.any_answer(chair, db, delegation.id, article_id)?.stance,
+      db.attendance_of(chair, delegation.id).is_absent,
+      today,
+    )
+  )
+}
+
+fn absent_from(
+  chair: Staff,
+  db: State,
+  everyone: [Delegation],
+  article_ids: [Int],
+  today: Date,
+) -> List<Text> {
+  proved require delegations.are_all(db, everyone)
+  claim are_absent(db, article_ids, today, result)
+
+  everyone
+    .filter(delegation => {
+      db.attendance_of(chair, delegation.id).is_absent and article_ids.any(article_id => {
+        readiness.is_owed(access.any_answer(chair, db, delegation.id, article_id)?.stance, today)
+      })
+    })
+    .map(delegation => Text(delegation.name))
 }
 
 fn topic_for(
@@ -145,14 +192,23 @@ fn topic_for(
   claim group.is_listed_as(result.item)
   claim is_dated(db, result, today, day)
   claim are_splits(db, group, result.splits, today)
-  claim are_holdups(db, ids_in(result), result.holdups)
+  claim are_holdups(db, ids_in(result), today, result.holdups)
+  claim are_absent(db, ids_in(result), today, result.absent)
 
-  answers = group.articles.map(article => answers_on(chair, db, everyone, article.id))
-  spec ids = group.articles.map(it => it.id)
-  proof same_opening(db, everyone, ids, answers)
+  ids = group.articles.map(it => it.id)
+  counted = ids.map(id => counted_on(chair, db, everyone, id, today))
+
+  // With everyone absent there's nobody to ask, as when there are no delegations.
+  answers = if has_anyone_present(chair, db, everyone) {
+    copy counted
+  } else {
+    List.filled(ids.size, Answers())
+  }
+
+  proof same_opening(db, everyone, ids, answers, today)
   proof same_outlook(db, everyone, ids, answers, today, day)
   prove every i in 0..answers.size {
-    open_at(db, [ids[i]], readiness.article_opening(answers[i]))
+    open_at(db, [ids[i]], today, readiness.article_opening(answers[i]))
       and readiness.has_overdue(answers[i], today) == is_overdue(db, [ids[i]], today)
   } by {
     same_for_one(db, everyone, ids[i], answers[i], today)
@@ -169,16 +225,17 @@ fn topic_for(
       has_overdue: readiness.has_overdue(answers[i], today),
     }),
     opening,
-    not_before: if opening is :undated { readiness.not_before(answers, today) } else { none },
+    not_before: if opening is :undated { readiness.not_before(counted, today) } else { none },
     outlook: readiness.outlook(answers, today, day),
     has_overdue: answers.any(given => readiness.has_overdue(given, today)),
-    holdups: holdups(answers, everyone),
+    holdups: holdups(counted, everyone),
+    absent: absent_from(chair, db, everyone, ids, today),
     splits: splits_for(group, answers, today),
   }
 
   prove ids_in(topic) == ids
   proof same_splits(db, everyone, group, answers, today, topic.splits)
-  proof same_holdups(db, everyone, ids, answers, topic.holdups)
+  proof same_holdups(db, everyone, ids, counted, today, topic.holdups)
   topic
 }
 

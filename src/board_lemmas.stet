@@ -1,40 +1,64 @@
 // These carry what's proved of lists of answers, in share/, over to the saved rows.
 part of board
 
-// Whether `answers` has a list for each article, with the saved answer of each of `everyone`.
+// Whether `answers` has a list for each article, with what counts from each of `everyone`.
+spec fn are_counted(
+  db: State,
+  everyone: [Delegation],
+  article_ids: [Int],
+  answers: [Answers],
+  today: Date,
+) -> Bool {
+  answers.size == article_ids.size and every i in 0..answers.size {
+    answers[i].size == everyone.size and every j in 0..everyone.size {
+      answers[i][j] == counted_stance(db, everyone[j].id, article_ids[i], today)
+    }
+  }
+}
+
+// The same, except that the lists are empty if nobody is present.
 spec fn are_gathered(
   db: State,
   everyone: [Delegation],
   article_ids: [Int],
   answers: [Answers],
+  today: Date,
 ) -> Bool {
-  answers.size == article_ids.size and every i in 0..answers.size {
-    answers[i].size == everyone.size and every j in 0..everyone.size {
-      answers[i][j] == access.saved_stance(db, everyone[j].id, article_ids[i])
-    }
-  }
+  are_counted(db, if is_anyone_present(db) { everyone } else { [] }, article_ids, answers, today)
 }
 
-proof fn same_answers(db: State, everyone: [Delegation], article_ids: [Int], answers: [Answers]) {
-  require delegations.are_all(db, everyone), are_gathered(db, everyone, article_ids, answers)
+proof fn same_answers(
+  db: State,
+  everyone: [Delegation],
+  article_ids: [Int],
+  answers: [Answers],
+  today: Date,
+) {
+  require delegations.are_all(db, everyone), are_counted(db, everyone, article_ids, answers, today)
   claim every answer: Stance? {
-    is_given(db, article_ids, answer) == any given in answers {
+    is_given(db, article_ids, today, answer) == any given in answers {
       any it in given { it == answer }
     }
   }
 
-  claim everyone.is_empty() == every id: Text { db.delegations.row(id) is none }
+  claim if is_anyone_present(db) { not everyone.is_empty() }
 }
 
-proof fn same_opening(db: State, everyone: [Delegation], article_ids: [Int], answers: [Answers]) {
-  require delegations.are_all(db, everyone), are_gathered(db, everyone, article_ids, answers)
+proof fn same_opening(
+  db: State,
+  everyone: [Delegation],
+  article_ids: [Int],
+  answers: [Answers],
+  today: Date,
+) {
+  require delegations.are_all(db, everyone), are_gathered(db, everyone, article_ids, answers, today)
   require not article_ids.is_empty()
-  claim open_at(db, article_ids, readiness.bundle_opening(answers))
+  claim open_at(db, article_ids, today, readiness.bundle_opening(answers))
   claim every opening: Opening {
-    if open_at(db, article_ids, opening) { opening == readiness.bundle_opening(answers) }
+    if open_at(db, article_ids, today, opening) { opening == readiness.bundle_opening(answers) }
   }
 
-  same_answers(db, everyone, article_ids, answers)
+  if is_anyone_present(db) { same_answers(db, everyone, article_ids, answers, today) }
 }
 
 proof fn same_outlook(
@@ -45,13 +69,13 @@ proof fn same_outlook(
   today: Date,
   day: Date,
 ) {
-  require delegations.are_all(db, everyone), are_gathered(db, everyone, article_ids, answers)
+  require delegations.are_all(db, everyone), are_gathered(db, everyone, article_ids, answers, today)
   require not article_ids.is_empty()
   claim is_overdue(db, article_ids, today)
     == answers.any(given => readiness.has_overdue(given, today))
   claim readiness.outlook(answers, today, day) == outlook_of(db, article_ids, today, day)
 
-  same_answers(db, everyone, article_ids, answers)
+  if is_anyone_present(db) { same_answers(db, everyone, article_ids, answers, today) }
 }
 
 proof fn same_for_one(
@@ -61,11 +85,12 @@ proof fn same_for_one(
   answers: Answers,
   today: Date,
 ) {
-  require delegations.are_all(db, everyone), are_gathered(db, everyone, [article_id], [answers])
-  claim open_at(db, [article_id], readiness.article_opening(answers))
+  require delegations.are_all(db, everyone),
+    are_gathered(db, everyone, [article_id], [answers], today)
+  claim open_at(db, [article_id], today, readiness.article_opening(answers))
   claim readiness.has_overdue(answers, today) == is_overdue(db, [article_id], today)
 
-  same_answers(db, everyone, [article_id], [answers])
+  if is_anyone_present(db) { same_answers(db, everyone, [article_id], [answers], today) }
 }
 
 proof fn same_groups(topics: [Topic], groups: [bundles.Group], id: Int) {
@@ -110,14 +135,14 @@ proof fn same_splits(
   splits: [Split],
 ) {
   require delegations.are_all(db, everyone),
-    are_gathered(db, everyone, group.articles.map(it => it.id), answers)
+    are_gathered(db, everyone, group.articles.map(it => it.id), answers, today)
   require are_splits_of(group, answers, today, splits)
   claim are_splits(db, group, splits, today)
 
   ids = group.articles.map(it => it.id)
   if ids.size >= 2 {
     prove every i in 0..ids.size {
-      open_at(db, ids.without(i), readiness.bundle_opening(answers.without(i)))
+      open_at(db, ids.without(i), today, readiness.bundle_opening(answers.without(i)))
         and is_overdue(db, ids.without(i), today) == splitting.is_overdue(answers.without(i), today)
         and helps(db, ids, i, today) == splitting.helps(answers, i, today)
     } by {
@@ -134,16 +159,16 @@ proof fn same_rest(
   index: Int,
   today: Date,
 ) {
-  require delegations.are_all(db, everyone), are_gathered(db, everyone, ids, answers)
+  require delegations.are_all(db, everyone), are_gathered(db, everyone, ids, answers, today)
   require ids.size >= 2, 0 <= index < ids.size
-  claim open_at(db, ids.without(index), readiness.bundle_opening(answers.without(index)))
+  claim open_at(db, ids.without(index), today, readiness.bundle_opening(answers.without(index)))
   claim is_overdue(db, ids.without(index), today)
     == splitting.is_overdue(answers.without(index), today)
   claim helps(db, ids, index, today) == splitting.helps(answers, index, today)
 
   (rest_ids, rest) = (ids.without(index), answers.without(index))
-  same_opening(db, everyone, ids, answers)
-  same_opening(db, everyone, rest_ids, rest)
+  same_opening(db, everyone, ids, answers, today)
+  same_opening(db, everyone, rest_ids, rest, today)
   same_outlook(db, everyone, rest_ids, rest, today, today)
 
   // Whether a day is gained goes by the outlook of both the whole and the rest, on every day.
@@ -178,9 +203,10 @@ proof fn same_holdups(
   everyone: [Delegation],
   article_ids: [Int],
   answers: [Answers],
+  today: Date,
   holdups: [Holdup],
 ) {
-  require delegations.are_all(db, everyone), are_gathered(db, everyone, article_ids, answers)
+  require delegations.are_all(db, everyone), are_counted(db, everyone, article_ids, answers, today)
   require lists_waiting(holdups, answers, everyone, everyone.size)
-  claim are_holdups(db, article_ids, holdups)
+  claim are_holdups(db, article_ids, today, holdups)
 }

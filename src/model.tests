@@ -11,7 +11,7 @@ import ./board { Topic }
 import ./bundles { Details }
 import ./conference
 import ./delegations
-import ./fixtures { convene, moving_to }
+import ./fixtures { convene, end_absence, mark_absent, moving_to }
 import ./main { play }
 import ./people { Place }
 import ./plain_conference { Plain, PlainAgenda, PlainTopic, bundle_name }
@@ -52,6 +52,8 @@ type Step =
   | remove_article(Choice)
   | add_delegation(Country)
   | remove_delegation(Choice)
+  | mark_absent(Choice, Choice, Choice)
+  | end_absence(Choice)
   | move(who: Choice, to: Choice?)
   | publish(day: DaysAhead, item: Item, is_forced: Bool)
   | add_to_agenda(day: DaysAhead, item: Item, is_forced: Bool)
@@ -138,6 +140,28 @@ test "the server agrees with a plain conference on splits, as word falls overdue
   ])
 }
 
+// Nor do they often leave an absent delegation with word that falls overdue.
+test "the server agrees with a plain conference as more and more delegations are absent" (
+  replies: [Reply; 3],
+) with scenarios {
+  set_time_limit(2m)
+  play_both([
+    :answer(0, 1, replies[0]),
+    :answer(0, 2, replies[1]),
+    :answer(1, 1, replies[2]),
+    :mark_absent(0, 0, 0),
+    :half_a_day,
+    :half_a_day,
+    :mark_absent(1, 1, 1),
+    :publish(1, :topic(2), false),
+    :half_a_day,
+    :half_a_day,
+    :mark_absent(0, 1, 2),
+    :answer(0, 1, :take_back),
+    :end_absence(1),
+  ])
+}
+
 data Game { chair: TestClient, delegates: List<TestClient>, plain: Plain }
 
 fn play_both(steps: [Step]) {
@@ -176,6 +200,7 @@ fn Game.check_chairs_screens(self) {
   grid = @chair.send(Server.survey.all())
   names = @plain.delegations.sorted()
   expect grid.delegations.map(it => copy it.name) == names
+  expect grid.delegations.map(it => it.standing.is_absent) == names.map(it => @plain.absent.has(it))
   expect grid.rows.map(row => row.article.id) == @plain.groups().flat_map(ids => copy ids)
   for row in grid.rows {
     expect row.answers.map(it => it?.stance)
@@ -193,6 +218,7 @@ fn as_plain(topic: Topic) -> PlainTopic {
     outlook: topic.outlook,
     has_overdue: topic.has_overdue,
     waiting_on: topic.holdups.map(it => (it.stance, copy it.delegations)),
+    absent: topic.absent,
     splits: topic.splits.map(it => (it.article.id, it.rest, it.rest_has_overdue)),
   }
 }
@@ -282,6 +308,16 @@ fn Game.take_step(edit self, step: Step) {
       if is_new { @plain.delegations.push(country.title) }
     }
     :remove_delegation(which) => @remove_delegation(choose(@plain.delegations, which) else return)
+    :mark_absent(a, b, c) => {
+      names = [a, b, c].filter_map(which => choose(@plain.delegations, which))
+      mark_absent(@chair, names.map(name => name[..]))
+      for name in names { @plain.absent.add(name) }
+    }
+    :end_absence(which) => {
+      name = choose(@plain.absent.keys(), which) else return
+      end_absence(@chair, [name])
+      _ = @plain.absent.swap_remove(name)
+    }
     :move(who, to) =>
       @move(who % 3, if to is some(which) { choose(@plain.delegations, which) } else { none })
     :publish(days, item, is_forced) => @publish(days, [@item(item) else return], is_forced)
@@ -321,7 +357,12 @@ fn Game.answer(edit self, who: Int, ids: [Int], reply: Reply) {
     :await_word(days) => :awaiting(@plain.in_days(days))
     :take_back => {
       delegate.send(Server.answers.clear(seen))
-      for id in ids { _ = @plain.answers.swap_remove((name, id)) }
+      for id in ids {
+        if @plain.answers.swap_remove((name, id)) is not none {
+          _ = @plain.absent.swap_remove(name)
+        }
+      }
+
       return
     }
   }
@@ -329,7 +370,10 @@ fn Game.answer(edit self, who: Int, ids: [Int], reply: Reply) {
   is_fair = reply != :await_word(-1)
   expect is_accepted(() => delegate.send(Server.answers.give(seen, stance, ""))) == is_fair
   if is_fair {
-    for id in ids { @plain.answers[(name, id)] = stance }
+    for id in ids {
+      @plain.answers[(name, id)] = stance
+      _ = @plain.absent.swap_remove(name)
+    }
   }
 }
 
@@ -355,6 +399,7 @@ fn Game.add_to_bundle(edit self, ids: List<Int>, id: Int) {
 fn Game.remove_delegation(edit self, name: Text) {
   @chair.send(Server.delegations.remove(Seen.of(@delegation(name))))
   @plain.delegations.retain(other => other != name)
+  _ = @plain.absent.swap_remove(name)
   @plain.answers.retain((key, _) => key.0 != name)
   for edit seat in @plain.seats {
     if seat == name { seat = none }

@@ -10,6 +10,7 @@ pub data PlainAgenda { items: List<AgendaItem>, version: Int }
 pub data Plain {
   hours_from_utc: Int = 0,
   delegations: List<Text> = [],
+  absent: Set<Text> = Set(),
   seats: List<Text?> = [],  // for each delegate
   headings: Map<Int, Heading> = Map(),
   last_article_id: Int = 0,
@@ -28,6 +29,7 @@ pub data PlainTopic {
   outlook: Outlook,
   has_overdue: Bool,
   waiting_on: List<(Stance?, List<Text>)>,
+  absent: List<Text>,
   splits: List<PlainSplit>,
 }
 
@@ -74,6 +76,7 @@ pub fn Plain.board(self, day: Date) -> List<PlainTopic> {
     outlook: @outlook(ids, day),
     has_overdue: @has_overdue(ids),
     waiting_on: @waiting_on(ids),
+    absent: @absent.keys().filter(name => ids.any(id => @owes(name, id))).sorted(),
     splits: @splits(ids),
   })
 }
@@ -97,11 +100,24 @@ fn opening_after(wait: Int) -> Opening {
   if wait == endless { :undated } else { :on(day_zero.plus_days(wait) else never) }
 }
 
-fn Plain.waits(self, ids: [Int]) -> List<Int> {
-  ids.flat_map(id => @delegations.map(name => wait_for(@answer(name, id))))
+fn Plain.owes(self, delegation: Text, id: Int) -> Bool {
+  wait = wait_for(@answer(delegation, id))
+  wait == endless or no_wait < wait < wait_until(@today())
 }
 
-fn Plain.wait(self, ids: [Int]) -> Int { @waits(ids).max() else endless }
+fn Plain.counted(self, delegation: Text, id: Int) -> Stance? {
+  if @absent.has(delegation) and @owes(delegation, id) { return Stance.no_concern }
+  @answer(delegation, id)
+}
+
+fn Plain.waits(self, ids: [Int]) -> List<Int> {
+  ids.flat_map(id => @delegations.map(name => wait_for(@counted(name, id))))
+}
+
+fn Plain.wait(self, ids: [Int]) -> Int {
+  if @absent.size == @delegations.size { return endless }
+  @waits(ids).max() else endless
+}
 
 // The wait that something undated has in any case.
 fn Plain.least_wait(self, ids: [Int]) -> Int {
@@ -127,7 +143,7 @@ fn Plain.waiting_on(self, ids: [Int]) -> List<(Stance?, List<Text>)> {
     if wait == no_wait { continue }
     stance: Stance? = if opening_after(wait) is :on(day) { Stance.awaiting(day) } else { none }
     found.push(
-      (stance, @delegations.filter(name => ids.any(id => @answer(name, id) == stance)).sorted())
+      (stance, @delegations.filter(name => ids.any(id => @counted(name, id) == stance)).sorted())
     )
   }
 
