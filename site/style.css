@@ -76,6 +76,8 @@ textarea.lines { min-height: 12rem }
 .holdups { font-size: .85rem }
 .holdups:empty { display: none }
 .holdups b { color: var(--tone); font-weight: 550 }
+.absentees { flex-basis: 100%; margin: 0; max-width: none; font-size: .85rem }
+.absentees b { color: var(--muted-foreground); font-weight: 550 }
 .suggestion { display: flex; align-items: center; gap: .6rem; justify-self: start; padding: .35rem .35rem .35rem .7rem; border-radius: var(--radius); background: color-mix(in srgb, var(--tone) 10%, transparent); font-size: .9rem }
 .suggestion svg { flex: none; color: var(--tone) }
 .suggestion button { flex: none; background: var(--background); color: var(--tone) }

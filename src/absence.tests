@@ -1,13 +1,17 @@
 import calls { Edit }
 import tasks
+import test_tabs { BrowserTab, css }
 import server/scenarios { checkpoint, kill, start, wait }
+import ./board { shades, suggestions, titles }
 import ./fixtures {
-  Trio, absentees, answer, answering, by_january, end_absence, id_of, lines, mark_absent, stances,
-  standings, waiting_on_nauru,
+  january, pick, set_clock, Trio, absentees, answer, answering, by_january, end_absence, id_of,
+  lines, mark_absent, stances, standings, waiting_on_nauru,
 }
 import ./main { play }
 import ./answers
 import ./articles
+import ./agendas
+import ./account
 
 with scenarios
 
@@ -120,5 +124,129 @@ test "a delegate can't mark or end an absence" {
     expect trio.nauru.send(each(Server.absence.mark(seen), Server.absence.end(seen))) fails e
       and e.kind is :forbidden
     expect absentees(trio.chair) == ["Nauru"]
+  })
+}
+
+// ## The board and the drafts
+
+// Returns each topic's title and date, and whom it names as absent.
+fn board_lines(tab: BrowserTab) -> List<Text> {
+  tab.texts(css(".topic h3, .absentees, .when .mark, .not-before"))
+}
+
+test "the conference goes on without an absent delegation, and says so to the chair alone"
+    with test_tabs {
+  play(() => {
+    trio = waiting_on_nauru()
+    mark_absent(trio.chair, ["Nauru"])
+    tab = trio.chair.open_tab("/board")
+    expect titles(tab, :clear) == ["Inspection Article 4"] and titles(tab, :later).size == 2
+    expect board_lines(tab) == [
+      "Inspection Article 4", "Absent: Nauru", "Ready now",
+      "Quotas Articles 2, 3", "Absent: Nauru", "From Tue, Jan 12",
+      "Scope Article 1", "Absent: Nauru", "From Thu, Jan 14",
+    ]
+    expect suggestions(tab) == ["Without Article 3, the rest could open now."]
+    expect shades(tab, :later, 1, 4) == "after_split after_split* after_split open"
+
+    tab.click("Draft the agenda")
+    expect tab.texts(css("form :is(.aside, .absentees)")) == ["Article 4", "Absent: Nauru"]
+    tab.click("Publish")
+    expect tab.is_visible("The agenda is published.")
+
+    expect trio.chile.send(Server.agendas.published()).agendas.map(it => it.day) == [january(10)]
+    for reply in [
+      trio.chile.post_call(Server.account.me()),
+      trio.chile.post_call(Server.agendas.published()),
+      trio.chile.post_call(Server.answers.sheet()),
+    ] {
+      expect reply.status() == 200 and not reply.contains("Nauru") and not reply.contains("bsen")
+    }
+  })
+}
+
+test "an answer brings a delegation back into the dates and the drafts, but not a published agenda"
+    with test_tabs {
+  play(() => {
+    Trio { chair, nauru, .. } = waiting_on_nauru()
+    mark_absent(chair, ["Nauru"])
+    chair.open_tab("/agenda/2027-01-10").click("Publish")
+    published = chair.send(Server.agendas.published())
+    (board_tab, draft) = (chair.open_tab("/board"), chair.open_tab("/agenda/2027-01-11"))
+    unforced = Server.agendas.publish(january(11), Seen.of(none), [pick(chair, "Inspection")], "")
+
+    answer(nauru, "1", :ready)
+    wait(5s)
+    expect board_lines(board_tab) == [
+      "Scope Article 1", "From Thu, Jan 14",
+      "Inspection Article 4", "Undated",
+      "Quotas Articles 2, 3", "Undated", "Not before Tue, Jan 12",
+    ]
+    expect published.agendas.size == 1 and chair.send(Server.agendas.published()) == published
+
+    expect chair.send(unforced) fails e and e.message.starts_with("Not everyone expects")
+    expect draft.count(css(".absentees")) == 0
+    draft.click("Publish")
+    expect draft.is_visible("Publish before everyone is ready?")
+  })
+}
+
+test "an absent delegation's date counts until it has passed" with test_tabs {
+  play(() => {
+    chair = waiting_on_nauru([:ready, by_january(8), :ready, by_january(11)]).chair
+    mark_absent(chair, ["Nauru"])
+    for day in [9, 11] {
+      set_clock(january(day), "23:00")
+      tab = chair.open_tab("/board")
+      expect board_lines(tab) == [
+        "Inspection Article 4", "From Mon, Jan 11",
+        "Quotas Articles 2, 3", "Absent: Nauru", "From Tue, Jan 12",
+        "Scope Article 1", "From Thu, Jan 14",
+      ]
+      expect tab.texts(css(".holdups li")) == [
+        "Word by Mon, Jan 11: Nauru",
+        "Word by Tue, Jan 12: Chile",
+        "Word by Thu, Jan 14: Chile",
+      ]
+      expect tab.count(css(".topic .tone-overdue")) == 0
+    }
+
+    set_clock(january(12), "00:00")
+    tab = chair.open_tab("/board")
+    expect board_lines(tab)[..3] == ["Inspection Article 4", "Absent: Nauru", "Ready now"]
+    end_absence(chair, ["Nauru"])
+    wait(5s)
+    expect titles(tab, :overdue) == ["Inspection Article 4", "Quotas Articles 2, 3"]
+  })
+}
+
+test "with every delegation absent, everything is undated, even what they're all ready on"
+    with test_tabs {
+  play(() => {
+    chair = waiting_on_nauru([none, none, none, :ready]).chair
+    mark_absent(chair, ["Chile", "Fiji", "Nauru"])
+    tab = chair.open_tab("/board")
+    expect tab.texts(css(".outlook-undated h2")) == ["Undated Every delegation is absent."]
+    expect board_lines(tab) == [
+      "Inspection Article 4", "Undated",
+      "Quotas Articles 2, 3", "Absent: Nauru", "Undated", "Not before Tue, Jan 12",
+      "Scope Article 1", "Absent: Nauru", "Undated", "Not before Thu, Jan 14",
+    ]
+    expect suggestions(tab).is_empty()
+  })
+}
+
+test "a new bundle's date leaves out what's set aside" with test_tabs {
+  play(() => {
+    chair = waiting_on_nauru().chair
+    mark_absent(chair, ["Nauru"])
+    tab = chair.open_tab("/board")
+    tab.click("New bundle")
+    for title in ["Scope", "Inspection"] {
+      tab.type("Articles", title)
+      tab.press("enter")
+    }
+
+    expect tab.texts(css("dialog .mark")) == ["From Thu, Jan 14"]
   })
 }

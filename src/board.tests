@@ -226,7 +226,7 @@ fn awaiting_chile(due: [Int]) -> Pair {
   pair
 }
 
-fn suggestions(tab: BrowserTab) -> List<Text> { tab.texts(css(".suggestion p")) }
+pub fn suggestions(tab: BrowserTab) -> List<Text> { tab.texts(css(".suggestion p")) }
 
 test "the split that would let work begin comes first, and the chair can make either"
     with test_tabs {

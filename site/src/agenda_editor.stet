@@ -13,7 +13,7 @@ import ../../src/board { Board, Topic }
 import ../../src/state { AgendaItem, Note }
 import ./agenda_screen { Paper }
 import ./layout { IconButton, Masthead, Shell }
-import ./marks { NotBefore, OpeningMark }
+import ./marks { Absentees, NotBefore, OpeningMark }
 
 view AgendaEditor(day: Date) at "/agenda/{day}" in Shell {
   live that_day = await Server.board.for_day(day)
@@ -144,6 +144,7 @@ view ItemSummary(item: AgendaItem, topic: Topic?, today: Date) {
         <OpeningMark opening={it.opening} has_overdue={it.has_overdue} today={today}/>
         <NotBefore day={it.not_before} today={today}/>
       </div>
+      <Absentees names={it.absent}/>
     } else {
       <span class="badge warning">"Changed on the board"</span>
     }

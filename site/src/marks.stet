@@ -108,3 +108,8 @@ pub view NotBefore(day: Date?, today: Date) {
     <span class="not-before tone-awaiting">"Not before {day_name(soonest, today)}"</span>
   }
 }
+
+// Names every delegation that a topic would go on without, however many there are.
+pub view Absentees(names: [Text]) {
+  if not names.is_empty() { <p class="absentees"><b>"Absent: "</b>{locale.list(names)}</p> }
+}

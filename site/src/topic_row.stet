@@ -4,7 +4,7 @@ import time { Date }
 import ../../share/readiness
 import ../../src/board { Board, DatedArticle, Holdup, Topic }
 import ./calendar { OpenDays }
-import ./marks { NotBefore, OpeningMark }
+import ./marks { Absentees, NotBefore, OpeningMark }
 import ./topic_actions { BundleMenu, Suggestion, TopicMenu }
 
 pub view TopicRow(topic: Topic, board: Board, on.change) {
@@ -26,6 +26,7 @@ pub view TopicRow(topic: Topic, board: Board, on.change) {
           <HoldupLine holdup={holdup} today={board.today}/>
         }
       </ul>
+      <Absentees names={topic.absent}/>
       for split in topic.splits key split.article.id {
         <Suggestion split={split} today={board.today}/>
       }
