@@ -8,6 +8,7 @@ import ./fixtures {
   lines, mark_absent, stances, standings, waiting_on_nauru,
 }
 import ./main { play }
+import ./survey { current, grid_row }
 import ./answers
 import ./articles
 import ./agendas
@@ -248,5 +249,40 @@ test "a new bundle's date leaves out what's set aside" with test_tabs {
     }
 
     expect tab.texts(css("dialog .mark")) == ["From Thu, Jan 14"]
+  })
+}
+
+// ## The answers
+
+test "an absent delegation sees a notice until it answers something" with test_tabs {
+  play(() => {
+    trio = waiting_on_nauru()
+    tab = trio.nauru.open_tab("/answers")
+    expect tab.count(css(".alert")) == 0
+    mark_absent(trio.chair, ["Nauru"])
+    expect answer(trio.nauru, "1", by_january(8)) fails e and e.kind is :invalid
+    wait(5s)
+    expect tab.texts(css(".alert")) == [
+      "The chair has marked your delegation absent. The conference may go on without you until you answer something.",
+    ]
+    expect tab.texts(css(".stats dd")) == ["4", "0", "0", "0", "0"]
+    expect trio.chile.open_tab("/answers").count(css(".alert")) == 0
+
+    tab.click("Ready on Article 1")
+    expect tab.count(css(".alert")) == 0 and absentees(trio.chair).is_empty()
+  })
+}
+
+test "the grid marks a delegation absent, and shows its answers as they are" with test_tabs {
+  play(() => {
+    chair = waiting_on_nauru([none, by_january(8)]).chair
+    tab = chair.open_tab("/survey")
+    mark_absent(chair, ["Nauru"])
+    wait(5s)
+    expect tab.texts(css("th")) == ["Article", "Chile", "Fiji", "Nauru (absent)"]
+    expect tab.texts(css("td:nth-child(4)"))
+      == ["Not answered", "Overdue since Jan 8", "Not answered", "Not answered"]
+    tab.click(css("{grid_row(1)} td:nth-child(4)"))
+    expect current(tab) == "Nauru (absent) on Article 1: Not answered"
   })
 }

@@ -36,7 +36,11 @@ pub fn Answer.new(db: State, accounts: Members, saved: state.Answer) -> Answer {
 // A line names its delegation, so that a delegate who has been moved can't answer from their old
 // screen.
 pub data Line { delegation: Text, article: Article, answer: Answer? }
-pub data Sheet { delegation: Text, today: Date, lines: List<Line> }
+
+// There's a notice only while the delegation is absent.
+pub data Sheet { delegation: Text, today: Date, notice: Text?, lines: List<Line> }
+
+const absence_notice = "The chair has marked your delegation absent. The conference may go on without you until you answer something."
 
 // A query that takes `db` can't read the accounts, so this fetches both. The proofs of secrecy are
 // about `sheet_for`, and these claims carry them over to the call.
@@ -70,9 +74,12 @@ pub fn sheet_for(db: State, accounts: Members, user: User, now: Now) -> Sheet {
     }
   }
 
+  claim if succeeds { (result.notice is not none) == db.is_own_absent(user) }
+
   Sheet {
     delegation: delegation_name(db, user),
     today: db.today(now),
+    notice: if db.is_own_absent(user) { Text(absence_notice) } else { none },
     lines: lines_for(db, accounts, user, articles.all_open(db)),
   }
 }

@@ -30,6 +30,14 @@ pub fn State.attendance_of(self, _: Staff, delegation_id: Str) -> Attendance {
   @saved_attendance(delegation_id)
 }
 
+// Returns whether the delegation that the user sits in is absent.
+pub fn State.is_own_absent(self, user: User) -> Bool {
+  claim result == (@seats.row(user.id) is some(seat) and @attendance_row(seat.delegation_id).is_absent)
+
+  seat = @seats.get(user.id) else return false
+  @saved_attendance(seat.delegation_id).is_absent
+}
+
 fn State.saved_attendance(self, delegation_id: Str) -> Attendance {
   @attendance.get(delegation_id) else Attendance {}
 }

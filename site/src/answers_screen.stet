@@ -35,6 +35,7 @@ view AnswersScreen() at "/answers" in Shell {
     title="Instructions for {@sheet.delegation}"
     lead="Only your delegation and the chair can see these answers."
   />
+  if @sheet.notice is some(notice) { <p class="alert warning" role="status">{notice}</p> }
   <dl class="stats">
     for status in Status.all {
       count = @rows.count(row => row.status == status)

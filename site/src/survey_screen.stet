@@ -9,7 +9,7 @@ import extra/data_table/grid
 import widgets/tabs
 import ../../share/readiness { Status, status_of }
 import ../../src/answers { Answer }
-import ../../src/survey { Survey }
+import ../../src/survey { Respondent, Survey }
 import ./layout { Masthead, Shell }
 import ./marks { Mark, status_name }
 
@@ -54,7 +54,7 @@ view ByArticle(everything: Survey) {
   live columns = [
     column("article", "Article", sortable: false, cell_class: "wrap"),
     column("bundle", "Bundle", sortable: false, filter: true, hidden: true),
-  ] + everything.delegations.map(it => column(it.id, it.name, width: 152, has_data: false))
+  ] + everything.delegations.map(it => column(it.id, label(it), width: 152, has_data: false))
   live table = data_table.table(@rows, row => copy row.article, @columns, is_paged: false)
   live cursor = grid.cursor(@table, can_edit: (_, _) => false)
 
@@ -96,7 +96,7 @@ view ByArticle(everything: Survey) {
           and @table.visible_columns.get(cell.column)?.field is some(field)
           and everything.delegations.find_where(it => it.id == field) is some(position) {
         <CurrentAnswer
-          delegation={everything.delegations[position].name}
+          delegation={label(everything.delegations[position])}
           number={everything.rows[row].article.heading.number}
           answer={everything.rows[row].answers[position]}
           today={everything.today}
@@ -104,6 +104,10 @@ view ByArticle(everything: Survey) {
       }
     </div>
   </div>
+}
+
+fn label(delegation: Respondent) -> Text {
+  if delegation.standing.is_absent { "{delegation.name} (absent)" } else { delegation.name }
 }
 
 // A tooltip can't do this, since it's hidden by scrolling and a finger can't hover.
