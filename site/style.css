@@ -59,6 +59,15 @@ textarea.lines { min-height: 12rem }
 .current-answer { flex: none; min-height: 2lh }
 .current-answer p { margin: 0; max-width: none; overflow-wrap: anywhere }
 
+/* The buttons for the ticked delegations stay in reach all the way down the list. */
+.chasing { position: sticky; top: 3.25rem; z-index: 2; display: flex; flex-wrap: wrap; align-items: center; gap: .25rem .5rem; padding-block: .6rem; background: var(--background) }
+.tallies { margin-bottom: .75rem }
+.tallies .badge { margin-inline: .25rem 0 }
+.tallies :is(input, a, button) { scroll-margin-block: 6rem }
+.outcome { scroll-margin-top: 9rem; overflow-wrap: anywhere }
+.outcome:not(:empty) { margin-bottom: .75rem; padding: .6rem .9rem; border-radius: var(--radius); background: var(--muted) }
+.outcome p { margin: 0; max-width: none }
+
 /* The board. Its calendar runs down the end of every row. */
 .board { --calendar-width: 28rem }
 .board section { padding-top: 1.25rem }

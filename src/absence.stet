@@ -21,15 +21,6 @@ export mutation mark(chair: Staff, edit db: State, seen: Seen<List<Standing>>) {
 
   claim if succeeds { sets_absent(old db, db, seen.value, true) }
 
-  for shown in seen.value {
-    if db.attendance_of(chair, shown.id).revision != shown.revision {
-      name = delegations.name_of(db, shown.id)
-      fail calls.invalid(
-        "{name}'s answers have changed since you saw them, so nobody was marked absent."
-      )
-    }
-  }
-
   set_absent(chair, edit db, seen, true)
 }
 

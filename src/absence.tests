@@ -1,7 +1,7 @@
 import calls { Edit }
 import tasks
 import test_tabs { BrowserTab, css }
-import server/scenarios { checkpoint, kill, start, wait }
+import server/scenarios { TestClient, checkpoint, kill, start, wait }
 import ./board { shades, suggestions, titles }
 import ./fixtures {
   january, pick, set_clock, Trio, absentees, answer, answering, by_january, end_absence, id_of,
@@ -48,9 +48,7 @@ test "nobody is marked absent if one of them has answered since the chair looked
       }
     }
 
-    expect trio.chair.send(marking) fails e
-      and e.message
-        == "Nauru's answers have changed since you saw them, so nobody was marked absent."
+    expect trio.chair.send(marking) fails e and e.code == "changed_elsewhere"
     expect absentees(trio.chair).is_empty()
   })
 }
@@ -284,5 +282,89 @@ test "the grid marks a delegation absent, and shows its answers as they are" wit
       == ["Not answered", "Overdue since Jan 8", "Not answered", "Not answered"]
     tab.click(css("{grid_row(1)} td:nth-child(4)"))
     expect current(tab) == "Nauru (absent) on Article 1: Not answered"
+  })
+}
+
+// ## The list of delegations
+
+pub fn open_list(chair: TestClient) -> BrowserTab { chair.open_tab("/survey?per=delegation") }
+
+pub fn tick(tab: BrowserTab, names: [Str]) {
+  for name in names { tab.click("Select {name}") }
+}
+
+pub fn outcome(tab: BrowserTab) -> List<Text> { tab.texts(css(".outcome p")) }
+
+fn listed_as_absent(tab: BrowserTab) -> List<Text> { tab.texts(css("td:has(.badge)")) }
+
+test "the chair ticks delegations, marks them absent, and ends an absence" with test_tabs {
+  play(() => {
+    chair = waiting_on_nauru().chair
+    tab = open_list(chair)
+    expect tab.is_disabled("Mark absent") and tab.is_disabled("End absence")
+    tick(tab, ["Chile", "Nauru"])
+    tab.click("Mark absent")
+    expect outcome(tab) == ["Marked absent: Nauru and Chile."]
+    expect listed_as_absent(tab) == ["Nauru Absent", "Chile Absent"]
+
+    tick(tab, ["Chile", "Fiji"])
+    tab.click("End absence")
+    expect outcome(tab) == ["No longer absent: Chile."]
+    expect listed_as_absent(tab) == ["Nauru Absent"] and absentees(chair) == ["Nauru"]
+  })
+}
+
+test "the chair is told that nobody was marked, whether or not the screen has the new answer yet"
+    with test_tabs {
+  play(() => {
+    trio = waiting_on_nauru()
+    tab = open_list(trio.chair)
+    tick(tab, ["Chile", "Nauru"])
+    if each(true, false) {
+      answer(trio.nauru, "1", :ready)
+      wait(5s)
+      tab.click("Mark absent")
+    } else {
+      tab.set_network(:late_request(5s))
+      tab.click("Mark absent")
+      answer(trio.nauru, "1", :ready)
+      tab.set_network(:ok)
+    }
+
+    wait(8s)
+    expect tab.has_text(css("body"), "so nobody was marked absent.")
+    expect absentees(trio.chair).is_empty()
+
+    tab.click("Mark absent")
+    expect absentees(trio.chair) == ["Chile", "Nauru"]
+  })
+}
+
+test "the chair marks a delegation absent by keyboard, and the focus isn't lost" with test_tabs {
+  play(() => {
+    chair = waiting_on_nauru().chair
+    tab = open_list(chair)
+    tab.press_in("Select Fiji", "space")
+    for key in ["enter", "tab"] { tab.press(key) }
+    expect tab.is_focused("Mark absent")
+    tab.press("enter")
+    expect absentees(chair) == ["Fiji"] and tab.is_focused(css(".outcome"))
+  })
+}
+
+test "the buttons and what came of them stay in view, far down a phone's list" with test_tabs {
+  set_time_limit(2m)
+  play(() => {
+    chair = waiting_on_nauru().chair
+    chair.send(Server.delegations.add(List.filled_by(20, i => "State {i + 1}").join("\n")))
+    tab = open_list(chair)
+    tab.resize(390, 740)
+    tab.press_in("Select Fiji", "space")
+    expect 0.0 < tab.bounding_box("Select Fiji").y < 740.0
+    expect 50.0 < tab.bounding_box("Mark absent").y < 100.0
+
+    tab.click("Mark absent")
+    (buttons, said) = (tab.bounding_box(css(".chasing")), tab.bounding_box(css(".outcome")))
+    expect buttons.y + buttons.height <= said.y + 1.0 and said.y + said.height < 680.0
   })
 }

@@ -32,7 +32,8 @@ pub fn State.attendance_of(self, _: Staff, delegation_id: Str) -> Attendance {
 
 // Returns whether the delegation that the user sits in is absent.
 pub fn State.is_own_absent(self, user: User) -> Bool {
-  claim result == (@seats.row(user.id) is some(seat) and @attendance_row(seat.delegation_id).is_absent)
+  claim result
+    == (@seats.row(user.id) is some(seat) and @attendance_row(seat.delegation_id).is_absent)
 
   seat = @seats.get(user.id) else return false
   @saved_attendance(seat.delegation_id).is_absent

@@ -8,7 +8,7 @@ import ./state { Remark }
 with scenarios
 
 fn row(tab: BrowserTab, number: Int) -> List<Text> {
-  tab.texts(css("tbody tr:nth-child({number}) td"))
+  tab.texts(css("tbody tr:nth-child({number}) td:not(:has(input))"))
 }
 
 // The grid has an empty row before those that it draws, and counts its header as the first.
@@ -140,7 +140,7 @@ test "the delegations that most need chasing come first" with test_tabs {
     tab.click("By delegation")
 
     // A sorted column has its rank in its heading.
-    expect tab.texts(css("th"))[2..]
+    expect tab.texts(css("th"))[3..]
       == ["Not answered 1", "Overdue 2", "Awaiting word", "Ready", "No concern"]
     expect row(tab, 1) == ["Tonga", "Nobody seated", "5", "0", "0", "0", "0"]
     expect row(tab, 2) == ["Norway", "1", "1", "0", "1", "1", "2"]

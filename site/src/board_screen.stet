@@ -60,7 +60,9 @@ view Outlooks(board: Board) {
       topics = board.topics.filter(topic => topic.outlook == outlook)
       if topics.is_empty() and outlook is not :clear { continue }
       <section class="outlook-{outlook.name}">
-        <h2>{heading(outlook)} " " <small>{explanation(outlook, board.is_anyone_present)}</small></h2>
+        <h2>
+          {heading(outlook)} " " <small>{explanation(outlook, board.is_anyone_present)}</small>
+        </h2>
         if topics.is_empty() { <p class="muted">"Nothing can open by then."</p> }
         <ul tabindex="-1">
           for topic in topics {
@@ -84,10 +86,10 @@ table heading(outlook: Outlook) -> Str {
 }
 
 table explanation(outlook: Outlook, is_anyone_present: Bool) -> Str {
-  :clear | _ => "Everyone concerned has instructions, or expects them by then."
-  :overdue | _ => "A date has passed with no word. Ask before you open these."
-  :later | _ => "These are waiting on capitals."
-  :undated | true => "Someone hasn't answered."
+  :clear   | _     => "Everyone concerned has instructions, or expects them by then."
+  :overdue | _     => "A date has passed with no word. Ask before you open these."
+  :later   | _     => "These are waiting on capitals."
+  :undated | true  => "Someone hasn't answered."
   :undated | false => "Every delegation is absent."
 }
 

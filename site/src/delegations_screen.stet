@@ -14,7 +14,10 @@ view DelegationsScreen() at "/setup/delegations" in Setup {
   live table = data_table.table(@everyone, delegation => copy delegation.id, columns)
   var is_adding = false
 
-  <Masthead title="Delegations" lead="Nothing has a date until all of these have answered on it, apart from any that are absent.">
+  <Masthead
+    title="Delegations"
+    lead="Nothing has a date until all of these have answered on it, apart from any that are absent."
+  >
     <button class="primary" on.click={@is_adding = true}>"Add delegations"</button>
   </Masthead>
   <DataTable table={@table} label="Delegations" empty="Add the delegations that are taking part.">

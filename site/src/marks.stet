@@ -111,5 +111,7 @@ pub view NotBefore(day: Date?, today: Date) {
 
 // Names every delegation that a topic would go on without, however many there are.
 pub view Absentees(names: [Text]) {
-  if not names.is_empty() { <p class="absentees"><b>"Absent: "</b>{locale.list(names)}</p> }
+  if not names.is_empty() {
+    <p class="absentees"><b>"Absent: "</b>{locale.list(names)}</p>
+  }
 }

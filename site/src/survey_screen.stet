@@ -3,13 +3,14 @@ import fields
 import icons
 import locale
 import time { Date }
-import extra/data_table { DataTable, column }
+import extra/data_table { column }
 import extra/data_table/cells
 import extra/data_table/grid
 import widgets/tabs
-import ../../share/readiness { Status, status_of }
+import ../../share/readiness { status_of }
 import ../../src/answers { Answer }
 import ../../src/survey { Respondent, Survey }
+import ./delegation_list { ByDelegation }
 import ./layout { Masthead, Shell }
 import ./marks { Mark, status_name }
 
@@ -137,57 +138,4 @@ view Cell(answer: Answer?, today: Date) {
 fn byline(answer: Answer) -> Text {
   given: Text = "{marks.author(answer)}, {locale.date_time(answer.given_at)}"
   if answer.remark.is_blank() { given } else { "“{answer.remark}” {given}" }
-}
-
-data Tally {
-  name: Text,
-  has_seats: Bool,
-  delegates: Int,
-  unanswered: Int,
-  overdue: Int,
-  awaiting: Int,
-  ready: Int,
-  no_concern: Int,
-}
-
-Tally is fields.Fields
-
-const tally_columns = [column("name", "Delegation"), column("delegates", "Delegates")]
-  + Status.all.map(status => column(status.name, status_name(status)))
-
-view ByDelegation(everything: Survey) {
-  live rows = List.filled_by(everything.delegations.size, position => tally(everything, position))
-  live table = data_table.table(
-    @rows,
-    row => copy row.name,
-    tally_columns,
-    default_sort: "-unanswered,-overdue",
-  )
-
-  <DataTable table={@table} label="Answers by delegation" empty="There are no delegations yet.">
-    view cell(row, field) {
-      match field {
-        "delegates" if row.delegates == 0 => <a href="/setup/people">
-          if row.has_seats { "None can sign in" } else { "Nobody seated" }
-        </a>
-        "unanswered" if row.unanswered > 0 => <Mark status={:unanswered}>"{row.unanswered}"</Mark>
-        "overdue" if row.overdue > 0 => <Mark status={:overdue}>"{row.overdue}"</Mark>
-        else => "{@table.cell_text(row, field)}"
-      }
-    }
-  </DataTable>
-}
-
-fn tally(everything: Survey, position: Int) -> Tally {
-  statuses = everything.rows.map(row => status_of(row.answers[position]?.stance, everything.today))
-  Tally {
-    name: everything.delegations[position].name,
-    has_seats: everything.delegations[position].has_seats,
-    delegates: everything.delegations[position].delegate_count,
-    unanswered: statuses.count(it => it is :unanswered),
-    overdue: statuses.count(it => it is :overdue),
-    awaiting: statuses.count(it => it is :awaiting),
-    ready: statuses.count(it => it is :ready),
-    no_concern: statuses.count(it => it is :no_concern),
-  }
 }
