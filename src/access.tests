@@ -5,7 +5,9 @@ import server/two_worlds
 import ./account { joined, signed_in }
 import ./agendas { Pick }
 import ./bundles { Details }
-import ./fixtures { Hall, answer, by, in_session, lines, march, pick, publish, seated, standings }
+import ./fixtures {
+  Hall, answer, by, id_of, in_session, lines, march, pick, publish, seated, standings,
+}
 import ./main { play }
 import ./people { Place, invited }
 import ./state { Remark }
@@ -14,6 +16,7 @@ import ./board
 import ./delegations
 import ./answers
 import ./absence
+import ./reminders
 
 // This fails if a user can see or change what's another's, or use what's only for a chair. It finds
 // each export by itself.
@@ -82,6 +85,24 @@ test "a delegation can't tell who gave another's answer" with scenarios {
   })
 }
 
+test "a delegation can't tell that another is absent, or has been reminded" with scenarios {
+  set_time_limit(5m)
+  is_reminder = each(false, true)
+  two_worlds.run(play, worlds => {
+    hall = in_session()
+    chasing = if is_reminder {
+      hall.chair.new_call(Server.reminders.send([id_of(hall.chair, "Norway")]))
+    } else {
+      hall.chair.new_call(Server.absence.mark(standings(hall.chair, ["Norway"])))
+    }
+
+    _ = worlds.secretly(owner: hall.chair, outsiders: [copy hall.chile], () => chasing.send())
+    hall.chair.send(Server.articles.add("6 Review"))
+    publish(hall.chair, 9, [Pick { ..pick(hall.chair, "Disputes"), is_forced: true }])
+    act_as_chile(hall)
+  })
+}
+
 test "a delegation can't tell what the chair has bundled" with scenarios {
   set_time_limit(5m)
   two_worlds.run(play, worlds => {
@@ -122,6 +143,7 @@ fn try_chairs_work(chair: TestClient, outsider: TestClient, status: Int) {
     outsider.post_call(Server.board.split_off(Seen.of(split))),
     outsider.post_call(Server.bundles.create(Details { name: "Ours", article_ids: [1, 4] })),
     outsider.post_call(Server.people.send_new_link(ann.id)),
+    outsider.post_call(Server.reminders.send([id_of(chair, "Norway")])),
   ]
 
   for reply in replies { expect reply.status() == status }
@@ -137,6 +159,7 @@ const chairs_routes: List<Text> = [
   "/_calls/conference/*",
   "/_calls/delegations/*",
   "/_calls/people/*",
+  "/_calls/reminders/*",
   "/_calls/survey/*",
 ]
 

@@ -16,6 +16,8 @@ import ./access
 import ./agendas
 import ./conference
 import ./people
+import ./reminder_mail
+import ./reminders
 import ./routes
 import ./secrecy
 import ./state { database }
@@ -32,6 +34,9 @@ claim never uses agendas.withdraw except [agendas.add_routes]
 // The time zone only changes by the call that needs the chair's agreement to fix an agenda.
 claim never uses state.State.put_conference except [conference.change]
 claim never uses conference.change except [conference.add_routes]
+
+// A reminder is only queued by the function whose claims say who gets it, and what it tells them.
+claim never uses reminder_mail.queue except [reminders.remind]
 
 fn main() {
   system.private_file_modes()  // so that this machine's other users can't read what it saves

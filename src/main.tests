@@ -6,7 +6,7 @@ import ./delegations
 import ./account { joined, signed_in }  // so that stet eval has them
 
 // Put any settings that the server needs here, as in "LIMIT=5".
-fn usual_settings() -> List<Text> {
+pub fn usual_settings() -> List<Text> {
   [
     "ADMIN_EMAIL=chair@example.com",
     "ADMIN_PASSWORD=a-password",

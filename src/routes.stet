@@ -12,6 +12,8 @@ import ./bundles
 import ./conference
 import ./delegations
 import ./people
+import ./reminder_mail
+import ./reminders
 import ./reset
 import ./survey
 import ./state { database }
@@ -35,11 +37,13 @@ pub fn add(edit router: backend.Router) {
   conference.add_routes(edit router)
   delegations.add_routes(edit router)
   people.add_routes(edit router)
+  reminders.add_routes(edit router)
   reset.add_routes(edit router)
   survey.add_routes(edit router)
   backend.add_sign_out(edit router, database)
   router.background(() => account_mail.send_codes(database))
   router.background(() => account_mail.send_links(database))
+  router.background(() => reminder_mail.send_queued())
 }
 
 // Says who sent each request.

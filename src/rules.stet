@@ -69,8 +69,12 @@ fn answering_for(before: State, tx: saved_state.Tx) -> Text? {
 // Anyone else can only bring their own delegation back.
 fn only_chair_keeps_attendance(before: State, after: State, tx: saved_state.Tx) -> Bool {
   own = answering_for(before, tx)
-  after.attendance.all_changes(before.attendance, (id, _, row) => {
-    is_chair(tx.role) or (own == id and row?.is_absent == false)
+  after.attendance.all_changes(before.attendance, (id, was, row) => {
+    is_chair(tx.role)
+      or (own == id
+        and row is some(new)
+        and not new.is_absent
+        and new.reminded_at == was?.reminded_at)
   })
 }
 

@@ -56,7 +56,7 @@ pub DelegationIndexes is store.Indexes<Text, Delegation> {
 }
 
 // `revision` goes up whenever the delegation gives or takes back answers.
-pub data Attendance { is_absent: Bool = false, revision: Int = 0 }
+pub data Attendance { is_absent: Bool = false, revision: Int = 0, reminded_at: Moment? = none }
 
 pub data Seat { delegation_id: Text }
 
@@ -229,7 +229,8 @@ pub State is saved_state.Stored {
     proved require kept_answers
 
     is_chairs_mark = only_chair_keeps_attendance(before, after, tx)
-    kept_marks = tx.keeps_rule("only a chair can mark a delegation absent", is_chairs_mark)
+    kept_marks =
+      tx.keeps_rule("only a chair can remind a delegation or mark it absent", is_chairs_mark)
     proved require kept_marks
 
     is_back = answering_ends_absence(before, after, tx)

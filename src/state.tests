@@ -126,6 +126,12 @@ test "only a chair can mark a delegation absent, or end another's absence" {
   expect not is_allowed_from(with_absent("chile"), "ann", db => db.attendance.remove("chile"))
 }
 
+test "only a chair can record a reminder" {
+  expect is_only_for_chair(db => db.attendance.put("chile", Attendance {
+    reminded_at: Moment.epoch(),
+  }))
+}
+
 test "a delegation that answers is no longer absent" {
   takes_back = each(false, true)
   for (attendance, is_fair) in [

@@ -18,6 +18,7 @@ pub data Respondent {
   has_seats: Bool,
   delegate_count: Int,
   standing: Standing,
+  reminded_at: Moment?,
 }
 
 // `answers` is in the same order as the survey's delegations. `bundle` is empty if there's none.
@@ -31,6 +32,7 @@ export query all(chair: Staff, now: Now) -> Survey {
     has_seats: not delegations.delegate_ids(db, it.id).is_empty(),
     delegate_count: delegations.active_delegate_ids(db, accounts, it.id).size,
     standing: absence.standing_of(chair, db, it.id),
+    reminded_at: db.attendance_of(chair, it.id).reminded_at,
   })
 
   var rows = List<Row>()

@@ -117,9 +117,7 @@ view Chasing(ticked: List<Tally>, on.done) {
     <button disabled={@absent.size == ticked.size} on.click={await mark_absent()}>
       "Mark absent"
     </button>
-    <button disabled={@absent.is_empty()} on.click={await end_absence()}>
-      "End absence"
-    </button>
+    <button disabled={@absent.is_empty()} on.click={await end_absence()}>"End absence"</button>
     <small class="muted">
       if ticked.is_empty() {
         "Tick the delegations first."
