@@ -134,6 +134,7 @@ textarea.lines { min-height: 12rem }
 .item-summary { display: flex; flex: 1; flex-wrap: wrap; justify-content: space-between; align-items: center; gap: .25rem .75rem; min-width: 0; padding-block: .2rem; overflow-wrap: anywhere }
 
 @media (width < 40rem) {
+  .chasing small { flex-basis: 100% }
   td .segmented { margin-top: .5rem }
   .stats { display: grid; grid-template-columns: repeat(5, auto); gap: .6rem }
   .stats > div { display: flex; flex-direction: column; justify-content: space-between; min-width: 0; padding-top: .4rem }

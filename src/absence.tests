@@ -345,7 +345,7 @@ test "the chair marks a delegation absent by keyboard, and the focus isn't lost"
     chair = waiting_on_nauru().chair
     tab = open_list(chair)
     tab.press_in("Select Fiji", "space")
-    for key in ["enter", "tab"] { tab.press(key) }
+    for key in ["enter", "tab", "tab"] { tab.press(key) }
     expect tab.is_focused("Mark absent")
     tab.press("enter")
     expect absentees(chair) == ["Fiji"] and tab.is_focused(css(".outcome"))

@@ -1,8 +1,10 @@
 import calls { Edit, Seen }
 import tasks
+import test_tabs { css }
 import server/scenarios {
   Checkpoint, TestClient, checkpoint, kill, last_as_reply, move_clock, set_peer, start, wait,
 }
+import ./absence { open_list, outcome, tick }
 import ./fixtures {
   Trio, answer, by_january, id_of, january, mark_absent, pick, seat_two_who_cant_sign_in, seated,
   set_clock, waiting_on_nauru,
@@ -19,7 +21,7 @@ fn reminding(chair: TestClient, names: [Str]) -> calls.ExportCall<List<Report>> 
   Server.reminders.send(names.map(name => id_of(chair, name)))
 }
 
-pub fn send_reminders(chair: TestClient, names: [Str]) -> List<(Text, Outcome)> {
+fn send_reminders(chair: TestClient, names: [Str]) -> List<(Text, Outcome)> {
   chair.send(reminding(chair, names)).map(it => (copy it.delegation, it.outcome))
 }
 
@@ -186,5 +188,43 @@ test "a delegate can't remind anyone" {
     (trio, since) = (waiting_on_nauru(), checkpoint())
     expect trio.chile.send(reminding(trio.chair, ["Nauru"])) fails e and e.kind is :forbidden
     expect recipients(since).is_empty() and reminded_at(trio.chair) == [none, none, none]
+  })
+}
+
+// ## Through the page
+
+test "the chair is told who was reminded, who was skipped and why, and sees when" with test_tabs {
+  play(() => {
+    chair = waiting_on_nauru().chair
+    chair.send(Server.delegations.add("Tuvalu"))
+    (tab, since) = (open_list(chair), checkpoint())
+    expect tab.is_disabled("Remind")
+    tab.click("Select all rows shown")
+    tab.set_network(each(:ok, :lost_reply(1)))
+    tab.click("Remind")
+    expect recipients(since) == ["nina"]
+    expect outcome(tab) == [
+      "Reminded: Nauru.",
+      "Skipped, with nothing owed: Chile and Fiji.",
+      "Skipped, with nobody to mail: Tuvalu.",
+    ]
+    [nauru, "Never", "Never", "Never"] = tab.texts(css("td:last-child")) else panic("just Nauru")
+    expect nauru.starts_with("Jan 9, 2027, 8:00")
+
+    tick(tab, ["Nauru"])
+    tab.click("Remind")
+    expect outcome(tab) == ["Skipped, as reminded less than six hours ago: Nauru."]
+  })
+}
+
+test "the chair is told if mail isn't set up, and the ticks stay" with test_tabs {
+  play(() => {
+    chair = waiting_on_nauru().chair
+    start(["MAIL_FROM="])
+    tab = open_list(chair)
+    tick(tab, ["Nauru"])
+    tab.click("Remind")
+    expect tab.has_text(css("body"), "This site can't send email yet.")
+    expect outcome(tab).is_empty() and tab.is_checked("Select Nauru")
   })
 }

@@ -141,11 +141,11 @@ test "the delegations that most need chasing come first" with test_tabs {
 
     // A sorted column has its rank in its heading.
     expect tab.texts(css("th"))[3..]
-      == ["Not answered 1", "Overdue 2", "Awaiting word", "Ready", "No concern"]
-    expect row(tab, 1) == ["Tonga", "Nobody seated", "5", "0", "0", "0", "0"]
-    expect row(tab, 2) == ["Norway", "1", "1", "0", "1", "1", "2"]
-    expect row(tab, 3) == ["Fiji", "1", "0", "2", "1", "1", "1"]
-    expect row(tab, 4) == ["Chile", "1", "0", "1", "1", "3", "0"]
+      == ["Not answered 1", "Overdue 2", "Awaiting word", "Ready", "No concern", "Last reminded"]
+    expect row(tab, 1) == ["Tonga", "Nobody seated", "5", "0", "0", "0", "0", "Never"]
+    expect row(tab, 2) == ["Norway", "1", "1", "0", "1", "1", "2", "Never"]
+    expect row(tab, 3) == ["Fiji", "1", "0", "2", "1", "1", "1", "Never"]
+    expect row(tab, 4) == ["Chile", "1", "0", "1", "1", "3", "0", "Never"]
   })
 }
 

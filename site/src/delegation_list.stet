@@ -5,6 +5,7 @@ import locale
 import extra/data_table { FilterOption, TableRow, column }
 import ../../share/readiness { Status, status_of }
 import ../../src/absence { Standing }
+import ../../src/reminders { Outcome, Report }
 import ../../src/survey { Survey }
 import ./marks { Mark, status_name }
 
@@ -22,6 +23,7 @@ data Tally {
   awaiting: Int,
   ready: Int,
   no_concern: Int,
+  reminded_at: Moment?,
 }
 
 Tally is fields.Fields
@@ -36,6 +38,7 @@ const columns = [
   column("attendance", "Attendance", options: presences, hidden: true),
   column("delegates", "Delegates"),
 ] + Status.all.map(status => column(status.name, status_name(status)))
+  + [column("reminded_at", "Last reminded", searchable: false)]
 
 pub view ByDelegation(everything: Survey) {
   live rows = List.filled_by(everything.delegations.size, position => tally(everything, position))
@@ -70,6 +73,7 @@ pub view ByDelegation(everything: Survey) {
               "{counts.unanswered}"
             </Mark>
             "overdue" if counts.overdue > 0 => <Mark status={:overdue}>"{counts.overdue}"</Mark>
+            "reminded_at" => "{counts.reminded_at.map(at => locale.date_time(at)) else "Never"}"
             else => "{@table.cell_text(counts, field)}"
           }
         }
@@ -93,6 +97,12 @@ view Chasing(ticked: List<Tally>, on.done) {
     await on.done()
   }
 
+  fn remind() {
+    @outcome = []
+    reports = await Server.reminders.send(ticked.map(it => copy it.id))
+    await finish(Outcome.all.filter_map(kind => line_on(kind, reports)))
+  }
+
   fn mark_absent() {
     @outcome = []
     names = names_in(ticked)
@@ -114,6 +124,7 @@ view Chasing(ticked: List<Tally>, on.done) {
   }
 
   <div id="chasing" class="chasing" role="group" aria-label="Ticked delegations" tabindex="-1">
+    <button disabled={ticked.is_empty()} on.click={await remind()}>"Remind"</button>
     <button disabled={@absent.size == ticked.size} on.click={await mark_absent()}>
       "Mark absent"
     </button>
@@ -129,6 +140,18 @@ view Chasing(ticked: List<Tally>, on.done) {
   <div id="outcome" class="outcome" role="status" tabindex="-1">
     for line in @outcome { <p>{line}</p> }
   </div>
+}
+
+fn line_on(outcome: Outcome, reports: [Report]) -> Text? {
+  names = reports.filter(it => it.outcome == outcome).map(it => copy it.delegation)
+  if names.is_empty() { none } else { "{wording(outcome)}: {locale.list(names)}." }
+}
+
+table wording(outcome: Outcome) -> Str {
+  :reminded => "Reminded"
+  :owes_nothing => "Skipped, with nothing owed"
+  :nobody_to_mail => "Skipped, with nobody to mail"
+  :too_soon => "Skipped, as reminded less than six hours ago"
 }
 
 fn names_in(rows: [Tally]) -> Text { locale.list(rows.map(row => copy row.name)) }
@@ -148,5 +171,6 @@ fn tally(everything: Survey, position: Int) -> Tally {
     awaiting: statuses.count(it => it is :awaiting),
     ready: statuses.count(it => it is :ready),
     no_concern: statuses.count(it => it is :no_concern),
+    reminded_at: delegation.reminded_at,
   }
 }
