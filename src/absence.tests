@@ -352,6 +352,16 @@ test "the chair marks a delegation absent by keyboard, and the focus isn't lost"
   })
 }
 
+test "Enter still follows a link in the list" with test_tabs {
+  play(() => {
+    chair = waiting_on_nauru().chair
+    chair.send(Server.delegations.add("Tuvalu"))
+    tab = open_list(chair)
+    tab.press_in("Nobody seated", "enter")
+    expect tab.address() == "/setup/people"
+  })
+}
+
 test "the buttons and what came of them stay in view, far down a phone's list" with test_tabs {
   set_time_limit(2m)
   play(() => {

@@ -66,7 +66,7 @@ pub view ByDelegation(everything: Survey) {
             "name" if counts.attendance is :absent => {
               "{counts.name} " <span class="badge warning">"Absent"</span>
             }
-            "delegates" if counts.delegates == 0 => <a href="/setup/people">
+            "delegates" if counts.delegates == 0 => <a href="/setup/people" on.keydown.enter={event.stop_propagation()}>
               if counts.has_seats { "None can sign in" } else { "Nobody seated" }
             </a>
             "unanswered" if counts.unanswered > 0 => <Mark status={:unanswered}>
