@@ -130,10 +130,10 @@ export mutation clear(user: User, edit db: State, edit tx: Tx, seen: Seen<List<L
   claim if succeeds { replaces_own(old db, db, user, seen.value, none) }
 
   delegation_id = access.own_delegation(db, user)
-  answered = unchanged_articles(db, tx.members, user, seen)
-    .filter(article_id => db.own_answer_row(user, article_id) is not none)
-  for article_id in answered { db.remove_answer((delegation_id, article_id)) }
-  if not answered.is_empty() { db.note_answering(delegation_id) }
+  article_ids = unchanged_articles(db, tx.members, user, seen)
+  takes_any_back = article_ids.any(article_id => db.own_answer_row(user, article_id) is not none)
+  for article_id in article_ids { db.remove_answer((delegation_id, article_id)) }
+  if takes_any_back { db.note_answering(delegation_id) }
 }
 
 // Whether a line is on an open article, and shows where the user's delegation stands on it.

@@ -11,8 +11,8 @@ import ./access
 import ./articles { Article }
 import ./board_claims {
   are_absent, counted_stance, is_anyone_present, passes_nobody_over, are_holdups, are_splits,
-  group_of, helps, ids_in, is_answered, is_dated, is_given, is_listed, is_overdue, is_whole,
-  open_at, outlook_of,
+  group_of, helps, ids_in, is_answered, is_dated, is_given, is_listed, is_not_before, is_overdue,
+  is_whole, open_at, outlook_of,
 }
 import ./bundles { Bundle }
 import ./delegations { Delegation }
@@ -125,9 +125,10 @@ pub fn work_out(chair: Staff, db: State, today: Date, day: Date) -> Board {
     same_groups(topics, groups, id)
   }
 
-  topics.sort_with((a, b) => {
-    if a.opening != b.opening { return a.opening.is_before(b.opening) }
-    (a.not_before else today) < (b.not_before else today)
+  topics.sort_by(topic => match topic.opening {
+    :now => (0, today)
+    :on(date) => (1, date)
+    :undated => (2, topic.not_before else today)
   })
 
   Board {
@@ -194,6 +195,7 @@ fn topic_for(
   claim are_splits(db, group, result.splits, today)
   claim are_holdups(db, ids_in(result), today, result.holdups)
   claim are_absent(db, ids_in(result), today, result.absent)
+  claim passes_nobody_over(db, result, today)
 
   ids = group.articles.map(it => it.id)
   counted = ids.map(id => counted_on(chair, db, everyone, id, today))
@@ -234,6 +236,8 @@ fn topic_for(
   }
 
   prove ids_in(topic) == ids
+  proof same_not_before(db, everyone, ids, counted, today)
+  proof nobody_is_passed_over(db, topic, today, day)
   proof same_splits(db, everyone, group, answers, today, topic.splits)
   proof same_holdups(db, everyone, ids, counted, today, topic.holdups)
   topic

@@ -78,6 +78,20 @@ proof fn same_outlook(
   if is_anyone_present(db) { same_answers(db, everyone, article_ids, answers, today) }
 }
 
+proof fn same_not_before(
+  db: State,
+  everyone: [Delegation],
+  article_ids: [Int],
+  answers: [Answers],
+  today: Date,
+) {
+  require delegations.are_all(db, everyone), are_counted(db, everyone, article_ids, answers, today)
+  claim is_answered(db, article_ids, today)
+    or is_not_before(db, article_ids, today, readiness.not_before(answers, today))
+
+  same_answers(db, everyone, article_ids, answers, today)
+}
+
 proof fn same_for_one(
   db: State,
   everyone: [Delegation],
@@ -209,4 +223,9 @@ proof fn same_holdups(
   require delegations.are_all(db, everyone), are_counted(db, everyone, article_ids, answers, today)
   require lists_waiting(holdups, answers, everyone, everyone.size)
   claim are_holdups(db, article_ids, today, holdups)
+}
+
+proof fn nobody_is_passed_over(db: State, topic: Topic, today: Date, day: Date) {
+  require is_dated(db, topic, today, day)
+  claim passes_nobody_over(db, topic, today)
 }

@@ -38,6 +38,7 @@ Reminding is backend.Change {
 
 fn remind(chair: Staff, edit db: State, edit tx: Tx, delegation: Delegation) -> Outcome {
   spec was = (old db).attendance_row(delegation.id)
+  spec stood = statuses_of(chair, old db, delegation.id, (old tx).now)
 
   // A mail is only for one of the delegation's own delegates, and tells of that delegation alone.
   claim before reminder_mail.queue(_, mail) {
@@ -45,8 +46,8 @@ fn remind(chair: Staff, edit db: State, edit tx: Tx, delegation: Delegation) -> 
       and mail.delegation_id == delegation.id
       and mail.delegation == delegation.name
       and mail.is_absent == was.is_absent
-      and mail.missing == count_with(old db, delegation.id, :unanswered, (old tx).now)
-      and mail.overdue == count_with(old db, delegation.id, :overdue, (old tx).now)
+      and mail.missing == stood.count(it => it is :unanswered)
+      and mail.overdue == stood.count(it => it is :overdue)
   }
 
   // Nobody is mailed about nothing, or twice in six hours.
@@ -61,9 +62,7 @@ fn remind(chair: Staff, edit db: State, edit tx: Tx, delegation: Delegation) -> 
     reminder_mail.queue never called and identical(db, old db)
   }
 
-  (today, open) = (db.today(tx.now), articles.all_open(db))
-  statuses =
-    open.map(it => status_of(access.any_answer(chair, db, delegation.id, it.id)?.stance, today))
+  statuses = statuses_of(chair, db, delegation.id, tx.now)
   missing = statuses.count(it => it is :unanswered)
   overdue = statuses.count(it => it is :overdue)
   if missing == 0 and overdue == 0 { return :owes_nothing }
@@ -89,6 +88,13 @@ fn remind(chair: Staff, edit db: State, edit tx: Tx, delegation: Delegation) -> 
   :reminded
 }
 
-spec fn count_with(db: State, id: Str, status: Status, now: Moment) -> Int {
-  articles.all_open(db).count(it => status_of(saved_stance(db, id, it.id), db.today(now)) == status)
+// Returns where a delegation stands on each open article.
+fn statuses_of(chair: Staff, db: State, id: Text, now: Moment) -> List<Status> {
+  spec open = articles.all_open(db)
+  claim result.size == open.size and every i in 0..open.size {
+    result[i] == status_of(saved_stance(db, id, open[i].id), db.today(now))
+  }
+
+  today = db.today(now)
+  articles.all_open(db).map(it => status_of(access.any_answer(chair, db, id, it.id)?.stance, today))
 }

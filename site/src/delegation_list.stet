@@ -37,7 +37,8 @@ const columns = [
   column("name", "Delegation"),
   column("attendance", "Attendance", options: presences, hidden: true),
   column("delegates", "Delegates"),
-] + Status.all.map(status => column(status.name, status_name(status)))
+]
+  + Status.all.map(status => column(status.name, status_name(status)))
   + [column("reminded_at", "Last reminded", searchable: false)]
 
 pub view ByDelegation(everything: Survey) {
@@ -66,7 +67,10 @@ pub view ByDelegation(everything: Survey) {
             "name" if counts.attendance is :absent => {
               "{counts.name} " <span class="badge warning">"Absent"</span>
             }
-            "delegates" if counts.delegates == 0 => <a href="/setup/people" on.keydown.enter={event.stop_propagation()}>
+            "delegates" if counts.delegates == 0 => <a
+              href="/setup/people"
+              on.keydown.enter={event.stop_propagation()}
+            >
               if counts.has_seats { "None can sign in" } else { "Nobody seated" }
             </a>
             "unanswered" if counts.unanswered > 0 => <Mark status={:unanswered}>
@@ -148,10 +152,10 @@ fn line_on(outcome: Outcome, reports: [Report]) -> Text? {
 }
 
 table wording(outcome: Outcome) -> Str {
-  :reminded => "Reminded"
-  :owes_nothing => "Skipped, with nothing owed"
+  :reminded       => "Reminded"
+  :owes_nothing   => "Skipped, with nothing owed"
   :nobody_to_mail => "Skipped, with nobody to mail"
-  :too_soon => "Skipped, as reminded less than six hours ago"
+  :too_soon       => "Skipped, as reminded less than six hours ago"
 }
 
 fn names_in(rows: [Tally]) -> Text { locale.list(rows.map(row => copy row.name)) }
