@@ -48,24 +48,67 @@ async function setUp(chair, delegate) {
   await delegate("account/sign_in", { email: "ann@example.com", password });
 }
 
+// Moves the delegate, and returns the lines of their new delegation's answers.
+async function sitIn(chair, delegate, delegation) {
+  const { id, place } = (await chair("people/list")).find(person => person.name === "Ann");
+  const seat = { role: "delegate", delegation_id: delegation.id };
+  await chair("people/move", { id, change: { was: place, now: seat } });
+  return (await delegate("answers/sheet")).lines;
+}
+
 // The nth delegation awaits word on the last article by the nth day, and is ready on the rest.
 async function answerForAll(chair, delegate) {
-  let { id, place } = (await chair("people/list")).find(person => person.name === "Ann");
   for (const [index, delegation] of (await chair("delegations/list")).entries()) {
-    const seat = { role: "delegate", delegation_id: delegation.id };
-    place = await chair("people/move", { id, change: { was: place, now: seat } });
-    const { lines } = await delegate("answers/sheet");
+    const lines = await sitIn(chair, delegate, delegation);
     const stance = { awaiting: dayIn2999(index + 1) };
     await delegate("answers/give", { seen: lines.slice(-1), stance, remark: "" });
     await delegate("answers/give", { seen: lines.slice(0, -1), stance: "ready", remark: "" });
   }
 }
 
-async function timed(call, name) {
+async function timed(call, name, input) {
   const start = performance.now();
-  const result = await call(name);
+  const result = await call(name, input);
   console.log(`${name} took ${Math.round(performance.now() - start)} ms`);
   return result;
+}
+
+// Leaves 16 bundles of two and 88 lone articles, with a spread of dates.
+async function spreadOut(chair, delegate, bundle) {
+  await chair("bundles/dissolve", { seen: bundle });
+  const lines = await sitIn(chair, delegate, (await chair("delegations/list"))[0]);
+  for (let n = 0; n < 16; n++) {
+    const article_ids = [lines[2 * n].article.id, lines[2 * n + 1].article.id];
+    await chair("bundles/create", { details: { name: `Pair ${n}`, article_ids } });
+  }
+  for (let n = 0; n < articleCount; n += 3) {
+    await delegate("answers/give", { seen: [lines[n]], stance: { awaiting: dayIn2999(1 + (n % 7)) }, remark: "" });
+  }
+}
+
+// Two delegations fall silent. With those absent, the board is as it would be without them.
+async function goOnWithoutTwo(chair, delegate) {
+  const everyone = await chair("delegations/list");
+  const silent = everyone.slice(-2);
+  for (const delegation of silent) await delegate("answers/clear", { seen: await sitIn(chair, delegate, delegation) });
+  const topics = async () => (await timed(chair, "board/for_day")).topics;
+  const standings = async () => (await timed(chair, "survey/all")).delegations.map(it => it.standing);
+  assert.deepEqual((await topics()).map(topic => topic.opening), Array(104).fill("undated"));
+
+  const reports = await timed(chair, "reminders/send", { ids: everyone.map(it => it.id) });
+  assert.deepEqual(reports.map(it => it.outcome), [...Array(191).fill("owes_nothing"), "nobody_to_mail", "reminded"]);
+  await eventually(() => log.includes(`Missing: ${articleCount}`));
+
+  await timed(chair, "absence/mark", { seen: await standings() });
+  assert.ok((await topics()).every(topic => topic.opening === "undated"));
+  await timed(chair, "absence/end", { seen: await standings() });
+
+  await chair("absence/mark", { seen: (await standings()).slice(-2) });
+  const withAbsent = await topics();
+  assert.ok(withAbsent.every(topic => topic.opening !== "undated") && withAbsent.some(topic => topic.splits.length));
+  for (const seen of silent) await chair("delegations/remove", { seen });
+  const absent = silent.map(it => it.name);
+  assert.deepEqual(withAbsent, (await topics()).map(topic => ({ ...topic, absent })));
 }
 
 try {
@@ -83,6 +126,9 @@ try {
   const { rows } = await timed(chair, "survey/all");
   assert.equal(rows.length, articleCount);
   assert.ok(rows.every(row => row.answers.every(answer => answer.author_email === "ann@example.com")));
+
+  await spreadOut(chair, delegate, topic.bundle);
+  await goOnWithoutTwo(chair, delegate);
 } finally {
   server.kill();
 }
