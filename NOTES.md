@@ -60,15 +60,16 @@ There are none.
 - An address is only invited once. Until it has accepted, the chair can send it a new link, which ends the old one and keeps its seat.
 - A delegation's count of delegates takes in only those who can sign in, so not those who are disabled or haven't accepted.
 - Something undated is shown as "Not before" the latest date that counts on it, if that's after today. Those with no such date come first, then the soonest, with ties in the treaty's order.
+- Marking or ending an absence is also refused if another chair has just done either to one of those delegations. Every name under "Absent" is spelled out, however many there are.
 - "By delegation" shows who's absent and when each was last reminded. It and the grid count and show an absent delegation's answers as they are. Its delegates see a notice with their answers.
 - Giving the same answer again ends an absence, and counts as a change to the delegation's answers. So does an answer that's given and then taken back. A save that's refused doesn't, and nor does taking back an answer that was already missing.
-- A reminder says how things stood when the chair sent it, even if the mail is held up. The six hours count from then.
+- A reminder says how things stood when the chair sent it, even if the mail is held up. The six hours count from then. A mail is tried for three days, and the delegate's seat and account are looked at on each try. The chair isn't told if it never goes.
 - Removing a delegation frees its seats. A delegate who is made a chair gives up their seat.
 - A delegation can't await word by a day that has passed. It can take an answer back, which leaves it missing.
 - Removing an article or a delegation deletes its answers. Editing an article's number or title keeps them.
 - A bundle that's left with one article is dissolved. An article in no bundle is dated by itself.
 - The chair can make either of a bundle's splits. "Sooner if split" counts bundles, and the calendar stripes the days on which the rest could open and the whole couldn't.
-- With no delegations, everything is undated. A new delegation leaves everything undated until it answers. An article that concerns nobody is ready.
+- With no delegations, everything is undated. A new delegation leaves everything undated until it answers or is marked absent. An article that concerns nobody is ready.
 - Each day has at most one agenda, with at least one item and no article twice. A new version may keep an item that was already on it, whatever has happened on the board since.
 - The chair's grid of answers is one list with no pages, and one tab stop. The arrow keys, a click or a tap choose an answer, even a missing one. It's kept in view, and the lines under the grid say who gave it.
 - A draft agenda isn't saved. The page asks before leaving one that the chair has changed, though a phone may not ask at a reload. It shows the whole of the version that it would replace.
