@@ -133,6 +133,9 @@ export mutation clear(user: User, edit db: State, edit tx: Tx, seen: Seen<List<L
   article_ids = unchanged_articles(db, tx.members, user, seen)
   takes_any_back = article_ids.any(article_id => db.own_answer_row(user, article_id) is not none)
   for article_id in article_ids { db.remove_answer((delegation_id, article_id)) }
+
+  // The answers are right by now, and what follows only touches the delegation's attendance.
+  prove replaces_own(old db, db, user, seen.value, none)
   if takes_any_back { db.note_answering(delegation_id) }
 }
 
