@@ -120,7 +120,7 @@ test "a bundle's form stays open when an answer moves it down the board" with te
     hall.fiji.send(Server.answers.clear(lines(hall.fiji, ["2"])))
     wait(5s)
     tab.click("Save")
-    expect titles(tab, :undated) == ["Catches Articles 2, 3", "Disputes Article 5"]
+    expect titles(tab, :undated) == ["Disputes Article 5", "Catches Articles 2, 3"]
   })
 }
 
