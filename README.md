@@ -27,10 +27,10 @@ In a pasted line, if the whole word after the digits is one of bis to octies, it
 
 **Absence and reminders:**
 - No mutation lets anyone but a chair mark a delegation absent, record a reminder, or end another delegation's absence. That a delegate can only end their own by answering is only tested.
-- Whenever a delegate changes their delegation's answers, its absence ends, and a request to mark it absent that was made from the earlier answers is refused.
+- Whenever a delegate changes their delegation's answers, its absence ends and their revision number goes up. Nobody is marked absent unless the request has the current number for each delegation that it lists. That the page sends the numbers of the answers that it showed is only tested.
 - Marking or ending an absence changes just that, for just the delegations that were listed. A delegate's answers come with a notice just when their delegation is absent.
 - A reminder is only queued for someone who sits in that delegation, with that delegation's own name, counts and absence. None is queued if it owes nothing, or was reminded less than six hours before.
-- Each mail has one recipient, who was found to hold that seat and to be able to sign in. Its wording, that they're looked up afresh at each try, and that everyone who should get one does are only tested.
+- Each reminder has one recipient, who was found to hold that seat and to be able to sign in. Its wording, that they're looked up afresh at each try, and that everyone who should get one does are only tested.
 
 **Agendas:**
 - A mutation can only replace an agenda with its next version, or remove it, and never along with a change to the articles, delegations, seats, bundles, absences or time zone. Outside src/state.stet and its parts, the compiler lets only the exports that publish and withdraw edit one, and no other file's export call those.
