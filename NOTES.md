@@ -1,12 +1,15 @@
 # Notes
 
 ## Open questions
-There are none.
+The ticket on carrying over doesn't say what happens in these cases. Each is settled so as to keep the rules on bundles and agendas.
+- **Should something that can't open on the chosen day go over?** It does, but only if the chair says so when asked, as in a draft.
+- **Should an article that has since been bundled bring the rest of its bundle?** It does, since a bundle is added whole. The chair is shown which articles come along.
+- **What if the chosen day already has some of a bundle that has to go over?** It can't go whole or in part, so nothing is published, and the chair is told what's in the way. The other choice was to leave it behind and carry the rest.
 
 ## Rules that always hold
 
 ### Who may see and do what
-- **A chair** keeps the articles, the delegations and the seats, reads every answer and who gave it, makes bundles, publishes agendas, reminds delegations and marks them absent. Nobody else can.
+- **A chair** keeps the articles, the delegations and the seats, reads every answer and who gave it, makes bundles, publishes agendas, carries their business over, reminds delegations and marks them absent. Nobody else can.
 - **A delegate** sits in one delegation, and answers for it. They see the list of articles, their own delegation's answers and the published agendas.
 - **Someone with no seat** sees nothing of the conference.
 - People come by invitation alone. Those who joined by themselves before that rule keep their accounts and seats.
@@ -47,9 +50,17 @@ There are none.
 - An article is in at most one bundle, and a bundle has at least two articles.
 - A bundle is added to an agenda whole, or not at all.
 - The chair may open something early, but only by saying so. Nothing else is added to an agenda before it can open.
-- A published agenda changes only when the chair publishes it again or withdraws it, and never once its day has passed, whatever the time zone is set to afterward.
+- A published agenda changes only when the chair publishes it again, carries business over to it or withdraws it, and never once its day has passed, whatever the time zone is set to afterward.
 - No change of time zone fixes an agenda unless the chair agreed to that for its day. If the new zone would fix any that can still be changed, nothing is saved until they confirm. The question names each such day, and says that this can't be undone. If by then the change would fix a day that wasn't named, they're asked again. Any other change of zone saves at once.
 - Nobody overwrites a colleague's change that they haven't seen.
+
+### Carrying over
+- A chair can carry over from today's agenda or an earlier one, to a later day that hasn't passed. That day's agenda is published at once, with just the items that they were shown.
+- An item is unfinished if any of its articles is still open. Those articles go over as they're now numbered, titled and bundled. One that's been concluded or removed is never added.
+- The items keep their order, and the parts of one that has been split go in the treaty's order. Anything whose open articles are all on that day already is skipped.
+- They go ahead of the day's own items, which keep their order and their note. A new agenda has no note.
+- Carrying over takes nothing off any agenda, and the one that it came from stays as it was.
+- If there's nothing to carry over, or it can't be done, nothing is published, and the chair is told why.
 
 ## Other rules that a user would notice
 - Days are those of the conference's time zone, which is UTC until the chair sets it.
@@ -73,4 +84,6 @@ There are none.
 - Each day has at most one agenda, with at least one item and no article twice. A new version may keep an item that was already on it, whatever has happened on the board since.
 - The chair's grid of answers is one list with no pages, and one tab stop. The arrow keys, a click or a tap choose an answer, even a missing one. It's kept in view, and the lines under the grid say who gave it.
 - A draft agenda isn't saved. The page asks before leaving one that the chair has changed, though a phone may not ask at a reload. It shows the whole of the version that it would replace.
+- Carrying over offers tomorrow for today's agenda, and today for an earlier one. An agenda that's fixed by an earlier time zone can be carried over from, but not to.
+- Items that have since been bundled together go over once, in the place of the first. Carrying over is refused if the items, which of them are early, or the chosen day's agenda have changed since the chair was shown them.
 - The chair can mark a bundle or a lone article as concluded. Its articles then leave the board and the delegations' lists. One that's reopened stands alone, with the answers that it had.
