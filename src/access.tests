@@ -156,6 +156,7 @@ const chairs_routes: List<Text> = [
   "/_calls/articles/*",
   "/_calls/board/*",
   "/_calls/bundles/*",
+  "/_calls/carrying/*",
   "/_calls/conference/*",
   "/_calls/delegations/*",
   "/_calls/people/*",

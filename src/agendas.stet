@@ -68,7 +68,7 @@ export mutation publish(
     every pick in picks { can_be_on(old db, pick, (old db).today(tx.now), day) }
   }
 
-  current = agenda_to_change(db, tx, day)
+  current = agenda_to_change(db, db.today(tx.now), day)
   seen.check_unchanged(current, message: "Another chair has just changed this day's agenda.")
 
   items = picks.map(pick => copy pick.item)
@@ -90,7 +90,7 @@ export mutation withdraw(_: Staff, edit db: State, edit tx: Tx, seen: Seen<Agend
     (old db).agendas.row(day) is none or is_saved_as(old db, day, seen.value)
   }
 
-  current = agenda_to_change(db, tx, seen.value.day) else return
+  current = agenda_to_change(db, db.today(tx.now), seen.value.day) else return
   seen.check_unchanged(current)
   db.remove_agenda(seen.value.day)
 }
@@ -108,8 +108,8 @@ spec fn can_be_on(db: State, pick: Pick, today: Date, day: Date) -> Bool {
       or outlook_of(db, pick.item.articles.map(it => it.id), today, day) is :clear)
 }
 
-fn agenda_to_change(db: State, tx: Tx, day: Date) -> Agenda? {
-  if db.is_fixed(day, db.today(tx.now)) {
+pub fn agenda_to_change(db: State, today: Date, day: Date) -> Agenda? {
+  if db.is_fixed(day, today) {
     fail calls.invalid("That day has passed, so its agenda can't be changed.")
   }
 

@@ -9,9 +9,10 @@ import ./agendas { Agenda, Pick }
 import ./board
 import ./answers { Line }
 import ./bundles { Bundle, Details }
+import ./carrying
 import ./conference
 import ./people { Place, invited }
-import ./state { Name }
+import ./state { Name, Note }
 import ./articles
 import ./delegations
 import ./survey
@@ -201,4 +202,40 @@ pub fn waiting_on_nauru(nauru_said: [Stance?] = []) -> Trio {
   answer_in_order(trio.nauru, nauru_said)
   set_clock(january(9), "08:00")
   trio
+}
+
+// ## A sitting with business left over
+
+// It's 11 January, and Chile and Fiji are ready on all six articles. 2, 3 and 4 are bundled as
+// Quotas. Today's agenda has Article 5, Quotas and Article 1.
+pub fn in_sitting() -> Pair {
+  set_clock(january(11), "09:00")
+  chair = signed_in("chair")
+  chair.send(
+    Server.articles.add("1 Objective\n2 Catches\n3 Transfers\n4 Reserves\n5 Inspection\n6 Disputes")
+  )
+  chair.send(Server.delegations.add("Chile\nFiji"))
+  _ = bundle(chair, "Quotas", [2, 3, 4])
+  pair = Pair { chile: seated(chair, "carla", "Chile"), fiji: seated(chair, "filipe", "Fiji"), chair }
+  for delegate in [pair.chile, pair.fiji] {
+    delegate.send(Server.answers.give(lines(delegate, ["1", "2", "3", "4", "5", "6"]), :ready, ""))
+  }
+
+  publish_in_january(pair.chair, 11, ["Inspection", "Quotas", "Objective"], "Room 2")
+  pair
+}
+
+pub fn january_agenda(reader: TestClient, day: Int) -> Agenda? {
+  reader.send(Server.agendas.published()).agendas.first_where(it => it.day == january(day))
+}
+
+pub fn publish_in_january(chair: TestClient, day: Int, titles: [Str], note: Note = "") {
+  (seen, picks) = (Seen.of(january_agenda(chair, day)), titles.map(title => pick(chair, title)))
+  chair.send(Server.agendas.publish(january(day), seen, picks, note))
+}
+
+// The call that confirms what the chair is shown now, without insisting on anything.
+pub fn carrying_over(chair: TestClient, source_day: Int, day: Int) -> ExportCall<()> {
+  plan = chair.send(Server.carrying.preview(january(source_day), january(day)))
+  Server.carrying.carry_over(january(source_day), january(day), Seen.of(plan), [])
 }

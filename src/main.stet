@@ -14,6 +14,7 @@ import server/private_rows
 import server/saved_state
 import ./access
 import ./agendas
+import ./carrying
 import ./conference
 import ./people
 import ./reminder_mail
@@ -25,10 +26,12 @@ import ./state { database }
 // Only these functions can look inside a saved answer.
 claim never uses private_rows.read_as except [access.own_answer, access.any_answer]
 
-// An agenda is only saved by a chair's call to publish it, and only removed by one to withdraw it.
+// An agenda is only saved by a chair's call to publish it or to carry business over to it, and only
+// removed by one to withdraw it.
 claim never uses state.State.put_agenda except [agendas.publish]
 claim never uses state.State.remove_agenda except [agendas.withdraw]
-claim never uses agendas.publish except [agendas.add_routes]
+claim never uses agendas.publish except [agendas.add_routes, carrying.carry_over]
+claim never uses carrying.carry_over except [carrying.add_routes]
 claim never uses agendas.withdraw except [agendas.add_routes]
 
 // The time zone only changes by the call that needs the chair's agreement to fix an agenda.

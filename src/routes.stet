@@ -9,6 +9,7 @@ import ./answers
 import ./articles
 import ./board
 import ./bundles
+import ./carrying
 import ./conference
 import ./delegations
 import ./people
@@ -34,6 +35,7 @@ pub fn add(edit router: backend.Router) {
   articles.add_routes(edit router)
   board.add_routes(edit router)
   bundles.add_routes(edit router)
+  carrying.add_routes(edit router)
   conference.add_routes(edit router)
   delegations.add_routes(edit router)
   people.add_routes(edit router)

@@ -1,0 +1,258 @@
+import calls { Edit, Seen }
+import tasks
+import server/scenarios { TestClient, kill, start }
+import ./bundles { Details }
+import ./fixtures {
+  answer, bundle, by_january, carrying_over, in_sitting, january, january_agenda, lines,
+  mark_absent, pick, publish_in_january, set_clock, set_zone,
+}
+import ./answers
+import ./main { play }
+import ./people { invited }
+import ./state { Heading }
+
+with scenarios
+
+// Returns each item as its title and its articles' numbers.
+fn listing(reader: TestClient, day: Int) -> List<Text> {
+  items = january_agenda(reader, day)?.items else []
+  items.map(item => "{item.title} {item.articles.map(it => Text(it.heading.number)).join(",")}")
+}
+
+fn carry(chair: TestClient, source_day: Int, day: Int) {
+  chair.send(carrying_over(chair, source_day, day))
+}
+
+// Returns the reason, which has to be the same whether the chair looks first or just confirms.
+fn refusal(chair: TestClient, source_day: Int, day: Int) -> Text {
+  before = chair.send(Server.agendas.published())
+  _ = chair.send(Server.carrying.preview(january(source_day), january(day))) catch shown {
+    seen = Seen.of(Plan { items: [], early: [], skipped: [], ahead_of: none })
+    expect chair.send(
+      Server.carrying.carry_over(january(source_day), january(day), seen, [])
+    ) fails e
+      and e.kind is :invalid
+      and e.message == shown.message
+    expect chair.send(Server.agendas.published()) == before
+    return "{shown.message}"
+  }
+
+  panic("it wasn't refused")
+}
+
+fn conclude(chair: TestClient, title: Str) {
+  chair.send(Server.board.conclude(Seen.of(pick(chair, title).item)))
+}
+
+fn article(chair: TestClient, id: Int) -> Article {
+  chair.send(Server.articles.list()).first_where(it => it.id == id) else never
+}
+
+fn set_heading(chair: TestClient, id: Int, heading: Heading) {
+  _ = chair.send(Server.articles.change(id, Edit.of(article(chair, id).heading, heading)))
+}
+
+fn quotas(chair: TestClient) -> bundles.Bundle {
+  chair.send(Server.board.for_day(none)).topics.filter_map(it => copy it.bundle).first() else never
+}
+
+fn set_quotas(chair: TestClient, article_ids: List<Int>) {
+  saved = quotas(chair)
+  change = Edit.of(saved.details, Details { ..saved.details, article_ids })
+  _ = chair.send(Server.bundles.change(saved.id, change))
+}
+
+const all_three: List<Text> = ["Inspection 5", "Quotas 2,3,4", "Objective 1"]
+const all_done = "There's nothing to carry over. It has all been concluded or removed."
+const all_there = "There's nothing to carry over. What's unfinished is on that day already."
+const too_late = "That day has passed, so its agenda can't be changed."
+const not_later = "Choose a day that's later than this agenda's own."
+
+test "what's unfinished makes a new agenda with no note, and the old one stays as it was" {
+  play(() => {
+    pair = in_sitting()
+    todays = january_agenda(pair.chile, 11)
+    conclude(pair.chair, "Inspection")
+    carry(pair.chair, 11, 12)
+    expect listing(pair.chile, 12) == ["Quotas 2,3,4", "Objective 1"]
+    expect january_agenda(pair.chile, 12) is some(made) and made.version == 1 and made.note == ""
+    expect january_agenda(pair.chile, 11) == todays and todays?.version == 1
+  })
+}
+
+test "it goes ahead of a day's own items, skips what's there, and only goes once" {
+  play(() => {
+    chair = in_sitting().chair
+    publish_in_january(chair, 12, ["Disputes", "Objective"], "Room 4")
+    carry(chair, 11, 12)
+    expect listing(chair, 12) == ["Inspection 5", "Quotas 2,3,4", "Disputes 6", "Objective 1"]
+    expect refusal(chair, 11, 12) == all_there
+    expect january_agenda(chair, 12) is some(made) and made.version == 2 and made.note == "Room 4"
+  })
+}
+
+test "an item goes over as it's now split and titled" {
+  play(() => {
+    chair = in_sitting().chair
+    todays = january_agenda(chair, 11)
+    set_quotas(chair, [2, 4])
+    set_heading(chair, 1, Heading { number: "1", title: "Purpose" })
+    carry(chair, 11, 14)
+    expect listing(chair, 14) == ["Inspection 5", "Quotas 2,4", "Transfers 3", "Purpose 1"]
+    expect january_agenda(chair, 14)?.items[3].articles[0].heading.title == "Purpose"
+    expect january_agenda(chair, 11) == todays and listing(chair, 11) == all_three
+  })
+}
+
+test "an item's parts go by the numbers that they have now, without those that are finished" {
+  play(() => {
+    chair = in_sitting().chair
+    chair.send(Server.bundles.dissolve(Seen.of(quotas(chair))))
+    set_heading(chair, 2, Heading { number: "10", title: "Catches" })
+    if each(false, true) {
+      conclude(chair, "Transfers")
+    } else {
+      chair.send(Server.articles.remove(Seen.of(article(chair, 3))))
+      chair.send(Server.articles.add("3 Transfers"))
+    }
+
+    carry(chair, 11, 12)
+    expect listing(chair, 12) == ["Inspection 5", "Reserves 4", "Catches 10", "Objective 1"]
+  })
+}
+
+test "an earlier day's business goes to today but not to yesterday, and outlasts a restart" {
+  play(() => {
+    chair = in_sitting().chair
+    earlier = january_agenda(chair, 11)
+    set_clock(january(13), "09:00")
+    expect refusal(chair, 11, 12) == too_late
+    carry(chair, 11, 13)
+    kill()
+    start([])
+    expect listing(chair, 13) == all_three and january_agenda(chair, 11) == earlier
+  })
+}
+
+test "nothing goes to the agenda's own day, or once it's all concluded or removed" {
+  play(() => {
+    chair = in_sitting().chair
+    expect refusal(chair, 11, 11) == not_later
+    for title in ["Quotas", "Inspection"] { conclude(chair, title) }
+    chair.send(Server.articles.remove(Seen.of(article(chair, 1))))
+    expect refusal(chair, 11, 12) == all_done and january_agenda(chair, 12) is none
+
+    chair.send(Server.articles.reopen(Seen.of(article(chair, 3))))
+    carry(chair, 11, 12)
+    expect listing(chair, 12) == ["Transfers 3"]
+  })
+}
+
+test "only a chair can carry over, and only from an agenda whose day has come" {
+  play(() => {
+    pair = in_sitting()
+    expect pair.chile.send(carrying_over(pair.chair, 11, 12)) fails e and e.kind is :forbidden
+    expect pair.chile.send(Server.carrying.preview(january(11), january(12))) fails e
+      and e.kind is :forbidden
+    expect january_agenda(pair.chair, 12) is none
+
+    publish_in_january(pair.chair, 15, ["Disputes"])
+    expect refusal(pair.chair, 15, 16) == "An agenda can't be carried over until its day has come."
+    expect refusal(pair.chair, 10, 16) == "This agenda has been withdrawn."
+    set_clock(january(15), "00:01")
+    carry(pair.chair, 15, 16)
+    expect listing(pair.chile, 16) == ["Disputes 6"]
+  })
+}
+
+test "an agenda that an earlier time zone fixed can be carried over from, but not to" {
+  play(() => {
+    chair = in_sitting().chair
+    publish_in_january(chair, 12, ["Disputes"])
+    set_clock(january(13), "01:00")
+    set_zone(chair, "America/Lima")
+    expect refusal(chair, 11, 12) == too_late
+    carry(chair, 12, 13)
+    expect listing(chair, 13) == ["Disputes 6"]
+  })
+}
+
+test "an article that has since been bundled brings its whole bundle, and brings it once" {
+  play(() => {
+    chair = in_sitting().chair
+    _ = bundle(chair, "Control", [1, 5, 6])
+    carry(chair, 11, 12)
+    expect listing(chair, 12) == ["Control 1,5,6", "Quotas 2,3,4"]
+  })
+}
+
+test "what's on the day already is skipped, however it has been bundled since" {
+  play(() => {
+    chair = in_sitting().chair
+    publish_in_january(chair, 12, ["Quotas"])
+    set_quotas(chair, each([2, 4], [2, 3, 4, 6]))
+    carry(chair, 11, 12)
+    expect listing(chair, 12) == ["Inspection 5", "Objective 1", "Quotas 2,3,4"]
+  })
+}
+
+test "nothing goes over if the day has just part of a bundle that has to" {
+  play(() => {
+    chair = in_sitting().chair
+    publish_in_january(chair, 12, ["Disputes"])
+    set_quotas(chair, [2, 3, 4, 6])
+    expect refusal(chair, 11, 12).starts_with("“Quotas” has to go over whole, but Article 6 is on")
+  })
+}
+
+test "something that can't open on that day only goes over if the chair says so" {
+  play(() => {
+    pair = in_sitting()
+    answer(pair.fiji, "3", by_january(14))
+    pair.chile.send(Server.answers.clear(lines(pair.chile, ["1"])))
+    plan = pair.chair.send(Server.carrying.preview(january(11), january(12)))
+    expect plan.early.map(it => copy it.title) == ["Quotas", "Objective"]
+    for insisted in [plan.early[..0], plan.early[..1], plan.early[1..]] {
+      call = Server.carrying.carry_over(january(11), january(12), Seen.of(plan), insisted)
+      expect pair.chair.send(call) fails e and e.message.starts_with("Not everyone expects")
+    }
+
+    pair.chair.send(Server.carrying.carry_over(january(11), january(12), Seen.of(plan), plan.early))
+    expect listing(pair.chile, 12) == all_three
+
+    mark_absent(pair.chair, ["Chile"])
+    carry(pair.chair, 11, 14)
+    expect listing(pair.chile, 14) == all_three
+  })
+}
+
+type Meanwhile = concluded | rebundled | put_off | source_revised | day_published
+
+test "nothing is published that the chair wasn't shown" {
+  play(() => {
+    pair = in_sitting()
+    confirming = carrying_over(pair.chair, 11, 12)
+    match each(Meanwhile.concluded, :rebundled, :put_off, :source_revised, :day_published) {
+      :concluded => conclude(pair.chair, "Inspection")
+      :rebundled => set_quotas(pair.chair, [2, 3, 4, 6])
+      :put_off => answer(pair.fiji, "5", by_january(20))
+      :source_revised => publish_in_january(pair.chair, 11, ["Disputes"])
+      :day_published => publish_in_january(pair.chair, 12, ["Disputes"])
+    }
+
+    before = january_agenda(pair.chair, 12)
+    expect pair.chair.send(confirming) fails e and e.code == "changed_elsewhere"
+    expect january_agenda(pair.chair, 12) == before
+  })
+}
+
+test "of two chairs who carry over at once, one does it and the other is told" {
+  play(() => {
+    chairs = [in_sitting().chair, invited("vice", :chair).0]
+    requests = chairs.map(chair => chair.new_call(carrying_over(chair, 11, 12)))
+    replies = simulate(only: [], () => tasks.map_index(2, i => requests[i].send()))
+    winner = replies.find_where(reply => reply.status() == 200) else never
+    expect replies[1 - winner].contains("nothing to carry over")
+    expect listing(chairs[0], 12) == all_three and january_agenda(chairs[0], 12)?.version == 1
+  })
+}
