@@ -1,6 +1,7 @@
 // Plays a conference at random, on the server and on the plain one in plain_conference.tests. They
 // have to accept the same steps, and then show everyone the same things.
 import calls { CallError, Edit, Seen }
+import time { Date }
 import server/scenarios { TestClient, kill, start, wait }
 import ../share/numbering { ArticleNumber }
 import ../share/readiness { Stance }
@@ -9,6 +10,7 @@ import ./answers
 import ./articles { Article }
 import ./board { Topic }
 import ./bundles { Details }
+import ./carrying
 import ./conference
 import ./delegations
 import ./fixtures { convene, end_absence, mark_absent, moving_to }
@@ -58,6 +60,7 @@ type Step =
   | publish(day: DaysAhead, item: Item, is_forced: Bool)
   | add_to_agenda(day: DaysAhead, item: Item, is_forced: Bool)
   | withdraw(Choice)
+  | carry_over(agenda: Choice, day: DaysAhead, insists: Bool)
   | set_zone(Zone, agrees: Bool)
   | half_a_day
   | restart
@@ -160,6 +163,33 @@ test "the server agrees with a plain conference as more and more delegations are
     :answer(0, 1, :take_back),
     :end_absence(1),
   ])
+}
+
+// Nor do they often rearrange a full agenda's articles, and then carry it over.
+type Upheaval = conclude(Choice) | remove(Choice) | dissolve | join(Choice) | bundle(Choice, Choice)
+
+test "the server agrees with a plain conference on what's carried over" (
+  upheavals: [Upheaval; 3],
+  already_there: Choice,
+  insists: Bool,
+) with scenarios {
+  set_time_limit(2m)
+  rearranging: List<Step> = upheavals.map(upheaval => match upheaval {
+    :conclude(which) => Step.conclude(which)
+    :remove(which) => Step.remove_article(which)
+    :dissolve => Step.dissolve(0)
+    :join(which) => Step.add_to_bundle(0, which)
+    :bundle(a, b) => Step.bundle(a, b, b)
+  })
+
+  before: List<Step> = [
+    :publish(0, :topic(3), true),
+    :add_to_agenda(0, :topic(1), true),
+    :add_to_agenda(0, :topic(0), true),
+    :publish(1, :topic(already_there), true),
+  ]
+
+  play_both(before + rearranging + [:carry_over(0, 1, insists), :carry_over(0, 3, insists)])
 }
 
 data Game { chair: TestClient, delegates: List<TestClient>, plain: Plain }
@@ -331,6 +361,8 @@ fn Game.take_step(edit self, step: Step) {
       expect is_accepted(() => @chair.send(Server.agendas.withdraw(Seen.of(agenda)))) == is_in_time
       if is_in_time { _ = @plain.agendas.swap_remove(agenda.day) }
     }
+    :carry_over(which, days, insists) =>
+      @carry_over(choose(@plain.agendas.keys().sorted(), which) else return, days, insists)
     :set_zone(zone, agrees) => {
       days = @plain.days_fixed_by(zone.hours_from_utc)
       expect @chair.send(Server.conference.days_fixed_by(zone.id)) == days
@@ -420,6 +452,25 @@ fn Game.publish(edit self, days: DaysAhead, items: List<AgendaItem>, is_forced: 
   call = Server.agendas.publish(day, Seen.of(seen), items.map(item => Pick { item, is_forced }), "")
   is_fair = @plain.may_publish(day, items, is_forced)
   expect is_accepted(() => @chair.send(call)) == is_fair
+  version = (@plain.agendas.get(day)?.version else 0) + 1
+  if is_fair { @plain.agendas[day] = PlainAgenda { items, version } }
+}
+
+fn Game.carry_over(edit self, source_day: Date, days: DaysAhead, insists: Bool) {
+  day = @plain.in_days(days)
+  expected = @plain.carried_over(source_day, day)
+  plan = @chair.send(Server.carrying.preview(source_day, day)) catch refusal {
+    expect refusal.kind is :invalid and expected is none
+    return
+  }
+
+  expect plan.items == expected
+  items = plan.items + (@plain.agendas.get(day)?.items else [])
+  insisted = if insists { plan.early } else { [] }
+  call = Server.carrying.carry_over(source_day, day, Seen.of(plan), insisted)
+  is_fair = @plain.may_publish(day, items, insists)
+  expect is_accepted(() => @chair.send(call)) == is_fair
+    and plan.early.is_empty() == @plain.may_publish(day, items, false)
   version = (@plain.agendas.get(day)?.version else 0) + 1
   if is_fair { @plain.agendas[day] = PlainAgenda { items, version } }
 }

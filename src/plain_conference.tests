@@ -198,3 +198,20 @@ pub fn Plain.may_publish(self, day: Date, items: [AgendaItem], is_forced: Bool) 
       or topics.any(topic => topic.item == item and (is_forced or topic.outlook is :clear))
   })
 }
+
+// Returns the items that would go over, or none if there are none or it can't be done.
+pub fn Plain.carried_over(self, source_day: Date, day: Date) -> List<AgendaItem>? {
+  if source_day > @today() or day <= source_day or @is_too_late(day) { return none }
+  there = (@agendas.get(day)?.items else []).flat_map(item => item.articles.map(it => it.id))
+  var going = List<List<Int>>()
+  for item in (try @agendas.get(source_day)).items {
+    for id in item.articles.map(it => it.id).sorted() {
+      for ids in @groups() {
+        if ids.has(id) and not there.has(id) and not going.has(ids) { going.push(ids) }
+      }
+    }
+  }
+
+  if going.is_empty() or going.any(ids => ids.any(id => there.has(id))) { return none }
+  going.map(ids => @item(ids))
+}
