@@ -133,6 +133,13 @@ textarea.lines { min-height: 12rem }
 .drafting { --column-width: 22rem; align-items: start }
 .item-summary { display: flex; flex: 1; flex-wrap: wrap; justify-content: space-between; align-items: center; gap: .25rem .75rem; min-width: 0; padding-block: .2rem; overflow-wrap: anywhere }
 
+/* What's being carried over. */
+.carrying .stack { --gap: .6rem }
+.carrying :is(h3, ol, p) { margin: 0; overflow-wrap: anywhere }
+.carrying h3 { font: 550 1rem var(--font-sans) }
+.carrying ol { max-height: max(8rem, 100dvh - 31rem); overflow-y: auto; padding-inline-start: 2.25rem }
+.carrying li + li { margin-top: .4rem }
+
 @media (width < 40rem) {
   .chasing small { flex-basis: 100% }
   td .segmented { margin-top: .5rem }

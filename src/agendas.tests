@@ -213,7 +213,8 @@ test "an agenda that an earlier time zone fixed is shown, but not offered for ch
     set_zone(chair, "America/Lima")
     tab = chair.open_tab("/agenda")
     expect tab.texts(css("main > .paper h2"))[0] == "Monday, March 1, 2027 today"
-    expect tab.count(css(".paper button")) == 1
+    expect tab.texts(css(".paper button")) == ["Carry over", "Withdraw"]
+      and tab.is_visible("Carry over from Mon, Mar 1")
       and tab.is_visible("Withdraw the agenda for Tue, Mar 2")
     tab.visit("/agenda/2027-03-01")
     expect tab.is_visible("That day has passed, so its agenda can't be changed.")

@@ -10,8 +10,9 @@ import ./state { AgendaItem, State }
 // What carrying over would do, for the chair to confirm.
 pub data Plan {
   items: List<AgendaItem>,
-  early: List<AgendaItem>,  // those of the items that the board doesn't show as clear on that day
-  skipped: List<Article>,   // unfinished, but on that day's agenda already
+  early: List<AgendaItem>,    // those that the board doesn't show as clear on that day
+  brought_along: List<Text>,  // the numbers of the articles that only go because their bundle does
+  skipped: List<Text>,        // the numbers of the unfinished articles that are on that day already
   ahead_of: Agenda?,
 }
 
@@ -20,14 +21,15 @@ export query preview(chair: Staff, db: State, now: Now, source_day: Date, day: D
   plan_for(chair, db, db.today(now), source_day, day)
 }
 
-// `insisted` has the items that the chair wants although they're early.
+// `seen` is the preview that the chair's screen had, if any. `insisted` has the items that they
+// want although they're early.
 export mutation carry_over(
   chair: Staff,
   edit db: State,
   edit tx: Tx,
   source_day: Date,
   day: Date,
-  seen: Seen<Plan>,
+  seen: Seen<Plan?>,
   insisted: List<AgendaItem>,
 ) {
   plan = plan_for(chair, db, db.today(tx.now), source_day, day)
@@ -67,7 +69,10 @@ fn plan_for(chair: Staff, db: State, today: Date, source_day: Date, day: Date) -
   Plan {
     items: going.map(topic => copy topic.item),
     early: going.filter(topic => topic.outlook is not :clear).map(topic => copy topic.item),
-    skipped: unfinished.filter(article => is_on(kept, article.id)),
+    brought_along: going
+      .flat_map(topic => topic.item.articles.filter(it => not is_on(source.items, it.id)))
+      .map(it => Text(it.heading.number)),
+    skipped: unfinished.filter(it => is_on(kept, it.id)).map(it => Text(it.heading.number)),
     ahead_of,
   }
 }

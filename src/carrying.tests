@@ -1,6 +1,7 @@
 import calls { Edit, Seen }
 import tasks
-import server/scenarios { TestClient, kill, start }
+import test_tabs { BrowserTab, css }
+import server/scenarios { TestClient, kill, start, wait }
 import ./bundles { Details }
 import ./fixtures {
   answer, bundle, by_january, carrying_over, in_sitting, january, january_agenda, lines,
@@ -27,7 +28,7 @@ fn carry(chair: TestClient, source_day: Int, day: Int) {
 fn refusal(chair: TestClient, source_day: Int, day: Int) -> Text {
   before = chair.send(Server.agendas.published())
   _ = chair.send(Server.carrying.preview(january(source_day), january(day))) catch shown {
-    seen = Seen.of(Plan { items: [], early: [], skipped: [], ahead_of: none })
+    seen = Seen<Plan?>.of(none)
     expect chair.send(
       Server.carrying.carry_over(january(source_day), january(day), seen, [])
     ) fails e
@@ -213,11 +214,14 @@ test "something that can't open on that day only goes over if the chair says so"
     plan = pair.chair.send(Server.carrying.preview(january(11), january(12)))
     expect plan.early.map(it => copy it.title) == ["Quotas", "Objective"]
     for insisted in [plan.early[..0], plan.early[..1], plan.early[1..]] {
-      call = Server.carrying.carry_over(january(11), january(12), Seen.of(plan), insisted)
+      call =
+        Server.carrying.carry_over(january(11), january(12), Seen.of(some(copy plan)), insisted)
       expect pair.chair.send(call) fails e and e.message.starts_with("Not everyone expects")
     }
 
-    pair.chair.send(Server.carrying.carry_over(january(11), january(12), Seen.of(plan), plan.early))
+    pair.chair.send(
+      Server.carrying.carry_over(january(11), january(12), Seen.of(some(copy plan)), plan.early)
+    )
     expect listing(pair.chile, 12) == all_three
 
     mark_absent(pair.chair, ["Chile"])
@@ -254,5 +258,233 @@ test "of two chairs who carry over at once, one does it and the other is told" {
     winner = replies.find_where(reply => reply.status() == 200) else never
     expect replies[1 - winner].contains("nothing to carry over")
     expect listing(chairs[0], 12) == all_three and january_agenda(chairs[0], 12)?.version == 1
+  })
+}
+
+// ## Through the page
+
+const from_the_11th = "Carry over from Mon, Jan 11"
+
+fn open_dialog(chair: TestClient) -> BrowserTab {
+  tab = chair.open_tab("/agenda")
+  tab.click(from_the_11th)
+  tab
+}
+
+fn going(tab: BrowserTab) -> List<Text> { tab.texts(css("dialog li b")) }
+
+fn marked_early(tab: BrowserTab) -> List<Text> { tab.texts(css("dialog li:has(.badge) b")) }
+
+// What the dialog says under the day, apart from the items.
+fn remarks(tab: BrowserTab) -> List<Text> { tab.texts(css("dialog [aria-live] p")) }
+
+test "the chair is offered tomorrow, is shown what will go, and confirms" with test_tabs {
+  play(() => {
+    pair = in_sitting()
+    conclude(pair.chair, "Inspection")
+    tab = open_dialog(pair.chair)
+    expect tab.value("To") == "2027-01-12" and going(tab) == ["Quotas", "Objective"]
+    expect tab.texts(css("dialog .aside")) == ["Articles 2, 3, 4", "Article 1"]
+    expect remarks(tab) == ["That day has no agenda yet."]
+      and january_agenda(pair.chair, 12) is none
+    tab.click("Publish")
+    expect tab.count(css("dialog")) == 0
+      and tab.is_visible("The agenda for Tue, Jan 12 is published.")
+
+    reader = pair.chile.open_tab("/agenda")
+    expect reader.texts(css(".paper h2, .paper .note, .paper h3")) == [
+      "Monday, January 11, 2027 today", "Room 2", "Inspection", "Quotas", "Objective",
+      "Tuesday, January 12, 2027 tomorrow", "Quotas", "Objective",
+    ]
+  })
+}
+
+test "the dialog follows the day, and says what's skipped, what comes along and why nothing can go"
+    with test_tabs {
+  play(() => {
+    chair = in_sitting().chair
+    publish_in_january(chair, 14, ["Objective"])
+    _ = bundle(chair, "Control", [5, 6])
+    tab = open_dialog(chair)
+    expect going(tab) == ["Control", "Quotas", "Objective"]
+    for (day, reason) in [("2027-01-11", not_later), ("", "Choose a day.")] {
+      tab.type("To", day)
+      expect remarks(tab) == [reason] and going(tab).is_empty() and tab.is_disabled("Publish")
+    }
+
+    tab.type("To", "2027-01-14")
+    expect going(tab) == ["Control", "Quotas"]
+    expect remarks(tab) == [
+      "Since bundled with these, so going too: Article 6.",
+      "Skipped, as on that day already: Article 1.",
+      "That day has version 1. Its 1 item will come after these.",
+    ]
+
+    tab.click("Publish")
+    expect listing(chair, 14) == ["Control 5,6", "Quotas 2,3,4", "Objective 1"]
+    tab.click(from_the_11th)
+    expect tab.value("To") == "2027-01-12"
+    tab.type("To", "2027-01-14")
+    expect remarks(tab) == [all_there] and tab.is_disabled("Publish")
+  })
+}
+
+test "an agenda under earlier days is offered today" with test_tabs {
+  play(() => {
+    chair = in_sitting().chair
+    set_clock(january(13), "09:00")
+    tab = chair.open_tab("/agenda")
+    tab.click("Earlier days")
+    tab.click(from_the_11th)
+    expect tab.value("To") == "2027-01-13"
+    tab.type("To", "2027-01-12")
+    expect remarks(tab) == [too_late] and tab.is_disabled("Publish")
+    tab.type("To", "2027-01-13")
+    tab.click("Publish")
+    expect listing(chair, 13) == all_three
+    expect tab.texts(css("main > .paper h2")) == ["Wednesday, January 13, 2027 today"]
+  })
+}
+
+test "only a chair is offered it, and only once an agenda's day has come" with test_tabs {
+  play(() => {
+    pair = in_sitting()
+    publish_in_january(pair.chair, 15, ["Disputes"])
+    buttons = css("button", text: "Carry over")
+    for (day, offered) in [(11, 1), (14, 1), (15, 2)] {
+      set_clock(january(day), "12:00")
+      (chairs, delegates) = (pair.chair.open_tab("/agenda"), pair.chile.open_tab("/agenda"))
+      if day > 11 {
+        for tab in [chairs, delegates] { tab.click("Earlier days") }
+      }
+
+      expect chairs.count(buttons) == offered and delegates.count(buttons) == 0
+      expect chairs.is_visible("Carry over from Fri, Jan 15") == (day == 15)
+    }
+  })
+}
+
+test "the chair is asked before something goes over early" with test_tabs {
+  play(() => {
+    pair = in_sitting()
+    answer(pair.fiji, "3", by_january(14))
+    tab = open_dialog(pair.chair)
+    expect marked_early(tab) == ["Quotas"]
+    tab.click("Publish")
+    expect tab.is_visible("Not everyone expects instructions on “Quotas” by that day.")
+    tab.press("escape")
+    expect january_agenda(pair.chair, 12) is none
+    tab.click("Publish")
+    tab.click("Publish anyway")
+    expect listing(pair.chile, 12) == all_three
+
+    tab.click(from_the_11th)
+    tab.type("To", "2027-01-14")
+    tab.click("Publish")
+    expect listing(pair.chile, 14) == all_three
+  })
+}
+
+test "insisting doesn't cover something that's put off while the chair decides" with test_tabs {
+  play(() => {
+    pair = in_sitting()
+    answer(pair.fiji, "3", by_january(14))
+    tab = open_dialog(pair.chair)
+    tab.click("Publish")
+    answer(pair.fiji, "5", by_january(14))
+    wait(5s)
+    tab.click("Publish anyway")
+    expect january_agenda(pair.chair, 12) is none
+    expect marked_early(tab) == ["Inspection", "Quotas"]
+  })
+}
+
+test "a press is stopped once if a colleague has changed what would go" with test_tabs {
+  play(() => {
+    chair = in_sitting().chair
+    tab = open_dialog(invited("vice", :chair).0)
+    publish_in_january(chair, 12, ["Quotas"], "Room 4")
+    wait(5s)
+    expect going(tab) == ["Inspection", "Objective"]
+    tab.click("Publish")
+    expect listing(chair, 12) == ["Quotas 2,3,4"]
+    tab.click("Publish")
+    expect listing(chair, 12) == ["Inspection 5", "Objective 1", "Quotas 2,3,4"]
+  })
+}
+
+test "an open dialog follows midnight, and a refusal that no longer applies goes" with test_tabs {
+  play(() => {
+    chair = in_sitting().chair
+    publish_in_january(chair, 12, ["Inspection", "Quotas", "Objective"])
+    set_clock(january(11), "23:58")
+    tab = open_dialog(chair)
+    expect remarks(tab) == [all_there]
+    publish_in_january(chair, 12, ["Disputes"])
+    wait(20m)
+    expect tab.value("To") == "2027-01-12" and going(tab) == ["Inspection", "Quotas", "Objective"]
+  })
+}
+
+test "a press that beats the new day's list only works if that list is the same" with test_tabs {
+  play(() => {
+    chair = in_sitting().chair
+    is_same = each(false, true)
+    if not is_same { publish_in_january(chair, 14, ["Quotas"]) }
+    tab = open_dialog(chair)
+    tab.set_network(:late_request(5s), only: "carrying/preview")
+    tab.type("To", "2027-01-14")
+    expect going(tab) == ["Inspection", "Quotas", "Objective"]
+    tab.click("Publish")
+    wait(30s)
+    expect listing(chair, 14) == if is_same { all_three } else { ["Quotas 2,3,4"] }
+    expect january_agenda(chair, 12) is none
+  })
+}
+
+test "business is carried over once, even if the reply is lost" with test_tabs {
+  play(() => {
+    chair = in_sitting().chair
+    tab = open_dialog(chair)
+    tab.set_network(:lost_reply(1))
+    tab.click("Publish")
+    wait(45s)
+    expect january_agenda(chair, 12)?.version == 1 and tab.count(css("dialog")) == 0
+  })
+}
+
+test "it takes two presses of Enter, Escape backs out, and the focus comes back" with test_tabs {
+  play(() => {
+    chair = in_sitting().chair
+    tab = chair.open_tab("/agenda")
+    tab.press_in(from_the_11th, "enter")
+    expect tab.is_focused("To")
+    tab.press("escape")
+    expect tab.is_focused(from_the_11th) and january_agenda(chair, 12) is none
+    for _ in 0..2 { tab.press("enter") }
+    expect tab.is_focused(from_the_11th) and listing(chair, 12) == all_three
+  })
+}
+
+test "a long list leaves the day and the buttons in view on a phone" with test_tabs {
+  set_time_limit(2m)
+  play(() => {
+    pair = in_sitting()
+    titles = List.filled_by(30, i => "Subject {i + 7}")
+    pair.chair.send(Server.articles.add(List.filled_by(30, i => "{i + 7} {titles[i]}").join("\n")))
+    topics = pair.chair.send(Server.board.for_day(none)).topics
+    picks = topics.map(topic => Pick { item: topic.item, is_forced: true })
+    pair.chair.send(
+      Server.agendas.publish(january(11), Seen.of(january_agenda(pair.chair, 11)), picks, "")
+    )
+    tab = pair.chair.open_tab("/agenda")
+    tab.resize(390, 740)
+    tab.click(from_the_11th)
+    expect going(tab).size == 34 and tab.is_visible("34 items will go over")
+    expect not tab.overflows_horizontally(css("dialog"))
+    for control in ["To", "Publish", "Cancel"] {
+      box = tab.bounding_box(control)
+      expect 0.0 < box.y and box.y + box.height < 740.0
+    }
   })
 }

@@ -216,7 +216,12 @@ pub fn in_sitting() -> Pair {
   )
   chair.send(Server.delegations.add("Chile\nFiji"))
   _ = bundle(chair, "Quotas", [2, 3, 4])
-  pair = Pair { chile: seated(chair, "carla", "Chile"), fiji: seated(chair, "filipe", "Fiji"), chair }
+  pair = Pair {
+    chile: seated(chair, "carla", "Chile"),
+    fiji: seated(chair, "filipe", "Fiji"),
+    chair,
+  }
+
   for delegate in [pair.chile, pair.fiji] {
     delegate.send(Server.answers.give(lines(delegate, ["1", "2", "3", "4", "5", "6"]), :ready, ""))
   }
@@ -237,5 +242,5 @@ pub fn publish_in_january(chair: TestClient, day: Int, titles: [Str], note: Note
 // The call that confirms what the chair is shown now, without insisting on anything.
 pub fn carrying_over(chair: TestClient, source_day: Int, day: Int) -> ExportCall<()> {
   plan = chair.send(Server.carrying.preview(january(source_day), january(day)))
-  Server.carrying.carry_over(january(source_day), january(day), Seen.of(plan), [])
+  Server.carrying.carry_over(january(source_day), january(day), Seen.of(some(plan)), [])
 }

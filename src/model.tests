@@ -467,7 +467,7 @@ fn Game.carry_over(edit self, source_day: Date, days: DaysAhead, insists: Bool) 
   expect plan.items == expected
   items = plan.items + (@plain.agendas.get(day)?.items else [])
   insisted = if insists { plan.early } else { [] }
-  call = Server.carrying.carry_over(source_day, day, Seen.of(plan), insisted)
+  call = Server.carrying.carry_over(source_day, day, Seen.of(some(copy plan)), insisted)
   is_fair = @plain.may_publish(day, items, insists)
   expect is_accepted(() => @chair.send(call)) == is_fair
     and plan.early.is_empty() == @plain.may_publish(day, items, false)

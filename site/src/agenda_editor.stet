@@ -55,13 +55,7 @@ view Drafting(board: Board, current: Agenda?) {
   fn publish() {
     // Only what the chair is asked about is forced, even if an answer changes while they decide.
     picks = @items.map(item => Pick { item, is_forced: @early.has(item) })
-    if not @early.is_empty() {
-      question = "Publish before everyone is ready?"
-      if not await dialog.confirm(question, detail: warning(@early), accept: "Publish anyway") {
-        return
-      }
-    }
-
+    if not await insists_on(@early) { return }
     await Server.agendas.publish(board.day, @decision.seen, picks, @note)
     toasts.show("The agenda is published.", kind: :success)
     router.push("/agenda")
@@ -154,6 +148,13 @@ view ItemSummary(item: AgendaItem, topic: Topic?, today: Date) {
 // A draft may hold an item both as it was and as it now is, so this takes in all of it.
 fn key_of(item: AgendaItem) -> Text {
   "{item.title}: {item.articles.map(it => "{it.id} {marks.article_name(it.heading)}").join(", ")}"
+}
+
+// Asks the chair, unless nothing is early.
+pub fn insists_on(early: List<AgendaItem>) -> Bool {
+  if early.is_empty() { return true }
+  question = "Publish before everyone is ready?"
+  await dialog.confirm(question, detail: warning(early), accept: "Publish anyway")
 }
 
 fn warning(early: [AgendaItem]) -> Text {

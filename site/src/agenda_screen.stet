@@ -10,6 +10,7 @@ import ../../src/account
 import ../../src/agendas { Agenda }
 import ../../src/answers
 import ../../src/board
+import ./carry_dialog { CarryDialog }
 import ./layout { Masthead, Shell }
 import ./marks { OpeningMark, StanceMark }
 
@@ -18,6 +19,9 @@ view AgendaScreen() at "/agenda" in Shell {
   live published = await Server.agendas.published()
   live coming = @published.agendas.filter(agenda => agenda.day >= @published.today)
   live past = @published.agendas.filter(agenda => agenda.day < @published.today).reversed()
+
+  // The dialog is drawn here so that it stays open if midnight files its agenda under earlier days.
+  var carrying_from: Date? = none
 
   <Masthead title="Agenda" lead={@published.conference}>
     if not @coming.is_empty() {
@@ -35,7 +39,12 @@ view AgendaScreen() at "/agenda" in Shell {
   for agenda in @coming {
     if @me.role is :chair {
       is_fixed = deadline.is_fixed(agenda.day, @published.today, @published.fixed_through)
-      <ChairsCopy agenda={agenda} today={@published.today} is_fixed={is_fixed}/>
+      <ChairsCopy
+        agenda={agenda}
+        today={@published.today}
+        is_fixed={is_fixed}
+        on.carry={@carrying_from = agenda.day}
+      />
     } else {
       <DelegatesCopy agenda={agenda} today={@published.today}/>
     }
@@ -44,9 +53,26 @@ view AgendaScreen() at "/agenda" in Shell {
     <details class="screen-only">
       <summary>"Earlier days"</summary>
       <div class="stack">
-        for agenda in @past { <Paper agenda={agenda} today={@published.today}/> }
+        for agenda in @past {
+          <Paper agenda={agenda} today={@published.today}>
+            view foot() {
+              if @me.role is :chair {
+                <div class="row">
+                  <CarryButton
+                    day={agenda.day}
+                    today={@published.today}
+                    on.click={@carrying_from = agenda.day}
+                  />
+                </div>
+              }
+            }
+          </Paper>
+        }
       </div>
     </details>
+  }
+  if @carrying_from is some(day) {
+    <CarryDialog source_day={day} today={@published.today} on.close={@carrying_from = none}/>
   }
 }
 
@@ -65,7 +91,7 @@ view DelegatesCopy(agenda: Agenda, today: Date) {
   </Paper>
 }
 
-view ChairsCopy(agenda: Agenda, today: Date, is_fixed: Bool) {
+view ChairsCopy(agenda: Agenda, today: Date, is_fixed: Bool, on.carry) {
   live that_day = Server.board.for_day(agenda.day)
   live dated = @that_day?.topics.flat_map(topic => copy topic.articles) else []
   live unready = @dated.filter(it => {
@@ -90,6 +116,9 @@ view ChairsCopy(agenda: Agenda, today: Date, is_fixed: Bool) {
         </p>
       }
       <div class="row">
+        if agenda.day == today {
+          <CarryButton day={agenda.day} today={today} on.click={on.carry()}/>
+        }
         if is_fixed {
           <p>"This day had passed before the time zone was changed, so its agenda is fixed."</p>
         } else {
@@ -117,6 +146,10 @@ view ChairsCopy(agenda: Agenda, today: Date, is_fixed: Bool) {
       </div>
     }
   </Paper>
+}
+
+view CarryButton(day: Date, today: Date, ...button) {
+  <button aria-label="Carry over from {marks.day_name(day, today)}" ...>"Carry over"</button>
 }
 
 // `beside` and `foot` draw what's only for this reader, so they're left off a printout.
