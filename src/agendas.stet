@@ -96,12 +96,12 @@ export mutation withdraw(_: Staff, edit db: State, edit tx: Tx, seen: Seen<Agend
 }
 
 // Whether `shown` is the version that's saved.
-spec fn is_saved_as(db: State, day: Date, shown: Agenda?) -> Bool {
+pub spec fn is_saved_as(db: State, day: Date, shown: Agenda?) -> Bool {
   saved = db.agendas.row(day)
   saved?.version == shown?.version and saved?.items == shown?.items and saved?.note == shown?.note
 }
 
-spec fn can_be_on(db: State, pick: Pick, today: Date, day: Date) -> Bool {
+pub spec fn can_be_on(db: State, pick: Pick, today: Date, day: Date) -> Bool {
   if db.agendas.row(day)?.items.has(pick.item) == true { return true }
   (any group: Group { group.is_whole(db) and group.is_listed_as(pick.item) })
     and (pick.is_forced

@@ -63,7 +63,9 @@ view PlanSummary(plan: Plan) {
     for position, item in plan.items key position {
       <li>
         <b>{item.title}</b>
-        if plan.early.has(item) { " " <span class="badge warning">"Not everyone is ready"</span> }
+        if plan.early.has(item) {
+          " " <span class="badge warning">"Not everyone is ready"</span>
+        }
         <span class="aside">{marks.article_list(item)}</span>
       </li>
     }
