@@ -111,6 +111,23 @@ async function goOnWithoutTwo(chair, delegate) {
   assert.deepEqual(withAbsent, (await topics()).map(topic => ({ ...topic, absent })));
 }
 
+// Today's agenda has the whole treaty, and goes ahead of the one item that a later day has of it.
+async function carryEverythingOver(chair) {
+  const { today, topics } = await chair("board/for_day");
+  const items = topics.map(topic => topic.item).reverse();
+  const day = dayIn2999(3);
+  const publish = (day, items) =>
+    chair("agendas/publish", { day, seen: null, picks: items.map(item => ({ item, is_forced: true })), note: "" });
+  await publish(today, items);
+  await publish(day, items.slice(0, 1));
+
+  const days = { source_day: today, day };
+  const seen = await timed(chair, "carrying/preview", days);
+  await timed(chair, "carrying/carry_over", { ...days, seen, insisted: seen.early });
+  const { agendas } = await chair("agendas/published");
+  assert.deepEqual(agendas.map(agenda => agenda.items), [items, [...items.slice(1), items[0]]]);
+}
+
 try {
   await eventually(() => fetch(`${process.env.URL}/healthz`).then(reply => reply.ok, () => false));
   const [chair, delegate] = [client(), client()];
@@ -129,6 +146,7 @@ try {
 
   await spreadOut(chair, delegate, topic.bundle);
   await goOnWithoutTwo(chair, delegate);
+  await carryEverythingOver(chair);
 } finally {
   server.kill();
 }
