@@ -1,6 +1,6 @@
 # Waiting on Capitals
 
-A board for a treaty conference. Each delegation marks every article as ready, as awaiting word by a date, or as of no concern. The chair bundles articles, sees the earliest day that each bundle can open and where a split would help, and publishes each day's agenda. Under Answers, by delegation, they can remind those who owe answers, or mark them absent and go on without them. Delegations see only their own answers and those agendas. NOTES.md has the rules.
+A board for a treaty conference. Each delegation marks every article as ready, as awaiting word by a date, or as of no concern. The chair bundles articles, sees the earliest day that each bundle can open and where a split would help, and publishes each day's agenda. "Carry over", on today's agenda or an earlier one, puts what's unfinished first on another day. Under Answers, by delegation, they can remind those who owe answers, or mark them absent and go on without them. Delegations see only their own answers and those agendas. NOTES.md has the rules.
 
     ADMIN_EMAIL=you@example.com ADMIN_PASSWORD=a-long-password stet run --watch
 
@@ -33,10 +33,16 @@ In a pasted line, if the whole word after the digits is one of bis to octies, it
 - Each reminder has one recipient, who was found to hold that seat and to be able to sign in. Its wording, that they're looked up afresh at each try, and that everyone who should get one does are only tested.
 
 **Agendas:**
-- A mutation can only replace an agenda with its next version, or remove it, and never along with a change to the articles, delegations, seats, bundles, absences or time zone. Outside src/state.stet and its parts, the compiler lets only the exports that publish and withdraw edit one, and no other file's export call those.
+- A mutation can only replace an agenda with its next version, or remove it, and never along with a change to the articles, delegations, seats, bundles, absences or time zone. Outside src/state.stet and its parts, the compiler lets only the exports that publish and withdraw edit one. No other file's export can call those, except the one that carries over, which publishes.
 - Nobody can change one once its day has passed, even by setting the time zone back. Changing the zone fixes no day that hasn't passed in the old zone or the new.
 - A change of zone only fixes an agenda if the request lists its day as agreed. Outside src/state.stet and its parts, the compiler lets no other export change the zone. That the page lists just the days that it asked the chair about is only tested.
 - Publishing saves the items that the chair chose, over a version that they had seen. Each new item is a whole bundle or a lone article, and can open that day unless the chair insists. Readers are sent the items as they were saved. That an item has its bundle's or its article's title is only tested.
+
+**Carrying over:**
+- It only goes from today's agenda or an earlier one, to a later day that hasn't passed. No other day's agenda changes.
+- That day then has the items that the request says the chair was shown, and after them all that it had, in their order. It keeps its note, and a new agenda has none.
+- Each item that's added is a whole bundle or a lone article, has an article from the old agenda, and can open that day unless the chair insists. All its articles are open, weren't on that day already, and have the numbers and titles that they have now.
+- Every open article of the old agenda is then on that day. The order of the items that go over, the reasons for a refusal, and that the page sends what it showed and insists only on what it asked about, are only tested.
 
 **Who may see and do what:**
 - No mutation lets anyone but a chair change the conference, articles, delegations, seats, bundles or agendas.
@@ -51,12 +57,12 @@ The proofs stop at the server's replies. They take today's date as given, and do
 The store refuses a change that would put an article in two bundles, leave a bundle with fewer than two or with a concluded one, seat a chair, let a delegate set someone else's name, or leave a seat, a bundle or an answer that refers to something that has gone. The same goes for a record of absence or of a reminder.
 
 ## What's only tested
-- **A conference played at random,** against a plain model. Delegations come and go or are marked absent, delegates move, days pass, and the time zone changes. The two have to accept the same requests, and show the same board, grid, answers and agendas. This covers that fair requests are accepted, that no agenda has an article twice, and what splitting, concluding and removing do.
+- **A conference played at random,** against a plain model. Delegations come and go or are marked absent, delegates move, days pass, and the time zone changes. The two have to accept the same requests, and show the same board, grid, answers and agendas. This covers that fair requests are accepted, that no agenda has an article twice, and what splitting, concluding, removing and carrying over do.
 - **Access.** Every route refuses a delegate unless it's on a short list. Scenes that are played twice, with and without a secret, check that the chair's other changes don't give it away.
 - **Reminders,** with a relay that's down, a restart, two chairs at once, and no mail settings.
 - **Pasting.** Headings that are drawn at random, with any marks around their "bis", are read back.
-- **The page,** against the real server, along with today's date, the calendar's stripes, the grid's keys, the question about a time zone, stale screens, unsaved drafts, races, lost replies and crashes.
-- **Size.** `stet test --scripts` runs the built server with 193 delegations and 120 articles, and checks that marking two absent leaves the board as removing them would.
+- **The page,** against the real server, along with today's date, the calendar's stripes, the grid's keys, the question about a time zone, carrying over by keyboard and in a phone's window, stale screens, unsaved drafts, races, lost replies and crashes.
+- **Size.** `stet test --scripts` runs the built server with 193 delegations and 120 articles, and checks that marking two absent leaves the board as removing them would. It then carries the whole treaty over.
 
 ## What it doesn't protect against
 - Anyone who joined before invitations were needed still has their account, until a chair disables it.
