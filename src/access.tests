@@ -13,6 +13,7 @@ import ./people { Place, invited }
 import ./state { Remark }
 import ./articles
 import ./board
+import ./carrying
 import ./delegations
 import ./answers
 import ./absence
@@ -133,6 +134,8 @@ fn try_chairs_work(chair: TestClient, outsider: TestClient, status: Int) {
   (scope, article) = (pick(chair, "Scope"), copy chair.send(Server.articles.list())[0])
   retitling = Edit.of(article.heading, article.heading)
   ann = chair.send(Server.people.list()).first_where(it => it.is_invited) else never
+  publish(chair, 1, [copy scope])
+  plan = chair.send(Server.carrying.preview(march(1), march(3)))
   replies = [
     outsider.post_call(Server.absence.mark(standings(chair, ["Chile"]))),
     outsider.post_call(Server.absence.end(standings(chair, ["Chile"]))),
@@ -142,6 +145,8 @@ fn try_chairs_work(chair: TestClient, outsider: TestClient, status: Int) {
     outsider.post_call(Server.board.conclude(Seen.of(scope.item))),
     outsider.post_call(Server.board.split_off(Seen.of(split))),
     outsider.post_call(Server.bundles.create(Details { name: "Ours", article_ids: [1, 4] })),
+    outsider.post_call(Server.carrying.preview(march(1), march(3))),
+    outsider.post_call(Server.carrying.carry_over(march(1), march(3), Seen.of(some(plan)), [])),
     outsider.post_call(Server.people.send_new_link(ann.id)),
     outsider.post_call(Server.reminders.send([id_of(chair, "Norway")])),
   ]
