@@ -9,49 +9,60 @@ Open http://127.0.0.1:8081 and sign in, as the chair. Under Setup, paste in the 
 In a pasted line, if the whole word after the digits is one of bis to octies, it's part of the article's number. So "10 Ter Apel declaration" becomes Article 10 ter, and a title that begins with such a word has to be put right by editing the article.
 
 ## What's proved
-`stet prove` shows these for every input. It takes the store's word for how its tables work, and says nothing of a call that panics.
+`stet prove` shows these for every input, within these limits:
+- The proofs stop at the server's replies. Where a rule speaks of what someone saw, chose, agreed to or insisted on, it goes by what their request says. That the page shows the replies and sends the right requests is only tested.
+- They don't show that a fair request is accepted, and say nothing of one that panics.
+- They take today's date and the workings of the store as given.
 
-**The board,** as the server works it out from the saved rows:
+**The board:**
 - Each open article is on it exactly once, with the other open articles of its bundle or else alone.
 - An absent delegation's missing answers and overdue word are set aside, and the rest of this list goes by what still counts. Each bundle names as absent just those who have something set aside on it.
 - Whoever is absent, no bundle is dated before word that's still to come, or passes over the missing answer or the overdue word of a delegation that's present.
 - A bundle's date is the latest that any delegation gave for any of its articles, and one missing answer leaves it undated. So does having no delegation present. The soonest come first.
-- One that's undated is "Not before" the latest date given, if that's after today. Those with no such date come first, and then the soonest. That ties keep the treaty's order is only tested.
-- It's "Undated" if an answer is missing, and otherwise "Later" if any word is due after the day in question, "Word overdue" if any was due before today, and "Can open" if none of those is so.
-- It lists just the delegations that haven't answered or are awaiting word, each under what it said.
+- An undated bundle is "Not before" the latest date given, if that's after today. Those with no such date come first, and then the soonest. That ties keep the treaty's order is only tested.
+- A bundle is "Undated" if an answer is missing. Otherwise it's "Later" if any word is due after the day being planned, "Word overdue" if any was due before today, and else "Can open".
+- Each bundle lists just the delegations that haven't answered or are awaiting word, each under what it said.
 - Every split that helps is suggested, and no other, with the date that the rest would have. NOTES.md gives the two ways of helping, and the splits come in that order.
 
 **Answers:**
-- No mutation lets anyone but a delegation's own delegates give or change its answers, or take them back, unless their article or their delegation is being deleted.
-- A save that's accepted changes just the answers that were asked for, and nothing else but that delegation's own attendance. The delegate had seen whether each was missing, ready, of no concern or awaited, and by when.
+- Only a delegation's own delegates can give, change or take back its answers. Removing an article or a delegation may also delete its answers.
+- An accepted save changes just the answers that were asked for, and nothing else but that delegation's own attendance.
+- A save is refused if one of those answers has changed since the delegate saw it. That's proved of the answer and its date, but not of its remark.
 
 **Absence and reminders:**
-- No mutation lets anyone but a chair mark a delegation absent, record a reminder, or end another delegation's absence. That a delegate can only end their own by answering is only tested.
-- Whenever a delegate changes their delegation's answers, its absence ends and their revision number goes up. Nobody is marked absent unless the request has the current number for each delegation that it lists. That the page sends the numbers of the answers that it showed is only tested.
-- Marking or ending an absence changes just that, for just the delegations that were listed. A delegate's answers come with a notice just when their delegation is absent.
-- A reminder is only queued for someone who sits in that delegation, with that delegation's own name, counts and absence. None is queued if it owes nothing, or was reminded less than six hours before.
-- Each reminder has one recipient, who was found to hold that seat and to be able to sign in. Its wording, that they're looked up afresh at each try, and that everyone who should get one does are only tested.
+- Only a chair can mark a delegation absent, record a reminder, or end another delegation's absence.
+- A delegation's absence ends whenever it changes its answers. That its delegates have no other way to end it is only tested.
+- Nobody is marked absent if one of the chosen delegations has changed its answers since the chair saw them.
+- Marking or ending an absence changes nothing else, and no other delegation. Delegates get a notice with their answers just when their delegation is absent.
+- A delegation's reminder is only queued for its own delegates, with its own name, counts and absence. None is queued if it owes nothing, or was reminded less than six hours before.
+- Each mail goes to one person, who was found to hold that seat and to be able to sign in.
+- The rest is only tested: that just the chosen delegations are reminded, that everyone who should get a mail does, its wording, and that the seat is looked up again at each try.
 
 **Agendas:**
-- A mutation can only replace an agenda with its next version, or remove it, and never along with a change to the articles, delegations, seats, bundles, absences or time zone. Outside src/state.stet and its parts, the compiler lets only the exports that publish and withdraw edit one. No other file's export can call those, except the one that carries over, which publishes.
-- Nobody can change one once its day has passed, even by setting the time zone back. Changing the zone fixes no day that hasn't passed in the old zone or the new.
-- A change of zone only fixes an agenda if the request lists its day as agreed. Outside src/state.stet and its parts, the compiler lets no other export change the zone. That the page lists just the days that it asked the chair about is only tested.
-- Publishing saves the items that the chair chose, over a version that they had seen. Each new item is a whole bundle or a lone article, and can open that day unless the chair insists. Readers are sent the items as they were saved. That an item has its bundle's or its article's title is only tested.
+- An agenda changes only when a chair publishes its next version, carries business over to it or withdraws it. It never changes along with the articles, delegations, seats, bundles, absences or time zone.
+- Nobody can change an agenda once its day has passed, even by setting the time zone back.
+- A change of zone only fixes a day that has passed in the old zone or the new. It only fixes an agenda if the chair agreed to that for its day.
+- Publishing saves the items that the chair chose, over a version that they had seen. Readers are sent the items as they were saved.
+- Each new item is a whole bundle or a lone article, and can open that day unless the chair insists. That the item has its bundle's or its article's title is only tested.
 
 **Carrying over:**
 - It only goes from today's agenda or an earlier one, to a later day that hasn't passed. No other day's agenda changes.
-- That day then has the items that the request says the chair was shown, and after them all that it had, in their order. It keeps its note, and a new agenda has none.
-- Each item that's added is a whole bundle or a lone article, has an article from the old agenda, and can open that day unless the chair insists. All its articles are open, weren't on that day already, and have the numbers and titles that they have now.
-- Every open article of the old agenda is then on that day. The order of the items that go over, the reasons for a refusal, and that the page sends what it showed and insists only on what it asked about, are only tested.
+- That day then has the items that the chair was shown, and after them all that it had, in their order. It keeps its note, and a new agenda has none.
+- Each item that's added has an article from the old agenda. It's a whole bundle or a lone article, and can open that day unless the chair insists.
+- Each article that's added is open, wasn't on that day already, and has the number and title that it has now.
+- Every open article of the old agenda is then on that day.
+- The order of the items that go over, that none goes twice, and the reasons for a refusal are only tested.
 
 **Who may see and do what:**
-- No mutation lets anyone but a chair change the conference, articles, delegations, seats, bundles or agendas.
-- A request to join always fails, and never gets as far as signing anyone up.
+- Only a chair can change the conference, articles, delegations, seats, bundles or agendas. That only a chair can invite someone, disable them or make them a chair is only tested.
+- A request to join without an invitation always fails, and signs nobody up.
 - An invitation doesn't change the name or the seat of anyone who already has a name in the list of people. That it leaves their role alone is only tested.
-- A delegate's three queries and two saves give the same replies and refusals, whatever another delegation has answered, whoever answered for it, whether it's absent or was reminded, and whatever the chair has bundled. The address with each of their answers is that of the account that gave it. That includes the call that fetches their answers, whose reply or refusal is just what's worked out from the saved data and the accounts.
-- Those proofs name today's exports. For any other, the compiler only lets a chair's call read the bundles, the reminders' times, or any answers or absence but the user's own. That's as good as the few functions in src/hidden.stet, and doesn't stop a chair's call from saving a secret where delegates can read it.
+- Apart from what the chair publishes, a delegate is told nothing of the bundles, or of another delegation's answers, who gave them, its absence or its reminders. Whatever those are, the delegate gets the same replies and refusals on reading their account, their answers or the agendas, and on giving or taking back an answer. That someone with no seat can't read the agendas is only tested.
+- The address shown with each of a delegation's answers is that of the account that gave it.
 
-The proofs stop at the server's replies. They take today's date as given, and don't show that a fair request is accepted.
+**If you add code,** two of those guarantees need care:
+- The proofs of secrecy name today's calls. In a new one, the compiler only lets a chair read the bundles, the reminders' times, or another delegation's answers or absence. That's as good as the few functions in src/hidden.stet, and doesn't stop a chair's call from saving a secret where delegates can read it.
+- The compiler stops new code from changing an agenda or the time zone, unless it's in src/state.stet, its parts, or a file that already does so: src/agendas.stet, src/carrying.stet or src/conference.stet.
 
 ## What's checked on every change
 The store refuses a change that would put an article in two bundles, leave a bundle with fewer than two or with a concluded one, seat a chair, let a delegate set someone else's name, or leave a seat, a bundle or an answer that refers to something that has gone. The same goes for a record of absence or of a reminder.
