@@ -41,3 +41,35 @@ Neither names these:
 - **A delegate who is moved while "Awaiting…" is open can save it for their new delegation.** The first "Save" is refused, but the dialog names neither delegation. The second filed a remark that was written for Chile under Fiji, whose delegates could read it.
 - **A pasted title loses its last full stop,** so "Relations with the U.N." becomes "Relations with the U.N".
 - **Two delegations' names can look the same,** as with "Chile" and "Chile" plus a zero-width space, or Côte d'Ivoire with each kind of apostrophe. The extra one never answers, which leaves everything undated.
+
+## 9 January 2027, a second review, at 1494c50
+I read the server and the page, and tried what the first review hadn't, on the built server and in Chromium:
+- Lists that run past one page, ticks under a search or a filter, renumbering after publishing, a window 360 pixels wide, and browsers in other languages and time zones.
+- Mail over SMTP to a local relay that puts off or rejects some addresses, and a stranger who asks to reset an invited address.
+- Data saved by two earlier releases, a data file cut short, two servers on one folder, and restarts with other admin settings.
+- 193 delegates who sign in and answer at once, and then 386 connections that follow changes. Reading the answers and saving one took at most 0.15 seconds. With 40 agendas published ahead, "Agenda" opened in about two seconds.
+
+I found two more bugs, and saw both in Chromium. I didn't try backups, since `stet deploy docker` needs a tool that wasn't installed.
+
+### Bugs
+
+**1. "Select all" overwrites a colleague's new answer that was never on the screen, with no warning.**
+- **Input:** there are 30 articles, and Chile, the only delegation, has two delegates. Ann opens "Our answers", sees on both pages that nothing is answered, and goes back to page 1. She ticks the box in the heading. Bo now saves "Awaiting…" on Article 28, by 18 January, with the remark "Minister objects". A few seconds later Ann presses "Select all 30", and then "Ready".
+- **Right:** Ann is stopped, and Bo's answer stays. NOTES.md says "Nobody overwrites a colleague's change that they haven't seen", and she last saw Article 28 as "Not answered". She is stopped if Bo saves just after "Select all 30", or if she presses "Ready" on a single row that he has just changed.
+- **What it did:** the first press saved all 30 as ready, and Bo's date and remark were lost. The chair's board then had Article 28 as able to open on the 10th. All that Ann's screen had shown of his answer was the counts at the top moving by one. A page has 25 rows, so most of a long treaty is open to this.
+
+**2. After renumbering, the warning on the chair's agenda names the wrong article.**
+- **Input:** Articles 1 Scope, 2 Quotas and 3 Transfers are ready, and on tomorrow's agenda. To make room for a new article, the chair renumbers Transfers as 4 and Quotas as 3. The delegation then awaits word on Quotas by 18 January. The chair opens "Agenda".
+- **Right:** the warning points to Quotas, which that agenda still lists as Article 2.
+- **What it did:** it listed "Article 2. Quotas" as "From Mon, Jan 18", and "Article 3. Transfers" as "Ready now". Right under those it said "Not everyone expects instructions on Article 3 by this day." A chair who goes by that takes off the wrong item.
+
+### For the owner to decide
+I saw each of these too, and none is in the list above.
+- **"Awaiting…" doesn't show a colleague's answer that it's about to replace.** Bo saves the 18th and a remark while Ann is typing the 11th and her own. Her first "Save" is refused with "Please check it", but the dialog has only her entries, and covers his row. Her second erases his.
+- **"Mark absent" doesn't say who has just answered.** With 30 silent delegations, the chair ticks two. One answers an article, and so moves to page 2, still ticked. The first press is refused without naming it, and the second marks it absent, though its new answer was never shown.
+- **A search drops the ticks on the rows that it hides.** Search for Quotas and tick it, search for Inspection and tick it, and "Ready" saves just Inspection. The chair's list of delegations drops them too. Only the count of ticks shows it.
+- **A pasted note is cut at 2,000 characters, and published so,** with no warning. A remark that's too long is refused instead.
+- **A day's versions start again after a withdrawal.** Version 2 is withdrawn, and the next is version 1, so a printout of the old one looks like the later.
+- **A real table of contents can be misread with no warning,** though Setup asks for one. "41 Scope ........ 12" keeps the dots and the page number in its title. A title that wraps onto a line "1982 Convention" adds an Article 1982. "44 [bis] Transfers" and "45 nonies Fees" become plain Articles 44 and 45.
+- **"People" can't be searched by delegation.** Searching for one that's shown under "Seat" gives "No results".
+- **Once every article is concluded,** delegates are told "The chair hasn't listed any articles yet."
