@@ -1,10 +1,7 @@
 # Notes
 
 ## Open questions
-The ticket on carrying over doesn't say what happens in these cases. Each is settled so as to keep the rules on bundles and agendas.
-- **Should something that can't open on the chosen day go over?** It does, but only if the chair says so when asked, as in a draft.
-- **Should an article that has since been bundled bring the rest of its bundle?** It does, since a bundle is added whole. The chair is shown which articles come along.
-- **What if the chosen day already has some of a bundle that has to go over?** It can't go whole or in part, so nothing is published, and the chair is told what's in the way. The other choice was to leave it behind and carry the rest.
+There are none.
 
 ## Rules that always hold
 
@@ -57,6 +54,9 @@ The ticket on carrying over doesn't say what happens in these cases. Each is set
 ### Carrying over
 - A chair can carry over from today's agenda or an earlier one, to a later day that hasn't passed. That day's agenda is published at once, with just the items that they were shown.
 - An item is unfinished if any of its articles is still open. Those articles go over as they're now numbered, titled and bundled. One that's been concluded or removed is never added.
+- An article that has since been bundled brings the rest of its bundle, and the chair is shown which articles come along.
+- Something that can't open on the chosen day goes over only if the chair says so when asked, as in a draft.
+- If the chosen day already has some of a bundle that has to go over, nothing is published, and the chair is told what's in the way.
 - The items keep their order, and the parts of one that has been split go in the treaty's order. Anything whose open articles are all on that day already is skipped.
 - They go ahead of the day's own items, which keep their order and their note. A new agenda has no note.
 - Carrying over takes nothing off any agenda, and the one that it came from stays as it was.
