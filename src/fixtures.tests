@@ -244,3 +244,16 @@ pub fn carrying_over(chair: TestClient, source_day: Int, day: Int) -> ExportCall
   plan = chair.send(Server.carrying.preview(january(source_day), january(day)))
   Server.carrying.carry_over(january(source_day), january(day), Seen.of(some(plan)), [])
 }
+
+// ## Two colleagues
+
+pub data Colleagues { chair: TestClient, ann: TestClient, bo: TestClient }
+
+// It's 9 January, and Ann and Bo sit for Chile, which is the only delegation.
+pub fn chile_alone(contents: Text) -> Colleagues {
+  set_clock(january(9), "09:00")
+  chair = signed_in("chair")
+  chair.send(Server.articles.add(contents))
+  chair.send(Server.delegations.add("Chile"))
+  Colleagues { ann: seated(chair, "ann", "Chile"), bo: seated(chair, "bo", "Chile"), chair }
+}
