@@ -115,3 +115,52 @@ test "taking everything back shows a colleague's change, and none of the delegat
     expect shown(tab) == ["Article 28. Subject"]
   })
 }
+
+// ## A delegate's own answers
+
+test "a delegate answers on all five, and then corrects some at the first press" {
+  play(() => {
+    chile = with_articles(5)
+    tab = chile.ann.open_tab("/answers")
+    tick_page(tab)
+    press(tab, "Ready")
+    for number in [2, 3] {
+      wait(3s)
+      tab.click("No concern on Article {number}")
+    }
+
+    expect stances(chile.ann) == [:ready, :no_concern, :no_concern, :ready, :ready]
+  })
+}
+
+test "a delegate goes back and forth between a row's buttons and those for the ticked rows" {
+  play(() => {
+    chile = with_articles(5)
+    tab = chile.ann.open_tab("/answers")
+    tick_page(tab)
+    tab.click("No concern on Article 2")
+    press(tab, "Ready")
+    tab.click("No concern on Article 3")
+    tab.click("Awaiting… on Article 4")
+    save_wait(tab, 18)
+    expect stances(chile.ann) == [:ready, :ready, :no_concern, by_january(18), :ready]
+  })
+}
+
+test "corrections are saved in order, even if the first save is still on its way" {
+  play(() => {
+    chile = with_articles(5)
+    tab = chile.ann.open_tab("/answers")
+    tick_page(tab)
+    tab.set_network(each(:late_request(5s), :late_reply(5s), :lost_request(1), :lost_reply(1)))
+    press(tab, "Ready")
+    for button in ["No concern on Article 2", "No concern on Article 3", "Ready on Article 3"] {
+      wait(600ms)
+      tab.click(button)
+    }
+
+    wait(45s)
+    expect stances(chile.ann) == [:ready, :no_concern, :ready, :ready, :ready]
+    expect not tab.has_text(css("body"), "wasn't saved")
+  })
+}
