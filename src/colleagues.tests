@@ -164,3 +164,122 @@ test "corrections are saved in order, even if the first save is still on its way
     expect not tab.has_text(css("body"), "wasn't saved")
   })
 }
+
+// ## Whatever the two of them do
+
+// With only a few articles in play, steps often meet on one.
+table Spot | number: Int | page: Int {
+  first    | 1           | 1
+  second   | 2           | 1
+  last     | 26          | 2
+}
+
+table Reply  | button: Str  | stance: Stance? {
+  ready      | "Ready"      | :ready
+  no_concern | "No concern" | :no_concern
+  awaiting   | "Awaiting…"  | by_january(18)
+  take_back  | "Take back"  | none
+}
+
+// Ann's other screen counts as a colleague's.
+type Step =
+  | elsewhere(Spot, Reply, is_ann: Bool)
+  | on_row(Spot, Reply)
+  | on_ticked(Spot, Reply)
+  | on_all(Reply)
+  | open_again
+
+// Each answer is known by the number of the step that saved it. `seen` has the ones that Ann's
+// screen was opened with, has saved or has shown her in a refusal.
+type Desk {
+  chile: Colleagues,
+  tab: BrowserTab,
+  step: Int = 0,
+  saved: List<(Int, Stance)?> = List.filled(26, none),
+  seen: List<(Int, Stance)?> = List.filled(26, none),
+  ticked: List<Int> = [],
+}
+
+test "a press is refused just if it would replace a change that the screen hasn't shown" (
+  steps: [Step; 12],
+  is_hasty: Bool,
+) {
+  set_time_limit(2m)
+  play(() => {
+    chile = with_articles(26)
+    var desk = Desk { tab: chile.ann.open_tab("/answers"), chile }
+    for step in steps {
+      desk.take(step)
+      expect stances(desk.chile.bo) == desk.saved.map(it => it?.1)
+
+      // In her haste, Ann may press before her page has had the change.
+      if step is not :elsewhere(_, _, _) or not is_hasty { wait(3s) }
+    }
+  })
+}
+
+fn Desk.take(edit self, step: Step) {
+  @step += 1
+  match step {
+    :elsewhere(spot, reply, is_ann) => {
+      delegate = if is_ann { copy @chile.ann } else { copy @chile.bo }
+      if reply.stance is some(stance) {
+        answer(delegate, "{spot.number}", stance)
+      } else {
+        delegate.send(Server.answers.clear(lines(delegate, ["{spot.number}"])))
+      }
+
+      @note_saved(spot.number, reply)
+    }
+    :on_row(_, :take_back) => {}  // A row has no such button.
+    :on_row(spot, reply) => {
+      @tab.click("Page {spot.page}")
+      @tab.click("{reply.button} on Article {spot.number}")
+      _ = @finish([spot.number], reply)
+    }
+    :on_ticked(spot, reply) => {
+      if not @ticked.has(spot.number) {
+        @tab.click("Page {spot.page}")
+        @tab.click("Select {spot.number} Subject")
+        @ticked = (@ticked + [spot.number]).sorted()
+      }
+
+      @press_for_ticked(reply)
+    }
+    :on_all(reply) => {
+      @tab.click("Page 1")
+      if not @tab.is_checked(css("thead input")) { tick_page(@tab) }
+      if @tab.is_visible("Select all 26") { @tab.click("Select all 26") }
+      @ticked = List.filled_by(26, i => i + 1)
+      @press_for_ticked(reply)
+    }
+    :open_again => {
+      @tab.click("Agenda")
+      @tab.click("Our answers")
+      (@seen, @ticked) = (copy @saved, [])
+    }
+  }
+}
+
+fn Desk.note_saved(edit self, number: Int, reply: Reply) {
+  @saved[number - 1] = reply.stance.map(stance => (@step, stance))
+}
+
+fn Desk.press_for_ticked(edit self, reply: Reply) {
+  press(@tab, reply.button)
+  if @finish(copy @ticked, reply) { @ticked = [] }
+}
+
+// Checks what Ann is shown after a press, and returns whether it should have been saved.
+fn Desk.finish(edit self, numbers: [Int], reply: Reply) -> Bool {
+  if reply is :awaiting { save_wait(@tab, 18) }
+  unseen = numbers.filter(number => @seen[number - 1] != @saved[number - 1])
+  expect shown(@tab) == unseen.map(number => "Article {number}. Subject")
+  if reply is :awaiting and not unseen.is_empty() { @tab.click("Cancel") }
+  for number in numbers {
+    if unseen.is_empty() { @note_saved(number, reply) }
+    @seen[number - 1] = @saved[number - 1]
+  }
+
+  unseen.is_empty()
+}
