@@ -27,6 +27,11 @@ There are none.
   2. The rest has overdue word but no missing answer, and the whole is undated, or is dated after both today and the rest.
 - A bundle that can open today gets no suggestion.
 
+### Colleagues' answers
+- No delegate overwrites a colleague's new answer that their screen hasn't shown them. What counts as seen is whatever was saved when they opened "Our answers", what they've saved from that screen, and what a refusal has shown them.
+- If a press would replace anything else, nothing is saved. They're shown each of its articles that has changed, on whatever page, with its answer, date, remark and author. Their ticks stay, and pressing again saves, unless there's a newer change.
+- A delegate is never stopped by an answer that they saved from the same screen.
+
 ### Absence
 - A delegation **owes** an answer on an open article if its answer is missing or its word is overdue.
 - What an absent delegation owes is set aside, as if those articles didn't concern it. This is the only exception to the rules on missing answers and overdue word. Dates, the board's sections, splits, the calendar, a new bundle's date, drafts and the need to insist all follow what still counts.
@@ -77,6 +82,7 @@ There are none.
 - A reminder says how things stood when the chair sent it, even if the mail is held up. The six hours count from then. A mail is tried for three days, and the delegate's seat and account are looked at on each try. The chair isn't told if it never goes.
 - Removing a delegation frees its seats. A delegate who is made a chair gives up their seat.
 - A delegation can't await word by a day that has passed. It can take an answer back, which leaves it missing.
+- A change that comes while "Our answers" is open stops the first press on that article, even if its row is in view, and however long ago it came. So does an answer that's taken back, one from the delegate's own other screen, a new number or title, a new name for their delegation, or a move to another.
 - Removing an article or a delegation deletes its answers. Editing an article's number or title keeps them.
 - A bundle that's left with one article is dissolved. An article in no bundle is dated by itself.
 - The chair can make either of a bundle's splits. "Sooner if split" counts bundles, and the calendar stripes the days on which the rest could open and the whole couldn't.

@@ -49,6 +49,13 @@ textarea.lines { min-height: 12rem }
 .given { padding-block: .35rem }
 .aside { display: block; color: var(--muted-foreground); font-size: .8rem; overflow-wrap: anywhere }
 
+/* What has stopped a delegate's save. It's below the table, so that no button moves before they press again. */
+.refusal { position: sticky; bottom: 1rem; z-index: 2; display: flex; align-items: start; gap: .5rem; max-width: 40rem; padding: .75rem 1rem; border: 1px solid var(--border); border-inline-start: 4px solid var(--warning); border-radius: var(--radius); background: var(--background); box-shadow: 0 .25rem 1.5rem #0004 }
+.unseen { flex: 1; min-width: 0; overflow-wrap: anywhere }
+.unseen p { margin: 0 }
+.unseen ul { max-height: 30dvh; overflow-y: auto; margin: 0; padding: 0; list-style: none }
+.unseen li { margin-top: .6rem }
+
 /* The chair's grid and its current answer fit in the window together. The cursor stays clear of the pinned headings.
    Each row in view may have 193 answers to draw, so a taller box or shorter rows would be slower to open. */
 .answers { display: flex; flex-direction: column; margin-top: 1rem; scroll-margin-block: 3.75rem }

@@ -78,12 +78,17 @@ test "giving or taking back any answer ends an absence, and a save that does nei
     Trio { chair, nauru, chile, .. } = waiting_on_nauru([:ready])
     mark_absent(chair, ["Fiji", "Nauru"])
     expect answer(nauru, "2", by_january(8)) fails e and e.kind is :invalid
-    nauru.send(Server.answers.give(lines(nauru, []), :ready, ""))
+    _ = nauru.send(Server.answers.give(lines(nauru, []), :ready, ""))
     nauru.send(Server.answers.clear(lines(nauru, ["2"])))
     answer(chile, "1", :ready)
     expect absentees(chair) == ["Fiji", "Nauru"]
 
-    nauru.send(each(answering(nauru, "1", :ready), Server.answers.clear(lines(nauru, ["1", "2"]))))
+    if each(true, false) {
+      answer(nauru, "1", :ready)
+    } else {
+      nauru.send(Server.answers.clear(lines(nauru, ["1", "2"])))
+    }
+
     expect absentees(chair) == ["Fiji"]
   })
 }

@@ -213,7 +213,7 @@ fn set_up_users(name: Str) -> Customer {
   answer(delegate, "2", :ready)
   answer(delegate, "3", :no_concern)
   delegate.send(Server.answers.clear(lines(delegate, ["2"])))
-  delegate.send(Server.answers.give(lines(delegate, ["1"]), by(9), remark))
+  _ = delegate.send(Server.answers.give(lines(delegate, ["1"]), by(9), remark))
   Customer {
     people: [copy delegate],
     staff: [copy chair],  // They may see every user's data.

@@ -84,7 +84,8 @@ pub fn sheet_for(db: State, accounts: Members, user: User, now: Now) -> Sheet {
   }
 }
 
-// Gives the same answer on each article in `seen`. If one is refused, none are saved.
+// Gives the same answer on each article in `seen`, and returns it as a sheet would show it. If one
+// is refused, none are saved.
 export mutation give(
   user: User,
   edit db: State,
@@ -92,7 +93,7 @@ export mutation give(
   seen: Seen<List<Line>>,
   stance: Stance,
   remark: Remark,
-) {
+) -> Answer {
   claim if succeeds {
     every line in seen.value { is_current(old db, user, line) }
   }
@@ -119,6 +120,7 @@ export mutation give(
   }
 
   if not article_ids.is_empty() { db.note_answering(delegation_id) }
+  Answer(db, tx.members, answer)
 }
 
 // Leaves the articles in `seen` unanswered.

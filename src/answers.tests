@@ -16,7 +16,7 @@ with scenarios
 test "a delegation's answers are shared by its delegates, and by nobody else" {
   play(() => {
     hall = convene()
-    hall.chile.send(Server.answers.give(lines(hall.chile, ["1", "3"]), :ready, ""))
+    _ = hall.chile.send(Server.answers.give(lines(hall.chile, ["1", "3"]), :ready, ""))
     answer(hall.chile, "2", by(4))
     answer(hall.fiji, "2", :no_concern)
     expect stances(seated(hall.chair, "carlos", "Chile")) == [:ready, by(4), :ready, none, none]
@@ -33,10 +33,9 @@ test "an answer that lists an article twice is refused" {
     chile = convene().chile
     line = copy lines(chile, ["1"]).value[0]
     seen = Seen.of(List.filled(each(2, 1_000), line))
-    for call in [Server.answers.give(seen, :ready, ""), Server.answers.clear(seen)] {
-      expect chile.send(call) fails e and e.message == "Article 1 is listed twice."
-    }
-
+    twice = "Article 1 is listed twice."
+    expect chile.send(Server.answers.give(seen, :ready, "")) fails e and e.message == twice
+    expect chile.send(Server.answers.clear(seen)) fails e and e.message == twice
     expect stances(chile)[0] is none
   })
 }
@@ -88,11 +87,11 @@ test "an answer that's sent again after a crash doesn't undo a later one" {
     hall = convene()
     (same_call, first) =
       (hall.chile.with_header("idempotency-key", "k1"), answering(hall.chile, "1", by(4)))
-    same_call.send(first)
+    saved = same_call.send(first)
     answer(hall.chile, "1", :ready)
     kill()
     start([])
-    same_call.send(first)
+    expect same_call.send(first) == saved
     expect stances(hall.chile)[0] is some(:ready)
   })
 }
@@ -104,7 +103,7 @@ test "several answers are saved together or not at all, whatever happens to the 
     giving = Server.answers.give(lines(chile, ["1", "3"]), :ready, "")
     _ = simulate(() => same_call.post_call(giving))
     expect stances(chile).count(stance => stance is not none) is 0 | 2
-    same_call.send(giving)
+    _ = same_call.send(giving)
     expect stances(chile) == [:ready, none, :ready, none, none]
   })
 }

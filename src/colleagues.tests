@@ -15,7 +15,7 @@ fn with_articles(count: Size) -> Colleagues {
 }
 
 fn says(delegate: TestClient, number: Str, stance: Stance, remark: Remark = "") {
-  delegate.send(Server.answers.give(lines(delegate, [number]), stance, remark))
+  _ = delegate.send(Server.answers.give(lines(delegate, [number]), stance, remark))
   wait(3s)
 }
 
@@ -113,6 +113,44 @@ test "taking everything back shows a colleague's change, and none of the delegat
     press(tab, "Take back")
     expect stances(chile.ann) == all_but(30, :ready, [(28, by_january(18))])
     expect shown(tab) == ["Article 28. Subject"]
+  })
+}
+
+test "a press that's made before a refusal has been shown doesn't count as pressing again" {
+  play(() => {
+    chile = with_articles(30)
+    tab = over_bos_objection(chile)
+    wait(1s)
+    if each(true, false) {
+      tab.double_click("Ready on 30 selected articles")
+    } else {
+      tab.set_network(:late_request(5s))
+      tab.click("Ready on 30 selected articles")
+      wait(600ms)
+      tab.click("No concern on 30 selected articles")
+    }
+
+    wait(45s)
+    expect stances(chile.ann) == all_but(30, none, [(28, by_january(18))])
+    expect shown(tab) == ["Article 28. Subject"]
+  })
+}
+
+test "a colleague's answer isn't taken for the delegate's own if it comes with her save's reply" {
+  play(() => {
+    chile = with_articles(5)
+    tab = chile.ann.open_tab("/answers")
+    tab.set_network(:late_reply(5s))
+    tab.click("Ready on Article 1")
+    says(chile.bo, "1", by_january(18), "Minister objects")
+    wait(45s)
+    tab.click("No concern on Article 1")
+    expect stances(chile.ann)[0] == by_january(18) and shows_bos_objection(tab)
+
+    tab.click("Dismiss")
+    expect shown(tab).is_empty()
+    tab.click("No concern on Article 1")
+    expect stances(chile.ann)[0] is some(:no_concern)
   })
 }
 

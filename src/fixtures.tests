@@ -7,7 +7,7 @@ import ./absence { Standing }
 import ./account { mailed_code, signed_in }
 import ./agendas { Agenda, Pick }
 import ./board
-import ./answers { Line }
+import ./answers { Answer, Line }
 import ./bundles { Bundle, Details }
 import ./carrying
 import ./conference
@@ -64,12 +64,12 @@ pub fn lines(delegate: TestClient, numbers: [Str]) -> Seen<List<Line>> {
   Seen.of(sheet.lines.filter(line => numbers.has(line.article.heading.number)))
 }
 
-pub fn answering(delegate: TestClient, number: Str, stance: Stance) -> ExportCall<()> {
+pub fn answering(delegate: TestClient, number: Str, stance: Stance) -> ExportCall<Answer> {
   Server.answers.give(lines(delegate, [number]), stance, "")
 }
 
 pub fn answer(delegate: TestClient, number: Str, stance: Stance) {
-  delegate.send(answering(delegate, number, stance))
+  _ = delegate.send(answering(delegate, number, stance))
 }
 
 pub fn stances(delegate: TestClient) -> List<Stance?> {
@@ -172,7 +172,7 @@ pub fn convene_in_january() -> Pair {
   chair.send(Server.articles.add("1 Scope\n2 Quotas\n3 Transfers"))
   chair.send(Server.delegations.add("Chile\nFiji"))
   fiji = seated(chair, "filipe", "Fiji")
-  fiji.send(Server.answers.give(lines(fiji, ["1", "2", "3"]), :ready, ""))
+  _ = fiji.send(Server.answers.give(lines(fiji, ["1", "2", "3"]), :ready, ""))
   Pair { chile: seated(chair, "carla", "Chile"), fiji, chair }
 }
 
@@ -223,7 +223,9 @@ pub fn in_sitting() -> Pair {
   }
 
   for delegate in [pair.chile, pair.fiji] {
-    delegate.send(Server.answers.give(lines(delegate, ["1", "2", "3", "4", "5", "6"]), :ready, ""))
+    _ = delegate.send(
+      Server.answers.give(lines(delegate, ["1", "2", "3", "4", "5", "6"]), :ready, "")
+    )
   }
 
   publish_in_january(pair.chair, 11, ["Inspection", "Quotas", "Objective"], "Room 2")

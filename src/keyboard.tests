@@ -41,7 +41,9 @@ test "no screen of the chair's gains tab stops as the answers come in" with scen
       css(":is(a[href], button, input, select, textarea, summary, [tabindex]):not([tabindex='-1'])")
     before = chairs_screens.map(screen => (screen, hall.chair.open_tab(screen).count(stops)))
     for delegate in [hall.chile, hall.fiji, hall.norway] {
-      delegate.send(Server.answers.give(lines(delegate, ["1", "2", "3", "4", "5"]), by(20), "Soon"))
+      _ = delegate.send(
+        Server.answers.give(lines(delegate, ["1", "2", "3", "4", "5"]), by(20), "Soon")
+      )
     }
 
     for (screen, count) in before {

@@ -400,7 +400,7 @@ fn Game.answer(edit self, who: Int, ids: [Int], reply: Reply) {
   }
 
   is_fair = reply != :await_word(-1)
-  expect is_accepted(() => delegate.send(Server.answers.give(seen, stance, ""))) == is_fair
+  expect is_accepted(() => { _ = delegate.send(Server.answers.give(seen, stance, "")) }) == is_fair
   if is_fair {
     for id in ids {
       @plain.answers[(name, id)] = stance

@@ -17,7 +17,7 @@ pub fn grid_row(number: Int) -> Text { "tr[aria-rowindex='{number + 1}']" }
 test "the chair reads each answer under the delegation that gave it" with test_tabs {
   play(() => {
     hall = in_session()
-    hall.fiji.send(Server.answers.give(lines(hall.fiji, ["4"]), by(4), "Cabinet meets then"))
+    _ = hall.fiji.send(Server.answers.give(lines(hall.fiji, ["4"]), by(4), "Cabinet meets then"))
     tab = hall.chair.open_tab("/survey")
     expect tab.texts(css("th")) == ["Article", "Chile", "Fiji", "Norway"]
     expect tab.texts(css("{grid_row(2)} td"))
@@ -90,7 +90,7 @@ test "the current answer stays in view, along with who gave it" with test_tabs {
     hall.chair.send(Server.articles.add(List.filled_by(10, i => "{i + 6} Review").join("\n")))
     hall.chair.send(Server.delegations.add(List.filled_by(9, i => "State {i + 1}").join("\n")))
     remark = Remark.of("Not yet. ".repeat(55)) else never
-    hall.fiji.send(Server.answers.give(lines(hall.fiji, ["1", "15"]), by(4), remark))
+    _ = hall.fiji.send(Server.answers.give(lines(hall.fiji, ["1", "15"]), by(4), remark))
     tab = hall.chair.open_tab("/survey")
 
     // A phone has the page's links along its foot.

@@ -1,25 +1,24 @@
 // The three answers that a delegate can give, on one article or on several at once.
-import calls
 import time { Date }
 import widgets/dialog { Dialog }
-import ../../share/readiness { Stance }
 import ../../src/answers { Answer, Line }
 import ../../src/state { Remark }
+import ./answering { Reply, answering }
 import ./layout { Field, FormButtons }
 
 pub view AnswerButtons(
+  saver: answering,
   lines: List<Line>,
   subject: Str,
   today: Date,
   offers_clear: Bool = false,
   on.saved,
 ) {
-  live decision = calls.deciding_on(lines)
   live current = if lines is [only] { copy only.answer } else { none }
   var is_choosing_day = false
 
-  fn give(stance: Stance, remark: Remark = "") {
-    await Server.answers.give(@decision.seen, stance, remark)
+  fn save(reply: Reply) {
+    if not await saver.save(lines, reply) { return }
     @is_choosing_day = false
     await on.saved()
   }
@@ -29,7 +28,7 @@ pub view AnswerButtons(
       label="Ready"
       subject={subject}
       is_chosen={@current?.stance is some(:ready)}
-      on.click={await give(:ready)}
+      on.click={await save(:give(:ready, ""))}
     />
     <Choice
       label="Awaiting…"
@@ -41,17 +40,14 @@ pub view AnswerButtons(
       label="No concern"
       subject={subject}
       is_chosen={@current?.stance is some(:no_concern)}
-      on.click={await give(:no_concern)}
+      on.click={await save(:give(:no_concern, ""))}
     />
     if offers_clear {
       <Choice
         label="Take back"
         subject={subject}
         is_chosen={false}
-        on.click={
-          await Server.answers.clear(@decision.seen)
-          await on.saved()
-        }
+        on.click={await save(:take_back)}
       />
     }
   </div>
@@ -60,7 +56,7 @@ pub view AnswerButtons(
       subject={subject}
       current={@current}
       today={today}
-      on.save={await give(:awaiting(value.day), value.remark)}
+      on.save={await save(:give(:awaiting(value.day), value.remark))}
       on.close={@is_choosing_day = false}
     />
   }
@@ -78,7 +74,7 @@ view WaitDialog(subject: Str, current: Answer?, today: Date, on.save: Wait, on.c
   live day = if current?.stance is some(:awaiting(due)) and due >= today { "{due}" } else { "" }
 
   <Dialog aria-label="Awaiting word" on.close={on.close()}>
-    // allow(unchecked-edit): AnswerButtons sends the answer that was seen, and the server checks it.
+    // allow(unchecked-edit): `answering` sends the answer that was seen, and the server checks it.
     <form on.submit={await on.save(form)}>
       <h2>"Awaiting word on {subject}"</h2>
       <Field

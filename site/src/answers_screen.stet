@@ -1,12 +1,14 @@
 // Where a delegation says which articles it has instructions on.
 import fields
+import icons
 import time { Date }
 import extra/data_table { DataTable, FilterOption, column }
 import widgets/relative_time { RelativeTime }
 import ../../share/readiness { Status, status_of }
 import ../../src/answers { Line }
 import ./answer_buttons { AnswerButtons }
-import ./layout { Masthead, Shell }
+import ./answering { answering }
+import ./layout { IconButton, Masthead, Shell }
 import ./marks { StanceMark, status_name }
 
 data Row { line: Line, article: Text, status: Status }
@@ -30,6 +32,7 @@ view AnswersScreen() at "/answers" in Shell {
   })
 
   live table = data_table.table(@rows, row => "{row.line.article.id}", columns, selectable: true)
+  live saver = answering(@sheet)
 
   <Masthead
     title="Instructions for {@sheet.delegation}"
@@ -50,6 +53,7 @@ view AnswersScreen() at "/answers" in Shell {
       match field {
         "status" => <GivenAnswer line={row.line} today={@sheet.today}/>
         "actions" => <AnswerButtons
+          saver={@saver}
           lines={[copy row.line]}
           subject="Article {row.line.article.heading.number}"
           today={@sheet.today}
@@ -61,6 +65,7 @@ view AnswersScreen() at "/answers" in Shell {
       if not @table.selected.is_empty() {
         <span class="muted">"Mark {@table.selected.size} as"</span>
         <AnswerButtons
+          saver={@saver}
           lines={@table.selected_rows().map(row => copy row.line)}
           subject={@table.selected.size.with_noun("selected article", "selected articles")}
           today={@sheet.today}
@@ -70,6 +75,34 @@ view AnswersScreen() at "/answers" in Shell {
       }
     }
   </DataTable>
+  if not @saver.unseen.is_empty() {
+    <div class="refusal">
+      <Unseen lines={@saver.unseen} today={@sheet.today}/>
+      <IconButton label="Dismiss" icon={icons.x} on.click={@saver.acknowledge()}/>
+    </div>
+  }
+}
+
+// Why a save was refused, and what another try would replace.
+view Unseen(lines: [Line], today: Date) {
+  <div class="unseen" role="alert">
+    <p>
+      if lines.size == 1 {
+        "That wasn't saved, because this has changed since you opened the screen."
+      } else {
+        "That wasn't saved, because these {lines.size} have changed since you opened the screen."
+      }
+      " Press again to save yours instead."
+    </p>
+    <ul aria-label="What has changed" tabindex="0">
+      for line in lines key line.article.id {
+        <li>
+          <b>"Article {line.article.heading.number}. {line.article.heading.title}"</b>
+          <GivenAnswer line={line} today={today}/>
+        </li>
+      }
+    </ul>
+  </div>
 }
 
 view GivenAnswer(line: Line, today: Date) {
