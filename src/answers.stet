@@ -37,8 +37,14 @@ pub fn Answer.new(db: State, accounts: Members, saved: state.Answer) -> Answer {
 // screen.
 pub data Line { delegation: Text, article: Article, answer: Answer? }
 
-// There's a notice only while the delegation is absent.
-pub data Sheet { delegation: Text, today: Date, notice: Text?, lines: List<Line> }
+pub data Sheet {
+  delegation: Text,
+  today: Date,
+  notice: Text?,  // There's one only while the delegation is absent.
+  lines: List<Line>,
+  reader_email: Text?,
+  last_answered_at: Moment?,  // on any article, including those that are concluded
+}
 
 const absence_notice = "The chair has marked your delegation absent. The conference may go on without you until you answer something."
 
@@ -63,7 +69,7 @@ export query sheet(user: User, now: Now) -> Sheet {
 }
 
 pub fn sheet_for(db: State, accounts: Members, user: User, now: Now) -> Sheet {
-  // The only addresses on it are those of the accounts that gave this delegation's answers.
+  // The only addresses on its lines are those of the accounts that gave this delegation's answers.
   claim if succeeds {
     every line in result.lines {
       match access.own_answer(db, user, line.article.id) {
@@ -81,6 +87,11 @@ pub fn sheet_for(db: State, accounts: Members, user: User, now: Now) -> Sheet {
     today: db.today(now),
     notice: if db.is_own_absent(user) { Text(absence_notice) } else { none },
     lines: lines_for(db, accounts, user, articles.all_open(db)),
+    reader_email: accounts.get(user.id)?.name,
+    last_answered_at: db.articles.all()
+      .keys()
+      .filter_map(id => access.own_answer(db, user, id)?.given_at)
+      .max(),
   }
 }
 

@@ -1,11 +1,14 @@
 // Two delegates of one delegation, who answer on the same articles.
+import calls { Edit, Seen }
 import test_tabs { BrowserTab, css }
 import server/scenarios { TestClient, wait }
 import ../share/readiness { Stance }
 import ./answers
-import ./fixtures { Colleagues, answer, by_january, chile_alone, lines, stances }
+import ./articles
+import ./board
+import ./fixtures { Colleagues, answer, by_january, chile_alone, lines, pick, stances }
 import ./main { play }
-import ./state { Remark }
+import ./state { Heading, Remark }
 
 with scenarios, test_tabs
 
@@ -200,6 +203,75 @@ test "corrections are saved in order, even if the first save is still on its way
     wait(45s)
     expect stances(chile.ann) == [:ready, :no_concern, :ready, :ready, :ready]
     expect not tab.has_text(css("body"), "wasn't saved")
+  })
+}
+
+test "a save that the server never confirmed doesn't stop a correction either" {
+  play(() => {
+    chile = with_articles(2)
+    says(chile.bo, "1", by_january(18))
+    says(chile.bo, "2", by_january(18))
+    tab = chile.ann.open_tab("/answers")
+    tick_page(tab)
+    tab.set_network(each(:lost_reply(1_000), :lost_request(1_000)))
+    press(tab, each("Ready", "Take back"))
+    wait(90s)
+    tab.set_network(:ok)
+    says(chile.bo, "2", :ready)
+    for number in [1, 2] {
+      wait(3s)
+      tab.click("No concern on Article {number}")
+    }
+
+    expect stances(chile.ann) == [:no_concern, :ready] and shown(tab) == ["Article 2. Subject"]
+  })
+}
+
+// ## What the chair does meanwhile
+
+test "an article that's added or reopened is only refused for an answer since the screen opened" {
+  play(() => {
+    chile = chile_alone("1 Scope\n2 Quotas\n3 Transfers")
+    says(chile.bo, "2", by_january(18))
+    says(chile.bo, "3", by_january(18))
+    for title in ["Quotas", "Transfers"] {
+      chile.chair.send(Server.board.conclude(Seen.of(pick(chile.chair, title).item)))
+    }
+
+    tab = chile.ann.open_tab("/answers")
+    tab.hide()
+    for article in chile.chair.send(Server.articles.list())[1..] {
+      chile.chair.send(Server.articles.reopen(Seen.of(article)))
+    }
+
+    chile.chair.send(Server.articles.add("4 Inspection\n5 Disputes"))
+    says(chile.bo, "3", :no_concern)
+    says(chile.bo, "5", :no_concern)
+    tab.show()
+    tick_page(tab)
+    press(tab, "Ready")
+    expect shown(tab) == ["Article 3. Transfers", "Article 5. Disputes"]
+    press(tab, "Ready")
+    expect stances(chile.ann) == all_but(5, :ready)
+  })
+}
+
+test "a delegate is shown an article's new title before answering on it" {
+  play(() => {
+    chile = chile_alone("1 Scope")
+    tab = chile.ann.open_tab("/answers")
+    chile.chair.send(Server.articles.add("2 Quotas"))
+    wait(3s)
+    for article in chile.chair.send(Server.articles.list()) {
+      retitling = Edit.of(article.heading, Heading { ..article.heading, title: "Whaling" })
+      _ = chile.chair.send(Server.articles.change(article.id, retitling))
+    }
+
+    tick_page(tab)
+    press(tab, "Ready")
+    expect shown(tab) == ["Article 1. Whaling", "Article 2. Whaling"]
+    press(tab, "Ready")
+    expect stances(chile.ann) == [:ready, :ready]
   })
 }
 
