@@ -227,6 +227,72 @@ test "a save that the server never confirmed doesn't stop a correction either" {
   })
 }
 
+// ## Awaiting word
+
+fn dialog_shows(tab: BrowserTab, parts: [Str]) -> Bool {
+  parts.all(part => tab.has_text(css("dialog li"), part))
+}
+
+fn typed(tab: BrowserTab) -> (Text, Text) {
+  (tab.value("We expect instructions by"), tab.value("Remark for the chair (optional)"))
+}
+
+// Ann's "Save" on Article 3 has just been refused, since Bo answered while she was typing.
+fn awaiting_over_bo(chile: Colleagues, tab: BrowserTab, remark: Str) {
+  tab.click("Awaiting… on Article 3")
+  tab.type("We expect instructions by", "2027-01-11")
+  if remark != "" { tab.type("Remark for the chair (optional)", remark) }
+  says(chile.bo, "3", by_january(18), "Minister objects")
+  tab.click("Save")
+  expect dialog_shows(tab, ["Word by Mon, Jan 18", "Minister objects", "bo (bo@example.com)"])
+  expect typed(tab) == ("2027-01-11", remark) and stances(chile.ann)[2] == by_january(18)
+}
+
+test "the dialog shows a colleague's answer, keeps the typing, and replaces just what it showed" {
+  play(() => {
+    chile = with_articles(5)
+    (tab, remark) = (chile.ann.open_tab("/answers"), each("Cabinet meets", ""))
+    awaiting_over_bo(chile, tab, remark)
+    says(chile.bo, "3", by_january(20), "Minister objects")
+    tab.click("Save")
+    expect dialog_shows(tab, ["Word by Wed, Jan 20"]) and stances(chile.ann)[2] == by_january(20)
+
+    wait(1s)
+    tab.click("Save")
+    saved = copy lines(chile.ann, ["3"]).value[0].answer else never
+    expect saved.stance == by_january(11) and saved.remark == remark
+    expect tab.count(css("dialog[open]")) == 0 and shown(tab).is_empty()
+  })
+}
+
+test "the dialog outlasts a row that the colleague's answer filters out, and can be canceled" {
+  play(() => {
+    chile = with_articles(5)
+    tab = chile.ann.open_tab("/answers")
+    tab.type("Search", "Not answered")
+    wait(1s)
+    awaiting_over_bo(chile, tab, "Cabinet meets")
+    wait(1s)
+    tab.click("Cancel")
+    expect tab.count(css("tbody tr")) == 4 and shown(tab).is_empty()
+    expect lines(chile.ann, ["3"]).value[0].answer?.remark == "Minister objects"
+  })
+}
+
+test "the dialog for the ticked rows shows a colleague's answer from another page" {
+  play(() => {
+    chile = with_articles(30)
+    tab = over_bos_objection(chile)
+    press(tab, "Awaiting…")
+    save_wait(tab, 11)
+    expect dialog_shows(tab, ["Article 28", "Word by Mon, Jan 18", "Minister objects"])
+    expect stances(chile.ann) == all_but(30, none, [(28, by_january(18))])
+    wait(1s)
+    tab.click("Save")
+    expect stances(chile.ann) == all_but(30, by_january(11))
+  })
+}
+
 // ## What the chair does meanwhile
 
 test "an article that's added or reopened is only refused for an answer since the screen opened" {
