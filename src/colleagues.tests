@@ -6,7 +6,7 @@ import ../share/readiness { Stance }
 import ./answers
 import ./articles
 import ./board
-import ./fixtures { Colleagues, answer, by_january, chile_alone, lines, pick, stances }
+import ./fixtures { Colleagues, by_january, chile_alone, lines, pick, stances }
 import ./main { play }
 import ./state { Heading, Remark }
 
@@ -365,14 +365,16 @@ type Step =
   | on_all(Reply)
   | open_again
 
-// Each answer is known by the number of the step that saved it. `seen` has the ones that Ann's
-// screen was opened with, has saved or has shown her in a refusal.
+data Said { step: Int, stance: Stance, author: Text }
+
+// `seen` has the answers that Ann's screen was opened with, has saved or has shown her in a
+// refusal.
 type Desk {
   chile: Colleagues,
   tab: BrowserTab,
   step: Int = 0,
-  saved: List<(Int, Stance)?> = List.filled(26, none),
-  seen: List<(Int, Stance)?> = List.filled(26, none),
+  saved: List<Said?> = List.filled(26, none),
+  seen: List<Said?> = List.filled(26, none),
   ticked: List<Int> = [],
 }
 
@@ -386,7 +388,7 @@ test "a press is refused just if it would replace a change that the screen hasn'
     var desk = Desk { tab: chile.ann.open_tab("/answers"), chile }
     for step in steps {
       desk.take(step)
-      expect stances(desk.chile.bo) == desk.saved.map(it => it?.1)
+      expect stances(desk.chile.bo) == desk.saved.map(it => it?.stance)
 
       // In her haste, Ann may press before her page has had the change.
       if step is not :elsewhere(_, _, _) or not is_hasty { wait(3s) }
@@ -400,12 +402,13 @@ fn Desk.take(edit self, step: Step) {
     :elsewhere(spot, reply, is_ann) => {
       delegate = if is_ann { copy @chile.ann } else { copy @chile.bo }
       if reply.stance is some(stance) {
-        answer(delegate, "{spot.number}", stance)
+        remark = Remark.of("Step {@step}.") else never
+        _ = delegate.send(Server.answers.give(lines(delegate, ["{spot.number}"]), stance, remark))
       } else {
         delegate.send(Server.answers.clear(lines(delegate, ["{spot.number}"])))
       }
 
-      @note_saved(spot.number, reply)
+      @note_saved(spot.number, reply, if is_ann { "ann" } else { "bo" })
     }
     :on_row(_, :take_back) => {}  // A row has no such button.
     :on_row(spot, reply) => {
@@ -437,8 +440,8 @@ fn Desk.take(edit self, step: Step) {
   }
 }
 
-fn Desk.note_saved(edit self, number: Int, reply: Reply) {
-  @saved[number - 1] = reply.stance.map(stance => (@step, stance))
+fn Desk.note_saved(edit self, number: Int, reply: Reply, author: Str) {
+  @saved[number - 1] = reply.stance.map(stance => Said { step: @step, stance, author })
 }
 
 fn Desk.press_for_ticked(edit self, reply: Reply) {
@@ -451,11 +454,31 @@ fn Desk.finish(edit self, numbers: [Int], reply: Reply) -> Bool {
   if reply is :awaiting { save_wait(@tab, 18) }
   unseen = numbers.filter(number => @seen[number - 1] != @saved[number - 1])
   expect shown(@tab) == unseen.map(number => "Article {number}. Subject")
+
+  // She can't read what's behind a dialog.
+  readable =
+    @tab.texts(css(if @tab.is_visible(css("dialog")) { "dialog li" } else { ".unseen li" }))
+  expect readable.size == unseen.size
+  for index, number in unseen {
+    for part in wording(@saved[number - 1]) { expect readable[index].contains(part) }
+  }
+
   if reply is :awaiting and not unseen.is_empty() { @tab.click("Cancel") }
   for number in numbers {
-    if unseen.is_empty() { @note_saved(number, reply) }
+    if unseen.is_empty() { @note_saved(number, reply, "ann") }
     @seen[number - 1] = @saved[number - 1]
   }
 
   unseen.is_empty()
+}
+
+fn wording(answer: Said?) -> List<Text> {
+  Said { step, stance, author } = copy answer else return ["Not answered"]
+  mark = match stance {
+    :ready => "Ready"
+    :no_concern => "No concern"
+    :awaiting(_) => "Word by Mon, Jan 18"
+  }
+
+  [mark, "Step {step}.", "{author} ({author}@example.com)"]
 }
