@@ -30,6 +30,7 @@ There are none.
 ### Colleagues' answers
 - No delegate overwrites a colleague's new answer that their screen hasn't shown them. What counts as seen is whatever was saved when they opened "Our answers", what they've saved from that screen, and what a refusal has shown them.
 - If a press would replace anything else, nothing is saved. They're shown each of its articles that has changed, on whatever page, with its answer, date, remark and author. Their ticks stay, and pressing again saves, unless there's a newer change.
+- "Awaiting…" shows the same in its dialog, and keeps what was typed. "Save" then replaces just what was shown, and "Cancel" leaves it.
 - A delegate is never stopped by an answer that they saved from the same screen.
 
 ### Absence

@@ -49,8 +49,9 @@ textarea.lines { min-height: 12rem }
 .given { padding-block: .35rem }
 .aside { display: block; color: var(--muted-foreground); font-size: .8rem; overflow-wrap: anywhere }
 
-/* What has stopped a delegate's save. It's below the table, so that no button moves before they press again. */
-.refusal { position: sticky; bottom: 1rem; z-index: 2; display: flex; align-items: start; gap: .5rem; max-width: 40rem; padding: .75rem 1rem; border: 1px solid var(--border); border-inline-start: 4px solid var(--warning); border-radius: var(--radius); background: var(--background); box-shadow: 0 .25rem 1.5rem #0004 }
+/* What has stopped a delegate's save. Outside a dialog it's below the table, so that no button moves before they press again. */
+.refusal { display: flex; align-items: start; gap: .5rem; padding: .75rem 1rem; border: 1px solid var(--border); border-inline-start: 4px solid var(--warning); border-radius: var(--radius); background: var(--background) }
+.refusal.floating { position: sticky; bottom: calc(var(--look-bars) - 2.25rem); z-index: 2; max-width: 40rem; box-shadow: 0 .25rem 1.5rem #0004 }
 .unseen { flex: 1; min-width: 0; overflow-wrap: anywhere }
 .unseen p { margin: 0 }
 .unseen ul { max-height: 30dvh; overflow-y: auto; margin: 0; padding: 0; list-style: none }

@@ -293,6 +293,25 @@ test "the dialog for the ticked rows shows a colleague's answer from another pag
   })
 }
 
+test "a refusal is in full view in a small window, clear of the bar at its foot" {
+  play(() => {
+    chile = with_articles(30)
+    tab = over_bos_objection(chile)
+    is_dialog = each(false, true)
+    if is_dialog { tab.resize(640, 360) } else { tab.resize(360, 640) }
+    press(tab, if is_dialog { "Awaiting…" } else { "Ready" })
+    if is_dialog { save_wait(tab, 11) }
+    wait(1s)
+    (item, frame) = (
+      tab.bounding_box(css(".unseen li")),
+      tab.bounding_box(css(if is_dialog { "dialog" } else { ".shell > header nav" })),
+    )
+
+    foot = if is_dialog { frame.y + frame.height } else { frame.y }
+    expect item.y >= 0.0 and item.y + item.height <= foot
+  })
+}
+
 // ## What the chair does meanwhile
 
 test "an article that's added or reopened is only refused for an answer since the screen opened" {

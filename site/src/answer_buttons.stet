@@ -3,63 +3,50 @@ import time { Date }
 import widgets/dialog { Dialog }
 import ../../src/answers { Answer, Line }
 import ../../src/state { Remark }
-import ./answering { Reply, answering }
+import ./answering { Reply }
 import ./layout { Field, FormButtons }
 
-pub view AnswerButtons(
-  saver: answering,
-  lines: List<Line>,
-  subject: Str,
-  today: Date,
-  offers_clear: Bool = false,
-  on.saved,
-) {
-  live current = if lines is [only] { copy only.answer } else { none }
-  var is_choosing_day = false
+pub view AnswerButtons(lines: List<Line>, are_ticked: Bool, on.reply: Reply, on.choose_day) {
+  live subject = subject_of(lines, are_ticked)
+  live stance = only_answer(lines)?.stance
 
-  fn save(reply: Reply) {
-    if not await saver.save(lines, reply) { return }
-    @is_choosing_day = false
-    await on.saved()
-  }
-
-  <div class="segmented" role="group" aria-label={subject}>
+  <div class="segmented" role="group" aria-label={@subject}>
     <Choice
       label="Ready"
-      subject={subject}
-      is_chosen={@current?.stance is some(:ready)}
-      on.click={await save(:give(:ready, ""))}
+      subject={@subject}
+      is_chosen={@stance is some(:ready)}
+      on.click={await on.reply(:give(:ready, ""))}
     />
     <Choice
       label="Awaiting…"
-      subject={subject}
-      is_chosen={@current?.stance is some(:awaiting(_))}
-      on.click={@is_choosing_day = true}
+      subject={@subject}
+      is_chosen={@stance is some(:awaiting(_))}
+      on.click={on.choose_day()}
     />
     <Choice
       label="No concern"
-      subject={subject}
-      is_chosen={@current?.stance is some(:no_concern)}
-      on.click={await save(:give(:no_concern, ""))}
+      subject={@subject}
+      is_chosen={@stance is some(:no_concern)}
+      on.click={await on.reply(:give(:no_concern, ""))}
     />
-    if offers_clear {
+    if are_ticked {
       <Choice
         label="Take back"
-        subject={subject}
+        subject={@subject}
         is_chosen={false}
-        on.click={await save(:take_back)}
+        on.click={await on.reply(:take_back)}
       />
     }
   </div>
-  if @is_choosing_day {
-    <WaitDialog
-      subject={subject}
-      current={@current}
-      today={today}
-      on.save={await save(:give(:awaiting(value.day), value.remark))}
-      on.close={@is_choosing_day = false}
-    />
-  }
+}
+
+fn subject_of(lines: [Line], are_ticked: Bool) -> Text {
+  if not are_ticked and lines is [only] { return "Article {only.article.heading.number}" }
+  lines.size.with_noun("selected article", "selected articles")
+}
+
+fn only_answer(lines: [Line]) -> Answer? {
+  if lines is [only] { copy only.answer } else { none }
 }
 
 view Choice(label: Str, subject: Str, is_chosen: Bool, ...button) {
@@ -68,28 +55,39 @@ view Choice(label: Str, subject: Str, is_chosen: Bool, ...button) {
   </button>
 }
 
-data Wait { day: Date, remark: Remark }
+// `children` goes just above the buttons.
+pub view WaitDialog(
+  lines: List<Line>,
+  are_ticked: Bool,
+  today: Date,
+  children: view(),
+  on.reply: Reply,
+  on.close,
+) {
+  // The fields don't follow a colleague's answer, which would then be saved as this delegate's.
+  var first = only_answer(lines)
+  live due = if @first?.stance is some(:awaiting(day)) and day >= today { "{day}" } else { "" }
 
-view WaitDialog(subject: Str, current: Answer?, today: Date, on.save: Wait, on.close) {
-  live day = if current?.stance is some(:awaiting(due)) and due >= today { "{due}" } else { "" }
+  fn save(day: Date, remark: Remark) { await on.reply(:give(:awaiting(day), remark)) }
 
   <Dialog aria-label="Awaiting word" on.close={on.close()}>
     // allow(unchecked-edit): `answering` sends the answer that was seen, and the server checks it.
-    <form on.submit={await on.save(form)}>
-      <h2>"Awaiting word on {subject}"</h2>
+    <form on.submit={await save(form)}>
+      <h2>"Awaiting word on {subject_of(lines, are_ticked)}"</h2>
       <Field
         label="We expect instructions by"
         name="day"
         type="date"
         min="{today}"
-        value={@day}
+        value={@due}
         required
         autofocus
       />
       <label>
         "Remark for the chair (optional)"
-        <textarea name="remark" value={current?.remark else ""}></textarea>
+        <textarea name="remark" value={@first?.remark else ""}></textarea>
       </label>
+      children()
       <FormButtons accept="Save" on.cancel={on.close()}/>
     </form>
   </Dialog>

@@ -75,6 +75,8 @@ pub helper answering(sheet: Sheet) {
 
     sent = lines.map(line => as_seen(line))
     @unseen.retain(other => not lines.any(line => line.article.id == other.article.id))
+
+    // allow(unchecked-edit): these lines come from `seen`, which a refresh doesn't change.
     answer = await send(Seen.of(sent), reply) catch refusal {
       if refusal.kind is :uncertain {
         for line in sent { @in_doubt[line.article.id] = reply }

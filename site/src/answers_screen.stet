@@ -6,8 +6,8 @@ import extra/data_table { DataTable, FilterOption, column }
 import widgets/relative_time { RelativeTime }
 import ../../share/readiness { Status, status_of }
 import ../../src/answers { Line }
-import ./answer_buttons { AnswerButtons }
-import ./answering { answering }
+import ./answer_buttons { AnswerButtons, WaitDialog }
+import ./answering { Reply, answering }
 import ./layout { IconButton, Masthead, Shell }
 import ./marks { StanceMark, status_name }
 
@@ -23,6 +23,9 @@ const columns = [
   data_table.actions_column("Change", width: 320),
 ]
 
+// What "Awaiting…" was pressed for.
+data Awaited { article_ids: List<Int>, are_ticked: Bool }
+
 view AnswersScreen() at "/answers" in Shell {
   live sheet = await Server.answers.sheet()
   live rows = @sheet.lines.map(line => Row {
@@ -32,7 +35,38 @@ view AnswersScreen() at "/answers" in Shell {
   })
 
   live table = data_table.table(@rows, row => "{row.line.article.id}", columns, selectable: true)
+  live ticked = @table.selected_rows().map(row => copy row.line)
   live saver = answering(@sheet)
+
+  // The dialog is drawn here so that it stays open if a colleague's answer filters its row out.
+  var dialog: Awaited? = none
+  live dialog_lines = @sheet.lines.filter(line => @dialog?.article_ids.has(line.article.id) == true)
+
+  // Otherwise it would come back if its articles were concluded and then reopened.
+  task close_empty_dialog {
+    run while @dialog is not none and @dialog_lines.is_empty()
+
+    @dialog = none
+  }
+
+  fn open_dialog(lines: [Line], are_ticked: Bool) {
+    @saver.acknowledge()
+    @dialog = Awaited { article_ids: lines.map(line => line.article.id), are_ticked }
+  }
+
+  fn save(lines: List<Line>, are_ticked: Bool, reply: Reply) -> Bool {
+    is_saved = await @saver.save(lines, reply)
+    if is_saved and are_ticked { @table.clear_selection() }
+    is_saved
+  }
+
+  fn save_from_dialog(awaited: Awaited, reply: Reply) {
+    if not await save(@dialog_lines, awaited.are_ticked, reply) {
+      Window.scroll_into_view("dialog-refusal")
+    } else if @dialog == awaited {
+      @dialog = none
+    }
+  }
 
   <Masthead
     title="Instructions for {@sheet.delegation}"
@@ -53,10 +87,10 @@ view AnswersScreen() at "/answers" in Shell {
       match field {
         "status" => <GivenAnswer line={row.line} today={@sheet.today}/>
         "actions" => <AnswerButtons
-          saver={@saver}
           lines={[copy row.line]}
-          subject="Article {row.line.article.heading.number}"
-          today={@sheet.today}
+          are_ticked={false}
+          on.reply={_ = await save([copy row.line], false, value)}
+          on.choose_day={open_dialog([copy row.line], false)}
         />
         else => "{@table.cell_text(row, field)}"
       }
@@ -65,18 +99,33 @@ view AnswersScreen() at "/answers" in Shell {
       if not @table.selected.is_empty() {
         <span class="muted">"Mark {@table.selected.size} as"</span>
         <AnswerButtons
-          saver={@saver}
-          lines={@table.selected_rows().map(row => copy row.line)}
-          subject={@table.selected.size.with_noun("selected article", "selected articles")}
-          today={@sheet.today}
-          offers_clear={true}
-          on.saved={@table.clear_selection()}
+          lines={@ticked}
+          are_ticked={true}
+          on.reply={_ = await save(@ticked, true, value)}
+          on.choose_day={open_dialog(@ticked, true)}
         />
       }
     }
   </DataTable>
-  if not @saver.unseen.is_empty() {
-    <div class="refusal">
+  if @dialog is some(open) and not @dialog_lines.is_empty() {
+    <WaitDialog
+      lines={@dialog_lines}
+      are_ticked={open.are_ticked}
+      today={@sheet.today}
+      on.reply={await save_from_dialog(open, value)}
+      on.close={
+        @saver.acknowledge()
+        @dialog = none
+      }
+    >
+      if not @saver.unseen.is_empty() {
+        <div id="dialog-refusal" class="refusal">
+          <Unseen lines={@saver.unseen} today={@sheet.today}/>
+        </div>
+      }
+    </WaitDialog>
+  } else if not @saver.unseen.is_empty() {
+    <div class="refusal floating">
       <Unseen lines={@saver.unseen} today={@sheet.today}/>
       <IconButton label="Dismiss" icon={icons.x} on.click={@saver.acknowledge()}/>
     </div>
