@@ -2,7 +2,8 @@
 // those.
 import calls { Edit, Seen }
 import test_tabs { css }
-import server/scenarios { TestClient }
+import server/scenarios { TestClient, wait }
+import ../share/numbering { ArticleNumber }
 import ./agendas { Pick }
 import ./answers
 import ./articles
@@ -12,7 +13,7 @@ import ./fixtures {
   publish_in_january,
 }
 import ./main { play }
-import ./state { Heading }
+import ./state { Heading, Title }
 
 with scenarios
 
@@ -81,5 +82,60 @@ test "an article that's drafted twice isn't mistaken for another with its number
     move_two_up(chair)
     expect add_item(chair, 10, "Quotas") fails e
       and e.message == "Article 3 (Quotas) is on this agenda twice."
+  })
+}
+
+// ## Whatever the chair renumbers
+
+// With few numbers, an article often gets one that another had.
+type Id = Int where 1 <= it <= 3
+type Number = Int where 1 <= it <= 4
+
+data Edition { id: Id, number: Number, is_retitled: Bool, then_adds: Id? }
+
+test "a warning names just the articles that are marked as waiting, in that agenda's words" (
+  editions: [Edition; 8],
+) with test_tabs {
+  play(() => {
+    Colleagues { chair, ann, .. } = all_ready()
+    publish_in_january(chair, 10, ["Quotas"])
+    var listed: List<(Int, Heading)> = [(2, heading_of(chair, 2))]
+    for index, edition in editions {
+      number = ArticleNumber.of("{edition.number}") else never
+      title = if edition.is_retitled {
+        Title.of("Draft {index}") else never
+      } else {
+        heading_of(chair, edition.id).title
+      }
+
+      if not chair.send(Server.articles.list()).any(it => it.heading.number == number) {
+        set_heading(chair, edition.id, Heading { number, title })
+      }
+
+      if edition.then_adds is some(id) and not listed.any(it => it.0 == id) {
+        add_item(chair, 10, heading_of(chair, id).title)
+        listed.push((id, heading_of(chair, id)))
+      }
+    }
+
+    tab = chair.open_tab("/agenda")
+    var waiting = List<Int>()
+    for id in [2, 1, 3] {
+      answer(ann, heading_of(chair, id).number, by_january(18))
+      waiting.push(id)
+      wait(3s)
+      late = listed.filter(it => waiting.has(it.0)).map(it => copy it.1)
+      expect tab.texts(css(".paper li p:has(.tone-awaiting) > :first-child"))
+        == late.map(it => "Article {it.number}. {it.title}")
+
+      names = late.map(heading => {
+        is_shared = listed.count(it => it.1.number == heading.number) > 1
+        if is_shared { "{heading.number} ({heading.title})" } else { "{heading.number}" }
+      })
+
+      noun = if names.size == 1 { "Article" } else { "Articles" }
+      expect tab.texts(css(".paper .alert"))
+        == ["Not everyone expects instructions on {noun} {names.join(", ")} by this day."]
+    }
   })
 }
