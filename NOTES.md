@@ -55,6 +55,7 @@ There are none.
 - The chair may open something early, but only by saying so. Nothing else is added to an agenda before it can open.
 - A published agenda changes only when the chair publishes it again, carries business over to it or withdraws it, and never once its day has passed, whatever the time zone is set to afterward.
 - No change of time zone fixes an agenda unless the chair agreed to that for its day. If the new zone would fix any that can still be changed, nothing is saved until they confirm. The question names each such day, and says that this can't be undone. If by then the change would fix a day that wasn't named, they're asked again. Any other change of zone saves at once.
+- A warning on an agenda names articles as that agenda lists them, by its numbers and in its order. Where it lists two articles under one number, the listed title is added.
 - Nobody overwrites a colleague's change that they haven't seen.
 
 ### Carrying over
@@ -92,5 +93,6 @@ There are none.
 - The chair's grid of answers is one list with no pages, and one tab stop. The arrow keys, a click or a tap choose an answer, even a missing one. It's kept in view, and the lines under the grid say who gave it.
 - A draft agenda isn't saved. The page asks before leaving one that the chair has changed, though a phone may not ask at a reload. It shows the whole of the version that it would replace.
 - Carrying over offers tomorrow for today's agenda, and today for an earlier one. An agenda that's fixed by an earlier time zone can be carried over from, but not to.
+- Carrying over names what's skipped or in the way as the chosen day's agenda lists it.
 - Items that have since been bundled together go over once, in the place of the first. Carrying over is refused if the items, which of them are early, or the chosen day's agenda have changed since the chair was shown them.
 - The chair can mark a bundle or a lone article as concluded. Its articles then leave the board and the delegations' lists. One that's reopened stands alone, with the answers that it had.

@@ -2,6 +2,7 @@
 import calls { Seen }
 import time { Date }
 import server/backend { Now, Staff, Tx }
+import ../share/listing
 import ./agendas { Agenda, Pick }
 import ./articles { Article }
 import ./board { Topic }
@@ -11,9 +12,9 @@ import ./state { AgendaItem, State }
 // What carrying over would do, for the chair to confirm.
 pub data Plan {
   items: List<AgendaItem>,
-  early: List<AgendaItem>,    // those that the board doesn't show as clear on that day
+  early: List<AgendaItem>,  // those that the board doesn't show as clear on that day
   brought_along: List<Text>,  // the numbers of the articles that only go because their bundle does
-  skipped: List<Text>,        // the numbers of the unfinished articles that are on that day already
+  skipped: List<Text>,  // the unfinished articles that are on that day already, as it lists them
   ahead_of: Agenda?,
 }
 
@@ -143,13 +144,14 @@ fn plan_for(chair: Staff, db: State, today: Date, source_day: Date, day: Date) -
   prove every topic in going { is_current(db, topic.item) } by { whole_is_current(db, topic) }
   items = going.map(topic => copy topic.item)
   prove every article in wanted { has_article(items, article.id) }
+  listed = agendas.entries(kept)
   Plan {
     items,
     early: going.filter(topic => topic.outlook is not :clear).map(topic => copy topic.item),
     brought_along: going
       .flat_map(topic => topic.item.articles.filter(it => not is_on(source.items, it.id)))
       .map(it => Text(it.heading.number)),
-    skipped: unfinished.filter(it => is_on(kept, it.id)).map(it => Text(it.heading.number)),
+    skipped: unfinished.flat_map(it => listing.names_of(listed, [it.id])),
     ahead_of,
   }
 }
@@ -205,8 +207,9 @@ fn check_fits(item: AgendaItem, kept: [AgendaItem]) {
   claim succeeds == every article in item.articles { not has_article(kept, article.id) }
 
   if item.articles.first_where(article => is_on(kept, article.id)) is some(article) {
+    name = listing.names_of(agendas.entries(kept), [article.id])[0]
     fail calls.invalid(
-      "“{item.title}” has to go over whole, but Article {article.heading.number} is on that day already. Revise that day's agenda, or choose another day."
+      "“{item.title}” has to go over whole, but Article {name} is on that day already. Revise that day's agenda, or choose another day."
     )
   }
 }

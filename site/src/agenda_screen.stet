@@ -6,6 +6,7 @@ import locale
 import time { Date }
 import widgets/dialog
 import ../../share/deadline
+import ../../share/listing { Entry }
 import ../../src/account
 import ../../src/agendas { Agenda }
 import ../../src/answers
@@ -94,11 +95,12 @@ view DelegatesCopy(agenda: Agenda, today: Date) {
 view ChairsCopy(agenda: Agenda, today: Date, is_fixed: Bool, on.carry) {
   live that_day = Server.board.for_day(agenda.day)
   live dated = @that_day?.topics.flat_map(topic => copy topic.articles) else []
-  live unready = @dated.filter(it => {
-    (it.has_overdue or not it.opening.is_by(agenda.day))
-      and agenda.items.any(item => item.articles.any(listed => listed.id == it.article.id))
-  })
+  live late = @dated.filter(it => it.has_overdue or not it.opening.is_by(agenda.day))
+  live listed = agenda.items
+    .flat_map(item => copy item.articles)
+    .map(it => Entry { id: it.id, number: it.heading.number, title: it.heading.title })
 
+  live unready = listing.names_of(@listed, @late.map(it => it.article.id))
   live day = marks.day_name(agenda.day, today)
   live decision = calls.deciding_on(agenda)
 
@@ -110,9 +112,8 @@ view ChairsCopy(agenda: Agenda, today: Date, is_fixed: Bool, on.carry) {
     }
     view foot() {
       if not @unready.is_empty() {
-        numbers = @unready.map(it => Text(it.article.heading.number))
         <p class="alert warning">
-          "Not everyone expects instructions on {marks.numbered(numbers)} by this day."
+          "Not everyone expects instructions on {marks.numbered(@unready)} by this day."
         </p>
       }
       <div class="row">
