@@ -13,6 +13,30 @@ test "a dot after the digits doesn't move the bis into the title" {
   expect read_line("7. bis Gear") == Heading { number: "7 bis", title: "Gear" }
 }
 
+test "a typographic space is read as an ordinary one" {
+  expect read_line("7 bis\u{2003}Transfers") == Heading { number: "7 bis", title: "Transfers" }
+  expect read_line("7 bis\u{202f}: Engins") == Heading { number: "7 bis", title: "Engins" }
+  pasted =
+    "7\u{202f}: Pêche\n7\u{2009}bis\u{202f}: Engins\nArticle\u{2003}8\u{3000}Port\u{2002}measures"
+  expect read(pasted) == [
+    Heading { number: "7", title: "Pêche" },
+    Heading { number: "7 bis", title: "Engins" },
+    Heading { number: "8", title: "Port measures" },
+  ]
+}
+
+// These are all of Unicode's category Zs.
+const space_separators = " \u{a0}\u{1680}\u{2000}\u{2001}\u{2002}\u{2003}\u{2004}\u{2005}\u{2006}"
+  + "\u{2007}\u{2008}\u{2009}\u{200a}\u{202f}\u{205f}\u{3000}"
+
+test "every space separator is read as a space, anywhere in a line" {
+  line =
+    each(" Article 7 bis : Port measures ", "Art. 7 ( ter ) — Gear", "7  Port measures .", "7 bis ")
+  for space in space_separators.chars {
+    expect read_line(line.replace(" ", "{space}")) == read_line(line)
+  }
+}
+
 test "a line needs both a number and a title" {
   expect read_line(each("Preamble", "7", "Article 7 -", "7 bis", "7.1 Scope", "Article")) is none
 }
