@@ -74,6 +74,7 @@ There are none.
 - An agenda that's fixed by an earlier time zone is still shown as today's, but can't be revised or withdrawn, and nor can one be published for an earlier day. Everything else follows the new zone.
 - If the chair declines a change of time zone, the form keeps what they typed, unsaved.
 - Articles are numbered as 12, 12 bis, 12 ter and so on, up to 12 octies. No two share a number, and no two delegations share a name.
+- Each of Unicode's space separators is read as an ordinary space, anywhere in a pasted article's line. So is any other whitespace within the line.
 - A pasted "bis" or the like may be in any case, with no space before it, and with any dots, colons, dashes or round brackets around it. Only those and spaces end the word. A bracket that opens after it belongs to the title.
 - An address is only invited once. Until it has accepted, the chair can send it a new link, which ends the old one and keeps its seat.
 - A delegation's count of delegates takes in only those who can sign in, so not those who are disabled or haven't accepted.

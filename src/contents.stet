@@ -25,7 +25,7 @@ pub fn read(contents: Str) -> List<Heading> {
 
 // Reads a line such as "7 Quotas" or "Article 7 bis. Transfer of quotas".
 fn read_line(line: Str) -> Heading? {
-  var words: List<Text> = line.replace("\u{a0}", " ").words().map(word => Text(word))
+  var words: List<Text> = unicode.words(line).map(word => Text(word))
   if words.first()?.lower_ascii() is some("article" | "art." | "art") { _ = words.remove(0) }
 
   (number, rest) = try read_number(without_dividers(words.join(" ")))
