@@ -88,12 +88,11 @@ pub fn sheet_for(db: State, accounts: Members, user: User, now: Now) -> Sheet {
     notice: if db.is_own_absent(user) { Text(absence_notice) } else { none },
     lines: lines_for(db, accounts, user, articles.all_open(db)),
     reader_email: accounts.get(user.id)?.name,
-    last_answered_at: db.articles.all()
-      .keys()
-      .filter_map(id => access.own_answer(db, user, id)?.given_at)
-      .max(),
+    last_answered_at: latest(db.articles.all().keys().map(id => access.own_answer(db, user, id))),
   }
 }
+
+fn latest(given: [state.Answer?]) -> Moment? { given.filter_map(it => it?.given_at).max() }
 
 // Gives the same answer on each article in `seen`, and returns it as a sheet would show it. If one
 // is refused, none are saved.

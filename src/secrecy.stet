@@ -6,6 +6,7 @@ import server/backend { Now, Tx, User }
 import server/members { Members }
 import server/private_rows { Private }
 import ../share/readiness { Stance }
+import ./access
 import ./account { Me }
 import ./agendas { Published }
 import ./answers { Line, Sheet }
@@ -49,8 +50,13 @@ pub fn queries_keep_secrets(
   claim result
 
   if not secret.is_hidden_from(db, user) { return proof_only(true) }
+  other = with_secret(copy db, secret)
+  prove every id: Int {
+    identical(access.own_answer(db, user, id), access.own_answer(other, user, id))
+  }
+
   before = read_everything(db, accounts, user, now)
-  after = read_everything(with_secret(copy db, secret), accounts, user, now)
+  after = read_everything(other, accounts, user, now)
   proof_only(identical(before, after))
 }
 
