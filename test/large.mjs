@@ -73,6 +73,14 @@ async function timed(call, name, input) {
   return result;
 }
 
+// The page saves over its own answers by what the save returned, so that has to match the sheet.
+async function correctEverything(delegate) {
+  const { lines } = await timed(delegate, "answers/sheet");
+  const rest = lines.slice(0, -1);
+  const answer = await timed(delegate, "answers/give", { seen: rest, stance: "no_concern", remark: "é".repeat(500) });
+  await timed(delegate, "answers/give", { seen: rest.map(line => ({ ...line, answer })), stance: "ready", remark: "" });
+}
+
 // Leaves 16 bundles of two and 88 lone articles, with a spread of dates.
 async function spreadOut(chair, delegate, bundle) {
   await chair("bundles/dissolve", { seen: bundle });
@@ -133,6 +141,7 @@ try {
   const [chair, delegate] = [client(), client()];
   await setUp(chair, delegate);
   await answerForAll(chair, delegate);
+  await correctEverything(delegate);
 
   // One bundle whose last article holds it up is the longest search for a split.
   const article_ids = (await chair("articles/list")).map(article => article.id);
