@@ -8,6 +8,8 @@ Open http://127.0.0.1:8081 and sign in, as the chair. Under Setup, paste in the 
 
 In a pasted line, if the whole word after the digits is one of bis to octies, it's part of the article's number. So "10 Ter Apel declaration" becomes Article 10 ter, and a title that begins with such a word has to be put right by editing the article.
 
+A delegate's save is refused if it would replace a colleague's change that they haven't seen. They're shown that change, and can then press again. The program can't know what they've read, so **whatever was already saved when they opened "Our answers" counts as seen,** even on a page of the list that they never turned to. Reloading the screen, or leaving it and coming back, opens it afresh.
+
 ## What's proved
 `stet prove` shows these for every input, within these limits:
 - The proofs stop at the server's replies. Where a rule speaks of what someone saw, chose, agreed to or insisted on, it goes by what their request says. That the page shows the replies and sends the right requests is only tested.
@@ -27,7 +29,7 @@ In a pasted line, if the whole word after the digits is one of bis to octies, it
 **Answers:**
 - Only a delegation's own delegates can give, change or take back its answers. Removing an article or a delegation may also delete its answers.
 - An accepted save changes just the answers that were asked for, and nothing else but that delegation's own attendance.
-- A save is refused if one of those answers has changed since the delegate saw it. That's proved of the answer and its date, but not of its remark.
+- A save is refused if one of those answers has changed since the delegate saw it. That's proved of the answer and its date, but not of its remark. What counts as seen is up to the page, and is only tested.
 
 **Absence and reminders:**
 - Only a chair can mark a delegation absent, record a reminder, or end another delegation's absence.
@@ -69,9 +71,11 @@ The store refuses a change that would put an article in two bundles, leave a bun
 
 ## What's only tested
 - **A conference played at random,** against a plain model. Delegations come and go or are marked absent, delegates move, days pass, and the time zone changes. The two have to accept the same requests, and show the same board, grid, answers and agendas. This covers that fair requests are accepted, that no agenda has an article twice, and what splitting, concluding, removing and carrying over do.
+- **Two colleagues,** whose presses are played at random on a list of two pages. A press has to be refused just if it would replace a change that the screen hasn't shown, and the refusal has to show that change. Other scenes have slow saves, lost replies and reopened articles.
+- **An agenda's warning,** after articles are renumbered and retitled at random. It has to name them as that agenda lists them.
 - **Access.** Every route refuses a delegate unless it's on a short list. Scenes that are played twice, with and without a secret, check that the chair's other changes don't give it away.
 - **Reminders,** with a relay that's down, a restart, two chairs at once, and no mail settings.
-- **Pasting.** Headings that are drawn at random, with any marks around their "bis", are read back.
+- **Pasting.** Headings that are drawn at random, with any marks around their "bis", are read back. So are lines with each of Unicode's space separators.
 - **The page,** against the real server, along with today's date, the calendar's stripes, the grid's keys, the question about a time zone, carrying over by keyboard and in a phone's window, stale screens, unsaved drafts, races, lost replies and crashes.
 - **Size.** `stet test --scripts` runs the built server with 193 delegations and 120 articles, and checks that marking two absent leaves the board as removing them would. It then carries the whole treaty over.
 
@@ -86,10 +90,11 @@ The store refuses a change that would put an article in two bundles, leave a bun
 ## The code
 Start with share/readiness.stet and share/splitting.stet, which date the bundles. src/board_claims.stet says what's proved of the board. src/state.stet has the saved data and its rules, src/hidden.stet and src/access.stet say who may read the bundles, the answers and the attendance, and src/secrecy.stet has the proofs of secrecy. The other files in src/ export what the screens in site/src/ call.
 
-The page uses Stet's data table and its grid, sortable list, comboboxes, dialogs, menus, tabs, toasts, tooltips and icons. It leaves out three parts that might have fitted:
+The page uses Stet's data table and its grid, sortable list, comboboxes, dialogs, menus, tabs, toasts, tooltips and icons. It leaves out four parts that might have fitted:
 - The board isn't a data table, since each row is a block with lists and a calendar in it, in an order that the dates decide.
 - Bundles aren't made on extra/sortable's board, since their articles keep the treaty's order, and a form can show a bundle's date before it's saved.
 - They aren't drawn by extra/tree_view, since they have only one level, and the chair needs to see all of it.
+- A colleague's change isn't shown in a toast, which holds only a line of text.
 
 ## Putting it online
 Stet's pages are experimental.
