@@ -119,6 +119,21 @@ test "taking everything back shows a colleague's change, and none of the delegat
   })
 }
 
+test "a change that the page hasn't had yet is shown at the first refusal too" {
+  play(() => {
+    chile = with_articles(5)
+    tab = chile.ann.open_tab("/answers")
+    seen = lines(chile.bo, ["1"])
+    _ = chile.bo.send(Server.answers.give(seen, by_january(18), "Minister objects"))
+    expect tab.count(css("td q")) == 0
+    tab.click("Ready on Article 1")
+    expect shown(tab) == ["Article 1. Subject"] and shows_bos_objection(tab)
+    wait(1s)
+    tab.click("Ready on Article 1")
+    expect stances(chile.ann)[0] is some(:ready)
+  })
+}
+
 test "a press that's made before a refusal has been shown doesn't count as pressing again" {
   play(() => {
     chile = with_articles(30)

@@ -82,11 +82,15 @@ pub helper answering(sheet: Sheet) {
         for line in sent { @in_doubt[line.article.id] = reply }
       }
 
-      changed = sheet.lines.filter(now => {
+      if refusal.code != "changed_elsewhere" { fail refusal }
+
+      // Here `sheet` is as it was at the press, which may have been before the change came.
+      latest = await Server.answers.sheet()
+      changed = latest.lines.filter(now => {
         sent.any(was => was.article.id == now.article.id and was != now)
       })
 
-      if refusal.code != "changed_elsewhere" or changed.is_empty() { fail refusal }
+      if changed.is_empty() { fail refusal }
       @unseen += changed
       return false
     }
