@@ -4,8 +4,8 @@ import test_tabs { BrowserTab, css }
 import server/scenarios { TestClient, checkpoint, kill, start, wait }
 import ./board { shades, suggestions, titles }
 import ./fixtures {
-  january, pick, set_clock, Trio, absentees, answer, answering, by_january, end_absence, id_of,
-  lines, mark_absent, stances, standings, waiting_on_nauru,
+  absentees, answer, answering, by_january, end_absence, id_of, january, lines, mark_absent, pick,
+  set_clock, stances, standings, waiting_on_nauru,
 }
 import ./main { play }
 import ./survey { current, grid_row }
@@ -18,14 +18,14 @@ with scenarios
 
 test "absence lasts through a restart and a new name, changes no answer and sends no mail" {
   play(() => {
-    trio = waiting_on_nauru()
-    (chair, since) = (copy trio.chair, checkpoint())
+    hall = waiting_on_nauru()
+    (chair, since) = (copy hall.chair, checkpoint())
     mark_absent(chair, ["Chile", "Fiji", "Nauru"])
     kill()
     start([])
     _ = chair.send(Server.delegations.rename(id_of(chair, "Nauru"), Edit.of("Nauru", "Naoero")))
     expect absentees(chair) == ["Chile", "Fiji", "Naoero"]
-    expect stances(trio.chile) == [by_january(14), :ready, by_january(12), :ready]
+    expect stances(hall.chile()) == [by_january(14), :ready, by_january(12), :ready]
 
     end_absence(chair, ["Chile", "Naoero"])
     expect absentees(chair) == ["Fiji"]
@@ -36,30 +36,30 @@ test "absence lasts through a restart and a new name, changes no answer and send
 
 test "nobody is marked absent if one of them has answered since the chair looked" {
   play(() => {
-    trio = waiting_on_nauru([:ready])
-    marking = Server.absence.mark(standings(trio.chair, ["Chile", "Nauru"]))
+    hall = waiting_on_nauru([:ready])
+    marking = Server.absence.mark(standings(hall.chair, ["Chile", "Nauru"]))
     match each("new", "the same", "taken back", "given and taken back") {
-      "new" => answer(trio.nauru, "2", :ready)
-      "the same" => answer(trio.nauru, "1", :ready)
-      "taken back" => trio.nauru.send(Server.answers.clear(lines(trio.nauru, ["1"])))
+      "new" => answer(hall.nauru(), "2", :ready)
+      "the same" => answer(hall.nauru(), "1", :ready)
+      "taken back" => hall.nauru().send(Server.answers.clear(lines(hall.nauru(), ["1"])))
       else => {
-        answer(trio.nauru, "2", :ready)
-        trio.nauru.send(Server.answers.clear(lines(trio.nauru, ["2"])))
+        answer(hall.nauru(), "2", :ready)
+        hall.nauru().send(Server.answers.clear(lines(hall.nauru(), ["2"])))
       }
     }
 
-    expect trio.chair.send(marking) fails e and e.code == "changed_elsewhere"
-    expect absentees(trio.chair).is_empty()
+    expect hall.chair.send(marking) fails e and e.code == "changed_elsewhere"
+    expect absentees(hall.chair).is_empty()
   })
 }
 
 test "an answer from a delegation that isn't ticked doesn't stop the chair" {
   play(() => {
-    trio = waiting_on_nauru()
-    marking = Server.absence.mark(standings(trio.chair, ["Nauru"]))
-    answer(trio.chile, "1", :ready)
-    trio.chair.send(marking)
-    expect absentees(trio.chair) == ["Nauru"]
+    hall = waiting_on_nauru()
+    marking = Server.absence.mark(standings(hall.chair, ["Nauru"]))
+    answer(hall.chile(), "1", :ready)
+    hall.chair.send(marking)
+    expect absentees(hall.chair) == ["Nauru"]
   })
 }
 
@@ -75,7 +75,8 @@ test "a chair doesn't undo a colleague's mark that they haven't seen" {
 
 test "giving or taking back any answer ends an absence, and a save that does neither doesn't" {
   play(() => {
-    Trio { chair, nauru, chile, .. } = waiting_on_nauru([:ready])
+    hall = waiting_on_nauru([:ready])
+    (chair, nauru, chile) = (copy hall.chair, hall.nauru(), hall.chile())
     mark_absent(chair, ["Fiji", "Nauru"])
     expect answer(nauru, "2", by_january(8)) fails e and e.kind is :invalid
     _ = nauru.send(Server.answers.give(lines(nauru, []), :ready, ""))
@@ -110,24 +111,24 @@ test "an absent delegation stays so when its article is removed, and can be remo
 
 test "a delegation that answers as the chair marks it is present, whichever comes first" {
   play(() => {
-    trio = waiting_on_nauru()
+    hall = waiting_on_nauru()
     requests = [
-      trio.chair.new_call(Server.absence.mark(standings(trio.chair, ["Nauru"]))),
-      trio.nauru.new_call(answering(trio.nauru, "1", :ready)),
+      hall.chair.new_call(Server.absence.mark(standings(hall.chair, ["Nauru"]))),
+      hall.nauru().new_call(answering(hall.nauru(), "1", :ready)),
     ]
     replies = simulate(only: [], () => tasks.map_index(2, i => requests[i].send()))
-    expect replies[1].status() == 200 and absentees(trio.chair).is_empty()
+    expect replies[1].status() == 200 and absentees(hall.chair).is_empty()
   })
 }
 
 test "a delegate can't mark or end an absence" {
   play(() => {
-    trio = waiting_on_nauru()
-    mark_absent(trio.chair, ["Nauru"])
-    seen = standings(trio.chair, ["Chile", "Nauru"])
-    expect trio.nauru.send(each(Server.absence.mark(seen), Server.absence.end(seen))) fails e
+    hall = waiting_on_nauru()
+    mark_absent(hall.chair, ["Nauru"])
+    seen = standings(hall.chair, ["Chile", "Nauru"])
+    expect hall.nauru().send(each(Server.absence.mark(seen), Server.absence.end(seen))) fails e
       and e.kind is :forbidden
-    expect absentees(trio.chair) == ["Nauru"]
+    expect absentees(hall.chair) == ["Nauru"]
   })
 }
 
@@ -141,9 +142,9 @@ fn board_lines(tab: BrowserTab) -> List<Text> {
 test "the conference goes on without an absent delegation, and says so to the chair alone"
     with test_tabs {
   play(() => {
-    trio = waiting_on_nauru()
-    mark_absent(trio.chair, ["Nauru"])
-    tab = trio.chair.open_tab("/board")
+    hall = waiting_on_nauru()
+    mark_absent(hall.chair, ["Nauru"])
+    tab = hall.chair.open_tab("/board")
     expect titles(tab, :clear) == ["Inspection Article 4"] and titles(tab, :later).size == 2
     expect board_lines(tab) == [
       "Inspection Article 4", "Absent: Nauru", "Ready now",
@@ -158,11 +159,11 @@ test "the conference goes on without an absent delegation, and says so to the ch
     tab.click("Publish")
     expect tab.is_visible("The agenda is published.")
 
-    expect trio.chile.send(Server.agendas.published()).agendas.map(it => it.day) == [january(10)]
+    expect hall.chile().send(Server.agendas.published()).agendas.map(it => it.day) == [january(10)]
     for reply in [
-      trio.chile.post_call(Server.account.me()),
-      trio.chile.post_call(Server.agendas.published()),
-      trio.chile.post_call(Server.answers.sheet()),
+      hall.chile().post_call(Server.account.me()),
+      hall.chile().post_call(Server.agendas.published()),
+      hall.chile().post_call(Server.answers.sheet()),
     ] {
       expect reply.status() == 200 and not reply.contains("Nauru") and not reply.contains("bsen")
     }
@@ -172,7 +173,8 @@ test "the conference goes on without an absent delegation, and says so to the ch
 test "an answer brings a delegation back into the dates and the drafts, but not a published agenda"
     with test_tabs {
   play(() => {
-    Trio { chair, nauru, .. } = waiting_on_nauru()
+    hall = waiting_on_nauru()
+    (chair, nauru) = (copy hall.chair, hall.nauru())
     mark_absent(chair, ["Nauru"])
     chair.open_tab("/agenda/2027-01-10").click("Publish")
     published = chair.send(Server.agendas.published())
@@ -259,20 +261,20 @@ test "a new bundle's date leaves out what's set aside" with test_tabs {
 
 test "an absent delegation sees a notice until it answers something" with test_tabs {
   play(() => {
-    trio = waiting_on_nauru()
-    tab = trio.nauru.open_tab("/answers")
+    hall = waiting_on_nauru()
+    tab = hall.nauru().open_tab("/answers")
     expect tab.count(css(".alert")) == 0
-    mark_absent(trio.chair, ["Nauru"])
-    expect answer(trio.nauru, "1", by_january(8)) fails e and e.kind is :invalid
+    mark_absent(hall.chair, ["Nauru"])
+    expect answer(hall.nauru(), "1", by_january(8)) fails e and e.kind is :invalid
     wait(5s)
     expect tab.texts(css(".alert")) == [
       "The chair has marked your delegation absent. The conference may go on without you until you answer something.",
     ]
     expect tab.texts(css(".stats dd")) == ["4", "0", "0", "0", "0"]
-    expect trio.chile.open_tab("/answers").count(css(".alert")) == 0
+    expect hall.chile().open_tab("/answers").count(css(".alert")) == 0
 
     tab.click("Ready on Article 1")
-    expect tab.count(css(".alert")) == 0 and absentees(trio.chair).is_empty()
+    expect tab.count(css(".alert")) == 0 and absentees(hall.chair).is_empty()
   })
 }
 
@@ -322,26 +324,26 @@ test "the chair ticks delegations, marks them absent, and ends an absence" with 
 test "the chair is told that nobody was marked, whether or not the screen has the new answer yet"
     with test_tabs {
   play(() => {
-    trio = waiting_on_nauru()
-    tab = open_list(trio.chair)
+    hall = waiting_on_nauru()
+    tab = open_list(hall.chair)
     tick(tab, ["Chile", "Nauru"])
     if each(true, false) {
-      answer(trio.nauru, "1", :ready)
+      answer(hall.nauru(), "1", :ready)
       wait(5s)
       tab.click("Mark absent")
     } else {
       tab.set_network(:late_request(5s))
       tab.click("Mark absent")
-      answer(trio.nauru, "1", :ready)
+      answer(hall.nauru(), "1", :ready)
       tab.set_network(:ok)
     }
 
     wait(8s)
     expect tab.has_text(css("body"), "so nobody was marked absent.")
-    expect absentees(trio.chair).is_empty()
+    expect absentees(hall.chair).is_empty()
 
     tab.click("Mark absent")
-    expect absentees(trio.chair) == ["Chile", "Nauru"]
+    expect absentees(hall.chair) == ["Chile", "Nauru"]
   })
 }
 

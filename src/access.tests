@@ -6,7 +6,7 @@ import ./account { joined, signed_in }
 import ./agendas { Pick }
 import ./bundles { Details }
 import ./fixtures {
-  Hall, answer, by, id_of, in_session, lines, march, pick, publish, seated, standings,
+  Hall, answer, by, id_of, lines, march, pick, publish, seated, standings, with_mixed_answers,
 }
 import ./main { play }
 import ./people { Place, invited }
@@ -35,7 +35,7 @@ test "each route keeps users apart" with scenarios {
 test "only a chair can tell what someone's email address is" with scenarios {
   set_time_limit(5m)
   two_worlds.run(play, worlds => {
-    (chair, (bo, _), visitor) = (in_session().chair, invited("bo"), anonymous())
+    (chair, (bo, _), visitor) = (with_mixed_answers().chair, invited("bo"), anonymous())
     _ = worlds.secretly_either(
       owner: chair,
       outsiders: [copy bo, copy visitor],
@@ -54,13 +54,12 @@ test "only a chair can tell what someone's email address is" with scenarios {
 test "a delegation can't tell what another has answered, or whether it has" with scenarios {
   set_time_limit(5m)
   two_worlds.run(play, worlds => {
-    hall = in_session()
+    hall = with_mixed_answers()
     _ = worlds.secretly(
-      owner: hall.norway,
-      outsiders: [copy hall.chile],
-      () => hall.norway.post_call(
-        Server.answers.give(lines(hall.norway, ["2", "5"]), by(20), "Election")
-      ),
+      owner: hall.norway(),
+      outsiders: [hall.chile()],
+      () => hall.norway()
+        .post_call(Server.answers.give(lines(hall.norway(), ["2", "5"]), by(20), "Election")),
     )
 
     // Neither a later article's id nor an agenda's contents may give it away.
@@ -73,13 +72,13 @@ test "a delegation can't tell what another has answered, or whether it has" with
 test "a delegation can't tell who gave another's answer" with scenarios {
   set_time_limit(5m)
   two_worlds.run(play, worlds => {
-    hall = in_session()
+    hall = with_mixed_answers()
     nils = seated(hall.chair, "nils", "Norway")
-    giving = Server.answers.give(lines(hall.norway, ["2"]), :ready, "")
+    giving = Server.answers.give(lines(hall.norway(), ["2"]), :ready, "")
     _ = worlds.secretly_either(
-      owner: hall.norway,
-      outsiders: [copy hall.chile],
-      () => hall.norway.post_call(giving),
+      owner: hall.norway(),
+      outsiders: [hall.chile()],
+      () => hall.norway().post_call(giving),
       () => nils.post_call(giving),
     )
     act_as_chile(hall)
@@ -90,14 +89,14 @@ test "a delegation can't tell that another is absent, or has been reminded" with
   set_time_limit(5m)
   is_reminder = each(false, true)
   two_worlds.run(play, worlds => {
-    hall = in_session()
+    hall = with_mixed_answers()
     chasing = if is_reminder {
       hall.chair.new_call(Server.reminders.send([id_of(hall.chair, "Norway")]))
     } else {
       hall.chair.new_call(Server.absence.mark(standings(hall.chair, ["Norway"])))
     }
 
-    _ = worlds.secretly(owner: hall.chair, outsiders: [copy hall.chile], () => chasing.send())
+    _ = worlds.secretly(owner: hall.chair, outsiders: [hall.chile()], () => chasing.send())
     hall.chair.send(Server.articles.add("6 Review"))
     publish(hall.chair, 9, [Pick { ..pick(hall.chair, "Disputes"), is_forced: true }])
     act_as_chile(hall)
@@ -107,11 +106,11 @@ test "a delegation can't tell that another is absent, or has been reminded" with
 test "a delegation can't tell what the chair has bundled" with scenarios {
   set_time_limit(5m)
   two_worlds.run(play, worlds => {
-    hall = in_session()
+    hall = with_mixed_answers()
     bundling = Server.bundles.create(Details { name: "Control", article_ids: [4, 5] })
     _ = worlds.secretly(
       owner: hall.chair,
-      outsiders: [copy hall.chile],
+      outsiders: [hall.chile()],
       () => hall.chair.post_call(bundling),
     )
     hall.chair.send(Server.articles.add("6 Review"))
@@ -121,10 +120,10 @@ test "a delegation can't tell what the chair has bundled" with scenarios {
 
 // These calls only get anywhere with what has been seen, so two_worlds can't make them up.
 fn act_as_chile(hall: Hall) {
-  answer(hall.chile, "5", by(7))
-  hall.chile.send(Server.answers.clear(lines(hall.chile, ["2", "4"])))
+  answer(hall.chile(), "5", by(7))
+  hall.chile().send(Server.answers.clear(lines(hall.chile(), ["2", "4"])))
   hall.chair.send(Server.people.invite("Ann", "ann@example.com", Place { role: :delegate }))
-  try_chairs_work(hall.chair, hall.chile, 403)
+  try_chairs_work(hall.chair, hall.chile(), 403)
 }
 
 // Each of these would succeed if the chair sent it.

@@ -3,7 +3,7 @@ import test_tabs { css }
 import server/scenarios { TestClient, kill, start, wait }
 import ./account { joined }
 import ./bundles { Details }
-import ./fixtures { agenda, answer, by, in_session, march, pick, publish, set_zone }
+import ./fixtures { agenda, answer, by, march, pick, publish, set_zone, with_mixed_answers }
 import ./main { play }
 import ./people { invited }
 import ./state { Heading }
@@ -17,36 +17,37 @@ fn item_titles(reader: TestClient, day: Int) -> List<Text> {
 
 test "delegations read an agenda in the chair's order, and someone with no seat can't" {
   play(() => {
-    hall = in_session()
+    hall = with_mixed_answers()
     publish(hall.chair, 4, [pick(hall.chair, "Inspection"), pick(hall.chair, "Scope")])
-    expect item_titles(hall.norway, 4) == ["Inspection", "Scope"] and agenda(hall.norway, 3) is none
+    expect item_titles(hall.norway(), 4) == ["Inspection", "Scope"]
+      and agenda(hall.norway(), 3) is none
     expect agenda(joined("mal"), 4) fails e and e.kind is :forbidden
   })
 }
 
 test "nothing goes on an agenda before it can open, unless the chair says so" {
   play(() => {
-    hall = in_session()
+    hall = with_mixed_answers()
     early = pick(hall.chair, each("Inspection", "Catch limits", "Disputes"))
     expect publish(hall.chair, 3, [copy early]) fails e
       and e.message.starts_with("Not everyone expects")
     publish(hall.chair, 3, [Pick { ..early, is_forced: true }])
-    expect item_titles(hall.chile, 3) == [copy early.item.title]
+    expect item_titles(hall.chile(), 3) == [copy early.item.title]
   })
 }
 
 test "an agenda is refused if a delegation has lost its instructions since the chair looked" {
   play(() => {
-    hall = in_session()
+    hall = with_mixed_answers()
     scope = pick(hall.chair, "Scope")
-    answer(hall.norway, "1", by(20))
+    answer(hall.norway(), "1", by(20))
     expect publish(hall.chair, 2, [scope]) fails e and e.message.contains("“Scope”")
   })
 }
 
 test "an agenda can't be empty, repeat an article or have part of a bundle" {
   play(() => {
-    chair = in_session().chair
+    chair = with_mixed_answers().chair
     var part = pick(chair, "Catch limits")
     part.item.articles.truncate(1)
     part.is_forced = true
@@ -59,25 +60,25 @@ test "an agenda can't be empty, repeat an article or have part of a bundle" {
 
 test "a published agenda doesn't follow the board, and a new version may keep its items" {
   play(() => {
-    hall = in_session()
+    hall = with_mixed_answers()
     catch_limits = pick(hall.chair, "Catch limits")
     publish(hall.chair, 9, [copy catch_limits])
-    first = agenda(hall.chile, 9)
-    answer(hall.fiji, "2", by(20))
+    first = agenda(hall.chile(), 9)
+    answer(hall.fiji(), "2", by(20))
     hall.chair.send(
       Server.articles.remove(Seen.of(copy hall.chair.send(Server.articles.list())[2]))
     )
-    expect agenda(hall.chile, 9) == first
+    expect agenda(hall.chile(), 9) == first
 
     publish(hall.chair, 9, [pick(hall.chair, "Scope"), catch_limits])
-    expect item_titles(hall.chile, 9) == ["Scope", "Catch limits"]
-      and agenda(hall.chile, 9)?.version == 2
+    expect item_titles(hall.chile(), 9) == ["Scope", "Catch limits"]
+      and agenda(hall.chile(), 9)?.version == 2
   })
 }
 
 test "a chair can't replace or withdraw a version that they haven't seen" {
   play(() => {
-    chair = in_session().chair
+    chair = with_mixed_answers().chair
     publish(chair, 4, [pick(chair, "Scope")])
     first = agenda(chair, 4) else never
     publish(chair, 4, [pick(chair, "Inspection")])
@@ -96,12 +97,12 @@ test "a chair can't replace or withdraw a version that they haven't seen" {
 
 test "only a chair can change an agenda, and only until its day is over" {
   play(() => {
-    hall = in_session()
+    hall = with_mixed_answers()
     scope = pick(hall.chair, "Scope")
     publish(hall.chair, 1, [copy scope])
-    withdrawing = Server.agendas.withdraw(Seen.of(agenda(hall.chile, 1) else never))
-    expect publish(hall.chile, 1, [copy scope]) fails e and e.kind is :forbidden
-    expect hall.chile.send(withdrawing) fails e and e.kind is :forbidden
+    withdrawing = Server.agendas.withdraw(Seen.of(agenda(hall.chile(), 1) else never))
+    expect publish(hall.chile(), 1, [copy scope]) fails e and e.kind is :forbidden
+    expect hall.chile().send(withdrawing) fails e and e.kind is :forbidden
     wait(15h)
     expect publish(hall.chair, 1, [scope]) fails e and e.message.starts_with("That day has passed")
     expect hall.chair.send(withdrawing) fails e and e.message.starts_with("That day has passed")
@@ -110,7 +111,7 @@ test "only a chair can change an agenda, and only until its day is over" {
 
 test "setting the time zone back doesn't reopen an agenda" {
   play(() => {
-    chair = in_session().chair
+    chair = with_mixed_answers().chair
     scope = pick(chair, "Scope")
     for day in [1, 2] { publish(chair, day, [copy scope]) }
     wait(3h)  // It's now the 2nd in Kiritimati, and still the 1st in the other zones here.
@@ -131,7 +132,7 @@ test "setting the time zone back doesn't reopen an agenda" {
 
 test "setting the time zone back frees a day that had no agenda" {
   play(() => {
-    chair = in_session().chair
+    chair = with_mixed_answers().chair
     wait(16h)  // It's now the 2nd in UTC, and the evening of the 1st in Lima.
     set_zone(chair, "America/Lima")
     publish(chair, 1, [pick(chair, "Scope")])
@@ -144,8 +145,8 @@ test "setting the time zone back frees a day that had no agenda" {
 
 test "a delegate sees each agenda as it's published, with their own answers" with test_tabs {
   play(() => {
-    hall = in_session()
-    tab = hall.chile.open_tab("/agenda")
+    hall = with_mixed_answers()
+    tab = hall.chile().open_tab("/agenda")
     expect tab.is_visible("No agenda has been published for the days ahead.")
     publish(hall.chair, 9, [pick(hall.chair, "Catch limits")])
     publish(hall.chair, 2, [pick(hall.chair, "Scope")])
@@ -162,24 +163,24 @@ test "a delegate sees each agenda as it's published, with their own answers" wit
 
 test "the chair is warned when an answer undercuts an agenda, and withdraws it" with test_tabs {
   play(() => {
-    hall = in_session()
+    hall = with_mixed_answers()
     publish(hall.chair, 9, [pick(hall.chair, "Scope"), pick(hall.chair, "Catch limits")])
     tab = hall.chair.open_tab("/agenda")
     expect tab.count(css(".paper .alert")) == 0
-    answer(hall.fiji, "3", by(10))
+    answer(hall.fiji(), "3", by(10))
     wait(5s)
     expect tab.is_visible("Not everyone expects instructions on Article 3 by this day.")
     expect tab.texts(css(".paper .mark")) == ["Ready now", "From Tue, Mar 2", "From Wed, Mar 10"]
 
     tab.click("Withdraw the agenda for Tue, Mar 9")
     tab.click("Withdraw it")
-    expect agenda(hall.chile, 9) is none
+    expect agenda(hall.chile(), 9) is none
   })
 }
 
 test "overdue word is flagged on an agenda, and left out of a new draft" with test_tabs {
   play(() => {
-    chair = in_session().chair
+    chair = with_mixed_answers().chair
     publish(chair, 6, [pick(chair, "Inspection")])
     wait(96h)
     tab = chair.open_tab("/agenda")
@@ -194,10 +195,10 @@ test "overdue word is flagged on an agenda, and left out of a new draft" with te
 
 test "an agenda is filed under earlier days once its day is over" with test_tabs {
   play(() => {
-    hall = in_session()
+    hall = with_mixed_answers()
     for day in 1..=3 { publish(hall.chair, day, [pick(hall.chair, "Scope")]) }
     wait(48h)
-    tab = hall.fiji.open_tab("/agenda")
+    tab = hall.fiji().open_tab("/agenda")
     tab.click("Earlier days")
     expect tab.texts(css("main > .paper h2")) == ["Wednesday, March 3, 2027 today"]
     expect tab.texts(css("details h2")) == ["Tuesday, March 2, 2027", "Monday, March 1, 2027"]
@@ -207,7 +208,7 @@ test "an agenda is filed under earlier days once its day is over" with test_tabs
 test "an agenda that an earlier time zone fixed is shown, but not offered for change"
     with test_tabs {
   play(() => {
-    chair = in_session().chair
+    chair = with_mixed_answers().chair
     for day in [1, 2] { publish(chair, day, [pick(chair, "Scope")]) }
     wait(16h)
     set_zone(chair, "America/Lima")
@@ -223,7 +224,7 @@ test "an agenda that an earlier time zone fixed is shown, but not offered for ch
 
 test "a draft starts with what can open, and the chair orders and publishes it" with test_tabs {
   play(() => {
-    hall = in_session()
+    hall = with_mixed_answers()
     tab = hall.chair.open_tab("/board?day=2027-03-09")
     tab.click("Draft the agenda")
     expect tab.texts(css("form .item-summary b")) == ["Scope", "Inspection", "Catch limits"]
@@ -231,9 +232,9 @@ test "a draft starts with what can open, and the chair orders and publishes it" 
     tab.focus(css("form li:last-child button:first-of-type"))
     for key in ["space", "up", "space"] { tab.press(key) }
     tab.type("Note to delegations (optional)", "Room 4, from ten")
-    expect agenda(hall.fiji, 9) is none
+    expect agenda(hall.fiji(), 9) is none
     tab.click("Publish")
-    expect item_titles(hall.fiji, 9) == ["Catch limits", "Scope"]
+    expect item_titles(hall.fiji(), 9) == ["Catch limits", "Scope"]
     expect tab.address() == "/agenda" and tab.is_visible("Room 4, from ten")
     tab.click("Revise the agenda for Tue, Mar 9")
     expect tab.value("Note to delegations (optional)") == "Room 4, from ten"
@@ -242,40 +243,40 @@ test "a draft starts with what can open, and the chair orders and publishes it" 
 
 test "the chair is asked before opening something early, but only once" with test_tabs {
   play(() => {
-    hall = in_session()
+    hall = with_mixed_answers()
     tab = hall.chair.open_tab("/agenda")
     tab.click("Draft tomorrow's")
     tab.click("Add Disputes")
     tab.click("Publish")
     expect tab.is_visible("Not everyone expects instructions on “Disputes” by that day.")
-    expect agenda(hall.fiji, 2) is none
+    expect agenda(hall.fiji(), 2) is none
     tab.click("Publish anyway")
-    expect item_titles(hall.fiji, 2) == ["Scope", "Disputes"]
+    expect item_titles(hall.fiji(), 2) == ["Scope", "Disputes"]
 
     tab.click("Revise the agenda for Tue, Mar 2")
     tab.click("Take off Scope")
     tab.click("Publish")
-    expect item_titles(hall.fiji, 2) == ["Disputes"]
+    expect item_titles(hall.fiji(), 2) == ["Disputes"]
   })
 }
 
 test "a draft doesn't replace another chair's agenda without saying so" with test_tabs {
   play(() => {
-    hall = in_session()
+    hall = with_mixed_answers()
     tab = invited("vice", :chair).0.open_tab("/agenda/2027-03-04")
     publish(hall.chair, 4, [pick(hall.chair, "Inspection")])
     wait(5s)
     expect tab.is_visible("This replaces version 1, which has “Inspection”.")
     tab.click("Publish")
-    expect item_titles(hall.fiji, 4) == ["Inspection"]
+    expect item_titles(hall.fiji(), 4) == ["Inspection"]
     tab.click("Publish")
-    expect item_titles(hall.fiji, 4) == ["Scope", "Inspection"]
+    expect item_titles(hall.fiji(), 4) == ["Scope", "Inspection"]
   })
 }
 
 test "a draft doesn't replace another chair's note without showing it" with test_tabs {
   play(() => {
-    chair = in_session().chair
+    chair = with_mixed_answers().chair
     scope = pick(chair, "Scope")
     publish(chair, 4, [copy scope])
     tab = invited("vice", :chair).0.open_tab("/agenda/2027-03-04")
@@ -291,12 +292,12 @@ type Revision = add_note | reorder | add_to_bundle | retitle
 test "whatever a colleague publishes, a draft shows all of it that delegations read"
     with test_tabs {
   play(() => {
-    hall = in_session()
+    hall = with_mixed_answers()
     publish(hall.chair, 9, [pick(hall.chair, "Scope"), pick(hall.chair, "Catch limits")])
     drafter = invited("vice", :chair).0.open_tab("/agenda/2027-03-09")
     revise(hall.chair, each(Revision.add_note, :reorder, :add_to_bundle, :retitle))
     wait(5s)
-    wording = hall.chile.open_tab("/agenda").texts(css(".note, h3, .paper li p > :first-child"))
+    wording = hall.chile().open_tab("/agenda").texts(css(".note, h3, .paper li p > :first-child"))
     expect wording.size >= 5
     var unread = drafter.screen()
     for line in wording {
@@ -330,7 +331,7 @@ fn revise(chair: TestClient, revision: Revision) {
 
 test "a draft says so if a colleague withdraws the agenda that it began from" with test_tabs {
   play(() => {
-    chair = in_session().chair
+    chair = with_mixed_answers().chair
     publish(chair, 4, [pick(chair, "Scope")])
     tab = invited("vice", :chair).0.open_tab("/agenda/2027-03-04")
     chair.send(Server.agendas.withdraw(Seen.of(agenda(chair, 4) else never)))
@@ -342,7 +343,7 @@ test "a draft says so if a colleague withdraws the agenda that it began from" wi
 
 test "a glance at the board doesn't lose a draft" with test_tabs {
   play(() => {
-    tab = in_session().chair.open_tab("/agenda/2027-03-02")
+    tab = with_mixed_answers().chair.open_tab("/agenda/2027-03-02")
     tab.click("Add Inspection")
     tab.click("Board")
     if tab.address() == "/board" { tab.back() }
@@ -356,7 +357,7 @@ type DraftEdit = add | take_off | reorder | write_note
 // does.
 test "no edit to a draft is lost by leaving, unless the chair agrees" with test_tabs {
   play(() => {
-    tab = in_session().chair.open_tab("/board?day=2027-03-04")
+    tab = with_mixed_answers().chair.open_tab("/board?day=2027-03-04")
     tab.click("Draft the agenda")
     match each(DraftEdit.add, :take_off, :reorder, :write_note) {
       :add => tab.click("Add Disputes")
@@ -382,9 +383,9 @@ test "no edit to a draft is lost by leaving, unless the chair agrees" with test_
 
 test "the chair isn't asked about a draft that's untouched, or that they cancel" with test_tabs {
   play(() => {
-    hall = in_session()
+    hall = with_mixed_answers()
     tab = hall.chair.open_tab("/agenda/2027-03-02")
-    answer(hall.fiji, "4", :ready)
+    answer(hall.fiji(), "4", :ready)
     wait(5s)
     tab.click("Board")
     tab.click("Draft the agenda")
@@ -396,18 +397,18 @@ test "the chair isn't asked about a draft that's untouched, or that they cancel"
 
 test "an agenda is published once, even if the reply is lost" with test_tabs {
   play(() => {
-    hall = in_session()
+    hall = with_mixed_answers()
     tab = hall.chair.open_tab("/agenda/2027-03-02")
     tab.set_network(:lost_reply(1))
     tab.click("Publish")
     wait(45s)
-    expect agenda(hall.fiji, 2)?.version == 1 and tab.address() == "/agenda"
+    expect agenda(hall.fiji(), 2)?.version == 1 and tab.address() == "/agenda"
   })
 }
 
 test "the chair's printout of an agenda has none of the dates" with test_tabs {
   play(() => {
-    chair = in_session().chair
+    chair = with_mixed_answers().chair
     publish(chair, 4, [pick(chair, "Inspection")])
     tab = chair.open_tab("/agenda")
     expect tab.is_visible("From Thu, Mar 4")

@@ -3,7 +3,7 @@ import tasks
 import test_tabs { css }
 import server/scenarios { TestClient, anonymous, checkpoint, kill, start, wait }
 import ./account { joined, mailed_code, signed_in }
-import ./fixtures { answer, answering, by, convene, lines, seated, stances }
+import ./fixtures { answer, answering, by, lines, seated, stances, with_no_answers }
 import ./main { play }
 import ./state { Heading }
 import ./conference { Details }
@@ -15,22 +15,22 @@ with scenarios
 
 test "a delegation's answers are shared by its delegates, and by nobody else" {
   play(() => {
-    hall = convene()
-    _ = hall.chile.send(Server.answers.give(lines(hall.chile, ["1", "3"]), :ready, ""))
-    answer(hall.chile, "2", by(4))
-    answer(hall.fiji, "2", :no_concern)
+    hall = with_no_answers()
+    _ = hall.chile().send(Server.answers.give(lines(hall.chile(), ["1", "3"]), :ready, ""))
+    answer(hall.chile(), "2", by(4))
+    answer(hall.fiji(), "2", :no_concern)
     expect stances(seated(hall.chair, "carlos", "Chile")) == [:ready, by(4), :ready, none, none]
-    expect stances(hall.fiji) == [none, :no_concern, none, none, none]
+    expect stances(hall.fiji()) == [none, :no_concern, none, none, none]
 
-    hall.chile.send(Server.answers.clear(lines(hall.chile, ["2", "3"])))
-    expect stances(hall.chile) == [:ready, none, none, none, none]
-    expect stances(hall.fiji) == [none, :no_concern, none, none, none]
+    hall.chile().send(Server.answers.clear(lines(hall.chile(), ["2", "3"])))
+    expect stances(hall.chile()) == [:ready, none, none, none, none]
+    expect stances(hall.fiji()) == [none, :no_concern, none, none, none]
   })
 }
 
 test "an answer that lists an article twice is refused" {
   play(() => {
-    chile = convene().chile
+    chile = with_no_answers().chile()
     line = copy lines(chile, ["1"]).value[0]
     seen = Seen.of(List.filled(each(2, 1_000), line))
     twice = "Article 1 is listed twice."
@@ -42,63 +42,64 @@ test "an answer that lists an article twice is refused" {
 
 test "neither the chair nor a stranger can answer" {
   play(() => {
-    hall = convene()
-    call = answering(hall.chile, "1", :ready)
+    hall = with_no_answers()
+    call = answering(hall.chile(), "1", :ready)
     expect hall.chair.send(call) fails e and e.message == "A chair can't answer for a delegation."
     expect joined("mal").send(call) fails e and e.kind is :forbidden
     expect anonymous().send(call) fails e and e.kind is :signed_out
-    expect stances(hall.chile)[0] is none
+    expect stances(hall.chile())[0] is none
   })
 }
 
 test "word can be awaited today, but not on a day that has passed in the hall" {
   play(() => {
-    hall = convene()
+    hall = with_no_answers()
     saved = hall.chair.send(Server.conference.details())
     _ = hall.chair.send(Server.conference.change([], Edit.of(saved, Details {
       ..saved,
       zone: "Pacific/Fiji",
     })))
 
-    answer(hall.chile, "1", by(1))
+    answer(hall.chile(), "1", by(1))
     wait(4h)  // It's now one in the afternoon in UTC, and after midnight in Fiji.
-    expect answer(hall.chile, "2", by(1)) fails e and e.message.starts_with("That day has passed.")
-    answer(hall.chile, "2", by(2))
+    expect answer(hall.chile(), "2", by(1)) fails e
+      and e.message.starts_with("That day has passed.")
+    answer(hall.chile(), "2", by(2))
   })
 }
 
 test "of two colleagues who answer at once, one is saved and the other is told" {
   play(() => {
-    hall = convene()
-    colleagues = [copy hall.chile, seated(hall.chair, "carlos", "Chile")]
-    (seen, wanted) = (lines(hall.chile, ["1"]), [Stance.ready, by(9)])
+    hall = with_no_answers()
+    colleagues = [hall.chile(), seated(hall.chair, "carlos", "Chile")]
+    (seen, wanted) = (lines(hall.chile(), ["1"]), [Stance.ready, by(9)])
     replies = simulate(only: [], () => {
       tasks.map_index(2, i => colleagues[i].post_call(Server.answers.give(seen, wanted[i], "")))
     })
 
     winner = replies.find_where(reply => reply.status() == 200) else never
-    expect stances(hall.chile)[0] == wanted[winner]
+    expect stances(hall.chile())[0] == wanted[winner]
     expect replies[1 - winner].contains("changed since you saw it")
   })
 }
 
 test "an answer that's sent again after a crash doesn't undo a later one" {
   play(() => {
-    hall = convene()
+    hall = with_no_answers()
     (same_call, first) =
-      (hall.chile.with_header("idempotency-key", "k1"), answering(hall.chile, "1", by(4)))
+      (hall.chile().with_header("idempotency-key", "k1"), answering(hall.chile(), "1", by(4)))
     saved = same_call.send(first)
-    answer(hall.chile, "1", :ready)
+    answer(hall.chile(), "1", :ready)
     kill()
     start([])
     expect same_call.send(first) == saved
-    expect stances(hall.chile)[0] is some(:ready)
+    expect stances(hall.chile())[0] is some(:ready)
   })
 }
 
 test "several answers are saved together or not at all, whatever happens to the server" {
   play(() => {
-    chile = convene().chile
+    chile = with_no_answers().chile()
     same_call = chile.with_header("idempotency-key", "k1")
     giving = Server.answers.give(lines(chile, ["1", "3"]), :ready, "")
     _ = simulate(() => same_call.post_call(giving))
@@ -110,29 +111,30 @@ test "several answers are saved together or not at all, whatever happens to the 
 
 test "nobody answers on an article that has been retitled or removed since they saw it" {
   play(() => {
-    hall = convene()
-    answer(hall.fiji, "2", :ready)
-    (on_scope, on_quotas) = (answering(hall.chile, "1", :ready), answering(hall.chile, "2", :ready))
+    hall = with_no_answers()
+    answer(hall.fiji(), "2", :ready)
+    (on_scope, on_quotas) =
+      (answering(hall.chile(), "1", :ready), answering(hall.chile(), "2", :ready))
     [scope, quotas, ..] = hall.chair.send(Server.articles.list()) else never
     retitling = Edit.of(scope.heading, Heading { number: "1", title: "Whaling" })
     _ = hall.chair.send(Server.articles.change(scope.id, retitling))
     hall.chair.send(Server.articles.remove(Seen.of(quotas)))
-    expect hall.chile.send(on_scope) fails e and e.code == "changed_elsewhere"
-    expect hall.chile.send(on_quotas) fails e and e.message == "That article has been removed."
+    expect hall.chile().send(on_scope) fails e and e.code == "changed_elsewhere"
+    expect hall.chile().send(on_quotas) fails e and e.message == "That article has been removed."
   })
 }
 
 test "a delegate who has been moved can't answer from their old screen, or read it again" {
   play(() => {
-    hall = convene()
-    answer(hall.chile, "2", by(4))
-    for_chile = answering(hall.chile, "1", :ready)
+    hall = with_no_answers()
+    answer(hall.chile(), "2", by(4))
+    for_chile = answering(hall.chile(), "1", :ready)
     everyone = hall.chair.send(Server.people.list())
     carla = everyone.first_where(it => it.name == "carla") else never
     fijis_seat = everyone.first_where(it => it.name == "filipe")?.place else never
     _ = hall.chair.send(Server.people.move(carla.id, Edit.of(carla.place, fijis_seat)))
-    expect hall.chile.send(for_chile) fails e and e.code == "changed_elsewhere"
-    expect stances(hall.chile).all(stance => stance is none)
+    expect hall.chile().send(for_chile) fails e and e.code == "changed_elsewhere"
+    expect stances(hall.chile()).all(stance => stance is none)
   })
 }
 
@@ -140,9 +142,9 @@ test "a delegate who has been moved can't answer from their old screen, or read 
 
 test "a delegate gives each kind of answer, and sees them counted" with test_tabs {
   play(() => {
-    hall = convene()
-    answer(hall.fiji, "5", :ready)
-    tab = hall.chile.open_tab("/")
+    hall = with_no_answers()
+    answer(hall.fiji(), "5", :ready)
+    tab = hall.chile().open_tab("/")
     tab.click("Ready on Article 1")
     tab.click("Ready on Article 4")
     tab.click("No concern on Article 3")
@@ -178,11 +180,11 @@ test "two delegates with one name are told apart by address, which no other dele
     with test_tabs {
   set_time_limit(2m)
   play(() => {
-    hall = convene()
+    hall = with_no_answers()
     answer(ann_rojas(hall.chair, "ann"), "1", :ready)
     answer(ann_rojas(hall.chair, "other"), "2", by(4))
     authors = ["Ann Rojas (ann@example.com), ", "Ann Rojas (other@example.com), "]
-    (ours, chairs) = (hall.chile.open_tab("/answers"), hall.chair.open_tab("/survey"))
+    (ours, chairs) = (hall.chile().open_tab("/answers"), hall.chair.open_tab("/survey"))
     is_phone = each(false, true)
     if is_phone {
       for tab in [ours, chairs] { tab.resize(390, 740) }
@@ -197,7 +199,7 @@ test "two delegates with one name are told apart by address, which no other dele
 
     expect not ours.overflows_horizontally(css(".data-table"))
 
-    theirs = hall.fiji.open_tab("/answers")
+    theirs = hall.fiji().open_tab("/answers")
     theirs.visit("/agenda")
     expect theirs.received_text().contains("Quotas")
     for secret in ["Rojas", "ann@", "other@"] { expect not theirs.received_text().contains(secret) }
@@ -206,8 +208,8 @@ test "two delegates with one name are told apart by address, which no other dele
 
 test "an answer keeps its author's address after they've been moved and disabled" {
   play(() => {
-    hall = convene()
-    answer(hall.chile, "1", :ready)
+    hall = with_no_answers()
+    answer(hall.chile(), "1", :ready)
     carla = hall.chair.send(Server.people.list()).first_where(it => it.name == "carla") else never
     _ = hall.chair.send(Server.people.move(carla.id, Edit.of(carla.place, people.Place {
       role: :delegate,
@@ -222,26 +224,26 @@ test "an answer keeps its author's address after they've been moved and disabled
 
 test "a delegate answers on several articles at once, and takes one back" with test_tabs {
   play(() => {
-    hall = convene()
-    tab = hall.chile.open_tab("/answers")
+    hall = with_no_answers()
+    tab = hall.chile().open_tab("/answers")
     for row in [2, 4] { tab.click(css("tbody tr:nth-child({row}) input")) }
     tab.click("Awaiting… on 2 selected articles")
     tab.type("We expect instructions by", "2027-03-04")
     tab.click("Save")
-    expect stances(hall.chile) == [none, by(4), none, by(4), none]
+    expect stances(hall.chile()) == [none, by(4), none, by(4), none]
 
     tab.click(css("tbody tr:nth-child(4) input"))
     tab.click("Take back on 1 selected article")
-    expect stances(hall.chile) == [none, by(4), none, none, none]
+    expect stances(hall.chile()) == [none, by(4), none, none, none]
   })
 }
 
 test "word becomes overdue at midnight, on a screen that was left open" with test_tabs {
   play(() => {
-    hall = convene()
-    answer(hall.chile, "1", by(1))
+    hall = with_no_answers()
+    answer(hall.chile(), "1", by(1))
     wait(14h + 50m)
-    tab = hall.chile.open_tab("/answers")
+    tab = hall.chile().open_tab("/answers")
     expect tab.is_visible("Word by Mon, Mar 1")
     wait(11m)
     expect tab.is_visible("Was due Mon, Mar 1")
@@ -251,21 +253,21 @@ test "word becomes overdue at midnight, on a screen that was left open" with tes
 
 test "a delegate is stopped once if a colleague has just answered" with test_tabs {
   play(() => {
-    hall = convene()
+    hall = with_no_answers()
     tab = seated(hall.chair, "carlos", "Chile").open_tab("/answers")
     tab.hide()
-    answer(hall.chile, "1", by(9))
+    answer(hall.chile(), "1", by(9))
     tab.show()
     tab.click("Ready on Article 1")
-    expect tab.has_text(css("body"), "has changed since") and stances(hall.chile)[0] == by(9)
+    expect tab.has_text(css("body"), "has changed since") and stances(hall.chile())[0] == by(9)
     tab.click("Ready on Article 1")
-    expect stances(hall.chile)[0] is some(:ready)
+    expect stances(hall.chile())[0] is some(:ready)
   })
 }
 
 test "an answer is saved without complaint, whatever the network does" with test_tabs {
   play(() => {
-    tab = convene().chile.open_tab("/answers")
+    tab = with_no_answers().chile().open_tab("/answers")
     tab.set_network(each(:lost_request(1), :lost_reply(1), :repeat(5s)))
     tab.click("Ready on Article 1")
     wait(45s)

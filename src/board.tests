@@ -3,8 +3,8 @@ import test_tabs { BrowserTab, css }
 import server/scenarios { TestClient, kill, start, wait }
 import ./account { signed_in }
 import ./fixtures {
-  Pair, answer, answering, bundle, by, convene, convene_in_january, in_session, january, march,
-  stances, waiting_on_nauru, by_january,
+  Hall, answer, answer_in_order, answering, bundle, by, by_january, january, march, stances,
+  waiting_on_chile, waiting_on_nauru, with_mixed_answers, with_no_answers,
 }
 import ./main { play }
 
@@ -18,7 +18,7 @@ fn topic(chair: TestClient, title: Str) -> Topic {
 
 test "the board dates each bundle and lone article, soonest first, and does after a restart" {
   play(() => {
-    chair = in_session().chair
+    chair = with_mixed_answers().chair
     kill()
     start([])
     expect topics(chair).map(it => (copy it.item.title, it.opening, it.outlook)) == [
@@ -32,7 +32,7 @@ test "the board dates each bundle and lone article, soonest first, and does afte
 
 test "the board says who is holding each topic up, the longest wait first" {
   play(() => {
-    chair = in_session().chair
+    chair = with_mixed_answers().chair
     expect topic(chair, "Scope").holdups.is_empty()
     expect topic(chair, "Catch limits").holdups == [
       Holdup { stance: by(9), delegations: ["Fiji", "Norway"] },
@@ -48,7 +48,7 @@ test "the board says who is holding each topic up, the longest wait first" {
 
 test "a new delegation leaves everything undated, until it answers or is removed" {
   play(() => {
-    chair = in_session().chair
+    chair = with_mixed_answers().chair
     chair.send(Server.delegations.add("Tonga"))
     expect topics(chair).all(it => it.opening is :undated)
     expect topic(chair, "Catch limits").holdups[0].delegations == ["Tonga"]
@@ -59,7 +59,7 @@ test "a new delegation leaves everything undated, until it answers or is removed
 
 test "a delegation that's removed no longer holds anything up" {
   play(() => {
-    chair = in_session().chair
+    chair = with_mixed_answers().chair
     fiji = copy chair.send(Server.delegations.list())[1]
     chair.send(Server.delegations.remove(Seen.of(fiji)))
     expect topic(chair, "Inspection").opening is :now
@@ -68,14 +68,14 @@ test "a delegation that's removed no longer holds anything up" {
 
 test "as the days pass, a topic comes up, becomes overdue, and is clear once word comes" {
   play(() => {
-    hall = in_session()
+    hall = with_mixed_answers()
     for expected in [Outlook.later, :later, :clear, :clear, :overdue] {
       expect topic(hall.chair, "Inspection").outlook == expected
       wait(24h)
     }
 
     expect topic(hall.chair, "Inspection").opening == :on(march(4))
-    answer(hall.fiji, "4", :ready)
+    answer(hall.fiji(), "4", :ready)
     expect topic(hall.chair, "Inspection").outlook is :clear
     expect hall.chair.send(Server.board.for_day(march(5))).day == march(7)
   })
@@ -83,18 +83,18 @@ test "as the days pass, a topic comes up, becomes overdue, and is clear once wor
 
 test "a delegate can't read the board" {
   play(() => {
-    expect topics(convene().chile) fails e and e.kind is :forbidden
+    expect topics(with_no_answers().chile()) fails e and e.kind is :forbidden
   })
 }
 
 test "a split isn't made if new answers have changed what it would gain" {
   play(() => {
-    hall = in_session()
+    hall = with_mixed_answers()
     splitting = Server.board.split_off(Seen.of(copy topic(hall.chair, "Catch limits").splits[0]))
-    expect hall.chile.send(splitting) fails e and e.kind is :forbidden
-    answer(hall.chile, "2", by(8))
+    expect hall.chile().send(splitting) fails e and e.kind is :forbidden
+    answer(hall.chile(), "2", by(8))
     expect hall.chair.send(splitting) fails e and e.code == "changed_elsewhere"
-    answer(hall.chile, "2", by(9))
+    answer(hall.chile(), "2", by(9))
     expect hall.chair.send(splitting) fails e and e.message.contains("would no longer help")
     expect topic(hall.chair, "Catch limits").articles.size == 2
   })
@@ -102,12 +102,12 @@ test "a split isn't made if new answers have changed what it would gain" {
 
 test "a concluded article can't be answered on or bundled" {
   play(() => {
-    hall = in_session()
-    late_answer = answering(hall.chile, "1", :no_concern)
+    hall = with_mixed_answers()
+    late_answer = answering(hall.chile(), "1", :no_concern)
     concluding = Server.board.conclude(Seen.of(topic(hall.chair, "Scope").item))
-    expect hall.chile.send(concluding) fails e and e.kind is :forbidden
+    expect hall.chile().send(concluding) fails e and e.kind is :forbidden
     hall.chair.send(concluding)
-    expect hall.chile.send(late_answer) fails e and e.message == "Article 1 has been concluded."
+    expect hall.chile().send(late_answer) fails e and e.message == "Article 1 has been concluded."
     expect bundle(hall.chair, "General", [1, 4]) fails e
       and e.message == "Article 1 has been concluded."
   })
@@ -115,7 +115,7 @@ test "a concluded article can't be answered on or bundled" {
 
 test "an article isn't concluded alone if it has been bundled since the chair looked" {
   play(() => {
-    chair = in_session().chair
+    chair = with_mixed_answers().chair
     concluding = Server.board.conclude(Seen.of(topic(chair, "Scope").item))
     _ = bundle(chair, "General", [1, 4])
     expect chair.send(concluding) fails e and e.message.contains("wasn't concluded")
@@ -142,7 +142,7 @@ pub fn shades(tab: BrowserTab, outlook: Outlook, row: Int, days: Int) -> Text {
 
 test "the board shows each topic's date, its articles and who it's waiting on" with test_tabs {
   play(() => {
-    tab = in_session().chair.open_tab("/")
+    tab = with_mixed_answers().chair.open_tab("/")
     expect tab.is_visible("What can open tomorrow?") and tab.is_visible("Tuesday, March 2, 2027")
     expect tab.texts(css(".stats dd")) == ["1", "0", "2", "1", "1"]
     expect titles(tab, :clear) == ["Scope Article 1"]
@@ -160,7 +160,7 @@ test "the board shows each topic's date, its articles and who it's waiting on" w
 
 test "the chair looks ahead to another day" with test_tabs {
   play(() => {
-    tab = in_session().chair.open_tab("/board")
+    tab = with_mixed_answers().chair.open_tab("/board")
     tab.click("Thu, Mar 4")
     expect tab.is_visible("What can open on Thu, Mar 4?")
     expect titles(tab, :clear) == ["Scope Article 1", "Inspection Article 4"]
@@ -169,13 +169,13 @@ test "the chair looks ahead to another day" with test_tabs {
 
 test "an open board follows the answers, and sets overdue word apart" with test_tabs {
   play(() => {
-    hall = in_session()
+    hall = with_mixed_answers()
     wait(96h)
     tab = hall.chair.open_tab("/board")
     expect titles(tab, :overdue) == ["Inspection Article 4"]
     expect tab.texts(css(".outlook-overdue .when .mark")) == ["Was due Thu, Mar 4"]
     expect shades(tab, :overdue, 1, 2) == "doubtful doubtful*"
-    answer(hall.fiji, "4", :ready)
+    answer(hall.fiji(), "4", :ready)
     wait(5s)
     expect titles(tab, :clear) == ["Scope Article 1", "Inspection Article 4"]
   })
@@ -183,8 +183,12 @@ test "an open board follows the answers, and sets overdue word apart" with test_
 
 test "the chair splits off one article after another, as the board suggests" with test_tabs {
   play(() => {
-    hall = convene()
-    hall.answer([by(2), by(9), by(4)], [:ready, :ready, :ready], [:ready, :ready, :ready])
+    hall = with_no_answers()
+    answer_in_order(hall.chile(), [by(2), by(9), by(4)])
+    for delegate in [hall.fiji(), hall.norway()] {
+      answer_in_order(delegate, [:ready, :ready, :ready])
+    }
+
     _ = bundle(hall.chair, "Catch limits", [3, 2, 1])
     tab = hall.chair.open_tab("/board")
     expect tab.texts(css(".suggestion p"))
@@ -205,12 +209,12 @@ test "the chair splits off one article after another, as the board suggests" wit
 
 test "a split doesn't promise a day if the rest has overdue word" with test_tabs {
   play(() => {
-    hall = in_session()
+    hall = with_mixed_answers()
     wait(48h)
     tab = hall.chair.open_tab("/board")
     expect tab.texts(css(".suggestion b")) == ["on Tue, Mar 9", "once overdue word comes"]
     expect shades(tab, :later, 1, 2) == "waiting waiting*"
-    answer(hall.fiji, "2", by(4))
+    answer(hall.fiji(), "2", by(4))
     wait(5s)
     expect tab.texts(css(".suggestion b"))
       == ["on Tue, Mar 9", "tomorrow, if overdue word comes too"]
@@ -218,12 +222,12 @@ test "a split doesn't promise a day if the rest has overdue word" with test_tabs
 }
 
 // It's the 9th, and the first few articles are bundled. Chile's word on each is due on these days.
-fn awaiting_chile(due: [Int]) -> Pair {
-  pair = convene_in_january()
-  for index, day in due { answer(pair.chile, "{index + 1}", :awaiting(january(day))) }
-  _ = bundle(pair.chair, "Package", List.filled_by(due.size, index => index + 1))
+fn awaiting_chile(due: [Int]) -> Hall {
+  hall = waiting_on_chile()
+  for index, day in due { answer(hall.chile(), "{index + 1}", :awaiting(january(day))) }
+  _ = bundle(hall.chair, "Package", List.filled_by(due.size, index => index + 1))
   wait(48h)
-  pair
+  hall
 }
 
 pub fn suggestions(tab: BrowserTab) -> List<Text> { tab.texts(css(".suggestion p")) }
@@ -249,12 +253,12 @@ test "the split that would let work begin comes first, and the chair can make ei
 
 test "overdue word is split from what's due today, until that word comes" with test_tabs {
   play(() => {
-    pair = awaiting_chile([8, 9])
-    tab = pair.chair.open_tab("/board?day=2027-01-09")
+    hall = awaiting_chile([8, 9])
+    tab = hall.chair.open_tab("/board?day=2027-01-09")
     expect suggestions(tab) == ["Without Article 1, the rest could open today."]
     expect shades(tab, :overdue, 1, 2) == "after_split* after_split"
 
-    answer(pair.chile, "1", :ready)
+    answer(hall.chile(), "1", :ready)
     wait(5s)
     expect titles(tab, :clear) == ["Package Articles 1, 2"] and suggestions(tab).is_empty()
   })
@@ -279,13 +283,13 @@ test "with two articles overdue, only the one that's due later is split off" wit
 test "a concluded bundle leaves the board, and an article is reopened with its answers"
     with test_tabs {
   play(() => {
-    hall = in_session()
+    hall = with_mixed_answers()
     tab = hall.chair.open_tab("/board")
     tab.click("Options for Catch limits")
     tab.click("Mark as concluded")
     tab.click("Conclude")
     expect titles(tab, :later) == ["Inspection Article 4"]
-    expect stances(hall.fiji) == [:no_concern, by(4), by(3)]
+    expect stances(hall.fiji()) == [:no_concern, by(4), by(3)]
 
     tab.visit("/setup/articles")
     tab.click("Reopen Article 3")
@@ -312,19 +316,19 @@ test "what's undated says what it can't open before, and what's worth chasing co
 
 test "what's undated keeps the treaty's order on a tie, and a date that has come isn't shown" {
   play(() => {
-    trio = waiting_on_nauru()
-    answer(trio.fiji, "2", by_january(14))
-    expect topics(trio.chair).map(it => (copy it.item.title, it.not_before))
+    hall = waiting_on_nauru()
+    answer(hall.fiji(), "2", by_january(14))
+    expect topics(hall.chair).map(it => (copy it.item.title, it.not_before))
       == [("Inspection", none), ("Scope", january(14)), ("Quotas", january(14))]
     wait(120h)
-    expect topics(trio.chair).map(it => (copy it.item.title, it.not_before))
+    expect topics(hall.chair).map(it => (copy it.item.title, it.not_before))
       == [("Scope", none), ("Quotas", none), ("Inspection", none)]
   })
 }
 
 test "a long list of silent delegations is cut short, and the rest are counted" with test_tabs {
   play(() => {
-    chair = convene().chair
+    chair = with_no_answers().chair
     chair.send(Server.delegations.add("Peru\nSamoa\nTonga\nVanuatu"))
     expect chair.open_tab("/board").texts(css(".holdups li"))[0]
       == "Not answered: Chile, Fiji, Norway, Peru, Samoa, and 2 others"
@@ -333,10 +337,10 @@ test "a long list of silent delegations is cut short, and the rest are counted" 
 
 test "the question about a split is withdrawn if an answer makes it pointless" with test_tabs {
   play(() => {
-    hall = in_session()
+    hall = with_mixed_answers()
     tab = hall.chair.open_tab("/board")
     tab.click("Split off Article 3")
-    answer(hall.chile, "2", by(9))
+    answer(hall.chile(), "2", by(9))
     wait(5s)
     expect tab.has_text(css("body"), "This page changed before you could answer")
     expect tab.count(css("dialog, .suggestion")) == 0

@@ -2,7 +2,7 @@ import tasks
 import test_tabs { BrowserTab, css }
 import server/scenarios { wait }
 import ./board { titles }
-import ./fixtures { bundle, convene, in_session, lines }
+import ./fixtures { bundle, lines, pick, with_mixed_answers, with_no_answers }
 import ./main { play }
 import ./people { invited }
 import ./answers
@@ -11,7 +11,7 @@ with scenarios
 
 test "an article is in one bundle at a time, and is free again once that's dissolved" {
   play(() => {
-    chair = convene().chair
+    chair = with_no_answers().chair
     catch_limits = bundle(chair, "Catch limits", [2, 3])
     expect bundle(chair, "Control", [3, 4]) fails e
       and e.message == "Article 3 is already in “Catch limits”."
@@ -22,7 +22,7 @@ test "an article is in one bundle at a time, and is free again once that's disso
 
 test "a bundle takes two different articles that exist" {
   play(() => {
-    chair = convene().chair
+    chair = with_no_answers().chair
     expect bundle(chair, "Control", [4, 99]) fails e and e.kind is :not_found
     expect bundle(chair, "Control", each<List<Int>>([], [1], [1, 1], [1, 2, 1])) fails e
       and e.message == "Choose at least two articles."
@@ -31,7 +31,7 @@ test "a bundle takes two different articles that exist" {
 
 test "of two chairs who bundle the same article at once, just one succeeds" {
   play(() => {
-    chairs = [convene().chair, invited("vice", :chair).0]
+    chairs = [with_no_answers().chair, invited("vice", :chair).0]
     wanted = [
       Details { name: "Catch", article_ids: [2, 3] },
       Details { name: "Control", article_ids: [3, 4] },
@@ -46,7 +46,7 @@ test "of two chairs who bundle the same article at once, just one succeeds" {
 
 test "a removed article leaves its bundle, and a bundle of one is dissolved" {
   play(() => {
-    chair = convene().chair
+    chair = with_no_answers().chair
     seen = bundle(chair, "Catch limits", [1, 2, 3])
     treaty = chair.send(Server.articles.list())
     chair.send(Server.articles.remove(Seen.of(treaty[0])))
@@ -59,33 +59,33 @@ test "a removed article leaves its bundle, and a bundle of one is dissolved" {
 
 test "a delegate can't make or dissolve a bundle" {
   play(() => {
-    hall = convene()
-    expect bundle(hall.chile, "Ours", [1, 2]) fails e and e.kind is :forbidden
+    hall = with_no_answers()
+    expect bundle(hall.chile(), "Ours", [1, 2]) fails e and e.kind is :forbidden
     dissolving = Server.bundles.dissolve(Seen.of(bundle(hall.chair, "Catch limits", [2, 3])))
-    expect hall.chile.send(dissolving) fails e and e.kind is :forbidden
+    expect hall.chile().send(dissolving) fails e and e.kind is :forbidden
   })
 }
 
 // ## Through the page
 
-fn pick(tab: BrowserTab, article: Str) {
+fn choose_article(tab: BrowserTab, article: Str) {
   tab.type("Articles", article)
   tab.click(css("[role=option]", showing: article))
 }
 
 test "the chair sees a bundle's date before saving it" with test_tabs {
   play(() => {
-    tab = in_session().chair.open_tab("/board")
+    tab = with_mixed_answers().chair.open_tab("/board")
     tab.click("New bundle")
     tab.type("Name", "General")
-    pick(tab, "Scope")
+    choose_article(tab, "Scope")
     expect tab.texts(css("dialog .mark")) == ["Ready now"]
     tab.click("Save")
     expect tab.is_visible("Choose at least two articles.")
 
     tab.type("Articles", "Quotas")
     expect tab.count(css("[role=option]", showing: "2 Quotas")) == 0
-    pick(tab, "Inspection")
+    choose_article(tab, "Inspection")
     expect tab.texts(css("dialog .mark")) == ["From Thu, Mar 4"]
     tab.click("Save")
     expect titles(tab, :clear).is_empty()
@@ -95,11 +95,11 @@ test "the chair sees a bundle's date before saving it" with test_tabs {
 
 test "the chair adds to a bundle, and then dissolves it" with test_tabs {
   play(() => {
-    hall = in_session()
+    hall = with_mixed_answers()
     tab = hall.chair.open_tab("/board")
     tab.click("Options for Catch limits")
     tab.click("Change the bundle")
-    pick(tab, "Disputes")
+    choose_article(tab, "Disputes")
     tab.click("Save")
     expect titles(tab, :undated) == ["Catch limits Articles 2, 3, 5"]
 
@@ -112,12 +112,12 @@ test "the chair adds to a bundle, and then dissolves it" with test_tabs {
 
 test "a bundle's form stays open when an answer moves it down the board" with test_tabs {
   play(() => {
-    hall = in_session()
+    hall = with_mixed_answers()
     tab = hall.chair.open_tab("/board")
     tab.click("Options for Catch limits")
     tab.click("Change the bundle")
     tab.type("Name", "Catches")
-    hall.fiji.send(Server.answers.clear(lines(hall.fiji, ["2"])))
+    hall.fiji().send(Server.answers.clear(lines(hall.fiji(), ["2"])))
     wait(5s)
     tab.click("Save")
     expect titles(tab, :undated) == ["Disputes Article 5", "Catches Articles 2, 3"]
@@ -126,12 +126,12 @@ test "a bundle's form stays open when an answer moves it down the board" with te
 
 test "a bundle can still be saved once an article that was picked is concluded" with test_tabs {
   play(() => {
-    chair = in_session().chair
+    chair = with_mixed_answers().chair
     tab = chair.open_tab("/board")
     tab.click("New bundle")
     tab.type("Name", "General")
-    for article in ["Scope", "Inspection", "Disputes"] { pick(tab, article) }
-    chair.send(Server.board.conclude(Seen.of(fixtures.pick(chair, "Scope").item)))
+    for article in ["Scope", "Inspection", "Disputes"] { choose_article(tab, article) }
+    chair.send(Server.board.conclude(Seen.of(pick(chair, "Scope").item)))
     wait(5s)
     tab.click("Save")
     expect titles(tab, :undated) == ["General Articles 4, 5"]
@@ -142,17 +142,17 @@ type Departure = picked_is_concluded | picked_is_removed | member_is_removed
 
 test "a bundle's form saves the articles that it shows, whichever has left" with test_tabs {
   play(() => {
-    chair = convene().chair
+    chair = with_no_answers().chair
     _ = bundle(chair, "Catch limits", [2, 3, 4])
     tab = chair.open_tab("/board")
     tab.click("Options for Catch limits")
     tab.click("Change the bundle")
-    for article in ["Scope", "Disputes"] { pick(tab, article) }
+    for article in ["Scope", "Disputes"] { choose_article(tab, article) }
 
     treaty = chair.send(Server.articles.list())
     departure = each(Departure.picked_is_concluded, :picked_is_removed, :member_is_removed)
     chair.send(match departure {
-      :picked_is_concluded => Server.board.conclude(Seen.of(fixtures.pick(chair, "Scope").item))
+      :picked_is_concluded => Server.board.conclude(Seen.of(pick(chair, "Scope").item))
       :picked_is_removed => Server.articles.remove(Seen.of(treaty[0]))
       :member_is_removed => Server.articles.remove(Seen.of(treaty[1]))
     })
@@ -174,7 +174,7 @@ test "a bundle's form saves the articles that it shows, whichever has left" with
 test "a bundle's form follows a colleague's change to articles that it hasn't touched"
     with test_tabs {
   play(() => {
-    chair = convene().chair
+    chair = with_no_answers().chair
     _ = bundle(chair, "Catch limits", [2, 3, 4])
     tab = chair.open_tab("/board")
     tab.click("Options for Catch limits")

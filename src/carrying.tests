@@ -4,8 +4,8 @@ import test_tabs { BrowserTab, css }
 import server/scenarios { TestClient, kill, start, wait }
 import ./bundles { Details }
 import ./fixtures {
-  answer, bundle, by_january, carrying_over, in_sitting, january, january_agenda, lines,
-  mark_absent, pick, publish_in_january, set_clock, set_zone,
+  answer, bundle, by_january, carrying_over, january, january_agenda, lines, mark_absent, pick,
+  publish_in_january, set_clock, set_zone, with_todays_agenda,
 }
 import ./answers
 import ./main { play }
@@ -71,19 +71,19 @@ const not_later = "Choose a day that's later than this agenda's own."
 
 test "what's unfinished makes a new agenda with no note, and the old one stays as it was" {
   play(() => {
-    pair = in_sitting()
-    todays = january_agenda(pair.chile, 11)
-    conclude(pair.chair, "Inspection")
-    carry(pair.chair, 11, 12)
-    expect listing(pair.chile, 12) == ["Quotas 2,3,4", "Objective 1"]
-    expect january_agenda(pair.chile, 12) is some(made) and made.version == 1 and made.note == ""
-    expect january_agenda(pair.chile, 11) == todays and todays?.version == 1
+    hall = with_todays_agenda()
+    todays = january_agenda(hall.chile(), 11)
+    conclude(hall.chair, "Inspection")
+    carry(hall.chair, 11, 12)
+    expect listing(hall.chile(), 12) == ["Quotas 2,3,4", "Objective 1"]
+    expect january_agenda(hall.chile(), 12) is some(made) and made.version == 1 and made.note == ""
+    expect january_agenda(hall.chile(), 11) == todays and todays?.version == 1
   })
 }
 
 test "it goes ahead of a day's own items, skips what's there, and only goes once" {
   play(() => {
-    chair = in_sitting().chair
+    chair = with_todays_agenda().chair
     publish_in_january(chair, 12, ["Disputes", "Objective"], "Room 4")
     carry(chair, 11, 12)
     expect listing(chair, 12) == ["Inspection 5", "Quotas 2,3,4", "Disputes 6", "Objective 1"]
@@ -94,7 +94,7 @@ test "it goes ahead of a day's own items, skips what's there, and only goes once
 
 test "an item goes over as it's now split and titled" {
   play(() => {
-    chair = in_sitting().chair
+    chair = with_todays_agenda().chair
     todays = january_agenda(chair, 11)
     set_quotas(chair, [2, 4])
     set_heading(chair, 1, Heading { number: "1", title: "Purpose" })
@@ -107,7 +107,7 @@ test "an item goes over as it's now split and titled" {
 
 test "an item's parts go by the numbers that they have now, without those that are finished" {
   play(() => {
-    chair = in_sitting().chair
+    chair = with_todays_agenda().chair
     chair.send(Server.bundles.dissolve(Seen.of(quotas(chair))))
     set_heading(chair, 2, Heading { number: "10", title: "Catches" })
     if each(false, true) {
@@ -124,7 +124,7 @@ test "an item's parts go by the numbers that they have now, without those that a
 
 test "an earlier day's business goes to today but not to yesterday, and outlasts a restart" {
   play(() => {
-    chair = in_sitting().chair
+    chair = with_todays_agenda().chair
     earlier = january_agenda(chair, 11)
     set_clock(january(13), "09:00")
     expect refusal(chair, 11, 12) == too_late
@@ -137,7 +137,7 @@ test "an earlier day's business goes to today but not to yesterday, and outlasts
 
 test "nothing goes to the agenda's own day, or once it's all concluded or removed" {
   play(() => {
-    chair = in_sitting().chair
+    chair = with_todays_agenda().chair
     expect refusal(chair, 11, 11) == not_later
     for title in ["Quotas", "Inspection"] { conclude(chair, title) }
     chair.send(Server.articles.remove(Seen.of(article(chair, 1))))
@@ -151,24 +151,24 @@ test "nothing goes to the agenda's own day, or once it's all concluded or remove
 
 test "only a chair can carry over, and only from an agenda whose day has come" {
   play(() => {
-    pair = in_sitting()
-    expect pair.chile.send(carrying_over(pair.chair, 11, 12)) fails e and e.kind is :forbidden
-    expect pair.chile.send(Server.carrying.preview(january(11), january(12))) fails e
+    hall = with_todays_agenda()
+    expect hall.chile().send(carrying_over(hall.chair, 11, 12)) fails e and e.kind is :forbidden
+    expect hall.chile().send(Server.carrying.preview(january(11), january(12))) fails e
       and e.kind is :forbidden
-    expect january_agenda(pair.chair, 12) is none
+    expect january_agenda(hall.chair, 12) is none
 
-    publish_in_january(pair.chair, 15, ["Disputes"])
-    expect refusal(pair.chair, 15, 16) == "An agenda can't be carried over until its day has come."
-    expect refusal(pair.chair, 10, 16) == "This agenda has been withdrawn."
+    publish_in_january(hall.chair, 15, ["Disputes"])
+    expect refusal(hall.chair, 15, 16) == "An agenda can't be carried over until its day has come."
+    expect refusal(hall.chair, 10, 16) == "This agenda has been withdrawn."
     set_clock(january(15), "00:01")
-    carry(pair.chair, 15, 16)
-    expect listing(pair.chile, 16) == ["Disputes 6"]
+    carry(hall.chair, 15, 16)
+    expect listing(hall.chile(), 16) == ["Disputes 6"]
   })
 }
 
 test "an agenda that an earlier time zone fixed can be carried over from, but not to" {
   play(() => {
-    chair = in_sitting().chair
+    chair = with_todays_agenda().chair
     publish_in_january(chair, 12, ["Disputes"])
     set_clock(january(13), "01:00")
     set_zone(chair, "America/Lima")
@@ -180,7 +180,7 @@ test "an agenda that an earlier time zone fixed can be carried over from, but no
 
 test "an article that has since been bundled brings its whole bundle, and brings it once" {
   play(() => {
-    chair = in_sitting().chair
+    chair = with_todays_agenda().chair
     _ = bundle(chair, "Control", [1, 5, 6])
     carry(chair, 11, 12)
     expect listing(chair, 12) == ["Control 1,5,6", "Quotas 2,3,4"]
@@ -189,7 +189,7 @@ test "an article that has since been bundled brings its whole bundle, and brings
 
 test "what's on the day already is skipped, however it has been bundled since" {
   play(() => {
-    chair = in_sitting().chair
+    chair = with_todays_agenda().chair
     publish_in_january(chair, 12, ["Quotas"])
     set_quotas(chair, each([2, 4], [2, 3, 4, 6]))
     carry(chair, 11, 12)
@@ -199,7 +199,7 @@ test "what's on the day already is skipped, however it has been bundled since" {
 
 test "nothing goes over if the day has just part of a bundle that has to" {
   play(() => {
-    chair = in_sitting().chair
+    chair = with_todays_agenda().chair
     publish_in_january(chair, 12, ["Disputes"])
     set_quotas(chair, [2, 3, 4, 6])
     expect refusal(chair, 11, 12).starts_with("“Quotas” has to go over whole, but Article 6 is on")
@@ -208,25 +208,25 @@ test "nothing goes over if the day has just part of a bundle that has to" {
 
 test "something that can't open on that day only goes over if the chair says so" {
   play(() => {
-    pair = in_sitting()
-    answer(pair.fiji, "3", by_january(14))
-    pair.chile.send(Server.answers.clear(lines(pair.chile, ["1"])))
-    plan = pair.chair.send(Server.carrying.preview(january(11), january(12)))
+    hall = with_todays_agenda()
+    answer(hall.fiji(), "3", by_january(14))
+    hall.chile().send(Server.answers.clear(lines(hall.chile(), ["1"])))
+    plan = hall.chair.send(Server.carrying.preview(january(11), january(12)))
     expect plan.early.map(it => copy it.title) == ["Quotas", "Objective"]
     for insisted in [plan.early[..0], plan.early[..1], plan.early[1..]] {
       call =
         Server.carrying.carry_over(january(11), january(12), Seen.of(some(copy plan)), insisted)
-      expect pair.chair.send(call) fails e and e.message.starts_with("Not everyone expects")
+      expect hall.chair.send(call) fails e and e.message.starts_with("Not everyone expects")
     }
 
-    pair.chair.send(
+    hall.chair.send(
       Server.carrying.carry_over(january(11), january(12), Seen.of(some(copy plan)), plan.early)
     )
-    expect listing(pair.chile, 12) == all_three
+    expect listing(hall.chile(), 12) == all_three
 
-    mark_absent(pair.chair, ["Chile"])
-    carry(pair.chair, 11, 14)
-    expect listing(pair.chile, 14) == all_three
+    mark_absent(hall.chair, ["Chile"])
+    carry(hall.chair, 11, 14)
+    expect listing(hall.chile(), 14) == all_three
   })
 }
 
@@ -234,25 +234,25 @@ type Meanwhile = concluded | rebundled | put_off | source_revised | day_publishe
 
 test "nothing is published that the chair wasn't shown" {
   play(() => {
-    pair = in_sitting()
-    confirming = carrying_over(pair.chair, 11, 12)
+    hall = with_todays_agenda()
+    confirming = carrying_over(hall.chair, 11, 12)
     match each(Meanwhile.concluded, :rebundled, :put_off, :source_revised, :day_published) {
-      :concluded => conclude(pair.chair, "Inspection")
-      :rebundled => set_quotas(pair.chair, [2, 3, 4, 6])
-      :put_off => answer(pair.fiji, "5", by_january(20))
-      :source_revised => publish_in_january(pair.chair, 11, ["Disputes"])
-      :day_published => publish_in_january(pair.chair, 12, ["Disputes"])
+      :concluded => conclude(hall.chair, "Inspection")
+      :rebundled => set_quotas(hall.chair, [2, 3, 4, 6])
+      :put_off => answer(hall.fiji(), "5", by_january(20))
+      :source_revised => publish_in_january(hall.chair, 11, ["Disputes"])
+      :day_published => publish_in_january(hall.chair, 12, ["Disputes"])
     }
 
-    before = january_agenda(pair.chair, 12)
-    expect pair.chair.send(confirming) fails e and e.code == "changed_elsewhere"
-    expect january_agenda(pair.chair, 12) == before
+    before = january_agenda(hall.chair, 12)
+    expect hall.chair.send(confirming) fails e and e.code == "changed_elsewhere"
+    expect january_agenda(hall.chair, 12) == before
   })
 }
 
 test "of two chairs who carry over at once, one does it and the other is told" {
   play(() => {
-    chairs = [in_sitting().chair, invited("vice", :chair).0]
+    chairs = [with_todays_agenda().chair, invited("vice", :chair).0]
     requests = chairs.map(chair => chair.new_call(carrying_over(chair, 11, 12)))
     replies = simulate(only: [], () => tasks.map_index(2, i => requests[i].send()))
     winner = replies.find_where(reply => reply.status() == 200) else never
@@ -280,18 +280,18 @@ fn remarks(tab: BrowserTab) -> List<Text> { tab.texts(css("dialog [aria-live] p"
 
 test "the chair is offered tomorrow, is shown what will go, and confirms" with test_tabs {
   play(() => {
-    pair = in_sitting()
-    conclude(pair.chair, "Inspection")
-    tab = open_dialog(pair.chair)
+    hall = with_todays_agenda()
+    conclude(hall.chair, "Inspection")
+    tab = open_dialog(hall.chair)
     expect tab.value("To") == "2027-01-12" and going(tab) == ["Quotas", "Objective"]
     expect tab.texts(css("dialog .aside")) == ["Articles 2, 3, 4", "Article 1"]
     expect remarks(tab) == ["That day has no agenda yet."]
-      and january_agenda(pair.chair, 12) is none
+      and january_agenda(hall.chair, 12) is none
     tab.click("Publish")
     expect tab.count(css("dialog")) == 0
       and tab.is_visible("The agenda for Tue, Jan 12 is published.")
 
-    reader = pair.chile.open_tab("/agenda")
+    reader = hall.chile().open_tab("/agenda")
     expect reader.texts(css(".paper h2, .paper .note, .paper h3")) == [
       "Monday, January 11, 2027 today", "Room 2", "Inspection", "Quotas", "Objective",
       "Tuesday, January 12, 2027 tomorrow", "Quotas", "Objective",
@@ -302,7 +302,7 @@ test "the chair is offered tomorrow, is shown what will go, and confirms" with t
 test "the dialog follows the day, and says what's skipped, what comes along and why nothing can go"
     with test_tabs {
   play(() => {
-    chair = in_sitting().chair
+    chair = with_todays_agenda().chair
     publish_in_january(chair, 14, ["Objective"])
     _ = bundle(chair, "Control", [5, 6])
     tab = open_dialog(chair)
@@ -331,7 +331,7 @@ test "the dialog follows the day, and says what's skipped, what comes along and 
 
 test "an agenda under earlier days is offered today" with test_tabs {
   play(() => {
-    chair = in_sitting().chair
+    chair = with_todays_agenda().chair
     set_clock(january(13), "09:00")
     tab = chair.open_tab("/agenda")
     tab.click("Earlier days")
@@ -348,12 +348,12 @@ test "an agenda under earlier days is offered today" with test_tabs {
 
 test "only a chair is offered it, and only once an agenda's day has come" with test_tabs {
   play(() => {
-    pair = in_sitting()
-    publish_in_january(pair.chair, 15, ["Disputes"])
+    hall = with_todays_agenda()
+    publish_in_january(hall.chair, 15, ["Disputes"])
     buttons = css("button", text: "Carry over")
     for (day, offered) in [(11, 1), (14, 1), (15, 2)] {
       set_clock(january(day), "12:00")
-      (chairs, delegates) = (pair.chair.open_tab("/agenda"), pair.chile.open_tab("/agenda"))
+      (chairs, delegates) = (hall.chair.open_tab("/agenda"), hall.chile().open_tab("/agenda"))
       if day > 11 {
         for tab in [chairs, delegates] { tab.click("Earlier days") }
       }
@@ -366,42 +366,42 @@ test "only a chair is offered it, and only once an agenda's day has come" with t
 
 test "the chair is asked before something goes over early" with test_tabs {
   play(() => {
-    pair = in_sitting()
-    answer(pair.fiji, "3", by_january(14))
-    tab = open_dialog(pair.chair)
+    hall = with_todays_agenda()
+    answer(hall.fiji(), "3", by_january(14))
+    tab = open_dialog(hall.chair)
     expect marked_early(tab) == ["Quotas"]
     tab.click("Publish")
     expect tab.is_visible("Not everyone expects instructions on “Quotas” by that day.")
     tab.press("escape")
-    expect january_agenda(pair.chair, 12) is none
+    expect january_agenda(hall.chair, 12) is none
     tab.click("Publish")
     tab.click("Publish anyway")
-    expect listing(pair.chile, 12) == all_three
+    expect listing(hall.chile(), 12) == all_three
 
     tab.click(from_the_11th)
     tab.type("To", "2027-01-14")
     tab.click("Publish")
-    expect listing(pair.chile, 14) == all_three
+    expect listing(hall.chile(), 14) == all_three
   })
 }
 
 test "insisting doesn't cover something that's put off while the chair decides" with test_tabs {
   play(() => {
-    pair = in_sitting()
-    answer(pair.fiji, "3", by_january(14))
-    tab = open_dialog(pair.chair)
+    hall = with_todays_agenda()
+    answer(hall.fiji(), "3", by_january(14))
+    tab = open_dialog(hall.chair)
     tab.click("Publish")
-    answer(pair.fiji, "5", by_january(14))
+    answer(hall.fiji(), "5", by_january(14))
     wait(5s)
     tab.click("Publish anyway")
-    expect january_agenda(pair.chair, 12) is none
+    expect january_agenda(hall.chair, 12) is none
     expect marked_early(tab) == ["Inspection", "Quotas"]
   })
 }
 
 test "a press is stopped once if a colleague has changed what would go" with test_tabs {
   play(() => {
-    chair = in_sitting().chair
+    chair = with_todays_agenda().chair
     tab = open_dialog(invited("vice", :chair).0)
     publish_in_january(chair, 12, ["Quotas"], "Room 4")
     wait(5s)
@@ -415,7 +415,7 @@ test "a press is stopped once if a colleague has changed what would go" with tes
 
 test "an open dialog follows midnight, and a refusal that no longer applies goes" with test_tabs {
   play(() => {
-    chair = in_sitting().chair
+    chair = with_todays_agenda().chair
     publish_in_january(chair, 12, ["Inspection", "Quotas", "Objective"])
     set_clock(january(11), "23:58")
     tab = open_dialog(chair)
@@ -428,7 +428,7 @@ test "an open dialog follows midnight, and a refusal that no longer applies goes
 
 test "a press that beats the new day's list only works if that list is the same" with test_tabs {
   play(() => {
-    chair = in_sitting().chair
+    chair = with_todays_agenda().chair
     is_same = each(false, true)
     if not is_same { publish_in_january(chair, 14, ["Quotas"]) }
     tab = open_dialog(chair)
@@ -444,7 +444,7 @@ test "a press that beats the new day's list only works if that list is the same"
 
 test "business is carried over once, even if the reply is lost" with test_tabs {
   play(() => {
-    chair = in_sitting().chair
+    chair = with_todays_agenda().chair
     tab = open_dialog(chair)
     tab.set_network(:lost_reply(1))
     tab.click("Publish")
@@ -455,7 +455,7 @@ test "business is carried over once, even if the reply is lost" with test_tabs {
 
 test "it takes two presses of Enter, Escape backs out, and the focus comes back" with test_tabs {
   play(() => {
-    chair = in_sitting().chair
+    chair = with_todays_agenda().chair
     tab = chair.open_tab("/agenda")
     tab.press_in(from_the_11th, "enter")
     expect tab.is_focused("To")
@@ -469,15 +469,15 @@ test "it takes two presses of Enter, Escape backs out, and the focus comes back"
 test "a long list leaves the day and the buttons in view on a phone" with test_tabs {
   set_time_limit(2m)
   play(() => {
-    pair = in_sitting()
+    hall = with_todays_agenda()
     titles = List.filled_by(30, i => "Subject {i + 7}")
-    pair.chair.send(Server.articles.add(List.filled_by(30, i => "{i + 7} {titles[i]}").join("\n")))
-    topics = pair.chair.send(Server.board.for_day(none)).topics
+    hall.chair.send(Server.articles.add(List.filled_by(30, i => "{i + 7} {titles[i]}").join("\n")))
+    topics = hall.chair.send(Server.board.for_day(none)).topics
     picks = topics.map(topic => Pick { item: topic.item, is_forced: true })
-    pair.chair.send(
-      Server.agendas.publish(january(11), Seen.of(january_agenda(pair.chair, 11)), picks, "")
+    hall.chair.send(
+      Server.agendas.publish(january(11), Seen.of(january_agenda(hall.chair, 11)), picks, "")
     )
-    tab = pair.chair.open_tab("/agenda")
+    tab = hall.chair.open_tab("/agenda")
     tab.resize(390, 740)
     tab.click(from_the_11th)
     expect going(tab).size == 34 and tab.is_visible("34 items will go over")

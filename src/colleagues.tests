@@ -6,15 +6,16 @@ import ../share/readiness { Stance }
 import ./answers
 import ./articles
 import ./board
-import ./fixtures { Colleagues, by_january, chile_alone, lines, pick, stances }
+import ./fixtures { by_january, chile_alone, lines, pick, seated, stances }
 import ./main { play }
 import ./state { Heading, Remark }
 
 with scenarios, test_tabs
 
-// A page of "Our answers" has 25.
-fn with_articles(count: Size) -> Colleagues {
-  chile_alone(List.filled_by(count, i => "{i + 1} Subject").join("\n"))
+// Returns Ann and Bo, who both sit for Chile. A page of "Our answers" has 25 articles.
+fn with_articles(count: Size) -> (TestClient, TestClient) {
+  hall = chile_alone(List.filled_by(count, i => "{i + 1} Subject").join("\n"))
+  (hall.chile(), seated(hall.chair, "bo", "Chile"))
 }
 
 fn says(delegate: TestClient, number: Str, stance: Stance, remark: Remark = "") {
@@ -53,91 +54,91 @@ fn all_but(count: Size, usual: Stance?, others: [(Int, Stance?)] = []) -> List<S
 }
 
 // Ann has selected all 30 from page 1, without seeing what Bo has just said on Article 28.
-fn over_bos_objection(chile: Colleagues) -> BrowserTab {
-  tab = chile.ann.open_tab("/answers")
+fn over_bos_objection(ann: TestClient, bo: TestClient) -> BrowserTab {
+  tab = ann.open_tab("/answers")
   tick_page(tab)
-  says(chile.bo, "28", by_january(18), "Minister objects")
+  says(bo, "28", by_january(18), "Minister objects")
   tab.click("Select all 30")
   tab
 }
 
 test "selecting all doesn't erase a colleague's new answer on another page before showing it" {
   play(() => {
-    chile = with_articles(30)
-    tab = over_bos_objection(chile)
+    (ann, bo) = with_articles(30)
+    tab = over_bos_objection(ann, bo)
     (button, wanted) =
       each(("Ready", some(Stance.ready)), ("No concern", some(:no_concern)), ("Take back", none))
     press(tab, button)
-    expect stances(chile.ann) == all_but(30, none, [(28, by_january(18))])
+    expect stances(ann) == all_but(30, none, [(28, by_january(18))])
     expect shown(tab) == ["Article 28. Subject"] and shows_bos_objection(tab)
 
     press(tab, button)
-    expect stances(chile.ann) == all_but(30, wanted) and shown(tab).is_empty()
+    expect stances(ann) == all_but(30, wanted) and shown(tab).is_empty()
   })
 }
 
 test "a second press is stopped by a newer change" {
   play(() => {
-    chile = with_articles(30)
-    tab = over_bos_objection(chile)
+    (ann, bo) = with_articles(30)
+    tab = over_bos_objection(ann, bo)
     press(tab, "Ready")
-    says(chile.bo, "29", :no_concern)
+    says(bo, "29", :no_concern)
     press(tab, "Ready")
-    expect stances(chile.ann) == all_but(30, none, [(28, by_january(18)), (29, :no_concern)])
+    expect stances(ann) == all_but(30, none, [(28, by_january(18)), (29, :no_concern)])
     expect shown(tab) == ["Article 29. Subject"]
 
     press(tab, "Ready")
-    expect stances(chile.ann) == all_but(30, :ready)
+    expect stances(ann) == all_but(30, :ready)
   })
 }
 
 test "what was saved before the screen was opened counts as seen" {
   play(() => {
-    chile = with_articles(30)
-    says(chile.bo, "28", by_january(18), "Minister objects")
-    tab = chile.ann.open_tab("/answers")
+    (ann, bo) = with_articles(30)
+    says(bo, "28", by_january(18), "Minister objects")
+    tab = ann.open_tab("/answers")
     tick_page(tab)
     tab.click("Select all 30")
     press(tab, "Ready")
-    expect stances(chile.ann) == all_but(30, :ready)
+    expect stances(ann) == all_but(30, :ready)
   })
 }
 
 test "taking everything back shows a colleague's change, and none of the delegate's own" {
   play(() => {
-    chile = with_articles(30)
-    tab = chile.ann.open_tab("/answers")
+    (ann, bo) = with_articles(30)
+    tab = ann.open_tab("/answers")
     tick_page(tab)
     tab.click("Select all 30")
     press(tab, "Ready")
-    says(chile.bo, "28", by_january(18), "Minister objects")
+    says(bo, "28", by_january(18), "Minister objects")
     tick_page(tab)
     tab.click("Select all 30")
     press(tab, "Take back")
-    expect stances(chile.ann) == all_but(30, :ready, [(28, by_january(18))])
+    expect stances(ann) == all_but(30, :ready, [(28, by_january(18))])
     expect shown(tab) == ["Article 28. Subject"]
   })
 }
 
 test "a change that the page hasn't had yet is shown at the first refusal too" {
   play(() => {
-    chile = with_articles(5)
-    tab = chile.ann.open_tab("/answers")
-    seen = lines(chile.bo, ["1"])
-    _ = chile.bo.send(Server.answers.give(seen, by_january(18), "Minister objects"))
+    (ann, bo) = with_articles(5)
+    tab = ann.open_tab("/answers")
+    seen = lines(bo, ["1"])
+    _ = bo.send(Server.answers.give(seen, by_january(18), "Minister objects"))
     expect tab.count(css("td q")) == 0
     tab.click("Ready on Article 1")
     expect shown(tab) == ["Article 1. Subject"] and shows_bos_objection(tab)
     wait(1s)
     tab.click("Ready on Article 1")
-    expect stances(chile.ann)[0] is some(:ready)
+    expect stances(ann)[0] is some(:ready)
   })
 }
 
 test "a press that's made before a refusal has been shown doesn't count as pressing again" {
   play(() => {
-    chile = with_articles(30)
-    tab = over_bos_objection(chile)
+    (ann, bo) = with_articles(30)
+    tab = over_bos_objection(ann, bo)
     wait(1s)
     if each(true, false) {
       tab.double_click("Ready on 30 selected articles")
@@ -149,26 +150,26 @@ test "a press that's made before a refusal has been shown doesn't count as press
     }
 
     wait(45s)
-    expect stances(chile.ann) == all_but(30, none, [(28, by_january(18))])
+    expect stances(ann) == all_but(30, none, [(28, by_january(18))])
     expect shown(tab) == ["Article 28. Subject"]
   })
 }
 
 test "a colleague's answer isn't taken for the delegate's own if it comes with her save's reply" {
   play(() => {
-    chile = with_articles(5)
-    tab = chile.ann.open_tab("/answers")
+    (ann, bo) = with_articles(5)
+    tab = ann.open_tab("/answers")
     tab.set_network(:late_reply(5s))
     tab.click("Ready on Article 1")
-    says(chile.bo, "1", by_january(18), "Minister objects")
+    says(bo, "1", by_january(18), "Minister objects")
     wait(45s)
     tab.click("No concern on Article 1")
-    expect stances(chile.ann)[0] == by_january(18) and shows_bos_objection(tab)
+    expect stances(ann)[0] == by_january(18) and shows_bos_objection(tab)
 
     tab.click("Dismiss")
     expect shown(tab).is_empty()
     tab.click("No concern on Article 1")
-    expect stances(chile.ann)[0] is some(:no_concern)
+    expect stances(ann)[0] is some(:no_concern)
   })
 }
 
@@ -176,8 +177,8 @@ test "a colleague's answer isn't taken for the delegate's own if it comes with h
 
 test "a delegate answers on all five, and then corrects some at the first press" {
   play(() => {
-    chile = with_articles(5)
-    tab = chile.ann.open_tab("/answers")
+    (ann, _) = with_articles(5)
+    tab = ann.open_tab("/answers")
     tick_page(tab)
     press(tab, "Ready")
     for number in [2, 3] {
@@ -185,28 +186,28 @@ test "a delegate answers on all five, and then corrects some at the first press"
       tab.click("No concern on Article {number}")
     }
 
-    expect stances(chile.ann) == [:ready, :no_concern, :no_concern, :ready, :ready]
+    expect stances(ann) == [:ready, :no_concern, :no_concern, :ready, :ready]
   })
 }
 
 test "a delegate goes back and forth between a row's buttons and those for the ticked rows" {
   play(() => {
-    chile = with_articles(5)
-    tab = chile.ann.open_tab("/answers")
+    (ann, _) = with_articles(5)
+    tab = ann.open_tab("/answers")
     tick_page(tab)
     tab.click("No concern on Article 2")
     press(tab, "Ready")
     tab.click("No concern on Article 3")
     tab.click("Awaiting… on Article 4")
     save_wait(tab, 18)
-    expect stances(chile.ann) == [:ready, :ready, :no_concern, by_january(18), :ready]
+    expect stances(ann) == [:ready, :ready, :no_concern, by_january(18), :ready]
   })
 }
 
 test "corrections are saved in order, even if the first save is still on its way" {
   play(() => {
-    chile = with_articles(5)
-    tab = chile.ann.open_tab("/answers")
+    (ann, _) = with_articles(5)
+    tab = ann.open_tab("/answers")
     tick_page(tab)
     tab.set_network(each(:late_request(5s), :late_reply(5s), :lost_request(1), :lost_reply(1)))
     press(tab, "Ready")
@@ -216,29 +217,29 @@ test "corrections are saved in order, even if the first save is still on its way
     }
 
     wait(45s)
-    expect stances(chile.ann) == [:ready, :no_concern, :ready, :ready, :ready]
+    expect stances(ann) == [:ready, :no_concern, :ready, :ready, :ready]
     expect not tab.has_text(css("body"), "wasn't saved")
   })
 }
 
 test "a save that the server never confirmed doesn't stop a correction either" {
   play(() => {
-    chile = with_articles(2)
-    says(chile.bo, "1", by_january(18))
-    says(chile.bo, "2", by_january(18))
-    tab = chile.ann.open_tab("/answers")
+    (ann, bo) = with_articles(2)
+    says(bo, "1", by_january(18))
+    says(bo, "2", by_january(18))
+    tab = ann.open_tab("/answers")
     tick_page(tab)
     tab.set_network(each(:lost_reply(1_000), :lost_request(1_000)))
     press(tab, each("Ready", "Take back"))
     wait(90s)
     tab.set_network(:ok)
-    says(chile.bo, "2", :ready)
+    says(bo, "2", :ready)
     for number in [1, 2] {
       wait(3s)
       tab.click("No concern on Article {number}")
     }
 
-    expect stances(chile.ann) == [:no_concern, :ready] and shown(tab) == ["Article 2. Subject"]
+    expect stances(ann) == [:no_concern, :ready] and shown(tab) == ["Article 2. Subject"]
   })
 }
 
@@ -253,28 +254,28 @@ fn typed(tab: BrowserTab) -> (Text, Text) {
 }
 
 // Ann's "Save" on Article 3 has just been refused, since Bo answered while she was typing.
-fn awaiting_over_bo(chile: Colleagues, tab: BrowserTab, remark: Str) {
+fn awaiting_over_bo(bo: TestClient, tab: BrowserTab, remark: Str) {
   tab.click("Awaiting… on Article 3")
   tab.type("We expect instructions by", "2027-01-11")
   if remark != "" { tab.type("Remark for the chair (optional)", remark) }
-  says(chile.bo, "3", by_january(18), "Minister objects")
+  says(bo, "3", by_january(18), "Minister objects")
   tab.click("Save")
   expect dialog_shows(tab, ["Word by Mon, Jan 18", "Minister objects", "bo (bo@example.com)"])
-  expect typed(tab) == ("2027-01-11", remark) and stances(chile.ann)[2] == by_january(18)
+  expect typed(tab) == ("2027-01-11", remark) and stances(bo)[2] == by_january(18)
 }
 
 test "the dialog shows a colleague's answer, keeps the typing, and replaces just what it showed" {
   play(() => {
-    chile = with_articles(5)
-    (tab, remark) = (chile.ann.open_tab("/answers"), each("Cabinet meets", ""))
-    awaiting_over_bo(chile, tab, remark)
-    says(chile.bo, "3", by_january(20), "Minister objects")
+    (ann, bo) = with_articles(5)
+    (tab, remark) = (ann.open_tab("/answers"), each("Cabinet meets", ""))
+    awaiting_over_bo(bo, tab, remark)
+    says(bo, "3", by_january(20), "Minister objects")
     tab.click("Save")
-    expect dialog_shows(tab, ["Word by Wed, Jan 20"]) and stances(chile.ann)[2] == by_january(20)
+    expect dialog_shows(tab, ["Word by Wed, Jan 20"]) and stances(ann)[2] == by_january(20)
 
     wait(1s)
     tab.click("Save")
-    saved = copy lines(chile.ann, ["3"]).value[0].answer else never
+    saved = copy lines(ann, ["3"]).value[0].answer else never
     expect saved.stance == by_january(11) and saved.remark == remark
     expect tab.count(css("dialog[open]")) == 0 and shown(tab).is_empty()
   })
@@ -282,36 +283,36 @@ test "the dialog shows a colleague's answer, keeps the typing, and replaces just
 
 test "the dialog outlasts a row that the colleague's answer filters out, and can be canceled" {
   play(() => {
-    chile = with_articles(5)
-    tab = chile.ann.open_tab("/answers")
+    (ann, bo) = with_articles(5)
+    tab = ann.open_tab("/answers")
     tab.type("Search", "Not answered")
     wait(1s)
-    awaiting_over_bo(chile, tab, "Cabinet meets")
+    awaiting_over_bo(bo, tab, "Cabinet meets")
     wait(1s)
     tab.click("Cancel")
     expect tab.count(css("tbody tr")) == 4 and shown(tab).is_empty()
-    expect lines(chile.ann, ["3"]).value[0].answer?.remark == "Minister objects"
+    expect lines(ann, ["3"]).value[0].answer?.remark == "Minister objects"
   })
 }
 
 test "the dialog for the ticked rows shows a colleague's answer from another page" {
   play(() => {
-    chile = with_articles(30)
-    tab = over_bos_objection(chile)
+    (ann, bo) = with_articles(30)
+    tab = over_bos_objection(ann, bo)
     press(tab, "Awaiting…")
     save_wait(tab, 11)
     expect dialog_shows(tab, ["Article 28", "Word by Mon, Jan 18", "Minister objects"])
-    expect stances(chile.ann) == all_but(30, none, [(28, by_january(18))])
+    expect stances(ann) == all_but(30, none, [(28, by_january(18))])
     wait(1s)
     tab.click("Save")
-    expect stances(chile.ann) == all_but(30, by_january(11))
+    expect stances(ann) == all_but(30, by_january(11))
   })
 }
 
 test "a refusal is in full view in a small window, clear of the bar at its foot" {
   play(() => {
-    chile = with_articles(30)
-    tab = over_bos_objection(chile)
+    (ann, bo) = with_articles(30)
+    tab = over_bos_objection(ann, bo)
     is_dialog = each(false, true)
     if is_dialog { tab.resize(640, 360) } else { tab.resize(360, 640) }
     press(tab, if is_dialog { "Awaiting…" } else { "Ready" })
@@ -331,47 +332,49 @@ test "a refusal is in full view in a small window, clear of the bar at its foot"
 
 test "an article that's added or reopened is only refused for an answer since the screen opened" {
   play(() => {
-    chile = chile_alone("1 Scope\n2 Quotas\n3 Transfers")
-    says(chile.bo, "2", by_january(18))
-    says(chile.bo, "3", by_january(18))
+    hall = chile_alone("1 Scope\n2 Quotas\n3 Transfers")
+    (chair, ann, bo) = (copy hall.chair, hall.chile(), seated(hall.chair, "bo", "Chile"))
+    says(bo, "2", by_january(18))
+    says(bo, "3", by_january(18))
     for title in ["Quotas", "Transfers"] {
-      chile.chair.send(Server.board.conclude(Seen.of(pick(chile.chair, title).item)))
+      chair.send(Server.board.conclude(Seen.of(pick(chair, title).item)))
     }
 
-    tab = chile.ann.open_tab("/answers")
+    tab = ann.open_tab("/answers")
     tab.hide()
-    for article in chile.chair.send(Server.articles.list())[1..] {
-      chile.chair.send(Server.articles.reopen(Seen.of(article)))
+    for article in chair.send(Server.articles.list())[1..] {
+      chair.send(Server.articles.reopen(Seen.of(article)))
     }
 
-    chile.chair.send(Server.articles.add("4 Inspection\n5 Disputes"))
-    says(chile.bo, "3", :no_concern)
-    says(chile.bo, "5", :no_concern)
+    chair.send(Server.articles.add("4 Inspection\n5 Disputes"))
+    says(bo, "3", :no_concern)
+    says(bo, "5", :no_concern)
     tab.show()
     tick_page(tab)
     press(tab, "Ready")
     expect shown(tab) == ["Article 3. Transfers", "Article 5. Disputes"]
     press(tab, "Ready")
-    expect stances(chile.ann) == all_but(5, :ready)
+    expect stances(ann) == all_but(5, :ready)
   })
 }
 
 test "a delegate is shown an article's new title before answering on it" {
   play(() => {
-    chile = chile_alone("1 Scope")
-    tab = chile.ann.open_tab("/answers")
-    chile.chair.send(Server.articles.add("2 Quotas"))
+    hall = chile_alone("1 Scope")
+    (chair, ann) = (copy hall.chair, hall.chile())
+    tab = ann.open_tab("/answers")
+    chair.send(Server.articles.add("2 Quotas"))
     wait(3s)
-    for article in chile.chair.send(Server.articles.list()) {
+    for article in chair.send(Server.articles.list()) {
       retitling = Edit.of(article.heading, Heading { ..article.heading, title: "Whaling" })
-      _ = chile.chair.send(Server.articles.change(article.id, retitling))
+      _ = chair.send(Server.articles.change(article.id, retitling))
     }
 
     tick_page(tab)
     press(tab, "Ready")
     expect shown(tab) == ["Article 1. Whaling", "Article 2. Whaling"]
     press(tab, "Ready")
-    expect stances(chile.ann) == [:ready, :ready]
+    expect stances(ann) == [:ready, :ready]
   })
 }
 
@@ -404,7 +407,8 @@ data Said { step: Int, stance: Stance, author: Text }
 // `seen` has the answers that Ann's screen was opened with, has saved or has shown her in a
 // refusal.
 type Desk {
-  chile: Colleagues,
+  ann: TestClient,
+  bo: TestClient,
   tab: BrowserTab,
   step: Int = 0,
   saved: List<Said?> = List.filled(26, none),
@@ -418,11 +422,11 @@ test "a press is refused just if it would replace a change that the screen hasn'
 ) {
   set_time_limit(2m)
   play(() => {
-    chile = with_articles(26)
-    var desk = Desk { tab: chile.ann.open_tab("/answers"), chile }
+    (ann, bo) = with_articles(26)
+    var desk = Desk { tab: ann.open_tab("/answers"), ann, bo }
     for step in steps {
       desk.take(step)
-      expect stances(desk.chile.bo) == desk.saved.map(it => it?.stance)
+      expect stances(desk.bo) == desk.saved.map(it => it?.stance)
 
       // In her haste, Ann may press before her page has had the change.
       if step is not :elsewhere(_, _, _) or not is_hasty { wait(3s) }
@@ -434,7 +438,7 @@ fn Desk.take(edit self, step: Step) {
   @step += 1
   match step {
     :elsewhere(spot, reply, is_ann) => {
-      delegate = if is_ann { copy @chile.ann } else { copy @chile.bo }
+      delegate = if is_ann { copy @ann } else { copy @bo }
       if reply.stance is some(stance) {
         remark = Remark.of("Step {@step}.") else never
         _ = delegate.send(Server.answers.give(lines(delegate, ["{spot.number}"]), stance, remark))

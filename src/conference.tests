@@ -4,7 +4,7 @@ import test_tabs { BrowserTab, css }
 import server/scenarios { TestClient, wait }
 import ./account { signed_in }
 import ./agendas { Pick }
-import ./fixtures { convene_in_january, january, moving_to, pick, set_clock, set_zone }
+import ./fixtures { january, moving_to, pick, set_clock, set_zone, waiting_on_chile }
 import ./main { play }
 import ./people { invited }
 
@@ -57,7 +57,7 @@ fn can_revise(chair: TestClient, day: Int) -> Bool {
 
 // Returns the chair, at this time in UTC on the 9th.
 fn with_agendas(zone: Text, time_of_day: Str, days: [Int]) -> TestClient {
-  chair = convene_in_january().chair
+  chair = waiting_on_chile().chair
   set_zone(chair, zone)
   for day in days { chair.send(publishing(chair, day)) }
   set_clock(january(9), time_of_day)

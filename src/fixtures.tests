@@ -1,4 +1,5 @@
-// A small conference for scenes to start from. A scene begins on Monday 1 March 2027, at 09:00 UTC.
+// The conferences that scenes start from, and the steps that they share. Until it sets the clock, a
+// scene is at 09:00 UTC on Monday 1 March 2027.
 import calls { Edit, ExportCall, Seen }
 import time { Date }
 import server/scenarios { TestClient, checkpoint, move_clock }
@@ -12,26 +13,98 @@ import ./bundles { Bundle, Details }
 import ./carrying
 import ./conference
 import ./people { Place, invited }
-import ./state { Name, Note }
+import ./state { Name, Note, Remark }
 import ./articles
 import ./delegations
 import ./survey
 
-// Each of `chile`, `fiji` and `norway` is that delegation's one delegate.
-pub data Hall { chair: TestClient, chile: TestClient, fiji: TestClient, norway: TestClient }
+// ## The conferences
 
-// Each article's id is the same as its number.
-pub fn convene() -> Hall {
-  chair = signed_in("chair")
-  chair.send(Server.articles.add("1 Scope\n2 Quotas\n3 Transfers\n4 Inspection\n5 Disputes"))
-  chair.send(Server.delegations.add("Chile\nFiji\nNorway"))
-  Hall {
-    chile: seated(chair, "carla", "Chile"),
-    fiji: seated(chair, "filipe", "Fiji"),
-    norway: seated(chair, "nora", "Norway"),
-    chair,
-  }
+// `delegates` has each delegation's one delegate, by its name. A scene can seat more.
+pub type Hall { pub chair: TestClient, delegates: Map<Text, TestClient> }
+
+pub fn Hall.chile(self) -> TestClient { @delegate_of("Chile") }
+pub fn Hall.fiji(self) -> TestClient { @delegate_of("Fiji") }
+pub fn Hall.nauru(self) -> TestClient { @delegate_of("Nauru") }
+pub fn Hall.norway(self) -> TestClient { @delegate_of("Norway") }
+
+fn Hall.delegate_of(self, delegation: Str) -> TestClient {
+  copy @delegates.get(delegation) else panic("that delegation wasn't convened")
 }
+
+// Every conference starts here. `seats` has each delegation with its delegate's name. If the
+// articles are numbered from 1, each one's id is the number that it starts with.
+pub fn convene(contents: Str, seats: [(Str, Str)]) -> Hall {
+  chair = signed_in("chair")
+  chair.send(Server.articles.add(contents))
+  chair.send(Server.delegations.add(seats.map(seat => seat.0).join("\n")))
+  delegates =
+    Map.of(seats, ((delegation, name)) => (Text(delegation), seated(chair, name, delegation)))
+  Hall { chair, delegates }
+}
+
+const five_articles = "1 Scope\n2 Quotas\n3 Transfers\n4 Inspection\n5 Disputes"
+
+// It's 1 March, and Chile, Fiji and Norway haven't answered on any of five articles.
+pub fn with_no_answers() -> Hall {
+  convene(five_articles, [("Chile", "carla"), ("Fiji", "filipe"), ("Norway", "nora")])
+}
+
+// It's 1 March, and Scope is ready. Catch limits, which is 2 and 3, waits until the 9th, though
+// Quotas only waits until tomorrow. Inspection waits until the 4th, and Norway hasn't answered on
+// Disputes.
+pub fn with_mixed_answers() -> Hall {
+  hall = with_no_answers()
+  answer_in_order(hall.chile(), [:ready, by(2), by(5), :ready, :ready])
+  answer_in_order(hall.fiji(), [:no_concern, :ready, by(9), by(4), by(3)])
+  answer_in_order(hall.norway(), [:ready, :no_concern, by(9), :no_concern])
+  _ = bundle(hall.chair, "Catch limits", [3, 2])
+  hall
+}
+
+// It's 7 January. Fiji is ready on all three articles, and Chile hasn't answered.
+pub fn waiting_on_chile() -> Hall {
+  set_clock(january(7), "09:00")
+  hall = convene("1 Scope\n2 Quotas\n3 Transfers", [("Chile", "carla"), ("Fiji", "filipe")])
+  answer_all(hall.fiji(), :ready)
+  hall
+}
+
+// It's 08:00 on 9 January, and Articles 2 and 3 are bundled as Quotas. Fiji is ready on all four,
+// and Chile awaits word on 1 and 3. Nauru gave the answers in `nauru_said` on the 7th.
+pub fn waiting_on_nauru(nauru_said: [Stance?] = []) -> Hall {
+  set_clock(january(7), "09:00")
+  hall = convene("1 Scope\n2 Catches\n3 Transfers\n4 Inspection", [
+    ("Chile", "carla"), ("Fiji", "filipe"), ("Nauru", "nina"),
+  ])
+  _ = bundle(hall.chair, "Quotas", [2, 3])
+  answer_all(hall.fiji(), :ready)
+  answer_in_order(hall.chile(), [by_january(14), :ready, by_january(12), :ready])
+  answer_in_order(hall.nauru(), nauru_said)
+  set_clock(january(9), "08:00")
+  hall
+}
+
+// It's 11 January, and Chile and Fiji are ready on all six articles. 2, 3 and 4 are bundled as
+// Quotas. Today's agenda has Article 5, Quotas and Article 1.
+pub fn with_todays_agenda() -> Hall {
+  set_clock(january(11), "09:00")
+  hall = convene("1 Objective\n2 Catches\n3 Transfers\n4 Reserves\n5 Inspection\n6 Disputes", [
+    ("Chile", "carla"), ("Fiji", "filipe"),
+  ])
+  _ = bundle(hall.chair, "Quotas", [2, 3, 4])
+  for delegate in [hall.chile(), hall.fiji()] { answer_all(delegate, :ready) }
+  publish_in_january(hall.chair, 11, ["Inspection", "Quotas", "Objective"], "Room 2")
+  hall
+}
+
+// It's 9 January, and Ann sits for Chile, which is the only delegation and hasn't answered.
+pub fn chile_alone(contents: Str = five_articles) -> Hall {
+  set_clock(january(9), "09:00")
+  convene(contents, [("Chile", "ann")])
+}
+
+// ## What scenes do in them
 
 pub fn seated(chair: TestClient, name: Str, delegation: Str) -> TestClient {
   invited(name, delegation_id: id_of(chair, delegation)).0
@@ -80,30 +153,16 @@ pub fn bundle(chair: TestClient, name: Name, article_ids: List<Int>) -> Bundle {
   chair.send(Server.bundles.create(Details { name, article_ids }))
 }
 
-// Has each delegation answer on the first few articles, in order.
-pub fn Hall.answer(self, chile: [Stance?], fiji: [Stance?], norway: [Stance?]) {
-  answer_in_order(@chile, chile)
-  answer_in_order(@fiji, fiji)
-  answer_in_order(@norway, norway)
-}
-
-fn answer_in_order(delegate: TestClient, answers: [Stance?]) {
+// Answers on the first few articles, one at a time.
+pub fn answer_in_order(delegate: TestClient, answers: [Stance?]) {
   for index, given in answers {
     if given is some(stance) { answer(delegate, "{index + 1}", stance) }
   }
 }
 
-// Scope is ready. Catch limits, which is 2 and 3, waits until the 9th, though Quotas only waits
-// until tomorrow. Inspection waits until the 4th, and Norway hasn't answered on Disputes.
-pub fn in_session() -> Hall {
-  hall = convene()
-  hall.answer(
-    [:ready, by(2), by(5), :ready, :ready],
-    [:no_concern, :ready, by(9), by(4), by(3)],
-    [:ready, :no_concern, by(9), :no_concern],
-  )
-  _ = bundle(hall.chair, "Catch limits", [3, 2])
-  hall
+pub fn answer_all(delegate: TestClient, stance: Stance, remark: Remark = "") {
+  seen = Seen.of(delegate.send(Server.answers.sheet()).lines)
+  _ = delegate.send(Server.answers.give(seen, stance, remark))
 }
 
 pub fn pick(chair: TestClient, title: Str) -> Pick {
@@ -154,10 +213,6 @@ pub fn moving_to(
   Server.conference.change(agreed, Edit.of(saved, conference.Details { ..saved, zone }))
 }
 
-// ## A conference of two, in January
-
-pub data Pair { chair: TestClient, chile: TestClient, fiji: TestClient }
-
 pub fn january(day: Int) -> Date { Date.of(2027, 1, day) else panic("January has no such day") }
 
 // Sets the server's clock to a time in UTC, such as "23:00".
@@ -165,72 +220,7 @@ pub fn set_clock(day: Date, time_of_day: Str) {
   move_clock((time.parse("{day}T{time_of_day}:00Z") else panic("not a time")) - Clock.now())
 }
 
-// It's the 7th. Fiji is ready on all three articles, and Chile hasn't answered.
-pub fn convene_in_january() -> Pair {
-  set_clock(january(7), "09:00")
-  chair = signed_in("chair")
-  chair.send(Server.articles.add("1 Scope\n2 Quotas\n3 Transfers"))
-  chair.send(Server.delegations.add("Chile\nFiji"))
-  fiji = seated(chair, "filipe", "Fiji")
-  _ = fiji.send(Server.answers.give(lines(fiji, ["1", "2", "3"]), :ready, ""))
-  Pair { chile: seated(chair, "carla", "Chile"), fiji, chair }
-}
-
-// ## A conference with a silent delegation
-
-pub data Trio { chair: TestClient, chile: TestClient, fiji: TestClient, nauru: TestClient }
-
 pub fn by_january(day: Int) -> Stance { :awaiting(january(day)) }
-
-// It's 08:00 on 9 January, and Articles 2 and 3 are bundled as Quotas. Fiji is ready on all four,
-// and Chile awaits word on 1 and 3. Nauru gave the answers in `nauru_said` on the 7th.
-pub fn waiting_on_nauru(nauru_said: [Stance?] = []) -> Trio {
-  set_clock(january(7), "09:00")
-  chair = signed_in("chair")
-  chair.send(Server.articles.add("1 Scope\n2 Catches\n3 Transfers\n4 Inspection"))
-  chair.send(Server.delegations.add("Chile\nFiji\nNauru"))
-  _ = bundle(chair, "Quotas", [2, 3])
-  trio = Trio {
-    chile: seated(chair, "carla", "Chile"),
-    fiji: seated(chair, "filipe", "Fiji"),
-    nauru: seated(chair, "nina", "Nauru"),
-    chair,
-  }
-
-  answer_in_order(trio.fiji, [:ready, :ready, :ready, :ready])
-  answer_in_order(trio.chile, [by_january(14), :ready, by_january(12), :ready])
-  answer_in_order(trio.nauru, nauru_said)
-  set_clock(january(9), "08:00")
-  trio
-}
-
-// ## A sitting with business left over
-
-// It's 11 January, and Chile and Fiji are ready on all six articles. 2, 3 and 4 are bundled as
-// Quotas. Today's agenda has Article 5, Quotas and Article 1.
-pub fn in_sitting() -> Pair {
-  set_clock(january(11), "09:00")
-  chair = signed_in("chair")
-  chair.send(
-    Server.articles.add("1 Objective\n2 Catches\n3 Transfers\n4 Reserves\n5 Inspection\n6 Disputes")
-  )
-  chair.send(Server.delegations.add("Chile\nFiji"))
-  _ = bundle(chair, "Quotas", [2, 3, 4])
-  pair = Pair {
-    chile: seated(chair, "carla", "Chile"),
-    fiji: seated(chair, "filipe", "Fiji"),
-    chair,
-  }
-
-  for delegate in [pair.chile, pair.fiji] {
-    _ = delegate.send(
-      Server.answers.give(lines(delegate, ["1", "2", "3", "4", "5", "6"]), :ready, "")
-    )
-  }
-
-  publish_in_january(pair.chair, 11, ["Inspection", "Quotas", "Objective"], "Room 2")
-  pair
-}
 
 pub fn january_agenda(reader: TestClient, day: Int) -> Agenda? {
   reader.send(Server.agendas.published()).agendas.first_where(it => it.day == january(day))
@@ -245,17 +235,4 @@ pub fn publish_in_january(chair: TestClient, day: Int, titles: [Str], note: Note
 pub fn carrying_over(chair: TestClient, source_day: Int, day: Int) -> ExportCall<()> {
   plan = chair.send(Server.carrying.preview(january(source_day), january(day)))
   Server.carrying.carry_over(january(source_day), january(day), Seen.of(some(plan)), [])
-}
-
-// ## Two colleagues
-
-pub data Colleagues { chair: TestClient, ann: TestClient, bo: TestClient }
-
-// It's 9 January, and Ann and Bo sit for Chile, which is the only delegation.
-pub fn chile_alone(contents: Text) -> Colleagues {
-  set_clock(january(9), "09:00")
-  chair = signed_in("chair")
-  chair.send(Server.articles.add(contents))
-  chair.send(Server.delegations.add("Chile"))
-  Colleagues { ann: seated(chair, "ann", "Chile"), bo: seated(chair, "bo", "Chile"), chair }
 }

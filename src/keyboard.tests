@@ -1,7 +1,6 @@
 import test_tabs { css }
 import server/scenarios
-import ./fixtures { by, convene, in_session, lines, pick, publish }
-import ./answers
+import ./fixtures { answer_all, by, pick, publish, with_mixed_answers, with_no_answers }
 import ./main { play }
 
 const chairs_screens: [Str] = [
@@ -19,7 +18,7 @@ const chairs_screens: [Str] = [
 test "the keyboard can reach every tooltip on every screen" with scenarios, test_tabs {
   set_time_limit(3m)
   play(() => {
-    hall = in_session()
+    hall = with_mixed_answers()
     publish(hall.chair, 2, [pick(hall.chair, "Scope")])
 
     // The arrows reach the grid's, and survey.tests checks that those are spelled out under it.
@@ -27,7 +26,7 @@ test "the keyboard can reach every tooltip on every screen" with scenarios, test
       css("[data-tip]:not(button, a[href], [tabindex='0'], .survey [role=grid][tabindex='0'] *)")
     for screen in chairs_screens { expect hall.chair.open_tab(screen).count(out_of_reach) == 0 }
     for screen in ["/agenda", "/answers"] {
-      expect hall.chile.open_tab(screen).count(out_of_reach) == 0
+      expect hall.chile().open_tab(screen).count(out_of_reach) == 0
     }
   })
 }
@@ -36,14 +35,12 @@ test "the keyboard can reach every tooltip on every screen" with scenarios, test
 test "no screen of the chair's gains tab stops as the answers come in" with scenarios, test_tabs {
   set_time_limit(3m)
   play(() => {
-    hall = convene()
+    hall = with_no_answers()
     stops =
       css(":is(a[href], button, input, select, textarea, summary, [tabindex]):not([tabindex='-1'])")
     before = chairs_screens.map(screen => (screen, hall.chair.open_tab(screen).count(stops)))
-    for delegate in [hall.chile, hall.fiji, hall.norway] {
-      _ = delegate.send(
-        Server.answers.give(lines(delegate, ["1", "2", "3", "4", "5"]), by(20), "Soon")
-      )
+    for delegate in [hall.chile(), hall.fiji(), hall.norway()] {
+      answer_all(delegate, by(20), "Soon")
     }
 
     for (screen, count) in before {

@@ -13,7 +13,7 @@ import ./bundles { Details }
 import ./carrying
 import ./conference
 import ./delegations
-import ./fixtures { convene, end_absence, mark_absent, moving_to }
+import ./fixtures { end_absence, mark_absent, moving_to, with_no_answers }
 import ./main { play }
 import ./people { Place }
 import ./plain_conference { Plain, PlainAgenda, PlainTopic, bundle_name }
@@ -196,10 +196,10 @@ data Game { chair: TestClient, delegates: List<TestClient>, plain: Plain }
 
 fn play_both(steps: [Step]) {
   play(() => {
-    hall = convene()
+    hall = with_no_answers()
     var game = Game {
       chair: hall.chair,
-      delegates: [hall.chile, hall.fiji, hall.norway],
+      delegates: [hall.chile(), hall.fiji(), hall.norway()],
       plain: Plain {
         delegations: ["Chile", "Fiji", "Norway"],
         seats: ["Chile", "Fiji", "Norway"],

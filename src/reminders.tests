@@ -6,8 +6,8 @@ import server/scenarios {
 }
 import ./absence { open_list, outcome, tick }
 import ./fixtures {
-  Trio, answer, by_january, id_of, january, mark_absent, pick, seat_two_who_cant_sign_in, seated,
-  set_clock, waiting_on_nauru,
+  answer, id_of, january, mark_absent, pick, seat_two_who_cant_sign_in, seated, set_clock,
+  waiting_on_nauru,
 }
 import ./main { play, usual_settings }
 import ./state { Name }
@@ -84,7 +84,8 @@ test "each delegate who can sign in gets a mail of their own, at most once in si
 
 test "neither an answer, an absence nor a restart lets a delegation be reminded sooner" {
   play(() => {
-    Trio { chair, nauru, .. } = waiting_on_nauru()
+    hall = waiting_on_nauru()
+    (chair, nauru) = (copy hall.chair, hall.nauru())
     _ = send_reminders(chair, ["Nauru"])
     answer(nauru, "1", :ready)
     mark_absent(chair, ["Nauru"])
@@ -185,9 +186,9 @@ test "a mail goes out whatever its delegation is called" {
 
 test "a delegate can't remind anyone" {
   play(() => {
-    (trio, since) = (waiting_on_nauru(), checkpoint())
-    expect trio.chile.send(reminding(trio.chair, ["Nauru"])) fails e and e.kind is :forbidden
-    expect recipients(since).is_empty() and reminded_at(trio.chair) == [none, none, none]
+    (hall, since) = (waiting_on_nauru(), checkpoint())
+    expect hall.chile().send(reminding(hall.chair, ["Nauru"])) fails e and e.kind is :forbidden
+    expect recipients(since).is_empty() and reminded_at(hall.chair) == [none, none, none]
   })
 }
 

@@ -5,11 +5,10 @@ import test_tabs { css }
 import server/scenarios { TestClient, wait }
 import ../share/numbering { ArticleNumber }
 import ./agendas { Pick }
-import ./answers
 import ./articles
 import ./carrying
 import ./fixtures {
-  Colleagues, answer, bundle, by_january, chile_alone, january, january_agenda, lines, pick,
+  Hall, answer, answer_all, bundle, by_january, chile_alone, january, january_agenda, pick,
   publish_in_january,
 }
 import ./main { play }
@@ -18,10 +17,10 @@ import ./state { Heading, Title }
 with scenarios
 
 // Each article's id is the number that it starts with.
-fn all_ready() -> Colleagues {
-  chile = chile_alone("1 Scope\n2 Quotas\n3 Transfers")
-  _ = chile.ann.send(Server.answers.give(lines(chile.ann, ["1", "2", "3"]), :ready, ""))
-  chile
+fn all_ready() -> Hall {
+  hall = chile_alone("1 Scope\n2 Quotas\n3 Transfers")
+  answer_all(hall.chile(), :ready)
+  hall
 }
 
 fn heading_of(chair: TestClient, id: Int) -> Heading {
@@ -47,7 +46,8 @@ fn add_item(chair: TestClient, day: Int, title: Str) {
 test "the warning on an agenda has that agenda's number, and the title if two share it"
     with test_tabs {
   play(() => {
-    Colleagues { chair, ann, .. } = all_ready()
+    hall = all_ready()
+    (chair, ann) = (copy hall.chair, hall.chile())
     publish_in_january(chair, 10, ["Scope", "Quotas", "Transfers"])
     publish_in_january(chair, 11, ["Transfers"])
     move_two_up(chair)
@@ -97,7 +97,8 @@ test "a warning names just the articles that are marked as waiting, in that agen
   editions: [Edition; 8],
 ) with test_tabs {
   play(() => {
-    Colleagues { chair, ann, .. } = all_ready()
+    hall = all_ready()
+    (chair, ann) = (copy hall.chair, hall.chile())
     publish_in_january(chair, 10, ["Quotas"])
     var listed: List<(Int, Heading)> = [(2, heading_of(chair, 2))]
     for index, edition in editions {

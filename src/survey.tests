@@ -1,7 +1,9 @@
 import test_tabs { BrowserTab, css }
 import server/scenarios { wait }
 import ./account { signed_in }
-import ./fixtures { answer, by, convene, in_session, lines, seat_two_who_cant_sign_in, seated }
+import ./fixtures {
+  answer, by, lines, seat_two_who_cant_sign_in, seated, with_mixed_answers, with_no_answers,
+}
 import ./main { play }
 import ./state { Remark }
 
@@ -16,8 +18,9 @@ pub fn grid_row(number: Int) -> Text { "tr[aria-rowindex='{number + 1}']" }
 
 test "the chair reads each answer under the delegation that gave it" with test_tabs {
   play(() => {
-    hall = in_session()
-    _ = hall.fiji.send(Server.answers.give(lines(hall.fiji, ["4"]), by(4), "Cabinet meets then"))
+    hall = with_mixed_answers()
+    _ = hall.fiji()
+      .send(Server.answers.give(lines(hall.fiji(), ["4"]), by(4), "Cabinet meets then"))
     tab = hall.chair.open_tab("/survey")
     expect tab.texts(css("th")) == ["Article", "Chile", "Fiji", "Norway"]
     expect tab.texts(css("{grid_row(2)} td"))
@@ -30,7 +33,7 @@ test "the chair reads each answer under the delegation that gave it" with test_t
 
 test "the chair can find who said Ready without a mouse" with test_tabs {
   play(() => {
-    tab = in_session().chair.open_tab("/survey")
+    tab = with_mixed_answers().chair.open_tab("/survey")
     tab_to_answers(tab)
     expect current(tab)
       .starts_with("Chile on Article 1: Ready carla (carla@example.com), Mar 1, 2027")
@@ -46,10 +49,10 @@ test "with 193 delegations, the answers are one tab stop, and the arrows move am
     with test_tabs {
   set_time_limit(2m)
   play(() => {
-    hall = convene()
+    hall = with_no_answers()
     hall.chair.send(Server.articles.add(List.filled_by(115, i => "{i + 6} Review").join("\n")))
     hall.chair.send(Server.delegations.add(List.filled_by(190, i => "State {i + 1}").join("\n")))
-    for delegate in [hall.chile, hall.fiji] {
+    for delegate in [hall.chile(), hall.fiji()] {
       for number in ["1", "2"] { answer(delegate, number, :ready) }
     }
 
@@ -71,7 +74,7 @@ test "with 193 delegations, the answers are one tab stop, and the arrows move am
 
 test "the arrows reach a missing answer, and follow a search" with test_tabs {
   play(() => {
-    tab = in_session().chair.open_tab("/survey")
+    tab = with_mixed_answers().chair.open_tab("/survey")
     tab.type("Search", "nothing of the kind")
     wait(1s)
     expect current(tab) == ""
@@ -86,11 +89,11 @@ test "the arrows reach a missing answer, and follow a search" with test_tabs {
 test "the current answer stays in view, along with who gave it" with test_tabs {
   set_time_limit(2m)
   play(() => {
-    hall = convene()
+    hall = with_no_answers()
     hall.chair.send(Server.articles.add(List.filled_by(10, i => "{i + 6} Review").join("\n")))
     hall.chair.send(Server.delegations.add(List.filled_by(9, i => "State {i + 1}").join("\n")))
     remark = Remark.of("Not yet. ".repeat(55)) else never
-    _ = hall.fiji.send(Server.answers.give(lines(hall.fiji, ["1", "15"]), by(4), remark))
+    _ = hall.fiji().send(Server.answers.give(lines(hall.fiji(), ["1", "15"]), by(4), remark))
     tab = hall.chair.open_tab("/survey")
 
     // A phone has the page's links along its foot.
@@ -133,7 +136,7 @@ test "the grid opens before there are any articles or delegations" with test_tab
 
 test "the delegations that most need chasing come first" with test_tabs {
   play(() => {
-    hall = in_session()
+    hall = with_mixed_answers()
     hall.chair.send(Server.delegations.add("Tonga"))
     wait(96h)
     tab = hall.chair.open_tab("/survey")
@@ -151,7 +154,7 @@ test "the delegations that most need chasing come first" with test_tabs {
 
 test "a delegation's count of delegates takes in only those who can sign in" with test_tabs {
   play(() => {
-    chair = convene().chair
+    chair = with_no_answers().chair
     chair.send(Server.delegations.add("Nauru"))
     seat_two_who_cant_sign_in(chair, "Nauru")
     tab = chair.open_tab("/survey?per=delegation")
@@ -167,6 +170,6 @@ test "a delegation's count of delegates takes in only those who can sign in" wit
 
 test "a delegate can't read the survey" {
   play(() => {
-    expect convene().chile.send(Server.survey.all()) fails e and e.kind is :forbidden
+    expect with_no_answers().chile().send(Server.survey.all()) fails e and e.kind is :forbidden
   })
 }
