@@ -4,7 +4,7 @@ import test_tabs { BrowserTab, css }
 import server/scenarios { TestClient, checkpoint, kill, start, wait }
 import ./board { shades, suggestions, titles }
 import ./fixtures {
-  absentees, answer, answering, by_january, end_absence, id_of, january, lines, mark_absent, pick,
+  absentees, answer, answering, by, end_absence, id_of, january, lines, mark_absent, pick,
   set_clock, stances, standings, waiting_on_nauru,
 }
 import ./main { play }
@@ -25,7 +25,7 @@ test "absence lasts through a restart and a new name, changes no answer and send
     start([])
     _ = chair.send(Server.delegations.rename(id_of(chair, "Nauru"), Edit.of("Nauru", "Naoero")))
     expect absentees(chair) == ["Chile", "Fiji", "Naoero"]
-    expect stances(hall.chile()) == [by_january(14), :ready, by_january(12), :ready]
+    expect stances(hall.chile()) == [by(january(14)), :ready, by(january(12)), :ready]
 
     end_absence(chair, ["Chile", "Naoero"])
     expect absentees(chair) == ["Fiji"]
@@ -78,7 +78,7 @@ test "giving or taking back any answer ends an absence, and a save that does nei
     hall = waiting_on_nauru([:ready])
     (chair, nauru, chile) = (copy hall.chair, hall.nauru(), hall.chile())
     mark_absent(chair, ["Fiji", "Nauru"])
-    expect answer(nauru, "2", by_january(8)) fails e and e.kind is :invalid
+    expect answer(nauru, "2", by(january(8))) fails e and e.kind is :invalid
     _ = nauru.send(Server.answers.give(lines(nauru, []), :ready, ""))
     nauru.send(Server.answers.clear(lines(nauru, ["2"])))
     answer(chile, "1", :ready)
@@ -199,7 +199,7 @@ test "an answer brings a delegation back into the dates and the drafts, but not 
 
 test "an absent delegation's date counts until it has passed" with test_tabs {
   play(() => {
-    chair = waiting_on_nauru([:ready, by_january(8), :ready, by_january(11)]).chair
+    chair = waiting_on_nauru([:ready, by(january(8)), :ready, by(january(11))]).chair
     mark_absent(chair, ["Nauru"])
     for day in [9, 11] {
       set_clock(january(day), "23:00")
@@ -265,7 +265,7 @@ test "an absent delegation sees a notice until it answers something" with test_t
     tab = hall.nauru().open_tab("/answers")
     expect tab.count(css(".alert")) == 0
     mark_absent(hall.chair, ["Nauru"])
-    expect answer(hall.nauru(), "1", by_january(8)) fails e and e.kind is :invalid
+    expect answer(hall.nauru(), "1", by(january(8))) fails e and e.kind is :invalid
     wait(5s)
     expect tab.texts(css(".alert")) == [
       "The chair has marked your delegation absent. The conference may go on without you until you answer something.",
@@ -280,7 +280,7 @@ test "an absent delegation sees a notice until it answers something" with test_t
 
 test "the grid marks a delegation absent, and shows its answers as they are" with test_tabs {
   play(() => {
-    chair = waiting_on_nauru([none, by_january(8)]).chair
+    chair = waiting_on_nauru([none, by(january(8))]).chair
     tab = chair.open_tab("/survey")
     mark_absent(chair, ["Nauru"])
     wait(5s)

@@ -6,7 +6,7 @@ import ./account { joined, signed_in }
 import ./agendas { Pick }
 import ./bundles { Details }
 import ./fixtures {
-  Hall, answer, by, id_of, lines, march, pick, publish, seated, standings, with_mixed_answers,
+  Hall, answer, by, id_of, lines, march, pick, publish_picks, seated, standings, with_mixed_answers,
 }
 import ./main { play }
 import ./people { Place, invited }
@@ -58,13 +58,16 @@ test "a delegation can't tell what another has answered, or whether it has" with
     _ = worlds.secretly(
       owner: hall.norway(),
       outsiders: [hall.chile()],
-      () => hall.norway()
-        .post_call(Server.answers.give(lines(hall.norway(), ["2", "5"]), by(20), "Election")),
+      () => hall.norway().post_call(
+        Server.answers.give(lines(hall.norway(), ["2", "5"]), by(march(20)), "Election")
+      ),
     )
 
     // Neither a later article's id nor an agenda's contents may give it away.
     hall.chair.send(Server.articles.add("6 Review"))
-    publish(hall.chair, 9, [Pick { ..pick(hall.chair, "Catch limits"), is_forced: true }])
+    publish_picks(hall.chair, march(9), [
+      Pick { ..pick(hall.chair, "Catch limits"), is_forced: true },
+    ])
     act_as_chile(hall)
   })
 }
@@ -98,7 +101,7 @@ test "a delegation can't tell that another is absent, or has been reminded" with
 
     _ = worlds.secretly(owner: hall.chair, outsiders: [hall.chile()], () => chasing.send())
     hall.chair.send(Server.articles.add("6 Review"))
-    publish(hall.chair, 9, [Pick { ..pick(hall.chair, "Disputes"), is_forced: true }])
+    publish_picks(hall.chair, march(9), [Pick { ..pick(hall.chair, "Disputes"), is_forced: true }])
     act_as_chile(hall)
   })
 }
@@ -120,7 +123,7 @@ test "a delegation can't tell what the chair has bundled" with scenarios {
 
 // These calls only get anywhere with what has been seen, so two_worlds can't make them up.
 fn act_as_chile(hall: Hall) {
-  answer(hall.chile(), "5", by(7))
+  answer(hall.chile(), "5", by(march(7)))
   hall.chile().send(Server.answers.clear(lines(hall.chile(), ["2", "4"])))
   hall.chair.send(Server.people.invite("Ann", "ann@example.com", Place { role: :delegate }))
   try_chairs_work(hall.chair, hall.chile(), 403)
@@ -133,7 +136,7 @@ fn try_chairs_work(chair: TestClient, outsider: TestClient, status: Int) {
   (scope, article) = (pick(chair, "Scope"), copy chair.send(Server.articles.list())[0])
   retitling = Edit.of(article.heading, article.heading)
   ann = chair.send(Server.people.list()).first_where(it => it.is_invited) else never
-  publish(chair, 1, [copy scope])
+  publish_picks(chair, march(1), [copy scope])
   plan = chair.send(Server.carrying.preview(march(1), march(3)))
   replies = [
     outsider.post_call(Server.absence.mark(standings(chair, ["Chile"]))),
@@ -212,7 +215,7 @@ fn set_up_users(name: Str) -> Customer {
   answer(delegate, "2", :ready)
   answer(delegate, "3", :no_concern)
   delegate.send(Server.answers.clear(lines(delegate, ["2"])))
-  _ = delegate.send(Server.answers.give(lines(delegate, ["1"]), by(9), remark))
+  _ = delegate.send(Server.answers.give(lines(delegate, ["1"]), by(march(9)), remark))
   Customer {
     people: [copy delegate],
     staff: [copy chair],  // They may see every user's data.

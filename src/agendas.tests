@@ -3,7 +3,9 @@ import test_tabs { css }
 import server/scenarios { TestClient, kill, start, wait }
 import ./account { joined }
 import ./bundles { Details }
-import ./fixtures { agenda, answer, by, march, pick, publish, set_zone, with_mixed_answers }
+import ./fixtures {
+  agenda, answer, by, march, pick, publish, publish_picks, set_zone, with_mixed_answers,
+}
 import ./main { play }
 import ./people { invited }
 import ./state { Heading }
@@ -11,17 +13,17 @@ import ./articles
 
 with scenarios
 
-fn item_titles(reader: TestClient, day: Int) -> List<Text> {
+fn item_titles(reader: TestClient, day: Date) -> List<Text> {
   agenda(reader, day)?.items.map(item => copy item.title) else []
 }
 
 test "delegations read an agenda in the chair's order, and someone with no seat can't" {
   play(() => {
     hall = with_mixed_answers()
-    publish(hall.chair, 4, [pick(hall.chair, "Inspection"), pick(hall.chair, "Scope")])
-    expect item_titles(hall.norway(), 4) == ["Inspection", "Scope"]
-      and agenda(hall.norway(), 3) is none
-    expect agenda(joined("mal"), 4) fails e and e.kind is :forbidden
+    publish(hall.chair, march(4), ["Inspection", "Scope"])
+    expect item_titles(hall.norway(), march(4)) == ["Inspection", "Scope"]
+      and agenda(hall.norway(), march(3)) is none
+    expect agenda(joined("mal"), march(4)) fails e and e.kind is :forbidden
   })
 }
 
@@ -29,10 +31,10 @@ test "nothing goes on an agenda before it can open, unless the chair says so" {
   play(() => {
     hall = with_mixed_answers()
     early = pick(hall.chair, each("Inspection", "Catch limits", "Disputes"))
-    expect publish(hall.chair, 3, [copy early]) fails e
+    expect publish_picks(hall.chair, march(3), [copy early]) fails e
       and e.message.starts_with("Not everyone expects")
-    publish(hall.chair, 3, [Pick { ..early, is_forced: true }])
-    expect item_titles(hall.chile(), 3) == [copy early.item.title]
+    publish_picks(hall.chair, march(3), [Pick { ..early, is_forced: true }])
+    expect item_titles(hall.chile(), march(3)) == [copy early.item.title]
   })
 }
 
@@ -40,8 +42,8 @@ test "an agenda is refused if a delegation has lost its instructions since the c
   play(() => {
     hall = with_mixed_answers()
     scope = pick(hall.chair, "Scope")
-    answer(hall.norway(), "1", by(20))
-    expect publish(hall.chair, 2, [scope]) fails e and e.message.contains("“Scope”")
+    answer(hall.norway(), "1", by(march(20)))
+    expect publish_picks(hall.chair, march(2), [scope]) fails e and e.message.contains("“Scope”")
   })
 }
 
@@ -51,9 +53,11 @@ test "an agenda can't be empty, repeat an article or have part of a bundle" {
     var part = pick(chair, "Catch limits")
     part.item.articles.truncate(1)
     part.is_forced = true
-    expect publish(chair, 9, [part]) fails e and e.message.contains("has changed on the board")
-    expect publish(chair, 9, []) fails e and e.message == "Put at least one item on the agenda."
-    expect publish(chair, 9, [pick(chair, "Scope"), pick(chair, "Scope")]) fails e
+    expect publish_picks(chair, march(9), [part]) fails e
+      and e.message.contains("has changed on the board")
+    expect publish_picks(chair, march(9), []) fails e
+      and e.message == "Put at least one item on the agenda."
+    expect publish(chair, march(9), ["Scope", "Scope"]) fails e
       and e.message == "Article 1 is on this agenda twice."
   })
 }
@@ -62,26 +66,26 @@ test "a published agenda doesn't follow the board, and a new version may keep it
   play(() => {
     hall = with_mixed_answers()
     catch_limits = pick(hall.chair, "Catch limits")
-    publish(hall.chair, 9, [copy catch_limits])
-    first = agenda(hall.chile(), 9)
-    answer(hall.fiji(), "2", by(20))
+    publish_picks(hall.chair, march(9), [copy catch_limits])
+    first = agenda(hall.chile(), march(9))
+    answer(hall.fiji(), "2", by(march(20)))
     hall.chair.send(
       Server.articles.remove(Seen.of(copy hall.chair.send(Server.articles.list())[2]))
     )
-    expect agenda(hall.chile(), 9) == first
+    expect agenda(hall.chile(), march(9)) == first
 
-    publish(hall.chair, 9, [pick(hall.chair, "Scope"), catch_limits])
-    expect item_titles(hall.chile(), 9) == ["Scope", "Catch limits"]
-      and agenda(hall.chile(), 9)?.version == 2
+    publish_picks(hall.chair, march(9), [pick(hall.chair, "Scope"), catch_limits])
+    expect item_titles(hall.chile(), march(9)) == ["Scope", "Catch limits"]
+      and agenda(hall.chile(), march(9))?.version == 2
   })
 }
 
 test "a chair can't replace or withdraw a version that they haven't seen" {
   play(() => {
     chair = with_mixed_answers().chair
-    publish(chair, 4, [pick(chair, "Scope")])
-    first = agenda(chair, 4) else never
-    publish(chair, 4, [pick(chair, "Inspection")])
+    publish(chair, march(4), ["Scope"])
+    first = agenda(chair, march(4)) else never
+    publish(chair, march(4), ["Inspection"])
     replacing = Server.agendas.publish(
       march(4),
       Seen.of(each(none, some(copy first))),
@@ -91,7 +95,7 @@ test "a chair can't replace or withdraw a version that they haven't seen" {
     expect chair.send(replacing) fails e and e.message.starts_with("Another chair")
     expect chair.send(Server.agendas.withdraw(Seen.of(first))) fails e
       and e.code == "changed_elsewhere"
-    expect item_titles(chair, 4) == ["Inspection"]
+    expect item_titles(chair, march(4)) == ["Inspection"]
   })
 }
 
@@ -99,12 +103,13 @@ test "only a chair can change an agenda, and only until its day is over" {
   play(() => {
     hall = with_mixed_answers()
     scope = pick(hall.chair, "Scope")
-    publish(hall.chair, 1, [copy scope])
-    withdrawing = Server.agendas.withdraw(Seen.of(agenda(hall.chile(), 1) else never))
-    expect publish(hall.chile(), 1, [copy scope]) fails e and e.kind is :forbidden
+    publish_picks(hall.chair, march(1), [copy scope])
+    withdrawing = Server.agendas.withdraw(Seen.of(agenda(hall.chile(), march(1)) else never))
+    expect publish_picks(hall.chile(), march(1), [copy scope]) fails e and e.kind is :forbidden
     expect hall.chile().send(withdrawing) fails e and e.kind is :forbidden
     wait(15h)
-    expect publish(hall.chair, 1, [scope]) fails e and e.message.starts_with("That day has passed")
+    expect publish_picks(hall.chair, march(1), [scope]) fails e
+      and e.message.starts_with("That day has passed")
     expect hall.chair.send(withdrawing) fails e and e.message.starts_with("That day has passed")
   })
 }
@@ -113,17 +118,17 @@ test "setting the time zone back doesn't reopen an agenda" {
   play(() => {
     chair = with_mixed_answers().chair
     scope = pick(chair, "Scope")
-    for day in [1, 2] { publish(chair, day, [copy scope]) }
+    for day in [1, 2] { publish_picks(chair, march(day), [copy scope]) }
     wait(3h)  // It's now the 2nd in Kiritimati, and still the 1st in the other zones here.
     for zone in ["Pacific/Kiritimati", "Pacific/Pago_Pago", "UTC"] {
       set_zone(chair, zone)
       kill()
       start([])
-      withdrawing = Server.agendas.withdraw(Seen.of(agenda(chair, 1) else never))
+      withdrawing = Server.agendas.withdraw(Seen.of(agenda(chair, march(1)) else never))
       expect chair.send(withdrawing) fails e and e.message.starts_with("That day has passed")
-      expect publish(chair, 1, [copy scope]) fails e
+      expect publish_picks(chair, march(1), [copy scope]) fails e
         and e.message.starts_with("That day has passed")
-      publish(chair, 2, [copy scope])
+      publish_picks(chair, march(2), [copy scope])
     }
 
     expect chair.send(Server.agendas.published()).today == march(1)
@@ -135,9 +140,9 @@ test "setting the time zone back frees a day that had no agenda" {
     chair = with_mixed_answers().chair
     wait(16h)  // It's now the 2nd in UTC, and the evening of the 1st in Lima.
     set_zone(chair, "America/Lima")
-    publish(chair, 1, [pick(chair, "Scope")])
-    chair.send(Server.agendas.withdraw(Seen.of(agenda(chair, 1) else never)))
-    expect agenda(chair, 1) is none
+    publish(chair, march(1), ["Scope"])
+    chair.send(Server.agendas.withdraw(Seen.of(agenda(chair, march(1)) else never)))
+    expect agenda(chair, march(1)) is none
   })
 }
 
@@ -148,8 +153,8 @@ test "a delegate sees each agenda as it's published, with their own answers" wit
     hall = with_mixed_answers()
     tab = hall.chile().open_tab("/agenda")
     expect tab.is_visible("No agenda has been published for the days ahead.")
-    publish(hall.chair, 9, [pick(hall.chair, "Catch limits")])
-    publish(hall.chair, 2, [pick(hall.chair, "Scope")])
+    publish(hall.chair, march(9), ["Catch limits"])
+    publish(hall.chair, march(2), ["Scope"])
     wait(5s)
     expect tab.texts(css(".paper h2"))
       == ["Tuesday, March 2, 2027 tomorrow", "Tuesday, March 9, 2027"]
@@ -164,24 +169,24 @@ test "a delegate sees each agenda as it's published, with their own answers" wit
 test "the chair is warned when an answer undercuts an agenda, and withdraws it" with test_tabs {
   play(() => {
     hall = with_mixed_answers()
-    publish(hall.chair, 9, [pick(hall.chair, "Scope"), pick(hall.chair, "Catch limits")])
+    publish(hall.chair, march(9), ["Scope", "Catch limits"])
     tab = hall.chair.open_tab("/agenda")
     expect tab.count(css(".paper .alert")) == 0
-    answer(hall.fiji(), "3", by(10))
+    answer(hall.fiji(), "3", by(march(10)))
     wait(5s)
     expect tab.is_visible("Not everyone expects instructions on Article 3 by this day.")
     expect tab.texts(css(".paper .mark")) == ["Ready now", "From Tue, Mar 2", "From Wed, Mar 10"]
 
     tab.click("Withdraw the agenda for Tue, Mar 9")
     tab.click("Withdraw it")
-    expect agenda(hall.chile(), 9) is none
+    expect agenda(hall.chile(), march(9)) is none
   })
 }
 
 test "overdue word is flagged on an agenda, and left out of a new draft" with test_tabs {
   play(() => {
     chair = with_mixed_answers().chair
-    publish(chair, 6, [pick(chair, "Inspection")])
+    publish(chair, march(6), ["Inspection"])
     wait(96h)
     tab = chair.open_tab("/agenda")
     expect tab.is_visible("Not everyone expects instructions on Article 4 by this day.")
@@ -196,7 +201,7 @@ test "overdue word is flagged on an agenda, and left out of a new draft" with te
 test "an agenda is filed under earlier days once its day is over" with test_tabs {
   play(() => {
     hall = with_mixed_answers()
-    for day in 1..=3 { publish(hall.chair, day, [pick(hall.chair, "Scope")]) }
+    for day in 1..=3 { publish(hall.chair, march(day), ["Scope"]) }
     wait(48h)
     tab = hall.fiji().open_tab("/agenda")
     tab.click("Earlier days")
@@ -209,7 +214,7 @@ test "an agenda that an earlier time zone fixed is shown, but not offered for ch
     with test_tabs {
   play(() => {
     chair = with_mixed_answers().chair
-    for day in [1, 2] { publish(chair, day, [pick(chair, "Scope")]) }
+    for day in [1, 2] { publish(chair, march(day), ["Scope"]) }
     wait(16h)
     set_zone(chair, "America/Lima")
     tab = chair.open_tab("/agenda")
@@ -232,9 +237,9 @@ test "a draft starts with what can open, and the chair orders and publishes it" 
     tab.focus(css("form li:last-child button:first-of-type"))
     for key in ["space", "up", "space"] { tab.press(key) }
     tab.type("Note to delegations (optional)", "Room 4, from ten")
-    expect agenda(hall.fiji(), 9) is none
+    expect agenda(hall.fiji(), march(9)) is none
     tab.click("Publish")
-    expect item_titles(hall.fiji(), 9) == ["Catch limits", "Scope"]
+    expect item_titles(hall.fiji(), march(9)) == ["Catch limits", "Scope"]
     expect tab.address() == "/agenda" and tab.is_visible("Room 4, from ten")
     tab.click("Revise the agenda for Tue, Mar 9")
     expect tab.value("Note to delegations (optional)") == "Room 4, from ten"
@@ -249,14 +254,14 @@ test "the chair is asked before opening something early, but only once" with tes
     tab.click("Add Disputes")
     tab.click("Publish")
     expect tab.is_visible("Not everyone expects instructions on “Disputes” by that day.")
-    expect agenda(hall.fiji(), 2) is none
+    expect agenda(hall.fiji(), march(2)) is none
     tab.click("Publish anyway")
-    expect item_titles(hall.fiji(), 2) == ["Scope", "Disputes"]
+    expect item_titles(hall.fiji(), march(2)) == ["Scope", "Disputes"]
 
     tab.click("Revise the agenda for Tue, Mar 2")
     tab.click("Take off Scope")
     tab.click("Publish")
-    expect item_titles(hall.fiji(), 2) == ["Disputes"]
+    expect item_titles(hall.fiji(), march(2)) == ["Disputes"]
   })
 }
 
@@ -264,26 +269,25 @@ test "a draft doesn't replace another chair's agenda without saying so" with tes
   play(() => {
     hall = with_mixed_answers()
     tab = invited("vice", :chair).0.open_tab("/agenda/2027-03-04")
-    publish(hall.chair, 4, [pick(hall.chair, "Inspection")])
+    publish(hall.chair, march(4), ["Inspection"])
     wait(5s)
     expect tab.is_visible("This replaces version 1, which has “Inspection”.")
     tab.click("Publish")
-    expect item_titles(hall.fiji(), 4) == ["Inspection"]
+    expect item_titles(hall.fiji(), march(4)) == ["Inspection"]
     tab.click("Publish")
-    expect item_titles(hall.fiji(), 4) == ["Scope", "Inspection"]
+    expect item_titles(hall.fiji(), march(4)) == ["Scope", "Inspection"]
   })
 }
 
 test "a draft doesn't replace another chair's note without showing it" with test_tabs {
   play(() => {
     chair = with_mixed_answers().chair
-    scope = pick(chair, "Scope")
-    publish(chair, 4, [copy scope])
+    publish(chair, march(4), ["Scope"])
     tab = invited("vice", :chair).0.open_tab("/agenda/2027-03-04")
-    chair.send(Server.agendas.publish(march(4), Seen.of(agenda(chair, 4)), [scope], "In Room 7"))
+    publish(chair, march(4), ["Scope"], "In Room 7")
     wait(5s)
     tab.click("Publish")
-    expect tab.is_visible("In Room 7") and agenda(chair, 4)?.note == "In Room 7"
+    expect tab.is_visible("In Room 7") and agenda(chair, march(4))?.note == "In Room 7"
   })
 }
 
@@ -293,7 +297,7 @@ test "whatever a colleague publishes, a draft shows all of it that delegations r
     with test_tabs {
   play(() => {
     hall = with_mixed_answers()
-    publish(hall.chair, 9, [pick(hall.chair, "Scope"), pick(hall.chair, "Catch limits")])
+    publish(hall.chair, march(9), ["Scope", "Catch limits"])
     drafter = invited("vice", :chair).0.open_tab("/agenda/2027-03-09")
     revise(hall.chair, each(Revision.add_note, :reorder, :add_to_bundle, :retitle))
     wait(5s)
@@ -307,7 +311,7 @@ test "whatever a colleague publishes, a draft shows all of it that delegations r
   })
 }
 
-// Publishes a new version for the 9th, which has Scope and Catch limits.
+// Publishes a new version for 9 March, which has Scope and Catch limits.
 fn revise(chair: TestClient, revision: Revision) {
   match revision {
     :add_to_bundle => {
@@ -326,18 +330,18 @@ fn revise(chair: TestClient, revision: Revision) {
   var picks: List<Pick> = [pick(chair, "Scope"), pick(chair, "Catch limits")]
   if revision is :reorder { picks.reverse() }
   note: Note = if revision is :add_note { "In Room 7" } else { "" }
-  chair.send(Server.agendas.publish(march(9), Seen.of(agenda(chair, 9)), picks, note))
+  publish_picks(chair, march(9), picks, note)
 }
 
 test "a draft says so if a colleague withdraws the agenda that it began from" with test_tabs {
   play(() => {
     chair = with_mixed_answers().chair
-    publish(chair, 4, [pick(chair, "Scope")])
+    publish(chair, march(4), ["Scope"])
     tab = invited("vice", :chair).0.open_tab("/agenda/2027-03-04")
-    chair.send(Server.agendas.withdraw(Seen.of(agenda(chair, 4) else never)))
+    chair.send(Server.agendas.withdraw(Seen.of(agenda(chair, march(4)) else never)))
     wait(5s)
     tab.click("Publish")
-    expect tab.is_visible("This day has no published agenda.") and agenda(chair, 4) is none
+    expect tab.is_visible("This day has no published agenda.") and agenda(chair, march(4)) is none
   })
 }
 
@@ -402,14 +406,14 @@ test "an agenda is published once, even if the reply is lost" with test_tabs {
     tab.set_network(:lost_reply(1))
     tab.click("Publish")
     wait(45s)
-    expect agenda(hall.fiji(), 2)?.version == 1 and tab.address() == "/agenda"
+    expect agenda(hall.fiji(), march(2))?.version == 1 and tab.address() == "/agenda"
   })
 }
 
 test "the chair's printout of an agenda has none of the dates" with test_tabs {
   play(() => {
     chair = with_mixed_answers().chair
-    publish(chair, 4, [pick(chair, "Inspection")])
+    publish(chair, march(4), ["Inspection"])
     tab = chair.open_tab("/agenda")
     expect tab.is_visible("From Thu, Mar 4")
     tab.set_printing(true)

@@ -3,7 +3,7 @@ import tasks
 import test_tabs { css }
 import server/scenarios { TestClient, anonymous, checkpoint, kill, start, wait }
 import ./account { joined, mailed_code, signed_in }
-import ./fixtures { answer, answering, by, lines, seated, stances, with_no_answers }
+import ./fixtures { answer, answering, by, lines, march, seated, stances, with_no_answers }
 import ./main { play }
 import ./state { Heading }
 import ./conference { Details }
@@ -17,9 +17,10 @@ test "a delegation's answers are shared by its delegates, and by nobody else" {
   play(() => {
     hall = with_no_answers()
     _ = hall.chile().send(Server.answers.give(lines(hall.chile(), ["1", "3"]), :ready, ""))
-    answer(hall.chile(), "2", by(4))
+    answer(hall.chile(), "2", by(march(4)))
     answer(hall.fiji(), "2", :no_concern)
-    expect stances(seated(hall.chair, "carlos", "Chile")) == [:ready, by(4), :ready, none, none]
+    expect stances(seated(hall.chair, "carlos", "Chile"))
+      == [:ready, by(march(4)), :ready, none, none]
     expect stances(hall.fiji()) == [none, :no_concern, none, none, none]
 
     hall.chile().send(Server.answers.clear(lines(hall.chile(), ["2", "3"])))
@@ -60,11 +61,11 @@ test "word can be awaited today, but not on a day that has passed in the hall" {
       zone: "Pacific/Fiji",
     })))
 
-    answer(hall.chile(), "1", by(1))
+    answer(hall.chile(), "1", by(march(1)))
     wait(4h)  // It's now one in the afternoon in UTC, and after midnight in Fiji.
-    expect answer(hall.chile(), "2", by(1)) fails e
+    expect answer(hall.chile(), "2", by(march(1))) fails e
       and e.message.starts_with("That day has passed.")
-    answer(hall.chile(), "2", by(2))
+    answer(hall.chile(), "2", by(march(2)))
   })
 }
 
@@ -72,7 +73,7 @@ test "of two colleagues who answer at once, one is saved and the other is told" 
   play(() => {
     hall = with_no_answers()
     colleagues = [hall.chile(), seated(hall.chair, "carlos", "Chile")]
-    (seen, wanted) = (lines(hall.chile(), ["1"]), [Stance.ready, by(9)])
+    (seen, wanted) = (lines(hall.chile(), ["1"]), [Stance.ready, by(march(9))])
     replies = simulate(only: [], () => {
       tasks.map_index(2, i => colleagues[i].post_call(Server.answers.give(seen, wanted[i], "")))
     })
@@ -86,8 +87,10 @@ test "of two colleagues who answer at once, one is saved and the other is told" 
 test "an answer that's sent again after a crash doesn't undo a later one" {
   play(() => {
     hall = with_no_answers()
-    (same_call, first) =
-      (hall.chile().with_header("idempotency-key", "k1"), answering(hall.chile(), "1", by(4)))
+    (same_call, first) = (
+      hall.chile().with_header("idempotency-key", "k1"),
+      answering(hall.chile(), "1", by(march(4))),
+    )
     saved = same_call.send(first)
     answer(hall.chile(), "1", :ready)
     kill()
@@ -127,7 +130,7 @@ test "nobody answers on an article that has been retitled or removed since they 
 test "a delegate who has been moved can't answer from their old screen, or read it again" {
   play(() => {
     hall = with_no_answers()
-    answer(hall.chile(), "2", by(4))
+    answer(hall.chile(), "2", by(march(4)))
     for_chile = answering(hall.chile(), "1", :ready)
     everyone = hall.chair.send(Server.people.list())
     carla = everyone.first_where(it => it.name == "carla") else never
@@ -182,7 +185,7 @@ test "two delegates with one name are told apart by address, which no other dele
   play(() => {
     hall = with_no_answers()
     answer(ann_rojas(hall.chair, "ann"), "1", :ready)
-    answer(ann_rojas(hall.chair, "other"), "2", by(4))
+    answer(ann_rojas(hall.chair, "other"), "2", by(march(4)))
     authors = ["Ann Rojas (ann@example.com), ", "Ann Rojas (other@example.com), "]
     (ours, chairs) = (hall.chile().open_tab("/answers"), hall.chair.open_tab("/survey"))
     is_phone = each(false, true)
@@ -230,18 +233,18 @@ test "a delegate answers on several articles at once, and takes one back" with t
     tab.click("Awaiting… on 2 selected articles")
     tab.type("We expect instructions by", "2027-03-04")
     tab.click("Save")
-    expect stances(hall.chile()) == [none, by(4), none, by(4), none]
+    expect stances(hall.chile()) == [none, by(march(4)), none, by(march(4)), none]
 
     tab.click(css("tbody tr:nth-child(4) input"))
     tab.click("Take back on 1 selected article")
-    expect stances(hall.chile()) == [none, by(4), none, none, none]
+    expect stances(hall.chile()) == [none, by(march(4)), none, none, none]
   })
 }
 
 test "word becomes overdue at midnight, on a screen that was left open" with test_tabs {
   play(() => {
     hall = with_no_answers()
-    answer(hall.chile(), "1", by(1))
+    answer(hall.chile(), "1", by(march(1)))
     wait(14h + 50m)
     tab = hall.chile().open_tab("/answers")
     expect tab.is_visible("Word by Mon, Mar 1")
@@ -256,10 +259,11 @@ test "a delegate is stopped once if a colleague has just answered" with test_tab
     hall = with_no_answers()
     tab = seated(hall.chair, "carlos", "Chile").open_tab("/answers")
     tab.hide()
-    answer(hall.chile(), "1", by(9))
+    answer(hall.chile(), "1", by(march(9)))
     tab.show()
     tab.click("Ready on Article 1")
-    expect tab.has_text(css("body"), "has changed since") and stances(hall.chile())[0] == by(9)
+    expect tab.has_text(css("body"), "has changed since")
+      and stances(hall.chile())[0] == by(march(9))
     tab.click("Ready on Article 1")
     expect stances(hall.chile())[0] is some(:ready)
   })

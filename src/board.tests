@@ -3,8 +3,8 @@ import test_tabs { BrowserTab, css }
 import server/scenarios { TestClient, kill, start, wait }
 import ./account { signed_in }
 import ./fixtures {
-  Hall, answer, answer_in_order, answering, bundle, by, by_january, january, march, stances,
-  waiting_on_chile, waiting_on_nauru, with_mixed_answers, with_no_answers,
+  Hall, answer, answer_in_order, answering, bundle, by, january, march, stances, waiting_on_chile,
+  waiting_on_nauru, with_mixed_answers, with_no_answers,
 }
 import ./main { play }
 
@@ -35,13 +35,13 @@ test "the board says who is holding each topic up, the longest wait first" {
     chair = with_mixed_answers().chair
     expect topic(chair, "Scope").holdups.is_empty()
     expect topic(chair, "Catch limits").holdups == [
-      Holdup { stance: by(9), delegations: ["Fiji", "Norway"] },
-      Holdup { stance: by(5), delegations: ["Chile"] },
-      Holdup { stance: by(2), delegations: ["Chile"] },
+      Holdup { stance: by(march(9)), delegations: ["Fiji", "Norway"] },
+      Holdup { stance: by(march(5)), delegations: ["Chile"] },
+      Holdup { stance: by(march(2)), delegations: ["Chile"] },
     ]
     expect topic(chair, "Disputes").holdups == [
       Holdup { stance: none, delegations: ["Norway"] },
-      Holdup { stance: by(3), delegations: ["Fiji"] },
+      Holdup { stance: by(march(3)), delegations: ["Fiji"] },
     ]
   })
 }
@@ -92,9 +92,9 @@ test "a split isn't made if new answers have changed what it would gain" {
     hall = with_mixed_answers()
     splitting = Server.board.split_off(Seen.of(copy topic(hall.chair, "Catch limits").splits[0]))
     expect hall.chile().send(splitting) fails e and e.kind is :forbidden
-    answer(hall.chile(), "2", by(8))
+    answer(hall.chile(), "2", by(march(8)))
     expect hall.chair.send(splitting) fails e and e.code == "changed_elsewhere"
-    answer(hall.chile(), "2", by(9))
+    answer(hall.chile(), "2", by(march(9)))
     expect hall.chair.send(splitting) fails e and e.message.contains("would no longer help")
     expect topic(hall.chair, "Catch limits").articles.size == 2
   })
@@ -184,7 +184,7 @@ test "an open board follows the answers, and sets overdue word apart" with test_
 test "the chair splits off one article after another, as the board suggests" with test_tabs {
   play(() => {
     hall = with_no_answers()
-    answer_in_order(hall.chile(), [by(2), by(9), by(4)])
+    answer_in_order(hall.chile(), [by(march(2)), by(march(9)), by(march(4))])
     for delegate in [hall.fiji(), hall.norway()] {
       answer_in_order(delegate, [:ready, :ready, :ready])
     }
@@ -214,17 +214,18 @@ test "a split doesn't promise a day if the rest has overdue word" with test_tabs
     tab = hall.chair.open_tab("/board")
     expect tab.texts(css(".suggestion b")) == ["on Tue, Mar 9", "once overdue word comes"]
     expect shades(tab, :later, 1, 2) == "waiting waiting*"
-    answer(hall.fiji(), "2", by(4))
+    answer(hall.fiji(), "2", by(march(4)))
     wait(5s)
     expect tab.texts(css(".suggestion b"))
       == ["on Tue, Mar 9", "tomorrow, if overdue word comes too"]
   })
 }
 
-// It's the 9th, and the first few articles are bundled. Chile's word on each is due on these days.
-fn awaiting_chile(due: [Int]) -> Hall {
+// It's 9 January, and the first few articles are bundled. Chile's word on each is due on these
+// days.
+fn awaiting_chile(due: [Date]) -> Hall {
   hall = waiting_on_chile()
-  for index, day in due { answer(hall.chile(), "{index + 1}", :awaiting(january(day))) }
+  for index, day in due { answer(hall.chile(), "{index + 1}", by(day)) }
   _ = bundle(hall.chair, "Package", List.filled_by(due.size, index => index + 1))
   wait(48h)
   hall
@@ -235,7 +236,7 @@ pub fn suggestions(tab: BrowserTab) -> List<Text> { tab.texts(css(".suggestion p
 test "the split that would let work begin comes first, and the chair can make either"
     with test_tabs {
   play(() => {
-    tab = awaiting_chile([8, 10]).chair.open_tab("/board")
+    tab = awaiting_chile([january(8), january(10)]).chair.open_tab("/board")
     expect tab.is_visible("Sunday, January 10, 2027")
     expect suggestions(tab) == [
       "Without Article 1, the rest could open tomorrow.",
@@ -253,7 +254,7 @@ test "the split that would let work begin comes first, and the chair can make ei
 
 test "overdue word is split from what's due today, until that word comes" with test_tabs {
   play(() => {
-    hall = awaiting_chile([8, 9])
+    hall = awaiting_chile([january(8), january(9)])
     tab = hall.chair.open_tab("/board?day=2027-01-09")
     expect suggestions(tab) == ["Without Article 1, the rest could open today."]
     expect shades(tab, :overdue, 1, 2) == "after_split* after_split"
@@ -266,7 +267,7 @@ test "overdue word is split from what's due today, until that word comes" with t
 
 test "overdue word is split off even if that leaves the bundle's date as it was" with test_tabs {
   play(() => {
-    tab = awaiting_chile([8, 12, 12]).chair.open_tab("/board")
+    tab = awaiting_chile([january(8), january(12), january(12)]).chair.open_tab("/board")
     expect suggestions(tab) == ["Without Article 1, the rest could open on Tue, Jan 12."]
     expect shades(tab, :later, 1, 5) == "waiting waiting* waiting after_split after_split"
   })
@@ -274,7 +275,7 @@ test "overdue word is split off even if that leaves the bundle's date as it was"
 
 test "with two articles overdue, only the one that's due later is split off" with test_tabs {
   play(() => {
-    tab = awaiting_chile([8, 7, 12]).chair.open_tab("/board")
+    tab = awaiting_chile([january(8), january(7), january(12)]).chair.open_tab("/board")
     expect suggestions(tab) == ["Without Article 3, the rest could open once overdue word comes."]
     expect shades(tab, :later, 1, 5) == "waiting waiting* waiting doubtful doubtful"
   })
@@ -289,7 +290,7 @@ test "a concluded bundle leaves the board, and an article is reopened with its a
     tab.click("Mark as concluded")
     tab.click("Conclude")
     expect titles(tab, :later) == ["Inspection Article 4"]
-    expect stances(hall.fiji()) == [:no_concern, by(4), by(3)]
+    expect stances(hall.fiji()) == [:no_concern, by(march(4)), by(march(3))]
 
     tab.visit("/setup/articles")
     tab.click("Reopen Article 3")
@@ -317,7 +318,7 @@ test "what's undated says what it can't open before, and what's worth chasing co
 test "what's undated keeps the treaty's order on a tie, and a date that has come isn't shown" {
   play(() => {
     hall = waiting_on_nauru()
-    answer(hall.fiji(), "2", by_january(14))
+    answer(hall.fiji(), "2", by(january(14)))
     expect topics(hall.chair).map(it => (copy it.item.title, it.not_before))
       == [("Inspection", none), ("Scope", january(14)), ("Quotas", january(14))]
     wait(120h)
@@ -340,7 +341,7 @@ test "the question about a split is withdrawn if an answer makes it pointless" w
     hall = with_mixed_answers()
     tab = hall.chair.open_tab("/board")
     tab.click("Split off Article 3")
-    answer(hall.chile(), "2", by(9))
+    answer(hall.chile(), "2", by(march(9)))
     wait(5s)
     expect tab.has_text(css("body"), "This page changed before you could answer")
     expect tab.count(css("dialog, .suggestion")) == 0

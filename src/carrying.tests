@@ -4,8 +4,8 @@ import test_tabs { BrowserTab, css }
 import server/scenarios { TestClient, kill, start, wait }
 import ./bundles { Details }
 import ./fixtures {
-  answer, bundle, by_january, carrying_over, january, january_agenda, lines, mark_absent, pick,
-  publish_in_january, set_clock, set_zone, with_todays_agenda,
+  agenda, answer, bundle, by, carrying_over, january, lines, mark_absent, pick, publish,
+  publish_picks, set_clock, set_zone, with_todays_agenda,
 }
 import ./answers
 import ./main { play }
@@ -15,23 +15,21 @@ import ./state { Heading }
 with scenarios
 
 // Returns each item as its title and its articles' numbers.
-fn listing(reader: TestClient, day: Int) -> List<Text> {
-  items = january_agenda(reader, day)?.items else []
+fn listing(reader: TestClient, day: Date) -> List<Text> {
+  items = agenda(reader, day)?.items else []
   items.map(item => "{item.title} {item.articles.map(it => Text(it.heading.number)).join(",")}")
 }
 
-fn carry(chair: TestClient, source_day: Int, day: Int) {
+fn carry(chair: TestClient, source_day: Date, day: Date) {
   chair.send(carrying_over(chair, source_day, day))
 }
 
 // Returns the reason, which has to be the same whether the chair looks first or just confirms.
-fn refusal(chair: TestClient, source_day: Int, day: Int) -> Text {
+fn refusal(chair: TestClient, source_day: Date, day: Date) -> Text {
   before = chair.send(Server.agendas.published())
-  _ = chair.send(Server.carrying.preview(january(source_day), january(day))) catch shown {
+  _ = chair.send(Server.carrying.preview(source_day, day)) catch shown {
     seen = Seen<Plan?>.of(none)
-    expect chair.send(
-      Server.carrying.carry_over(january(source_day), january(day), seen, [])
-    ) fails e
+    expect chair.send(Server.carrying.carry_over(source_day, day, seen, [])) fails e
       and e.kind is :invalid
       and e.message == shown.message
     expect chair.send(Server.agendas.published()) == before
@@ -72,36 +70,37 @@ const not_later = "Choose a day that's later than this agenda's own."
 test "what's unfinished makes a new agenda with no note, and the old one stays as it was" {
   play(() => {
     hall = with_todays_agenda()
-    todays = january_agenda(hall.chile(), 11)
+    todays = agenda(hall.chile(), january(11))
     conclude(hall.chair, "Inspection")
-    carry(hall.chair, 11, 12)
-    expect listing(hall.chile(), 12) == ["Quotas 2,3,4", "Objective 1"]
-    expect january_agenda(hall.chile(), 12) is some(made) and made.version == 1 and made.note == ""
-    expect january_agenda(hall.chile(), 11) == todays and todays?.version == 1
+    carry(hall.chair, january(11), january(12))
+    expect listing(hall.chile(), january(12)) == ["Quotas 2,3,4", "Objective 1"]
+    expect agenda(hall.chile(), january(12)) is some(made) and made.version == 1 and made.note == ""
+    expect agenda(hall.chile(), january(11)) == todays and todays?.version == 1
   })
 }
 
 test "it goes ahead of a day's own items, skips what's there, and only goes once" {
   play(() => {
     chair = with_todays_agenda().chair
-    publish_in_january(chair, 12, ["Disputes", "Objective"], "Room 4")
-    carry(chair, 11, 12)
-    expect listing(chair, 12) == ["Inspection 5", "Quotas 2,3,4", "Disputes 6", "Objective 1"]
-    expect refusal(chair, 11, 12) == all_there
-    expect january_agenda(chair, 12) is some(made) and made.version == 2 and made.note == "Room 4"
+    publish(chair, january(12), ["Disputes", "Objective"], "Room 4")
+    carry(chair, january(11), january(12))
+    expect listing(chair, january(12))
+      == ["Inspection 5", "Quotas 2,3,4", "Disputes 6", "Objective 1"]
+    expect refusal(chair, january(11), january(12)) == all_there
+    expect agenda(chair, january(12)) is some(made) and made.version == 2 and made.note == "Room 4"
   })
 }
 
 test "an item goes over as it's now split and titled" {
   play(() => {
     chair = with_todays_agenda().chair
-    todays = january_agenda(chair, 11)
+    todays = agenda(chair, january(11))
     set_quotas(chair, [2, 4])
     set_heading(chair, 1, Heading { number: "1", title: "Purpose" })
-    carry(chair, 11, 14)
-    expect listing(chair, 14) == ["Inspection 5", "Quotas 2,4", "Transfers 3", "Purpose 1"]
-    expect january_agenda(chair, 14)?.items[3].articles[0].heading.title == "Purpose"
-    expect january_agenda(chair, 11) == todays and listing(chair, 11) == all_three
+    carry(chair, january(11), january(14))
+    expect listing(chair, january(14)) == ["Inspection 5", "Quotas 2,4", "Transfers 3", "Purpose 1"]
+    expect agenda(chair, january(14))?.items[3].articles[0].heading.title == "Purpose"
+    expect agenda(chair, january(11)) == todays and listing(chair, january(11)) == all_three
   })
 }
 
@@ -117,64 +116,68 @@ test "an item's parts go by the numbers that they have now, without those that a
       chair.send(Server.articles.add("3 Transfers"))
     }
 
-    carry(chair, 11, 12)
-    expect listing(chair, 12) == ["Inspection 5", "Reserves 4", "Catches 10", "Objective 1"]
+    carry(chair, january(11), january(12))
+    expect listing(chair, january(12))
+      == ["Inspection 5", "Reserves 4", "Catches 10", "Objective 1"]
   })
 }
 
 test "an earlier day's business goes to today but not to yesterday, and outlasts a restart" {
   play(() => {
     chair = with_todays_agenda().chair
-    earlier = january_agenda(chair, 11)
+    earlier = agenda(chair, january(11))
     set_clock(january(13), "09:00")
-    expect refusal(chair, 11, 12) == too_late
-    carry(chair, 11, 13)
+    expect refusal(chair, january(11), january(12)) == too_late
+    carry(chair, january(11), january(13))
     kill()
     start([])
-    expect listing(chair, 13) == all_three and january_agenda(chair, 11) == earlier
+    expect listing(chair, january(13)) == all_three and agenda(chair, january(11)) == earlier
   })
 }
 
 test "nothing goes to the agenda's own day, or once it's all concluded or removed" {
   play(() => {
     chair = with_todays_agenda().chair
-    expect refusal(chair, 11, 11) == not_later
+    expect refusal(chair, january(11), january(11)) == not_later
     for title in ["Quotas", "Inspection"] { conclude(chair, title) }
     chair.send(Server.articles.remove(Seen.of(article(chair, 1))))
-    expect refusal(chair, 11, 12) == all_done and january_agenda(chair, 12) is none
+    expect refusal(chair, january(11), january(12)) == all_done
+      and agenda(chair, january(12)) is none
 
     chair.send(Server.articles.reopen(Seen.of(article(chair, 3))))
-    carry(chair, 11, 12)
-    expect listing(chair, 12) == ["Transfers 3"]
+    carry(chair, january(11), january(12))
+    expect listing(chair, january(12)) == ["Transfers 3"]
   })
 }
 
 test "only a chair can carry over, and only from an agenda whose day has come" {
   play(() => {
     hall = with_todays_agenda()
-    expect hall.chile().send(carrying_over(hall.chair, 11, 12)) fails e and e.kind is :forbidden
+    expect hall.chile().send(carrying_over(hall.chair, january(11), january(12))) fails e
+      and e.kind is :forbidden
     expect hall.chile().send(Server.carrying.preview(january(11), january(12))) fails e
       and e.kind is :forbidden
-    expect january_agenda(hall.chair, 12) is none
+    expect agenda(hall.chair, january(12)) is none
 
-    publish_in_january(hall.chair, 15, ["Disputes"])
-    expect refusal(hall.chair, 15, 16) == "An agenda can't be carried over until its day has come."
-    expect refusal(hall.chair, 10, 16) == "This agenda has been withdrawn."
+    publish(hall.chair, january(15), ["Disputes"])
+    expect refusal(hall.chair, january(15), january(16))
+      == "An agenda can't be carried over until its day has come."
+    expect refusal(hall.chair, january(10), january(16)) == "This agenda has been withdrawn."
     set_clock(january(15), "00:01")
-    carry(hall.chair, 15, 16)
-    expect listing(hall.chile(), 16) == ["Disputes 6"]
+    carry(hall.chair, january(15), january(16))
+    expect listing(hall.chile(), january(16)) == ["Disputes 6"]
   })
 }
 
 test "an agenda that an earlier time zone fixed can be carried over from, but not to" {
   play(() => {
     chair = with_todays_agenda().chair
-    publish_in_january(chair, 12, ["Disputes"])
+    publish(chair, january(12), ["Disputes"])
     set_clock(january(13), "01:00")
     set_zone(chair, "America/Lima")
-    expect refusal(chair, 11, 12) == too_late
-    carry(chair, 12, 13)
-    expect listing(chair, 13) == ["Disputes 6"]
+    expect refusal(chair, january(11), january(12)) == too_late
+    carry(chair, january(12), january(13))
+    expect listing(chair, january(13)) == ["Disputes 6"]
   })
 }
 
@@ -182,34 +185,35 @@ test "an article that has since been bundled brings its whole bundle, and brings
   play(() => {
     chair = with_todays_agenda().chair
     _ = bundle(chair, "Control", [1, 5, 6])
-    carry(chair, 11, 12)
-    expect listing(chair, 12) == ["Control 1,5,6", "Quotas 2,3,4"]
+    carry(chair, january(11), january(12))
+    expect listing(chair, january(12)) == ["Control 1,5,6", "Quotas 2,3,4"]
   })
 }
 
 test "what's on the day already is skipped, however it has been bundled since" {
   play(() => {
     chair = with_todays_agenda().chair
-    publish_in_january(chair, 12, ["Quotas"])
+    publish(chair, january(12), ["Quotas"])
     set_quotas(chair, each([2, 4], [2, 3, 4, 6]))
-    carry(chair, 11, 12)
-    expect listing(chair, 12) == ["Inspection 5", "Objective 1", "Quotas 2,3,4"]
+    carry(chair, january(11), january(12))
+    expect listing(chair, january(12)) == ["Inspection 5", "Objective 1", "Quotas 2,3,4"]
   })
 }
 
 test "nothing goes over if the day has just part of a bundle that has to" {
   play(() => {
     chair = with_todays_agenda().chair
-    publish_in_january(chair, 12, ["Disputes"])
+    publish(chair, january(12), ["Disputes"])
     set_quotas(chair, [2, 3, 4, 6])
-    expect refusal(chair, 11, 12).starts_with("“Quotas” has to go over whole, but Article 6 is on")
+    expect refusal(chair, january(11), january(12))
+      .starts_with("“Quotas” has to go over whole, but Article 6 is on")
   })
 }
 
 test "something that can't open on that day only goes over if the chair says so" {
   play(() => {
     hall = with_todays_agenda()
-    answer(hall.fiji(), "3", by_january(14))
+    answer(hall.fiji(), "3", by(january(14)))
     hall.chile().send(Server.answers.clear(lines(hall.chile(), ["1"])))
     plan = hall.chair.send(Server.carrying.preview(january(11), january(12)))
     expect plan.early.map(it => copy it.title) == ["Quotas", "Objective"]
@@ -222,11 +226,11 @@ test "something that can't open on that day only goes over if the chair says so"
     hall.chair.send(
       Server.carrying.carry_over(january(11), january(12), Seen.of(some(copy plan)), plan.early)
     )
-    expect listing(hall.chile(), 12) == all_three
+    expect listing(hall.chile(), january(12)) == all_three
 
     mark_absent(hall.chair, ["Chile"])
-    carry(hall.chair, 11, 14)
-    expect listing(hall.chile(), 14) == all_three
+    carry(hall.chair, january(11), january(14))
+    expect listing(hall.chile(), january(14)) == all_three
   })
 }
 
@@ -235,29 +239,30 @@ type Meanwhile = concluded | rebundled | put_off | source_revised | day_publishe
 test "nothing is published that the chair wasn't shown" {
   play(() => {
     hall = with_todays_agenda()
-    confirming = carrying_over(hall.chair, 11, 12)
+    confirming = carrying_over(hall.chair, january(11), january(12))
     match each(Meanwhile.concluded, :rebundled, :put_off, :source_revised, :day_published) {
       :concluded => conclude(hall.chair, "Inspection")
       :rebundled => set_quotas(hall.chair, [2, 3, 4, 6])
-      :put_off => answer(hall.fiji(), "5", by_january(20))
-      :source_revised => publish_in_january(hall.chair, 11, ["Disputes"])
-      :day_published => publish_in_january(hall.chair, 12, ["Disputes"])
+      :put_off => answer(hall.fiji(), "5", by(january(20)))
+      :source_revised => publish(hall.chair, january(11), ["Disputes"])
+      :day_published => publish(hall.chair, january(12), ["Disputes"])
     }
 
-    before = january_agenda(hall.chair, 12)
+    before = agenda(hall.chair, january(12))
     expect hall.chair.send(confirming) fails e and e.code == "changed_elsewhere"
-    expect january_agenda(hall.chair, 12) == before
+    expect agenda(hall.chair, january(12)) == before
   })
 }
 
 test "of two chairs who carry over at once, one does it and the other is told" {
   play(() => {
     chairs = [with_todays_agenda().chair, invited("vice", :chair).0]
-    requests = chairs.map(chair => chair.new_call(carrying_over(chair, 11, 12)))
+    requests = chairs.map(chair => chair.new_call(carrying_over(chair, january(11), january(12))))
     replies = simulate(only: [], () => tasks.map_index(2, i => requests[i].send()))
     winner = replies.find_where(reply => reply.status() == 200) else never
     expect replies[1 - winner].contains("nothing to carry over")
-    expect listing(chairs[0], 12) == all_three and january_agenda(chairs[0], 12)?.version == 1
+    expect listing(chairs[0], january(12)) == all_three
+      and agenda(chairs[0], january(12))?.version == 1
   })
 }
 
@@ -286,7 +291,7 @@ test "the chair is offered tomorrow, is shown what will go, and confirms" with t
     expect tab.value("To") == "2027-01-12" and going(tab) == ["Quotas", "Objective"]
     expect tab.texts(css("dialog .aside")) == ["Articles 2, 3, 4", "Article 1"]
     expect remarks(tab) == ["That day has no agenda yet."]
-      and january_agenda(hall.chair, 12) is none
+      and agenda(hall.chair, january(12)) is none
     tab.click("Publish")
     expect tab.count(css("dialog")) == 0
       and tab.is_visible("The agenda for Tue, Jan 12 is published.")
@@ -303,7 +308,7 @@ test "the dialog follows the day, and says what's skipped, what comes along and 
     with test_tabs {
   play(() => {
     chair = with_todays_agenda().chair
-    publish_in_january(chair, 14, ["Objective"])
+    publish(chair, january(14), ["Objective"])
     _ = bundle(chair, "Control", [5, 6])
     tab = open_dialog(chair)
     expect going(tab) == ["Control", "Quotas", "Objective"]
@@ -321,7 +326,7 @@ test "the dialog follows the day, and says what's skipped, what comes along and 
     ]
 
     tab.click("Publish")
-    expect listing(chair, 14) == ["Control 5,6", "Quotas 2,3,4", "Objective 1"]
+    expect listing(chair, january(14)) == ["Control 5,6", "Quotas 2,3,4", "Objective 1"]
     tab.click(from_the_11th)
     expect tab.value("To") == "2027-01-12"
     tab.type("To", "2027-01-14")
@@ -341,7 +346,7 @@ test "an agenda under earlier days is offered today" with test_tabs {
     expect remarks(tab) == [too_late] and tab.is_disabled("Publish")
     tab.type("To", "2027-01-13")
     tab.click("Publish")
-    expect listing(chair, 13) == all_three
+    expect listing(chair, january(13)) == all_three
     expect tab.texts(css("main > .paper h2")) == ["Wednesday, January 13, 2027 today"]
   })
 }
@@ -349,7 +354,7 @@ test "an agenda under earlier days is offered today" with test_tabs {
 test "only a chair is offered it, and only once an agenda's day has come" with test_tabs {
   play(() => {
     hall = with_todays_agenda()
-    publish_in_january(hall.chair, 15, ["Disputes"])
+    publish(hall.chair, january(15), ["Disputes"])
     buttons = css("button", text: "Carry over")
     for (day, offered) in [(11, 1), (14, 1), (15, 2)] {
       set_clock(january(day), "12:00")
@@ -367,34 +372,34 @@ test "only a chair is offered it, and only once an agenda's day has come" with t
 test "the chair is asked before something goes over early" with test_tabs {
   play(() => {
     hall = with_todays_agenda()
-    answer(hall.fiji(), "3", by_january(14))
+    answer(hall.fiji(), "3", by(january(14)))
     tab = open_dialog(hall.chair)
     expect marked_early(tab) == ["Quotas"]
     tab.click("Publish")
     expect tab.is_visible("Not everyone expects instructions on “Quotas” by that day.")
     tab.press("escape")
-    expect january_agenda(hall.chair, 12) is none
+    expect agenda(hall.chair, january(12)) is none
     tab.click("Publish")
     tab.click("Publish anyway")
-    expect listing(hall.chile(), 12) == all_three
+    expect listing(hall.chile(), january(12)) == all_three
 
     tab.click(from_the_11th)
     tab.type("To", "2027-01-14")
     tab.click("Publish")
-    expect listing(hall.chile(), 14) == all_three
+    expect listing(hall.chile(), january(14)) == all_three
   })
 }
 
 test "insisting doesn't cover something that's put off while the chair decides" with test_tabs {
   play(() => {
     hall = with_todays_agenda()
-    answer(hall.fiji(), "3", by_january(14))
+    answer(hall.fiji(), "3", by(january(14)))
     tab = open_dialog(hall.chair)
     tab.click("Publish")
-    answer(hall.fiji(), "5", by_january(14))
+    answer(hall.fiji(), "5", by(january(14)))
     wait(5s)
     tab.click("Publish anyway")
-    expect january_agenda(hall.chair, 12) is none
+    expect agenda(hall.chair, january(12)) is none
     expect marked_early(tab) == ["Inspection", "Quotas"]
   })
 }
@@ -403,24 +408,24 @@ test "a press is stopped once if a colleague has changed what would go" with tes
   play(() => {
     chair = with_todays_agenda().chair
     tab = open_dialog(invited("vice", :chair).0)
-    publish_in_january(chair, 12, ["Quotas"], "Room 4")
+    publish(chair, january(12), ["Quotas"], "Room 4")
     wait(5s)
     expect going(tab) == ["Inspection", "Objective"]
     tab.click("Publish")
-    expect listing(chair, 12) == ["Quotas 2,3,4"]
+    expect listing(chair, january(12)) == ["Quotas 2,3,4"]
     tab.click("Publish")
-    expect listing(chair, 12) == ["Inspection 5", "Objective 1", "Quotas 2,3,4"]
+    expect listing(chair, january(12)) == ["Inspection 5", "Objective 1", "Quotas 2,3,4"]
   })
 }
 
 test "an open dialog follows midnight, and a refusal that no longer applies goes" with test_tabs {
   play(() => {
     chair = with_todays_agenda().chair
-    publish_in_january(chair, 12, ["Inspection", "Quotas", "Objective"])
+    publish(chair, january(12), ["Inspection", "Quotas", "Objective"])
     set_clock(january(11), "23:58")
     tab = open_dialog(chair)
     expect remarks(tab) == [all_there]
-    publish_in_january(chair, 12, ["Disputes"])
+    publish(chair, january(12), ["Disputes"])
     wait(20m)
     expect tab.value("To") == "2027-01-12" and going(tab) == ["Inspection", "Quotas", "Objective"]
   })
@@ -430,15 +435,15 @@ test "a press that beats the new day's list only works if that list is the same"
   play(() => {
     chair = with_todays_agenda().chair
     is_same = each(false, true)
-    if not is_same { publish_in_january(chair, 14, ["Quotas"]) }
+    if not is_same { publish(chair, january(14), ["Quotas"]) }
     tab = open_dialog(chair)
     tab.set_network(:late_request(5s), only: "carrying/preview")
     tab.type("To", "2027-01-14")
     expect going(tab) == ["Inspection", "Quotas", "Objective"]
     tab.click("Publish")
     wait(30s)
-    expect listing(chair, 14) == if is_same { all_three } else { ["Quotas 2,3,4"] }
-    expect january_agenda(chair, 12) is none
+    expect listing(chair, january(14)) == if is_same { all_three } else { ["Quotas 2,3,4"] }
+    expect agenda(chair, january(12)) is none
   })
 }
 
@@ -449,7 +454,7 @@ test "business is carried over once, even if the reply is lost" with test_tabs {
     tab.set_network(:lost_reply(1))
     tab.click("Publish")
     wait(45s)
-    expect january_agenda(chair, 12)?.version == 1 and tab.count(css("dialog")) == 0
+    expect agenda(chair, january(12))?.version == 1 and tab.count(css("dialog")) == 0
   })
 }
 
@@ -460,9 +465,9 @@ test "it takes two presses of Enter, Escape backs out, and the focus comes back"
     tab.press_in(from_the_11th, "enter")
     expect tab.is_focused("To")
     tab.press("escape")
-    expect tab.is_focused(from_the_11th) and january_agenda(chair, 12) is none
+    expect tab.is_focused(from_the_11th) and agenda(chair, january(12)) is none
     for _ in 0..2 { tab.press("enter") }
-    expect tab.is_focused(from_the_11th) and listing(chair, 12) == all_three
+    expect tab.is_focused(from_the_11th) and listing(chair, january(12)) == all_three
   })
 }
 
@@ -474,9 +479,7 @@ test "a long list leaves the day and the buttons in view on a phone" with test_t
     hall.chair.send(Server.articles.add(List.filled_by(30, i => "{i + 7} {titles[i]}").join("\n")))
     topics = hall.chair.send(Server.board.for_day(none)).topics
     picks = topics.map(topic => Pick { item: topic.item, is_forced: true })
-    hall.chair.send(
-      Server.agendas.publish(january(11), Seen.of(january_agenda(hall.chair, 11)), picks, "")
-    )
+    publish_picks(hall.chair, january(11), picks)
     tab = hall.chair.open_tab("/agenda")
     tab.resize(390, 740)
     tab.click(from_the_11th)

@@ -1,12 +1,13 @@
 // Two delegates of one delegation, who answer on the same articles.
 import calls { Edit, Seen }
 import test_tabs { BrowserTab, css }
+import time { Date }
 import server/scenarios { TestClient, wait }
 import ../share/readiness { Stance }
 import ./answers
 import ./articles
 import ./board
-import ./fixtures { by_january, chile_alone, lines, pick, seated, stances }
+import ./fixtures { by, chile_alone, january, lines, pick, seated, stances }
 import ./main { play }
 import ./state { Heading, Remark }
 
@@ -31,8 +32,8 @@ fn press(tab: BrowserTab, button: Str) {
   tab.click(css("[role=group][aria-label*=selected] button", text: button))
 }
 
-fn save_wait(tab: BrowserTab, day: Int, remark: Str = "") {
-  tab.type("We expect instructions by", "2027-01-{day.zero_pad(2)}")
+fn save_wait(tab: BrowserTab, day: Date, remark: Str = "") {
+  tab.type("We expect instructions by", "{day}")
   tab.type("Remark for the chair (optional)", remark)
   tab.click("Save")
 }
@@ -57,7 +58,7 @@ fn all_but(count: Size, usual: Stance?, others: [(Int, Stance?)] = []) -> List<S
 fn over_bos_objection(ann: TestClient, bo: TestClient) -> BrowserTab {
   tab = ann.open_tab("/answers")
   tick_page(tab)
-  says(bo, "28", by_january(18), "Minister objects")
+  says(bo, "28", by(january(18)), "Minister objects")
   tab.click("Select all 30")
   tab
 }
@@ -69,7 +70,7 @@ test "selecting all doesn't erase a colleague's new answer on another page befor
     (button, wanted) =
       each(("Ready", some(Stance.ready)), ("No concern", some(:no_concern)), ("Take back", none))
     press(tab, button)
-    expect stances(ann) == all_but(30, none, [(28, by_january(18))])
+    expect stances(ann) == all_but(30, none, [(28, by(january(18)))])
     expect shown(tab) == ["Article 28. Subject"] and shows_bos_objection(tab)
 
     press(tab, button)
@@ -84,7 +85,7 @@ test "a second press is stopped by a newer change" {
     press(tab, "Ready")
     says(bo, "29", :no_concern)
     press(tab, "Ready")
-    expect stances(ann) == all_but(30, none, [(28, by_january(18)), (29, :no_concern)])
+    expect stances(ann) == all_but(30, none, [(28, by(january(18))), (29, :no_concern)])
     expect shown(tab) == ["Article 29. Subject"]
 
     press(tab, "Ready")
@@ -95,7 +96,7 @@ test "a second press is stopped by a newer change" {
 test "what was saved before the screen was opened counts as seen" {
   play(() => {
     (ann, bo) = with_articles(30)
-    says(bo, "28", by_january(18), "Minister objects")
+    says(bo, "28", by(january(18)), "Minister objects")
     tab = ann.open_tab("/answers")
     tick_page(tab)
     tab.click("Select all 30")
@@ -111,11 +112,11 @@ test "taking everything back shows a colleague's change, and none of the delegat
     tick_page(tab)
     tab.click("Select all 30")
     press(tab, "Ready")
-    says(bo, "28", by_january(18), "Minister objects")
+    says(bo, "28", by(january(18)), "Minister objects")
     tick_page(tab)
     tab.click("Select all 30")
     press(tab, "Take back")
-    expect stances(ann) == all_but(30, :ready, [(28, by_january(18))])
+    expect stances(ann) == all_but(30, :ready, [(28, by(january(18)))])
     expect shown(tab) == ["Article 28. Subject"]
   })
 }
@@ -125,7 +126,7 @@ test "a change that the page hasn't had yet is shown at the first refusal too" {
     (ann, bo) = with_articles(5)
     tab = ann.open_tab("/answers")
     seen = lines(bo, ["1"])
-    _ = bo.send(Server.answers.give(seen, by_january(18), "Minister objects"))
+    _ = bo.send(Server.answers.give(seen, by(january(18)), "Minister objects"))
     expect tab.count(css("td q")) == 0
     tab.click("Ready on Article 1")
     expect shown(tab) == ["Article 1. Subject"] and shows_bos_objection(tab)
@@ -150,7 +151,7 @@ test "a press that's made before a refusal has been shown doesn't count as press
     }
 
     wait(45s)
-    expect stances(ann) == all_but(30, none, [(28, by_january(18))])
+    expect stances(ann) == all_but(30, none, [(28, by(january(18)))])
     expect shown(tab) == ["Article 28. Subject"]
   })
 }
@@ -161,10 +162,10 @@ test "a colleague's answer isn't taken for the delegate's own if it comes with h
     tab = ann.open_tab("/answers")
     tab.set_network(:late_reply(5s))
     tab.click("Ready on Article 1")
-    says(bo, "1", by_january(18), "Minister objects")
+    says(bo, "1", by(january(18)), "Minister objects")
     wait(45s)
     tab.click("No concern on Article 1")
-    expect stances(ann)[0] == by_january(18) and shows_bos_objection(tab)
+    expect stances(ann)[0] == by(january(18)) and shows_bos_objection(tab)
 
     tab.click("Dismiss")
     expect shown(tab).is_empty()
@@ -199,8 +200,8 @@ test "a delegate goes back and forth between a row's buttons and those for the t
     press(tab, "Ready")
     tab.click("No concern on Article 3")
     tab.click("Awaiting… on Article 4")
-    save_wait(tab, 18)
-    expect stances(ann) == [:ready, :ready, :no_concern, by_january(18), :ready]
+    save_wait(tab, january(18))
+    expect stances(ann) == [:ready, :ready, :no_concern, by(january(18)), :ready]
   })
 }
 
@@ -225,8 +226,8 @@ test "corrections are saved in order, even if the first save is still on its way
 test "a save that the server never confirmed doesn't stop a correction either" {
   play(() => {
     (ann, bo) = with_articles(2)
-    says(bo, "1", by_january(18))
-    says(bo, "2", by_january(18))
+    says(bo, "1", by(january(18)))
+    says(bo, "2", by(january(18)))
     tab = ann.open_tab("/answers")
     tick_page(tab)
     tab.set_network(each(:lost_reply(1_000), :lost_request(1_000)))
@@ -258,10 +259,10 @@ fn awaiting_over_bo(bo: TestClient, tab: BrowserTab, remark: Str) {
   tab.click("Awaiting… on Article 3")
   tab.type("We expect instructions by", "2027-01-11")
   if remark != "" { tab.type("Remark for the chair (optional)", remark) }
-  says(bo, "3", by_january(18), "Minister objects")
+  says(bo, "3", by(january(18)), "Minister objects")
   tab.click("Save")
   expect dialog_shows(tab, ["Word by Mon, Jan 18", "Minister objects", "bo (bo@example.com)"])
-  expect typed(tab) == ("2027-01-11", remark) and stances(bo)[2] == by_january(18)
+  expect typed(tab) == ("2027-01-11", remark) and stances(bo)[2] == by(january(18))
 }
 
 test "the dialog shows a colleague's answer, keeps the typing, and replaces just what it showed" {
@@ -269,14 +270,14 @@ test "the dialog shows a colleague's answer, keeps the typing, and replaces just
     (ann, bo) = with_articles(5)
     (tab, remark) = (ann.open_tab("/answers"), each("Cabinet meets", ""))
     awaiting_over_bo(bo, tab, remark)
-    says(bo, "3", by_january(20), "Minister objects")
+    says(bo, "3", by(january(20)), "Minister objects")
     tab.click("Save")
-    expect dialog_shows(tab, ["Word by Wed, Jan 20"]) and stances(ann)[2] == by_january(20)
+    expect dialog_shows(tab, ["Word by Wed, Jan 20"]) and stances(ann)[2] == by(january(20))
 
     wait(1s)
     tab.click("Save")
     saved = copy lines(ann, ["3"]).value[0].answer else never
-    expect saved.stance == by_january(11) and saved.remark == remark
+    expect saved.stance == by(january(11)) and saved.remark == remark
     expect tab.count(css("dialog[open]")) == 0 and shown(tab).is_empty()
   })
 }
@@ -300,12 +301,12 @@ test "the dialog for the ticked rows shows a colleague's answer from another pag
     (ann, bo) = with_articles(30)
     tab = over_bos_objection(ann, bo)
     press(tab, "Awaiting…")
-    save_wait(tab, 11)
+    save_wait(tab, january(11))
     expect dialog_shows(tab, ["Article 28", "Word by Mon, Jan 18", "Minister objects"])
-    expect stances(ann) == all_but(30, none, [(28, by_january(18))])
+    expect stances(ann) == all_but(30, none, [(28, by(january(18)))])
     wait(1s)
     tab.click("Save")
-    expect stances(ann) == all_but(30, by_january(11))
+    expect stances(ann) == all_but(30, by(january(11)))
   })
 }
 
@@ -316,7 +317,7 @@ test "a refusal is in full view in a small window, clear of the bar at its foot"
     is_dialog = each(false, true)
     if is_dialog { tab.resize(640, 360) } else { tab.resize(360, 640) }
     press(tab, if is_dialog { "Awaiting…" } else { "Ready" })
-    if is_dialog { save_wait(tab, 11) }
+    if is_dialog { save_wait(tab, january(11)) }
     wait(1s)
     (item, frame) = (
       tab.bounding_box(css(".unseen li")),
@@ -334,8 +335,8 @@ test "an article that's added or reopened is only refused for an answer since th
   play(() => {
     hall = chile_alone("1 Scope\n2 Quotas\n3 Transfers")
     (chair, ann, bo) = (copy hall.chair, hall.chile(), seated(hall.chair, "bo", "Chile"))
-    says(bo, "2", by_january(18))
-    says(bo, "3", by_january(18))
+    says(bo, "2", by(january(18)))
+    says(bo, "3", by(january(18)))
     for title in ["Quotas", "Transfers"] {
       chair.send(Server.board.conclude(Seen.of(pick(chair, title).item)))
     }
@@ -390,7 +391,7 @@ table Spot | number: Int | page: Int {
 table Reply  | button: Str  | stance: Stance? {
   ready      | "Ready"      | :ready
   no_concern | "No concern" | :no_concern
-  awaiting   | "Awaiting…"  | by_january(18)
+  awaiting   | "Awaiting…"  | by(january(18))
   take_back  | "Take back"  | none
 }
 
@@ -489,7 +490,7 @@ fn Desk.press_for_ticked(edit self, reply: Reply) {
 
 // Checks what Ann is shown after a press, and returns whether it should have been saved.
 fn Desk.finish(edit self, numbers: [Int], reply: Reply) -> Bool {
-  if reply is :awaiting { save_wait(@tab, 18) }
+  if reply is :awaiting { save_wait(@tab, january(18)) }
   unseen = numbers.filter(number => @seen[number - 1] != @saved[number - 1])
   expect shown(@tab) == unseen.map(number => "Article {number}. Subject")
 

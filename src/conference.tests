@@ -4,7 +4,7 @@ import test_tabs { BrowserTab, css }
 import server/scenarios { TestClient, wait }
 import ./account { signed_in }
 import ./agendas { Pick }
-import ./fixtures { january, moving_to, pick, set_clock, set_zone, waiting_on_chile }
+import ./fixtures { agenda, january, moving_to, pick, set_clock, set_zone, waiting_on_chile }
 import ./main { play }
 import ./people { invited }
 
@@ -36,17 +36,12 @@ test "a time zone that doesn't exist is refused" {
 // ## Asking before an agenda is fixed
 
 // Publishes a day's agenda, or its next version.
-fn publishing(chair: TestClient, day: Int) -> calls.ExportCall<()> {
-  seen = chair.send(Server.agendas.published()).agendas.first_where(it => it.day == january(day))
-  Server.agendas.publish(
-    january(day),
-    Seen.of(seen),
-    [Pick { ..pick(chair, "Scope"), is_forced: true }],
-    "",
-  )
+fn publishing(chair: TestClient, day: Date) -> calls.ExportCall<()> {
+  scope = Pick { ..pick(chair, "Scope"), is_forced: true }
+  Server.agendas.publish(day, Seen.of(agenda(chair, day)), [scope], "")
 }
 
-fn can_revise(chair: TestClient, day: Int) -> Bool {
+fn can_revise(chair: TestClient, day: Date) -> Bool {
   chair.send(publishing(chair, day)) catch refusal {
     expect refusal.message.starts_with("That day has passed")
     return false
@@ -55,8 +50,8 @@ fn can_revise(chair: TestClient, day: Int) -> Bool {
   true
 }
 
-// Returns the chair, at this time in UTC on the 9th.
-fn with_agendas(zone: Text, time_of_day: Str, days: [Int]) -> TestClient {
+// Returns the chair, at this time in UTC on 9 January.
+fn with_agendas(zone: Text, time_of_day: Str, days: [Date]) -> TestClient {
   chair = waiting_on_chile().chair
   set_zone(chair, zone)
   for day in days { chair.send(publishing(chair, day)) }
@@ -79,7 +74,7 @@ fn is_asked_about(tab: BrowserTab, agendas: Str) -> Bool {
 
 test "a time zone that fixes no agenda is saved at once" with test_tabs {
   play(() => {
-    chair = with_agendas("UTC", "23:00", [9, 10])
+    chair = with_agendas("UTC", "23:00", [january(9), january(10)])
     tab = chair.open_tab("/setup/conference")
     save_zone(tab, "America/Santiago")
     expect tab.count(css("dialog")) == 0 and saved(chair).zone == "America/Santiago"
@@ -88,40 +83,42 @@ test "a time zone that fixes no agenda is saved at once" with test_tabs {
 
 test "a time zone that would fix an agenda saves nothing until the chair confirms" with test_tabs {
   play(() => {
-    chair = with_agendas("UTC", "23:00", [9, 10])
+    chair = with_agendas("UTC", "23:00", [january(9), january(10)])
     (before, tab) = (saved(chair), chair.open_tab("/setup/conference"))
     tab.type("Name", "Tuna talks")
     save_zone(tab, "Pacific/Auckland")
     expect is_asked_about(tab, "the agenda for Saturday, January 9, 2027")
       and saved(chair) == before
     tab.click("Cancel")
-    expect saved(chair) == before and can_revise(chair, 9)
+    expect saved(chair) == before and can_revise(chair, january(9))
     expect not tab.is_visible("Saved") and tab.count(css(".form-error")) == 0
 
     wait(1s)
     tab.click("Save")
     tab.click("Change the zone")
     expect saved(chair) == Details { name: "Tuna talks", zone: "Pacific/Auckland" }
-    expect tab.is_visible("Saved") and not can_revise(chair, 9)
+    expect tab.is_visible("Saved") and not can_revise(chair, january(9))
 
     wait(1s)
     save_zone(tab, "UTC")
-    expect saved(chair).zone == "UTC" and not can_revise(chair, 9) and can_revise(chair, 10)
+    expect saved(chair).zone == "UTC"
+      and not can_revise(chair, january(9))
+      and can_revise(chair, january(10))
   })
 }
 
 test "the chair is asked again if confirming would fix a day that wasn't named" with test_tabs {
   play(() => {
-    chair = with_agendas("Pacific/Pago_Pago", "10:30", [8])
+    chair = with_agendas("Pacific/Pago_Pago", "10:30", [january(8)])
     (other, _) = invited("bo", :chair)
     tab = chair.open_tab("/setup/conference")
     save_zone(tab, "Pacific/Kiritimati")
     expect is_asked_about(tab, "the agenda for Friday, January 8, 2027")
 
-    other.send(publishing(other, 9))
+    other.send(publishing(other, january(9)))
     wait(5s)
     tab.click("Change the zone")
-    expect saved(chair).zone == "Pacific/Pago_Pago" and can_revise(chair, 8)
+    expect saved(chair).zone == "Pacific/Pago_Pago" and can_revise(chair, january(8))
     expect is_asked_about(
       tab,
       "the agendas for Friday, January 8, 2027 and Saturday, January 9, 2027",
@@ -130,13 +127,13 @@ test "the chair is asked again if confirming would fix a day that wasn't named" 
     wait(1s)
     tab.click("Change the zone")
     expect saved(chair).zone == "Pacific/Kiritimati"
-    expect not can_revise(chair, 8) and not can_revise(chair, 9)
+    expect not can_revise(chair, january(8)) and not can_revise(chair, january(9))
   })
 }
 
 test "the chair is asked again if another day ends in the new zone meanwhile" with test_tabs {
   play(() => {
-    chair = with_agendas("Pacific/Pago_Pago", "09:58", [8, 9])
+    chair = with_agendas("Pacific/Pago_Pago", "09:58", [january(8), january(9)])
     tab = chair.open_tab("/setup/conference")
     save_zone(tab, "Pacific/Kiritimati")
     expect is_asked_about(tab, "the agenda for Friday, January 8, 2027")
@@ -152,7 +149,7 @@ test "the chair is asked again if another day ends in the new zone meanwhile" wi
 
 test "confirming doesn't overwrite a name that another chair has saved meanwhile" with test_tabs {
   play(() => {
-    chair = with_agendas("UTC", "23:00", [9])
+    chair = with_agendas("UTC", "23:00", [january(9)])
     tab = chair.open_tab("/setup/conference")
     save_zone(tab, "Pacific/Auckland")
     renamed = Details { name: "Tuna talks", zone: "UTC" }
@@ -169,10 +166,10 @@ test "of a change of zone and an agenda that it would fix, sent at once, only on
     (other, _) = invited("bo", :chair)
     racing = [
       chair.new_call(moving_to(chair, "Pacific/Auckland", [])),
-      other.new_call(publishing(other, 9)),
+      other.new_call(publishing(other, january(9))),
     ]
     replies = simulate(only: [], () => tasks.map_index(2, i => racing[i].send()))
     expect replies.count(reply => reply.status() == 200) == 1
-    expect can_revise(chair, 9) == (saved(chair).zone == "UTC")
+    expect can_revise(chair, january(9)) == (saved(chair).zone == "UTC")
   })
 }

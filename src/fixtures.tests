@@ -55,9 +55,9 @@ pub fn with_no_answers() -> Hall {
 // Disputes.
 pub fn with_mixed_answers() -> Hall {
   hall = with_no_answers()
-  answer_in_order(hall.chile(), [:ready, by(2), by(5), :ready, :ready])
-  answer_in_order(hall.fiji(), [:no_concern, :ready, by(9), by(4), by(3)])
-  answer_in_order(hall.norway(), [:ready, :no_concern, by(9), :no_concern])
+  answer_in_order(hall.chile(), [:ready, by(march(2)), by(march(5)), :ready, :ready])
+  answer_in_order(hall.fiji(), [:no_concern, :ready, by(march(9)), by(march(4)), by(march(3))])
+  answer_in_order(hall.norway(), [:ready, :no_concern, by(march(9)), :no_concern])
   _ = bundle(hall.chair, "Catch limits", [3, 2])
   hall
 }
@@ -79,7 +79,7 @@ pub fn waiting_on_nauru(nauru_said: [Stance?] = []) -> Hall {
   ])
   _ = bundle(hall.chair, "Quotas", [2, 3])
   answer_all(hall.fiji(), :ready)
-  answer_in_order(hall.chile(), [by_january(14), :ready, by_january(12), :ready])
+  answer_in_order(hall.chile(), [by(january(14)), :ready, by(january(12)), :ready])
   answer_in_order(hall.nauru(), nauru_said)
   set_clock(january(9), "08:00")
   hall
@@ -94,7 +94,7 @@ pub fn with_todays_agenda() -> Hall {
   ])
   _ = bundle(hall.chair, "Quotas", [2, 3, 4])
   for delegate in [hall.chile(), hall.fiji()] { answer_all(delegate, :ready) }
-  publish_in_january(hall.chair, 11, ["Inspection", "Quotas", "Objective"], "Room 2")
+  publish(hall.chair, january(11), ["Inspection", "Quotas", "Objective"], "Room 2")
   hall
 }
 
@@ -104,7 +104,20 @@ pub fn chile_alone(contents: Str = five_articles) -> Hall {
   convene(contents, [("Chile", "ann")])
 }
 
-// ## What scenes do in them
+// ## Days
+
+pub fn january(day: Int) -> Date { Date.of(2027, 1, day) else panic("January has no such day") }
+
+pub fn march(day: Int) -> Date { Date.of(2027, 3, day) else panic("March has no such day") }
+
+pub fn by(day: Date) -> Stance { :awaiting(day) }
+
+// Sets the server's clock to a time in UTC, such as "23:00".
+pub fn set_clock(day: Date, time_of_day: Str) {
+  move_clock((time.parse("{day}T{time_of_day}:00Z") else panic("not a time")) - Clock.now())
+}
+
+// ## Steps
 
 pub fn seated(chair: TestClient, name: Str, delegation: Str) -> TestClient {
   invited(name, delegation_id: id_of(chair, delegation)).0
@@ -126,10 +139,6 @@ pub fn seat_two_who_cant_sign_in(chair: TestClient, delegation: Str) {
 
   _ = mailed_code("ivan", since)
 }
-
-pub fn march(day: Int) -> Date { Date.of(2027, 3, day) else panic("March has no such day") }
-
-pub fn by(day: Int) -> Stance { :awaiting(march(day)) }
 
 // Returns what a delegate's screen shows for the articles with these numbers.
 pub fn lines(delegate: TestClient, numbers: [Str]) -> Seen<List<Line>> {
@@ -172,12 +181,23 @@ pub fn pick(chair: TestClient, title: Str) -> Pick {
   }
 }
 
-pub fn agenda(reader: TestClient, day: Int) -> Agenda? {
-  reader.send(Server.agendas.published()).agendas.first_where(it => it.day == march(day))
+pub fn agenda(reader: TestClient, day: Date) -> Agenda? {
+  reader.send(Server.agendas.published()).agendas.first_where(it => it.day == day)
 }
 
-pub fn publish(chair: TestClient, day: Int, picks: List<Pick>) {
-  chair.send(Server.agendas.publish(march(day), Seen.of(agenda(chair, day)), picks, ""))
+// Publishes a day's agenda or its next version, with the board's topics that have these titles.
+pub fn publish(chair: TestClient, day: Date, titles: [Str], note: Note = "") {
+  publish_picks(chair, day, titles.map(title => pick(chair, title)), note)
+}
+
+pub fn publish_picks(chair: TestClient, day: Date, picks: List<Pick>, note: Note = "") {
+  chair.send(Server.agendas.publish(day, Seen.of(agenda(chair, day)), picks, note))
+}
+
+// The call that confirms what the chair is shown now, without insisting on anything.
+pub fn carrying_over(chair: TestClient, source_day: Date, day: Date) -> ExportCall<()> {
+  plan = chair.send(Server.carrying.preview(source_day, day))
+  Server.carrying.carry_over(source_day, day, Seen.of(some(plan)), [])
 }
 
 // Returns what the chair's screen shows for the delegations with these names.
@@ -211,28 +231,4 @@ pub fn moving_to(
 ) -> ExportCall<conference.Details> {
   saved = chair.send(Server.conference.details())
   Server.conference.change(agreed, Edit.of(saved, conference.Details { ..saved, zone }))
-}
-
-pub fn january(day: Int) -> Date { Date.of(2027, 1, day) else panic("January has no such day") }
-
-// Sets the server's clock to a time in UTC, such as "23:00".
-pub fn set_clock(day: Date, time_of_day: Str) {
-  move_clock((time.parse("{day}T{time_of_day}:00Z") else panic("not a time")) - Clock.now())
-}
-
-pub fn by_january(day: Int) -> Stance { :awaiting(january(day)) }
-
-pub fn january_agenda(reader: TestClient, day: Int) -> Agenda? {
-  reader.send(Server.agendas.published()).agendas.first_where(it => it.day == january(day))
-}
-
-pub fn publish_in_january(chair: TestClient, day: Int, titles: [Str], note: Note = "") {
-  (seen, picks) = (Seen.of(january_agenda(chair, day)), titles.map(title => pick(chair, title)))
-  chair.send(Server.agendas.publish(january(day), seen, picks, note))
-}
-
-// The call that confirms what the chair is shown now, without insisting on anything.
-pub fn carrying_over(chair: TestClient, source_day: Int, day: Int) -> ExportCall<()> {
-  plan = chair.send(Server.carrying.preview(january(source_day), january(day)))
-  Server.carrying.carry_over(january(source_day), january(day), Seen.of(some(plan)), [])
 }

@@ -1,6 +1,6 @@
 import test_tabs { css }
 import server/scenarios
-import ./fixtures { answer_all, by, pick, publish, with_mixed_answers, with_no_answers }
+import ./fixtures { answer_all, by, march, publish, with_mixed_answers, with_no_answers }
 import ./main { play }
 
 const chairs_screens: [Str] = [
@@ -19,7 +19,7 @@ test "the keyboard can reach every tooltip on every screen" with scenarios, test
   set_time_limit(3m)
   play(() => {
     hall = with_mixed_answers()
-    publish(hall.chair, 2, [pick(hall.chair, "Scope")])
+    publish(hall.chair, march(2), ["Scope"])
 
     // The arrows reach the grid's, and survey.tests checks that those are spelled out under it.
     out_of_reach =
@@ -40,7 +40,7 @@ test "no screen of the chair's gains tab stops as the answers come in" with scen
       css(":is(a[href], button, input, select, textarea, summary, [tabindex]):not([tabindex='-1'])")
     before = chairs_screens.map(screen => (screen, hall.chair.open_tab(screen).count(stops)))
     for delegate in [hall.chile(), hall.fiji(), hall.norway()] {
-      answer_all(delegate, by(20), "Soon")
+      answer_all(delegate, by(march(20)), "Soon")
     }
 
     for (screen, count) in before {

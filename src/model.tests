@@ -13,7 +13,10 @@ import ./bundles { Details }
 import ./carrying
 import ./conference
 import ./delegations
-import ./fixtures { end_absence, mark_absent, moving_to, with_no_answers }
+import ./fixtures {
+  answer, answer_all, bundle, end_absence, mark_absent, moving_to, publish, set_zone,
+  with_no_answers,
+}
 import ./main { play }
 import ./people { Place }
 import ./plain_conference { Plain, PlainAgenda, PlainTopic, bundle_name }

@@ -95,7 +95,7 @@ test "neither an answer, an absence nor a restart lets a delegation be reminded 
   })
 }
 
-// It's the 13th, Article 4 is concluded, and Nauru is absent.
+// It's 13 January, Article 4 is concluded, and Nauru is absent.
 fn on_the_thirteenth() -> TestClient {
   chair = waiting_on_nauru().chair
   set_clock(january(13), "09:00")

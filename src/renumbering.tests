@@ -2,14 +2,14 @@
 // those.
 import calls { Edit, Seen }
 import test_tabs { css }
+import time { Date }
 import server/scenarios { TestClient, wait }
 import ../share/numbering { ArticleNumber }
 import ./agendas { Pick }
 import ./articles
 import ./carrying
 import ./fixtures {
-  Hall, answer, answer_all, bundle, by_january, chile_alone, january, january_agenda, pick,
-  publish_in_january,
+  Hall, agenda, answer, answer_all, bundle, by, chile_alone, january, pick, publish, publish_picks,
 }
 import ./main { play }
 import ./state { Heading, Title }
@@ -37,10 +37,9 @@ fn move_two_up(chair: TestClient) {
 }
 
 // Publishes a day's agenda again, with one more item.
-fn add_item(chair: TestClient, day: Int, title: Str) {
-  current = january_agenda(chair, day)
-  picks = (current?.items else []).map(item => Pick { item }) + [pick(chair, title)]
-  chair.send(Server.agendas.publish(january(day), Seen.of(current), picks, ""))
+fn add_item(chair: TestClient, day: Date, title: Str) {
+  kept = (agenda(chair, day)?.items else []).map(item => Pick { item })
+  publish_picks(chair, day, kept + [pick(chair, title)])
 }
 
 test "the warning on an agenda has that agenda's number, and the title if two share it"
@@ -48,11 +47,11 @@ test "the warning on an agenda has that agenda's number, and the title if two sh
   play(() => {
     hall = all_ready()
     (chair, ann) = (copy hall.chair, hall.chile())
-    publish_in_january(chair, 10, ["Scope", "Quotas", "Transfers"])
-    publish_in_january(chair, 11, ["Transfers"])
+    publish(chair, january(10), ["Scope", "Quotas", "Transfers"])
+    publish(chair, january(11), ["Transfers"])
     move_two_up(chair)
-    add_item(chair, 11, "Quotas")
-    answer(ann, "3", by_january(18))
+    add_item(chair, january(11), "Quotas")
+    answer(ann, "3", by(january(18)))
     expect chair.open_tab("/agenda").texts(css(".paper .alert")) == [
       "Not everyone expects instructions on Article 2 by this day.",
       "Not everyone expects instructions on Article 3 (Quotas) by this day.",
@@ -63,8 +62,8 @@ test "the warning on an agenda has that agenda's number, and the title if two sh
 test "carrying over names what's on the chosen day as that day lists it" {
   play(() => {
     chair = all_ready().chair
-    publish_in_january(chair, 9, ["Scope", "Quotas"])
-    publish_in_january(chair, 10, ["Quotas", "Transfers"])
+    publish(chair, january(9), ["Scope", "Quotas"])
+    publish(chair, january(10), ["Quotas", "Transfers"])
     move_two_up(chair)
     preview = Server.carrying.preview(january(9), january(10))
     expect chair.send(preview).skipped == ["2"]
@@ -78,9 +77,9 @@ test "carrying over names what's on the chosen day as that day lists it" {
 test "an article that's drafted twice isn't mistaken for another with its number" {
   play(() => {
     chair = all_ready().chair
-    publish_in_january(chair, 10, ["Quotas", "Transfers"])
+    publish(chair, january(10), ["Quotas", "Transfers"])
     move_two_up(chair)
-    expect add_item(chair, 10, "Quotas") fails e
+    expect add_item(chair, january(10), "Quotas") fails e
       and e.message == "Article 3 (Quotas) is on this agenda twice."
   })
 }
@@ -99,7 +98,7 @@ test "a warning names just the articles that are marked as waiting, in that agen
   play(() => {
     hall = all_ready()
     (chair, ann) = (copy hall.chair, hall.chile())
-    publish_in_january(chair, 10, ["Quotas"])
+    publish(chair, january(10), ["Quotas"])
     var listed: List<(Int, Heading)> = [(2, heading_of(chair, 2))]
     for index, edition in editions {
       number = ArticleNumber.of("{edition.number}") else never
@@ -114,7 +113,7 @@ test "a warning names just the articles that are marked as waiting, in that agen
       }
 
       if edition.then_adds is some(id) and not listed.any(it => it.0 == id) {
-        add_item(chair, 10, heading_of(chair, id).title)
+        add_item(chair, january(10), heading_of(chair, id).title)
         listed.push((id, heading_of(chair, id)))
       }
     }
@@ -122,7 +121,7 @@ test "a warning names just the articles that are marked as waiting, in that agen
     tab = chair.open_tab("/agenda")
     var waiting = List<Int>()
     for id in [2, 1, 3] {
-      answer(ann, heading_of(chair, id).number, by_january(18))
+      answer(ann, heading_of(chair, id).number, by(january(18)))
       waiting.push(id)
       wait(3s)
       late = listed.filter(it => waiting.has(it.0)).map(it => copy it.1)

@@ -2,7 +2,7 @@ import test_tabs { BrowserTab, css }
 import server/scenarios { wait }
 import ./account { signed_in }
 import ./fixtures {
-  answer, by, lines, seat_two_who_cant_sign_in, seated, with_mixed_answers, with_no_answers,
+  answer, by, lines, march, seat_two_who_cant_sign_in, seated, with_mixed_answers, with_no_answers,
 }
 import ./main { play }
 import ./state { Remark }
@@ -20,7 +20,7 @@ test "the chair reads each answer under the delegation that gave it" with test_t
   play(() => {
     hall = with_mixed_answers()
     _ = hall.fiji()
-      .send(Server.answers.give(lines(hall.fiji(), ["4"]), by(4), "Cabinet meets then"))
+      .send(Server.answers.give(lines(hall.fiji(), ["4"]), by(march(4)), "Cabinet meets then"))
     tab = hall.chair.open_tab("/survey")
     expect tab.texts(css("th")) == ["Article", "Chile", "Fiji", "Norway"]
     expect tab.texts(css("{grid_row(2)} td"))
@@ -93,7 +93,7 @@ test "the current answer stays in view, along with who gave it" with test_tabs {
     hall.chair.send(Server.articles.add(List.filled_by(10, i => "{i + 6} Review").join("\n")))
     hall.chair.send(Server.delegations.add(List.filled_by(9, i => "State {i + 1}").join("\n")))
     remark = Remark.of("Not yet. ".repeat(55)) else never
-    _ = hall.fiji().send(Server.answers.give(lines(hall.fiji(), ["1", "15"]), by(4), remark))
+    _ = hall.fiji().send(Server.answers.give(lines(hall.fiji(), ["1", "15"]), by(march(4)), remark))
     tab = hall.chair.open_tab("/survey")
 
     // A phone has the page's links along its foot.
