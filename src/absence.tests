@@ -4,8 +4,8 @@ import test_tabs { BrowserTab, css }
 import server/scenarios { TestClient, checkpoint, kill, start, wait }
 import ./board { shades, suggestions, titles }
 import ./fixtures {
-  absentees, answer, answering, by, end_absence, id_of, january, lines, mark_absent, pick,
-  set_clock, stances, standings, waiting_on_nauru,
+  absentees, answer, answering, by, end_absence, find_article, find_delegation, january, lines,
+  mark_absent, pick, set_clock, stances, standings, waiting_on_nauru,
 }
 import ./main { play }
 import ./survey { current, grid_row }
@@ -23,7 +23,9 @@ test "absence lasts through a restart and a new name, changes no answer and send
     mark_absent(chair, ["Chile", "Fiji", "Nauru"])
     kill()
     start([])
-    _ = chair.send(Server.delegations.rename(id_of(chair, "Nauru"), Edit.of("Nauru", "Naoero")))
+    _ = chair.send(
+      Server.delegations.rename(find_delegation(chair, "Nauru").id, Edit.of("Nauru", "Naoero"))
+    )
     expect absentees(chair) == ["Chile", "Fiji", "Naoero"]
     expect stances(hall.chile()) == [by(january(14)), :ready, by(january(12)), :ready]
 
@@ -98,11 +100,11 @@ test "an absent delegation stays so when its article is removed, and can be remo
   play(() => {
     chair = waiting_on_nauru([:ready]).chair
     mark_absent(chair, ["Nauru"])
-    chair.send(Server.articles.remove(Seen.of(copy chair.send(Server.articles.list())[0])))
+    chair.send(Server.articles.remove(Seen.of(find_article(chair, 1))))
     expect absentees(chair) == ["Nauru"]
 
     marking = Server.absence.mark(standings(chair, ["Chile", "Nauru"]))
-    chair.send(Server.delegations.remove(Seen.of(copy chair.send(Server.delegations.list())[2])))
+    chair.send(Server.delegations.remove(Seen.of(find_delegation(chair, "Nauru"))))
     expect chair.send(marking) fails e and e.message == "That delegation has been removed."
     chair.send(Server.delegations.add("Nauru"))
     expect absentees(chair).is_empty()

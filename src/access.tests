@@ -6,7 +6,8 @@ import ./account { joined, signed_in }
 import ./agendas { Pick }
 import ./bundles { Details }
 import ./fixtures {
-  Hall, answer, by, id_of, lines, march, pick, publish_picks, seated, standings, with_mixed_answers,
+  Hall, answer, by, concluding, find_article, find_delegation, find_person, lines, march, pick,
+  publish_picks, seated, standings, topics, with_mixed_answers,
 }
 import ./main { play }
 import ./people { Place, invited }
@@ -94,7 +95,7 @@ test "a delegation can't tell that another is absent, or has been reminded" with
   two_worlds.run(play, worlds => {
     hall = with_mixed_answers()
     chasing = if is_reminder {
-      hall.chair.new_call(Server.reminders.send([id_of(hall.chair, "Norway")]))
+      hall.chair.new_call(Server.reminders.send([find_delegation(hall.chair, "Norway").id]))
     } else {
       hall.chair.new_call(Server.absence.mark(standings(hall.chair, ["Norway"])))
     }
@@ -131,11 +132,9 @@ fn act_as_chile(hall: Hall) {
 
 // Each of these would succeed if the chair sent it.
 fn try_chairs_work(chair: TestClient, outsider: TestClient, status: Int) {
-  topics = chair.send(Server.board.for_day(none)).topics
-  split = topics.flat_map(topic => copy topic.splits).first() else never
-  (scope, article) = (pick(chair, "Scope"), copy chair.send(Server.articles.list())[0])
+  split = topics(chair).flat_map(topic => copy topic.splits).first() else never
+  (scope, article) = (pick(chair, "Scope"), find_article(chair, 1))
   retitling = Edit.of(article.heading, article.heading)
-  ann = chair.send(Server.people.list()).first_where(it => it.is_invited) else never
   publish_picks(chair, march(1), [copy scope])
   plan = chair.send(Server.carrying.preview(march(1), march(3)))
   replies = [
@@ -144,13 +143,13 @@ fn try_chairs_work(chair: TestClient, outsider: TestClient, status: Int) {
     outsider.post_call(Server.agendas.publish(march(3), Seen.of(none), [copy scope], "")),
     outsider.post_call(Server.articles.add("7 Amendments")),
     outsider.post_call(Server.articles.change(article.id, retitling)),
-    outsider.post_call(Server.board.conclude(Seen.of(scope.item))),
+    outsider.post_call(concluding(chair, "Scope")),
     outsider.post_call(Server.board.split_off(Seen.of(split))),
     outsider.post_call(Server.bundles.create(Details { name: "Ours", article_ids: [1, 4] })),
     outsider.post_call(Server.carrying.preview(march(1), march(3))),
     outsider.post_call(Server.carrying.carry_over(march(1), march(3), Seen.of(some(plan)), [])),
-    outsider.post_call(Server.people.send_new_link(ann.id)),
-    outsider.post_call(Server.reminders.send([id_of(chair, "Norway")])),
+    outsider.post_call(Server.people.send_new_link(find_person(chair, "Ann").id)),
+    outsider.post_call(Server.reminders.send([find_delegation(chair, "Norway").id])),
   ]
 
   for reply in replies { expect reply.status() == status }

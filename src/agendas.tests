@@ -4,7 +4,8 @@ import server/scenarios { TestClient, kill, start, wait }
 import ./account { joined }
 import ./bundles { Details }
 import ./fixtures {
-  agenda, answer, by, march, pick, publish, publish_picks, set_zone, with_mixed_answers,
+  agenda, answer, by, find_article, find_topic, march, pick, publish, publish_picks, set_heading,
+  set_zone, with_mixed_answers,
 }
 import ./main { play }
 import ./people { invited }
@@ -69,9 +70,7 @@ test "a published agenda doesn't follow the board, and a new version may keep it
     publish_picks(hall.chair, march(9), [copy catch_limits])
     first = agenda(hall.chile(), march(9))
     answer(hall.fiji(), "2", by(march(20)))
-    hall.chair.send(
-      Server.articles.remove(Seen.of(copy hall.chair.send(Server.articles.list())[2]))
-    )
+    hall.chair.send(Server.articles.remove(Seen.of(find_article(hall.chair, 3))))
     expect agenda(hall.chile(), march(9)) == first
 
     publish_picks(hall.chair, march(9), [pick(hall.chair, "Scope"), catch_limits])
@@ -315,15 +314,11 @@ test "whatever a colleague publishes, a draft shows all of it that delegations r
 fn revise(chair: TestClient, revision: Revision) {
   match revision {
     :add_to_bundle => {
-      topics = chair.send(Server.board.for_day(none)).topics
-      saved = topics.filter_map(it => copy it.bundle).first() else never
+      saved = find_topic(chair, "Catch limits").bundle else never
       wider = Details { ..saved.details, article_ids: [2, 3, 4] }
       _ = chair.send(Server.bundles.change(saved.id, Edit.of(saved.details, wider)))
     }
-    :retitle => {
-      saved = copy chair.send(Server.articles.list())[1].heading
-      _ = chair.send(Server.articles.change(2, Edit.of(saved, Heading { ..saved, title: "Caps" })))
-    }
+    :retitle => set_heading(chair, 2, Heading { number: "2", title: "Caps" })
     else => {}
   }
 

@@ -1,12 +1,13 @@
-import calls { Edit }
 import tasks
 import test_tabs { css }
 import server/scenarios { TestClient, anonymous, checkpoint, kill, start, wait }
 import ./account { joined, mailed_code, signed_in }
-import ./fixtures { answer, answering, by, lines, march, seated, stances, with_no_answers }
+import ./fixtures {
+  answer, answering, by, find_article, find_person, lines, march, reseat, seat_in, seated,
+  set_heading, set_zone, stances, with_no_answers,
+}
 import ./main { play }
 import ./state { Heading }
-import ./conference { Details }
 import ./people
 import ./reset
 import ./survey { current, grid_row }
@@ -55,12 +56,7 @@ test "neither the chair nor a stranger can answer" {
 test "word can be awaited today, but not on a day that has passed in the hall" {
   play(() => {
     hall = with_no_answers()
-    saved = hall.chair.send(Server.conference.details())
-    _ = hall.chair.send(Server.conference.change([], Edit.of(saved, Details {
-      ..saved,
-      zone: "Pacific/Fiji",
-    })))
-
+    set_zone(hall.chair, "Pacific/Fiji")
     answer(hall.chile(), "1", by(march(1)))
     wait(4h)  // It's now one in the afternoon in UTC, and after midnight in Fiji.
     expect answer(hall.chile(), "2", by(march(1))) fails e
@@ -118,10 +114,8 @@ test "nobody answers on an article that has been retitled or removed since they 
     answer(hall.fiji(), "2", :ready)
     (on_scope, on_quotas) =
       (answering(hall.chile(), "1", :ready), answering(hall.chile(), "2", :ready))
-    [scope, quotas, ..] = hall.chair.send(Server.articles.list()) else never
-    retitling = Edit.of(scope.heading, Heading { number: "1", title: "Whaling" })
-    _ = hall.chair.send(Server.articles.change(scope.id, retitling))
-    hall.chair.send(Server.articles.remove(Seen.of(quotas)))
+    set_heading(hall.chair, 1, Heading { number: "1", title: "Whaling" })
+    hall.chair.send(Server.articles.remove(Seen.of(find_article(hall.chair, 2))))
     expect hall.chile().send(on_scope) fails e and e.code == "changed_elsewhere"
     expect hall.chile().send(on_quotas) fails e and e.message == "That article has been removed."
   })
@@ -132,10 +126,7 @@ test "a delegate who has been moved can't answer from their old screen, or read 
     hall = with_no_answers()
     answer(hall.chile(), "2", by(march(4)))
     for_chile = answering(hall.chile(), "1", :ready)
-    everyone = hall.chair.send(Server.people.list())
-    carla = everyone.first_where(it => it.name == "carla") else never
-    fijis_seat = everyone.first_where(it => it.name == "filipe")?.place else never
-    _ = hall.chair.send(Server.people.move(carla.id, Edit.of(carla.place, fijis_seat)))
+    reseat(hall.chair, "carla", "Fiji")
     expect hall.chile().send(for_chile) fails e and e.code == "changed_elsewhere"
     expect stances(hall.chile()).all(stance => stance is none)
   })
@@ -172,9 +163,8 @@ test "a delegate gives each kind of answer, and sees them counted" with test_tab
 
 // Invites someone called Ann Rojas to sit with Chile.
 fn ann_rojas(chair: TestClient, mailbox: Str) -> TestClient {
-  (chile, since) = (copy chair.send(Server.delegations.list())[0], checkpoint())
-  place = people.Place { role: :delegate, delegation_id: chile.id }
-  chair.send(Server.people.invite("Ann Rojas", "{mailbox}@example.com", place))
+  since = checkpoint()
+  chair.send(Server.people.invite("Ann Rojas", "{mailbox}@example.com", seat_in(chair, "Chile")))
   anonymous().send(Server.reset.set_password(mailed_code(mailbox, since), "a-password"))
   signed_in(mailbox)
 }
@@ -213,11 +203,8 @@ test "an answer keeps its author's address after they've been moved and disabled
   play(() => {
     hall = with_no_answers()
     answer(hall.chile(), "1", :ready)
-    carla = hall.chair.send(Server.people.list()).first_where(it => it.name == "carla") else never
-    _ = hall.chair.send(Server.people.move(carla.id, Edit.of(carla.place, people.Place {
-      role: :delegate,
-    })))
-
+    reseat(hall.chair, "carla", none)
+    carla = find_person(hall.chair, "carla")
     hall.chair.send(Server.people.set_disabled(carla.id, true))
     expect hall.chair.send(Server.people.withdraw(carla.id)) fails _
     line = copy lines(seated(hall.chair, "carlos", "Chile"), ["1"]).value[0]

@@ -1,6 +1,7 @@
 import test_tabs { BrowserTab, css }
 import server/scenarios
 import ./account { joined, signed_in }
+import ./fixtures { find_article, set_heading }
 import ./main { play }
 
 with scenarios
@@ -66,9 +67,8 @@ test "an article isn't removed from a screen that's out of date" {
   play(() => {
     chair = signed_in("chair")
     chair.send(Server.articles.add("1 Terms"))
-    seen = copy chair.send(Server.articles.list())[0]
-    renamed = Heading { number: "1", title: "Quotas" }
-    _ = chair.send(Server.articles.change(seen.id, Edit.of(seen.heading, renamed)))
+    seen = find_article(chair, 1)
+    set_heading(chair, 1, Heading { number: "1", title: "Quotas" })
     expect chair.send(Server.articles.remove(Seen.of(seen))) fails e
       and e.code == "changed_elsewhere"
   })

@@ -1,20 +1,15 @@
 import calls { Seen }
 import test_tabs { BrowserTab, css }
-import server/scenarios { TestClient, kill, start, wait }
+import server/scenarios { kill, start, wait }
 import ./account { signed_in }
 import ./fixtures {
-  Hall, answer, answer_in_order, answering, bundle, by, january, march, stances, waiting_on_chile,
-  waiting_on_nauru, with_mixed_answers, with_no_answers,
+  Hall, answer, answer_in_order, answering, bundle, by, concluding, find_delegation, find_topic,
+  january, march, stances, topics, waiting_on_chile, waiting_on_nauru, with_mixed_answers,
+  with_no_answers,
 }
 import ./main { play }
 
 with scenarios
-
-fn topics(chair: TestClient) -> List<Topic> { chair.send(Server.board.for_day(none)).topics }
-
-fn topic(chair: TestClient, title: Str) -> Topic {
-  topics(chair).first_where(it => it.item.title == title) else panic("it isn't on the board")
-}
 
 test "the board dates each bundle and lone article, soonest first, and does after a restart" {
   play(() => {
@@ -33,13 +28,13 @@ test "the board dates each bundle and lone article, soonest first, and does afte
 test "the board says who is holding each topic up, the longest wait first" {
   play(() => {
     chair = with_mixed_answers().chair
-    expect topic(chair, "Scope").holdups.is_empty()
-    expect topic(chair, "Catch limits").holdups == [
+    expect find_topic(chair, "Scope").holdups.is_empty()
+    expect find_topic(chair, "Catch limits").holdups == [
       Holdup { stance: by(march(9)), delegations: ["Fiji", "Norway"] },
       Holdup { stance: by(march(5)), delegations: ["Chile"] },
       Holdup { stance: by(march(2)), delegations: ["Chile"] },
     ]
-    expect topic(chair, "Disputes").holdups == [
+    expect find_topic(chair, "Disputes").holdups == [
       Holdup { stance: none, delegations: ["Norway"] },
       Holdup { stance: by(march(3)), delegations: ["Fiji"] },
     ]
@@ -51,18 +46,17 @@ test "a new delegation leaves everything undated, until it answers or is removed
     chair = with_mixed_answers().chair
     chair.send(Server.delegations.add("Tonga"))
     expect topics(chair).all(it => it.opening is :undated)
-    expect topic(chair, "Catch limits").holdups[0].delegations == ["Tonga"]
-    chair.send(Server.delegations.remove(Seen.of(copy chair.send(Server.delegations.list())[3])))
-    expect topic(chair, "Catch limits").opening == :on(march(9))
+    expect find_topic(chair, "Catch limits").holdups[0].delegations == ["Tonga"]
+    chair.send(Server.delegations.remove(Seen.of(find_delegation(chair, "Tonga"))))
+    expect find_topic(chair, "Catch limits").opening == :on(march(9))
   })
 }
 
 test "a delegation that's removed no longer holds anything up" {
   play(() => {
     chair = with_mixed_answers().chair
-    fiji = copy chair.send(Server.delegations.list())[1]
-    chair.send(Server.delegations.remove(Seen.of(fiji)))
-    expect topic(chair, "Inspection").opening is :now
+    chair.send(Server.delegations.remove(Seen.of(find_delegation(chair, "Fiji"))))
+    expect find_topic(chair, "Inspection").opening is :now
   })
 }
 
@@ -70,13 +64,13 @@ test "as the days pass, a topic comes up, becomes overdue, and is clear once wor
   play(() => {
     hall = with_mixed_answers()
     for expected in [Outlook.later, :later, :clear, :clear, :overdue] {
-      expect topic(hall.chair, "Inspection").outlook == expected
+      expect find_topic(hall.chair, "Inspection").outlook == expected
       wait(24h)
     }
 
-    expect topic(hall.chair, "Inspection").opening == :on(march(4))
+    expect find_topic(hall.chair, "Inspection").opening == :on(march(4))
     answer(hall.fiji(), "4", :ready)
-    expect topic(hall.chair, "Inspection").outlook is :clear
+    expect find_topic(hall.chair, "Inspection").outlook is :clear
     expect hall.chair.send(Server.board.for_day(march(5))).day == march(7)
   })
 }
@@ -90,13 +84,14 @@ test "a delegate can't read the board" {
 test "a split isn't made if new answers have changed what it would gain" {
   play(() => {
     hall = with_mixed_answers()
-    splitting = Server.board.split_off(Seen.of(copy topic(hall.chair, "Catch limits").splits[0]))
+    splitting =
+      Server.board.split_off(Seen.of(copy find_topic(hall.chair, "Catch limits").splits[0]))
     expect hall.chile().send(splitting) fails e and e.kind is :forbidden
     answer(hall.chile(), "2", by(march(8)))
     expect hall.chair.send(splitting) fails e and e.code == "changed_elsewhere"
     answer(hall.chile(), "2", by(march(9)))
     expect hall.chair.send(splitting) fails e and e.message.contains("would no longer help")
-    expect topic(hall.chair, "Catch limits").articles.size == 2
+    expect find_topic(hall.chair, "Catch limits").articles.size == 2
   })
 }
 
@@ -104,9 +99,9 @@ test "a concluded article can't be answered on or bundled" {
   play(() => {
     hall = with_mixed_answers()
     late_answer = answering(hall.chile(), "1", :no_concern)
-    concluding = Server.board.conclude(Seen.of(topic(hall.chair, "Scope").item))
-    expect hall.chile().send(concluding) fails e and e.kind is :forbidden
-    hall.chair.send(concluding)
+    call = concluding(hall.chair, "Scope")
+    expect hall.chile().send(call) fails e and e.kind is :forbidden
+    hall.chair.send(call)
     expect hall.chile().send(late_answer) fails e and e.message == "Article 1 has been concluded."
     expect bundle(hall.chair, "General", [1, 4]) fails e
       and e.message == "Article 1 has been concluded."
@@ -116,9 +111,9 @@ test "a concluded article can't be answered on or bundled" {
 test "an article isn't concluded alone if it has been bundled since the chair looked" {
   play(() => {
     chair = with_mixed_answers().chair
-    concluding = Server.board.conclude(Seen.of(topic(chair, "Scope").item))
+    call = concluding(chair, "Scope")
     _ = bundle(chair, "General", [1, 4])
-    expect chair.send(concluding) fails e and e.message.contains("wasn't concluded")
+    expect chair.send(call) fails e and e.message.contains("wasn't concluded")
   })
 }
 
@@ -295,7 +290,7 @@ test "a concluded bundle leaves the board, and an article is reopened with its a
     tab.visit("/setup/articles")
     tab.click("Reopen Article 3")
     expect tab.texts(css("td:has(.badge)")) == ["Quotas Concluded"]
-    expect topic(hall.chair, "Transfers").opening == :on(march(9))
+    expect find_topic(hall.chair, "Transfers").opening == :on(march(9))
   })
 }
 
@@ -345,7 +340,7 @@ test "the question about a split is withdrawn if an answer makes it pointless" w
     wait(5s)
     expect tab.has_text(css("body"), "This page changed before you could answer")
     expect tab.count(css("dialog, .suggestion")) == 0
-    expect topic(hall.chair, "Catch limits").articles.size == 2
+    expect find_topic(hall.chair, "Catch limits").articles.size == 2
   })
 }
 

@@ -2,7 +2,9 @@ import tasks
 import test_tabs { BrowserTab, css }
 import server/scenarios { wait }
 import ./board { titles }
-import ./fixtures { bundle, lines, pick, with_mixed_answers, with_no_answers }
+import ./fixtures {
+  bundle, conclude, concluding, find_article, lines, with_mixed_answers, with_no_answers,
+}
 import ./main { play }
 import ./people { invited }
 import ./answers
@@ -131,7 +133,7 @@ test "a bundle can still be saved once an article that was picked is concluded" 
     tab.click("New bundle")
     tab.type("Name", "General")
     for article in ["Scope", "Inspection", "Disputes"] { choose_article(tab, article) }
-    chair.send(Server.board.conclude(Seen.of(pick(chair, "Scope").item)))
+    conclude(chair, "Scope")
     wait(5s)
     tab.click("Save")
     expect titles(tab, :undated) == ["General Articles 4, 5"]
@@ -152,7 +154,7 @@ test "a bundle's form saves the articles that it shows, whichever has left" with
     treaty = chair.send(Server.articles.list())
     departure = each(Departure.picked_is_concluded, :picked_is_removed, :member_is_removed)
     chair.send(match departure {
-      :picked_is_concluded => Server.board.conclude(Seen.of(pick(chair, "Scope").item))
+      :picked_is_concluded => concluding(chair, "Scope")
       :picked_is_removed => Server.articles.remove(Seen.of(treaty[0]))
       :member_is_removed => Server.articles.remove(Seen.of(treaty[1]))
     })
@@ -179,7 +181,7 @@ test "a bundle's form follows a colleague's change to articles that it hasn't to
     tab = chair.open_tab("/board")
     tab.click("Options for Catch limits")
     tab.click("Change the bundle")
-    chair.send(Server.articles.remove(Seen.of(copy chair.send(Server.articles.list())[1])))
+    chair.send(Server.articles.remove(Seen.of(find_article(chair, 2))))
     wait(5s)
     tab.type("Name", "Catches")
     tab.click("Save")

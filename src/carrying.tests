@@ -4,8 +4,8 @@ import test_tabs { BrowserTab, css }
 import server/scenarios { TestClient, kill, start, wait }
 import ./bundles { Details }
 import ./fixtures {
-  agenda, answer, bundle, by, carrying_over, january, lines, mark_absent, pick, publish,
-  publish_picks, set_clock, set_zone, with_todays_agenda,
+  agenda, answer, bundle, by, carrying_over, conclude, find_article, find_topic, january, lines,
+  mark_absent, publish, publish_picks, set_clock, set_heading, set_zone, topics, with_todays_agenda,
 }
 import ./answers
 import ./main { play }
@@ -39,21 +39,7 @@ fn refusal(chair: TestClient, source_day: Date, day: Date) -> Text {
   panic("it wasn't refused")
 }
 
-fn conclude(chair: TestClient, title: Str) {
-  chair.send(Server.board.conclude(Seen.of(pick(chair, title).item)))
-}
-
-fn article(chair: TestClient, id: Int) -> Article {
-  chair.send(Server.articles.list()).first_where(it => it.id == id) else never
-}
-
-fn set_heading(chair: TestClient, id: Int, heading: Heading) {
-  _ = chair.send(Server.articles.change(id, Edit.of(article(chair, id).heading, heading)))
-}
-
-fn quotas(chair: TestClient) -> bundles.Bundle {
-  chair.send(Server.board.for_day(none)).topics.filter_map(it => copy it.bundle).first() else never
-}
+fn quotas(chair: TestClient) -> bundles.Bundle { find_topic(chair, "Quotas").bundle else never }
 
 fn set_quotas(chair: TestClient, article_ids: List<Int>) {
   saved = quotas(chair)
@@ -112,7 +98,7 @@ test "an item's parts go by the numbers that they have now, without those that a
     if each(false, true) {
       conclude(chair, "Transfers")
     } else {
-      chair.send(Server.articles.remove(Seen.of(article(chair, 3))))
+      chair.send(Server.articles.remove(Seen.of(find_article(chair, 3))))
       chair.send(Server.articles.add("3 Transfers"))
     }
 
@@ -140,11 +126,11 @@ test "nothing goes to the agenda's own day, or once it's all concluded or remove
     chair = with_todays_agenda().chair
     expect refusal(chair, january(11), january(11)) == not_later
     for title in ["Quotas", "Inspection"] { conclude(chair, title) }
-    chair.send(Server.articles.remove(Seen.of(article(chair, 1))))
+    chair.send(Server.articles.remove(Seen.of(find_article(chair, 1))))
     expect refusal(chair, january(11), january(12)) == all_done
       and agenda(chair, january(12)) is none
 
-    chair.send(Server.articles.reopen(Seen.of(article(chair, 3))))
+    chair.send(Server.articles.reopen(Seen.of(find_article(chair, 3))))
     carry(chair, january(11), january(12))
     expect listing(chair, january(12)) == ["Transfers 3"]
   })
@@ -477,8 +463,7 @@ test "a long list leaves the day and the buttons in view on a phone" with test_t
     hall = with_todays_agenda()
     titles = List.filled_by(30, i => "Subject {i + 7}")
     hall.chair.send(Server.articles.add(List.filled_by(30, i => "{i + 7} {titles[i]}").join("\n")))
-    topics = hall.chair.send(Server.board.for_day(none)).topics
-    picks = topics.map(topic => Pick { item: topic.item, is_forced: true })
+    picks = topics(hall.chair).map(topic => Pick { item: topic.item, is_forced: true })
     publish_picks(hall.chair, january(11), picks)
     tab = hall.chair.open_tab("/agenda")
     tab.resize(390, 740)

@@ -1,13 +1,12 @@
 // Two delegates of one delegation, who answer on the same articles.
-import calls { Edit, Seen }
+import calls { Seen }
 import test_tabs { BrowserTab, css }
 import time { Date }
 import server/scenarios { TestClient, wait }
 import ../share/readiness { Stance }
 import ./answers
 import ./articles
-import ./board
-import ./fixtures { by, chile_alone, january, lines, pick, seated, stances }
+import ./fixtures { by, chile_alone, conclude, january, lines, seated, set_heading, stances }
 import ./main { play }
 import ./state { Heading, Remark }
 
@@ -337,9 +336,7 @@ test "an article that's added or reopened is only refused for an answer since th
     (chair, ann, bo) = (copy hall.chair, hall.chile(), seated(hall.chair, "bo", "Chile"))
     says(bo, "2", by(january(18)))
     says(bo, "3", by(january(18)))
-    for title in ["Quotas", "Transfers"] {
-      chair.send(Server.board.conclude(Seen.of(pick(chair, title).item)))
-    }
+    for title in ["Quotas", "Transfers"] { conclude(chair, title) }
 
     tab = ann.open_tab("/answers")
     tab.hide()
@@ -367,8 +364,7 @@ test "a delegate is shown an article's new title before answering on it" {
     chair.send(Server.articles.add("2 Quotas"))
     wait(3s)
     for article in chair.send(Server.articles.list()) {
-      retitling = Edit.of(article.heading, Heading { ..article.heading, title: "Whaling" })
-      _ = chair.send(Server.articles.change(article.id, retitling))
+      set_heading(chair, article.id, Heading { ..article.heading, title: "Whaling" })
     }
 
     tick_page(tab)

@@ -1,6 +1,7 @@
 import test_tabs { css }
 import server/scenarios
 import ./account { signed_in }
+import ./fixtures { find_delegation }
 import ./main { play }
 
 with scenarios
@@ -29,7 +30,7 @@ test "no two delegations share a name, though one can change its own capitals" {
     expect chair.send(Server.delegations.add("Fiji\nPERU")) fails e
       and e.message == "There's already a delegation called Peru."
 
-    chile = copy chair.send(Server.delegations.list())[0]
+    chile = find_delegation(chair, "chile")
     expect chair.send(Server.delegations.rename(chile.id, Edit.of(chile.name, "Peru"))) fails e
       and e.kind is :invalid
     _ = chair.send(Server.delegations.rename(chile.id, Edit.of(chile.name, "Chile")))

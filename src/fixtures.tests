@@ -1,5 +1,5 @@
 // The conferences that scenes start from, and the steps that they share. Until it sets the clock, a
-// scene is at 09:00 UTC on Monday 1 March 2027.
+// scene is at 09:00 UTC on Monday 1 March 2027. A step that returns an ExportCall hasn't sent it.
 import calls { Edit, ExportCall, Seen }
 import time { Date }
 import server/scenarios { TestClient, checkpoint, move_clock }
@@ -7,15 +7,15 @@ import ../share/readiness { Stance }
 import ./absence { Standing }
 import ./account { mailed_code, signed_in }
 import ./agendas { Agenda, Pick }
-import ./board
 import ./answers { Answer, Line }
+import ./articles { Article }
+import ./board { Topic }
 import ./bundles { Bundle, Details }
 import ./carrying
 import ./conference
-import ./people { Place, invited }
-import ./state { Name, Note, Remark }
-import ./articles
-import ./delegations
+import ./delegations { Delegation }
+import ./people { Person, Place, invited }
+import ./state { Heading, Name, Note, Remark }
 import ./survey
 
 // ## The conferences
@@ -117,28 +117,53 @@ pub fn set_clock(day: Date, time_of_day: Str) {
   move_clock((time.parse("{day}T{time_of_day}:00Z") else panic("not a time")) - Clock.now())
 }
 
-// ## Steps
+// ## Looking things up
 
-pub fn seated(chair: TestClient, name: Str, delegation: Str) -> TestClient {
-  invited(name, delegation_id: id_of(chair, delegation)).0
+pub fn find_person(chair: TestClient, name: Str) -> Person {
+  chair.send(Server.people.list()).first_where(it => it.name == name) else panic("not listed")
 }
 
-pub fn id_of(chair: TestClient, delegation: Str) -> Text {
-  chair.send(Server.delegations.list()).first_where(it => it.name == delegation)?.id else never
+pub fn find_delegation(chair: TestClient, name: Str) -> Delegation {
+  chair.send(Server.delegations.list()).first_where(it => it.name == name) else panic("not listed")
+}
+
+pub fn find_article(chair: TestClient, id: Int) -> Article {
+  chair.send(Server.articles.list()).first_where(it => it.id == id) else panic("not listed")
+}
+
+pub fn topics(chair: TestClient) -> List<Topic> { chair.send(Server.board.for_day(none)).topics }
+
+pub fn find_topic(chair: TestClient, title: Str) -> Topic {
+  topics(chair).first_where(it => it.item.title == title) else panic("not on the board")
+}
+
+// ## Seats
+
+pub fn seated(chair: TestClient, name: Str, delegation: Str) -> TestClient {
+  invited(name, delegation_id: find_delegation(chair, delegation).id).0
+}
+
+pub fn seat_in(chair: TestClient, delegation: Str) -> Place {
+  Place { role: :delegate, delegation_id: find_delegation(chair, delegation).id }
+}
+
+// With no delegation, this takes their seat away.
+pub fn reseat(chair: TestClient, name: Str, delegation: Text?) {
+  person = find_person(chair, name)
+  place = delegation.map(it => seat_in(chair, it)) else Place { role: :delegate }
+  _ = chair.send(Server.people.move(person.id, Edit.of(person.place, place)))
 }
 
 // Seats two people who can't sign in: Dora is disabled, and Ivan hasn't accepted.
 pub fn seat_two_who_cant_sign_in(chair: TestClient, delegation: Str) {
-  delegation_id = id_of(chair, delegation)
-  chair.send(Server.people.set_disabled(invited("dora", delegation_id: delegation_id).1, true))
+  _ = seated(chair, "dora", delegation)
+  chair.send(Server.people.set_disabled(find_person(chair, "dora").id, true))
   since = checkpoint()
-  chair.send(Server.people.invite("ivan", "ivan@example.com", Place {
-    role: :delegate,
-    delegation_id,
-  }))
-
+  chair.send(Server.people.invite("ivan", "ivan@example.com", seat_in(chair, delegation)))
   _ = mailed_code("ivan", since)
 }
+
+// ## Answers
 
 // Returns what a delegate's screen shows for the articles with these numbers.
 pub fn lines(delegate: TestClient, numbers: [Str]) -> Seen<List<Line>> {
@@ -154,14 +179,6 @@ pub fn answer(delegate: TestClient, number: Str, stance: Stance) {
   _ = delegate.send(answering(delegate, number, stance))
 }
 
-pub fn stances(delegate: TestClient) -> List<Stance?> {
-  delegate.send(Server.answers.sheet()).lines.map(line => line.answer?.stance)
-}
-
-pub fn bundle(chair: TestClient, name: Name, article_ids: List<Int>) -> Bundle {
-  chair.send(Server.bundles.create(Details { name, article_ids }))
-}
-
 // Answers on the first few articles, one at a time.
 pub fn answer_in_order(delegate: TestClient, answers: [Stance?]) {
   for index, given in answers {
@@ -174,12 +191,29 @@ pub fn answer_all(delegate: TestClient, stance: Stance, remark: Remark = "") {
   _ = delegate.send(Server.answers.give(seen, stance, remark))
 }
 
-pub fn pick(chair: TestClient, title: Str) -> Pick {
-  topics = chair.send(Server.board.for_day(none)).topics
-  Pick {
-    item: topics.first_where(it => it.item.title == title)?.item else panic("not on the board"),
-  }
+pub fn stances(delegate: TestClient) -> List<Stance?> {
+  delegate.send(Server.answers.sheet()).lines.map(line => line.answer?.stance)
 }
+
+// ## Articles and bundles
+
+pub fn set_heading(chair: TestClient, id: Int, heading: Heading) {
+  _ = chair.send(Server.articles.change(id, Edit.of(find_article(chair, id).heading, heading)))
+}
+
+pub fn bundle(chair: TestClient, name: Name, article_ids: List<Int>) -> Bundle {
+  chair.send(Server.bundles.create(Details { name, article_ids }))
+}
+
+pub fn concluding(chair: TestClient, title: Str) -> ExportCall<()> {
+  Server.board.conclude(Seen.of(find_topic(chair, title).item))
+}
+
+pub fn conclude(chair: TestClient, title: Str) { chair.send(concluding(chair, title)) }
+
+// ## Agendas
+
+pub fn pick(chair: TestClient, title: Str) -> Pick { Pick { item: find_topic(chair, title).item } }
 
 pub fn agenda(reader: TestClient, day: Date) -> Agenda? {
   reader.send(Server.agendas.published()).agendas.first_where(it => it.day == day)
@@ -200,6 +234,8 @@ pub fn carrying_over(chair: TestClient, source_day: Date, day: Date) -> ExportCa
   Server.carrying.carry_over(source_day, day, Seen.of(some(plan)), [])
 }
 
+// ## Absence
+
 // Returns what the chair's screen shows for the delegations with these names.
 pub fn standings(chair: TestClient, names: [Str]) -> Seen<List<Standing>> {
   listed = chair.send(Server.survey.all()).delegations.filter(it => names.has(it.name))
@@ -218,6 +254,8 @@ pub fn absentees(chair: TestClient) -> List<Text> {
   everyone = chair.send(Server.survey.all()).delegations
   everyone.filter(it => it.standing.is_absent).map(it => copy it.name)
 }
+
+// ## The time zone
 
 // Agrees to fix whichever agendas that would.
 pub fn set_zone(chair: TestClient, zone: Text) {

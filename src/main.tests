@@ -1,9 +1,9 @@
 // Scenes run the real main on a simulated network, disk and clock.
-import calls
 import server/members
 import server/scenarios
 import ./delegations
 import ./account { joined, signed_in }  // so that stet eval has them
+import ./fixtures { reseat }
 
 // Put any settings that the server needs here, as in "LIMIT=5".
 pub fn usual_settings() -> List<Text> {
@@ -44,13 +44,7 @@ test "someone who joined before invitations were needed can be seated, and signs
   scenarios.run(main_after_a_join, settings: usual_settings() + joined_earlier, () => {
     chair = signed_in("chair")
     chair.send(Server.delegations.add("Chile"))
-    ann = chair.send(Server.people.list()).first_where(it => it.name == "Ann") else never
-    seat = people.Place {
-      role: :delegate,
-      delegation_id: chair.send(Server.delegations.list())[0].id,
-    }
-
-    _ = chair.send(Server.people.move(ann.id, calls.Edit.of(ann.place, seat)))
+    reseat(chair, "Ann", "Chile")
     expect signed_in("ann").send(Server.account.me()).delegation == "Chile"
   })
 }

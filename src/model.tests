@@ -7,18 +7,17 @@ import ../share/numbering { ArticleNumber }
 import ../share/readiness { Stance }
 import ./agendas { Pick }
 import ./answers
-import ./articles { Article }
+import ./articles
 import ./board { Topic }
 import ./bundles { Details }
 import ./carrying
 import ./conference
 import ./delegations
 import ./fixtures {
-  answer, answer_all, bundle, end_absence, mark_absent, moving_to, publish, set_zone,
-  with_no_answers,
+  answer, answer_all, bundle, conclude, end_absence, find_article, find_delegation, mark_absent,
+  moving_to, publish, reseat, set_heading, set_zone, topics, with_no_answers,
 }
 import ./main { play }
-import ./people { Place }
 import ./plain_conference { Plain, PlainAgenda, PlainTopic, bundle_name }
 import ./state { AgendaItem, Heading }
 import ./survey
@@ -313,7 +312,7 @@ fn Game.take_step(edit self, step: Step) {
     }
     :reopen(which) => {
       id = choose(@plain.concluded.keys(), which) else return
-      @chair.send(Server.articles.reopen(Seen.of(@article(id))))
+      @chair.send(Server.articles.reopen(Seen.of(find_article(@chair, id))))
       _ = @plain.concluded.swap_remove(id)
     }
     :add_article => {
@@ -323,14 +322,14 @@ fn Game.take_step(edit self, step: Step) {
       @plain.headings[id] = Heading { number: ArticleNumber.of("{id}") else never, title: "Review" }
     }
     :retitle(which) => {
-      article = @article(choose(all_ids, which) else return)
-      heading = Heading { ..article.heading, title: "Amended" }
-      _ = @chair.send(Server.articles.change(article.id, Edit.of(article.heading, heading)))
-      @plain.headings[article.id] = heading
+      id = choose(all_ids, which) else return
+      heading = Heading { ..find_article(@chair, id).heading, title: "Amended" }
+      set_heading(@chair, id, heading)
+      @plain.headings[id] = heading
     }
     :remove_article(which) => {
       id = choose(all_ids, which) else return
-      @chair.send(Server.articles.remove(Seen.of(@article(id))))
+      @chair.send(Server.articles.remove(Seen.of(find_article(@chair, id))))
       _ = @plain.headings.swap_remove(id)
       _ = @plain.concluded.swap_remove(id)
       @plain.unbundle(id)
@@ -432,7 +431,7 @@ fn Game.add_to_bundle(edit self, ids: List<Int>, id: Int) {
 }
 
 fn Game.remove_delegation(edit self, name: Text) {
-  @chair.send(Server.delegations.remove(Seen.of(@delegation(name))))
+  @chair.send(Server.delegations.remove(Seen.of(find_delegation(@chair, name))))
   @plain.delegations.retain(other => other != name)
   _ = @plain.absent.swap_remove(name)
   @plain.answers.retain((key, _) => key.0 != name)
@@ -442,10 +441,7 @@ fn Game.remove_delegation(edit self, name: Text) {
 }
 
 fn Game.move(edit self, who: Int, to: Text?) {
-  name = ["carla", "filipe", "nora"][who]
-  person = @chair.send(Server.people.list()).first_where(it => it.name == name) else never
-  place = Place { role: :delegate, delegation_id: to.map(it => @delegation(it).id) }
-  _ = @chair.send(Server.people.move(person.id, Edit.of(person.place, place)))
+  reseat(@chair, ["carla", "filipe", "nora"][who], to)
   @plain.seats[who] = to
 }
 
@@ -490,16 +486,7 @@ fn Game.item(self, item: Item) -> AgendaItem? {
 }
 
 fn Game.topic(self, ids: [Int]) -> Topic {
-  topics = @chair.send(Server.board.for_day(none)).topics
-  topics.first_where(it => it.item == @plain.item(ids)) else panic("it isn't on the board")
-}
-
-fn Game.article(self, id: Int) -> Article {
-  @chair.send(Server.articles.list()).first_where(it => it.id == id) else never
-}
-
-fn Game.delegation(self, name: Str) -> delegations.Delegation {
-  @chair.send(Server.delegations.list()).first_where(it => it.name == name) else never
+  topics(@chair).first_where(it => it.item == @plain.item(ids)) else panic("it isn't on the board")
 }
 
 // A step may be a mistake, but it mustn't get as far as breaking one of the store's rules.

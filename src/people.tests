@@ -3,6 +3,7 @@ import test_tabs { css, open_tab }
 import server/scenarios { TestClient, anonymous, becomes_true, checkpoint }
 import ./account { joined, mailed_code, signed_in }
 import ./delegations { Delegation }
+import ./fixtures { find_delegation, find_person }
 import ./main { play }
 import ./people
 import ./reset
@@ -17,12 +18,7 @@ pub fn invited(
   (chair, since) = (signed_in("chair"), checkpoint())
   chair.send(Server.people.invite(name, "{name}@example.com", Place { role, delegation_id }))
   anonymous().send(Server.reset.set_password(mailed_code(name, since), "a-password"))
-  (signed_in(name), id_of(chair, name))
-}
-
-fn id_of(chair: TestClient, name: Str) -> Text {
-  everyone = chair.send(Server.people.list())
-  copy (everyone.first_where(it => it.email == "{name}@example.com") else panic("not listed")).id
+  (signed_in(name), find_person(chair, name).id)
 }
 
 fn promotion(id: Str, from: Text? = none) -> ExportCall<Place> {
@@ -32,7 +28,7 @@ fn promotion(id: Str, from: Text? = none) -> ExportCall<Place> {
 
 fn add_fiji(chair: TestClient) -> Delegation {
   chair.send(Server.delegations.add("Fiji"))
-  copy chair.send(Server.delegations.list())[0]
+  find_delegation(chair, "Fiji")
 }
 
 test "someone who is invited without a seat has none until the chair gives them one"
@@ -114,7 +110,7 @@ test "a delegate can't invite anyone, give a role or disable an account" with sc
 test "a chair can disable another, even the first, but not themselves" with scenarios {
   play(() => {
     ((ann, ann_id), first) = (invited("ann", :chair), signed_in("chair"))
-    ann.send(Server.people.set_disabled(id_of(ann, "chair"), true))
+    ann.send(Server.people.set_disabled(find_person(ann, "Chair").id, true))
     expect first.send(Server.people.list()) fails e and e.kind is :signed_out
     expect ann.send(Server.people.set_disabled(ann_id, true)) fails e and e.kind is :forbidden
   })
@@ -146,7 +142,7 @@ test "a new link replaces the old one, and its owner keeps their seat" with scen
     expect anonymous().send(Server.reset.set_password(old_code, "a-password")) fails _
     anonymous().send(Server.reset.set_password(new_code, "a-password"))
     expect signed_in("ann").send(Server.account.me()).delegation == "Fiji"
-    expect chair.send(Server.people.send_new_link(id_of(chair, "ann"))) fails e
+    expect chair.send(Server.people.send_new_link(find_person(chair, "Ann").id)) fails e
       and e.code == "taken"
   })
 }

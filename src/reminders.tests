@@ -6,19 +6,18 @@ import server/scenarios {
 }
 import ./absence { open_list, outcome, tick }
 import ./fixtures {
-  answer, id_of, january, mark_absent, pick, seat_two_who_cant_sign_in, seated, set_clock,
-  waiting_on_nauru,
+  answer, conclude, find_delegation, find_person, january, mark_absent, reseat,
+  seat_two_who_cant_sign_in, seated, set_clock, waiting_on_nauru,
 }
 import ./main { play, usual_settings }
 import ./state { Name }
-import ./people { Person, Place, invited }
+import ./people { invited }
 import ./survey
-import ./board
 
 with scenarios
 
 fn reminding(chair: TestClient, names: [Str]) -> calls.ExportCall<List<Report>> {
-  Server.reminders.send(names.map(name => id_of(chair, name)))
+  Server.reminders.send(names.map(name => find_delegation(chair, name).id))
 }
 
 fn send_reminders(chair: TestClient, names: [Str]) -> List<(Text, Outcome)> {
@@ -38,10 +37,6 @@ fn recipients(since: Checkpoint) -> List<Text> {
 fn mail_to(name: Str, since: Checkpoint) -> List<Text> {
   body = last_as_reply(since.outgoing_calls("MAIL {name}@example.com")).body
   body.lines().filter(line => not line.is_blank()).map(line => Text(line))
-}
-
-fn person(chair: TestClient, name: Str) -> Person {
-  chair.send(Server.people.list()).first_where(it => it.name == name) else never
 }
 
 test "each delegate who can sign in gets a mail of their own, at most once in six hours" {
@@ -99,7 +94,7 @@ test "neither an answer, an absence nor a restart lets a delegation be reminded 
 fn on_the_thirteenth() -> TestClient {
   chair = waiting_on_nauru().chair
   set_clock(january(13), "09:00")
-  chair.send(Server.board.conclude(Seen.of(pick(chair, "Inspection").item)))
+  conclude(chair, "Inspection")
   mark_absent(chair, ["Nauru"])
   chair
 }
@@ -131,17 +126,11 @@ test "a waiting mail isn't sent to someone who has lost the seat or been disable
     set_peer("smtp", :down)
     _ = send_reminders(chair, ["Chile", "Nauru"])
     wait(1m)
-    nina = person(chair, "nina")
     match each("moved", "unseated", "disabled", "removed") {
-      "disabled" => chair.send(Server.people.set_disabled(nina.id, true))
-      "removed" => chair.send(
-        Server.delegations.remove(Seen.of(copy chair.send(Server.delegations.list())[2]))
-      )
-      how => {
-        delegation_id = if how == "moved" { some(id_of(chair, "Fiji")) } else { none }
-        place = Place { role: :delegate, delegation_id }
-        _ = chair.send(Server.people.move(nina.id, Edit.of(nina.place, place)))
-      }
+      "moved" => reseat(chair, "nina", "Fiji")
+      "unseated" => reseat(chair, "nina", none)
+      "disabled" => chair.send(Server.people.set_disabled(find_person(chair, "nina").id, true))
+      else => chair.send(Server.delegations.remove(Seen.of(find_delegation(chair, "Nauru"))))
     }
 
     kill()
@@ -178,7 +167,9 @@ test "a mail goes out whatever its delegation is called" {
   play(() => {
     (chair, since) = (waiting_on_nauru().chair, checkpoint())
     name: Name = each("Côte d’Ivoire", "Nauru\r\nBcc: eve@example.com\r\n.\r\n")
-    _ = chair.send(Server.delegations.rename(id_of(chair, "Nauru"), Edit.of("Nauru", name)))
+    _ = chair.send(
+      Server.delegations.rename(find_delegation(chair, "Nauru").id, Edit.of("Nauru", name))
+    )
     _ = send_reminders(chair, [name])
     expect recipients(since) == ["nina"] and mail_to("nina", since)[0].contains(name.lines()[0])
   })

@@ -1,6 +1,5 @@
 // An agenda keeps the numbers that it was published with, so whatever speaks of it has to use
 // those.
-import calls { Edit, Seen }
 import test_tabs { css }
 import time { Date }
 import server/scenarios { TestClient, wait }
@@ -9,27 +8,21 @@ import ./agendas { Pick }
 import ./articles
 import ./carrying
 import ./fixtures {
-  Hall, agenda, answer, answer_all, bundle, by, chile_alone, january, pick, publish, publish_picks,
+  Hall, agenda, answer, answer_all, bundle, by, chile_alone, find_article, january, pick, publish,
+  publish_picks, set_heading,
 }
 import ./main { play }
 import ./state { Heading, Title }
 
 with scenarios
 
-// Each article's id is the number that it starts with.
 fn all_ready() -> Hall {
   hall = chile_alone("1 Scope\n2 Quotas\n3 Transfers")
   answer_all(hall.chile(), :ready)
   hall
 }
 
-fn heading_of(chair: TestClient, id: Int) -> Heading {
-  chair.send(Server.articles.list()).first_where(it => it.id == id)?.heading else never
-}
-
-fn set_heading(chair: TestClient, id: Int, heading: Heading) {
-  _ = chair.send(Server.articles.change(id, Edit.of(heading_of(chair, id), heading)))
-}
+fn heading_of(chair: TestClient, id: Int) -> Heading { find_article(chair, id).heading }
 
 fn move_two_up(chair: TestClient) {
   set_heading(chair, 3, Heading { number: "4", title: "Transfers" })
