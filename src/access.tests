@@ -5,10 +5,7 @@ import server/two_worlds
 import ./account { joined, signed_in }
 import ./agendas { Pick }
 import ./bundles { Details }
-import ./fixtures {
-  Hall, answer, by, concluding, find_article, find_delegation, find_person, lines, march, pick,
-  publish_picks, seated, standings, topics, with_mixed_answers,
-}
+import ./fixtures { Hall, answer, by, concluding, find_article, find_delegation, find_person, lines, march, pick, publish_picks, seated, standings, topics, with_mixed_answers }
 import ./main { play }
 import ./people { Place, invited }
 import ./state { Remark }

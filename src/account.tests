@@ -1,8 +1,9 @@
 // Scenes get their users from `joined` and `signed_in`, and from people.tests.
-import test_tabs { BrowserTab, open_tab }
+import test_tabs { BrowserTab, css, open_tab }
 import server/scenarios {
   Checkpoint, TestClient, anonymous, as_user, becomes_true, checkpoint, last_as_reply, wait,
 }
+import ./fixtures { chile_alone }
 import ./main { play }
 import ./people { invited }
 
@@ -65,5 +66,19 @@ test "a stranger isn't offered an account, and can't get one by asking the serve
     expect since.outgoing_calls("MAIL").is_empty()
     expect anonymous().send(Server.account.sign_in("ann@example.com", "a-password")) fails _
     expect signed_in("chair").send(Server.people.list()).size == 1
+  })
+}
+
+test "a new password signs an open screen out, and signing in there brings that screen back"
+    with scenarios, test_tabs {
+  play(() => {
+    tab = chile_alone().chile().open_tab("/answers")
+    signed_in("ann").send(Server.account.change_password("a-password", "another-password"))
+    expect becomes_true(10s, () => tab.is_visible("Sign in"))
+    expect not tab.is_visible("Instructions for Chile")
+    expect tab.texts(css(".sign-in :is(a, button)")) == ["Sign in", "Forgot your password?"]
+
+    sign_in_by_form(tab, "ann", "another-password")
+    expect tab.is_visible("Instructions for Chile") and not tab.is_visible("Sign in")
   })
 }

@@ -3,10 +3,7 @@ import test_tabs { css }
 import server/scenarios { TestClient, kill, start, wait }
 import ./account { joined }
 import ./bundles { Details }
-import ./fixtures {
-  agenda, answer, by, find_article, find_topic, march, pick, publish, publish_picks, set_heading,
-  set_zone, with_mixed_answers,
-}
+import ./fixtures { agenda, answer, by, find_article, find_topic, march, pick, publish, publish_picks, set_heading, set_zone, with_mixed_answers }
 import ./main { play }
 import ./people { invited }
 import ./state { Heading }

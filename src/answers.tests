@@ -3,8 +3,8 @@ import test_tabs { css }
 import server/scenarios { TestClient, anonymous, checkpoint, kill, start, wait }
 import ./account { joined, mailed_code, signed_in }
 import ./fixtures {
-  answer, answering, by, find_article, find_person, lines, march, reseat, seat_in, seated,
-  set_heading, set_zone, stances, with_no_answers,
+  answer, answering, by, chile_alone, find_article, find_person, january, lines, march, reseat,
+  seat_in, seated, set_heading, set_zone, stances, with_no_answers,
 }
 import ./main { play }
 import ./state { Heading }
@@ -264,5 +264,24 @@ test "an answer is saved without complaint, whatever the network does" with test
     wait(45s)
     expect tab.texts(css("td .mark"))[0] == "Ready"
     expect not tab.has_text(css("body"), "changed since")
+  })
+}
+
+test "a remark of 501 letters is refused and stays in the dialog, and one of 500 is saved"
+    with test_tabs {
+  play(() => {
+    ann = chile_alone().chile()
+    (tab, field) = (ann.open_tab("/answers"), "Remark for the chair (optional)")
+    tab.click("Awaiting… on Article 3")
+    tab.type("We expect instructions by", "2027-01-11")
+    tab.type(field, "é".repeat(501))
+    tab.click("Save")
+    expect tab.has_text(css("dialog"), "Keep this to 500 characters.")
+    expect tab.value(field) == "é".repeat(501) and stances(ann)[2] is none
+
+    tab.type(field, "é".repeat(500))
+    tab.click("Save")
+    saved = copy lines(ann, ["3"]).value[0].answer else never
+    expect saved.stance == by(january(11)) and saved.remark == "é".repeat(500)
   })
 }

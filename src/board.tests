@@ -3,9 +3,9 @@ import test_tabs { BrowserTab, css }
 import server/scenarios { kill, start, wait }
 import ./account { signed_in }
 import ./fixtures {
-  Hall, answer, answer_in_order, answering, bundle, by, concluding, find_delegation, find_topic,
-  january, march, stances, topics, waiting_on_chile, waiting_on_nauru, with_mixed_answers,
-  with_no_answers,
+  Hall, answer, answer_in_order, answering, bundle, by, chile_alone, conclude, concluding, convene,
+  find_delegation, find_topic, january, march, mark_absent, set_clock, stances, topics,
+  waiting_on_chile, waiting_on_nauru, with_mixed_answers, with_no_answers,
 }
 import ./main { play }
 
@@ -331,6 +331,29 @@ test "a long list of silent delegations is cut short, and the rest are counted" 
   })
 }
 
+test "six silent delegations are all named and seven aren't, but every one that's absent is"
+    with test_tabs {
+  play(() => {
+    set_clock(january(9), "09:00")
+    hall = convene("1 Scope", [("Belize", "bea"), ("Chile", "ann")])
+    for delegation in ["Belize", "Chile"] { answer(hall.delegate_of(delegation), "1", :ready) }
+    hall.chair.send(Server.delegations.add("Fiji\nGhana\nNauru\nPeru\nSamoa\nTonga"))
+    tab = hall.chair.open_tab("/board")
+    expect tab.texts(css(".holdups li"))
+      == ["Not answered: Fiji, Ghana, Nauru, Peru, Samoa, and Tonga"]
+
+    hall.chair.send(Server.delegations.add("Tuvalu"))
+    wait(5s)
+    expect tab.texts(css(".holdups li"))
+      == ["Not answered: Fiji, Ghana, Nauru, Peru, Samoa, and 2 others"]
+
+    mark_absent(hall.chair, ["Fiji", "Ghana", "Nauru", "Peru", "Samoa", "Tonga", "Tuvalu"])
+    wait(5s)
+    expect tab.texts(css(".holdups li, .absentees, .when .mark"))
+      == ["Absent: Fiji, Ghana, Nauru, Peru, Samoa, Tonga, and Tuvalu", "Ready now"]
+  })
+}
+
 test "the question about a split is withdrawn if an answer makes it pointless" with test_tabs {
   play(() => {
     hall = with_mixed_answers()
@@ -347,5 +370,15 @@ test "the question about a split is withdrawn if an answer makes it pointless" w
 test "a new conference's board says how to begin" with test_tabs {
   play(() => {
     expect signed_in("chair").open_tab("/").is_visible("Set up the conference")
+  })
+}
+
+test "a board whose only article is concluded says so, and not how to begin" with test_tabs {
+  play(() => {
+    chair = chile_alone("1 Scope").chair
+    conclude(chair, "Scope")
+    tab = chair.open_tab("/board")
+    expect tab.is_visible("Every article has been concluded.")
+    expect not tab.is_visible("Set up the conference")
   })
 }

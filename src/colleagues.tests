@@ -1,12 +1,15 @@
 // Two delegates of one delegation, who answer on the same articles.
-import calls { Seen }
+import calls { Edit, Seen }
 import test_tabs { BrowserTab, css }
 import time { Date }
 import server/scenarios { TestClient, wait }
 import ../share/readiness { Stance }
 import ./answers
 import ./articles
-import ./fixtures { by, chile_alone, conclude, january, lines, seated, set_heading, stances }
+import ./delegations
+import ./fixtures {
+  by, chile_alone, conclude, find_delegation, january, lines, seated, set_heading, stances,
+}
 import ./main { play }
 import ./state { Heading, Remark }
 
@@ -372,6 +375,24 @@ test "a delegate is shown an article's new title before answering on it" {
     expect shown(tab) == ["Article 1. Whaling", "Article 2. Whaling"]
     press(tab, "Ready")
     expect stances(ann) == [:ready, :ready]
+  })
+}
+
+test "a delegation's new name stops the first press, though the article hasn't been answered" {
+  play(() => {
+    hall = chile_alone()
+    tab = hall.chile().open_tab("/answers")
+    id = find_delegation(hall.chair, "Chile").id
+    _ = hall.chair.send(Server.delegations.rename(id, Edit.of("Chile", "Republic of Chile")))
+    wait(3s)
+    tab.click("Ready on Article 1")
+    expect stances(hall.chile()) == all_but(5, none)
+    expect shown(tab) == ["Article 1. Scope"]
+      and tab.texts(css(".unseen .mark")) == ["Not answered"]
+
+    wait(1s)
+    tab.click("Ready on Article 1")
+    expect stances(hall.chile()) == all_but(5, none, [(1, :ready)]) and shown(tab).is_empty()
   })
 }
 

@@ -28,7 +28,7 @@ pub fn Hall.fiji(self) -> TestClient { @delegate_of("Fiji") }
 pub fn Hall.nauru(self) -> TestClient { @delegate_of("Nauru") }
 pub fn Hall.norway(self) -> TestClient { @delegate_of("Norway") }
 
-fn Hall.delegate_of(self, delegation: Str) -> TestClient {
+pub fn Hall.delegate_of(self, delegation: Str) -> TestClient {
   copy @delegates.get(delegation) else panic("that delegation wasn't convened")
 }
 

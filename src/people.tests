@@ -1,9 +1,9 @@
 import calls { ExportCall, Seen }
 import test_tabs { css, open_tab }
-import server/scenarios { TestClient, anonymous, becomes_true, checkpoint }
-import ./account { joined, mailed_code, signed_in }
+import server/scenarios { TestClient, anonymous, becomes_true, checkpoint, wait }
+import ./account { joined, mailed_code, sign_in_by_form, signed_in }
 import ./delegations { Delegation }
-import ./fixtures { find_delegation, find_person }
+import ./fixtures { answer, chile_alone, find_delegation, find_person, seat_in }
 import ./main { play }
 import ./people
 import ./reset
@@ -144,5 +144,51 @@ test "a new link replaces the old one, and its owner keeps their seat" with scen
     expect signed_in("ann").send(Server.account.me()).delegation == "Fiji"
     expect chair.send(Server.people.send_new_link(find_person(chair, "Ann").id)) fails e
       and e.code == "taken"
+  })
+}
+
+test "deleting an invitation ends its link, and frees the address for another"
+    with scenarios, test_tabs {
+  play(() => {
+    (chair, at_first) = (chile_alone().chair, checkpoint())
+    inviting = Server.people.invite("Ivan", "ivan@example.com", seat_in(chair, "Chile"))
+    chair.send(inviting)
+    old_code = mailed_code("ivan", at_first)
+    office = chair.open_tab("/setup/people")
+    expect office.is_visible("ivan@example.com")
+    office.click("Delete ivan@example.com")
+    expect office.texts(css("td:nth-child(2)")) == ["ann@example.com", "chair@example.com"]
+
+    ivan = open_tab("/reset#{old_code}", browser: "ivan's")
+    ivan.type("Password", "a-password")
+    ivan.click("Set password")
+    expect ivan.has_text(css("form"), "This link has been used or has expired.")
+
+    since = checkpoint()
+    chair.send(inviting)
+    ivan.visit("/reset#{mailed_code("ivan", since)}")
+    ivan.type("Password", "a-password")
+    ivan.click("Set password")
+    ivan.click("Sign in with it")
+    sign_in_by_form(ivan, "ivan", "a-password")
+    expect ivan.is_visible("Instructions for Chile")
+  })
+}
+
+test "someone who is disabled and then enabled has the same password, seat and answers"
+    with scenarios, test_tabs {
+  play(() => {
+    hall = chile_alone()
+    answer(hall.chile(), "1", :ready)
+    (office, ann) = (hall.chair.open_tab("/setup/people"), open_tab("/", browser: "ann's"))
+    office.click("Disable ann@example.com")
+    sign_in_by_form(ann, "ann", "a-password")
+    expect ann.is_visible("That account has been disabled.")
+
+    wait(1s)
+    office.click("Enable ann@example.com")
+    sign_in_by_form(ann, "ann", "a-password")
+    expect ann.is_visible("Instructions for Chile")
+    expect ann.texts(css("td .mark"))[..2] == ["Ready", "Not answered"]
   })
 }

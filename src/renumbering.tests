@@ -67,6 +67,25 @@ test "carrying over names what's on the chosen day as that day lists it" {
   })
 }
 
+test "what's skipped in carrying over has its title, if that day lists its number twice"
+    with test_tabs {
+  play(() => {
+    chair = all_ready().chair
+    publish(chair, january(9), ["Scope", "Quotas"])
+    publish(chair, january(10), ["Transfers"])
+    move_two_up(chair)
+    add_item(chair, january(10), "Quotas")
+    tab = chair.open_tab("/agenda")
+    tab.click("Carry over from Sat, Jan 9")
+    expect tab.texts(css("dialog li b")) == ["Scope"]
+    expect tab.is_visible("Skipped, as on that day already: Article 3 (Quotas).")
+
+    tab.click("Publish")
+    expect tab.texts(css(".paper:last-of-type li p > :first-child"))
+      == ["Article 1. Scope", "Article 3. Transfers", "Article 3. Quotas"]
+  })
+}
+
 test "an article that's drafted twice isn't mistaken for another with its number" {
   play(() => {
     chair = all_ready().chair
