@@ -20,7 +20,6 @@ td button.icon { margin-inline: 0 }
 .sign-in-again[open] { display: grid; gap: 1rem }
 .sign-in-again > .row { order: -1 }
 .sign-in-again::backdrop { background: var(--background) }
-fieldset[name=code] { display: contents }
 textarea.lines { min-height: 12rem }
 
 .subnav { display: flex; gap: 1.25rem; border-bottom: 1px solid var(--border) }

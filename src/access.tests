@@ -2,10 +2,13 @@ import calls { Edit, Seen }
 import server/access_test { Customer }
 import server/scenarios { TestClient, anonymous }
 import server/two_worlds
-import ./account { joined, signed_in }
+import ./account { signed_in, unseated }
 import ./agendas { Pick }
 import ./bundles { Details }
-import ./fixtures { Hall, answer, by, concluding, find_article, find_delegation, find_person, lines, march, pick, publish_picks, seated, standings, topics, with_mixed_answers }
+import ./fixtures {
+  Hall, answer, by, concluding, find_article, find_delegation, find_person, lines, march, pick,
+  publish_picks, seated, standings, topics, with_mixed_answers,
+}
 import ./main { play }
 import ./people { Place, invited }
 import ./state { Remark }
@@ -202,7 +205,8 @@ fn play_with_treaty(scene: fn()) {
 // This is called for each of two users, on one server. If the test can't make an export work, it
 // prints a line to add here, and a release waits for that.
 fn set_up_users(name: Str) -> Customer {
-  (stranger, signed_out, chair) = (joined("mal-{name}"), joined("old-{name}"), signed_in("chair"))
+  (stranger, signed_out, chair) =
+    (unseated("mal-{name}"), unseated("old-{name}"), signed_in("chair"))
   expect signed_out.post("/_calls/sign_out", "").status() == 204
   (leaver, leaver_id) = invited("left-{name}", :chair)
   chair.send(Server.delegations.add("Republic of {name}"))

@@ -1,9 +1,7 @@
-// Joining, signing in, and a user's own account.
+// Signing in, and a user's own account. People get one by invitation alone, from people.stet.
 import calls
 import server/backend { Password, Session, User }
-import ../share/joining { anyone_may_join }
 import ./access
-import ./account_mail
 import ./delegations
 import ./roles { Role }
 import ./state { database, Name, State }
@@ -20,10 +18,9 @@ export query me(user: User, db: State) -> Me {
   }
 }
 
-// The page calls this twice: the first call mails a code, and the second brings it. Without that, a
-// stranger could take someone's address, and be seated by a chair who goes by it. The
-// function that's passed last runs in the transaction that adds the user. It can refuse them or
-// save rows.
+// People could once join by themselves. The page no longer calls this, and it stays only to tell
+// anything that still does why it can't.
+// allow(unread): the parameters are what such a caller sends.
 export mutation join(
   edit session: Session,
   name: Name,
@@ -33,14 +30,10 @@ export mutation join(
 ) by anyone {
   safe to repeat
 
-  // People come by invitation alone, so a stranger gets neither a code nor an account.
+  // A stranger gets neither a code nor an account.
   claim fails and backend.sign_up_with_code never called
 
-  if not anyone_may_join { fail calls.forbidden("You need an invitation to join.") }
-  account_mail.check_can_send()
-  backend.sign_up_with_code(edit session, email, password, code, database, (draft, user) => {
-    draft.state.names.insert(user.id, name)
-  })
+  fail calls.forbidden("You need an invitation to join.")
 }
 
 export mutation sign_in(edit session: Session, email: Text, password: Password) by anyone {

@@ -1,4 +1,4 @@
-// Scenes get their users from `joined` and `signed_in`, and from people.tests.
+// Scenes get their users from `unseated` and `signed_in`, and from people.tests and fixtures.tests.
 import test_tabs { BrowserTab, css, open_tab }
 import server/scenarios {
   Checkpoint, TestClient, anonymous, as_user, becomes_true, checkpoint, last_as_reply, wait,
@@ -11,15 +11,14 @@ import ./people { invited }
 // the result, or fails as it would on the page. `post_call` returns the whole reply.
 
 // Returns someone who has accepted an invitation, and has no seat.
-pub fn joined(name: Str) -> TestClient { invited(name).0 }
+pub fn unseated(name: Str) -> TestClient { invited(name).0 }
 
-// Returns the code in the newest mail to them, which starts with that or with a link that ends in
-// it.
+// Returns the code that ends the link in the newest mail to them.
 pub fn mailed_code(name: Str, since: Checkpoint) -> Text {
   to_them: Text = "MAIL {name.lower_ascii()}@example.com"
   expect becomes_true(20s, () => not since.outgoing_calls(to_them).is_empty())
   line = copy last_as_reply(since.outgoing_calls(to_them)).body.lines()[0]
-  Text(line.cut('#').1 else line)
+  Text(line.cut('#').1 else panic("the mail doesn't start with a link"))
 }
 
 // The settings in `play` add a chair, who is `signed_in("chair")`.
@@ -36,7 +35,7 @@ pub fn sign_in_by_form(tab: BrowserTab, name: Str, password: Str) {
 
 test "signing in takes the right password, which its owner can change" with scenarios, test_tabs {
   play(() => {
-    (_, tab) = (joined("ann"), open_tab("/"))
+    (_, tab) = (unseated("ann"), open_tab("/"))
     sign_in_by_form(tab, "ann", "a-wrong-one")
     expect tab.is_visible("Those details don't match an account.")
     sign_in_by_form(tab, "ann", "a-password")

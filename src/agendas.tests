@@ -1,9 +1,12 @@
 import calls { Edit, Seen }
 import test_tabs { css }
 import server/scenarios { TestClient, kill, start, wait }
-import ./account { joined }
+import ./account { unseated }
 import ./bundles { Details }
-import ./fixtures { agenda, answer, by, find_article, find_topic, march, pick, publish, publish_picks, set_heading, set_zone, with_mixed_answers }
+import ./fixtures {
+  agenda, answer, by, find_article, find_topic, march, pick, publish, publish_picks, set_heading,
+  set_zone, with_mixed_answers,
+}
 import ./main { play }
 import ./people { invited }
 import ./state { Heading }
@@ -21,7 +24,7 @@ test "delegations read an agenda in the chair's order, and someone with no seat 
     publish(hall.chair, march(4), ["Inspection", "Scope"])
     expect item_titles(hall.norway(), march(4)) == ["Inspection", "Scope"]
       and agenda(hall.norway(), march(3)) is none
-    expect agenda(joined("mal"), march(4)) fails e and e.kind is :forbidden
+    expect agenda(unseated("mal"), march(4)) fails e and e.kind is :forbidden
   })
 }
 

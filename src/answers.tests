@@ -1,7 +1,7 @@
 import tasks
 import test_tabs { css }
 import server/scenarios { TestClient, anonymous, checkpoint, kill, start, wait }
-import ./account { joined, mailed_code, signed_in }
+import ./account { mailed_code, signed_in, unseated }
 import ./fixtures {
   answer, answering, by, chile_alone, find_article, find_person, january, lines, march, reseat,
   seat_in, seated, set_heading, set_zone, stances, with_no_answers,
@@ -47,7 +47,7 @@ test "neither the chair nor a stranger can answer" {
     hall = with_no_answers()
     call = answering(hall.chile(), "1", :ready)
     expect hall.chair.send(call) fails e and e.message == "A chair can't answer for a delegation."
-    expect joined("mal").send(call) fails e and e.kind is :forbidden
+    expect unseated("mal").send(call) fails e and e.kind is :forbidden
     expect anonymous().send(call) fails e and e.kind is :signed_out
     expect stances(hall.chile())[0] is none
   })

@@ -1,6 +1,6 @@
 import test_tabs { BrowserTab, css }
 import server/scenarios
-import ./account { joined, signed_in }
+import ./account { signed_in, unseated }
 import ./fixtures { find_article, set_heading }
 import ./main { play }
 
@@ -76,6 +76,6 @@ test "an article isn't removed from a screen that's out of date" {
 
 test "only a chair can add an article" {
   play(() => {
-    expect joined("ann").send(Server.articles.add("1 Quotas")) fails e and e.kind is :forbidden
+    expect unseated("ann").send(Server.articles.add("1 Quotas")) fails e and e.kind is :forbidden
   })
 }

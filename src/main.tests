@@ -2,7 +2,7 @@
 import server/members
 import server/scenarios
 import ./delegations
-import ./account { joined, signed_in }  // so that stet eval has them
+import ./account { signed_in, unseated }  // so that stet eval has them
 import ./fixtures { reseat }
 
 // Put any settings that the server needs here, as in "LIMIT=5".

@@ -15,7 +15,7 @@ import ./roles
 import ./roles { Role }
 import ./state { database, Name, Seat, State }
 
-// If the role went to whoever joined first, a stranger could take over a new server. If no chair
+// A new server has nobody to invite its first chair, so they come from the settings. If no chair
 // can sign in, a new ADMIN_EMAIL adds another, who can then disable the old ones.
 pub fn add_first_chair() {
   members.add_admin_from_env_with(

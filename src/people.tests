@@ -1,7 +1,7 @@
 import calls { ExportCall, Seen }
 import test_tabs { css, open_tab }
 import server/scenarios { TestClient, anonymous, becomes_true, checkpoint, wait }
-import ./account { joined, mailed_code, sign_in_by_form, signed_in }
+import ./account { mailed_code, sign_in_by_form, signed_in, unseated }
 import ./delegations { Delegation }
 import ./fixtures { answer, chile_alone, find_delegation, find_person, seat_in }
 import ./main { play }
@@ -34,7 +34,7 @@ fn add_fiji(chair: TestClient) -> Delegation {
 test "someone who is invited without a seat has none until the chair gives them one"
     with scenarios, test_tabs {
   play(() => {
-    (chair, ann) = (signed_in("chair"), joined("ann"))
+    (chair, ann) = (signed_in("chair"), unseated("ann"))
     _ = add_fiji(chair)
     waiting = ann.open_tab("/")
     expect waiting.is_visible("You don't have a seat yet")

@@ -176,8 +176,8 @@ pub State is saved_state.Stored {
   keeps_jobs = true
   staff_role = Role.chair.rank()
 
-  // This runs after every change, whichever mutation, job or sign-up made it. If a rule is broken,
-  // nothing is saved. Each `proved require` has `stet prove` show that no mutation breaks its rule.
+  // This runs after every change, whichever mutation or job made it. If a rule is broken, nothing
+  // is saved. Each `proved require` has `stet prove` show that no mutation breaks its rule.
   fn rules(before: State, after: State, edit tx: saved_state.Tx) {
     // A new table won't compile until it's listed here. Give it a rule too.
     State {
