@@ -4,6 +4,9 @@ import server/backend { Staff }
 import ./delegations
 import ./state { Attendance, State }
 
+// An absent delegation is told this with its answers, and in a reminder.
+pub const what_it_means = "The conference may go on without you until you answer something."
+
 // What the chair's screen showed of a delegation. `revision` stands for its answers.
 pub data Standing { id: Text, is_absent: Bool, revision: Int }
 

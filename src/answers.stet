@@ -6,6 +6,7 @@ import server/members { Members }
 import server/private_rows { Private }
 import server/saved_state
 import ../share/readiness { Stance }
+import ./absence
 import ./access
 import ./account
 import ./articles { Article }
@@ -46,7 +47,7 @@ pub data Sheet {
   last_answered_at: Moment?,  // on any article, including those that are concluded
 }
 
-const absence_notice = "The chair has marked your delegation absent. The conference may go on without you until you answer something."
+const absence_notice = "The chair has marked your delegation absent. {absence.what_it_means}"
 
 // A query that takes `db` can't read the accounts, so this fetches both. The proofs of secrecy are
 // about `sheet_for`, and these claims carry them over to the call.

@@ -9,9 +9,8 @@ import server/backend { After, Staff, Tx }
 import server/members
 import server/password_reset
 import ./account
-import ./account_mail
 import ./delegations
-import ./roles
+import ./mail_settings
 import ./roles { Role }
 import ./state { database, Name, Seat, State }
 
@@ -57,7 +56,7 @@ export query list(chair: Staff) -> List<Person> {
 // Adds an account, and mails them a link. Checking the mail settings needs a port, which a
 // transaction can't use. So this returns `After`, and Invitation's `save` is the transaction.
 export mutation invite(_: Staff, name: Name, email: Text, place: Place) -> After<Invitation, ()> {
-  account_mail.check_can_send()
+  mail_settings.check_can_send()
   After(Invitation { name, email, place })
 }
 
@@ -89,7 +88,7 @@ Invitation is backend.Change {
 
 // Mails a new link to someone who hasn't accepted, which ends their old one.
 export mutation send_new_link(_: Staff, id: Text) -> After<NewLink, ()> {
-  account_mail.check_can_send()
+  mail_settings.check_can_send()
   After(NewLink { id })
 }
 

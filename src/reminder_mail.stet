@@ -6,7 +6,7 @@ import server/backend { Tx }
 import server/jobs
 import server/mail
 import server/members { Members }
-import ./account_mail
+import ./absence
 import ./delegations
 import ./mail_settings { Mailer }
 import ./state { database, State }
@@ -35,14 +35,14 @@ pub fn queue(edit tx: Tx, reminder: Reminder) {
   ReminderMails {}.add(edit tx, reminder.delegation_id, reminder)
 }
 
-// Runs until the server stops. `account_mail.send_links` logs what's wrong with the settings.
+// Runs until the server stops, if mail is set up.
 pub fn send_queued() {
-  (mailer, site_url) = account_mail.read_settings() catch _ { return }
-  ReminderMails {}.run_calls(database, :one_peer, job => deliver(mailer, site_url, job))
+  mailer = mail_settings.mailer() else return
+  ReminderMails {}.run_calls(database, :one_peer, job => deliver(mailer, job))
 }
 
 // If this fails, it's called again later, so it looks the delegate up each time.
-fn deliver(mailer: Mailer, site_url: Href, job: jobs.Job<Reminder>) {
+fn deliver(mailer: Mailer, job: jobs.Job<Reminder>) {
   claim before mail.try_send_smtp(_, _, sent, _, _) {
     last email_for(_, _, reminder) returned some(found)
       and reminder == job.value
@@ -59,7 +59,7 @@ fn deliver(mailer: Mailer, site_url: Href, job: jobs.Job<Reminder>) {
     sender: smtp.Mailbox { name: "", address: mailer.sender },
     to: [smtp.Mailbox { name: "", address }],
     subject: "The chair is waiting for your answers",
-    text: wording(job.value, site_url),
+    text: wording(job.value, mailer.site_url),
   }
 
   jobs.require_sent(
@@ -87,7 +87,7 @@ fn wording(reminder: Reminder, site_url: Href) -> Text {
   var text: Text = "The chair is waiting for answers from {delegation}.\n\n"
   text += "Missing: {count_or_none(missing)}\nOverdue: {count_or_none(overdue)}\n\n"
   if is_absent {
-    text += "{delegation} is marked absent. The conference may go on without you until you answer something.\n\n"
+    text += "{delegation} is marked absent. {absence.what_it_means}\n\n"
   }
 
   link: Href = "{site_url}/answers"

@@ -2,9 +2,9 @@
 import server/backend { After, Staff, Tx }
 import ../share/readiness { Status, status_of }
 import ./access { saved_stance }
-import ./account_mail
-import ./articles { Article }
+import ./articles
 import ./delegations { Delegation }
+import ./mail_settings
 import ./reminder_mail { Reminder }
 import ./state { Attendance, State }
 
@@ -16,7 +16,7 @@ pub data Report { delegation: Text, outcome: Outcome }
 // Returns a report on each delegation, in the order of their names. Checking the mail settings
 // needs a port, so Reminding's `save` is the transaction.
 export mutation send(_: Staff, ids: List<Text>) -> After<Reminding, List<Report>> {
-  account_mail.check_can_send()
+  mail_settings.check_can_send()
   After(Reminding { ids })
 }
 

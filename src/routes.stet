@@ -12,6 +12,7 @@ import ./bundles
 import ./carrying
 import ./conference
 import ./delegations
+import ./mail_settings
 import ./people
 import ./reminder_mail
 import ./reminders
@@ -43,6 +44,7 @@ pub fn add(edit router: backend.Router) {
   reset.add_routes(edit router)
   survey.add_routes(edit router)
   backend.add_sign_out(edit router, database)
+  router.background(() => mail_settings.warn_if_cant_send())
   router.background(() => account_mail.send_links(database))
   router.background(() => reminder_mail.send_queued())
 }
