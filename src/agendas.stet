@@ -2,12 +2,12 @@
 import calls { Seen }
 import time { Date }
 import server/backend { Now, Staff, Tx, User }
-import ../share/listing { Entry }
+import ../share/listing { AgendaItem }
 import ./access
 import ./board { Board }
 import ./board_claims { group_of, ids_in, is_dated, is_whole, outlook_of }
 import ./bundles { Group }
-import ./state { AgendaItem, Note, State }
+import ./state { Note, State }
 
 pub data Agenda {
   key day: Date,
@@ -119,21 +119,15 @@ pub fn agenda_to_change(db: State, today: Date, day: Date) -> Agenda? {
 
 fn check_no_repeats(items: [AgendaItem]) {
   if items.is_empty() { fail calls.invalid("Put at least one item on the agenda.") }
-  listed = entries(items)
+  listed = listing.articles_on(items)
   var ids = Set<Int>()
-  for entry in listed {
-    if ids.has(entry.id) {
-      fail calls.invalid("Article {listing.name_of(listed, entry)} is on this agenda twice.")
+  for article in listed {
+    if ids.has(article.id) {
+      fail calls.invalid("Article {listing.name_of(listed, article)} is on this agenda twice.")
     }
 
-    ids.add(entry.id)
+    ids.add(article.id)
   }
-}
-
-pub fn entries(items: [AgendaItem]) -> List<Entry> {
-  items
-    .flat_map(item => copy item.articles)
-    .map(it => Entry { id: it.id, number: it.heading.number, title: it.heading.title })
 }
 
 fn check_new_items(chair: Staff, db: State, today: Date, day: Date, picks: [Pick]) {

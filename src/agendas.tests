@@ -1,6 +1,7 @@
 import calls { Edit, Seen }
 import test_tabs { css }
 import server/scenarios { TestClient, kill, start, wait }
+import ../share/headings { Heading }
 import ./account { unseated }
 import ./bundles { Details }
 import ./fixtures {
@@ -9,7 +10,6 @@ import ./fixtures {
 }
 import ./main { play }
 import ./people { invited }
-import ./state { Heading }
 import ./articles
 
 with scenarios

@@ -1,13 +1,13 @@
 import tasks
 import test_tabs { css }
 import server/scenarios { TestClient, anonymous, checkpoint, kill, start, wait }
+import ../share/headings { Heading }
 import ./account { mailed_code, signed_in, unseated }
 import ./fixtures {
   answer, answering, by, chile_alone, find_article, find_person, january, lines, march, reseat,
   seat_in, seated, set_heading, set_zone, stances, with_no_answers,
 }
 import ./main { play }
-import ./state { Heading }
 import ./people
 import ./reset
 import ./survey { current, grid_row }

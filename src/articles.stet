@@ -2,9 +2,10 @@
 import calls { Edit, Seen }
 import fields
 import server/backend { Staff }
+import ../share/headings { Heading }
 import ./bundles
 import ./contents
-import ./state { Articles, Heading, State }
+import ./state { Articles, State }
 
 pub data Article { key id: Int, heading: Heading, is_concluded: Bool }
 

@@ -5,6 +5,7 @@ part board_lemmas
 import calls { Seen }
 import time { Date }
 import server/backend { Now, Staff }
+import ../share/listing { AgendaItem }
 import ../share/readiness { Answers, Opening, Outlook, Stance }
 import ../share/splitting
 import ./access
@@ -16,7 +17,7 @@ import ./board_claims {
 }
 import ./bundles { Bundle }
 import ./delegations { Delegation }
-import ./state { AgendaItem, State }
+import ./state { State }
 
 // `day` is the one that each topic's outlook is for.
 pub data Board {

@@ -1,8 +1,9 @@
 // The articles that the chair wants discussed together. Delegations don't see these.
 import calls { Edit, Seen }
 import server/backend { Staff, Tx }
+import ../share/listing { AgendaArticle, AgendaItem }
 import ./articles { Article }
-import ./state { AgendaArticle, AgendaItem, ArticleIds, Name, State }
+import ./state { ArticleIds, Name, State }
 
 pub data Details { name: Name, article_ids: List<Int> }
 pub data Bundle { key id: Text, details: Details }

@@ -2,12 +2,12 @@
 import calls { Seen }
 import time { Date }
 import server/backend { Now, Staff, Tx }
-import ../share/listing
+import ../share/listing { AgendaItem }
 import ./agendas { Agenda, Pick }
 import ./articles { Article }
 import ./board { Topic }
 import ./board_claims
-import ./state { AgendaItem, State }
+import ./state { State }
 
 // What carrying over would do, for the chair to confirm.
 pub data Plan {
@@ -144,7 +144,7 @@ fn plan_for(chair: Staff, db: State, today: Date, source_day: Date, day: Date) -
   prove every topic in going { is_current(db, topic.item) } by { whole_is_current(db, topic) }
   items = going.map(topic => copy topic.item)
   prove every article in wanted { has_article(items, article.id) }
-  listed = agendas.entries(kept)
+  listed = listing.articles_on(kept)
   Plan {
     items,
     early: going.filter(topic => topic.outlook is not :clear).map(topic => copy topic.item),
@@ -207,7 +207,7 @@ fn check_fits(item: AgendaItem, kept: [AgendaItem]) {
   claim succeeds == every article in item.articles { not has_article(kept, article.id) }
 
   if item.articles.first_where(article => is_on(kept, article.id)) is some(article) {
-    name = listing.names_of(agendas.entries(kept), [article.id])[0]
+    name = listing.names_of(listing.articles_on(kept), [article.id])[0]
     fail calls.invalid(
       "“{item.title}” has to go over whole, but Article {name} is on that day already. Revise that day's agenda, or choose another day."
     )

@@ -2,6 +2,7 @@ import calls { Edit, Seen }
 import tasks
 import test_tabs { BrowserTab, css }
 import server/scenarios { TestClient, kill, start, wait }
+import ../share/headings { Heading }
 import ./bundles { Details }
 import ./fixtures {
   agenda, answer, bundle, by, carrying_over, conclude, find_article, find_topic, january, lines,
@@ -10,7 +11,6 @@ import ./fixtures {
 import ./answers
 import ./main { play }
 import ./people { invited }
-import ./state { Heading }
 
 with scenarios
 

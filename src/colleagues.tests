@@ -3,6 +3,7 @@ import calls { Edit, Seen }
 import test_tabs { BrowserTab, css }
 import time { Date }
 import server/scenarios { TestClient, wait }
+import ../share/headings { Heading }
 import ../share/readiness { Stance }
 import ./answers
 import ./articles
@@ -11,7 +12,7 @@ import ./fixtures {
   by, chile_alone, conclude, find_delegation, january, lines, seated, set_heading, stances,
 }
 import ./main { play }
-import ./state { Heading, Remark }
+import ./state { Remark }
 
 with scenarios, test_tabs
 

@@ -3,7 +3,8 @@ import calls { Edit }
 import time { Date }
 import tzdata
 import server/backend { Now, Staff }
-import ./state { Conference, State, Title, today_in }
+import ../share/headings { Title }
+import ./state { Conference, State, today_in }
 
 // `zone` is none while the form's field is blank.
 pub data Details { name: Title, zone: Text? }

@@ -1,8 +1,8 @@
 // Reads a table of contents, as a chair would paste it from the draft treaty.
 import calls
 import unicode
+import ../share/headings { Heading, Title }
 import ../share/numbering { ArticleNumber }
-import ./state { Heading, Title }
 
 // Each line that isn't blank has to be an article.
 pub fn read(contents: Str) -> List<Heading> {

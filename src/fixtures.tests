@@ -3,6 +3,7 @@
 import calls { Edit, ExportCall, Seen }
 import time { Date }
 import server/scenarios { TestClient, checkpoint, move_clock }
+import ../share/headings { Heading }
 import ../share/readiness { Stance }
 import ./absence { Standing }
 import ./account { mailed_code, signed_in }
@@ -15,7 +16,7 @@ import ./carrying
 import ./conference
 import ./delegations { Delegation }
 import ./people { Person, Place, invited }
-import ./state { Heading, Name, Note, Remark }
+import ./state { Name, Note, Remark }
 import ./survey
 
 // ## The conferences

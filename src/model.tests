@@ -3,6 +3,8 @@
 import calls { CallError, Edit, Seen }
 import time { Date }
 import server/scenarios { TestClient, kill, start, wait }
+import ../share/headings { Heading }
+import ../share/listing { AgendaItem }
 import ../share/numbering { ArticleNumber }
 import ../share/readiness { Stance }
 import ./agendas { Pick }
@@ -19,7 +21,6 @@ import ./fixtures {
 }
 import ./main { play }
 import ./plain_conference { Plain, PlainAgenda, PlainTopic, bundle_name }
-import ./state { AgendaItem, Heading }
 import ./survey
 
 type Choice = Int where 0 <= it <= 5

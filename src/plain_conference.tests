@@ -1,8 +1,9 @@
 // A slow and obvious conference, written from SPEC.md and NOTES.md, for model.tests to compare the
 // server with. It borrows the server's types, and none of its functions.
 import time { Date }
+import ../share/headings { Heading }
+import ../share/listing { AgendaArticle, AgendaItem }
 import ../share/readiness { Opening, Outlook, Stance }
-import ./state { AgendaArticle, AgendaItem, Heading }
 
 pub data PlainAgenda { items: List<AgendaItem>, version: Int }
 

@@ -3,6 +3,7 @@
 import test_tabs { css }
 import time { Date }
 import server/scenarios { TestClient, wait }
+import ../share/headings { Heading, Title }
 import ../share/numbering { ArticleNumber }
 import ./agendas { Pick }
 import ./articles
@@ -12,7 +13,6 @@ import ./fixtures {
   publish_picks, set_heading,
 }
 import ./main { play }
-import ./state { Heading, Title }
 
 with scenarios
 

@@ -11,7 +11,8 @@ import server/private_rows { Private }
 import server/saved_state
 import server/store
 import ../share/deadline
-import ../share/numbering { ArticleNumber }
+import ../share/headings { Heading, Title }
+import ../share/listing { AgendaItem }
 import ../share/readiness { Stance }
 import ./roles { Role }
 
@@ -19,20 +20,11 @@ import ./roles { Role }
 pub type Name = Text
   where not it.is_blank() and it.char_count() <= 100, "Enter a name of up to 100 characters."
 
-pub type Title = Text
-  where not it.is_blank() and it.char_count() <= 200, "Enter a title of up to 200 characters."
-
 pub type Remark = Text where it.char_count() <= 500, "Keep this to 500 characters."
 
 pub type Note = Text where it.char_count() <= 2_000, "Keep this to 2,000 characters."
 
 pub data Conference { name: Title = "Fisheries treaty conference", zone: Text = "UTC" }
-
-pub data Heading { number: ArticleNumber, title: Title }
-
-pub fn Heading.position(self) -> (Int, Int) {
-  numbering.position(@number) else panic("every ArticleNumber has one")
-}
 
 // A concluded article keeps its answers, in case it's reopened.
 pub data Article { heading: Heading, is_concluded: Bool = false }
@@ -95,9 +87,6 @@ pub BundleIndexes is store.Indexes<Text, Bundle> {
   }
 }
 
-// An agenda has its own copy of each heading, so that it stays as it was published.
-pub data AgendaArticle { key id: Int, heading: Heading }
-pub data AgendaItem { title: Text, articles: List<AgendaArticle> }
 pub data Agenda { items: List<AgendaItem>, note: Note, version: Int, published_at: Moment }
 
 pub type Articles = store.Table<Int, Article, store.InMemory, ArticleIndexes>

@@ -1,5 +1,6 @@
 // These tests break each rule on purpose. The mutations never do, so nothing else would notice if a
 // rule were weakened or removed.
+import ../share/numbering { ArticleNumber }
 
 // Ann sits for Chile. Chile and Peru have both answered on Article 1, and 2 and 3 are bundled.
 fn sample_state() -> State {

@@ -8,9 +8,10 @@ import extra/sortable { Sortable }
 import widgets/dialog
 import widgets/toasts
 import ../../share/deadline
+import ../../share/listing { AgendaItem }
 import ../../src/agendas { Agenda, Pick }
 import ../../src/board { Board, Topic }
-import ../../src/state { AgendaItem, Note }
+import ../../src/state { Note }
 import ./agenda_screen { Paper }
 import ./layout { IconButton, Masthead, Shell }
 import ./marks { Absentees, NotBefore, OpeningMark }

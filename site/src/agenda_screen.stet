@@ -6,7 +6,7 @@ import locale
 import time { Date }
 import widgets/dialog
 import ../../share/deadline
-import ../../share/listing { Entry }
+import ../../share/listing
 import ../../src/account
 import ../../src/agendas { Agenda }
 import ../../src/answers
@@ -96,10 +96,7 @@ view ChairsCopy(agenda: Agenda, today: Date, is_fixed: Bool, on.carry) {
   live that_day = Server.board.for_day(agenda.day)
   live dated = @that_day?.topics.flat_map(topic => copy topic.articles) else []
   live late = @dated.filter(it => it.has_overdue or not it.opening.is_by(agenda.day))
-  live listed = agenda.items
-    .flat_map(item => copy item.articles)
-    .map(it => Entry { id: it.id, number: it.heading.number, title: it.heading.title })
-
+  live listed = listing.articles_on(agenda.items)
   live unready = listing.names_of(@listed, @late.map(it => it.article.id))
   live day = marks.day_name(agenda.day, today)
   live decision = calls.deciding_on(agenda)

@@ -2,9 +2,10 @@
 import icons { Icon }
 import locale
 import time { Date }
+import ../../share/headings { Heading }
+import ../../share/listing { AgendaItem }
 import ../../share/readiness { Opening, Outlook, Stance, Status, status_of }
 import ../../src/answers { Answer }
-import ../../src/state { AgendaItem, Heading }
 
 // Gives "Thu, Mar 4", with the year if that isn't this one.
 pub fn day_name(day: Date, today: Date) -> Text {
