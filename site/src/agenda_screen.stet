@@ -110,7 +110,7 @@ view ChairsCopy(agenda: Agenda, today: Date, is_fixed: Bool, on.carry) {
     view foot() {
       if not @unready.is_empty() {
         <p class="alert warning">
-          "Not everyone expects instructions on {marks.numbered(@unready)} by this day."
+          "Not everyone expects instructions on {marks.articles_named(@unready)} by this day."
         </p>
       }
       <div class="row">

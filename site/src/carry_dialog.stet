@@ -71,10 +71,10 @@ view PlanSummary(plan: Plan) {
     }
   </ol>
   if not plan.brought_along.is_empty() {
-    <p>"Since bundled with these, so going too: {marks.numbered(plan.brought_along)}."</p>
+    <p>"Since bundled with these, so going too: {marks.articles_named(plan.brought_along)}."</p>
   }
   if not plan.skipped.is_empty() {
-    <p>"Skipped, as on that day already: {marks.numbered(plan.skipped)}."</p>
+    <p>"Skipped, as on that day already: {marks.articles_named(plan.skipped)}."</p>
   }
   if plan.ahead_of is some(agenda) {
     <p class="muted">

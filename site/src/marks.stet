@@ -32,13 +32,14 @@ pub fn author(answer: Answer) -> Text {
 
 pub fn article_name(heading: Heading) -> Text { "{heading.number} {heading.title}" }
 
-// Gives "Article 4" or "Articles 2, 3, 7".
-pub fn numbered(numbers: [Text]) -> Text {
-  "{if numbers.size == 1 { "Article" } else { "Articles" }} {numbers.join(", ")}"
+// Gives "Article 4" or "Articles 2, 3 (Quotas), 7". Each name is a number, or comes from
+// share/listing.stet.
+pub fn articles_named(names: [Text]) -> Text {
+  "{if names.size == 1 { "Article" } else { "Articles" }} {names.join(", ")}"
 }
 
 pub fn article_list(item: AgendaItem) -> Text {
-  numbered(item.articles.map(article => Text(article.heading.number)))
+  articles_named(item.articles.map(article => Text(article.heading.number)))
 }
 
 pub table status_name(status: Status) -> Str {
