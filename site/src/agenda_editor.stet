@@ -5,14 +5,14 @@ import locale
 import router
 import time { Date }
 import extra/sortable { Sortable }
-import widgets/dialog
 import widgets/toasts
 import ../../share/deadline
 import ../../share/listing { AgendaItem }
 import ../../src/agendas { Agenda, Pick }
 import ../../src/board { Board, Topic }
 import ../../src/state { Note }
-import ./agenda_screen { Paper }
+import ./agenda_paper { Paper }
+import ./insisting { early_warning, insists_on }
 import ./layout { IconButton, Masthead, Shell }
 import ./marks { Absentees, NotBefore, OpeningMark }
 
@@ -87,13 +87,13 @@ view Drafting(board: Board, current: Agenda?) {
             />
           }
         </Sortable>
-        if not @early.is_empty() { <p class="alert warning">{warning(@early)}</p> }
+        if not @early.is_empty() { <p class="alert warning">{early_warning(@early)}</p> }
         <label>
           "Note to delegations (optional)" <textarea maxlength="2000" value={edit @note}></textarea>
         </label>
         if current is some(agenda) {
           <p class="muted">
-            "This replaces version {agenda.version}, which has {titles(agenda.items)}."
+            "This replaces version {agenda.version}, which has {marks.item_titles(agenda.items)}."
           </p>
         } else {
           <p class="muted">"This day has no published agenda."</p>
@@ -150,16 +150,3 @@ view ItemSummary(item: AgendaItem, topic: Topic?, today: Date) {
 fn key_of(item: AgendaItem) -> Text {
   "{item.title}: {item.articles.map(it => "{it.id} {marks.article_name(it.heading)}").join(", ")}"
 }
-
-// Asks the chair, unless nothing is early.
-pub fn insists_on(early: List<AgendaItem>) -> Bool {
-  if early.is_empty() { return true }
-  question = "Publish before everyone is ready?"
-  await dialog.confirm(question, detail: warning(early), accept: "Publish anyway")
-}
-
-fn warning(early: [AgendaItem]) -> Text {
-  "Not everyone expects instructions on {titles(early)} by that day."
-}
-
-fn titles(items: [AgendaItem]) -> Text { locale.list(items.map(item => "“{item.title}”")) }

@@ -2,7 +2,6 @@
 // whether the hall is ready for it.
 import calls
 import icons { Icon }
-import locale
 import time { Date }
 import widgets/dialog
 import ../../share/deadline
@@ -11,6 +10,7 @@ import ../../src/account
 import ../../src/agendas { Agenda }
 import ../../src/answers
 import ../../src/board
+import ./agenda_paper { Paper }
 import ./carry_dialog { CarryDialog }
 import ./layout { Masthead, Shell }
 import ./marks { OpeningMark, StanceMark }
@@ -148,37 +148,4 @@ view ChairsCopy(agenda: Agenda, today: Date, is_fixed: Bool, on.carry) {
 
 view CarryButton(day: Date, today: Date, ...button) {
   <button aria-label="Carry over from {marks.day_name(day, today)}" ...>"Carry over"</button>
-}
-
-// `beside` and `foot` draw what's only for this reader, so they're left off a printout.
-pub view Paper(agenda: Agenda, today: Date, beside: view(Int), foot: view()) {
-  <article class="card paper">
-    <hgroup>
-      <h2>
-        {locale.date(agenda.day, :full)}
-        if time.days_between(today, agenda.day) is 0 | 1 {
-          " " <span class="badge primary screen-only">{marks.on_day(agenda.day, today)}</span>
-        }
-      </h2>
-      <p>
-        if agenda.version == 1 { "Published " } else { "Version {agenda.version}, published " }
-        {locale.date_time(agenda.published_at)}
-      </p>
-    </hgroup>
-    if not agenda.note.is_blank() { <p class="note">{agenda.note}</p> }
-    <ol>
-      for position, item in agenda.items key position {
-        <li>
-          <h3>{item.title}</h3>
-          for article in item.articles {
-            <p>
-              <span>"Article {article.heading.number}. {article.heading.title}"</span>
-              <span class="screen-only">beside(article.id)</span>
-            </p>
-          }
-        </li>
-      }
-    </ol>
-    <div class="stack screen-only">foot()</div>
-  </article>
 }

@@ -4,7 +4,7 @@ import time { Date }
 import widgets/dialog { Dialog }
 import widgets/toasts
 import ../../src/carrying { Plan }
-import ./agenda_editor { insists_on }
+import ./insisting { insists_on }
 import ./layout { Field }
 import ./marks
 

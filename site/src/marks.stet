@@ -42,6 +42,8 @@ pub fn article_list(item: AgendaItem) -> Text {
   articles_named(item.articles.map(article => Text(article.heading.number)))
 }
 
+pub fn item_titles(items: [AgendaItem]) -> Text { locale.list(items.map(item => "“{item.title}”")) }
+
 pub table status_name(status: Status) -> Str {
   :unanswered => "Not answered"
   :overdue    => "Overdue"
