@@ -142,10 +142,64 @@ pub fn work_out(chair: Staff, db: State, today: Date, day: Date) -> Board {
   }
 }
 
+// ## One topic
+
+fn topic_for(
+  chair: Staff,
+  db: State,
+  group: bundles.Group,
+  everyone: [Delegation],
+  today: Date,
+  day: Date,
+) -> Topic {
+  proved require delegations.are_all(db, everyone) and group.is_whole(db)
+  claim identical(group_of(result), group)
+  claim group.is_listed_as(result.item)
+  claim is_dated(db, result, today, day)
+  claim are_splits(db, group, result.splits, today)
+  claim are_holdups(db, ids_in(result), today, result.holdups)
+  claim are_absent(db, ids_in(result), today, result.absent)
+  claim passes_nobody_over(db, result, today)
+
+  ids = group.articles.map(it => it.id)
+  counted = ids.map(id => counted_on(chair, db, everyone, id, today))
+  dates = if has_anyone_present(chair, db, everyone) {
+    dates_from(group, counted, today, day)
+  } else {
+    no_dates(group)
+  }
+
+  // An absent delegation's word that's still to come counts even if nobody is present. It can't
+  // date the topic then, but it's still a holdup, and the topic can't open before it.
+  topic = Topic {
+    id: group.bundle?.id else "article-{group.articles[0].id}",
+    item: group.item(),
+    bundle: group.bundle,
+    articles: dates.articles,
+    opening: dates.opening,
+    not_before: if dates.opening is :undated { readiness.not_before(counted, today) } else { none },
+    outlook: dates.outlook,
+    has_overdue: dates.has_overdue,
+    holdups: holdups(counted, everyone),
+    absent: absent_from(chair, db, everyone, ids, today),
+    splits: dates.splits,
+  }
+
+  prove ids_in(topic) == ids
+  proof same_dates(db, everyone, group, counted, today, day, dates_in(topic))
+  proof same_not_before(db, everyone, ids, counted, today)
+  proof same_holdups(db, everyone, ids, counted, today, topic.holdups)
+  proof nobody_is_passed_over(db, topic, today, day)
+  topic
+}
+
+// ## Gathering the answers
+
 fn has_anyone_present(chair: Staff, db: State, everyone: [Delegation]) -> Bool {
   everyone.any(delegation => not db.attendance_of(chair, delegation.id).is_absent)
 }
 
+// Returns what counts from each of `everyone`, in their order.
 fn counted_on(
   chair: Staff,
   db: State,
@@ -181,67 +235,49 @@ fn absent_from(
     .map(delegation => Text(delegation.name))
 }
 
-fn topic_for(
-  chair: Staff,
-  db: State,
-  group: bundles.Group,
-  everyone: [Delegation],
-  today: Date,
-  day: Date,
-) -> Topic {
-  proved require delegations.are_all(db, everyone) and group.is_whole(db)
-  claim identical(group_of(result), group)
-  claim group.is_listed_as(result.item)
-  claim is_dated(db, result, today, day)
-  claim are_splits(db, group, result.splits, today)
-  claim are_holdups(db, ids_in(result), today, result.holdups)
-  claim are_absent(db, ids_in(result), today, result.absent)
-  claim passes_nobody_over(db, result, today)
+// ## Dating them
 
-  ids = group.articles.map(it => it.id)
-  counted = ids.map(id => counted_on(chair, db, everyone, id, today))
+// The parts of a topic that say when it can open.
+data Dates {
+  articles: List<DatedArticle>,
+  opening: Opening,
+  outlook: Outlook,
+  has_overdue: Bool,
+  splits: List<Split>,
+}
 
-  // With everyone absent there's nobody to ask, as when there are no delegations.
-  answers = if has_anyone_present(chair, db, everyone) {
-    copy counted
-  } else {
-    List.filled(ids.size, Answers())
-  }
+// `counted` has a list for each of the group's articles.
+fn dates_from(group: bundles.Group, counted: [Answers], today: Date, day: Date) -> Dates {
+  proved require group.articles.size == counted.size, group.bundle is not none or counted.size < 2
+  claim are_dates_of(group, counted, today, day, result)
 
-  proof same_opening(db, everyone, ids, answers, today)
-  proof same_outlook(db, everyone, ids, answers, today, day)
-  prove every i in 0..answers.size {
-    open_at(db, [ids[i]], today, readiness.article_opening(answers[i]))
-      and readiness.has_overdue(answers[i], today) == is_overdue(db, [ids[i]], today)
-  } by {
-    same_for_one(db, everyone, ids[i], answers[i], today)
-  }
-
-  opening = readiness.bundle_opening(answers)
-  topic = Topic {
-    id: group.bundle?.id else "article-{group.articles[0].id}",
-    item: group.item(),
-    bundle: group.bundle,
-    articles: List.filled_by(answers.size, i => DatedArticle {
+  Dates {
+    articles: List.filled_by(counted.size, i => DatedArticle {
       article: group.articles[i],
-      opening: readiness.article_opening(answers[i]),
-      has_overdue: readiness.has_overdue(answers[i], today),
+      opening: readiness.article_opening(counted[i]),
+      has_overdue: readiness.has_overdue(counted[i], today),
     }),
-    opening,
-    not_before: if opening is :undated { readiness.not_before(counted, today) } else { none },
-    outlook: readiness.outlook(answers, today, day),
-    has_overdue: answers.any(given => readiness.has_overdue(given, today)),
-    holdups: holdups(counted, everyone),
-    absent: absent_from(chair, db, everyone, ids, today),
-    splits: splits_for(group, answers, today),
+    opening: readiness.bundle_opening(counted),
+    outlook: readiness.outlook(counted, today, day),
+    has_overdue: counted.any(given => readiness.has_overdue(given, today)),
+    splits: splits_for(group, counted, today),
   }
+}
 
-  prove ids_in(topic) == ids
-  proof same_not_before(db, everyone, ids, counted, today)
-  proof nobody_is_passed_over(db, topic, today, day)
-  proof same_splits(db, everyone, group, answers, today, topic.splits)
-  proof same_holdups(db, everyone, ids, counted, today, topic.holdups)
-  topic
+// With nobody present there's nobody to open it with, whatever has been answered. Any overdue word
+// is set aside then, and no split can help.
+fn no_dates(group: bundles.Group) -> Dates {
+  Dates {
+    articles: group.articles.map(article => DatedArticle {
+      article,
+      opening: :undated,
+      has_overdue: false,
+    }),
+    opening: :undated,
+    outlook: :undated,
+    has_overdue: false,
+    splits: [],
+  }
 }
 
 fn splits_for(group: bundles.Group, answers: [Answers], today: Date) -> List<Split> {
@@ -256,6 +292,8 @@ fn splits_for(group: bundles.Group, answers: [Answers], today: Date) -> List<Spl
     rest_has_overdue: found.rest_has_overdue,
   })
 }
+
+// ## Who is being waited on
 
 // Missing answers come first, and then the latest dates.
 fn holdups(answers: [Answers], everyone: [Delegation]) -> List<Holdup> {

@@ -16,17 +16,6 @@ spec fn are_counted(
   }
 }
 
-// The same, except that the lists are empty if nobody is present.
-spec fn are_gathered(
-  db: State,
-  everyone: [Delegation],
-  article_ids: [Int],
-  answers: [Answers],
-  today: Date,
-) -> Bool {
-  are_counted(db, if is_anyone_present(db) { everyone } else { [] }, article_ids, answers, today)
-}
-
 proof fn same_answers(
   db: State,
   everyone: [Delegation],
@@ -51,14 +40,14 @@ proof fn same_opening(
   answers: [Answers],
   today: Date,
 ) {
-  require delegations.are_all(db, everyone), are_gathered(db, everyone, article_ids, answers, today)
-  require not article_ids.is_empty()
+  require delegations.are_all(db, everyone), are_counted(db, everyone, article_ids, answers, today)
+  require is_anyone_present(db), not article_ids.is_empty()
   claim open_at(db, article_ids, today, readiness.bundle_opening(answers))
   claim every opening: Opening {
     if open_at(db, article_ids, today, opening) { opening == readiness.bundle_opening(answers) }
   }
 
-  if is_anyone_present(db) { same_answers(db, everyone, article_ids, answers, today) }
+  same_answers(db, everyone, article_ids, answers, today)
 }
 
 proof fn same_outlook(
@@ -69,13 +58,13 @@ proof fn same_outlook(
   today: Date,
   day: Date,
 ) {
-  require delegations.are_all(db, everyone), are_gathered(db, everyone, article_ids, answers, today)
-  require not article_ids.is_empty()
+  require delegations.are_all(db, everyone), are_counted(db, everyone, article_ids, answers, today)
+  require is_anyone_present(db), not article_ids.is_empty()
   claim is_overdue(db, article_ids, today)
     == answers.any(given => readiness.has_overdue(given, today))
   claim readiness.outlook(answers, today, day) == outlook_of(db, article_ids, today, day)
 
-  if is_anyone_present(db) { same_answers(db, everyone, article_ids, answers, today) }
+  same_answers(db, everyone, article_ids, answers, today)
 }
 
 proof fn same_not_before(
@@ -100,11 +89,12 @@ proof fn same_for_one(
   today: Date,
 ) {
   require delegations.are_all(db, everyone),
-    are_gathered(db, everyone, [article_id], [answers], today)
+    are_counted(db, everyone, [article_id], [answers], today)
+  require is_anyone_present(db)
   claim open_at(db, [article_id], today, readiness.article_opening(answers))
   claim readiness.has_overdue(answers, today) == is_overdue(db, [article_id], today)
 
-  if is_anyone_present(db) { same_answers(db, everyone, [article_id], [answers], today) }
+  same_answers(db, everyone, [article_id], [answers], today)
 }
 
 proof fn same_groups(topics: [Topic], groups: [bundles.Group], id: Int) {
@@ -115,6 +105,72 @@ proof fn same_groups(topics: [Topic], groups: [bundles.Group], id: Int) {
 
   if not topics.is_empty() {
     same_groups(topics[..topics.size - 1], groups[..groups.size - 1], id)
+  }
+}
+
+spec fn dates_in(topic: Topic) -> Dates {
+  Topic { articles, opening, outlook, has_overdue, splits, .. } = topic
+  Dates { articles, opening, outlook, has_overdue, splits }
+}
+
+// Whether `dates` has what the rules in share/ make of `answers`.
+spec fn are_dates_of(
+  group: bundles.Group,
+  answers: [Answers],
+  today: Date,
+  day: Date,
+  dates: Dates,
+) -> Bool {
+  dates.opening == readiness.bundle_opening(answers)
+    and dates.outlook == readiness.outlook(answers, today, day)
+    and dates.has_overdue == answers.any(given => readiness.has_overdue(given, today))
+    and are_splits_of(group, answers, today, dates.splits)
+    and dates.articles.size == answers.size
+    and every i in 0..answers.size {
+      identical(dates.articles[i].article, group.articles[i])
+        and dates.articles[i].opening == readiness.article_opening(answers[i])
+        and dates.articles[i].has_overdue == readiness.has_overdue(answers[i], today)
+    }
+}
+
+proof fn same_dates(
+  db: State,
+  everyone: [Delegation],
+  group: bundles.Group,
+  answers: [Answers],
+  today: Date,
+  day: Date,
+  dates: Dates,
+) {
+  spec ids = group.articles.map(it => it.id)
+
+  require delegations.are_all(db, everyone), are_counted(db, everyone, ids, answers, today)
+  require not ids.is_empty()
+  require if is_anyone_present(db) {
+    are_dates_of(group, answers, today, day, dates)
+  } else {
+    identical(dates, no_dates(group))
+  }
+
+  claim open_at(db, ids, today, dates.opening)
+  claim dates.outlook == outlook_of(db, ids, today, day)
+  claim dates.has_overdue == is_overdue(db, ids, today)
+  claim are_splits(db, group, dates.splits, today)
+  claim every dated in dates.articles {
+    open_at(db, [dated.article.id], today, dated.opening)
+      and dated.has_overdue == is_overdue(db, [dated.article.id], today)
+  }
+
+  if is_anyone_present(db) {
+    same_opening(db, everyone, ids, answers, today)
+    same_outlook(db, everyone, ids, answers, today, day)
+    same_splits(db, everyone, group, answers, today, dates.splits)
+    prove every i in 0..answers.size {
+      open_at(db, [ids[i]], today, readiness.article_opening(answers[i]))
+        and readiness.has_overdue(answers[i], today) == is_overdue(db, [ids[i]], today)
+    } by {
+      same_for_one(db, everyone, ids[i], answers[i], today)
+    }
   }
 }
 
@@ -149,8 +205,8 @@ proof fn same_splits(
   splits: [Split],
 ) {
   require delegations.are_all(db, everyone),
-    are_gathered(db, everyone, group.articles.map(it => it.id), answers, today)
-  require are_splits_of(group, answers, today, splits)
+    are_counted(db, everyone, group.articles.map(it => it.id), answers, today)
+  require is_anyone_present(db), are_splits_of(group, answers, today, splits)
   claim are_splits(db, group, splits, today)
 
   ids = group.articles.map(it => it.id)
@@ -173,8 +229,8 @@ proof fn same_rest(
   index: Int,
   today: Date,
 ) {
-  require delegations.are_all(db, everyone), are_gathered(db, everyone, ids, answers, today)
-  require ids.size >= 2, 0 <= index < ids.size
+  require delegations.are_all(db, everyone), are_counted(db, everyone, ids, answers, today)
+  require is_anyone_present(db), ids.size >= 2, 0 <= index < ids.size
   claim open_at(db, ids.without(index), today, readiness.bundle_opening(answers.without(index)))
   claim is_overdue(db, ids.without(index), today)
     == splitting.is_overdue(answers.without(index), today)
