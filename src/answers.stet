@@ -43,8 +43,15 @@ pub data Sheet {
   today: Date,
   notice: Text?,  // There's one only while the delegation is absent.
   lines: List<Line>,
+
+  // The page shows neither of these. site/src/seen_lines.stet needs them to tell what's been seen.
+
+  // If a save's reply is lost, this tells the reader's own answer from a colleague's.
   reader_email: Text?,
-  last_answered_at: Moment?,  // on any article, including those that are concluded
+
+  // When the newest of the delegation's answers was given, even if its article is concluded. If one
+  // is reopened, this tells whether its answer was already saved when the screen was opened.
+  last_answered_at: Moment?,
 }
 
 const absence_notice = "The chair has marked your delegation absent. {absence.what_it_means}"

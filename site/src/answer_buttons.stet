@@ -3,8 +3,8 @@ import time { Date }
 import widgets/dialog { Dialog }
 import ../../src/answers { Answer, Line }
 import ../../src/state { Remark }
-import ./answering { Reply }
 import ./layout { Field, FormButtons }
+import ./presses { Reply }
 
 pub view AnswerButtons(lines: List<Line>, are_ticked: Bool, on.reply: Reply, on.choose_day) {
   live subject = subject_of(lines, are_ticked)

@@ -7,9 +7,10 @@ import widgets/relative_time { RelativeTime }
 import ../../share/readiness { Status, status_of }
 import ../../src/answers { Line }
 import ./answer_buttons { AnswerButtons, WaitDialog }
-import ./answering { Reply, answering }
+import ./answering { answering }
 import ./layout { IconButton, Masthead, Shell }
 import ./marks { StanceMark, status_name }
+import ./presses { Reply }
 
 data Row { line: Line, article: Text, status: Status }
 
