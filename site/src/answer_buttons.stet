@@ -1,14 +1,13 @@
 // The three answers that a delegate can give, on one article or on several at once.
 import time { Date }
 import widgets/dialog { Dialog }
-import ../../src/answers { Answer, Line }
 import ../../src/state { Remark }
 import ./layout { Field, FormButtons }
-import ./presses { Reply }
+import ./presses { Reply, Target }
 
-pub view AnswerButtons(lines: List<Line>, are_ticked: Bool, on.reply: Reply, on.choose_day) {
-  live subject = subject_of(lines, are_ticked)
-  live stance = only_answer(lines)?.stance
+pub view AnswerButtons(target: Target, on.reply: Reply, on.choose_day) {
+  live subject = target.label()
+  live stance = target.only_answer()?.stance
 
   <div class="segmented" role="group" aria-label={@subject}>
     <Choice
@@ -29,7 +28,7 @@ pub view AnswerButtons(lines: List<Line>, are_ticked: Bool, on.reply: Reply, on.
       is_chosen={@stance is some(:no_concern)}
       on.click={await on.reply(:give(:no_concern, ""))}
     />
-    if are_ticked {
+    if target is :ticked(_) {
       <Choice
         label="Take back"
         subject={@subject}
@@ -40,15 +39,6 @@ pub view AnswerButtons(lines: List<Line>, are_ticked: Bool, on.reply: Reply, on.
   </div>
 }
 
-fn subject_of(lines: [Line], are_ticked: Bool) -> Text {
-  if not are_ticked and lines is [only] { return "Article {only.article.heading.number}" }
-  lines.size.with_noun("selected article", "selected articles")
-}
-
-fn only_answer(lines: [Line]) -> Answer? {
-  if lines is [only] { copy only.answer } else { none }
-}
-
 view Choice(label: Str, subject: Str, is_chosen: Bool, ...button) {
   <button class="small" aria-label="{label} on {subject}" aria-pressed={is_chosen} ...>
     {label}
@@ -56,16 +46,9 @@ view Choice(label: Str, subject: Str, is_chosen: Bool, ...button) {
 }
 
 // `children` goes just above the buttons.
-pub view WaitDialog(
-  lines: List<Line>,
-  are_ticked: Bool,
-  today: Date,
-  children: view(),
-  on.reply: Reply,
-  on.close,
-) {
+pub view WaitDialog(target: Target, today: Date, children: view(), on.reply: Reply, on.close) {
   // The fields don't follow a colleague's answer, which would then be saved as this delegate's.
-  var first = only_answer(lines)
+  var first = target.only_answer()
   live due = if @first?.stance is some(:awaiting(day)) and day >= today { "{day}" } else { "" }
 
   fn save(day: Date, remark: Remark) { await on.reply(:give(:awaiting(day), remark)) }
@@ -73,7 +56,7 @@ pub view WaitDialog(
   <Dialog aria-label="Awaiting word" on.close={on.close()}>
     // allow(unchecked-edit): `answering` sends the answer that was seen, and the server checks it.
     <form on.submit={await save(form)}>
-      <h2>"Awaiting word on {subject_of(lines, are_ticked)}"</h2>
+      <h2>"Awaiting word on {target.label()}"</h2>
       <Field
         label="We expect instructions by"
         name="day"

@@ -10,7 +10,7 @@ import ./answer_buttons { AnswerButtons, WaitDialog }
 import ./answering { answering }
 import ./layout { IconButton, Masthead, Shell }
 import ./marks { StanceMark, status_name }
-import ./presses { Reply }
+import ./presses { Reply, Target }
 
 data Row { line: Line, article: Text, status: Status }
 
@@ -24,9 +24,6 @@ const columns = [
   data_table.actions_column("Change", width: 320),
 ]
 
-// What "Awaiting…" was pressed for.
-data Awaited { article_ids: List<Int>, are_ticked: Bool }
-
 view AnswersScreen() at "/answers" in Shell {
   live sheet = await Server.answers.sheet()
   live rows = @sheet.lines.map(line => Row {
@@ -36,36 +33,44 @@ view AnswersScreen() at "/answers" in Shell {
   })
 
   live table = data_table.table(@rows, row => "{row.line.article.id}", columns, selectable: true)
-  live ticked = @table.selected_rows().map(row => copy row.line)
+  live ticked = Target.ticked(@table.selected_rows().map(row => copy row.line))
   live saver = answering(@sheet)
 
-  // The dialog is drawn here so that it stays open if a colleague's answer filters its row out.
-  var dialog: Awaited? = none
-  live dialog_lines = @sheet.lines.filter(line => @dialog?.article_ids.has(line.article.id) == true)
+  // What "Awaiting…" was pressed for. Its dialog is drawn here so that it stays open if a
+  // colleague's answer filters its row out.
+  var opened_for: Target? = none
+  live dialog_target = @opened_for?.on_sheet(@sheet)
 
   // Otherwise it would come back if its articles were concluded and then reopened.
   task close_empty_dialog {
-    run while @dialog is not none and @dialog_lines.is_empty()
+    run while @opened_for is not none and @dialog_target is none
 
-    @dialog = none
+    @opened_for = none
   }
 
-  fn open_dialog(lines: [Line], are_ticked: Bool) {
+  fn open_dialog(target: Target) {
     @saver.acknowledge()
-    @dialog = Awaited { article_ids: lines.map(line => line.article.id), are_ticked }
+    @opened_for = target
   }
 
-  fn save(lines: List<Line>, are_ticked: Bool, reply: Reply) -> Bool {
-    is_saved = await @saver.save(lines, reply)
-    if is_saved and are_ticked { @table.clear_selection() }
+  fn close_dialog() {
+    @saver.acknowledge()
+    @opened_for = none
+  }
+
+  fn save(target: Target, reply: Reply) -> Bool {
+    is_saved = await @saver.save(target.lines(), reply)
+    if is_saved and target is :ticked(_) { @table.clear_selection() }
     is_saved
   }
 
-  fn save_from_dialog(awaited: Awaited, reply: Reply) {
-    if not await save(@dialog_lines, awaited.are_ticked, reply) {
+  // By the time that a slow save ends, the dialog may be open for something else.
+  fn save_from_dialog(reply: Reply) {
+    (some(opened), some(target)) = (copy @opened_for, copy @dialog_target) else return
+    if not await save(target, reply) {
       Window.scroll_into_view("dialog-refusal")
-    } else if @dialog == awaited {
-      @dialog = none
+    } else if @opened_for?.is_same_as(opened) == true {
+      @opened_for = none
     }
   }
 
@@ -87,12 +92,14 @@ view AnswersScreen() at "/answers" in Shell {
     view cell(row, field) {
       match field {
         "status" => <GivenAnswer line={row.line} today={@sheet.today}/>
-        "actions" => <AnswerButtons
-          lines={[copy row.line]}
-          are_ticked={false}
-          on.reply={_ = await save([copy row.line], false, value)}
-          on.choose_day={open_dialog([copy row.line], false)}
-        />
+        "actions" => {
+          target = Target.row(row.line)
+          <AnswerButtons
+            target={target}
+            on.reply={_ = await save(target, value)}
+            on.choose_day={open_dialog(target)}
+          />
+        }
         else => "{@table.cell_text(row, field)}"
       }
     }
@@ -100,24 +107,19 @@ view AnswersScreen() at "/answers" in Shell {
       if not @table.selected.is_empty() {
         <span class="muted">"Mark {@table.selected.size} as"</span>
         <AnswerButtons
-          lines={@ticked}
-          are_ticked={true}
-          on.reply={_ = await save(@ticked, true, value)}
-          on.choose_day={open_dialog(@ticked, true)}
+          target={@ticked}
+          on.reply={_ = await save(@ticked, value)}
+          on.choose_day={open_dialog(@ticked)}
         />
       }
     }
   </DataTable>
-  if @dialog is some(open) and not @dialog_lines.is_empty() {
+  if @dialog_target is some(target) {
     <WaitDialog
-      lines={@dialog_lines}
-      are_ticked={open.are_ticked}
+      target={target}
       today={@sheet.today}
-      on.reply={await save_from_dialog(open, value)}
-      on.close={
-        @saver.acknowledge()
-        @dialog = none
-      }
+      on.reply={await save_from_dialog(value)}
+      on.close={close_dialog()}
     >
       if not @saver.unseen.is_empty() {
         <div id="dialog-refusal" class="refusal">
