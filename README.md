@@ -1,94 +1,114 @@
 # Waiting on Capitals
 
-A board for a treaty conference. Each delegation marks every article as ready, as awaiting word by a date, or as of no concern. The chair bundles articles, sees the earliest day that each bundle can open and where a split would help, and publishes each day's agenda. "Carry over", on today's agenda or an earlier one, puts what's unfinished first on another day. Under Answers, by delegation, they can remind those who owe answers, or mark them absent and go on without them. Delegations see only their own answers and those agendas. NOTES.md has the rules.
+This is a web app for a treaty conference. Delegations often can't discuss an article until their governments send instructions, and the chair needs to know what can usefully be opened tomorrow.
 
-    ADMIN_EMAIL=you@example.com ADMIN_PASSWORD=a-long-password stet run --watch
+Each delegation marks every article as ready, as awaiting word by a date, or as of no concern. The chair groups the articles that must be discussed together into a **bundle**. A bundle's date is the latest that any delegation gave for any of its articles, and one missing answer leaves it undated. The chair's board shows those dates, and suggests a **split** wherever taking one article out would let the rest begin sooner. The chair then publishes each day's agenda. A delegation sees only its own answers and those agendas.
 
-Open http://127.0.0.1:8081 and sign in, as the chair. Under Setup, paste in the articles and the delegations, and invite the delegates. `stet run` prints their mail. Nobody can join without an invitation. This needs Node 22.15 or later.
+## A first conference
+You need Stet, and Node 22.15 or later. Start the server from this folder:
 
-In a pasted line, if the whole word after the digits is one of bis to octies, it's part of the article's number. So "10 Ter Apel declaration" becomes Article 10 ter, and a title that begins with such a word has to be put right by editing the article.
+    ADMIN_EMAIL=chair@example.com ADMIN_PASSWORD=a-long-password stet run
 
-A delegate's save is refused if it would replace a colleague's change that they haven't seen. They're shown that change, and can then press again. The program can't know what they've read, so **whatever was already saved when they opened "Our answers" counts as seen,** even on a page of the list that they never turned to. Reloading the screen, or leaving it and coming back, opens it afresh.
+It saves its data in the folder data/, and prints its mail instead of sending it.
+
+1. Open http://127.0.0.1:8080, and sign in with that address and password. You're the chair.
+2. Under Setup, press "Add articles", paste these lines, and press "Add".
+
+       1 Scope
+       2 Quotas
+       3 Transfers
+
+3. Go to Delegations, press "Add delegations", and add these in the same way.
+
+       Chile
+       Fiji
+
+4. Nobody can get an account without an invitation. Go to People, press "Invite someone", and invite Ann, at ann@example.com, to Chile. Then invite Filipe, at filipe@example.com, to Fiji.
+5. The server has printed a mail to each of them, with a link that begins `http://127.0.0.1:8080/reset#`. Open Ann's link, and set a password such as a-long-password. Press "Sign in with it", which signs the chair out, and sign in as ann@example.com.
+6. Give Ann's answers from this table. Then do the same for Filipe, starting from his link.
+
+   | Article | Ann, for Chile | Filipe, for Fiji |
+   |-|-|-|
+   | 1 Scope | Ready | No concern |
+   | 2 Quotas | Awaiting… 4 March 2030 | Ready |
+   | 3 Transfers | Ready | Awaiting… 11 March 2030 |
+
+7. Sign out, and sign in as the chair. On the board, press "New bundle", name it "Catch limits", choose Quotas and Transfers, and save it. The board now shows this:
+
+   | Section | What | Date |
+   |-|-|-|
+   | Can open | Scope | Ready now |
+   | Later | Catch limits | From Mon, Mar 11, 2030 |
+
+   Under Catch limits it says "Without Article 3, the rest could open on Mon, Mar 4, 2030."
+8. Press "Split it off", and then "Split". Quotas can now open from 4 March, and Transfers from 11 March.
+9. Press "Draft the agenda". Tomorrow's draft starts with what can open, which is Scope. Press "Publish". Ann and Filipe now find it under Agenda, each with their own answer beside the article.
+
+As the conference goes on, the chair can do three more things:
+- **Conclude** a bundle or an article, from its menu on the board. It then leaves the board and the delegations' lists.
+- **Carry over** what's unfinished on today's agenda or an earlier one, which puts it first on a later day's.
+- **Chase** the delegations that owe answers, under Answers and then "By delegation". The chair can remind them by mail, or mark them absent and go on without their missing answers and overdue word.
+
+NOTES.md has the rest of the rules.
 
 ## What's proved
-`stet prove` shows these for every input, within these limits:
-- The proofs stop at the server's replies. Where a rule speaks of what someone saw, chose, agreed to or insisted on, it goes by what their request says. That the page shows the replies and sends the right requests is only tested.
-- They don't show that a fair request is accepted, and say nothing of one that panics.
-- They take today's date and the workings of the store as given.
+`stet prove` shows these for every input. The proofs stop at the server's replies, so what someone saw, chose or insisted on means what their request says. They don't show that a fair request is accepted or that none panics, and they take today's date and the workings of the store as given.
 
-**The board:**
-- Each open article is on it exactly once, with the other open articles of its bundle or else alone.
-- An absent delegation's missing answers and overdue word are set aside, and the rest of this list goes by what still counts. Each bundle names as absent just those who have something set aside on it.
-- Whoever is absent, no bundle is dated before word that's still to come, or passes over the missing answer or the overdue word of a delegation that's present.
-- A bundle's date is the latest that any delegation gave for any of its articles, and one missing answer leaves it undated. So does having no delegation present. The soonest come first.
-- An undated bundle is "Not before" the latest date given, if that's after today. Those with no such date come first, and then the soonest. That ties keep the treaty's order is only tested.
-- A bundle is "Undated" if an answer is missing. Otherwise it's "Later" if any word is due after the day being planned, "Word overdue" if any was due before today, and else "Can open".
-- Each bundle lists just the delegations that haven't answered or are awaiting word, each under what it said.
-- Every split that helps is suggested, and no other, with the date that the rest would have. NOTES.md gives the two ways of helping, and the splits come in that order.
+- **The board.** Each open article is on it once, with its bundle or alone. An absent delegation's missing answers and overdue word are set aside, and nothing else is. Each date is the latest that still counts, and the soonest come first. A missing answer, or having nobody present, leaves it undated. Each bundle is in the right section, names just the delegations that it's waiting on or going without, and is offered every split that helps, and no other.
+- **Answers.** Only a delegation's own delegates can change its answers, apart from those that go with a removed article or delegation. A save changes just the answers that were asked for, and ends that delegation's absence if it changes any. It's refused if one of those answers or its date has changed since the delegate saw it, though that isn't proved of its remark. The address that they see with an answer is its author's.
+- **Absence.** Only a chair can mark a delegation absent or end another's absence, and that changes nothing else. Nobody is marked if a chosen delegation has answered since the chair looked. Delegates get a notice just when their delegation is absent.
+- **Reminders.** Only a chair can record one. It's only queued for the delegation's own delegates, with its own name, counts and absence, and never if it owes nothing or was reminded less than six hours before. Each mail goes to one person, who was found to hold that seat and to be able to sign in.
+- **Agendas.** One changes only when a chair publishes, carries over or withdraws, and never once its day has passed. A change of time zone never reopens one, and only ends its day early if the chair agreed. Publishing saves the chosen items over a version that the chair had seen, and readers get them as they were saved. Each new item is a whole bundle or a lone article, and can open that day unless the chair insists.
+- **Carrying over.** It goes from today's agenda or an earlier one to a later day, and changes no other. That day then has the items that the chair was shown, followed by its own, and keeps its note. Each added item has an article from the old agenda, and each added article is open, is new to that day and has its present heading. No open article is left behind.
+- **Access.** Only a chair can change the conference, articles, delegations, seats, bundles or agendas. A request to join without an invitation fails, and signs nobody up. An invitation doesn't change the name or seat of anyone who is already listed by name.
+- **Secrecy.** Apart from what the chair publishes, a delegate gets the same replies and refusals whatever the bundles are, and whatever another delegation's answers, their authors, its absence or its reminders are. That covers reading their account, their answers or the published agendas, and giving or taking back an answer.
 
-**Answers:**
-- Only a delegation's own delegates can give, change or take back its answers. Removing an article or a delegation may also delete its answers.
-- An accepted save changes just the answers that were asked for, and nothing else but that delegation's own attendance.
-- A save is refused if one of those answers has changed since the delegate saw it. That's proved of the answer and its date, but not of its remark. What counts as seen is up to the page, and is only tested.
-
-**Absence and reminders:**
-- Only a chair can mark a delegation absent, record a reminder, or end another delegation's absence.
-- A delegation's absence ends whenever it changes its answers. That its delegates have no other way to end it is only tested.
-- Nobody is marked absent if one of the chosen delegations has changed its answers since the chair saw them.
-- Marking or ending an absence changes nothing else, and no other delegation. Delegates get a notice with their answers just when their delegation is absent.
-- A delegation's reminder is only queued for its own delegates, with its own name, counts and absence. None is queued if it owes nothing, or was reminded less than six hours before.
-- Each mail goes to one person, who was found to hold that seat and to be able to sign in.
-- The rest is only tested: that just the chosen delegations are reminded, that everyone who should get a mail does, its wording, and that the seat is looked up again at each try.
-
-**Agendas:**
-- An agenda changes only when a chair publishes its next version, carries business over to it or withdraws it. It never changes along with the articles, delegations, seats, bundles, absences or time zone.
-- Nobody can change an agenda once its day has passed, even by setting the time zone back.
-- A change of zone only fixes a day that has passed in the old zone or the new. It only fixes an agenda if the chair agreed to that for its day.
-- Publishing saves the items that the chair chose, over a version that they had seen. Readers are sent the items as they were saved.
-- Each new item is a whole bundle or a lone article, and can open that day unless the chair insists. That the item has its bundle's or its article's title is only tested.
-
-**Carrying over:**
-- It only goes from today's agenda or an earlier one, to a later day that hasn't passed. No other day's agenda changes.
-- That day then has the items that the chair was shown, and after them all that it had, in their order. It keeps its note, and a new agenda has none.
-- Each item that's added has an article from the old agenda. It's a whole bundle or a lone article, and can open that day unless the chair insists.
-- Each article that's added is open, wasn't on that day already, and has the number and title that it has now.
-- Every open article of the old agenda is then on that day.
-- The order of the items that go over, that none goes twice, and the reasons for a refusal are only tested.
-
-**Who may see and do what:**
-- Only a chair can change the conference, articles, delegations, seats, bundles or agendas. That only a chair can invite someone, disable them or make them a chair is only tested.
-- A request to join without an invitation always fails, and signs nobody up.
-- An invitation doesn't change the name or the seat of anyone who already has a name in the list of people. That it leaves their role alone is only tested.
-- Apart from what the chair publishes, a delegate is told nothing of the bundles, or of another delegation's answers, who gave them, its absence or its reminders. Whatever those are, the delegate gets the same replies and refusals on reading their account, their answers or the agendas, and on giving or taking back an answer. That someone with no seat can't read the agendas is only tested.
-- The address shown with each of a delegation's answers is that of the account that gave it.
-
-**If you add code,** two of those guarantees need care:
-- The proofs of secrecy name today's calls. In a new one, the compiler only lets a chair read the bundles, the reminders' times, or another delegation's answers or absence. That's as good as the few functions in src/hidden.stet, and doesn't stop a chair's call from saving a secret where delegates can read it.
-- The compiler stops new code from changing an agenda or the time zone, unless it's in src/state.stet, its parts, or a file that already does so: src/agendas.stet, src/carrying.stet or src/conference.stet.
-
-## What's checked on every change
-The store refuses a change that would put an article in two bundles, leave a bundle with fewer than two or with a concluded one, seat a chair, let a delegate set someone else's name, or leave a seat, a bundle or an answer that refers to something that has gone. The same goes for a record of absence or of a reminder.
+Some rules aren't proved, but are checked on every change. The store refuses to put an article in two bundles, to leave a bundle with fewer than two articles or a concluded one, to seat a chair, to let a delegate set someone else's name, or to keep a seat, a bundle, an answer or a record of attendance that refers to something that has gone.
 
 ## What's only tested
-- **A conference played at random,** against a plain model. Delegations come and go or are marked absent, delegates move, days pass, and the time zone changes. The two have to accept the same requests, and show the same board, grid, answers and agendas. This covers that fair requests are accepted, that no agenda has an article twice, and what splitting, concluding, removing and carrying over do.
-- **Two colleagues,** whose presses are played at random on a list of two pages. A press has to be refused just if it would replace a change that the screen hasn't shown, and the refusal has to show that change. Other scenes have slow saves, lost replies and reopened articles.
-- **An agenda's warning,** after articles are renumbered and retitled at random. It has to name them as that agenda lists them.
-- **Access.** Every route refuses a delegate unless it's on a short list. Scenes that are played twice, with and without a secret, check that the chair's other changes don't give it away.
-- **Reminders,** with a relay that's down, a restart, two chairs at once, and no mail settings.
-- **Pasting.** Headings that are drawn at random, with any marks around their "bis", are read back. So are lines with each of Unicode's space separators.
-- **The page,** against the real server, along with today's date, the calendar's stripes, the grid's keys, the question about a time zone, carrying over by keyboard and in a phone's window, stale screens, unsaved drafts, races, lost replies and crashes.
-- **Size.** `stet test --scripts` runs the built server with 193 delegations and 120 articles, and checks that marking two absent leaves the board as removing them would. It then carries the whole treaty over.
+`stet test --scripts` runs all of these.
+- **The page** is tested against the real server, with stale screens, races, lost replies and crashes, by keyboard and in a phone's window. So is the example above. What counts as seen is up to the page, so two colleagues' presses are played at random.
+- **A whole conference** is played at random against a plain model. That covers accepting fair requests, the order of ties on the board, items' titles, that no agenda has an article twice, the order of what's carried over, and what splitting, concluding and removing do.
+- **Access** is tested on every route, which covers who can invite, disable or promote someone, and that someone with no seat can't read the agendas. Other scenes check that an invitation leaves a role alone, that a delegate can only end an absence by answering, and that the chair's other changes give no secret away.
+- **Reminders** are tested for who gets one, for their wording, and for looking the seat up again at each try.
+- **Wording and pasting** are tested too, which covers the reasons for a refusal, how a warning names renumbered articles, and how a pasted line is read.
+- **Size** is tested on the built server, with 193 delegations and 120 articles.
 
-## What it doesn't protect against
-- Anyone who joined before invitations were needed still has their account, until a chair disables it.
-- Chairs are trusted. One could seat a second account of their own in a delegation, even under a real delegate's name. Only the address beside its answers would give it away. Any chair can demote or disable another.
+Nobody has tried a screen reader, a real phone or restoring a backup.
+
+## Limits
+**A delegate's words can be lost, or reach the wrong people.**
+- Whatever was saved when a delegate opened "Our answers" counts as seen, even on a page of the list that they never turned to, so they can replace it with no warning. Reloading the screen, or leaving it and coming back, opens it afresh.
+- "Awaiting…" on several articles starts with a blank remark, and erases the ones that they had. "Ready", "No concern" and "Take back" erase a remark too. None of them warns.
+- A delegate who is moved while "Awaiting…" is open can save it for their new delegation, whose delegates then read the remark. The first "Save" is refused, but the dialog names neither delegation.
+- A search or a filter drops the ticks on the rows that it hides, and only the count of ticks shows it. That includes a row that's hidden because a colleague has just answered. The chair's list of delegations drops ticks too.
+
+**What the chair pastes can be misread, with no warning.** Check the lists afterward, and edit what's wrong.
+- Every line of a table of contents is taken for an article. "41 Scope ........ 12" keeps the dots and the page number in its title, and a title that wraps onto a line "1982 Convention" adds an Article 1982.
+- A word from "bis" to "octies" after the digits is part of the number, so "10 Ter Apel declaration" becomes Article 10 ter. But "44 [bis] Transfers" and "45 nonies Fees" become plain Articles 44 and 45.
+- A title loses its last full stop, as in "Relations with the U.N".
+- Two delegations' names can look the same, as with an invisible space or another kind of apostrophe. The extra one never answers, which leaves everything undated.
+- An agenda's note is cut at 2,000 characters, and is published that way.
+
+**Some screens can mislead.**
+- If a ticked delegation has just answered, "Mark absent" is refused without naming it. A second press marks it absent, though its new answer may never have been shown.
+- A reminder counts as sent even if its mail never goes, and the chair isn't told.
+- "Carry over" doesn't say which delegations are absent from an item, as a draft does. And if the chosen day has part of a bundle that has to go over, nothing goes until that day's agenda is revised.
+- A concluded article stays on a later day's agenda with no mark, even in the version that carrying over publishes.
+- A day's versions start again at 1 after a withdrawal, so an old printout can look like the later one.
+- Searching People for a delegation finds nobody, though its delegates are listed.
+- Once every article is concluded, delegates are told "The chair hasn't listed any articles yet."
+
+**Some things have to be trusted.**
+- A chair could seat a second account of their own in a delegation, even under a real delegate's name. Only the address beside its answers would give it away. Any chair can demote or disable another.
+- Anyone who joined before invitations were needed keeps their account and seat, until a chair disables it.
 - Delegations may infer something from what the chair puts on an agenda, or leaves off. One that times the server's replies may be able to tell when something was saved, though not what.
 - Mail isn't private, so whoever handles a reminder learns how much that delegation owes, and whether it's absent. One that's already being handed to the relay can't be stopped, and a crash just then may send it twice.
-- The server's clock is trusted. Setting that back would reopen a past agenda.
+- Setting the server's clock back would reopen a past agenda.
 - The data on the server's disk isn't encrypted.
 
 ## The code
-Start with share/readiness.stet and share/splitting.stet, which date the bundles. src/board_claims.stet says what's proved of the board. src/state.stet has the saved data and its rules, src/hidden.stet and src/access.stet say who may read the bundles, the answers and the attendance, and src/secrecy.stet has the proofs of secrecy. The other files in src/ export what the screens in site/src/ call.
+Start with share/readiness.stet and share/splitting.stet, which date the bundles. src/board_claims.stet says what's proved of the board. src/state.stet has the saved data and its rules, src/hidden.stet and src/access.stet say who may read the bundles, the answers and the attendance, and src/secrecy.stet has the proofs of secrecy. Most other files in src/ export what the screens in site/src/ call. Read AGENTS.md before you add code, since the proofs of secrecy cover only today's calls.
 
 The page uses Stet's data table and its grid, sortable list, comboboxes, dialogs, menus, tabs, toasts, tooltips and icons. It leaves out four parts that might have fitted:
 - The board isn't a data table, since each row is a block with lists and a calendar in it, in an order that the dates decide.

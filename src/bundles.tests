@@ -70,7 +70,7 @@ test "a delegate can't make or dissolve a bundle" {
 
 // ## Through the page
 
-fn choose_article(tab: BrowserTab, article: Str) {
+pub fn choose_article(tab: BrowserTab, article: Str) {
   tab.type("Articles", article)
   tab.click(css("[role=option]", showing: article))
 }
